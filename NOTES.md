@@ -1,0 +1,24 @@
+# Notes
+
+## Open questions
+The spec is a short brief. These are the readings that were chosen, for the owner to overrule.
+
+- **How near is too near?** A pass is marked if a defender is within 3 feet of the ball's straight
+  path, including its two ends. Defenders stand still for the whole play.
+- **What waits for what?** The spec names only the ball and screens. Here a player also does her own
+  actions in the order that they're listed, a pass waits for its receiver to get there, a screener
+  stays put until her screen has been used, and the coach can add waits of her own.
+- **What about an action that only waits on a circle?** It can never start, so it isn't scheduled
+  either. It's marked as stuck, and only the circle itself is highlighted.
+- **May the player with the ball cut or screen?** No, since that would be traveling.
+- **May a sheet name a teammate?** Only as the other end of her pass or screen, or as her cue to go.
+
+## Rules that must always hold
+1. Exactly one player has the ball between passes, and only she dribbles or passes.
+2. A screen is set in an earlier picture than the run that uses it.
+3. Actions that wait on one another in a circle are highlighted, and are never in a picture.
+   Everything that can be done is in one.
+4. A child's sheet has all of her own part, in order, and nobody else's.
+5. A pass is marked exactly when it goes too near a defender.
+6. Flipping a play swaps left and right, and changes nothing else.
+7. The coach's work is never lost without her being told.
