@@ -1,0 +1,38 @@
+// The half court, as a grid of two-foot squares, seen with the basket at the top.
+
+pub const half_width = 12
+pub const depth = 20
+
+// Squares to the right of the middle. The sidelines are the two ends of the range.
+pub type Across = Int where -half_width <= it <= half_width
+
+// Squares out from the baseline.
+pub type Out = Int where 0 <= it <= depth
+
+pub data Spot { x: Across, y: Out }
+
+// Returns the spot that's this many squares away, stopping at the edge of the court.
+pub fn Spot.shifted(self, right: i8, down: i8) -> Spot {
+  Spot { x: (@x + right).clamp(-half_width, half_width), y: (@y + down).clamp(0, depth) }
+}
+
+// What a coach calls this spot. Left and right are those of a player who faces the basket.
+pub fn Spot.name(self) -> Text {
+  area(@x.abs(), @y).replace("SIDE", if @x < 0 { "left" } else { "right" })
+}
+
+table area(from_middle: Int, from_baseline: Int) -> Str {
+  0..=1 | 0..=4   => "the basket"
+  2..=4 | 0..=4   => "the SIDE block"
+  5..=8 | 0..=4   => "the SIDE short corner"
+  _     | 0..=4   => "the SIDE corner"
+  0..=1 | 5..=7   => "the middle of the lane"
+  2..=5 | 5..=7   => "the SIDE side of the lane"
+  0..=1 | 8..=10  => "the free-throw line"
+  2..=5 | 8..=10  => "the SIDE elbow"
+  0..=2 | 11..=15 => "the top of the key"
+  3..=6 | 11..=15 => "the SIDE slot"
+  _     | 5..=15  => "the SIDE wing"
+  0..=4 | _       => "half court"
+  _     | _       => "half court on the SIDE"
+}
