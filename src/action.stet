@@ -1,0 +1,32 @@
+// One arrow on the board. Actions refer to each other by their positions in the play's list.
+import ./court { Spot }
+import ./team { Player }
+
+pub data Action { player: Player, kind: Kind }
+
+pub type Kind = cut(Spot) | dribble(Spot) | pass(Player) | screen(Screen)
+
+// `run` is the teammate's cut or dribble that uses the screen, or none until that's drawn.
+pub data Screen { spot: Spot, teammate: Player, run: Size? = none }
+
+pub fn Action.uses_ball(self) -> Bool { @kind is :dribble(_) | :pass(_) }
+
+// A run is a move that can use a screen.
+pub fn Action.is_run(self) -> Bool { @kind is :cut(_) | :dribble(_) }
+
+// Where the player ends up, or none if she doesn't move.
+pub fn Action.destination(self) -> Spot? {
+  match @kind {
+    :cut(spot) | :dribble(spot) => spot
+    :screen(screen) => screen.spot
+    :pass(_) => none
+  }
+}
+
+pub fn Action.receiver(self) -> Player? {
+  if @kind is :pass(to) { to } else { none }
+}
+
+pub fn Action.screened_run(self) -> Size? {
+  if @kind is :screen(screen) { screen.run } else { none }
+}

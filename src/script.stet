@@ -1,0 +1,100 @@
+// A play's actions, in the order that the coach listed them, and the rule about the ball.
+//
+// Every edit builds a new list and passes it to `Script.of`, so one that's refused changes nothing.
+import ./action { Action }
+import ./team { Player }
+
+pub type Script { pub readonly first_holder: Player = 1, pub readonly actions: List<Action> = [] }
+  claim is_legal(@first_holder, @actions)
+
+pub type Problem = lacks_ball(holder: Player) | has_ball | to_herself | no_such_run
+
+// The first action of a list that breaks a rule.
+pub data Fault { at: Size, action: Action, problem: Problem }
+
+// Who has the ball once the first `count` actions are done.
+pub spec fn holder_after(first_holder: Player, actions: [Action], count: Int) -> Player {
+  decreases count
+
+  if not (0 < count <= actions.size) { return first_holder }
+  if actions[count - 1].kind is :pass(to) { return to }
+  holder_after(first_holder, actions, count - 1)
+}
+
+// Only the holder dribbles or passes, and she can't cut or screen, which would be traveling.
+pub spec fn is_allowed(action: Action, holder: Player, actions: [Action]) -> Bool {
+  match action.kind {
+    :cut(_) => action.player != holder
+    :dribble(_) => action.player == holder
+    :pass(to) => action.player == holder and to != holder
+    :screen(screen) => action.player != holder
+      and action.player != screen.teammate
+      and if screen.run is some(run) {
+        run < actions.size and actions[run].is_run() and actions[run].player == screen.teammate
+      }
+  }
+}
+
+pub spec fn is_legal(first_holder: Player, actions: [Action]) -> Bool {
+  every at in 0..actions.size {
+    is_allowed(actions[at], holder_after(first_holder, actions, at), actions)
+  }
+}
+
+fn problem_with(action: Action, holder: Player, actions: [Action]) -> Problem? {
+  claim (result is none) == is_allowed(action, holder, actions)
+
+  if action.uses_ball() and action.player != holder { return :lacks_ball(holder) }
+  if not action.uses_ball() and action.player == holder { return :has_ball }
+  if action.receiver() == action.player { return :to_herself }
+  if action.kind is :screen(screen) {
+    if screen.teammate == action.player { return :to_herself }
+    if screen.run is some(run) {
+      runner = actions.get(run) else return :no_such_run
+      if not runner.is_run() or runner.player != screen.teammate { return :no_such_run }
+    }
+  }
+
+  none
+}
+
+pub fn Script.new() -> Script { Script {} }
+
+pub fn Script.of(first_holder: Player, actions: [Action]) -> Script {
+  claim succeeds == is_legal(first_holder, actions)
+  claim if succeeds {
+    result.first_holder == first_holder and result.actions == actions
+  }
+
+  var holder = first_holder
+  for at, action in actions {
+    invariant holder == holder_after(first_holder, actions, at)
+
+    if problem_with(action, holder, actions) is some(problem) { fail Fault { at, action, problem } }
+    holder = action.receiver() else holder
+  }
+
+  Script { first_holder, actions }
+}
+
+// Who has the ball for the next action that's drawn.
+pub fn Script.last_holder(self) -> Player {
+  @actions.filter_map(action => action.receiver()).last() else @first_holder
+}
+
+// Adds an action at the end. A run takes up any screens that were waiting for its player.
+pub fn Script.add(edit self, action: Action) {
+  var actions = copy @actions
+  for edit other in actions {
+    if edit other.kind is :screen(screen) {
+      if action.is_run() and screen.teammate == action.player and screen.run is none {
+        screen.run = @actions.size
+      }
+    }
+  }
+
+  actions.push(action)
+  self = Script.of(@first_holder, actions)
+}
+
+pub fn Script.start_ball_with(edit self, player: Player) { self = Script.of(player, @actions) }
