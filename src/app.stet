@@ -1,22 +1,83 @@
 // The state of the interface, and what the coach can do to it. It knows nothing about the screen.
+import ./action { Action, Kind, Screen }
 import ./court { Spot }
 import ./play { Play }
+import ./script { Fault }
 import ./team { Player }
+import ./words
+
+// What the coach has to say before an action can be drawn.
+pub type Question = pass_to | screen_for
 
 pub type App {
   pub readonly play: Play,
   pub readonly cursor: Spot,
   // The player whose next action is being drawn.
-  pub readonly player: Player = 1,
+  pub readonly player: Player,
+  pub question: Question? = none,
+  // A message about the last key.
+  pub notice: Text = "",
 }
 
-pub fn App.new(play: Play) -> App { App { play, cursor: play.start.spot(1) } }
+pub fn App.new(play: Play) -> App {
+  player = play.script.last_holder()
+  App { play, cursor: play.last_spot(player), player }
+}
+
+// Every change to the play goes through here. Returns false, and says why, if it's refused.
+fn App.change(edit self, refused: Str, apply: fn(edit Play) fails Fault) -> Bool {
+  var changed = @play
+  apply(edit changed) catch fault {
+    @notice = "{refused}: {words.refusal(fault)}."
+    return false
+  }
+
+  @play = changed
+  true
+}
 
 pub fn App.move_cursor(edit self, right: i8, down: i8) { @cursor = @cursor.shifted(right, down) }
 
 pub fn App.select_player(edit self, player: Player) {
   @player = player
-  @cursor = @play.start.spot(player)
+  @cursor = @play.last_spot(player)
 }
 
-pub fn App.place_player(edit self) { @play.start.place(@player, @cursor) }
+pub fn App.place_player(edit self) {
+  (player, spot) = (@player, @cursor)
+  _ = @change("Not moved", (edit play) => play.start.place(player, spot))
+}
+
+pub fn App.give_ball(edit self) {
+  player = @player
+  _ = @change("The ball stays", (edit play) => play.script.start_ball_with(player))
+}
+
+fn App.draw(edit self, kind: Kind) -> Bool {
+  action = Action { player: @player, kind }
+  @change("Not drawn", (edit play) => play.script.add(action))
+}
+
+// Draws a cut or a dribble.
+pub fn App.draw_run(edit self, kind: Kind) {
+  if @cursor == @play.last_spot(@player) {
+    @notice = "First move the cursor to where {@player} should go."
+    return
+  }
+
+  _ = @draw(kind)
+}
+
+// The receiver is selected, since she usually acts next.
+pub fn App.draw_pass(edit self, to: Player) {
+  @question = none
+  if @draw(:pass(to)) { @select_player(to) }
+}
+
+pub fn App.draw_screen(edit self, teammate: Player) {
+  @question = none
+  if @draw(:screen(Screen { spot: @cursor, teammate })) {
+    @select_player(teammate)
+    @notice = "Now draw the run that {teammate} makes off the screen."
+  }
+}

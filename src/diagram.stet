@@ -31,7 +31,7 @@ const markings = """
   └───────────────────────────────────────────────┘
   """
 
-fn column_of(spot: Spot) -> Int { 2 * (spot.x + court.half_width) + 1 }
+pub fn column_of(spot: Spot) -> Int { 2 * (spot.x + court.half_width) + 1 }
 
 pub fn draw_court(edit frame: Frame) {
   for row, line in markings.lines() { frame.put(1, row, line, Style { dim: true }) }
@@ -46,6 +46,17 @@ pub fn draw_players(edit frame: Frame, formation: Formation, selected: Player?) 
     column = column_of(spot) + if spot.x > 0 { -sharing } else { sharing }
     frame.put(column, spot.y, "{player}", Style { bold: true, reverse: selected == player })
   }
+}
+
+// A small number shows where a player's arrows take her.
+pub fn draw_stop(edit frame: Frame, player: Player, spot: Spot) {
+  frame.put(column_of(spot), spot.y, ["₁", "₂", "₃", "₄", "₅"][player - 1], Style {})
+}
+
+// The player who has the ball is circled.
+pub fn draw_ball(edit frame: Frame, spot: Spot) {
+  frame.put(column_of(spot) - 1, spot.y, "(", Style { bold: true })
+  frame.put(column_of(spot) + 1, spot.y, ")", Style { bold: true })
 }
 
 pub fn draw_cursor(edit frame: Frame, spot: Spot) {

@@ -1,4 +1,34 @@
 // A play, as the coach drew it.
-import ./team { Formation }
+import ./action { Action }
+import ./court { Spot }
+import ./script { Script }
+import ./team { Formation, Player }
 
-pub data Play { start: Formation = Formation.five_out() }
+pub data Play { start: Formation = Formation.five_out(), script: Script = Script.new() }
+
+// The two ends of an action's arrow.
+pub data Route { from: Spot, to: Spot }
+
+// Where a player is after these actions.
+fn spot_after(start: Formation, actions: [Action], player: Player) -> Spot {
+  for _, action in reverse actions {
+    if action.player == player and action.destination() is some(spot) { return spot }
+  }
+
+  start.spot(player)
+}
+
+pub fn Play.route(self, at: Size) -> Route {
+  earlier = @script.actions[..at]
+  action = @script.actions[at]
+  to = match action.kind {
+    :cut(spot) | :dribble(spot) => spot
+    :screen(screen) => screen.spot
+    :pass(receiver) => spot_after(@start, earlier, receiver)
+  }
+
+  Route { from: spot_after(@start, earlier, action.player), to }
+}
+
+// Where a player's next arrow would begin.
+pub fn Play.last_spot(self, player: Player) -> Spot { spot_after(@start, @script.actions, player) }

@@ -1,6 +1,8 @@
 // A Session runs the view with no terminal.
+import extra/tui { Frame }
 import ./court { Spot }
 import ./play { Play }
+import ./samples { basket, cut, dribble, pass }
 
 const up = "\x1b[A"
 const shift_left = "\x1b[1;2D"
@@ -27,4 +29,26 @@ test "a player is placed at the cursor" {
   expect screen_after("5LLjm").contains("[5]")
 }
 
-test "players who share a spot can both be seen" { expect screen_after("2HHhJm3").contains(" 12 ") }
+test "players who share a spot can both be seen" { expect screen_after("2HHhJm3").contains("(12") }
+
+test "a give and go is drawn and listed" {
+  (app, frame) = after("p21KKkkc2jdp1")
+  expect app.play.script.actions
+    == [pass(1, 2), cut(1, basket), dribble(2, Spot { x: 9, y: 10 }), pass(2, 1)]
+  expect frame.text().contains("D 2 passes to 1") and frame.text().contains("Player 1 has the ball")
+}
+
+test "an action that's refused says why, until the next key" {
+  expect screen_after("2kd").contains("Not drawn: 2 can't dribble while 1 has the ball.")
+  expect screen_after("kc").contains("Not drawn: 1 can't cut while she has the ball.")
+  expect screen_after("2c").contains("First move the cursor")
+  expect not screen_after("2kdk").contains("Not drawn")
+  expect app_after("2kdp32c1kc").play == Play {}
+}
+
+test "Esc cancels a question" {
+  expect screen_after("p").contains("1 passes to whom?")
+  expect app_after("p\x1b2").play == Play {}
+}
+
+test "the ball can start with anyone" { expect screen_after("3b1").contains("(3)") }

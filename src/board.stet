@@ -1,0 +1,76 @@
+// The page where the coach draws the play.
+import extra/term_ui as ui
+import extra/tui { Frame, Key, Style }
+import ./app { App }
+import ./arrows { Arrow }
+import ./diagram
+import ./keys { is_typed, pressed_player }
+import ./team { players }
+import ./words
+
+// How many squares the cursor moves with Shift.
+const stride: i8 = 4
+
+table Direction | arrow: Key | letter: Char | capital: Char | dx: i8 | dy: i8 {
+  left          | :left      | 'h'          | 'H'           | -1     | 0
+  down          | :down      | 'j'          | 'J'           | 0      | 1
+  up            | :up        | 'k'          | 'K'           | 0      | -1
+  right         | :right     | 'l'          | 'L'           | 1      | 0
+}
+
+pub const hints = "1-5 player  c cut  d dribble  p pass  s screen  m move  b ball  q quit"
+
+pub fn show(app: App) {
+  ui.canvas(width: :fixed(diagram.columns), (edit frame) => draw_play(edit frame, app))
+  ui.column(width: :fill, () => {
+    has_ball = app.player == app.play.script.last_holder()
+    ui.label("Player {app.player}{if has_ball { " has the ball" } else { "" }}", style: Style {
+      bold: true,
+    })
+
+    ui.label("[ ] {app.cursor.name()}", style: Style { dim: true })
+    ui.separator()
+    for at, action in app.play.script.actions {
+      ui.label("{words.letter(at)} {words.brief(action)}")
+    }
+  })
+}
+
+fn draw_play(edit frame: Frame, app: App) {
+  play = app.play
+  diagram.draw_court(edit frame)
+  arrows.draw(edit frame, List.filled_by(play.script.actions.size, at => arrow_for(app, at)))
+  for player in players {
+    diagram.draw_stop(edit frame, player, play.last_spot(player))
+  }
+
+  diagram.draw_ball(edit frame, play.start.spot(play.script.first_holder))
+  diagram.draw_cursor(edit frame, app.cursor)
+  diagram.draw_players(edit frame, play.start, app.player)
+}
+
+fn arrow_for(app: App, at: Size) -> Arrow {
+  kind = app.play.script.actions[at].kind
+  style = Style { color: arrows.color_of(kind) }
+  Arrow { kind, route: app.play.route(at), label: words.letter(at), style }
+}
+
+pub fn handle_keys(edit app: App) {
+  cursor_keys(edit app)
+  if pressed_player() is some(player) { app.select_player(player) }
+  if is_typed('m') { app.place_player() }
+  if is_typed('b') { app.give_ball() }
+  if is_typed('c') { app.draw_run(:cut(app.cursor)) }
+  if is_typed('d') { app.draw_run(:dribble(app.cursor)) }
+  if is_typed('p') { app.question = :pass_to }
+  if is_typed('s') { app.question = :screen_for }
+}
+
+fn cursor_keys(edit app: App) {
+  for way in Direction.all {
+    if ui.is_pressed(way.arrow) or is_typed(way.letter) { app.move_cursor(way.dx, way.dy) }
+    if ui.is_pressed(way.arrow, mods: :shift) or is_typed(way.capital) {
+      app.move_cursor(stride * way.dx, stride * way.dy)
+    }
+  }
+}

@@ -1,0 +1,9 @@
+import ./samples { basket, cut, drawn, elbow, pass, screen }
+
+test "an arrow begins where the player's last one ended, and a pass goes to where she is by then" {
+  play = Play { script: drawn([screen(2, 3), pass(1, 2), cut(1), pass(2, 1), cut(2)]) }
+  expect play.route(0) == Route { from: play.start.spot(2), to: elbow }
+  expect play.route(1) == Route { from: play.start.spot(1), to: elbow }
+  expect play.route(3) == Route { from: elbow, to: basket }
+  expect play.last_spot(2) == basket and play.last_spot(3) == play.start.spot(3)
+}

@@ -1,0 +1,45 @@
+// How actions and refusals are put to the coach.
+import ./action { Action, Kind }
+import ./script { Fault }
+
+// Players and pictures have numbers, so actions have letters: A to Z, then AA, AB and so on.
+pub fn letter(at: Size) -> Text {
+  last = "{Char(u8('A' + at % 26))}"
+  if at < 26 { last } else { letter(at / 26 - 1) + last }
+}
+
+pub fn brief(action: Action) -> Text {
+  match action.kind {
+    :cut(_) => "{action.player} cuts"
+    :dribble(_) => "{action.player} dribbles"
+    :pass(to) => "{action.player} passes to {to}"
+    :screen(screen) => "{action.player} screens for {screen.teammate}"
+  }
+}
+
+pub fn in_full(action: Action) -> Text {
+  match action.kind {
+    :cut(spot) | :dribble(spot) => "{brief(action)} to {spot.name()}"
+    :screen(screen) => "{brief(action)} at {screen.spot.name()}"
+    :pass(_) => brief(action)
+  }
+}
+
+table verb(kind: Kind) -> Str {
+  :cut(_)     => "cut"
+  :dribble(_) => "dribble"
+  :pass(_)    => "pass"
+  :screen(_)  => "screen"
+}
+
+pub fn refusal(fault: Fault) -> Text {
+  attempt = "{fault.action.player} can't {verb(fault.action.kind)}"
+  match fault.problem {
+    :lacks_ball(holder) => "{attempt} while {holder} has the ball"
+    :has_ball => "{attempt} while she has the ball"
+    :to_herself => "{attempt} without a teammate"
+    :no_such_run => "{attempt} for something that isn't that teammate's cut or dribble"
+  }
+}
+
+expect [0, 25, 26, 27, 701, 702].map(at => letter(at)) == ["A", "Z", "AA", "AB", "ZZ", "AAA"]
