@@ -27,6 +27,9 @@ pub fn Action.receiver(self) -> Player? {
   if @kind is :pass(to) { to } else { none }
 }
 
+// A pass takes up the time of both the passer and the receiver.
+pub fn Action.involves(self, player: Player) -> Bool { @player == player or @receiver() == player }
+
 pub fn Action.screened_run(self) -> Size? {
   if @kind is :screen(screen) { screen.run } else { none }
 }

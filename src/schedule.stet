@@ -1,0 +1,58 @@
+// Splits a play into numbered pictures. Everything in a picture happens at the same time.
+import graph { Graph }
+import ./script { Script }
+import ./team { Player }
+import ./waits { Wait, waits_of }
+
+pub type Picture = Int where it >= 1
+
+// Each list has an item for each action.
+pub type Schedule {
+  pub readonly waits: List<List<Wait>>,
+  // This is none for an action that can never start.
+  pub readonly pictures: List<Picture?>,
+  pub readonly is_in_circle: List<Bool>,
+}
+
+pub fn Schedule.of(script: Script) -> Schedule {
+  waits = List.filled_by(script.actions.size, at => waits_of(script, at))
+  Schedule { waits, pictures: number_pictures(waits), is_in_circle: find_circles(waits) }
+}
+
+// Each picture takes every action whose waits are all in earlier ones.
+fn number_pictures(waits: [List<Wait>]) -> List<Picture?> {
+  var pictures: List<Picture?> = List.filled(waits.size, none), number: Picture = 1
+  loop {
+    is_ready = List.filled_by(waits.size, at => {
+      pictures[at] is none and waits[at].all(wait => pictures[wait.on] is not none)
+    })
+
+    if not is_ready.has(true) { return pictures }
+
+    pictures = List.filled_by(waits.size, at => if is_ready[at] { number } else { pictures[at] })
+    number += 1
+  }
+}
+
+fn find_circles(waits: [List<Wait>]) -> List<Bool> {
+  needs = Graph.of(waits, (edges, its_waits) => edges.add_all(its_waits.map(wait => wait.on)))
+  needs.cycles().map(circle => circle is not none)
+}
+
+pub fn Schedule.picture_count(self) -> Int { @pictures.filter_map(picture => picture).max() else 0 }
+
+pub fn Schedule.has_circle(self) -> Bool { @is_in_circle.has(true) }
+
+// Who has the ball as a picture begins.
+pub fn Schedule.holder_at(self, script: Script, picture: Picture) -> Player {
+  for at, action in reverse script.actions {
+    if action.receiver() is some(to) and @is_done_by(at, picture) { return to }
+  }
+
+  script.first_holder
+}
+
+// Whether an action is finished as a picture begins.
+pub fn Schedule.is_done_by(self, at: Size, picture: Picture) -> Bool {
+  @pictures[at] is some(its_picture) and its_picture < picture
+}
