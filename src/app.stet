@@ -1,19 +1,28 @@
 // The state of the interface, and what the coach can do to it. It knows nothing about the screen.
 import ./action { Action, Kind, Screen }
 import ./court { Spot }
+import ./plan { Plan }
 import ./play { Play }
+import ./schedule { Picture }
 import ./script { Fault }
 import ./team { Player }
 import ./words
+
+pub table Page | title: Str {
+  draw         | "Draw"
+  pictures     | "Pictures"
+}
 
 // What the coach has to say before an action can be drawn.
 pub type Question = pass_to | screen_for
 
 pub type App {
-  pub readonly play: Play,
+  pub readonly plan: Plan,
+  pub readonly page: Page = :draw,
   pub readonly cursor: Spot,
   // The player whose next action is being drawn.
   pub readonly player: Player,
+  pub readonly picture: Picture = 1,
   pub question: Question? = none,
   // A message about the last key.
   pub notice: Text = "",
@@ -21,26 +30,35 @@ pub type App {
 
 pub fn App.new(play: Play) -> App {
   player = play.script.last_holder()
-  App { play, cursor: play.last_spot(player), player }
+  App { plan: Plan.of(play), cursor: play.last_spot(player), player }
 }
 
 // Every change to the play goes through here. Returns false, and says why, if it's refused.
 fn App.change(edit self, refused: Str, apply: fn(edit Play) fails Fault) -> Bool {
-  var changed = @play
+  var changed = copy @plan.play
   apply(edit changed) catch fault {
     @notice = "{refused}: {words.refusal(fault)}."
     return false
   }
 
-  @play = changed
+  @plan = Plan.of(changed)
   true
+}
+
+pub fn App.turn_page(edit self, by: i8) {
+  @page = Page.all[(Int(@page) + by).floor_mod(Page.all.size)]
+  @picture = 1
+}
+
+pub fn App.turn_picture(edit self, by: i8) {
+  @picture = (@picture + by).clamp(1, @plan.schedule.picture_count() + 1)
 }
 
 pub fn App.move_cursor(edit self, right: i8, down: i8) { @cursor = @cursor.shifted(right, down) }
 
 pub fn App.select_player(edit self, player: Player) {
   @player = player
-  @cursor = @play.last_spot(player)
+  @cursor = @plan.play.last_spot(player)
 }
 
 pub fn App.place_player(edit self) {
@@ -60,7 +78,7 @@ fn App.draw(edit self, kind: Kind) -> Bool {
 
 // Draws a cut or a dribble.
 pub fn App.draw_run(edit self, kind: Kind) {
-  if @cursor == @play.last_spot(@player) {
+  if @cursor == @plan.play.last_spot(@player) {
     @notice = "First move the cursor to where {@player} should go."
     return
   }

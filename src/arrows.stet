@@ -3,7 +3,8 @@
 import extra/tui { Color, Frame, Style }
 import ./action { Kind }
 import ./diagram { column_of }
-import ./play { Route }
+import ./play { Play, Route }
+import ./words
 
 pub data Arrow { kind: Kind, route: Route, label: Text, style: Style }
 
@@ -21,6 +22,16 @@ pub table color_of(kind: Kind) -> Color {
   :dribble(_) => :yellow
   :pass(_)    => :cyan
   :screen(_)  => :magenta
+}
+
+pub fn for_action(play: Play, at: Size) -> Arrow {
+  kind = play.script.actions[at].kind
+  Arrow {
+    kind,
+    route: play.route(at),
+    label: words.letter(at),
+    style: Style { color: color_of(kind) },
+  }
 }
 
 fn heading(route: Route) -> Heading {

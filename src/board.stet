@@ -2,7 +2,7 @@
 import extra/term_ui as ui
 import extra/tui { Frame, Key, Style }
 import ./app { App }
-import ./arrows { Arrow }
+import ./arrows
 import ./diagram
 import ./keys { is_typed, pressed_player }
 import ./team { players }
@@ -18,28 +18,28 @@ table Direction | arrow: Key | letter: Char | capital: Char | dx: i8 | dy: i8 {
   right         | :right     | 'l'          | 'L'           | 1      | 0
 }
 
-pub const hints = "1-5 player  c cut  d dribble  p pass  s screen  m move  b ball  q quit"
+pub const hints = "1-5 player  c cut  d dribble  p pass  s screen  m move  b ball  Tab pictures"
 
 pub fn show(app: App) {
   ui.canvas(width: :fixed(diagram.columns), (edit frame) => draw_play(edit frame, app))
   ui.column(width: :fill, () => {
-    has_ball = app.player == app.play.script.last_holder()
+    has_ball = app.player == app.plan.play.script.last_holder()
     ui.label("Player {app.player}{if has_ball { " has the ball" } else { "" }}", style: Style {
       bold: true,
     })
 
     ui.label("[ ] {app.cursor.name()}", style: Style { dim: true })
     ui.separator()
-    for at, action in app.play.script.actions {
+    for at, action in app.plan.play.script.actions {
       ui.label("{words.letter(at)} {words.brief(action)}")
     }
   })
 }
 
 fn draw_play(edit frame: Frame, app: App) {
-  play = app.play
+  play = app.plan.play
   diagram.draw_court(edit frame)
-  arrows.draw(edit frame, List.filled_by(play.script.actions.size, at => arrow_for(app, at)))
+  arrows.draw(edit frame, play.script.positions().map(at => arrows.for_action(play, at)))
   for player in players {
     diagram.draw_stop(edit frame, player, play.last_spot(player))
   }
@@ -47,12 +47,6 @@ fn draw_play(edit frame: Frame, app: App) {
   diagram.draw_ball(edit frame, play.start.spot(play.script.first_holder))
   diagram.draw_cursor(edit frame, app.cursor)
   diagram.draw_players(edit frame, play.start, app.player)
-}
-
-fn arrow_for(app: App, at: Size) -> Arrow {
-  kind = app.play.script.actions[at].kind
-  style = Style { color: arrows.color_of(kind) }
-  Arrow { kind, route: app.play.route(at), label: words.letter(at), style }
 }
 
 pub fn handle_keys(edit app: App) {

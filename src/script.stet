@@ -77,6 +77,8 @@ pub fn Script.of(first_holder: Player, actions: [Action]) -> Script {
   Script { first_holder, actions }
 }
 
+pub fn Script.positions(self) -> List<Size> { List.filled_by(@actions.size, at => at) }
+
 // Who has the ball for the next action that's drawn.
 pub fn Script.last_holder(self) -> Player {
   @actions.filter_map(action => action.receiver()).last() else @first_holder

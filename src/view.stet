@@ -1,9 +1,11 @@
 // The whole screen: a title, a page, a notice and a row of keys.
 import extra/term_ui as ui
 import extra/tui { Style }
-import ./app { App }
+import ./app { App, Page }
 import ./board
+import ./diagram
 import ./keys { is_typed }
+import ./pictures
 import ./questions
 
 // This runs again after every key, so it changes the state only when a key was pressed.
@@ -14,12 +16,40 @@ pub fn show(edit app: App) {
     false
   })
 
-  ui.label(" Play Board", style: Style { bold: true })
-  ui.row(height: :fill, () => board.show(app))
+  title_bar(app)
+  ui.row(height: :fill, () => match app.page {
+    :draw => board.show(app)
+    :pictures => pictures.show(app)
+  })
+
   ui.label(" {app.notice}", style: Style { color: :yellow })
   if app.question is some(question) { return questions.ask(edit app, question) }
 
-  ui.label(" {board.hints}", style: Style { dim: true })
-  board.handle_keys(edit app)
+  ui.label(" {hints(app.page)}", style: Style { dim: true })
+  handle_keys(edit app)
+}
+
+table hints(page: Page) -> Str {
+  :draw     => board.hints
+  :pictures => pictures.hints
+}
+
+fn title_bar(app: App) {
+  ui.row(() => {
+    ui.label(" Play Board", style: Style { bold: true }, width: :fixed(diagram.columns))
+    for page in Page.all {
+      ui.label(" {page.title} ", style: Style { reverse: page == app.page })
+    }
+  })
+}
+
+fn handle_keys(edit app: App) {
+  match app.page {
+    :draw => board.handle_keys(edit app)
+    :pictures => pictures.handle_keys(edit app)
+  }
+
+  if ui.is_pressed(:tab) { app.turn_page(1) }
+  if ui.is_pressed(:tab, mods: :shift) { app.turn_page(-1) }
   if is_typed('q') { ui.quit() }
 }

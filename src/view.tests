@@ -5,6 +5,7 @@ import ./play { Play }
 import ./samples { basket, cut, dribble, pass }
 
 const up = "\x1b[A"
+const give_and_go = "p21KKkkc2jdp1"
 const shift_left = "\x1b[1;2D"
 
 // Returns the state and the screen after these keys are typed on a new play.
@@ -25,15 +26,15 @@ test "arrows and letters move the cursor, and go further with Shift" {
 }
 
 test "a player is placed at the cursor" {
-  expect app_after("5LLjm").play.start.spot(5) == Spot { x: -3, y: 3 }
+  expect app_after("5LLjm").plan.play.start.spot(5) == Spot { x: -3, y: 3 }
   expect screen_after("5LLjm").contains("[5]")
 }
 
 test "players who share a spot can both be seen" { expect screen_after("2HHhJm3").contains("(12") }
 
 test "a give and go is drawn and listed" {
-  (app, frame) = after("p21KKkkc2jdp1")
-  expect app.play.script.actions
+  (app, frame) = after(give_and_go)
+  expect app.plan.play.script.actions
     == [pass(1, 2), cut(1, basket), dribble(2, Spot { x: 9, y: 10 }), pass(2, 1)]
   expect frame.text().contains("D 2 passes to 1") and frame.text().contains("Player 1 has the ball")
 }
@@ -43,12 +44,28 @@ test "an action that's refused says why, until the next key" {
   expect screen_after("kc").contains("Not drawn: 1 can't cut while she has the ball.")
   expect screen_after("2c").contains("First move the cursor")
   expect not screen_after("2kdk").contains("Not drawn")
-  expect app_after("2kdp32c1kc").play == Play {}
+  expect app_after("2kdp32c1kc").plan.play == Play {}
 }
 
 test "Esc cancels a question" {
   expect screen_after("p").contains("1 passes to whom?")
-  expect app_after("p\x1b2").play == Play {}
+  expect app_after("p\x1b2").plan.play == Play {}
 }
 
 test "the ball can start with anyone" { expect screen_after("3b1").contains("(3)") }
+
+test "the pictures show who does what, and who has the ball" {
+  first = screen_after("{give_and_go}\th")
+  expect first.contains("Picture 1 of 3")
+    and first.contains("A: 1 passes to 2.")
+    and first.contains("(1)")
+  second = screen_after("{give_and_go}\tl")
+  expect second.contains("B: 1 cuts to the basket.") and second.contains("C: 2 dribbles")
+  expect second.contains("(2)") and not second.contains("A:")
+}
+
+test "stepping stops at the finish" {
+  lines = screen_after("{give_and_go}\tllllll").lines().map(line => Text(line))
+  expect lines[1].contains("Where everyone ends up") and lines[1 + basket.y].contains("(1)")
+  expect screen_after("{give_and_go}\tllllllh").contains("Picture 3 of 3")
+}

@@ -1,0 +1,40 @@
+// The page that steps through the play's numbered pictures. After the last, it shows the finish.
+import extra/term_ui as ui
+import extra/tui { Frame, Style }
+import ./app { App }
+import ./arrows
+import ./diagram
+import ./keys { is_typed }
+import ./plan { Plan }
+import ./schedule { Picture }
+import ./words
+
+pub const hints = "← → step through the pictures  Tab next page  q quit"
+
+pub fn show(app: App) {
+  (plan, picture) = (app.plan, app.picture)
+  ui.canvas(width: :fixed(diagram.columns), (edit frame) => draw_picture(edit frame, plan, picture))
+  ui.column(width: :fill, gap: 1, () => {
+    count = plan.schedule.picture_count()
+    title = if picture <= count { "Picture {picture} of {count}" } else { "Where everyone ends up" }
+    ui.label(title, style: Style { bold: true })
+    for at in plan.actions_in(picture) {
+      action = plan.actions()[at]
+      style = Style { color: arrows.color_of(action.kind) }
+      ui.text("{words.letter(at)}: {words.in_full(action)}.", style: style)
+    }
+  })
+}
+
+fn draw_picture(edit frame: Frame, plan: Plan, picture: Picture) {
+  formation = plan.formation_at(picture)
+  diagram.draw_court(edit frame)
+  arrows.draw(edit frame, plan.actions_in(picture).map(at => arrows.for_action(plan.play, at)))
+  diagram.draw_ball(edit frame, formation.spot(plan.schedule.holder_at(plan.play.script, picture)))
+  diagram.draw_players(edit frame, formation, none)
+}
+
+pub fn handle_keys(edit app: App) {
+  if ui.is_pressed(:left) or is_typed('h') { app.turn_picture(-1) }
+  if ui.is_pressed(:right) or is_typed('l') or is_typed(' ') { app.turn_picture(1) }
+}
