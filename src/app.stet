@@ -14,7 +14,7 @@ pub table Page | title: Str {
 }
 
 // What the coach has to say before an action can be drawn.
-pub type Question = pass_to | screen_for
+pub type Question = pass_to | screen_for | which_run(teammate: Player)
 
 pub type App {
   pub readonly plan: Plan,
@@ -22,15 +22,24 @@ pub type App {
   pub readonly cursor: Spot,
   // The player whose next action is being drawn.
   pub readonly player: Player,
+  // The action that's highlighted in the list. It's none only if there are no actions.
+  pub readonly selected: Size?,
   pub readonly picture: Picture = 1,
   pub question: Question? = none,
+  // The highlighted answer, if the question has a list of them.
+  pub choice: Size = 0,
   // A message about the last key.
   pub notice: Text = "",
 }
 
 pub fn App.new(play: Play) -> App {
   player = play.script.last_holder()
-  App { plan: Plan.of(play), cursor: play.last_spot(player), player }
+  App {
+    plan: Plan.of(play),
+    cursor: play.last_spot(player),
+    player,
+    selected: play.script.positions().last(),
+  }
 }
 
 // Every change to the play goes through here. Returns false, and says why, if it's refused.
@@ -61,6 +70,12 @@ pub fn App.select_player(edit self, player: Player) {
   @cursor = @plan.play.last_spot(player)
 }
 
+pub fn App.select_action(edit self, by: i8) {
+  @selected = @selected.map(at => (at + by).floor_mod(@plan.actions().size))
+}
+
+pub fn App.ask(edit self, question: Question) { (@question, @choice) = (question, 0) }
+
 pub fn App.place_player(edit self) {
   (player, spot) = (@player, @cursor)
   _ = @change("Not moved", (edit play) => play.start.place(player, spot))
@@ -73,7 +88,9 @@ pub fn App.give_ball(edit self) {
 
 fn App.draw(edit self, kind: Kind) -> Bool {
   action = Action { player: @player, kind }
-  @change("Not drawn", (edit play) => play.script.add(action))
+  is_drawn = @change("Not drawn", (edit play) => play.script.add(action))
+  if is_drawn { @selected = @plan.actions().size - 1 }
+  is_drawn
 }
 
 // Draws a cut or a dribble.
@@ -92,9 +109,18 @@ pub fn App.draw_pass(edit self, to: Player) {
   if @draw(:pass(to)) { @select_player(to) }
 }
 
-pub fn App.draw_screen(edit self, teammate: Player) {
+// If the teammate has runs already, the coach has to say which one the screen is for.
+pub fn App.screen_for(edit self, teammate: Player) {
+  if teammate == @player or @plan.play.script.runs_by(teammate).is_empty() {
+    return @draw_screen(teammate, none)
+  }
+
+  @ask(:which_run(teammate))
+}
+
+pub fn App.draw_screen(edit self, teammate: Player, run: Size?) {
   @question = none
-  if @draw(:screen(Screen { spot: @cursor, teammate })) {
+  if @draw(:screen(Screen { spot: @cursor, teammate, run })) and run is none {
     @select_player(teammate)
     @notice = "Now draw the run that {teammate} makes off the screen."
   }

@@ -3,10 +3,11 @@
 import extra/tui { Color, Frame, Style }
 import ./action { Kind }
 import ./diagram { column_of }
-import ./play { Play, Route }
+import ./plan { Plan }
+import ./play { Route }
 import ./words
 
-pub data Arrow { kind: Kind, route: Route, label: Text, style: Style }
+pub data Arrow { kind: Kind, route: Route, label: Text, style: Style, is_selected: Bool = false }
 
 data Cell { column: Int, row: Int }
 
@@ -17,20 +18,26 @@ table Heading | head: Str | bar: Str {
   down        | "▼"       | "┻"
 }
 
-pub table color_of(kind: Kind) -> Color {
+table color_of(kind: Kind) -> Color {
   :cut(_)     => :green
   :dribble(_) => :yellow
   :pass(_)    => :cyan
   :screen(_)  => :magenta
 }
 
-pub fn for_action(play: Play, at: Size) -> Arrow {
-  kind = play.script.actions[at].kind
+pub const circle_style = Style { color: :white, background: :red, bold: true }
+
+pub fn style_of(plan: Plan, at: Size) -> Style {
+  if plan.schedule.is_in_circle[at] { return circle_style }
+  Style { color: color_of(plan.actions()[at].kind), dim: plan.schedule.pictures[at] is none }
+}
+
+pub fn for_action(plan: Plan, at: Size) -> Arrow {
   Arrow {
-    kind,
-    route: play.route(at),
+    kind: plan.actions()[at].kind,
+    route: plan.play.route(at),
     label: words.letter(at),
-    style: Style { color: color_of(kind) },
+    style: style_of(plan, at),
   }
 }
 
@@ -98,7 +105,11 @@ fn draw_marks(edit frame: Frame, arrow: Arrow) {
   if cells.size >= 3 {
     middle = cells[(cells.size - 1) / 2]
     column = middle.column - arrow.label.size / 2
-    frame.put(column, middle.row, arrow.label, Style { ..arrow.style, bold: true })
+    frame.put(column, middle.row, arrow.label, Style {
+      ..arrow.style,
+      bold: true,
+      reverse: arrow.is_selected,
+    })
   }
 
   way = heading(arrow.route)

@@ -1,12 +1,12 @@
 // The page where the coach draws the play.
 import extra/term_ui as ui
 import extra/tui { Frame, Key, Style }
+import ./action_list
 import ./app { App }
-import ./arrows
+import ./arrows { Arrow }
 import ./diagram
 import ./keys { is_typed, pressed_player }
 import ./team { players }
-import ./words
 
 // How many squares the cursor moves with Shift.
 const stride: i8 = 4
@@ -28,18 +28,17 @@ pub fn show(app: App) {
       bold: true,
     })
 
-    ui.label("[ ] {app.cursor.name()}", style: Style { dim: true })
+    ui.label("at {app.cursor.name()}", style: Style { dim: true })
     ui.separator()
-    for at, action in app.plan.play.script.actions {
-      ui.label("{words.letter(at)} {words.brief(action)}")
-    }
+    action_list.show(app.plan, app.selected)
   })
 }
 
 fn draw_play(edit frame: Frame, app: App) {
   play = app.plan.play
   diagram.draw_court(edit frame)
-  arrows.draw(edit frame, play.script.positions().map(at => arrows.for_action(play, at)))
+  arrows.draw(edit frame, play.script.positions()
+    .map(at => Arrow { ..arrows.for_action(app.plan, at), is_selected: app.selected == at }))
   for player in players {
     diagram.draw_stop(edit frame, player, play.last_spot(player))
   }
@@ -52,12 +51,14 @@ fn draw_play(edit frame: Frame, app: App) {
 pub fn handle_keys(edit app: App) {
   cursor_keys(edit app)
   if pressed_player() is some(player) { app.select_player(player) }
+  if is_typed('[') { app.select_action(-1) }
+  if is_typed(']') { app.select_action(1) }
   if is_typed('m') { app.place_player() }
   if is_typed('b') { app.give_ball() }
   if is_typed('c') { app.draw_run(:cut(app.cursor)) }
   if is_typed('d') { app.draw_run(:dribble(app.cursor)) }
-  if is_typed('p') { app.question = :pass_to }
-  if is_typed('s') { app.question = :screen_for }
+  if is_typed('p') { app.ask(:pass_to) }
+  if is_typed('s') { app.ask(:screen_for) }
 }
 
 fn cursor_keys(edit app: App) {

@@ -19,9 +19,10 @@ pub fn show(app: App) {
     title = if picture <= count { "Picture {picture} of {count}" } else { "Where everyone ends up" }
     ui.label(title, style: Style { bold: true })
     for at in plan.actions_in(picture) {
-      action = plan.actions()[at]
-      style = Style { color: arrows.color_of(action.kind) }
-      ui.text("{words.letter(at)}: {words.in_full(action)}.", style: style)
+      ui.text(
+        "{words.letter(at)}: {words.in_full(plan.actions()[at])}.",
+        style: arrows.style_of(plan, at),
+      )
     }
   })
 }
@@ -29,7 +30,7 @@ pub fn show(app: App) {
 fn draw_picture(edit frame: Frame, plan: Plan, picture: Picture) {
   formation = plan.formation_at(picture)
   diagram.draw_court(edit frame)
-  arrows.draw(edit frame, plan.actions_in(picture).map(at => arrows.for_action(plan.play, at)))
+  arrows.draw(edit frame, plan.actions_in(picture).map(at => arrows.for_action(plan, at)))
   diagram.draw_ball(edit frame, formation.spot(plan.schedule.holder_at(plan.play.script, picture)))
   diagram.draw_players(edit frame, formation, none)
 }

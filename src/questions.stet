@@ -4,12 +4,22 @@ import extra/tui { Style }
 import ./app { App, Question }
 import ./keys { pressed_player }
 import ./team { Player }
+import ./words
+
+const max_answer_rows = 12
 
 pub fn ask(edit app: App, question: Question) {
   match question {
     :pass_to => if ask_player("{app.player} passes to whom?") is some(to) { app.draw_pass(to) }
     :screen_for => if ask_player("{app.player} screens for whom?") is some(teammate) {
-      app.draw_screen(teammate)
+      app.screen_for(teammate)
+    }
+    :which_run(teammate) => {
+      runs = app.plan.play.script.runs_by(teammate).reversed()
+      answers = runs.map(at => line_for(app, at)) + ["Her next run, which isn't drawn yet"]
+      if ask_choice(edit app, "Which run uses the screen?", answers) is some(choice) {
+        app.draw_screen(teammate, runs.get(choice))
+      }
     }
   }
 
@@ -19,4 +29,28 @@ pub fn ask(edit app: App, question: Question) {
 fn ask_player(prompt: Str) -> Player? {
   ui.label(" {prompt} Press 1-5, or Esc to cancel.", style: Style { bold: true })
   pressed_player()
+}
+
+fn line_for(app: App, at: Size) -> Text {
+  "{words.letter(at)} {words.in_full(app.plan.actions()[at])}"
+}
+
+// Returns the answer's position once Enter is pressed.
+fn ask_choice(edit app: App, prompt: Str, answers: [Text]) -> Size? {
+  var chosen: Size? = none
+  ui.label(" ↑ ↓ choose  Enter accept  Esc cancel", style: Style { bold: true })
+  ui.dialog("choice", prompt, width: :fixed(60), () => {
+    rows = min(answers.size, max_answer_rows)
+    app.choice = ui.list(
+      "answers",
+      answers.size,
+      app.choice,
+      height: :fixed(rows),
+      at => ui.label(answers[at]),
+    )
+    if ui.is_pressed(:enter) { chosen = app.choice }
+    if ui.is_pressed(:escape) { app.question = none }
+  })
+
+  chosen
 }

@@ -79,6 +79,10 @@ pub fn Script.of(first_holder: Player, actions: [Action]) -> Script {
 
 pub fn Script.positions(self) -> List<Size> { List.filled_by(@actions.size, at => at) }
 
+pub fn Script.runs_by(self, player: Player) -> List<Size> {
+  @positions().filter(at => @actions[at].is_run() and @actions[at].player == player)
+}
+
 // Who has the ball for the next action that's drawn.
 pub fn Script.last_holder(self) -> Player {
   @actions.filter_map(action => action.receiver()).last() else @first_holder

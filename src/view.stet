@@ -2,11 +2,13 @@
 import extra/term_ui as ui
 import extra/tui { Style }
 import ./app { App, Page }
+import ./arrows
 import ./board
 import ./diagram
 import ./keys { is_typed }
 import ./pictures
 import ./questions
+import ./words
 
 // This runs again after every key, so it changes the state only when a key was pressed.
 pub fn show(edit app: App) {
@@ -22,7 +24,7 @@ pub fn show(edit app: App) {
     :pictures => pictures.show(app)
   })
 
-  ui.label(" {app.notice}", style: Style { color: :yellow })
+  status_line(app)
   if app.question is some(question) { return questions.ask(edit app, question) }
 
   ui.label(" {hints(app.page)}", style: Style { dim: true })
@@ -41,6 +43,14 @@ fn title_bar(app: App) {
       ui.label(" {page.title} ", style: Style { reverse: page == app.page })
     }
   })
+}
+
+fn status_line(app: App) {
+  if app.notice.is_empty() and app.plan.schedule.has_circle() {
+    return ui.label(" {words.circle_warning(app.plan)}", style: arrows.circle_style)
+  }
+
+  ui.label(" {app.notice}", style: Style { color: :yellow })
 }
 
 fn handle_keys(edit app: App) {

@@ -6,7 +6,11 @@ import ./samples { basket, cut, dribble, pass }
 
 const up = "\x1b[A"
 const give_and_go = "p21KKkkc2jdp1"
+const down = "\x1b[B"
 const shift_left = "\x1b[1;2D"
+
+// 2 and 3 both cut, and then each is to screen for the cut that the other has already made.
+const circle = "2Kc3KcLs2\r2Hs3\r"
 
 // Returns the state and the screen after these keys are typed on a new play.
 fn after(keys: Str) -> (App, Frame) {
@@ -68,4 +72,45 @@ test "stepping stops at the finish" {
   lines = screen_after("{give_and_go}\tllllll").lines().map(line => Text(line))
   expect lines[1].contains("Where everyone ends up") and lines[1 + basket.y].contains("(1)")
   expect screen_after("{give_and_go}\tllllllh").contains("Picture 3 of 3")
+}
+
+// Returns the rows of text that have the circle's highlight.
+fn in_red(frame: Frame) -> List<Text> {
+  frame.runs()
+    .map(row => row.filter(run => run.style.background is :red).map(run => run.text).join(""))
+}
+
+test "a screen is for the teammate's next run, or for one that the coach chooses" {
+  expect app_after("5Js2Kc").plan.schedule.pictures == [1, 2]
+  expect screen_after("5Js2").contains("No run uses it yet.")
+  expect screen_after("2KcHc5Js2").contains("Which run uses the screen?")
+  expect app_after("2KcHc5Js2\r").plan.schedule.pictures == [1, 2, 1]
+  expect app_after("2KcHc5Js2{down}\r").plan.schedule.pictures == [2, 3, 1]
+  expect app_after("2KcHc5Js2{down}{down}\r").plan.actions()[2].screened_run() is none
+  expect app_after("2KcHc5Js2\x1b").plan.actions().size == 2
+}
+
+test "the selected action says what it waits for" {
+  expect screen_after(give_and_go).contains("After B: receiver is busy")
+  expect screen_after("{give_and_go}[").contains("After A: 2 is busy")
+  expect app_after("{give_and_go}]").selected == 0
+}
+
+test "a circle is highlighted, and left out of the pictures" {
+  (_, frame) = after("{circle}1p24Hc")
+  red = in_red(frame)
+  expect red.count(row => row.contains("CIRCLE")) == 4
+    and red.any(row => row.trim().ends_with("A B C D"))
+  expect red.any(row => row.contains("┃")) and frame.text().contains("stuck")
+  expect not red.any(row => row.contains("passes") or row.contains("4 cuts"))
+
+  picture = screen_after("{circle}1p24Hc\t")
+  expect picture.contains("Picture 1 of 1")
+    and picture.contains("F: 4 cuts")
+    and not picture.contains("A: ")
+}
+
+test "a long list scrolls to the selected action" {
+  expect screen_after("kdjd".repeat(14)).contains("AB 1 dribbles")
+  expect screen_after("kdjd".repeat(14) + "]").contains(" A 1 dribbles")
 }

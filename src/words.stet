@@ -1,6 +1,8 @@
 // How actions and refusals are put to the coach.
 import ./action { Action, Kind }
+import ./plan { Plan }
 import ./script { Fault }
+import ./waits { Wait }
 
 // Players and pictures have numbers, so actions have letters: A to Z, then AA, AB and so on.
 pub fn letter(at: Size) -> Text {
@@ -23,6 +25,23 @@ pub fn in_full(action: Action) -> Text {
     :screen(screen) => "{brief(action)} at {screen.spot.name()}"
     :pass(_) => brief(action)
   }
+}
+
+// Why an action waits, short enough for one row beside the court.
+pub fn wait(action: Action, cause: Wait) -> Text {
+  why = match cause.reason {
+    :her_turn => "{action.player} is busy"
+    :receiver => "receiver is busy"
+    :screen => "the screen"
+    :holding_screen => "holds her screen"
+  }
+
+  "After {letter(cause.on)}: {why}"
+}
+
+pub fn circle_warning(plan: Plan) -> Text {
+  circle = plan.play.script.positions().filter(at => plan.schedule.is_in_circle[at])
+  "These wait on one another in a circle, so are in no picture: {circle.map(at => letter(at)).join(" ")}"
 }
 
 table verb(kind: Kind) -> Str {

@@ -1,0 +1,55 @@
+// The list of actions beside the board, and what the selected one waits for.
+import extra/term_ui as ui
+import extra/tui { Style }
+import ./arrows
+import ./plan { Plan }
+import ./words
+
+const detail_rows = 7
+
+pub fn show(plan: Plan, selected: Size?) {
+  at = selected else {
+    ui.text(
+      "Press 1-5 to pick a player, move the cursor with the arrow keys, and press c to draw her cut."
+    )
+    return
+  }
+
+  ui.row(style: Style { dim: true }, () => {
+    ui.label("Action", width: :fill)
+    ui.label("Picture")
+  })
+
+  ui.with_size((_, rows) => {
+    count = plan.actions().size
+    first = (at - rows / 2).clamp(0, max(count - rows, 0))
+    for shown in first..min(first + rows, count) { list_row(plan, shown, shown == at) }
+  })
+
+  ui.separator()
+  ui.column(height: :fixed(detail_rows), () => details(plan, at))
+}
+
+fn list_row(plan: Plan, at: Size, is_selected: Bool) {
+  ui.row(style: Style { ..arrows.style_of(plan, at), reverse: is_selected }, () => {
+    ui.label("{words.letter(at)} {words.brief(plan.actions()[at])}", width: :fill)
+    ui.label(timing(plan, at))
+  })
+}
+
+fn timing(plan: Plan, at: Size) -> Text {
+  if plan.schedule.pictures[at] is some(picture) { return "{picture}" }
+  if plan.schedule.is_in_circle[at] { "CIRCLE" } else { "stuck" }
+}
+
+fn details(plan: Plan, at: Size) {
+  action = plan.actions()[at]
+  ui.text("{words.in_full(action)}.", style: Style { bold: true })
+  if action.kind is :screen(screen) {
+    ui.text(
+      if screen.run is some(run) { "It's for {words.letter(run)}." } else { "No run uses it yet." }
+    )
+  }
+
+  for wait in plan.schedule.waits[at] { ui.text(words.wait(action, wait)) }
+}
