@@ -2,7 +2,8 @@
 import ./court { Spot }
 import ./team { Player }
 
-pub data Action { player: Player, kind: Kind }
+// `after` has the actions that the coach has told this one to wait for.
+pub data Action { player: Player, kind: Kind, after: List<Size> = [] }
 
 pub type Kind = cut(Spot) | dribble(Spot) | pass(Player) | screen(Screen)
 

@@ -14,7 +14,7 @@ pub table Page | title: Str {
 }
 
 // What the coach has to say before an action can be drawn.
-pub type Question = pass_to | screen_for | which_run(teammate: Player)
+pub type Question = pass_to | screen_for | which_run(teammate: Player) | wait_for(at: Size)
 
 pub type App {
   pub readonly plan: Plan,
@@ -124,4 +124,14 @@ pub fn App.draw_screen(edit self, teammate: Player, run: Size?) {
     @select_player(teammate)
     @notice = "Now draw the run that {teammate} makes off the screen."
   }
+}
+
+pub fn App.ask_wait(edit self) {
+  if @selected is some(at) and @plan.actions().size > 1 { return @ask(:wait_for(at)) }
+  @notice = "Draw two actions, and then one can wait for the other."
+}
+
+pub fn App.toggle_wait(edit self, at: Size, other: Size) {
+  @question = none
+  _ = @change("Not changed", (edit play) => play.script.toggle_wait(at, other))
 }

@@ -53,6 +53,7 @@ pub fn handle_keys(edit app: App) {
   if pressed_player() is some(player) { app.select_player(player) }
   if is_typed('[') { app.select_action(-1) }
   if is_typed(']') { app.select_action(1) }
+  if is_typed('w') { app.ask_wait() }
   if is_typed('m') { app.place_player() }
   if is_typed('b') { app.give_ball() }
   if is_typed('c') { app.draw_run(:cut(app.cursor)) }

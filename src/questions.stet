@@ -21,6 +21,15 @@ pub fn ask(edit app: App, question: Question) {
         app.draw_screen(teammate, runs.get(choice))
       }
     }
+    :wait_for(at) => {
+      others = app.plan.play.script.positions().filter(other => other != at)
+      after = app.plan.actions()[at].after
+      answers =
+        others.map(other => "[{if after.has(other) { "x" } else { " " }}] {line_for(app, other)}")
+      if ask_choice(edit app, "What must {words.letter(at)} wait for?", answers) is some(choice) {
+        app.toggle_wait(at, others[choice])
+      }
+    }
   }
 
   if ui.is_pressed(:escape) { app.question = none }

@@ -7,7 +7,7 @@ import ./team { Player }
 pub type Script { pub readonly first_holder: Player = 1, pub readonly actions: List<Action> = [] }
   claim is_legal(@first_holder, @actions)
 
-pub type Problem = lacks_ball(holder: Player) | has_ball | to_herself | no_such_run
+pub type Problem = lacks_ball(holder: Player) | has_ball | to_herself | no_such_run | no_such_action
 
 // The first action of a list that breaks a rule.
 pub data Fault { at: Size, action: Action, problem: Problem }
@@ -23,6 +23,7 @@ pub spec fn holder_after(first_holder: Player, actions: [Action], count: Int) ->
 
 // Only the holder dribbles or passes, and she can't cut or screen, which would be traveling.
 pub spec fn is_allowed(action: Action, holder: Player, actions: [Action]) -> Bool {
+  if any other in action.after { other >= actions.size } { return false }
   match action.kind {
     :cut(_) => action.player != holder
     :dribble(_) => action.player == holder
@@ -44,6 +45,7 @@ pub spec fn is_legal(first_holder: Player, actions: [Action]) -> Bool {
 fn problem_with(action: Action, holder: Player, actions: [Action]) -> Problem? {
   claim (result is none) == is_allowed(action, holder, actions)
 
+  if action.after.any(other => other >= actions.size) { return :no_such_action }
   if action.uses_ball() and action.player != holder { return :lacks_ball(holder) }
   if not action.uses_ball() and action.player == holder { return :has_ball }
   if action.receiver() == action.player { return :to_herself }
@@ -104,3 +106,11 @@ pub fn Script.add(edit self, action: Action) {
 }
 
 pub fn Script.start_ball_with(edit self, player: Player) { self = Script.of(player, @actions) }
+
+// Makes one action wait for another, or stops it waiting if it already does.
+pub fn Script.toggle_wait(edit self, at: Size, other: Size) {
+  var actions = copy @actions
+  edit after = actions[at].after
+  if after.has(other) { after.retain(each => each != other) } else { after.push(other) }
+  self = Script.of(@first_holder, actions)
+}

@@ -38,3 +38,7 @@ test "the ball starts with someone else only if the actions still work" {
   expect script.start_ball_with(2) fails Fault { problem: :has_ball, .. }
   expect script.first_holder == 3
 }
+
+test "an action can't wait for one that isn't there" {
+  expect drawn([Action { ..cut(2), after: [1] }]) fails Fault { problem: :no_such_action, .. }
+}

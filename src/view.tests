@@ -114,3 +114,12 @@ test "a long list scrolls to the selected action" {
   expect screen_after("kdjd".repeat(14)).contains("AB 1 dribbles")
   expect screen_after("kdjd".repeat(14) + "]").contains(" A 1 dribbles")
 }
+
+test "the coach can make an action wait for another, and take that back" {
+  expect app_after("2Kc3Kcw\r").plan.schedule.pictures == [1, 2]
+  expect screen_after("2Kc3Kcw\r").contains("After A: you said so")
+  expect screen_after("2Kc3Kcw\rw").contains("[x] A 2 cuts")
+  expect app_after("2Kc3Kcw\rw\r").plan.schedule.pictures == [1, 1]
+  expect app_after("2Kc3Kcw\r[w\r").plan.schedule.is_in_circle == [true, true]
+  expect screen_after(each("w", "2Kcw")).contains("Draw two actions")
+}

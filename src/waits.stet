@@ -12,6 +12,8 @@ pub type Reason =
   | screen
   // She has set a screen for this run, and can't leave until it's used.
   | holding_screen
+  // The coach said so.
+  | coach
 
 // `on` is the position of the action that has to be finished first.
 pub data Wait { on: Size, reason: Reason }
@@ -39,6 +41,8 @@ pub fn waits_of(script: Script, at: Size) -> List<Wait> {
   if previous_move(actions, at) is some(move) and actions[move].screened_run() is some(on) {
     waits.push(Wait { on, reason: :holding_screen })
   }
+
+  for on in action.after { waits.push(Wait { on, reason: :coach }) }
 
   waits
 }

@@ -34,6 +34,7 @@ pub fn wait(action: Action, cause: Wait) -> Text {
     :receiver => "receiver is busy"
     :screen => "the screen"
     :holding_screen => "holds her screen"
+    :coach => "you said so"
   }
 
   "After {letter(cause.on)}: {why}"
@@ -58,6 +59,7 @@ pub fn refusal(fault: Fault) -> Text {
     :has_ball => "{attempt} while she has the ball"
     :to_herself => "{attempt} without a teammate"
     :no_such_run => "{attempt} for something that isn't that teammate's cut or dribble"
+    :no_such_action => "{attempt} after an action that isn't there"
   }
 }
 
