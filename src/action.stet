@@ -34,3 +34,19 @@ pub fn Action.involves(self, player: Player) -> Bool { @player == player or @rec
 pub fn Action.screened_run(self) -> Size? {
   if @kind is :screen(screen) { screen.run } else { none }
 }
+
+// A pass has no destination, so it's left as it is.
+pub fn Action.move_destination(edit self, change: fn(Spot) -> Spot) {
+  match edit @kind {
+    :cut(spot) | :dribble(spot) => spot = change(spot)
+    :screen(screen) => screen.spot = change(screen.spot)
+    :pass(_) => {}
+  }
+}
+
+// Follows the actions that this one refers to, to their new positions. It forgets any that has
+// none.
+pub fn Action.renumber(edit self, new_position: fn(Size) -> Size?) {
+  @after = @after.filter_map(other => new_position(other))
+  if edit @kind is :screen(screen) and screen.run is some(run) { screen.run = new_position(run) }
+}

@@ -28,6 +28,9 @@ pub type App {
   pub question: Question? = none,
   // The highlighted answer, if the question has a list of them.
   pub choice: Size = 0,
+  // Earlier versions of the play, and those that were undone, with the nearest last.
+  past: List<Frozen<Play>> = [],
+  future: List<Frozen<Play>> = [],
   // A message about the last key.
   pub notice: Text = "",
 }
@@ -50,8 +53,31 @@ fn App.change(edit self, refused: Str, apply: fn(edit Play) fails Fault) -> Bool
     return false
   }
 
-  @plan = Plan.of(changed)
+  if changed != @plan.play {
+    @past.push(Frozen.of(@plan.play))
+    @future.clear()
+    @show(changed)
+  }
+
   true
+}
+
+fn App.show(edit self, play: Play) {
+  @plan = Plan.of(play)
+  @picture = 1
+  @selected = play.script.positions().last().map(last => min(@selected else last, last))
+}
+
+pub fn App.undo(edit self) {
+  earlier = @past.pop() else return @notice.add("There's nothing to undo.")
+  @future.push(Frozen.of(@plan.play))
+  @show(earlier)
+}
+
+pub fn App.redo(edit self) {
+  later = @future.pop() else return @notice.add("There's nothing to redo.")
+  @past.push(Frozen.of(@plan.play))
+  @show(later)
 }
 
 pub fn App.turn_page(edit self, by: i8) {
@@ -134,4 +160,28 @@ pub fn App.ask_wait(edit self) {
 pub fn App.toggle_wait(edit self, at: Size, other: Size) {
   @question = none
   _ = @change("Not changed", (edit play) => play.script.toggle_wait(at, other))
+}
+
+pub fn App.erase_action(edit self) {
+  at = @selected else return
+  _ = @change("Not erased", (edit play) => play.script.erase(at))
+}
+
+// Moves the selected action up or down the list.
+pub fn App.reorder_action(edit self, by: i8) {
+  at = @selected else return
+  to = at + by
+  if not (0 <= to < @plan.actions().size) { return }
+  if @change("Not moved", (edit play) => play.script.swap(at, to)) { @selected = to }
+}
+
+// Ends the selected action's arrow at the cursor.
+pub fn App.aim_action(edit self) {
+  at = @selected else return
+  if @plan.actions()[at].destination() is none {
+    return @notice.add("A pass always goes to where its receiver is.")
+  }
+
+  spot = @cursor
+  _ = @change("Not changed", (edit play) => play.script.aim(at, spot))
 }

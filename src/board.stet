@@ -54,6 +54,10 @@ pub fn handle_keys(edit app: App) {
   if is_typed('[') { app.select_action(-1) }
   if is_typed(']') { app.select_action(1) }
   if is_typed('w') { app.ask_wait() }
+  if is_typed('a') { app.aim_action() }
+  if is_typed('<') { app.reorder_action(-1) }
+  if is_typed('>') { app.reorder_action(1) }
+  if is_typed('e') or ui.is_pressed(:delete) { app.erase_action() }
   if is_typed('m') { app.place_player() }
   if is_typed('b') { app.give_ball() }
   if is_typed('c') { app.draw_run(:cut(app.cursor)) }

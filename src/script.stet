@@ -2,6 +2,7 @@
 //
 // Every edit builds a new list and passes it to `Script.of`, so one that's refused changes nothing.
 import ./action { Action }
+import ./court { Spot }
 import ./team { Player }
 
 pub type Script { pub readonly first_holder: Player = 1, pub readonly actions: List<Action> = [] }
@@ -112,5 +113,26 @@ pub fn Script.toggle_wait(edit self, at: Size, other: Size) {
   var actions = copy @actions
   edit after = actions[at].after
   if after.has(other) { after.retain(each => each != other) } else { after.push(other) }
+  self = Script.of(@first_holder, actions)
+}
+
+pub fn Script.aim(edit self, at: Size, spot: Spot) {
+  var actions = copy @actions
+  actions[at].move_destination(_ => spot)
+  self = Script.of(@first_holder, actions)
+}
+
+pub fn Script.erase(edit self, at: Size) { @rearrange(@positions().filter(other => other != at)) }
+
+pub fn Script.swap(edit self, a: Size, b: Size) {
+  var order = @positions()
+  order.swap(a, b)
+  @rearrange(order)
+}
+
+// Keeps just the actions at these positions, in this order.
+fn Script.rearrange(edit self, order: [Size]) {
+  var actions = order.map(at => @actions[at])
+  for edit action in actions { action.renumber(at => order.find(at)) }
   self = Script.of(@first_holder, actions)
 }

@@ -42,3 +42,20 @@ test "the ball starts with someone else only if the actions still work" {
 test "an action can't wait for one that isn't there" {
   expect drawn([Action { ..cut(2), after: [1] }]) fails Fault { problem: :no_such_action, .. }
 }
+
+test "after an erasure or a swap, screens and waits still mean the same actions" {
+  var script = drawn([cut(3), screen(5, 2), cut(2), Action { ..cut(4), after: [0, 2] }])
+  script.erase(0)
+  expect script.actions == [screen(5, 2, 1), cut(2), Action { ..cut(4), after: [1] }]
+  script.swap(0, 1)
+  expect script.actions == [cut(2), screen(5, 2, 0), Action { ..cut(4), after: [0] }]
+  script.erase(0)
+  expect script.actions == [screen(5, 2), cut(4)]
+}
+
+test "a pass can't be erased or moved while later actions need it" {
+  var script = drawn([pass(1, 2), dribble(2)])
+  expect script.erase(0) fails Fault { problem: :lacks_ball(1), .. }
+  expect script.swap(0, 1) fails Fault { problem: :lacks_ball(1), .. }
+  expect script.actions == [pass(1, 2), dribble(2)]
+}

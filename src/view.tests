@@ -123,3 +123,23 @@ test "the coach can make an action wait for another, and take that back" {
   expect app_after("2Kc3Kcw\r[w\r").plan.schedule.is_in_circle == [true, true]
   expect screen_after(each("w", "2Kcw")).contains("Draw two actions")
 }
+
+test "the selected action can be erased, moved in the list and aimed" {
+  expect app_after("{give_and_go}eeee").plan.play == Play {} and app_after("2Kce").selected is none
+  expect screen_after("{give_and_go}]e").contains("Not erased: 1 can't cut while she has the ball.")
+  expect app_after("2Kc3Kc<<").plan.actions().map(action => action.player) == [3, 2]
+  expect app_after("2Kc3Kc<>>").plan.actions().map(action => action.player) == [2, 3]
+  expect app_after("KKdkka").plan.actions() == [dribble(1, basket)]
+  expect screen_after("p2a").contains("A pass always goes to")
+}
+
+test "erasing one action of a circle frees the rest" {
+  expect app_after("{circle}e").plan.schedule.pictures == [3, 1, 2]
+}
+
+test "changes are undone and redone, and refused ones don't count" {
+  expect app_after("{give_and_go}2kduuuu").plan.play == Play {}
+  expect app_after("{give_and_go}uuuuUUUU").plan.play == app_after(give_and_go).plan.play
+  expect screen_after("u").contains("nothing to undo")
+    and screen_after("p2u1p3U").contains("nothing to redo")
+}
