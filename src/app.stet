@@ -129,6 +129,12 @@ pub fn App.draw_run(edit self, kind: Kind) {
   _ = @draw(kind)
 }
 
+// Only the player with the ball can pass, so the coach doesn't have to pick her first.
+pub fn App.ask_pass(edit self) {
+  @player = @plan.play.script.last_holder()
+  @ask(:pass_to)
+}
+
 // The receiver is selected, since she usually acts next.
 pub fn App.draw_pass(edit self, to: Player) {
   @question = none

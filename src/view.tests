@@ -48,7 +48,11 @@ test "an action that's refused says why, until the next key" {
   expect screen_after("kc").contains("Not drawn: 1 can't cut while she has the ball.")
   expect screen_after("2c").contains("First move the cursor")
   expect not screen_after("2kdk").contains("Not drawn")
-  expect app_after("2kdp32c1kc").plan.play == Play {}
+  expect app_after("2kd2c1kcp1").plan.play == Play {}
+}
+
+test "a pass is made by whoever has the ball" {
+  expect app_after("4p3").plan.actions() == [pass(1, 3)]
 }
 
 test "Esc cancels a question" {
