@@ -107,6 +107,11 @@ pub fn App.place_player(edit self) {
   _ = @change("Not moved", (edit play) => play.start.place(player, spot))
 }
 
+pub fn App.toggle_defender(edit self) {
+  spot = @cursor
+  _ = @change("Not placed", (edit play) => play.toggle_defender(spot))
+}
+
 pub fn App.give_ball(edit self) {
   player = @player
   _ = @change("The ball stays", (edit play) => play.script.start_ball_with(player))

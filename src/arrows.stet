@@ -29,14 +29,15 @@ pub const circle_style = Style { color: :white, background: :red, bold: true }
 
 pub fn style_of(plan: Plan, at: Size) -> Style {
   if plan.schedule.is_in_circle[at] { return circle_style }
-  Style { color: color_of(plan.actions()[at].kind), dim: plan.schedule.pictures[at] is none }
+  color: Color = if plan.play.is_risky(at) { :red } else { color_of(plan.actions()[at].kind) }
+  Style { color, dim: plan.schedule.pictures[at] is none }
 }
 
 pub fn for_action(plan: Plan, at: Size) -> Arrow {
   Arrow {
     kind: plan.actions()[at].kind,
     route: plan.play.route(at),
-    label: words.letter(at),
+    label: words.tag(plan.play, at),
     style: style_of(plan, at),
   }
 }

@@ -18,7 +18,7 @@ table Direction | arrow: Key | letter: Char | capital: Char | dx: i8 | dy: i8 {
   right         | :right     | 'l'          | 'L'           | 1      | 0
 }
 
-pub const hints = "1-5 player  c cut  d dribble  p pass  s screen  m move  b ball  Tab pictures"
+pub const hints = "1-5 player  c cut  d dribble  p pass  s screen  x defender  Tab pictures"
 
 pub fn show(app: App) {
   ui.canvas(width: :fixed(diagram.columns), (edit frame) => draw_play(edit frame, app))
@@ -43,6 +43,7 @@ fn draw_play(edit frame: Frame, app: App) {
     diagram.draw_stop(edit frame, player, play.last_spot(player))
   }
 
+  diagram.draw_defenders(edit frame, play.defenders)
   diagram.draw_ball(edit frame, play.start.spot(play.script.first_holder))
   diagram.draw_cursor(edit frame, app.cursor)
   diagram.draw_players(edit frame, play.start, app.player)
@@ -59,6 +60,7 @@ pub fn handle_keys(edit app: App) {
   if is_typed('>') { app.reorder_action(1) }
   if is_typed('e') or ui.is_pressed(:delete) { app.erase_action() }
   if is_typed('m') { app.place_player() }
+  if is_typed('x') { app.toggle_defender() }
   if is_typed('b') { app.give_ball() }
   if is_typed('c') { app.draw_run(:cut(app.cursor)) }
   if is_typed('d') { app.draw_run(:dribble(app.cursor)) }

@@ -36,3 +36,28 @@ table area(from_middle: Int, from_baseline: Int) -> Str {
   0..=4 | _       => "half court"
   _     | _       => "half court on the SIDE"
 }
+
+const feet_per_square = 2
+
+// How far a defender can reach to steal a pass.
+const reach_feet = 3
+
+// Whether a defender can reach any point of the straight line between two spots.
+pub fn can_reach(defender: Spot, from: Spot, to: Spot) -> Bool {
+  (line_x, line_y) = (to.x - from.x, to.y - from.y)
+  (x, y) = (defender.x - from.x, defender.y - from.y)
+  length_squared = line_x * line_x + line_y * line_y
+  along = x * line_x + y * line_y
+  if along <= 0 { return is_in_reach(x * x + y * y, 1) }
+  if along >= length_squared {
+    return is_in_reach((x - line_x) * (x - line_x) + (y - line_y) * (y - line_y), 1)
+  }
+
+  across = x * line_y - y * line_x
+  is_in_reach(across * across, length_squared)
+}
+
+// Takes the square of a distance on the grid as a fraction, so that nothing is rounded.
+fn is_in_reach(numerator: Int, denominator: Int) -> Bool {
+  numerator * feet_per_square * feet_per_square <= reach_feet * reach_feet * denominator
+}

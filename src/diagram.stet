@@ -48,6 +48,12 @@ pub fn draw_players(edit frame: Frame, formation: Formation, selected: Player?) 
   }
 }
 
+pub fn draw_defenders(edit frame: Frame, defenders: [Spot]) {
+  for spot in defenders {
+    frame.put(column_of(spot), spot.y, "X", Style { color: :red, bold: true })
+  }
+}
+
 // A small number shows where a player's arrows take her.
 pub fn draw_stop(edit frame: Frame, player: Player, spot: Spot) {
   frame.put(column_of(spot), spot.y, ["₁", "₂", "₃", "₄", "₅"][player - 1], Style {})

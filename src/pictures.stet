@@ -19,10 +19,9 @@ pub fn show(app: App) {
     title = if picture <= count { "Picture {picture} of {count}" } else { "Where everyone ends up" }
     ui.label(title, style: Style { bold: true })
     for at in plan.actions_in(picture) {
-      ui.text(
-        "{words.letter(at)}: {words.in_full(plan.actions()[at])}.",
-        style: arrows.style_of(plan, at),
-      )
+      warning = if plan.play.is_risky(at) { " {words.too_near}" } else { "" }
+      caption = "{words.letter(at)}: {words.in_full(plan.actions()[at])}.{warning}"
+      ui.text(caption, style: arrows.style_of(plan, at))
     }
   })
 }
@@ -31,6 +30,7 @@ fn draw_picture(edit frame: Frame, plan: Plan, picture: Picture) {
   formation = plan.formation_at(picture)
   diagram.draw_court(edit frame)
   arrows.draw(edit frame, plan.actions_in(picture).map(at => arrows.for_action(plan, at)))
+  diagram.draw_defenders(edit frame, plan.play.defenders)
   diagram.draw_ball(edit frame, formation.spot(plan.schedule.holder_at(plan.play.script, picture)))
   diagram.draw_players(edit frame, formation, none)
 }

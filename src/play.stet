@@ -1,10 +1,14 @@
 // A play, as the coach drew it.
 import ./action { Action }
-import ./court { Spot }
+import ./court { Spot, can_reach }
 import ./script { Script }
 import ./team { Formation, Player }
 
-pub data Play { start: Formation = Formation.five_out(), script: Script = Script.new() }
+pub data Play {
+  start: Formation = Formation.five_out(),
+  script: Script = Script.new(),
+  defenders: List<Spot> = [],
+}
 
 // The two ends of an action's arrow.
 pub data Route { from: Spot, to: Spot }
@@ -32,3 +36,19 @@ pub fn Play.route(self, at: Size) -> Route {
 
 // Where a player's next arrow would begin.
 pub fn Play.last_spot(self, player: Player) -> Spot { spot_after(@start, @script.actions, player) }
+
+// Puts a defender on a spot, or takes away the one who's there.
+pub fn Play.toggle_defender(edit self, spot: Spot) {
+  if @defenders.has(spot) {
+    @defenders.retain(other => other != spot)
+  } else {
+    @defenders.push(spot)
+  }
+}
+
+// Whether an action is a pass that goes too near a defender.
+pub fn Play.is_risky(self, at: Size) -> Bool {
+  if @script.actions[at].receiver() is none { return false }
+  route = @route(at)
+  @defenders.any(defender => can_reach(defender, route.from, route.to))
+}

@@ -40,7 +40,8 @@ test "a give and go is drawn and listed" {
   (app, frame) = after(give_and_go)
   expect app.plan.play.script.actions
     == [pass(1, 2), cut(1, basket), dribble(2, Spot { x: 9, y: 10 }), pass(2, 1)]
-  expect frame.text().contains("D 2 passes to 1") and frame.text().contains("Player 1 has the ball")
+  expect frame.text().contains("D  2 passes to 1")
+    and frame.text().contains("Player 1 has the ball")
 }
 
 test "an action that's refused says why, until the next key" {
@@ -116,7 +117,7 @@ test "a circle is highlighted, and left out of the pictures" {
 
 test "a long list scrolls to the selected action" {
   expect screen_after("kdjd".repeat(14)).contains("AB 1 dribbles")
-  expect screen_after("kdjd".repeat(14) + "]").contains(" A 1 dribbles")
+  expect screen_after("kdjd".repeat(14) + "]").contains(" A  1 dribbles")
 }
 
 test "the coach can make an action wait for another, and take that back" {
@@ -146,4 +147,13 @@ test "changes are undone and redone, and refused ones don't count" {
   expect app_after("{give_and_go}uuuuUUUU").plan.play == app_after(give_and_go).plan.play
   expect screen_after("u").contains("nothing to undo")
     and screen_after("p2u1p3U").contains("nothing to redo")
+}
+
+test "a pass is marked while a defender is near it" {
+  marked = screen_after("p2HJkkx")
+  expect marked.contains("[X]")
+    and marked.contains("A! 1 passes to 2")
+    and marked.contains(words.too_near)
+  expect screen_after("p2HJkkx\t").contains("A: 1 passes to 2. Too near")
+  expect not screen_after(each("p2HJkkxx", "p2HJx")).contains("!")
 }

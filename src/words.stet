@@ -1,6 +1,7 @@
 // How actions and refusals are put to the coach.
 import ./action { Action, Kind }
 import ./plan { Plan }
+import ./play { Play }
 import ./script { Fault }
 import ./waits { Wait }
 
@@ -9,6 +10,13 @@ pub fn letter(at: Size) -> Text {
   last = "{Char(u8('A' + at % 26))}"
   if at < 26 { last } else { letter(at / 26 - 1) + last }
 }
+
+// An action's letter, and a mark if it's a risky pass.
+pub fn tag(play: Play, at: Size) -> Text {
+  letter(at) + if play.is_risky(at) { "!" } else { "" }
+}
+
+pub const too_near = "Too near a defender!"
 
 pub fn brief(action: Action) -> Text {
   match action.kind {
