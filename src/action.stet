@@ -36,12 +36,19 @@ pub fn Action.screened_run(self) -> Size? {
 }
 
 // A pass has no destination, so it's left as it is.
-pub fn Action.move_destination(edit self, change: fn(Spot) -> Spot) {
-  match edit @kind {
-    :cut(spot) | :dribble(spot) => spot = change(spot)
-    :screen(screen) => screen.spot = change(screen.spot)
-    :pass(_) => {}
+pub fn Action.ending_at(self, spot: Spot) -> Action {
+  kind: Kind = match @kind {
+    :cut(_) => :cut(spot)
+    :dribble(_) => :dribble(spot)
+    :screen(screen) => :screen(Screen { ..screen, spot })
+    :pass(to) => :pass(to)
   }
+
+  Action { ..self, kind }
+}
+
+pub fn Action.flipped(self) -> Action {
+  if @destination() is some(spot) { @ending_at(spot.flipped()) } else { self }
 }
 
 // Follows the actions that this one refers to, to their new positions. It forgets any that has

@@ -112,6 +112,11 @@ pub fn App.toggle_defender(edit self) {
   _ = @change("Not placed", (edit play) => play.toggle_defender(spot))
 }
 
+pub fn App.flip(edit self) {
+  _ = @change("Not flipped", (edit play) => play = play.flipped())
+  @cursor = @cursor.flipped()
+}
+
 pub fn App.give_ball(edit self) {
   player = @player
   _ = @change("The ball stays", (edit play) => play.script.start_ball_with(player))

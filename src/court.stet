@@ -16,6 +16,8 @@ pub fn Spot.shifted(self, right: i8, down: i8) -> Spot {
   Spot { x: (@x + right).clamp(-half_width, half_width), y: (@y + down).clamp(0, depth) }
 }
 
+pub fn Spot.flipped(self) -> Spot { Spot { x: -@x, y: @y } }
+
 // What a coach calls this spot. Left and right are those of a player who faces the basket.
 pub fn Spot.name(self) -> Text {
   area(@x.abs(), @y).replace("SIDE", if @x < 0 { "left" } else { "right" })

@@ -49,3 +49,8 @@ test "reach agrees with following the ball" (from: Spot, to: Spot, row: Out) {
     expect if can_reach(defender, from, to) { feet <= 3.001 } else { feet > 3.0 }
   }
 }
+
+test "a flipped spot has the other side's name" {
+  spot = Spot { x: each(1..=half_width), y: each(0..=depth) }
+  expect spot.flipped().name() == spot.name().replace("right", "left")
+}

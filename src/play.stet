@@ -52,3 +52,13 @@ pub fn Play.is_risky(self, at: Size) -> Bool {
   route = @route(at)
   @defenders.any(defender => can_reach(defender, route.from, route.to))
 }
+
+// The same play on the other side of the court.
+pub fn Play.flipped(self) -> Play {
+  Play {
+    ..self,
+    start: @start.flipped(),
+    script: @script.flipped(),
+    defenders: @defenders.map(spot => spot.flipped()),
+  }
+}

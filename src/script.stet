@@ -1,6 +1,6 @@
 // A play's actions, in the order that the coach listed them, and the rule about the ball.
 //
-// Every edit builds a new list and passes it to `Script.of`, so one that's refused changes nothing.
+// An edit that could break a rule passes a new list to `Script.of`, so a refusal changes nothing.
 import ./action { Action }
 import ./court { Spot }
 import ./team { Player }
@@ -118,8 +118,12 @@ pub fn Script.toggle_wait(edit self, at: Size, other: Size) {
 
 pub fn Script.aim(edit self, at: Size, spot: Spot) {
   var actions = copy @actions
-  actions[at].move_destination(_ => spot)
+  actions[at] = actions[at].ending_at(spot)
   self = Script.of(@first_holder, actions)
+}
+
+pub fn Script.flipped(self) -> Script {
+  Script { first_holder: @first_holder, actions: @actions.map(action => action.flipped()) }
 }
 
 pub fn Script.erase(edit self, at: Size) { @rearrange(@positions().filter(other => other != at)) }

@@ -1,4 +1,5 @@
 // The five players, and where they stand.
+import arrays
 import ./court { Spot }
 
 pub type Player = Int where 1 <= it <= 5
@@ -23,3 +24,7 @@ pub fn Formation.five_out() -> Formation {
 pub fn Formation.spot(self, player: Player) -> Spot { @spots[player - 1] }
 
 pub fn Formation.place(edit self, player: Player, spot: Spot) { @spots[player - 1] = spot }
+
+pub fn Formation.flipped(self) -> Formation {
+  Formation { spots: arrays.map(@spots, spot => spot.flipped()) }
+}

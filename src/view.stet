@@ -61,6 +61,7 @@ fn handle_keys(edit app: App) {
 
   if ui.is_pressed(:tab) { app.turn_page(1) }
   if ui.is_pressed(:tab, mods: :shift) { app.turn_page(-1) }
+  if is_typed('f') { app.flip() }
   if is_typed('u') { app.undo() }
   if is_typed('U') { app.redo() }
   if is_typed('q') { ui.quit() }

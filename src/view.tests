@@ -157,3 +157,10 @@ test "a pass is marked while a defender is near it" {
   expect screen_after("p2HJkkx\t").contains("A: 1 passes to 2. Too near")
   expect not screen_after(each("p2HJkkxx", "p2HJx")).contains("!")
 }
+
+test "a play is flipped to the other side, and back" {
+  play = app_after("{give_and_go}2Hxf").plan.play
+  expect play.start.spot(2) == Spot { x: -9, y: 9 } and play.defenders == [Spot { x: -5, y: 10 }]
+  expect play.script.actions[2] == dribble(2, Spot { x: -9, y: 10 })
+  expect screen_after("{give_and_go}ff") == screen_after(give_and_go)
+}
