@@ -11,6 +11,7 @@ import ./words
 pub table Page | title: Str {
   draw         | "Draw"
   pictures     | "Pictures"
+  sheets       | "Sheets"
 }
 
 // What the coach has to say before an action can be drawn.

@@ -37,6 +37,10 @@ pub fn draw_court(edit frame: Frame) {
   for row, line in markings.lines() { frame.put(1, row, line, Style { dim: true }) }
 }
 
+pub fn draw_player(edit frame: Frame, player: Player, spot: Spot) {
+  frame.put(column_of(spot), spot.y, "{player}", Style { bold: true })
+}
+
 pub fn draw_players(edit frame: Frame, formation: Formation, selected: Player?) {
   for player in players {
     spot = formation.spot(player)

@@ -8,6 +8,7 @@ import ./diagram
 import ./keys { is_typed }
 import ./pictures
 import ./questions
+import ./sheets
 import ./words
 
 // This runs again after every key, so it changes the state only when a key was pressed.
@@ -22,6 +23,7 @@ pub fn show(edit app: App) {
   ui.row(height: :fill, () => match app.page {
     :draw => board.show(app)
     :pictures => pictures.show(app)
+    :sheets => sheets.show(app)
   })
 
   status_line(app)
@@ -34,6 +36,7 @@ pub fn show(edit app: App) {
 table hints(page: Page) -> Str {
   :draw     => board.hints
   :pictures => pictures.hints
+  :sheets   => sheets.hints
 }
 
 fn title_bar(app: App) {
@@ -57,6 +60,7 @@ fn handle_keys(edit app: App) {
   match app.page {
     :draw => board.handle_keys(edit app)
     :pictures => pictures.handle_keys(edit app)
+    :sheets => sheets.handle_keys(edit app)
   }
 
   if ui.is_pressed(:tab) { app.turn_page(1) }

@@ -164,3 +164,10 @@ test "a play is flipped to the other side, and back" {
   expect play.script.actions[2] == dribble(2, Spot { x: -9, y: 10 })
   expect screen_after("{give_and_go}ff") == screen_after(give_and_go)
 }
+
+test "a sheet is shown for the chosen player, and a long one scrolls" {
+  expect screen_after("{give_and_go}\t\t2").contains("#1 Catch the pass from 1.")
+  long = "kdjd".repeat(8) + "\t\t"
+  expect not screen_after(long).contains("whole part")
+  expect screen_after(long + down.repeat(40)).contains("whole part")
+}

@@ -53,7 +53,7 @@ pub fn circle_warning(plan: Plan) -> Text {
   "These wait on one another in a circle, so are in no picture: {circle.map(at => letter(at)).join(" ")}"
 }
 
-table verb(kind: Kind) -> Str {
+pub table verb(kind: Kind) -> Str {
   :cut(_)     => "cut"
   :dribble(_) => "dribble"
   :pass(_)    => "pass"

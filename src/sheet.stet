@@ -1,0 +1,95 @@
+// Writes one child's part of the play, in words and as a diagram.
+import extra/tui { Frame }
+import ./arrows { Arrow }
+import ./diagram
+import ./plan { Plan }
+import ./schedule { Picture }
+import ./team { Player }
+import ./waits { Wait }
+import ./words
+
+// One of her actions or catches. `at` is its position in the play's list.
+pub data Job { at: Size, picture: Picture }
+
+// Her jobs, in the order that she does them.
+pub fn jobs(plan: Plan, player: Player) -> List<Job> {
+  var found = List<Job>()
+  for at, action in plan.actions() {
+    if action.involves(player) and plan.schedule.pictures[at] is some(picture) {
+      found.push(Job { at, picture })
+    }
+  }
+
+  found
+}
+
+pub fn heading(player: Player) -> Text { "Player {player}" }
+
+pub fn paragraphs(plan: Plan, player: Player) -> List<Text> {
+  ball = if plan.play.script.first_holder == player { ", with the ball" } else { "" }
+  start = "Start at {plan.play.start.spot(player).name()}{ball}."
+  steps = jobs(plan, player).map(job => "#{job.picture} {instruction(plan, player, job.at)}")
+  ending = if plan.schedule.has_circle() {
+    "The play isn't finished, so there may be more."
+  } else if steps.is_empty() {
+    "Stay there, and be ready."
+  } else {
+    "That's your whole part."
+  }
+
+  [start] + steps + [ending]
+}
+
+fn instruction(plan: Plan, player: Player, at: Size) -> Text {
+  action = plan.actions()[at]
+  if action.player != player { return "Catch the pass from {action.player}." }
+
+  var sentences = List<Text>()
+  for wait in plan.schedule.waits[at] {
+    if cue(plan, player, wait) is some(sentence) { sentences.push_unique(sentence) }
+  }
+
+  place = plan.play.route(at).to.name()
+  sentences.push(match action.kind {
+    :cut(_) => "Cut to {place}."
+    :dribble(_) => "Dribble to {place}."
+    :pass(to) => "Pass to {to} at {place}."
+    :screen(screen) => "Set a screen for {screen.teammate} at {place}, and stand still."
+  })
+
+  if plan.play.is_risky(at) { sentences.push("Careful: a defender is near.") }
+  sentences.join(" ")
+}
+
+// What she watches for before she goes. Her own earlier jobs need no cue.
+fn cue(plan: Plan, player: Player, wait: Wait) -> Text? {
+  other = plan.actions()[wait.on]
+  if other.involves(player) { return none }
+
+  match wait.reason {
+    :screen => "Wait for {other.player} to set your screen at {plan.play.route(wait.on).to.name()}."
+    :holding_screen => "Wait for {other.player} to use your screen."
+    :her_turn | :receiver | :coach => "Wait for {other.player} to {words.verb(other.kind)}."
+  }
+}
+
+// Draws her own arrows and the passes to her, each with the number of its picture.
+pub fn draw(edit frame: Frame, plan: Plan, player: Player) {
+  her_jobs = jobs(plan, player)
+  diagram.draw_court(edit frame)
+  arrows.draw(edit frame, her_jobs.map(job => Arrow {
+    ..arrows.for_action(plan, job.at),
+    label: "#{job.picture}",
+  }))
+
+  for job in her_jobs {
+    (action, route) = (plan.actions()[job.at], plan.play.route(job.at))
+    diagram.draw_stop(edit frame, action.player, route.from)
+    diagram.draw_stop(edit frame, action.receiver() else action.player, route.to)
+  }
+
+  start = plan.play.start.spot(player)
+  diagram.draw_defenders(edit frame, plan.play.defenders)
+  if plan.play.script.first_holder == player { diagram.draw_ball(edit frame, start) }
+  diagram.draw_player(edit frame, player, start)
+}
