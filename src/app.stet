@@ -1,11 +1,12 @@
 // The state of the interface, and what the coach can do to it. It knows nothing about the screen.
+import unicode
 import ./action { Action, Kind, Screen }
 import ./court { Spot }
 import ./plan { Plan }
 import ./play { Play }
 import ./schedule { Picture }
 import ./script { Fault }
-import ./team { Player }
+import ./team { Name, Player }
 import ./words
 
 pub table Page | title: Str {
@@ -14,8 +15,14 @@ pub table Page | title: Str {
   sheets       | "Sheets"
 }
 
-// What the coach has to say before an action can be drawn.
-pub type Question = pass_to | screen_for | which_run(teammate: Player) | wait_for(at: Size)
+// What the coach has to say to finish a command.
+pub type Question =
+  | pass_to
+  | screen_for
+  | which_run(teammate: Player)
+  | wait_for(at: Size)
+  | name
+  | title
 
 pub type App {
   pub readonly plan: Plan,
@@ -29,6 +36,8 @@ pub type App {
   pub question: Question? = none,
   // The highlighted answer, if the question has a list of them.
   pub choice: Size = 0,
+  // The answer so far, if it has to be typed.
+  pub typed: Text = "",
   // Earlier versions of the play, and those that were undone, with the nearest last.
   past: List<Frozen<Play>> = [],
   future: List<Frozen<Play>> = [],
@@ -201,4 +210,22 @@ pub fn App.aim_action(edit self) {
 
   spot = @cursor
   _ = @change("Not changed", (edit play) => play.script.aim(at, spot))
+}
+
+pub fn App.ask_name(edit self) { (@question, @typed) = (:name, @plan.play.name_of(@player)) }
+
+pub fn App.ask_title(edit self) { (@question, @typed) = (:title, @plan.play.title) }
+
+pub fn App.accept_name(edit self) {
+  player = @player
+  @accept_typed((edit play, name) => play.names[player - 1] = name)
+}
+
+pub fn App.accept_title(edit self) { @accept_typed((edit play, title) => play.title = title) }
+
+fn App.accept_typed(edit self, store: fn(edit Play, Name)) {
+  name = Name.of(Text(unicode.trim(@typed)))
+    else return @notice.add("A name can't have a tab or another control character.")
+  @question = none
+  _ = @change("Not named", (edit play) => store(edit play, name))
 }

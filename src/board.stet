@@ -7,6 +7,7 @@ import ./arrows { Arrow }
 import ./diagram
 import ./keys { is_typed, pressed_player }
 import ./team { players }
+import ./words
 
 // How many squares the cursor moves with Shift.
 const stride: i8 = 4
@@ -23,9 +24,9 @@ pub const hints = "1-5 player  c cut  d dribble  p pass  s screen  x defender  T
 pub fn show(app: App) {
   ui.canvas(width: :fixed(diagram.columns), (edit frame) => draw_play(edit frame, app))
   ui.column(width: :fill, () => {
-    has_ball = app.player == app.plan.play.script.last_holder()
-    ui.label("Player {app.player}{if has_ball { " has the ball" } else { "" }}", style: Style {
-      bold: true,
+    ui.row(gap: 1, style: Style { bold: true }, () => {
+      ui.label(words.player_heading(app.plan.play, app.player))
+      if app.player == app.plan.play.script.last_holder() { ui.label("has the ball") }
     })
 
     ui.label("at {app.cursor.name()}", style: Style { dim: true })
@@ -61,6 +62,8 @@ pub fn handle_keys(edit app: App) {
   if is_typed('e') or ui.is_pressed(:delete) { app.erase_action() }
   if is_typed('m') { app.place_player() }
   if is_typed('x') { app.toggle_defender() }
+  if is_typed('n') { app.ask_name() }
+  if is_typed('t') { app.ask_title() }
   if is_typed('b') { app.give_ball() }
   if is_typed('c') { app.draw_run(:cut(app.cursor)) }
   if is_typed('d') { app.draw_run(:dribble(app.cursor)) }

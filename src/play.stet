@@ -2,9 +2,11 @@
 import ./action { Action }
 import ./court { Spot, can_reach }
 import ./script { Script }
-import ./team { Formation, Player }
+import ./team { Formation, Name, Player }
 
 pub data Play {
+  title: Name = "",
+  names: [Name; 5] = ["", "", "", "", ""],
   start: Formation = Formation.five_out(),
   script: Script = Script.new(),
   defenders: List<Spot> = [],
@@ -12,6 +14,8 @@ pub data Play {
 
 // The two ends of an action's arrow.
 pub data Route { from: Spot, to: Spot }
+
+pub fn Play.name_of(self, player: Player) -> Name { @names[player - 1] }
 
 // Where a player is after these actions.
 fn spot_after(start: Formation, actions: [Action], player: Player) -> Spot {

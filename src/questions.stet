@@ -21,6 +21,8 @@ pub fn ask(edit app: App, question: Question) {
         app.draw_screen(teammate, runs.get(choice))
       }
     }
+    :name => if ask_text(edit app, "Player {app.player}'s name:") { app.accept_name() }
+    :title => if ask_text(edit app, "The play's title:") { app.accept_title() }
     :wait_for(at) => {
       others = app.plan.play.script.positions().filter(other => other != at)
       after = app.plan.actions()[at].after
@@ -38,6 +40,17 @@ pub fn ask(edit app: App, question: Question) {
 fn ask_player(prompt: Str) -> Player? {
   ui.label(" {prompt} Press 1-5, or Esc to cancel.", style: Style { bold: true })
   pressed_player()
+}
+
+// Returns true when Enter is pressed.
+fn ask_text(edit app: App, prompt: Str) -> Bool {
+  var is_entered = false
+  ui.row(gap: 1, () => {
+    ui.label(" {prompt}", style: Style { bold: true })
+    is_entered = ui.text_input("typed", edit app.typed)
+  })
+
+  is_entered
 }
 
 fn line_for(app: App, at: Size) -> Text {

@@ -6,7 +6,7 @@ import ./plan { Plan }
 import ./schedule { Picture }
 import ./team { Player }
 import ./waits { Wait }
-import ./words
+import ./words { who }
 
 // One of her actions or catches. `at` is its position in the play's list.
 pub data Job { at: Size, picture: Picture }
@@ -22,8 +22,6 @@ pub fn jobs(plan: Plan, player: Player) -> List<Job> {
 
   found
 }
-
-pub fn heading(player: Player) -> Text { "Player {player}" }
 
 pub fn paragraphs(plan: Plan, player: Player) -> List<Text> {
   ball = if plan.play.script.first_holder == player { ", with the ball" } else { "" }
@@ -42,7 +40,9 @@ pub fn paragraphs(plan: Plan, player: Player) -> List<Text> {
 
 fn instruction(plan: Plan, player: Player, at: Size) -> Text {
   action = plan.actions()[at]
-  if action.player != player { return "Catch the pass from {action.player}." }
+  if action.player != player {
+    return "Catch the pass from {who(plan.play, action.player)}."
+  }
 
   var sentences = List<Text>()
   for wait in plan.schedule.waits[at] {
@@ -53,8 +53,9 @@ fn instruction(plan: Plan, player: Player, at: Size) -> Text {
   sentences.push(match action.kind {
     :cut(_) => "Cut to {place}."
     :dribble(_) => "Dribble to {place}."
-    :pass(to) => "Pass to {to} at {place}."
-    :screen(screen) => "Set a screen for {screen.teammate} at {place}, and stand still."
+    :pass(to) => "Pass to {who(plan.play, to)} at {place}."
+    :screen(screen) =>
+      "Set a screen for {who(plan.play, screen.teammate)} at {place}, and stand still."
   })
 
   if plan.play.is_risky(at) { sentences.push("Careful: a defender is near.") }
@@ -66,10 +67,11 @@ fn cue(plan: Plan, player: Player, wait: Wait) -> Text? {
   other = plan.actions()[wait.on]
   if other.involves(player) { return none }
 
+  teammate = who(plan.play, other.player)
   match wait.reason {
-    :screen => "Wait for {other.player} to set your screen at {plan.play.route(wait.on).to.name()}."
-    :holding_screen => "Wait for {other.player} to use your screen."
-    :her_turn | :receiver | :coach => "Wait for {other.player} to {words.verb(other.kind)}."
+    :screen => "Wait for {teammate} to set your screen at {plan.play.route(wait.on).to.name()}."
+    :holding_screen => "Wait for {teammate} to use your screen."
+    :her_turn | :receiver | :coach => "Wait for {teammate} to {words.verb(other.kind)}."
   }
 }
 

@@ -5,6 +5,7 @@ import ./app { App }
 import ./diagram
 import ./keys { is_typed, pressed_player }
 import ./sheet
+import ./words
 
 pub const hints = "1-5 player  ↑ ↓ scroll  Tab next page  q quit"
 
@@ -14,7 +15,7 @@ pub fn show(app: App) {
     (edit frame) => sheet.draw(edit frame, app.plan, app.player),
   )
   ui.column(width: :fill, gap: 1, () => {
-    ui.text(sheet.heading(app.player), style: Style { bold: true })
+    ui.text(words.player_heading(app.plan.play, app.player), style: Style { bold: true })
     ui.scroll(scroll_name(app), takes_focus: false, () => {
       ui.text(sheet.paragraphs(app.plan, app.player).join("\n\n"))
     })

@@ -6,6 +6,10 @@ pub type Player = Int where 1 <= it <= 5
 
 pub const players: [Player; 5] = [1, 2, 3, 4, 5]
 
+// A player's name or a play's title, which may be empty. It's written to the sheets as it is.
+pub type Name = Text
+  where not it.chars.any(char => Int(char) is 0..=31 | 127..=159), "can't have control characters"
+
 pub data Formation { spots: [Spot; 5] }
 
 // Everyone is outside the three-point line.

@@ -41,7 +41,12 @@ table hints(page: Page) -> Str {
 
 fn title_bar(app: App) {
   ui.row(() => {
-    ui.label(" Play Board", style: Style { bold: true }, width: :fixed(diagram.columns))
+    title = app.plan.play.title
+    ui.label(
+      " {if title.is_empty() { "Play Board" } else { title }}",
+      style: Style { bold: true },
+      width: :fixed(diagram.columns),
+    )
     for page in Page.all {
       ui.label(" {page.title} ", style: Style { reverse: page == app.page })
     }

@@ -171,3 +171,17 @@ test "a sheet is shown for the chosen player, and a long one scrolls" {
   expect not screen_after(long).contains("whole part")
   expect screen_after(long + down.repeat(40)).contains("whole part")
 }
+
+test "players and the play can be named, and the sheets use the names" {
+  screen = screen_after("tQuick cut\r2n Zoë \r1nAva\rp2\t\t1")
+  expect screen.contains("Quick cut")
+    and screen.contains("Player 1 Ava")
+    and screen.contains("Pass to Zoë (2)")
+  expect app_after("nAva\rn\x7f\x7fmy\r").plan.play.name_of(1) == "Amy"
+  expect app_after("nAva\x1b").plan.play == Play {}
+}
+
+test "a pasted tab is refused in a name" {
+  (app, frame) = after("n\x1b[200~A\tB\x1b[201~\r")
+  expect app.plan.play == Play {} and frame.text().contains("can't have a tab")
+}

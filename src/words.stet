@@ -3,6 +3,7 @@ import ./action { Action, Kind }
 import ./plan { Plan }
 import ./play { Play }
 import ./script { Fault }
+import ./team { Player }
 import ./waits { Wait }
 
 // Players and pictures have numbers, so actions have letters: A to Z, then AA, AB and so on.
@@ -17,6 +18,16 @@ pub fn tag(play: Play, at: Size) -> Text {
 }
 
 pub const too_near = "Too near a defender!"
+
+// Her name and number, or just her number if she has no name.
+pub fn who(play: Play, player: Player) -> Text {
+  name = play.name_of(player)
+  if name.is_empty() { "{player}" } else { "{name} ({player})" }
+}
+
+pub fn player_heading(play: Play, player: Player) -> Text {
+  "Player {player} {play.name_of(player)}".trim_end()
+}
 
 pub fn brief(action: Action) -> Text {
   match action.kind {
