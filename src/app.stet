@@ -43,6 +43,8 @@ pub type App {
   future: List<Frozen<Play>> = [],
   // A message about the last key.
   pub notice: Text = "",
+  // Why the file is out of date, if a save has failed.
+  pub save_problem: Text = "",
 }
 
 pub fn App.new(play: Play) -> App {

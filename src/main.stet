@@ -1,26 +1,49 @@
-// playboard
+// playboard [FILE]
 //
-// Shows the board on the terminal until the coach quits.
+// Shows the board on the terminal until the coach quits, and saves the play as it changes.
 import cli
 import io
 import screen_io { ScreenIo }
+import system
 import terminal
 import extra/term_ui as ui
 import ./app { App }
-import ./play { Play }
+import ./play_file { NotAPlay }
+import ./storage { Storage }
 import ./view
 
-// Draws a basketball play.
-data Options is cli.Cli {}
+// Draws a basketball play, and works out each player's job.
+data Options {
+  file: cli.File?,  // where the play is kept (play.json by default)
+}
+
+Options is cli.Cli { file as "FILE" }
 
 // How long the program has to finish after a signal such as SIGTERM.
 const time_to_stop = 5s
+const save_delay = 250ms
+
+// Without Alt keys, Esc and a quick second key are read as two keys.
+const screen_options = ui.Options { uses_mouse: false, uses_alt: false }
+
+type State { app: App, storage: Storage }
+
+// After a failure the coach can go on drawing, and the save is tried again.
+fn autosave(edit state: State) {
+  play = state.app.plan.play
+  if state.storage.is_behind(play) and ui.every("save", save_delay) {
+    state.storage.save(play) catch e { state.app.save_problem = "{e}" }
+  }
+
+  if not state.storage.is_behind(play) { state.app.save_problem.clear() }
+}
 
 // Takes over the terminal, runs the view until it ends, and then puts the terminal back.
-fn run_on_screen(edit app: App) -> ui.Ending {
+fn run_on_screen(edit state: State) -> ui.Ending {
   (ending, received) = terminal.full_screen(time_to_stop, screen => with ScreenIo = screen.io() {
-    ui.run(edit app, (edit draft, edit provider) => with ui.View = edit provider {
-      view.show(edit draft)
+    ui.run(edit state, screen_options, (edit draft, edit provider) => with ui.View = edit provider {
+      autosave(edit draft)
+      view.show(edit draft.app)
     })
   })
 
@@ -30,10 +53,24 @@ fn run_on_screen(edit app: App) -> ui.Ending {
 }
 
 fn main() -> u8 {
-  _ = cli.read<Options>("playboard") catch e { return cli.report(e) }
-  var app = App.new(Play {})
-  ending = run_on_screen(edit app) catch e {
+  options = cli.read<Options>("playboard") catch e { return cli.report(e) }
+  path: Path = if options.file is some(file) { file.path() } else { "play.json" }
+  storage = Storage.open(path) catch e {
+    return match e {
+      io.Error(problem) => io.report(1, "playboard: can't read the play: {problem}")
+      NotAPlay(problem) =>
+        io.report(1, "playboard: that file isn't a play: {system.unquoted_line(problem.reason)}")
+    }
+  }
+
+  var state = State { app: App.new(storage.saved), storage }
+  ending = run_on_screen(edit state) catch e {
     return io.report(1, "playboard: can't use the terminal: {e}")
+  }
+
+  state.storage.save(state.app.plan.play) catch e {
+    Console.print(play_file.encode(state.app.plan.play).utf8_lossy())
+    return io.report(1, "playboard: the play wasn't saved, so it's printed above: {e}")
   }
 
   match ending {

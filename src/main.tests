@@ -1,38 +1,121 @@
-// These tests run the real main on a fake terminal. Time is simulated, so waiting takes no time.
-import sockets { FakeSignals }
-import system { FakeEnv, FakeLog, FakeStdin, FakeStdout }
-import unix { FakeTerminal }
+// These tests run the real main on a simulated machine, where waiting takes no time.
+import extra/tui
+import server/scenarios {
+  HostProcess, becomes_true, main_host, read_file, run_command, start_command, write_file,
+}
+import ./action { Action }
+import ./samples { pass }
 
-with Env = FakeEnv.new(),
-  Log = FakeLog.new(),
-  Signals = FakeSignals.new(),
-  Stdin = FakeStdin { input: [], stays_open: true },
-  Stdout, Console = FakeStdout.new(),
-  Terminal = FakeTerminal.new()
-
-test "q quits, and the terminal is put back" {
-  // If the q were lost, the program would rightly keep running.
-  run_as_written()
-  Stdin.after(1s, "2")
-  Stdin.after(2s, "q")
-  expect main() == 0 and Terminal.mode is :normal
-  expect Stdout.out.contains("Player")
+fn screen(board: HostProcess) -> Text {
+  var pane = tui.Pane.new(80, 24, 0)
+  _ = pane.push(board.terminal_output().bytes)
+  pane.frame(0).text()
 }
 
-test "Ctrl-C isn't a success" {
-  run_as_written()
-  Stdin.after(1s, "\x03")
-  expect main() == 130
+// Types the keys, and waits for the screen to show the text.
+fn press(board: HostProcess, keys: Str, expected: Str) {
+  board.type_text(keys)
+  expect becomes_true(2s, () => screen(board).contains(expected))
 }
 
-test "the terminal is put back after SIGTERM" {
-  run_as_written()  // If the signal were lost, the program would rightly keep running.
-  Signals.after(1s, :term)
-  _ = main()
-  expect Terminal.mode is :normal and Signals.exit_signal == :term
+fn open_board(arguments: Str = "") -> HostProcess {
+  board = start_command(arguments, has_terminal: true)
+  press(board, "", "Pictures")
+  board
 }
 
-test "it says so if there's no terminal" {
-  Terminal.attached = false
-  expect main() == 1 and Log.lines.any(line => line.contains("can't use the terminal"))
+fn quit(board: HostProcess) -> Int? {
+  board.type_text("q")
+  board.wait_for_exit(2s)
+}
+
+fn saved_actions(path: Str = "play.json") -> List<Action> {
+  contents = read_file(path) else return []
+  play_file.decode(contents).script.actions
+}
+
+test "a play is saved, and is there the next time" with scenarios {
+  scenarios.run(main, autostart: false, () => {
+    first = open_board("flex.json")
+    first.type_text("p2")
+    expect quit(first) == 0 and saved_actions("flex.json") == [pass(1, 2)]
+
+    second = open_board("flex.json")
+    press(second, "p3", "B  2 passes to 3")
+    expect quit(second) == 0
+  })
+}
+
+test "looking at an empty board makes no file" with scenarios {
+  scenarios.run(main, autostart: false, () => {
+    expect quit(open_board()) == 0 and read_file("play.json") is none
+  })
+}
+
+test "a change is saved within a second, without quitting" with scenarios {
+  scenarios.run(main, autostart: false, () => {
+    board = open_board()
+    board.type_text("p2")
+    expect becomes_true(1s, () => saved_actions() == [pass(1, 2)])
+    board.signal(:kill)
+  })
+}
+
+test "the last change is saved after Ctrl-C or a signal" with scenarios {
+  scenarios.run(main, autostart: false, () => {
+    first = open_board()
+    first.type_text("p2\x03")
+    expect first.wait_for_exit(2s) == 130 and saved_actions() == [pass(1, 2)]
+
+    second = open_board()
+    press(second, "p3", "2 passes to 3")
+    second.signal(each(:term, :hup))
+    _ = second.wait_for_exit(2s)
+    expect saved_actions() == [pass(1, 2), pass(2, 3)]
+  })
+}
+
+test "of two boards on one file, the one that can't save says so and prints its play"
+    with scenarios {
+  scenarios.run(main, autostart: false, () => {
+    boards = [open_board(), open_board()]
+    boards[0].type_text("p2")
+    boards[1].type_text("p3")
+    expect becomes_true(
+      2s,
+      () => boards.any(board => screen(board).contains("another program has changed")),
+    )
+
+    winner = if saved_actions() == [pass(1, 2)] { 0 } else { 1 }
+    expect quit(boards[1 - winner]) == 1 and quit(boards[winner]) == 0
+    expect saved_actions() == [pass(1, 2 + winner)]
+    expect boards[1 - winner].terminal_output().contains("\"pass\": {3 - winner}")
+  })
+}
+
+test "a full disk is reported, and the play is saved once there's room" with scenarios {
+  scenarios.run(main, autostart: false, () => {
+    board = open_board()
+    main_host().edit_disk(disk => disk.free_bytes = 0)
+    press(board, "p2", "Not saved")
+    main_host().edit_disk(disk => disk.free_bytes = 1_000_000)
+    expect becomes_true(2s, () => not screen(board).contains("Not saved"))
+    expect saved_actions() == [pass(1, 2)] and quit(board) == 0
+  })
+}
+
+test "a file that isn't a play is left alone" with scenarios {
+  scenarios.run(main, autostart: false, () => {
+    write_file("list.txt", "milk")
+    result = run_command("list.txt")
+    expect result.exit_code == 1 and result.stderr.contains("that file isn't a play")
+    expect read_file("list.txt") == "milk"
+  })
+}
+
+test "it says so if there's no terminal" with scenarios {
+  scenarios.run(main, autostart: false, () => {
+    result = run_command("")
+    expect result.exit_code == 1 and result.stderr.contains("can't use the terminal")
+  })
 }

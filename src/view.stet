@@ -27,6 +27,10 @@ pub fn show(edit app: App) {
   })
 
   status_line(app)
+  if not app.save_problem.is_empty() {
+    ui.text(" Not saved: {app.save_problem}", style: Style { color: :red, bold: true })
+  }
+
   if app.question is some(question) { return questions.ask(edit app, question) }
 
   ui.label(" {hints(app.page)}", style: Style { dim: true })

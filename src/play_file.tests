@@ -1,0 +1,37 @@
+import ./samples { cut, drawn, dribble, pass, screen }
+
+fn sample() -> Play {
+  Play {
+    title: "Pick and \"roll\"",
+    names: ["Ava", "", "Zoë", "", ""],
+    script: drawn([screen(5, 1), dribble(1), Action { ..cut(5), after: [1] }, pass(1, 5)]),
+    defenders: [Spot { x: -1, y: 4 }],
+  }
+}
+
+// Reads the sample after an edit to its compact JSON.
+fn decode_edited(from: Str, to: Str) -> Play {
+  compact = encode(sample()).utf8_lossy().replace("\n", "").replace(" ", "")
+  expect compact.contains(from)
+  decode(compact.replace(from, to))
+}
+
+test "a play reads back as it was saved" {
+  expect decode(encode(sample())) == sample() and decode(encode(Play {})) == Play {}
+}
+
+test "a file that breaks a rule of the game is refused, with the action's letter" {
+  expect decode_edited(`"ball":1`, `"ball":2`) fails NotAPlay {
+    reason: "in action B, 1 can't dribble while 2 has the ball",
+  }
+
+  expect decode_edited(`"run":1`, `"run":9`) fails NotAPlay { .. }
+  expect decode_edited(`"after":[1]`, `"after":[4]`) fails NotAPlay { .. }
+}
+
+test "so is one with a spot off the court, a sixth player, an escape or an unknown field" {
+  expect decode_edited(`"x":-1,`, `"x":-13,`) fails NotAPlay { .. }
+  expect decode_edited(`"player":5`, `"player":6`) fails NotAPlay { .. }
+  expect decode_edited("Ava", `\u001b[2J`) fails NotAPlay { .. }
+  expect decode_edited(`"ball"`, `"coach":"Jo","ball"`) fails NotAPlay { .. }
+}

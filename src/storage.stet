@@ -1,0 +1,49 @@
+// Keeps the play's file up to date.
+import io
+import ./play { Play }
+import ./play_file
+
+pub type Storage {
+  path: Path,
+  pub readonly saved: Play,
+  // What the file held when it was last read or written, or none if it wasn't there.
+  contents: List<u8>?,
+  // A save that fails may still have replaced the file, which mustn't look like someone else's
+  // work.
+  attempted: List<u8>? = none,
+}
+
+pub data ChangedElsewhere {}
+
+ChangedElsewhere is Shown {
+  fn text(self) -> LogLine { "another program has changed the file" }
+}
+
+// A missing file is a new play, which isn't written until it changes.
+pub fn Storage.open(path: Path) -> Storage {
+  contents = io.read(path) catch io.Error { reason: :missing, .. } {
+    return Storage { path, saved: Play {}, contents: none }
+  }
+
+  Storage { path, saved: play_file.decode(contents), contents }
+}
+
+pub fn Storage.is_behind(self, play: Play) -> Bool { play != @saved or @attempted is not none }
+
+pub fn Storage.save(edit self, play: Play) {
+  if not @is_behind(play) { return }
+
+  contents = play_file.encode(play)
+  path = @path
+  io.update(path, found => {
+    if found is some(bytes) {
+      if @contents != bytes and @attempted != bytes { fail ChangedElsewhere {} }
+      @contents = copy bytes
+    }
+
+    @attempted = contents
+    contents
+  })
+
+  (@saved, @contents, @attempted) = (play, contents, none)
+}
