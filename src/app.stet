@@ -45,6 +45,8 @@ pub type App {
   pub notice: Text = "",
   // Why the file is out of date, if a save has failed.
   pub save_problem: Text = "",
+  // Main writes the sheets when it sees this, and clears it.
+  pub wants_sheets: Bool = false,
 }
 
 pub fn App.new(play: Play) -> App {
@@ -230,4 +232,13 @@ fn App.accept_typed(edit self, store: fn(edit Play, Name)) {
     else return @notice.add("A name can't have a tab or another control character.")
   @question = none
   _ = @change("Not named", (edit play) => store(edit play, name))
+}
+
+// A circle would leave some of a child's jobs off her sheet.
+pub fn App.ask_for_sheets(edit self) {
+  if @plan.schedule.has_circle() {
+    return @notice.add("Not written: first break the circle of actions that wait on one another.")
+  }
+
+  @wants_sheets = true
 }

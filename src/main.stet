@@ -1,4 +1,4 @@
-// playboard [FILE]
+// playboard [FILE] [--sheets FOLDER]
 //
 // Shows the board on the terminal until the coach quits, and saves the play as it changes.
 import cli
@@ -9,15 +9,17 @@ import terminal
 import extra/term_ui as ui
 import ./app { App }
 import ./play_file { NotAPlay }
+import ./sheet_folder { SheetFolder }
 import ./storage { Storage }
 import ./view
 
 // Draws a basketball play, and works out each player's job.
 data Options {
-  file: cli.File?,  // where the play is kept (play.json by default)
+  file: cli.File?,    // where the play is kept (play.json by default)
+  sheets: cli.File?,  // the folder for the players' sheets (sheets by default)
 }
 
-Options is cli.Cli { file as "FILE" }
+Options is cli.Cli { file as "FILE", sheets as "--sheets FOLDER" }
 
 // How long the program has to finish after a signal such as SIGTERM.
 const time_to_stop = 5s
@@ -26,7 +28,7 @@ const save_delay = 250ms
 // Without Alt keys, Esc and a quick second key are read as two keys.
 const screen_options = ui.Options { uses_mouse: false, uses_alt: false }
 
-type State { app: App, storage: Storage }
+type State { app: App, storage: Storage, sheet_folder: SheetFolder }
 
 // After a failure the coach can go on drawing, and the save is tried again.
 fn autosave(edit state: State) {
@@ -38,12 +40,23 @@ fn autosave(edit state: State) {
   if not state.storage.is_behind(play) { state.app.save_problem.clear() }
 }
 
+fn write_sheets(edit state: State) {
+  if not replace(edit state.app.wants_sheets, false) { return }
+  state.sheet_folder.write(state.app.plan) catch e {
+    state.app.notice = "The sheets weren't all written: {e}"
+    return
+  }
+
+  state.app.notice = "Wrote five sheets in {state.sheet_folder.path.display()}."
+}
+
 // Takes over the terminal, runs the view until it ends, and then puts the terminal back.
 fn run_on_screen(edit state: State) -> ui.Ending {
   (ending, received) = terminal.full_screen(time_to_stop, screen => with ScreenIo = screen.io() {
     ui.run(edit state, screen_options, (edit draft, edit provider) => with ui.View = edit provider {
       autosave(edit draft)
       view.show(edit draft.app)
+      write_sheets(edit draft)
     })
   })
 
@@ -63,7 +76,10 @@ fn main() -> u8 {
     }
   }
 
-  var state = State { app: App.new(storage.saved), storage }
+  folder: Path = if options.sheets is some(named) { named.path() } else { "sheets" }
+  sheet_folder =
+    SheetFolder.new(folder, if options.file is some(file) { file.text() } else { "play.json" })
+  var state = State { app: App.new(storage.saved), storage, sheet_folder }
   ending = run_on_screen(edit state) catch e {
     return io.report(1, "playboard: can't use the terminal: {e}")
   }

@@ -119,3 +119,27 @@ test "it says so if there's no terminal" with scenarios {
     expect result.exit_code == 1 and result.stderr.contains("can't use the terminal")
   })
 }
+
+test "each player's sheet is written to a file that's named after the play" with scenarios {
+  scenarios.run(main, autostart: false, () => {
+    board = open_board("./flex.json --sheets out")
+    press(board, "tFlex\r2nBea\rp2\t\tw", "Wrote five sheets in out.")
+    sheets = [1, 2, 3, 4, 5].map(player => read_file("out/flex-player-{player}.txt") else "")
+    expect sheets[0].contains("#1 Pass to Bea (2) at the right wing.")
+    expect sheets[1].starts_with("Flex\nPlayer 2 Bea\n")
+      and sheets[1].contains("#1 Catch the pass from 1.")
+    expect sheets[2..].all(sheet => sheet.contains("Stay there") and not sheet.contains("Bea"))
+    expect quit(board) == 0
+  })
+}
+
+test "sheets aren't written for a play with a circle, and a failure is reported" with scenarios {
+  scenarios.run(main, autostart: false, () => {
+    board = open_board()
+    press(board, "2Kc3Kcw\r[w\r\t\tw", "first break the circle")
+    expect read_file("sheets/play-player-1.txt") is none
+    write_file("sheets", "a file is in the way")
+    press(board, "uw", "The sheets weren't all written")
+    expect quit(board) == 0
+  })
+}

@@ -1,5 +1,6 @@
 // Writes one child's part of the play, in words and as a diagram.
 import extra/tui { Frame }
+import unicode/wrapping
 import ./arrows { Arrow }
 import ./diagram
 import ./plan { Plan }
@@ -7,6 +8,10 @@ import ./schedule { Picture }
 import ./team { Player }
 import ./waits { Wait }
 import ./words { who }
+
+const paper_columns = 72.0
+
+const legend = "━━► cut   ~~► dribble   ••► pass   ━━┫ screen   X defender   #1 picture"
 
 // One of her actions or catches. `at` is its position in the play's list.
 pub data Job { at: Size, picture: Picture }
@@ -94,4 +99,21 @@ pub fn draw(edit frame: Frame, plan: Plan, player: Player) {
   diagram.draw_defenders(edit frame, plan.play.defenders)
   if plan.play.script.first_holder == player { diagram.draw_ball(edit frame, start) }
   diagram.draw_player(edit frame, player, start)
+}
+
+// The whole sheet as plain text, for printing.
+pub fn printed(plan: Plan, player: Player) -> Text {
+  var frame = Frame.new((diagram.columns, diagram.rows))
+  draw(edit frame, plan, player)
+
+  heading =
+    [plan.play.title, words.player_heading(plan.play, player)].filter(line => not line.is_empty())
+  var parts: List<Text> = [heading.join("\n"), "{frame.text().trim_end()}\n{legend}"]
+  for paragraph in paragraphs(plan, player) {
+    parts.push(
+      wrapping.at_spaces(paragraph, paper_columns, word => F64(word.char_count())).join("\n")
+    )
+  }
+
+  parts.join("\n\n") + "\n"
 }

@@ -7,7 +7,7 @@ import ./keys { is_typed, pressed_player }
 import ./sheet
 import ./words
 
-pub const hints = "1-5 player  ↑ ↓ scroll  Tab next page  q quit"
+pub const hints = "1-5 player  ↑ ↓ scroll  w write all five to files  f flip  Tab next page  q quit"
 
 pub fn show(app: App) {
   ui.canvas(
@@ -27,6 +27,7 @@ fn scroll_name(app: App) -> Text { "sheet {app.player}" }
 
 pub fn handle_keys(edit app: App) {
   if pressed_player() is some(player) { app.select_player(player) }
+  if is_typed('w') { app.ask_for_sheets() }
   if ui.is_pressed(:up) or is_typed('k') { ui.scroll_by(scroll_name(app), -1) }
   if ui.is_pressed(:down) or is_typed('j') { ui.scroll_by(scroll_name(app), 1) }
 }
