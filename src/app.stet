@@ -33,6 +33,7 @@ pub type App {
   // The action that's highlighted in the list. It's none only if there are no actions.
   pub readonly selected: Size?,
   pub readonly picture: Picture = 1,
+  pub is_showing_help: Bool = false,
   pub question: Question? = none,
   // The highlighted answer, if the question has a list of them.
   pub choice: Size = 0,

@@ -9,6 +9,8 @@ import ./words
 
 pub data Arrow { kind: Kind, route: Route, label: Text, style: Style, is_selected: Bool = false }
 
+pub const legend = "━━► cut   ~~► dribble   ••► pass   ━━┫ screen   X defender"
+
 data Cell { column: Int, row: Int }
 
 table Heading | head: Str | bar: Str {

@@ -12,6 +12,9 @@ import ./words
 // How many squares the cursor moves with Shift.
 const stride: i8 = 4
 
+// This leaves room to say who has the ball.
+const heading_columns = 16
+
 table Direction | arrow: Key | letter: Char | capital: Char | dx: i8 | dy: i8 {
   left          | :left      | 'h'          | 'H'           | -1     | 0
   down          | :down      | 'j'          | 'J'           | 0      | 1
@@ -19,20 +22,22 @@ table Direction | arrow: Key | letter: Char | capital: Char | dx: i8 | dy: i8 {
   right         | :right     | 'l'          | 'L'           | 1      | 0
 }
 
-pub const hints = "1-5 player  c cut  d dribble  p pass  s screen  x defender  Tab pictures"
+pub const hints = "1-5 player  c cut  d dribble  p pass  s screen  x defender  Tab next  ? help"
 
 pub fn show(app: App) {
   ui.canvas(width: :fixed(diagram.columns), (edit frame) => draw_play(edit frame, app))
   ui.column(width: :fill, () => {
-    ui.row(gap: 1, style: Style { bold: true }, () => {
-      ui.label(words.player_heading(app.plan.play, app.player))
-      if app.player == app.plan.play.script.last_holder() { ui.label("has the ball") }
-    })
-
+    ui.label(player_line(app), style: Style { bold: true })
     ui.label("at {app.cursor.name()}", style: Style { dim: true })
     ui.separator()
     action_list.show(app.plan, app.selected)
   })
+}
+
+fn player_line(app: App) -> Text {
+  heading = words.player_heading(app.plan.play, app.player)
+  if app.player != app.plan.play.script.last_holder() { return heading }
+  "{tui.truncate(heading, heading_columns)} has the ball"
 }
 
 fn draw_play(edit frame: Frame, app: App) {

@@ -3,6 +3,9 @@ import extra/tui
 import server/scenarios {
   HostProcess, becomes_true, main_host, read_file, run_command, start_command, write_file,
 }
+import sockets { FakeSignals }
+import system { FakeDisk, FakeEnv, FakeLog, FakeStdin, FakeStdout }
+import unix { FakeTerminal }
 import ./action { Action }
 import ./samples { pass }
 
@@ -142,4 +145,19 @@ test "sheets aren't written for a play with a circle, and a failure is reported"
     press(board, "uw", "The sheets weren't all written")
     expect quit(board) == 0
   })
+}
+
+test "the terminal is put back after a quit or SIGTERM"
+    with Env = FakeEnv.new(),
+      Fs, Disk = FakeDisk.new(),
+      Log = FakeLog.new(),
+      Signals = FakeSignals.new(),
+      Stdin = FakeStdin { input: [], stays_open: true },
+      Stdout, Console = FakeStdout.new(),
+      Terminal = FakeTerminal.new() {
+  run_as_written()  // If the key or the signal were lost, the program would rightly keep running.
+  is_signaled = each(false, true)
+  if is_signaled { Signals.after(1s, :term) } else { Stdin.after(1s, "q") }
+  _ = main()
+  expect Terminal.mode is :normal and (Signals.exit_signal == :term) == is_signaled
 }

@@ -9,7 +9,7 @@ import ./plan { Plan }
 import ./schedule { Picture }
 import ./words
 
-pub const hints = "← → step through the pictures  f flip  Tab next page  q quit"
+pub const hints = "← → step through the pictures  f flip  Tab next  ? help  q quit"
 
 pub fn show(app: App) {
   (plan, picture) = (app.plan, app.picture)

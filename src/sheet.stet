@@ -11,8 +11,6 @@ import ./words { who }
 
 const paper_columns = 72.0
 
-const legend = "━━► cut   ~~► dribble   ••► pass   ━━┫ screen   X defender   #1 picture"
-
 // One of her actions or catches. `at` is its position in the play's list.
 pub data Job { at: Size, picture: Picture }
 
@@ -108,7 +106,10 @@ pub fn printed(plan: Plan, player: Player) -> Text {
 
   heading =
     [plan.play.title, words.player_heading(plan.play, player)].filter(line => not line.is_empty())
-  var parts: List<Text> = [heading.join("\n"), "{frame.text().trim_end()}\n{legend}"]
+  var parts: List<Text> = [
+    heading.join("\n"),
+    "{frame.text().trim_end()}\n{arrows.legend}   #1 picture",
+  ]
   for paragraph in paragraphs(plan, player) {
     parts.push(
       wrapping.at_spaces(paragraph, paper_columns, word => F64(word.char_count())).join("\n")

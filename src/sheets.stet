@@ -7,7 +7,7 @@ import ./keys { is_typed, pressed_player }
 import ./sheet
 import ./words
 
-pub const hints = "1-5 player  ↑ ↓ scroll  w write all five to files  f flip  Tab next page  q quit"
+pub const hints = "1-5 player  ↑ ↓ scroll  w write all five to files  f flip  Tab next  ? help"
 
 pub fn show(app: App) {
   ui.canvas(

@@ -5,21 +5,50 @@ import ./app { App, Page }
 import ./arrows
 import ./board
 import ./diagram
+import ./help
 import ./keys { is_typed }
 import ./pictures
 import ./questions
 import ./sheets
 import ./words
 
+const min_columns = 80
+const min_rows = 24
+
 // This runs again after every key, so it changes the state only when a key was pressed.
 pub fn show(edit app: App) {
+  ui.with_size((columns, rows) => {
+    if columns >= min_columns and rows >= min_rows { return show_page(edit app) }
+
+    // Other keys are ignored, since the coach couldn't see what they did.
+    ui.text(
+      "The court needs {min_columns} columns and {min_rows} rows. Enlarge the window, or press q to quit."
+    )
+    if is_typed('q') { ui.quit() }
+  })
+}
+
+fn show_help(edit app: App) {
+  ui.row(height: :fill, () => help.show())
+  ui.label(" {help.hints}", style: Style { dim: true })
+  ui.intercept_keys(event => {
+    app.is_showing_help = false
+
+    // Ctrl-C and Ctrl-Z work as usual.
+    event is not :key(_, :ctrl)
+  })
+}
+
+fn show_page(edit app: App) {
+  title_bar(app)
+  if app.is_showing_help { return show_help(edit app) }
+
   // A notice stays until the next key.
   ui.intercept_keys(_ => {
     app.notice.clear()
     false
   })
 
-  title_bar(app)
   ui.row(height: :fill, () => match app.page {
     :draw => board.show(app)
     :pictures => pictures.show(app)
@@ -62,7 +91,7 @@ fn status_line(app: App) {
     return ui.label(" {words.circle_warning(app.plan)}", style: arrows.circle_style)
   }
 
-  ui.label(" {app.notice}", style: Style { color: :yellow })
+  ui.text(" {app.notice}", style: Style { color: :yellow })
 }
 
 fn handle_keys(edit app: App) {
@@ -74,6 +103,7 @@ fn handle_keys(edit app: App) {
 
   if ui.is_pressed(:tab) { app.turn_page(1) }
   if ui.is_pressed(:tab, mods: :shift) { app.turn_page(-1) }
+  if is_typed('?') { app.is_showing_help = true }
   if is_typed('f') { app.flip() }
   if is_typed('u') { app.undo() }
   if is_typed('U') { app.redo() }

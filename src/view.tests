@@ -185,3 +185,15 @@ test "a pasted tab is refused in a name" {
   (app, frame) = after("n\x1b[200~A\tB\x1b[201~\r")
   expect app.plan.play == Play {} and frame.text().contains("can't have a tab")
 }
+
+test "help lists the keys, and the key that closes it does nothing else" {
+  expect screen_after("?").contains("flip the play") and not screen_after("?").contains("…")
+  expect screen_after("?f") == screen_after("")
+}
+
+test "a window that's too small says so, and keys change nothing" {
+  var app = App.new(Play {}), session = ui.Session.new(each((79, 24), (80, 23)))
+  session.send_keys("p2")
+  frame = session.render((edit provider) => with ui.View = edit provider { show(edit app) })
+  expect frame.text().contains("The court needs 80 columns") and app.plan.play == Play {}
+}
