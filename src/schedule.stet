@@ -1,8 +1,15 @@
 // Splits a play into numbered pictures. Everything in a picture happens at the same time.
 import graph { Graph }
+import ./action { Action }
+import ./rules {
+  comes_before, is_held_by, is_prompt, is_screen_for, keeps_waits, moves_on, must_wait,
+  share_player,
+}
 import ./script { Script }
 import ./team { Player }
-import ./waits { Wait, waits_of }
+import ./waits { Wait, are_waits_of, has_turn_after, holds_screen, waits_of }
+
+part proofs/schedule
 
 pub type Picture = Int where it >= 1
 
@@ -15,14 +22,42 @@ pub type Schedule {
 }
 
 pub fn Schedule.of(script: Script) -> Schedule {
+  claim keeps_waits(script.actions, result.pictures)
+  claim is_prompt(script.actions, result.pictures)
+
   waits = List.filled_by(script.actions.size, at => waits_of(script, at))
-  Schedule { waits, pictures: number_pictures(waits), is_in_circle: find_circles(waits) }
+  pictures = number_pictures(waits)
+  proof waits_are_kept(script.actions, waits, pictures)
+  Schedule { waits, pictures, is_in_circle: find_circles(waits) }
 }
 
 // Each picture takes every action whose waits are all in earlier ones.
 fn number_pictures(waits: [List<Wait>]) -> List<Picture?> {
+  proved require every its_waits in waits {
+    every wait in its_waits { wait.on < waits.size }
+  }
+
+  claim follows(waits, result)
+  claim every at in 0..waits.size {
+    result[at] == 1 or any wait in waits[at] { is_held_by(result, at, wait.on) }
+  }
+
   var pictures: List<Picture?> = List.filled(waits.size, none), number: Picture = 1
   loop {
+    invariant follows(waits, pictures)
+    invariant every picture in pictures {
+      if picture is some(its) { its < number }
+    }
+
+    invariant every at in 0..waits.size {
+      if pictures[at] is some(its) {
+        its == 1 or any wait in waits[at] { is_held_by(pictures, at, wait.on) }
+      } else {
+        number == 1
+          or any wait in waits[at] { pictures[wait.on] is none or pictures[wait.on] == number - 1 }
+      }
+    }
+
     is_ready = List.filled_by(waits.size, at => {
       pictures[at] is none and waits[at].all(wait => pictures[wait.on] is not none)
     })

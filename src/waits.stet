@@ -1,5 +1,6 @@
 // Works out who must wait for whom.
 import ./action { Action }
+import ./rules { is_screen_for, moves_on, must_wait, share_player }
 import ./script { Script }
 import ./team { Player }
 
@@ -22,29 +23,66 @@ pub data Wait { on: Size, reason: Reason }
 // of the receiver's turn, and so whatever she does with the ball waits for it.
 pub fn waits_of(script: Script, at: Size) -> List<Wait> {
   require at < script.actions.size
+  claim are_waits_of(script.actions, at, result)
 
   actions = script.actions
-  action = actions[at]
+  for_turns(actions, at)
+    + for_screens(actions, at)
+    + for_held_screen(actions, at)
+    + for_coach(actions[at])
+}
+
+fn for_coach(action: Action) -> List<Wait> {
+  claim every wait in result { action.after.has(wait.on) }
+  claim every other in action.after { names(result, other) }
+
+  action.after.map(on => Wait { on, reason: :coach })
+}
+
+fn for_turns(actions: [Action], at: Size) -> List<Wait> {
+  require at < actions.size
+  claim every wait in result { must_wait(actions, at, wait.on) }
+  claim every earlier in 0..at { has_turn_after(actions, at, result, earlier) }
+
   var waits = List<Wait>()
-  if previous_turn(actions, at, action.player) is some(on) {
+  if previous_turn(actions, at, actions[at].player) is some(on) {
     waits.push(Wait { on, reason: :her_turn })
   }
 
-  if action.receiver() is some(to) and previous_turn(actions, at, to) is some(on) {
+  if actions[at].receiver() is some(to) and previous_turn(actions, at, to) is some(on) {
     waits.push(Wait { on, reason: :receiver })
   }
 
+  waits
+}
+
+fn for_screens(actions: [Action], at: Size) -> List<Wait> {
+  require at < actions.size
+  claim every wait in result { must_wait(actions, at, wait.on) }
+  claim every other in 0..actions.size {
+    if is_screen_for(actions[other], at) { names(result, other) }
+  }
+
+  var waits = List<Wait>()
   for on, other in actions {
     if other.screened_run() == at { waits.push(Wait { on, reason: :screen }) }
   }
 
-  if previous_move(actions, at) is some(move) and actions[move].screened_run() is some(on) {
-    waits.push(Wait { on, reason: :holding_screen })
+  waits
+}
+
+fn for_held_screen(actions: [Action], at: Size) -> List<Wait> {
+  require at < actions.size
+  claim every wait in result { wait.on >= actions.size or must_wait(actions, at, wait.on) }
+  claim every wait in result {
+    any action in actions { is_screen_for(action, wait.on) }
   }
 
-  for on in action.after { waits.push(Wait { on, reason: :coach }) }
+  claim every earlier in 0..at { holds_screen(actions, at, result, earlier) }
 
-  waits
+  move = previous_move(actions, at) else return []
+  on = actions[move].screened_run() else return []
+  [Wait { on, reason: :holding_screen }]
 }
 
 fn previous_turn(actions: [Action], at: Size, player: Player) -> Size? {
@@ -56,4 +94,34 @@ fn previous_move(actions: [Action], at: Size) -> Size? {
   if actions[at].destination() is none { return none }
   player = actions[at].player
   actions[..at].find_last_where(other => other.player == player and other.destination() is not none)
+}
+
+// A list has only real waits, and leaves out only those that follow from nearer actions' lists.
+pub spec fn are_waits_of(actions: [Action], at: Int, waits: [Wait]) -> Bool {
+  0 <= at < actions.size
+    and (every wait in waits { must_wait(actions, at, wait.on) })
+    and (every earlier in 0..at { has_turn_after(actions, at, waits, earlier) })
+    and (every other in 0..actions.size {
+      if is_screen_for(actions[other], at) { names(waits, other) }
+    })
+    and (every earlier in 0..at { holds_screen(actions, at, waits, earlier) })
+    and (every other in actions[at].after { names(waits, other) })
+}
+
+pub spec fn names(waits: [Wait], other: Int) -> Bool {
+  any wait in waits { wait.on == other }
+}
+
+pub spec fn has_turn_after(actions: [Action], at: Int, waits: [Wait], earlier: Int) -> Bool {
+  if 0 <= earlier < at < actions.size and share_player(actions[earlier], actions[at]) {
+    any wait in waits {
+      earlier <= wait.on < at and share_player(actions[earlier], actions[wait.on])
+    }
+  }
+}
+
+pub spec fn holds_screen(actions: [Action], at: Int, waits: [Wait], screen: Int) -> Bool {
+  if moves_on(actions, screen, at) and actions[screen].screened_run() is some(run) {
+    names(waits, run) or any move in 0..at { moves_on(actions, screen, move) }
+  }
 }
