@@ -31,7 +31,7 @@ fn draw_picture(edit frame: Frame, plan: Plan, picture: Picture) {
   diagram.draw_court(edit frame)
   arrows.draw(edit frame, plan.actions_in(picture).map(at => arrows.for_action(plan, at)))
   diagram.draw_defenders(edit frame, plan.play.defenders)
-  diagram.draw_ball(edit frame, formation.spot(plan.schedule.holder_at(plan.play.script, picture)))
+  diagram.draw_ball(edit frame, formation.spot(plan.holder_at(picture)))
   diagram.draw_players(edit frame, formation, none)
 }
 

@@ -1,10 +1,14 @@
 // A play together with its schedule.
 import ./action { Action }
 import ./play { Play }
+import ./rules { is_caught_by, is_last_catch, is_prompt, keeps_waits }
 import ./schedule { Picture, Schedule }
-import ./team { Formation }
+import ./script { holder_after }
+import ./team { Formation, Player }
 
 pub type Plan { pub readonly play: Play, pub readonly schedule: Schedule }
+  claim keeps_waits(@play.script.actions, @schedule.pictures)
+  claim is_prompt(@play.script.actions, @schedule.pictures)
 
 pub fn Plan.of(play: Play) -> Plan { Plan { play, schedule: Schedule.of(play.script) } }
 
@@ -25,4 +29,28 @@ pub fn Plan.formation_at(self, picture: Picture) -> Formation {
   }
 
   formation
+}
+
+// Who has the ball as a picture begins.
+pub fn Plan.holder_at(self, picture: Picture) -> Player {
+  claim any count in 0..=@play.script.actions.size {
+    is_last_catch(@play.script.actions, @schedule.pictures, picture, count)
+      and result == holder_after(@play.script.first_holder, @play.script.actions, count)
+  }
+
+  script = @play.script
+  for at, action in reverse script.actions {
+    invariant every later in at..script.actions.size {
+      not is_caught_by(script.actions, @schedule.pictures, picture, later)
+    }
+
+    if action.receiver() is some(to) and @schedule.is_done_by(at, picture) {
+      prove is_last_catch(script.actions, @schedule.pictures, picture, at + 1)
+      prove to == holder_after(script.first_holder, script.actions, at + 1)
+      return to
+    }
+  }
+
+  prove is_last_catch(script.actions, @schedule.pictures, picture, 0)
+  script.first_holder
 }

@@ -69,3 +69,22 @@ pub spec fn is_prompt(actions: [Action], pictures: [Picture?]) -> Bool {
     }
   }
 }
+
+pub spec fn is_caught_by(actions: [Action], pictures: [Picture?], picture: Int, at: Int) -> Bool {
+  0 <= at < actions.size
+    and at < pictures.size
+    and actions[at].kind is :pass(_)
+    and pictures[at] is some(its)
+    and its < picture
+}
+
+// The first `count` actions end with the last pass that's caught before a picture, if any is.
+pub spec fn is_last_catch(
+  actions: [Action],
+  pictures: [Picture?],
+  picture: Int,
+  count: Int,
+) -> Bool {
+  (count == 0 or is_caught_by(actions, pictures, picture, count - 1))
+    and every at in count..actions.size { not is_caught_by(actions, pictures, picture, at) }
+}

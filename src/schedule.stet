@@ -6,7 +6,6 @@ import ./rules {
   share_player,
 }
 import ./script { Script }
-import ./team { Player }
 import ./waits { Wait, are_waits_of, has_turn_after, holds_screen, waits_of }
 
 part proofs/schedule
@@ -77,15 +76,6 @@ fn find_circles(waits: [List<Wait>]) -> List<Bool> {
 pub fn Schedule.picture_count(self) -> Int { @pictures.filter_map(picture => picture).max() else 0 }
 
 pub fn Schedule.has_circle(self) -> Bool { @is_in_circle.has(true) }
-
-// Who has the ball as a picture begins.
-pub fn Schedule.holder_at(self, script: Script, picture: Picture) -> Player {
-  for at, action in reverse script.actions {
-    if action.receiver() is some(to) and @is_done_by(at, picture) { return to }
-  }
-
-  script.first_holder
-}
 
 // Whether an action is finished as a picture begins.
 pub fn Schedule.is_done_by(self, at: Size, picture: Picture) -> Bool {

@@ -1,4 +1,6 @@
 import ./action { Action }
+import ./plan { Plan }
+import ./play { Play }
 import ./samples { cut, drawn, dribble, pass, screen }
 
 fn pictures(actions: [Action]) -> List<Picture?> { Schedule.of(drawn(actions)).pictures }
@@ -10,10 +12,9 @@ test "players who don't depend on each other move in the same picture" {
 }
 
 test "in a give and go, the return pass waits for the cut" {
-  script = drawn([pass(1, 2), cut(1), pass(2, 1)])
-  schedule = Schedule.of(script)
-  expect schedule.pictures == [1, 2, 3]
-  expect [1, 2, 3, 4].map(picture => schedule.holder_at(script, picture)) == [1, 2, 2, 1]
+  plan = Plan.of(Play { script: drawn([pass(1, 2), cut(1), pass(2, 1)]) })
+  expect plan.schedule.pictures == [1, 2, 3]
+  expect [1, 2, 3, 4].map(picture => plan.holder_at(picture)) == [1, 2, 2, 1]
 }
 
 test "a screen comes before its run, whichever was drawn first" {
