@@ -4,6 +4,7 @@ import unicode/wrapping
 import ./arrows { Arrow }
 import ./diagram
 import ./plan { Plan }
+import ./rules { must_wait, takes_part }
 import ./schedule { Picture }
 import ./team { Player }
 import ./waits { Wait }
@@ -14,11 +15,29 @@ const paper_columns = 72.0
 // One of her actions or catches. `at` is its position in the play's list.
 pub data Job { at: Size, picture: Picture }
 
+spec fn is_hers(plan: Plan, player: Player, job: Job) -> Bool {
+  job.at < plan.play.script.actions.size
+    and takes_part(plan.play.script.actions[job.at], player)
+    and plan.schedule.pictures[job.at] == job.picture
+}
+
 // Her jobs, in the order that she does them.
 pub fn jobs(plan: Plan, player: Player) -> List<Job> {
+  claim every job in result { is_hers(plan, player, job) }
+  claim every at in 0..plan.play.script.actions.size {
+    if takes_part(plan.play.script.actions[at], player) and plan.schedule.pictures[at] is not none {
+      any job in result { job.at == at }
+    }
+  }
+
+  claim every next in 1..result.size { result[next - 1].picture < result[next].picture }
+
   var found = List<Job>()
   for at, action in plan.actions() {
+    invariant every job in found { job.at < at and is_hers(plan, player, job) }
+
     if action.involves(player) and plan.schedule.pictures[at] is some(picture) {
+      prove every job in found { must_wait(plan.play.script.actions, at, job.at) }
       found.push(Job { at, picture })
     }
   }
