@@ -1,4 +1,5 @@
 // These tests run the real main on a simulated machine, where waiting takes no time.
+import tasks
 import extra/tui
 import server/scenarios {
   HostProcess, becomes_true, main_host, read_file, run_command, start_command, write_file,
@@ -160,4 +161,23 @@ test "the terminal is put back after a quit or SIGTERM"
   if is_signaled { Signals.after(1s, :term) } else { Stdin.after(1s, "q") }
   _ = main()
   expect Terminal.mode is :normal and (Signals.exit_signal == :term) == is_signaled
+}
+
+test "whatever fails, the file holds the old play or the new one" with scenarios {
+  scenarios.run(main, autostart: false, () => {
+    first = open_board()
+    first.type_text("p2")
+    expect quit(first) == 0
+
+    second = open_board()
+    exit_code = simulate(() => {
+      second.type_text("p3")
+      _ = tasks.sleep(600ms)
+      second.type_text("q")
+      second.wait_for_exit(1h)
+    })
+
+    is_saved = saved_actions() == [pass(1, 2), pass(2, 3)]
+    expect is_saved or (exit_code != 0 and saved_actions() == [pass(1, 2)])
+  })
 }

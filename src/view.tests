@@ -197,3 +197,22 @@ test "a window that's too small says so, and keys change nothing" {
   frame = session.render((edit provider) => with ui.View = edit provider { show(edit app) })
   expect frame.text().contains("The court needs 80 columns") and app.plan.play == Play {}
 }
+
+test "whatever keys are pressed, the screen is drawn and undo gets back to the start" (
+  choices: List<u8>,
+) {
+  var app = App.new(Play {}), session = ui.Session.new((80, 24))
+  session.send_keys(if choices.size % 2 == 0 { circle } else { "" })
+  _ = session.render((edit provider) => with ui.View = edit provider { show(edit app) })
+  for choice in choices {
+    events = session.active_events().filter(event => event is not :key(:char('q'), _))
+    session.send_event(events[choice % events.size])
+    _ = session.render((edit provider) => with ui.View = edit provider { show(edit app) })
+    count = app.plan.actions().size
+    expect if app.selected is some(at) { at < count } else { count == 0 }
+    expect app.picture <= app.plan.schedule.picture_count() + 1
+  }
+
+  for _ in 0..choices.size + 4 { app.undo() }
+  expect app.plan.play == Play {}
+}

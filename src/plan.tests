@@ -1,0 +1,147 @@
+// Compares plays that are made by generated edits with a slow, plain model.
+import ./action { Kind, Screen }
+import ./court { Spot }
+import ./play_file
+import ./sheet
+import ./team { players }
+
+type Edit =
+  | run(Player, Spot)
+  | pass(Player)
+  | screen(Player, teammate: Player, which_run: u8, Spot)
+  | wait(u8, u8)
+  | erase(u8)
+  | swap(u8, u8)
+  | defend(Spot)
+
+fn apply(edit play: Play, change: Edit) {
+  (holder, count) = (play.script.last_holder(), play.script.actions.size)
+  match change {
+    :run(player, spot) => {
+      kind: Kind = if player == holder { :dribble(spot) } else { :cut(spot) }
+      play.script.add(Action { player, kind })
+    }
+    :pass(to) => play.script.add(Action { player: holder, kind: :pass(to) })
+    :screen(player, teammate, which_run, spot) => {
+      runs = play.script.runs_by(teammate)
+      run = runs.get(which_run % (runs.size + 1))
+      play.script.add(Action { player, kind: :screen(Screen { spot, teammate, run }) })
+    }
+    :wait(at, other) => if count > 0 { play.script.toggle_wait(at % count, other % count) }
+    :erase(at) => if count > 0 { play.script.erase(at % count) }
+    :swap(a, b) => if count > 0 { play.script.swap(a % count, b % count) }
+    :defend(spot) => play.toggle_defender(spot)
+  }
+}
+
+fn plan_after(changes: [Edit]) -> Plan {
+  var play = Play {}
+  for change in changes {
+    before = copy play
+    apply(edit play, change) catch _ { expect play == before }
+  }
+
+  Plan.of(play)
+}
+
+fn people(action: Action) -> List<Int> {
+  if action.kind is :pass(to) { [action.player, to] } else { [action.player] }
+}
+
+// Whether each action has to come after each other one, directly or through any others.
+fn model_order(actions: [Action]) -> List<List<Bool>> {
+  count = actions.size
+  var is_after = List.filled(count, List.filled(count, false))
+  for at, action in actions {
+    for other in action.after { is_after[at][other] = true }
+    for later in at + 1..count {
+      if people(action).any(person => people(actions[later]).has(person)) {
+        is_after[later][at] = true
+      }
+    }
+
+    if action.kind is :screen(screen) and screen.run is some(run) {
+      is_after[run][at] = true
+      for later in at + 1..count {
+        if actions[later].player == action.player and actions[later].kind is not :pass(_) {
+          is_after[later][run] = true
+        }
+      }
+    }
+  }
+
+  for via in 0..count {
+    for from in 0..count {
+      for to in 0..count {
+        if is_after[from][via] and is_after[via][to] { is_after[from][to] = true }
+      }
+    }
+  }
+
+  is_after
+}
+
+test "circles and pictures agree with the model" (changes: List<Edit>) {
+  plan = plan_after(changes)
+  is_after = model_order(plan.actions())
+  for at, row in is_after {
+    earlier = plan.play.script.positions().filter(other => row[other])
+    expect plan.schedule.is_in_circle[at] == row[at]
+    if earlier.any(other => is_after[other][other]) {
+      expect plan.schedule.pictures[at] is none
+    } else {
+      latest = earlier.filter_map(other => plan.schedule.pictures[other]).max() else 0
+      expect plan.schedule.pictures[at] == latest + 1
+    }
+  }
+}
+
+test "a team that acts out the pictures finds the ball and the arrows where they're drawn" (
+  changes: List<Edit>,
+) {
+  plan = plan_after(changes)
+  var spots = copy plan.play.start.spots, holder = plan.play.script.first_holder
+  for picture in 1..=plan.schedule.picture_count() + 1 {
+    expect plan.formation_at(picture).spots == spots and plan.holder_at(picture) == holder
+    expect plan.actions_in(picture).is_empty() == (picture > plan.schedule.picture_count())
+    for at in plan.actions_in(picture) {
+      (action, route) = (plan.actions()[at], plan.play.route(at))
+      expect route.from == spots[action.player - 1]
+      expect (action.player == holder) == (action.kind is :dribble(_) | :pass(_))
+      match action.kind {
+        :cut(spot) | :dribble(spot) => spots[action.player - 1] = spot
+        :screen(screen) => spots[action.player - 1] = screen.spot
+        :pass(to) => holder = to
+      }
+
+      expect route.to == spots[(if action.kind is :pass(to) { to } else { action.player }) - 1]
+    }
+  }
+}
+
+test "a flipped play has the same pictures and risks, and sheets for the other side" (
+  changes: List<Edit>,
+) {
+  plan = plan_after(changes)
+  flipped = Plan.of(plan.play.flipped())
+  expect flipped.schedule.pictures == plan.schedule.pictures
+  for at in plan.play.script.positions() {
+    (to, flipped_to) = (plan.play.route(at).to, flipped.play.route(at).to)
+    expect flipped_to.x == -to.x and flipped_to.y == to.y
+    expect flipped.play.is_risky(at) == plan.play.is_risky(at)
+  }
+
+  for player in players {
+    expected = sheet.paragraphs(plan, player)
+      .join("\n")
+      .replace("left", "LEFT")
+      .replace("right", "left")
+      .replace("LEFT", "right")
+    expect sheet.paragraphs(flipped, player).join("\n") == expected
+  }
+}
+
+test "any play reads back as it was saved" (changes: List<Edit>) {
+  play = plan_after(changes).play
+  expect play_file.decode(play_file.encode(play)) == play
+}
