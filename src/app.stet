@@ -79,7 +79,7 @@ fn App.change(edit self, refused: Str, apply: fn(edit Play) fails Fault) -> Bool
 
 fn App.show(edit self, play: Play) {
   @plan = Plan.of(play)
-  @picture = 1
+  @picture = min(@picture, @plan.schedule.picture_count() + 1)
   @selected = play.script.positions().last().map(last => min(@selected else last, last))
 }
 
