@@ -50,8 +50,9 @@ fn write_sheets(edit state: State) {
   state.app.notice = "Wrote five sheets in {state.sheet_folder.path.display()}."
 }
 
-// Takes over the terminal, runs the view until it ends, and then puts the terminal back.
-fn run_on_screen(edit state: State) -> ui.Ending {
+// Takes over the terminal, runs the view until it ends, puts the terminal back and returns an exit
+// code.
+fn run_on_screen(edit state: State) -> u8 {
   (ending, received) = terminal.full_screen(time_to_stop, screen => with ScreenIo = screen.io() {
     ui.run(edit state, screen_options, (edit draft, edit provider) => with ui.View = edit provider {
       autosave(edit draft)
@@ -62,7 +63,10 @@ fn run_on_screen(edit state: State) -> ui.Ending {
 
   // If a signal stopped the program, it exits by that signal once main has returned.
   if received is some(signal) { Signals.exit_with_signal(signal) }
-  ending
+  match ending {
+    :quit => 0
+    :interrupted => 130  // as a shell reports Ctrl-C
+  }
 }
 
 fn main() -> u8 {
@@ -80,17 +84,15 @@ fn main() -> u8 {
   sheet_folder =
     SheetFolder.new(folder, if options.file is some(file) { file.text() } else { "play.json" })
   var state = State { app: App.new(storage.saved), storage, sheet_folder }
-  ending = run_on_screen(edit state) catch e {
-    return io.report(1, "playboard: can't use the terminal: {e}")
+  exit_code = run_on_screen(edit state) catch e {
+    io.report(1, "playboard: can't use the terminal: {e}")
   }
 
+  // The last changes are saved however the screen ended.
   state.storage.save(state.app.plan.play) catch e {
     Console.print(play_file.encode(state.app.plan.play).utf8_lossy())
     return io.report(1, "playboard: the play wasn't saved, so it's printed above: {e}")
   }
 
-  match ending {
-    :quit => 0
-    :interrupted => 130  // as a shell reports Ctrl-C
-  }
+  exit_code
 }
