@@ -1,3 +1,4 @@
+import ./plan { Plan }
 import ./samples { cut, drawn, dribble, pass, screen }
 
 fn sample() -> Play {
@@ -34,4 +35,11 @@ test "so is one with a spot off the court, a sixth player, an escape or an unkno
   expect decode_edited(`"player":5`, `"player":6`) fails NotAPlay { .. }
   expect decode_edited("Ava", `\u001b[2J`) fails NotAPlay { .. }
   expect decode_edited(`"ball"`, `"coach":"Jo","ball"`) fails NotAPlay { .. }
+}
+
+const example: [u8] = embed "../examples/pick-and-roll.json"
+
+test "the example opens, and has the four pictures and the risky pass that the README shows" {
+  plan = Plan.of(decode(example))
+  expect plan.schedule.pictures == [1, 1, 1, 2, 3, 4] and plan.play.is_risky(5)
 }
