@@ -40,15 +40,7 @@ pub fn Plan.holder_at(self, picture: Picture) -> Player {
 
   script = @play.script
   for at, action in reverse script.actions {
-    invariant every later in at..script.actions.size {
-      not is_caught_by(script.actions, @schedule.pictures, picture, later)
-    }
-
-    if action.receiver() is some(to) and @schedule.is_done_by(at, picture) {
-      prove is_last_catch(script.actions, @schedule.pictures, picture, at + 1)
-      prove to == holder_after(script.first_holder, script.actions, at + 1)
-      return to
-    }
+    if action.receiver() is some(to) and @schedule.is_done_by(at, picture) { return to }
   }
 
   prove is_last_catch(script.actions, @schedule.pictures, picture, 0)

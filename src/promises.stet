@@ -11,16 +11,12 @@ pub proof fn a_screen_is_set_before_its_run(plan: Plan, screen: Size, run: Size)
   require screen < plan.play.script.actions.size,
     is_screen_for(plan.play.script.actions[screen], run)
   claim comes_before(plan.schedule.pictures, screen, run)
-
-  prove must_wait(plan.play.script.actions, run, screen)
 }
 
 pub proof fn nobody_has_two_jobs_at_once(plan: Plan, first: Size, second: Size) {
   require first < second < plan.play.script.actions.size
   require share_player(plan.play.script.actions[first], plan.play.script.actions[second])
   claim comes_before(plan.schedule.pictures, first, second)
-
-  prove must_wait(plan.play.script.actions, second, first)
 }
 
 spec fn is_circle(actions: [Action], members: [Size]) -> Bool {
@@ -84,16 +80,10 @@ proof fn holder_agrees(
   actions = script.actions
   holder = holder_after(script.first_holder, actions, count)
   if at < count {
-    prove if actions[at].player == holder and at < count - 1 { must_wait(actions, count - 1, at) }
     ball_comes_first(script, pictures, count - 1, count - 1)
   } else if actions[at].uses_ball() {
-    ball_comes_first(script, pictures, at, at)
     holder_stays(script, count, at)
   } else if actions[at].player == holder {
-    prove every other in count..at {
-      if actions[other].player == holder { must_wait(actions, at, other) }
-    }
-
     holder_stays(script, count, at)
   }
 }
@@ -110,7 +100,6 @@ proof fn ball_comes_first(script: Script, pictures: [Picture?], count: Int, at: 
 
   if count > 0 {
     if script.actions[count - 1].uses_ball() {
-      prove must_wait(script.actions, at, count - 1)
       ball_comes_first(script, pictures, count - 1, count - 1)
     } else {
       ball_comes_first(script, pictures, count - 1, at)

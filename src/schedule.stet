@@ -43,7 +43,6 @@ fn number_pictures(waits: [List<Wait>]) -> List<Picture?> {
 
   var pictures: List<Picture?> = List.filled(waits.size, none), number: Picture = 1
   loop {
-    invariant follows(waits, pictures)
     invariant every picture in pictures {
       if picture is some(its) { its < number }
     }

@@ -24,7 +24,6 @@ proof fn turns_are_kept(
   claim comes_before(pictures, earlier, at)
   decreases at
 
-  prove has_turn_after(actions, at, waits[at], earlier)
   prove every between in earlier + 1..at {
     if share_player(actions[earlier], actions[between]) { comes_before(pictures, earlier, between) }
   } by {
@@ -45,7 +44,6 @@ proof fn screens_are_held(
   claim comes_before(pictures, run, at)
   decreases at
 
-  prove holds_screen(actions, at, waits[at], screen)
   prove every move in 0..at {
     if moves_on(actions, screen, move) { comes_before(pictures, run, at) }
   } by {
@@ -63,8 +61,6 @@ proof fn wait_is_kept(
 ) {
   require are_all_waits(actions, waits), follows(waits, pictures), must_wait(actions, at, other)
   claim comes_before(pictures, other, at)
-
-  prove are_waits_of(actions, at, waits[at])
 
   if other < at and share_player(actions[other], actions[at]) {
     turns_are_kept(actions, waits, pictures, other, at)
