@@ -1,5 +1,4 @@
 // The five players, and where they stand.
-import arrays
 import ./court { Spot }
 
 pub type Player = Int where 1 <= it <= 5
@@ -30,5 +29,8 @@ pub fn Formation.spot(self, player: Player) -> Spot { @spots[player - 1] }
 pub fn Formation.place(edit self, player: Player, spot: Spot) { @spots[player - 1] = spot }
 
 pub fn Formation.flipped(self) -> Formation {
-  Formation { spots: arrays.map(@spots, spot => spot.flipped()) }
+  [one, two, three, four, five] = @spots
+  Formation {
+    spots: [one.flipped(), two.flipped(), three.flipped(), four.flipped(), five.flipped()],
+  }
 }
