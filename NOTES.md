@@ -22,3 +22,18 @@ The spec is a short brief. These are the readings that were chosen, for the owne
 5. A pass is marked exactly when it goes too near a defender.
 6. Flipping a play swaps left and right, and changes nothing else.
 7. The coach's work is never lost without her being told.
+
+## Other rules
+- An edit that would break rule 1 is refused, such as erasing a pass that a later dribble needs.
+- A screen that's drawn before its run is used by that teammate's next cut or dribble. If its run is
+  erased, it goes back to waiting for her next one. Until then it's scheduled, and holds nobody.
+- A screener may catch and pass while she holds her screen.
+- The court is a grid of two-foot squares. Players may share one, and may stand on the lines.
+- Left and right are those of a player who faces the basket.
+- Sheets aren't written while the play has a circle. They're named after the play's file, as in
+  flex-player-2.txt, and replace the earlier ones.
+- A new play's file isn't made until something is drawn. A file that isn't a legal play is refused
+  and left alone.
+- If another program changes the file, the board doesn't write over it, and says so. A play that
+  still isn't saved at the end is printed as JSON, and the exit code is 1.
+- Undo goes back to when the file was opened.
