@@ -3,6 +3,8 @@ import extra/tui { Frame }
 import ./court { Spot }
 import ./play { Play }
 import ./samples { basket, cut, dribble, pass }
+import ./sheet
+import ./team { Player, players }
 
 const up = "\x1b[A"
 const give_and_go = "p21KKkkc2jdp1"
@@ -171,6 +173,46 @@ test "a sheet is shown for the chosen player, and a long one scrolls" {
   long = "kdjd".repeat(8) + "\t\t"
   expect not screen_after(long).contains("whole part")
   expect screen_after(long + down.repeat(40)).contains("whole part")
+}
+
+// The numbered steps on a player's sheet after these keys.
+fn steps_after(keys: Str, player: Player) -> List<Text> {
+  sheet.paragraphs(app_after(keys).plan, player).filter(line => line.starts_with("#"))
+}
+
+test "nobody is told to wait as the ball is swung round" {
+  expect steps_after("p2p3p1p2p3", 3) == [
+    "#2 Catch the pass from 2.",
+    "#3 Pass to 1 at the top of the key.",
+    "#5 Catch the pass from 2.",
+  ]
+  plan = app_after("p2p3p1p2p3").plan
+  expect not players.any(player => sheet.printed(plan, player).contains("Wait"))
+  expect screen_after("p2p3p1\t\t3").contains("#3 Pass to 1")
+}
+
+test "a cue stays if its action is only in an earlier picture" {
+  expect steps_after("p21KKkkcp4p1", 4).last() == "#3 Wait for 1 to cut. Pass to 1 at the basket."
+}
+
+test "nobody is told to wait for a screen that has been used" {
+  keys = "5LLLJJjjs1LLdp5KKd"
+  expect steps_after(keys, 1) == [
+    "#2 Wait for 5 to set your screen at the top of the key. Dribble to the right wing.",
+    "#3 Pass to 5 at the top of the key.",
+  ]
+  expect steps_after(keys, 5)[1..] == ["#3 Catch the pass from 1.", "#4 Dribble to the basket."]
+}
+
+test "a run always says where its screen is" {
+  expect steps_after("5LLLJJjjs1p51KKkkc", 1) == [
+    "#2 Wait for 5 to screen. Pass to 5 at the top of the key.",
+    "#3 Wait for 5 to set your screen at the top of the key. Cut to the basket.",
+  ]
+}
+
+test "a wait that the coach added has no cue if it's already over" {
+  expect steps_after("p2p3p13LLKkkcw\r", 3).last() == "#4 Cut to the basket."
 }
 
 test "players and the play can be named, and the sheets use the names" {
