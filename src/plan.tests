@@ -119,6 +119,52 @@ test "a team that acts out the pictures finds the ball and the arrows where they
   }
 }
 
+// The sentences of a step that tell its player to wait.
+fn cues_on_sheet(plan: Plan, at: Size, picture: Picture) -> List<Text> {
+  lines = sheet.paragraphs(plan, plan.actions()[at].player)
+  step = lines.filter_map(line => line.strip_prefix("#{picture} "))[0]
+  step.split_text(". ").filter(sentence => sentence.starts_with("Wait")).map(cue => Text(cue))
+}
+
+// Whether another action is one of its player's earlier jobs, or one of those had to wait for it.
+fn model_is_over(actions: [Action], is_after: [List<Bool>], at: Size, other: Size) -> Bool {
+  for job in 0..at {
+    is_hers = people(actions[job]).has(actions[at].player)
+    if is_hers and (job == other or is_after[job][other]) { return true }
+  }
+
+  false
+}
+
+test "she's cued for her screen, and for just the waits that aren't over" (changes: List<Edit>) {
+  plan = plan_after(changes)
+  (actions, is_after) = (plan.actions(), model_order(plan.actions()))
+  for at, waits in plan.schedule.waits {
+    picture = plan.schedule.pictures[at] else continue
+    cues = cues_on_sheet(plan, at, picture)
+    needed = waits.filter(wait => {
+      wait.reason is :screen or not model_is_over(actions, is_after, at, wait.on)
+    })
+
+    for teammate in players {
+      expect cues.any(cue => cue.starts_with("Wait for {teammate} "))
+        == needed.any(wait => actions[wait.on].player == teammate)
+    }
+  }
+}
+
+test "a child who has the ball is never told to wait for a pass or a dribble" (
+  changes: List<Edit>,
+) {
+  plan = plan_after(changes)
+  for at, action in plan.actions() {
+    if plan.schedule.pictures[at] is some(picture) and plan.holder_at(picture) == action.player {
+      cues = cues_on_sheet(plan, at, picture)
+      expect not cues.any(cue => cue.contains("to pass") or cue.contains("to dribble"))
+    }
+  }
+}
+
 test "a flipped play has the same pictures and risks, and sheets for the other side" (
   changes: List<Edit>,
 ) {
