@@ -22,6 +22,8 @@ The spec is a short brief. These are the readings that were chosen, for the owne
 5. A pass is marked exactly when it goes too near a defender.
 6. Flipping a play swaps left and right, and changes nothing else.
 7. The coach's work is never lost without her being told.
+8. A child who has the ball is never told to wait for a teammate to pass or dribble.
+9. Leaving out a cue never lets her start before something that she has to wait for.
 
 ## Other rules
 - An edit that would break rule 1 is refused, such as erasing a pass that a later dribble needs.

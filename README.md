@@ -56,6 +56,12 @@ For a give and go on a new board, type `p2` to pass, `1KKkkc` to cut to the bask
 Actions that wait on one another in a circle are shown on red and marked CIRCLE. Those that only
 wait on a circle are marked stuck. Neither kind is in any picture.
 
+## Cues on a sheet
+A step begins with a "Wait for" sentence for what she has to watch for. There's none for an action
+that one of her earlier jobs, a catch included, already had to wait for, directly or through other
+actions. But a run that uses a screen always says "Wait for 5 to set your screen at ...", since
+that's how she learns where it is.
+
 ## What's proved
 These hold for every play, whether it was drawn or read from a file. src/promises.stet and
 src/rules.stet state most of them.

@@ -2,6 +2,7 @@
 import extra/tui { Frame }
 import unicode/wrapping
 import ./arrows { Arrow }
+import ./cues { cues_for }
 import ./diagram
 import ./plan { Plan }
 import ./rules { must_wait, takes_part }
@@ -48,7 +49,11 @@ pub fn jobs(plan: Plan, player: Player) -> List<Job> {
 pub fn paragraphs(plan: Plan, player: Player) -> List<Text> {
   ball = if plan.play.script.first_holder == player { ", with the ball" } else { "" }
   start = "Start at {plan.play.start.spot(player).name()}{ball}."
-  steps = jobs(plan, player).map(job => "#{job.picture} {instruction(plan, player, job.at)}")
+  cues = cues_for(plan, player)
+  steps = jobs(plan, player).map(job => {
+    "#{job.picture} {instruction(plan, player, job.at, cues[job.at])}"
+  })
+
   ending = if plan.schedule.has_circle() {
     "The play isn't finished, so there may be more."
   } else if steps.is_empty() {
@@ -60,16 +65,14 @@ pub fn paragraphs(plan: Plan, player: Player) -> List<Text> {
   [start] + steps + [ending]
 }
 
-fn instruction(plan: Plan, player: Player, at: Size) -> Text {
+fn instruction(plan: Plan, player: Player, at: Size, cues: [Wait]) -> Text {
   action = plan.actions()[at]
   if action.player != player {
     return "Catch the pass from {who(plan.play, action.player)}."
   }
 
   var sentences = List<Text>()
-  for wait in plan.schedule.waits[at] {
-    if cue(plan, player, wait) is some(sentence) { sentences.push_unique(sentence) }
-  }
+  for wait in cues { sentences.push_unique(cue(plan, wait)) }
 
   place = plan.play.route(at).to.name()
   sentences.push(match action.kind {
@@ -84,11 +87,9 @@ fn instruction(plan: Plan, player: Player, at: Size) -> Text {
   sentences.join(" ")
 }
 
-// What she watches for before she goes. Her own earlier jobs need no cue.
-fn cue(plan: Plan, player: Player, wait: Wait) -> Text? {
+// What she watches for before she goes.
+fn cue(plan: Plan, wait: Wait) -> Text {
   other = plan.actions()[wait.on]
-  if other.involves(player) { return none }
-
   teammate = who(plan.play, other.player)
   match wait.reason {
     :screen => "Wait for {teammate} to set your screen at {plan.play.route(wait.on).to.name()}."
