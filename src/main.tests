@@ -137,6 +137,17 @@ test "each player's sheet is written to a file that's named after the play" with
   })
 }
 
+test "a written sheet names what she waits for, and leaves out what's over" with scenarios {
+  scenarios.run(main, autostart: false, () => {
+    board = open_board()
+    press(board, "p2p3p14HHHcw\r\t\tw", "Wrote five sheets")
+    sheets = [3, 4].map(player => read_file("sheets/play-player-{player}.txt") else "")
+    expect sheets[0].contains("\n#3 Pass to 1 at the top of the key.\n")
+    expect sheets[1].contains("\n#2 Wait for 1 to pass to 2. Cut to the basket.\n")
+    expect quit(board) == 0
+  })
+}
+
 test "sheets aren't written for a play with a circle, and a failure is reported" with scenarios {
   scenarios.run(main, autostart: false, () => {
     board = open_board()

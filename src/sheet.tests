@@ -1,7 +1,7 @@
 import ./action { Action }
 import ./court { Spot }
 import ./play { Play }
-import ./samples { cut, drawn, dribble, pass, screen }
+import ./samples { cut, drawn, dribble, elbow, pass, screen }
 
 fn plan_of(actions: [Action]) -> Plan { Plan.of(Play { script: drawn(actions) }) }
 
@@ -38,7 +38,31 @@ test "she's warned of a risky pass, and told of a wait that the coach added" {
   script = drawn([cut(4), Action { ..pass(1, 2), after: [0] }])
   plan = Plan.of(Play { script, defenders: [Spot { x: 4, y: 11 }] })
   expect paragraphs(plan, 1)[1]
-    == "#2 Wait for 4 to cut. Pass to 2 at the right wing. Careful: a defender is near."
+    == "#2 Wait for 4 to cut to the basket. Pass to 2 at the right wing. Careful: a defender is near."
+}
+
+test "the coach's waits name each kind of action, with the teammates' names" {
+  script = drawn([
+    dribble(1, Spot { x: 8, y: 7 }),
+    pass(1, 3),
+    screen(5, 2),
+    Action { ..cut(4), after: [0, 2, 1] },
+  ])
+  plan = Plan.of(Play { script, names: ["Ava", "", "Cleo", "", ""] })
+  expect paragraphs(plan, 4)[1]
+    == [
+      "#3 Wait for Ava (1) to dribble to the right wing.",
+      "Wait for 5 to screen at the right elbow.",
+      "Wait for Ava (1) to pass to Cleo (3).",
+      "Cut to the basket.",
+    ].join(" ")
+}
+
+test "each action that she waits for has one cue, even if two read alike" {
+  // Only a play's file can name one action twice.
+  plan = plan_of([cut(2), cut(2, elbow), cut(2), Action { ..cut(3, elbow), after: [0, 2, 2] }])
+  expect paragraphs(plan, 3)[1]
+    == "#4 " + "Wait for 2 to cut to the basket. ".repeat(2) + "Cut to the right elbow."
 }
 
 test "a sheet leaves out a circle, and says that the play isn't finished" {

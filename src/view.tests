@@ -215,6 +215,21 @@ test "a wait that the coach added has no cue if it's already over" {
   expect steps_after("p2p3p13LLKkkcw\r", 3).last() == "#4 Cut to the basket."
 }
 
+test "a wait that the coach added says which cut or pass it's for" {
+  second_cut = "p21KKkkcHHHc3LLKkkcw{down}{down}\r"
+  expect steps_after(second_cut, 3)
+    == ["#4 Wait for 1 to cut to the left corner. Cut to the basket."]
+  expect steps_after("{second_cut}f", 3)
+    == ["#4 Wait for 1 to cut to the right corner. Cut to the basket."]
+  expect steps_after("p2p1p34HHHcw{down}{down}\r", 4)
+    == ["#4 Wait for 1 to pass to 3. Cut to the basket."]
+}
+
+test "a wait that the coach added doesn't repeat a cue that she has anyway" {
+  expect steps_after("p21KKkkcp1w{down}\r", 2).last()
+    == "#3 Wait for 1 to cut. Pass to 1 at the basket."
+}
+
 test "players and the play can be named, and the sheets use the names" {
   screen = screen_after("tQuick cut\r2n Zoë \r1nAva\rp2\t\t1")
   expect screen.contains("Quick cut")
