@@ -4,6 +4,7 @@ import ./court { Spot }
 import ./play_file
 import ./sheet
 import ./team { players }
+import ./waits { Reason }
 
 type Edit =
   | run(Player, Spot)
@@ -136,20 +137,38 @@ fn model_is_over(actions: [Action], is_after: [List<Bool>], at: Size, other: Siz
   false
 }
 
-test "she's cued for her screen, and for just the waits that aren't over" (changes: List<Edit>) {
+// The one cue for an action that she waits for, given all of her reasons for waiting.
+fn model_cue(other: Action, reasons: [Reason]) -> Text {
+  is_only_the_coachs = reasons.all(reason => reason is :coach)
+  what = match other.kind {
+    :screen(screen) if reasons.has(:screen) => "set your screen at {screen.spot.name()}"
+    _ if reasons.has(:holding_screen) => "use your screen"
+    :cut(spot) => if is_only_the_coachs { "cut to {spot.name()}" } else { "cut" }
+    :dribble(spot) => "dribble to {spot.name()}"
+    :screen(screen) => if is_only_the_coachs { "screen at {screen.spot.name()}" } else { "screen" }
+    :pass(to) => "pass to {to}"
+  }
+
+  "Wait for {other.player} to {what}"
+}
+
+test "she has one cue for her screen and for each wait that isn't over, in the model's words" (
+  changes: List<Edit>,
+) {
   plan = plan_after(changes)
   (actions, is_after) = (plan.actions(), model_order(plan.actions()))
   for at, waits in plan.schedule.waits {
     picture = plan.schedule.pictures[at] else continue
-    cues = cues_on_sheet(plan, at, picture)
-    needed = waits.filter(wait => {
-      wait.reason is :screen or not model_is_over(actions, is_after, at, wait.on)
-    })
-
-    for teammate in players {
-      expect cues.any(cue => cue.starts_with("Wait for {teammate} "))
-        == needed.any(wait => actions[wait.on].player == teammate)
+    var expected = List<Text>()
+    for other, action in actions {
+      reasons = waits.filter(wait => wait.on == other).map(wait => wait.reason)
+      if reasons.is_empty() { continue }
+      if reasons.has(:screen) or not model_is_over(actions, is_after, at, other) {
+        expected.push(model_cue(action, reasons))
+      }
     }
+
+    expect cues_on_sheet(plan, at, picture).sorted() == expected.sorted()
   }
 }
 
