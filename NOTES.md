@@ -1,17 +1,9 @@
 # Notes
 
 ## Open questions
-The spec is a short brief. These are the readings that were chosen, for the owner to overrule.
-
-- **How near is too near?** A pass is marked if a defender is within 3 feet of the ball's straight
-  path, including its two ends. Defenders stand still for the whole play.
-- **What waits for what?** The spec names only the ball and screens. Here a player also does her own
-  actions in the order that they're listed, a pass waits for its receiver to get there, a screener
-  stays put until her screen has been used, and the coach can add waits of her own.
-- **What about an action that only waits on a circle?** It can never start, so it isn't scheduled
-  either. It's marked as stuck, and only the circle itself is highlighted.
-- **May the player with the ball cut or screen?** No, since that would be traveling.
-- **May a sheet name a teammate?** Only as the other end of her pass or screen, or as her cue to go.
+- **If she waits for two actions that read alike, does she get the sentence twice?** Here she does,
+  as in "Wait for 2 to cut to the basket. Wait for 2 to cut to the basket." With only one she would
+  go on the first cut, against rule 9.
 
 ## Rules that must always hold
 1. Exactly one player has the ball between passes, and only she dribbles or passes.
@@ -26,6 +18,11 @@ The spec is a short brief. These are the readings that were chosen, for the owne
 9. Leaving out a cue never lets her start before something that she has to wait for.
 
 ## Other rules
+- A pass is too near a defender who is within 3 feet of the ball's straight path, including its two
+  ends. Defenders stand still for the whole play.
+- The player with the ball may not cut or screen, since that would be traveling.
+- A sheet names a teammate only as the other end of her pass or screen, or in her cue to go. A cue
+  that says where a teammate goes, or whom she passes to, isn't someone else's part.
 - An edit that would break rule 1 is refused, such as erasing a pass that a later dribble needs.
 - A screen that's drawn before its run is used by that teammate's next cut or dribble. If its run is
   erased, it goes back to waiting for her next one. Until then it's scheduled, and holds nobody.

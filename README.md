@@ -62,6 +62,14 @@ that one of her earlier jobs, a catch included, already had to wait for, directl
 actions. But a run that uses a screen always says "Wait for 5 to set your screen at ...", since
 that's how she learns where it is.
 
+The cue for a wait that you added says which action it is, as in "Wait for 1 to cut to the left
+corner." or "Wait for Ava (1) to pass to 3." If that action is already her cue at that step, as her
+screen, the run that she screens for or her receiver getting there, she gets that sentence alone.
+
+Two actions of one teammate may still read alike, such as two cuts to the basket, and the sheet
+doesn't say which is meant. Nor does a passer's own cue, "Wait for 1 to cut.", though her next
+sentence says where her receiver will be.
+
 ## What's proved
 These hold for every play, whether it was drawn or read from a file. src/promises.stet and
 src/rules.stet state most of them.

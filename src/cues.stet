@@ -15,9 +15,16 @@ pub fn cues_for(plan: Plan, player: Player) -> List<List<Wait>> {
   cues
 }
 
-// Her screen is a cue even if it's been set, since that's how she learns where it is.
+// Her screen is a cue even if it's been set, since that's how she learns where it is. An action has
+// one cue at most, for the first of its reasons, and the coach's are listed last.
 fn choose(waits: [Wait], is_over: [Bool]) -> List<Wait> {
-  waits.filter(wait => wait.reason is :screen or not is_over[wait.on])
+  var cues = List<Wait>()
+  for wait in waits {
+    is_needed = wait.reason is :screen or not is_over[wait.on]
+    if is_needed and not cues.any(cue => cue.on == wait.on) { cues.push(wait) }
+  }
+
+  cues
 }
 
 // Marks a job, and all that it had to wait for, directly or through other actions.

@@ -71,9 +71,7 @@ fn instruction(plan: Plan, player: Player, at: Size, cues: [Wait]) -> Text {
     return "Catch the pass from {who(plan.play, action.player)}."
   }
 
-  var sentences = List<Text>()
-  for wait in cues { sentences.push_unique(cue(plan, wait)) }
-
+  var sentences = cues.map(wait => cue(plan, wait))
   place = plan.play.route(at).to.name()
   sentences.push(match action.kind {
     :cut(_) => "Cut to {place}."
@@ -94,7 +92,8 @@ fn cue(plan: Plan, wait: Wait) -> Text {
   match wait.reason {
     :screen => "Wait for {teammate} to set your screen at {plan.play.route(wait.on).to.name()}."
     :holding_screen => "Wait for {teammate} to use your screen."
-    :her_turn | :receiver | :coach => "Wait for {teammate} to {words.verb(other.kind)}."
+    :her_turn | :receiver => "Wait for {teammate} to {words.verb(other.kind)}."
+    :coach => "Wait for {teammate} to {words.verb_in_full(plan.play, other.kind)}."
   }
 }
 

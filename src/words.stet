@@ -71,6 +71,15 @@ pub table verb(kind: Kind) -> Str {
   :screen(_)  => "screen"
 }
 
+// Says where or to whom as well, to tell an action from its player's others.
+pub fn verb_in_full(play: Play, kind: Kind) -> Text {
+  match kind {
+    :cut(spot) | :dribble(spot) => "{verb(kind)} to {spot.name()}"
+    :screen(screen) => "{verb(kind)} at {screen.spot.name()}"
+    :pass(to) => "{verb(kind)} to {who(play, to)}"
+  }
+}
+
 pub fn refusal(fault: Fault) -> Text {
   attempt = "{fault.action.player} can't {verb(fault.action.kind)}"
   match fault.problem {
