@@ -1,13 +1,29 @@
 // Chooses which of a child's waits her sheet has to tell her about.
 import ./plan { Plan }
+import ./rules { takes_part }
 import ./team { Player }
-import ./waits { Wait }
+import ./waits { Wait, names }
+
+part proofs/cues
 
 // For each action, what this player watches for before she starts it. Only her own have any cues.
 pub fn cues_for(plan: Plan, player: Player) -> List<List<Wait>> {
+  claim result.size == plan.play.script.actions.size
+  claim every at in 0..result.size {
+    if plan.play.script.actions[at].player == player { are_cues(plan, player, at, result[at]) }
+  }
+
   waits = plan.schedule.waits
   var cues = List<List<Wait>>(), is_over = List.filled(waits.size, false)
   for at, action in plan.actions() {
+    invariant cues.size == at and is_closed(waits, is_over)
+    invariant every other in 0..waits.size { is_over[other] == is_behind(plan, player, at, other) }
+    invariant every done in 0..at {
+      if plan.play.script.actions[done].player == player {
+        are_cues(plan, player, done, cues[done])
+      }
+    }
+
     cues.push(if action.player == player { choose(waits[at], is_over) } else { [] })
     if action.involves(player) { mark_over(edit is_over, waits, at) }
   }
@@ -18,6 +34,12 @@ pub fn cues_for(plan: Plan, player: Player) -> List<List<Wait>> {
 // Her screen is a cue even if it's been set, since that's how she learns where it is. An action has
 // one cue at most, for the first of its reasons, and the coach's are listed last.
 fn choose(waits: [Wait], is_over: [Bool]) -> List<Wait> {
+  proved require every wait in waits { wait.on < is_over.size }
+  claim every wait in waits { names(result, wait.on) or is_over[wait.on] }
+  claim every cue in result {
+    waits.has(cue) and (cue.reason is :screen or not is_over[cue.on])
+  }
+
   var cues = List<Wait>()
   for wait in waits {
     is_needed = wait.reason is :screen or not is_over[wait.on]
@@ -29,10 +51,71 @@ fn choose(waits: [Wait], is_over: [Bool]) -> List<Wait> {
 
 // Marks a job, and all that it had to wait for, directly or through other actions.
 fn mark_over(edit is_over: List<Bool>, waits: [List<Wait>], job: Size) {
+  proved require is_closed(waits, is_over), job < waits.size
+  claim is_closed(waits, is_over)
+  claim every other in 0..waits.size {
+    is_over[other] == ((old is_over)[other] or leads_to(waits, job, other))
+  }
+
+  spec before = is_over
   var pending: List<Size> = [job]
+  prove leads_within(waits, job, job, Hops { count: 0 }.count)
   while pending.pop() is some(at) {
+    invariant is_over.size == waits.size and (is_over[job] or pending.has(job))
+    invariant every next in pending { next < waits.size and leads_to(waits, job, next) }
+    invariant every other in 0..waits.size {
+      if before[other] { is_over[other] } else if is_over[other] { leads_to(waits, job, other) }
+    }
+
+    invariant every other in 0..waits.size {
+      every wait in waits[other] {
+        if is_over[other] { is_over[wait.on] or pending.has(wait.on) }
+      }
+    }
+
     if is_over[at] { continue }
     is_over[at] = true
+    proof leads_on(waits, job, at)
     pending.extend(waits[at].map(wait => wait.on))
+  }
+
+  proof all_are_marked(waits, is_over, job)
+}
+
+// The cues leave out only what's behind her, and have nothing that is, apart from her screen.
+pub spec fn are_cues(plan: Plan, player: Player, at: Int, cues: [Wait]) -> Bool {
+  0 <= at < plan.schedule.waits.size
+    and (every wait in plan.schedule.waits[at] {
+      names(cues, wait.on) or is_behind(plan, player, at, wait.on)
+    })
+    and (every cue in cues {
+      plan.schedule.waits[at].has(cue)
+        and (cue.reason is :screen or not is_behind(plan, player, at, cue.on))
+    })
+}
+
+// Whether another action is one of her jobs before `at`, or one of those had to wait for it.
+pub spec fn is_behind(plan: Plan, player: Player, at: Int, other: Int) -> Bool {
+  any job in 0..plan.play.script.actions.size {
+    job < at
+      and takes_part(plan.play.script.actions[job], player)
+      and leads_to(plan.schedule.waits, job, other)
+  }
+}
+
+// Unlike an Int in an `any`, this has no limit.
+pub spec data Hops { count: Int }
+
+// The first action is the second, or waits for it, directly or through others.
+pub spec fn leads_to(waits: [List<Wait>], from: Int, to: Int) -> Bool {
+  any hops: Hops { leads_within(waits, from, to, hops.count) }
+}
+
+pub spec fn leads_within(waits: [List<Wait>], from: Int, to: Int, hops: Int) -> Bool {
+  decreases hops
+
+  if hops <= 0 { return from == to }
+  any via in 0..waits.size {
+    names(waits[via], to) and leads_within(waits, from, via, hops - 1)
   }
 }

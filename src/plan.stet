@@ -5,8 +5,10 @@ import ./rules { is_caught_by, is_last_catch, is_prompt, keeps_waits }
 import ./schedule { Picture, Schedule }
 import ./script { holder_after }
 import ./team { Formation, Player }
+import ./waits { are_all_waits }
 
 pub type Plan { pub readonly play: Play, pub readonly schedule: Schedule }
+  claim are_all_waits(@play.script.actions, @schedule.waits)
   claim keeps_waits(@play.script.actions, @schedule.pictures)
   claim is_prompt(@play.script.actions, @schedule.pictures)
 

@@ -6,7 +6,7 @@ import ./rules {
   share_player,
 }
 import ./script { Script }
-import ./waits { Wait, are_waits_of, has_turn_after, holds_screen, waits_of }
+import ./waits { Wait, are_all_waits, has_turn_after, holds_screen, waits_of }
 
 part proofs/schedule
 
@@ -21,6 +21,7 @@ pub type Schedule {
 }
 
 pub fn Schedule.of(script: Script) -> Schedule {
+  claim are_all_waits(script.actions, result.waits)
   claim keeps_waits(script.actions, result.pictures)
   claim is_prompt(script.actions, result.pictures)
 

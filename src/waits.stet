@@ -33,7 +33,7 @@ pub fn waits_of(script: Script, at: Size) -> List<Wait> {
 }
 
 fn for_coach(action: Action) -> List<Wait> {
-  claim every wait in result { action.after.has(wait.on) }
+  claim every wait in result { wait.reason is :coach and action.after.has(wait.on) }
   claim every other in action.after { names(result, other) }
 
   action.after.map(on => Wait { on, reason: :coach })
@@ -41,7 +41,10 @@ fn for_coach(action: Action) -> List<Wait> {
 
 fn for_turns(actions: [Action], at: Size) -> List<Wait> {
   require at < actions.size
-  claim every wait in result { must_wait(actions, at, wait.on) }
+  claim every wait in result {
+    wait.reason is not :screen and must_wait(actions, at, wait.on)
+  }
+
   claim every earlier in 0..at { has_turn_after(actions, at, result, earlier) }
 
   var waits = List<Wait>()
@@ -58,7 +61,10 @@ fn for_turns(actions: [Action], at: Size) -> List<Wait> {
 
 fn for_screens(actions: [Action], at: Size) -> List<Wait> {
   require at < actions.size
-  claim every wait in result { must_wait(actions, at, wait.on) }
+  claim every wait in result {
+    must_wait(actions, at, wait.on) and is_screen_for(actions[wait.on], at)
+  }
+
   claim every other in 0..actions.size {
     if is_screen_for(actions[other], at) { names(result, other) }
   }
@@ -75,7 +81,7 @@ fn for_held_screen(actions: [Action], at: Size) -> List<Wait> {
   require at < actions.size
   claim every wait in result { wait.on >= actions.size or must_wait(actions, at, wait.on) }
   claim every wait in result {
-    any action in actions { is_screen_for(action, wait.on) }
+    wait.reason is :holding_screen and any action in actions { is_screen_for(action, wait.on) }
   }
 
   claim every earlier in 0..at { holds_screen(actions, at, result, earlier) }
@@ -100,12 +106,20 @@ fn previous_move(actions: [Action], at: Size) -> Size? {
 pub spec fn are_waits_of(actions: [Action], at: Int, waits: [Wait]) -> Bool {
   0 <= at < actions.size
     and (every wait in waits { must_wait(actions, at, wait.on) })
+    and (every wait in waits {
+      if wait.reason is :screen { is_screen_for(actions[wait.on], at) }
+    })
     and (every earlier in 0..at { has_turn_after(actions, at, waits, earlier) })
     and (every other in 0..actions.size {
       if is_screen_for(actions[other], at) { names(waits, other) }
     })
     and (every earlier in 0..at { holds_screen(actions, at, waits, earlier) })
     and (every other in actions[at].after { names(waits, other) })
+}
+
+pub spec fn are_all_waits(actions: [Action], waits: [List<Wait>]) -> Bool {
+  waits.size == actions.size
+    and every at in 0..actions.size { are_waits_of(actions, at, waits[at]) }
 }
 
 pub spec fn names(waits: [Wait], other: Int) -> Bool {

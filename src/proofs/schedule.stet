@@ -1,15 +1,10 @@
 // Shows that following each action's direct waits is enough to keep all of them.
 part of schedule
 
-spec fn follows(waits: [List<Wait>], pictures: [Picture?]) -> Bool {
+pub spec fn follows(waits: [List<Wait>], pictures: [Picture?]) -> Bool {
   pictures.size == waits.size and every at in 0..waits.size {
     every wait in waits[at] { comes_before(pictures, wait.on, at) }
   }
-}
-
-spec fn are_all_waits(actions: [Action], waits: [List<Wait>]) -> Bool {
-  waits.size == actions.size
-    and every at in 0..actions.size { are_waits_of(actions, at, waits[at]) }
 }
 
 proof fn turns_are_kept(
@@ -75,7 +70,7 @@ proof fn wait_is_kept(
   }
 }
 
-proof fn waits_are_kept(actions: [Action], waits: [List<Wait>], pictures: [Picture?]) {
+pub proof fn waits_are_kept(actions: [Action], waits: [List<Wait>], pictures: [Picture?]) {
   require are_all_waits(actions, waits), follows(waits, pictures)
   claim keeps_waits(actions, pictures)
 

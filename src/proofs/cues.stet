@@ -1,0 +1,50 @@
+// Shows that a search along the direct waits finds just what an action leads to.
+part of cues
+
+// All that a marked action waits for is marked too.
+spec fn is_closed(waits: [List<Wait>], is_marked: [Bool]) -> Bool {
+  is_marked.size == waits.size and every at in 0..waits.size {
+    every wait in waits[at] {
+      wait.on < waits.size and if is_marked[at] { is_marked[wait.on] }
+    }
+  }
+}
+
+pub proof fn leads_on(waits: [List<Wait>], from: Int, via: Int) {
+  require 0 <= via < waits.size, leads_to(waits, from, via)
+  claim every wait in waits[via] { leads_to(waits, from, wait.on) }
+
+  prove every hops: Hops {
+    if leads_within(waits, from, via, hops.count) {
+      every wait in waits[via] {
+        leads_within(waits, from, wait.on, Hops { count: max(hops.count, 0) + 1 }.count)
+      }
+    }
+  }
+}
+
+proof fn all_are_marked(waits: [List<Wait>], is_marked: [Bool], from: Int) {
+  require is_closed(waits, is_marked), 0 <= from < waits.size, is_marked[from]
+  claim every to in 0..waits.size {
+    if leads_to(waits, from, to) { is_marked[to] }
+  }
+
+  prove every hops: Hops {
+    every to in 0..waits.size {
+      if leads_within(waits, from, to, hops.count) { is_marked[to] }
+    }
+  } by {
+    near_are_marked(waits, is_marked, from, hops.count)
+  }
+}
+
+proof fn near_are_marked(waits: [List<Wait>], is_marked: [Bool], from: Int, hops: Int) {
+  require is_closed(waits, is_marked), 0 <= from < waits.size, is_marked[from]
+  claim every to in 0..waits.size {
+    if leads_within(waits, from, to, hops) { is_marked[to] }
+  }
+
+  decreases hops
+
+  if hops > 0 { near_are_marked(waits, is_marked, from, hops - 1) }
+}
