@@ -71,8 +71,8 @@ doesn't say which is meant. Nor does a passer's own cue, "Wait for 1 to cut.", t
 sentence says where her receiver will be.
 
 ## What's proved
-These hold for every play, whether it was drawn or read from a file. src/promises.stet and
-src/rules.stet state most of them.
+These hold for every play, whether it was drawn or read from a file. src/promises.stet,
+src/sheet_promises.stet and src/rules.stet state most of them.
 
 - In each picture, whoever dribbles or passes is the one player who has the ball, and nobody who
   cuts or screens has it. Each new list of actions is checked against that rule, and the check is
@@ -83,6 +83,12 @@ src/rules.stet state most of them.
   that it waits for is left out too.
 - The jobs that are chosen for a child's sheet are all of her scheduled actions and catches, in
   order, and no others.
+- One of a step's waits gets no cue only if it's for one of her earlier jobs, or for something that
+  one of those had to wait for. No such wait does get a cue, apart from her screen.
+- No cue is chosen that makes the child with the ball wait for a pass or a dribble.
+- If every child does her jobs in order and waits for the actions that were chosen as her cues,
+  nobody starts before something that she has to wait for, however early or late the others are.
+  That takes it that she can tell which action a cue means. Its words are only tested.
 - Flipping twice gives back the same play, and a defender reaches as far on one side as the other.
 
 ## What's only tested
@@ -90,7 +96,9 @@ src/rules.stet state most of them.
   and players are, that the ball shown moves only by a pass, and which passes a defender can reach.
 - That one flip mirrors the arrows and the sheets, and keeps the pictures and the marked passes.
 - That a screen or a wait stays tied to the right action as others are drawn, erased or moved.
-- The words on the sheets, the drawing, the keys and undo.
+- Against a model too: that each cue is on its step once and in the right words, and that a run
+  always says where its screen is.
+- The other words on the sheets, the drawing, the keys and undo.
 - Saving, with crashes, a full disk and two boards on one file.
 
 There's no limit on a play's length. One of 10,000 actions opens, flips and prints in under a

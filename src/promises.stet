@@ -89,7 +89,7 @@ proof fn holder_agrees(
 }
 
 // An action by the holder comes after every dribble and pass that brought the ball to her.
-proof fn ball_comes_first(script: Script, pictures: [Picture?], count: Int, at: Int) {
+pub proof fn ball_comes_first(script: Script, pictures: [Picture?], count: Int, at: Int) {
   require keeps_waits(script.actions, pictures), 0 <= count <= at < script.actions.size
   require script.actions[at].player == holder_after(script.first_holder, script.actions, count)
   claim every other in 0..count {

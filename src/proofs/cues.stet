@@ -2,7 +2,7 @@
 part of cues
 
 // All that a marked action waits for is marked too.
-spec fn is_closed(waits: [List<Wait>], is_marked: [Bool]) -> Bool {
+pub spec fn is_closed(waits: [List<Wait>], is_marked: [Bool]) -> Bool {
   is_marked.size == waits.size and every at in 0..waits.size {
     every wait in waits[at] {
       wait.on < waits.size and if is_marked[at] { is_marked[wait.on] }
@@ -23,7 +23,7 @@ pub proof fn leads_on(waits: [List<Wait>], from: Int, via: Int) {
   }
 }
 
-proof fn all_are_marked(waits: [List<Wait>], is_marked: [Bool], from: Int) {
+pub proof fn all_are_marked(waits: [List<Wait>], is_marked: [Bool], from: Int) {
   require is_closed(waits, is_marked), 0 <= from < waits.size, is_marked[from]
   claim every to in 0..waits.size {
     if leads_to(waits, from, to) { is_marked[to] }

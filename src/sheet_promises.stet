@@ -1,0 +1,167 @@
+// What must never happen to a child who does just what her sheet says. These are only proofs.
+import ./cues {
+  Hops, all_are_marked, are_cues, cues_for, is_behind, leads_on, leads_to, leads_within,
+}
+import ./plan { Plan }
+import ./promises { ball_comes_first, only_the_holder_uses_the_ball }
+import ./rules { comes_before, keeps_waits, share_player, takes_part }
+import ./schedule { Picture, waits_are_kept }
+import ./script { holder_after }
+import ./team { Player }
+import ./waits { Wait }
+
+pub proof fn the_holder_never_waits_for_the_ball(
+  plan: Plan,
+  at: Size,
+  picture: Picture,
+  cue: Wait,
+) {
+  require at < plan.play.script.actions.size, plan.schedule.pictures[at] == picture
+  require plan.play.script.actions[at].player == plan.holder_at(picture)
+  require cues_for(plan, plan.play.script.actions[at].player)[at].has(cue)
+  claim plan.play.script.actions[cue.on].kind is not (:dribble(_) | :pass(_))
+
+  only_the_holder_uses_the_ball(plan, at, picture)
+  if plan.play.script.actions[cue.on].uses_ball() {
+    if cue.on < at {
+      ball_is_behind(plan, at, at, at)
+    } else {
+      ball_comes_first(plan.play.script, plan.schedule.pictures, cue.on, cue.on)
+    }
+  }
+}
+
+// The dribbles and passes that brought the ball to `next` are behind the player of `at`.
+proof fn ball_is_behind(plan: Plan, at: Int, count: Int, next: Int) {
+  require 0 <= count <= next <= at < plan.play.script.actions.size
+  require plan.play.script.actions[next].player
+    == holder_after(plan.play.script.first_holder, plan.play.script.actions, count)
+  require next == at or is_behind(plan, plan.play.script.actions[at].player, at, next)
+  claim every other in 0..count {
+    if plan.play.script.actions[other].uses_ball() {
+      is_behind(plan, plan.play.script.actions[at].player, at, other)
+    }
+  }
+
+  decreases count
+
+  actions = plan.play.script.actions
+  if count > 0 {
+    if actions[count - 1].uses_ball() {
+      if next == at {
+        job_is_behind(plan, actions[at].player, at, count - 1)
+      } else {
+        turn_is_behind(plan, actions[at].player, at, count - 1, next)
+      }
+
+      ball_is_behind(plan, at, count - 1, count - 1)
+    } else {
+      ball_is_behind(plan, at, count - 1, next)
+    }
+  }
+}
+
+proof fn job_is_behind(plan: Plan, player: Player, at: Int, job: Int) {
+  require 0 <= job < at <= plan.play.script.actions.size
+  require takes_part(plan.play.script.actions[job], player)
+  claim is_behind(plan, player, at, job)
+
+  prove leads_within(plan.schedule.waits, job, job, Hops { count: 0 }.count)
+}
+
+proof fn turn_is_behind(plan: Plan, player: Player, at: Int, earlier: Int, later: Int) {
+  require 0 <= earlier < later < plan.play.script.actions.size, is_behind(plan, player, at, later)
+  require share_player(plan.play.script.actions[earlier], plan.play.script.actions[later])
+  claim is_behind(plan, player, at, earlier)
+  decreases later
+
+  (actions, waits) = (plan.play.script.actions, plan.schedule.waits)
+  prove every job in 0..actions.size {
+    if leads_to(waits, job, later) {
+      every wait in waits[later] { leads_to(waits, job, wait.on) }
+    }
+  } by {
+    leads_on(waits, job, later)
+  }
+
+  prove every between in earlier + 1..later {
+    if share_player(actions[earlier], actions[between]) and is_behind(plan, player, at, between) {
+      is_behind(plan, player, at, earlier)
+    }
+  } by {
+    turn_is_behind(plan, player, at, earlier, between)
+  }
+}
+
+// Each action has the cues that `cues_for` claims to choose for its player.
+spec fn are_all_cues(plan: Plan, cues: [List<Wait>]) -> Bool {
+  cues.size == plan.play.script.actions.size and every at in 0..cues.size {
+    are_cues(plan, plan.play.script.actions[at].player, at, cues[at])
+  }
+}
+
+// `times` says when each action is done on the court, if it ever is. Each child does only the jobs
+// on her sheet, in order, and waits for her cues, but otherwise goes as soon or as late as she
+// likes.
+spec fn obeys_sheets(plan: Plan, cues: [List<Wait>], times: [Picture?]) -> Bool {
+  times.size == plan.play.script.actions.size
+    and cues.size == times.size
+    and every at in 0..times.size {
+      (if plan.schedule.pictures[at] is none { times[at] is none })
+        and (every earlier in 0..at {
+          if takes_part(plan.play.script.actions[earlier], plan.play.script.actions[at].player) {
+            comes_before(times, earlier, at)
+          }
+        })
+        and (every cue in cues[at] { comes_before(times, cue.on, at) })
+    }
+}
+
+pub proof fn nobody_starts_too_soon(plan: Plan, cues: [List<Wait>], times: [Picture?]) {
+  require obeys_sheets(plan, cues, times)
+  require are_all_cues(plan, cues)
+  claim keeps_waits(plan.play.script.actions, times)
+
+  prove every at in 0..times.size {
+    every wait in plan.schedule.waits[at] { comes_before(times, wait.on, at) }
+  } by {
+    waits_are_obeyed(plan, cues, times, at)
+  }
+
+  waits_are_kept(plan.play.script.actions, plan.schedule.waits, times)
+}
+
+// No cue asks for more than the pictures do, so the sheets can always be obeyed to the end.
+pub proof fn the_pictures_obey_the_sheets(plan: Plan, cues: [List<Wait>]) {
+  require are_all_cues(plan, cues)
+  claim obeys_sheets(plan, cues, plan.schedule.pictures)
+}
+
+proof fn waits_are_obeyed(plan: Plan, cues: [List<Wait>], times: [Picture?], at: Int) {
+  require obeys_sheets(plan, cues, times), 0 <= at < times.size
+  require are_all_cues(plan, cues)
+  claim every wait in plan.schedule.waits[at] { comes_before(times, wait.on, at) }
+  decreases times[at] else 0
+
+  (actions, waits) = (plan.play.script.actions, plan.schedule.waits)
+  if times[at] is some(time) {
+    prove every other in 0..times.size {
+      if times[other] is some(its) and its < time {
+        every wait in waits[other] { comes_before(times, wait.on, other) }
+      }
+    } by {
+      waits_are_obeyed(plan, cues, times, other)
+    }
+
+    is_done = times.map(each => each is some(its) and its < time)
+    prove every job in 0..at {
+      if takes_part(actions[job], actions[at].player) {
+        every other in 0..times.size {
+          if leads_to(waits, job, other) { is_done[other] }
+        }
+      }
+    } by {
+      all_are_marked(waits, is_done, job)
+    }
+  }
+}
