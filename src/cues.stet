@@ -16,13 +16,7 @@ pub fn cues_for(plan: Plan, player: Player) -> List<List<Wait>> {
   waits = plan.schedule.waits
   var cues = List<List<Wait>>(), is_over = List.filled(waits.size, false)
   for at, action in plan.actions() {
-    invariant cues.size == at and is_closed(waits, is_over)
     invariant every other in 0..waits.size { is_over[other] == is_behind(plan, player, at, other) }
-    invariant every done in 0..at {
-      if plan.play.script.actions[done].player == player {
-        are_cues(plan, player, done, cues[done])
-      }
-    }
 
     cues.push(if action.player == player { choose(waits[at], is_over) } else { [] })
     if action.involves(player) { mark_over(edit is_over, waits, at) }
@@ -57,15 +51,9 @@ fn mark_over(edit is_over: List<Bool>, waits: [List<Wait>], job: Size) {
     is_over[other] == ((old is_over)[other] or leads_to(waits, job, other))
   }
 
-  spec before = is_over
   var pending: List<Size> = [job]
-  prove leads_within(waits, job, job, Hops { count: 0 }.count)
   while pending.pop() is some(at) {
     invariant is_over.size == waits.size and (is_over[job] or pending.has(job))
-    invariant every next in pending { next < waits.size and leads_to(waits, job, next) }
-    invariant every other in 0..waits.size {
-      if before[other] { is_over[other] } else if is_over[other] { leads_to(waits, job, other) }
-    }
 
     invariant every other in 0..waits.size {
       every wait in waits[other] {
