@@ -83,12 +83,12 @@ src/sheet_promises.stet and src/rules.stet state most of them.
   that it waits for is left out too.
 - The jobs that are chosen for a child's sheet are all of her scheduled actions and catches, in
   order, and no others.
-- One of a step's waits gets no cue only if it's for one of her earlier jobs, or for something that
-  one of those had to wait for. No such wait does get a cue, apart from her screen.
+- Apart from her screen, a cue is chosen for just those of a step's waits that aren't over. A wait
+  is over if it's for one of her earlier jobs, or for something that one of those had to wait for.
 - No cue is chosen that makes the child with the ball wait for a pass or a dribble.
 - If every child does her jobs in order and waits for the actions that were chosen as her cues,
   nobody starts before something that she has to wait for, however early or late the others are.
-  That takes it that she can tell which action a cue means. Its words are only tested.
+  This assumes that she can tell which action a cue means. A cue's words are only tested.
 - Flipping twice gives back the same play, and a defender reaches as far on one side as the other.
 
 ## What's only tested
