@@ -4,6 +4,9 @@
 - **If she waits for two actions that read alike, does she get the sentence twice?** Here she does,
   as in "Wait for 2 to cut to the basket. Wait for 2 to cut to the basket." With only one she would
   go on the first cut, against rule 9.
+- **When a screen's run is erased, should a later run that's already drawn take the screen?** Here
+  it doesn't, since the coach drew that run without one. So after `4Ks22KcHc[e`, 2's remaining cut
+  is in picture 1 beside the screen, which says "No run uses it yet."
 
 ## Rules that must always hold
 1. Exactly one player has the ball between passes, and only she dribbles or passes.
@@ -24,8 +27,9 @@
 - A sheet names a teammate only as the other end of her pass or screen, or in her cue to go. A cue
   that says where a teammate goes, or whom she passes to, isn't someone else's part.
 - An edit that would break rule 1 is refused, such as erasing a pass that a later dribble needs.
-- A screen that's drawn before its run is used by that teammate's next cut or dribble. If its run is
-  erased, it goes back to waiting for her next one. Until then it's scheduled, and holds nobody.
+- A screen has no run if it's drawn before its run, or if its run is erased. It's then taken by the
+  next cut or dribble that the coach draws for that teammate. A run that's already drawn never takes
+  it, wherever it is or is moved in the list. Until then the screen is scheduled, and holds nobody.
 - A screener may catch and pass while she holds her screen.
 - The court is a grid of two-foot squares. Players may share one, and may stand on the lines.
 - Left and right are those of a player who faces the basket.

@@ -32,6 +32,17 @@ test "screens that are drawn first are used by the teammate's next run" {
   expect script.actions.map(action => action.screened_run()) == [4, 4, none, none, none, none]
 }
 
+test "a screen whose run is erased is taken by the next run that's drawn, and by no older one" {
+  var script = drawn([cut(2), screen(4, 2), cut(2), cut(2)])
+  script.erase(2)
+  expect script.actions == [cut(2), screen(4, 2), cut(2)]
+  script.swap(0, 1)
+  expect script.actions == [screen(4, 2), cut(2), cut(2)]
+
+  for action in [cut(3), pass(1, 2), dribble(2), dribble(2)] { script.add(action) }
+  expect script.actions[0] == screen(4, 2, 5)
+}
+
 test "the ball starts with someone else only if the actions still work" {
   var script = drawn([cut(2)])
   script.start_ball_with(3)

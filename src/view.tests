@@ -204,6 +204,20 @@ test "nobody is told to wait for a screen that has been used" {
   expect steps_after(keys, 5)[1..] == ["#3 Catch the pass from 1.", "#4 Dribble to the basket."]
 }
 
+test "after a screen's run is erased, the cut that's left doesn't wait for it, but a new one does" {
+  erased = "4Ks22KcHc[e"
+  expect app_after(erased).plan.schedule.pictures == [1, 1]
+  expect screen_after("{erased}[").contains("No run uses it yet.")
+  expect steps_after(erased, 2) == ["#1 Cut to the right side of the lane."]
+
+  expect app_after("{erased}Jc").plan.schedule.pictures == [1, 1, 2]
+  expect screen_after("{erased}Jc]").contains("It's for C.")
+  expect steps_after("{erased}Jc", 2) == [
+    "#1 Cut to the right side of the lane.",
+    "#2 Wait for 4 to set your screen at the right corner. Cut to the right elbow.",
+  ]
+}
+
 test "a run always says where its screen is" {
   expect steps_after("5LLLJJjjs1p51KKkkc", 1) == [
     "#2 Wait for 5 to screen. Pass to 5 at the top of the key.",
