@@ -3,6 +3,7 @@
 // An edit that could break a rule passes a new list to `Script.of`, so a refusal changes nothing.
 import ./action { Action }
 import ./court { Spot }
+import ./edit_rules { are_swapped, is_added, is_erased }
 import ./team { Player }
 
 pub type Script { pub readonly first_holder: Player = 1, pub readonly actions: List<Action> = [] }
@@ -93,6 +94,9 @@ pub fn Script.last_holder(self) -> Player {
 
 // Adds an action at the end. A run takes up any screens that were waiting for its player.
 pub fn Script.add(edit self, action: Action) {
+  claim if fails { self == old self }
+  claim if succeeds { is_added(old @actions, action, @actions) }
+
   var actions = copy @actions
   for edit other in actions {
     if edit other.kind is :screen(screen) {
@@ -126,9 +130,20 @@ pub fn Script.flipped(self) -> Script {
   Script { first_holder: @first_holder, actions: @actions.map(action => action.flipped()) }
 }
 
-pub fn Script.erase(edit self, at: Size) { @rearrange(@positions().filter(other => other != at)) }
+pub fn Script.erase(edit self, at: Size) {
+  require at < @actions.size
+  claim if fails { self == old self }
+  claim if succeeds { is_erased(old @actions, at, @actions) }
+
+  var order = @positions()
+  order.remove(at)
+  @rearrange(order)
+}
 
 pub fn Script.swap(edit self, a: Size, b: Size) {
+  claim if fails { self == old self }
+  claim if succeeds { are_swapped(old @actions, a, b, @actions) }
+
   var order = @positions()
   order.swap(a, b)
   @rearrange(order)
