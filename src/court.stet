@@ -1,4 +1,5 @@
 // The half court, as a grid of two-foot squares, seen with the basket at the top.
+part proofs/court
 
 pub const half_width = 12
 pub const depth = 20
@@ -44,8 +45,27 @@ const feet_per_square = 2
 // How far a defender can reach to steal a pass.
 const reach_feet = 3
 
+// How far along its path the ball has gone.
+pub spec data Progress { part: Int, whole: Int }
+
+// Whether the ball is within 3 feet of the defender at that point, on two-foot squares. Each length
+// is multiplied by `whole`, so that nothing is rounded.
+pub spec fn is_near_at(defender: Spot, from: Spot, to: Spot, progress: Progress) -> Bool {
+  Progress { part, whole } = progress
+  x_feet = 2 * (whole * (from.x - defender.x) + part * (to.x - from.x))
+  y_feet = 2 * (whole * (from.y - defender.y) + part * (to.y - from.y))
+  0 <= part <= whole and whole > 0 and x_feet * x_feet + y_feet * y_feet <= 9 * whole * whole
+}
+
+pub spec fn comes_near(defender: Spot, from: Spot, to: Spot) -> Bool {
+  any progress: Progress { is_near_at(defender, from, to, progress) }
+}
+
 // Whether a defender can reach any point of the straight line between two spots.
 pub fn can_reach(defender: Spot, from: Spot, to: Spot) -> Bool {
+  claim result == comes_near(defender, from, to)
+
+  proof nearest_point_decides(defender, from, to)
   (line_x, line_y) = (to.x - from.x, to.y - from.y)
   (x, y) = (defender.x - from.x, defender.y - from.y)
   length_squared = line_x * line_x + line_y * line_y
