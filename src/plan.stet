@@ -1,5 +1,6 @@
 // A play together with its schedule.
 import ./action { Action }
+import ./places { place_by }
 import ./play { Play }
 import ./rules { is_caught_by, is_last_catch, is_prompt, keeps_waits }
 import ./schedule { Picture, Schedule }
@@ -12,19 +13,44 @@ pub type Plan { pub readonly play: Play, pub readonly schedule: Schedule }
   claim keeps_waits(@play.script.actions, @schedule.pictures)
   claim is_prompt(@play.script.actions, @schedule.pictures)
 
-pub fn Plan.of(play: Play) -> Plan { Plan { play, schedule: Schedule.of(play.script) } }
+pub fn Plan.of(play: Play) -> Plan {
+  claim result.play == play
+
+  Plan { play, schedule: Schedule.of(play.script) }
+}
 
 pub fn Plan.actions(self) -> [Action] { @play.script.actions }
 
 // The positions of the actions that a picture shows.
 pub fn Plan.actions_in(self, picture: Picture) -> List<Size> {
+  claim every at in result {
+    at < @schedule.pictures.size and @schedule.pictures[at] == picture
+  }
+
+  claim every at in 0..@schedule.pictures.size {
+    if @schedule.pictures[at] == picture {
+      any shown in result { shown == at }
+    }
+  }
+
+  claim every next in 1..result.size { result[next - 1] < result[next] }
+
   @play.script.positions().filter(at => @schedule.pictures[at] == picture)
 }
 
 // Where everyone stands as a picture begins.
 pub fn Plan.formation_at(self, picture: Picture) -> Formation {
+  claim every player: Player {
+    result.spots[player - 1]
+      == place_by(@play, @schedule.pictures, picture, player, @play.script.actions.size)
+  }
+
   var formation = @play.start
   for at, action in @actions() {
+    invariant every player: Player {
+      formation.spots[player - 1] == place_by(@play, @schedule.pictures, picture, player, at)
+    }
+
     if @schedule.is_done_by(at, picture) and action.destination() is some(spot) {
       formation.place(action.player, spot)
     }

@@ -1,6 +1,6 @@
 // A play, as the coach drew it.
-import ./action { Action }
 import ./court { Spot, can_reach }
+import ./places { end_of, is_near_a_defender, place_after }
 import ./script { Script }
 import ./team { Formation, Name, Player }
 
@@ -17,29 +17,37 @@ pub data Route { from: Spot, to: Spot }
 
 pub fn Play.name_of(self, player: Player) -> Name { @names[player - 1] }
 
-// Where a player is after these actions.
-fn spot_after(start: Formation, actions: [Action], player: Player) -> Spot {
-  for _, action in reverse actions {
+// Where a player is after the first `count` actions.
+fn Play.spot_after(self, count: Size, player: Player) -> Spot {
+  require count <= @script.actions.size
+  claim result == place_after(self, player, count)
+
+  for at, action in reverse @script.actions[..count] {
+    invariant place_after(self, player, at) == place_after(self, player, count)
+
     if action.player == player and action.destination() is some(spot) { return spot }
   }
 
-  start.spot(player)
+  @start.spot(player)
 }
 
 pub fn Play.route(self, at: Size) -> Route {
-  earlier = @script.actions[..at]
+  require at < @script.actions.size
+  claim result.from == place_after(self, @script.actions[at].player, at)
+  claim result.to == end_of(self, at)
+
   action = @script.actions[at]
   to = match action.kind {
     :cut(spot) | :dribble(spot) => spot
     :screen(screen) => screen.spot
-    :pass(receiver) => spot_after(@start, earlier, receiver)
+    :pass(receiver) => @spot_after(at, receiver)
   }
 
-  Route { from: spot_after(@start, earlier, action.player), to }
+  Route { from: @spot_after(at, action.player), to }
 }
 
 // Where a player's next arrow would begin.
-pub fn Play.last_spot(self, player: Player) -> Spot { spot_after(@start, @script.actions, player) }
+pub fn Play.last_spot(self, player: Player) -> Spot { @spot_after(@script.actions.size, player) }
 
 // Puts a defender on a spot, or takes away the one who's there.
 pub fn Play.toggle_defender(edit self, spot: Spot) {
@@ -52,6 +60,9 @@ pub fn Play.toggle_defender(edit self, spot: Spot) {
 
 // Whether an action is a pass that goes too near a defender.
 pub fn Play.is_risky(self, at: Size) -> Bool {
+  require at < @script.actions.size
+  claim result == is_near_a_defender(self, at)
+
   if @script.actions[at].receiver() is none { return false }
   route = @route(at)
   @defenders.any(defender => can_reach(defender, route.from, route.to))

@@ -73,7 +73,15 @@ fn find_circles(waits: [List<Wait>]) -> List<Bool> {
   needs.cycles().map(circle => circle is not none)
 }
 
-pub fn Schedule.picture_count(self) -> Int { @pictures.filter_map(picture => picture).max() else 0 }
+pub fn Schedule.picture_count(self) -> Int {
+  claim every picture in @pictures {
+    if picture is some(its) { its <= result }
+  }
+
+  claim result == 0 or any picture in @pictures { picture is some(its) and its == result }
+
+  @pictures.filter_map(picture => picture).max() else 0
+}
 
 pub fn Schedule.has_circle(self) -> Bool { @is_in_circle.has(true) }
 
