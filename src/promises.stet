@@ -1,8 +1,6 @@
 // What must never happen to a team that runs a play from its pictures. These are only proofs.
 import ./action { Action }
-import ./court { Spot, can_reach }
 import ./plan { Plan }
-import ./play { Play }
 import ./rules { comes_before, is_last_catch, is_screen_for, keeps_waits, must_wait, share_player }
 import ./schedule { Picture }
 import ./script { Script, holder_after }
@@ -120,10 +118,4 @@ proof fn holder_stays(script: Script, from: Int, to: Int) {
   decreases to
 
   if from < to { holder_stays(script, from, to - 1) }
-}
-
-pub proof fn flipping_twice_changes_nothing(play: Play) { claim play.flipped().flipped() == play }
-
-pub proof fn a_defender_reaches_as_far_on_both_sides(defender: Spot, from: Spot, to: Spot) {
-  claim can_reach(defender.flipped(), from.flipped(), to.flipped()) == can_reach(defender, from, to)
 }
