@@ -1,10 +1,9 @@
 // Chooses which of a child's waits her sheet has to tell her about.
+import ./chains { all_are_marked, is_closed, leads_on, leads_to }
 import ./plan { Plan }
 import ./rules { takes_part }
 import ./team { Player }
 import ./waits { Wait, names }
-
-part proofs/cues
 
 // For each action, what this player watches for before she starts it. Only her own have any cues.
 pub fn cues_for(plan: Plan, player: Player) -> List<List<Wait>> {
@@ -88,22 +87,5 @@ pub spec fn is_behind(plan: Plan, player: Player, at: Int, other: Int) -> Bool {
     job < at
       and takes_part(plan.play.script.actions[job], player)
       and leads_to(plan.schedule.waits, job, other)
-  }
-}
-
-// Unlike an Int in an `any`, this has no limit.
-pub spec data Hops { count: Int }
-
-// The first action is the second, or waits for it, directly or through others.
-pub spec fn leads_to(waits: [List<Wait>], from: Int, to: Int) -> Bool {
-  any hops: Hops { leads_within(waits, from, to, hops.count) }
-}
-
-pub spec fn leads_within(waits: [List<Wait>], from: Int, to: Int, hops: Int) -> Bool {
-  decreases hops
-
-  if hops <= 0 { return from == to }
-  any via in 0..waits.size {
-    names(waits[via], to) and leads_within(waits, from, via, hops - 1)
   }
 }

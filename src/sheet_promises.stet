@@ -1,7 +1,6 @@
 // What must never happen to a child who does just what her sheet says. These are only proofs.
-import ./cues {
-  Hops, all_are_marked, are_cues, cues_for, is_behind, leads_on, leads_to, leads_within,
-}
+import ./chains { Hops, all_are_marked, leads_on, leads_to, leads_within }
+import ./cues { are_cues, cues_for, is_behind }
 import ./plan { Plan }
 import ./promises { ball_comes_first, only_the_holder_uses_the_ball }
 import ./rules { comes_before, keeps_waits, share_player, takes_part }

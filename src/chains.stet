@@ -1,5 +1,22 @@
-// Shows that a search along the direct waits finds just what an action leads to.
-part of cues
+// What an action waits for through other actions. This is only for claims and proofs.
+import ./waits { Wait, names }
+
+// Unlike an Int in an `any`, this has no limit.
+pub spec data Hops { count: Int }
+
+// The first action is the second, or waits for it, directly or through others.
+pub spec fn leads_to(waits: [List<Wait>], from: Int, to: Int) -> Bool {
+  any hops: Hops { leads_within(waits, from, to, hops.count) }
+}
+
+pub spec fn leads_within(waits: [List<Wait>], from: Int, to: Int, hops: Int) -> Bool {
+  decreases hops
+
+  if hops <= 0 { return from == to }
+  any via in 0..waits.size {
+    names(waits[via], to) and leads_within(waits, from, via, hops - 1)
+  }
+}
 
 // All that a marked action waits for is marked too.
 pub spec fn is_closed(waits: [List<Wait>], is_marked: [Bool]) -> Bool {
