@@ -65,3 +65,64 @@ proof fn near_are_marked(waits: [List<Wait>], is_marked: [Bool], from: Int, hops
 
   if hops > 0 { near_are_marked(waits, is_marked, from, hops - 1) }
 }
+
+pub proof fn leads_to_itself(waits: [List<Wait>], at: Int) {
+  claim leads_to(waits, at, at)
+
+  prove leads_within(waits, at, at, Hops { count: 0 }.count)
+}
+
+pub proof fn chains_join(waits: [List<Wait>], from: Int, via: Int, to: Int) {
+  require leads_to(waits, from, via), leads_to(waits, via, to)
+  claim leads_to(waits, from, to)
+
+  prove every hops: Hops {
+    if leads_within(waits, via, to, hops.count) { leads_to(waits, from, to) }
+  } by {
+    short_chains_join(waits, from, via, to, hops.count)
+  }
+}
+
+proof fn short_chains_join(waits: [List<Wait>], from: Int, via: Int, to: Int, hops: Int) {
+  require leads_to(waits, from, via), leads_within(waits, via, to, hops)
+  claim leads_to(waits, from, to)
+  decreases hops
+
+  if hops > 0 {
+    prove every last in 0..waits.size {
+      if names(waits[last], to) and leads_within(waits, via, last, hops - 1) {
+        leads_to(waits, from, to)
+      }
+    } by {
+      short_chains_join(waits, from, via, last, hops - 1)
+      leads_on(waits, from, last)
+    }
+  }
+}
+
+// An action leads to one that waits for it.
+pub spec fn leads_back(waits: [List<Wait>], at: Int) -> Bool {
+  any last in 0..waits.size { leads_to(waits, at, last) and names(waits[last], at) }
+}
+
+pub proof fn has_last_hop(waits: [List<Wait>], from: Int, to: Int) {
+  require from != to, leads_to(waits, from, to)
+  claim any last in 0..waits.size { leads_to(waits, from, last) and names(waits[last], to) }
+
+  prove every hops: Hops {
+    every last in 0..waits.size {
+      if leads_within(waits, from, last, Hops { count: hops.count - 1 }.count) {
+        leads_to(waits, from, last)
+      }
+    }
+  }
+}
+
+// An action is in no circle if it's outside a closed set that has all that it waits for.
+pub proof fn no_way_back(waits: [List<Wait>], is_marked: [Bool], at: Int) {
+  require is_closed(waits, is_marked), 0 <= at < waits.size, not is_marked[at]
+  require every wait in waits[at] { is_marked[wait.on] }
+  claim not leads_back(waits, at)
+
+  all_are_marked(waits, is_marked.with_item_at(at, true), at)
+}

@@ -1,6 +1,6 @@
 // Splits a play into numbered pictures. Everything in a picture happens at the same time.
-import graph { Graph }
 import ./action { Action }
+import ./circles { find_circles }
 import ./rules {
   comes_before, is_held_by, is_prompt, is_screen_for, keeps_waits, moves_on, must_wait,
   share_player,
@@ -66,11 +66,6 @@ fn number_pictures(waits: [List<Wait>]) -> List<Picture?> {
     pictures = List.filled_by(waits.size, at => if is_ready[at] { number } else { pictures[at] })
     number += 1
   }
-}
-
-fn find_circles(waits: [List<Wait>]) -> List<Bool> {
-  needs = Graph.of(waits, (edges, its_waits) => edges.add_all(its_waits.map(wait => wait.on)))
-  needs.cycles().map(circle => circle is not none)
 }
 
 pub fn Schedule.picture_count(self) -> Int {

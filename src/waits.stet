@@ -122,6 +122,12 @@ pub spec fn are_all_waits(actions: [Action], waits: [List<Wait>]) -> Bool {
     and every at in 0..actions.size { are_waits_of(actions, at, waits[at]) }
 }
 
+pub spec fn are_in_range(waits: [List<Wait>]) -> Bool {
+  every at in 0..waits.size {
+    every wait in waits[at] { wait.on < waits.size }
+  }
+}
+
 pub spec fn names(waits: [Wait], other: Int) -> Bool {
   any wait in waits { wait.on == other }
 }
