@@ -100,14 +100,16 @@ proof fn short_chains_join(waits: [List<Wait>], from: Int, via: Int, to: Int, ho
   }
 }
 
-// An action leads to one that waits for it.
-pub spec fn leads_back(waits: [List<Wait>], at: Int) -> Bool {
-  any last in 0..waits.size { leads_to(waits, at, last) and names(waits[last], at) }
+// Like `leads_to`, but it takes at least one wait.
+pub spec fn leads_away_to(waits: [List<Wait>], from: Int, to: Int) -> Bool {
+  any last in 0..waits.size { leads_to(waits, from, last) and names(waits[last], to) }
 }
+
+pub spec fn leads_back(waits: [List<Wait>], at: Int) -> Bool { leads_away_to(waits, at, at) }
 
 pub proof fn has_last_hop(waits: [List<Wait>], from: Int, to: Int) {
   require from != to, leads_to(waits, from, to)
-  claim any last in 0..waits.size { leads_to(waits, from, last) and names(waits[last], to) }
+  claim leads_away_to(waits, from, to)
 
   prove every hops: Hops {
     every last in 0..waits.size {

@@ -2,7 +2,7 @@
 import ./action { Action }
 import ./places { place_by }
 import ./play { Play }
-import ./rules { is_caught_by, is_last_catch, is_prompt, keeps_waits }
+import ./rules { is_caught_by, is_last_catch, is_prompt, keeps_waits, marks_the_circles }
 import ./schedule { Picture, Schedule }
 import ./script { holder_after }
 import ./team { Formation, Player }
@@ -12,6 +12,7 @@ pub type Plan { pub readonly play: Play, pub readonly schedule: Schedule }
   claim are_all_waits(@play.script.actions, @schedule.waits)
   claim keeps_waits(@play.script.actions, @schedule.pictures)
   claim is_prompt(@play.script.actions, @schedule.pictures)
+  claim marks_the_circles(@play.script.actions, @schedule.is_in_circle)
 
 pub fn Plan.of(play: Play) -> Plan {
   claim result.play == play

@@ -1,5 +1,6 @@
 // What a schedule has to satisfy. These definitions are only for claims, and are never built.
 import ./action { Action }
+import ./chains { Hops }
 import ./schedule { Picture }
 import ./team { Player }
 
@@ -32,6 +33,26 @@ pub spec fn must_wait(actions: [Action], at: Int, other: Int) -> Bool {
       moves_on(actions, screen, at) and is_screen_for(actions[screen], other)
     })
     or (any named in actions[at].after { named == other })
+}
+
+// One action must wait for another, directly or through others.
+pub spec fn depends_on(actions: [Action], at: Int, other: Int) -> Bool {
+  any hops: Hops { depends_within(actions, at, other, hops.count) }
+}
+
+pub spec fn depends_within(actions: [Action], at: Int, other: Int, hops: Int) -> Bool {
+  decreases hops
+
+  if hops <= 0 { return must_wait(actions, at, other) }
+  any via in 0..actions.size {
+    must_wait(actions, via, other) and depends_within(actions, at, via, hops - 1)
+  }
+}
+
+// Just those actions are marked that must wait for themselves.
+pub spec fn marks_the_circles(actions: [Action], is_in_circle: [Bool]) -> Bool {
+  is_in_circle.size == actions.size
+    and every at in 0..actions.size { is_in_circle[at] == depends_on(actions, at, at) }
 }
 
 // If the second action is in a picture, the first is in an earlier one.

@@ -1,9 +1,10 @@
 // Splits a play into numbered pictures. Everything in a picture happens at the same time.
 import ./action { Action }
 import ./circles { find_circles }
+import ./dependence { circles_are_the_same }
 import ./rules {
-  comes_before, is_held_by, is_prompt, is_screen_for, keeps_waits, moves_on, must_wait,
-  share_player,
+  comes_before, is_held_by, is_prompt, is_screen_for, keeps_waits, marks_the_circles, moves_on,
+  must_wait, share_player,
 }
 import ./script { Script }
 import ./waits { Wait, are_all_waits, has_turn_after, holds_screen, waits_of }
@@ -24,10 +25,12 @@ pub fn Schedule.of(script: Script) -> Schedule {
   claim are_all_waits(script.actions, result.waits)
   claim keeps_waits(script.actions, result.pictures)
   claim is_prompt(script.actions, result.pictures)
+  claim marks_the_circles(script.actions, result.is_in_circle)
 
   waits = List.filled_by(script.actions.size, at => waits_of(script, at))
   pictures = number_pictures(waits)
   proof waits_are_kept(script.actions, waits, pictures)
+  proof circles_are_the_same(script.actions, waits)
   Schedule { waits, pictures, is_in_circle: find_circles(waits) }
 }
 
