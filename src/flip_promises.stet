@@ -1,10 +1,11 @@
 // What a flip changes, and what it must leave alone. These are only proofs.
 import ./action { Action, Screen }
+import ./chains { Hops }
 import ./court { Spot, can_reach }
 import ./places { is_near_a_defender, place_after }
 import ./plan { Plan }
 import ./play { Play }
-import ./rules { is_prompt, keeps_waits, must_wait }
+import ./rules { depends_within, is_prompt, keeps_waits, must_wait }
 import ./schedule { Picture }
 import ./team { Player }
 
@@ -118,4 +119,30 @@ proof fn pictures_agree(actions: [Action], first: [Picture?], second: [Picture?]
   decreases last
 
   if last > 0 { pictures_agree(actions, first, second, last - 1) }
+}
+
+pub proof fn a_flip_keeps_the_circles(a: Plan, b: Plan) {
+  require is_mirror(a.play, b.play)
+  claim a.schedule.is_in_circle == b.schedule.is_in_circle
+
+  (first, second) = (a.play.script.actions, b.play.script.actions)
+  waits_are_the_same(first, second)
+  prove every at in 0..first.size {
+    every hops: Hops {
+      depends_within(first, at, at, hops.count) == depends_within(second, at, at, hops.count)
+    }
+  } by {
+    dependence_is_the_same(first, second, at, hops.count)
+  }
+}
+
+proof fn dependence_is_the_same(a: [Action], b: [Action], at: Int, hops: Int) {
+  require have_same_waits(a, b), 0 <= at < a.size
+  claim every other in 0..a.size {
+    depends_within(a, at, other, hops) == depends_within(b, at, other, hops)
+  }
+
+  decreases hops
+
+  if hops > 0 { dependence_is_the_same(a, b, at, hops - 1) }
 }
