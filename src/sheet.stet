@@ -2,11 +2,13 @@
 import extra/tui { Frame }
 import unicode/wrapping
 import ./arrows { Arrow }
+import ./circle_promises { a_play_has_a_circle_just_if_an_action_is_left_out }
 import ./cues { cues_for }
 import ./diagram
 import ./plan { Plan }
 import ./rules { must_wait, takes_part }
 import ./schedule { Picture }
+import ./sheet_rules { cue_text, job_text, start_text, step_text }
 import ./team { Player }
 import ./waits { Wait }
 import ./words { who }
@@ -47,6 +49,24 @@ pub fn jobs(plan: Plan, player: Player) -> List<Job> {
 }
 
 pub fn paragraphs(plan: Plan, player: Player) -> List<Text> {
+  claim result.size == jobs(plan, player).size + 2
+  claim result[0] == start_text(plan.play, player)
+  claim every index, job in jobs(plan, player) {
+    result[index + 1]
+      == "#{job.picture} " + step_text(plan.play, player, job.at, cues_for(plan, player)[job.at])
+  }
+
+  // She's told that there may be more just if some action is in no picture.
+  claim result[result.size - 1]
+    == if plan.schedule.pictures.has(none) {
+      "The play isn't finished, so there may be more."
+    } else if result.size == 2 {
+      "Stay there, and be ready."
+    } else {
+      "That's your whole part."
+    }
+
+  proof a_play_has_a_circle_just_if_an_action_is_left_out(plan)
   ball = if plan.play.script.first_holder == player { ", with the ball" } else { "" }
   start = "Start at {plan.play.start.spot(player).name()}{ball}."
   cues = cues_for(plan, player)
@@ -66,27 +86,43 @@ pub fn paragraphs(plan: Plan, player: Player) -> List<Text> {
 }
 
 fn instruction(plan: Plan, player: Player, at: Size, cues: [Wait]) -> Text {
+  claim result == step_text(plan.play, player, at, cues)
+
   action = plan.actions()[at]
   if action.player != player {
     return "Catch the pass from {who(plan.play, action.player)}."
   }
 
-  var sentences = cues.map(wait => cue(plan, wait))
+  var text = ""
+  for index, wait in cues {
+    invariant text == cues[..index].flat_map(each => cue_text(plan.play, each) + " ")
+
+    text.add("{cue(plan, wait)} ")
+  }
+
+  text.add(command(plan, at))
+  if plan.play.is_risky(at) { text.add(" Careful: a defender is near.") }
+  text
+}
+
+// What she does once she has had her cues.
+fn command(plan: Plan, at: Size) -> Text {
+  claim result == job_text(plan.play, at)
+
   place = plan.play.route(at).to.name()
-  sentences.push(match action.kind {
+  match plan.actions()[at].kind {
     :cut(_) => "Cut to {place}."
     :dribble(_) => "Dribble to {place}."
     :pass(to) => "Pass to {who(plan.play, to)} at {place}."
     :screen(screen) =>
       "Set a screen for {who(plan.play, screen.teammate)} at {place}, and stand still."
-  })
-
-  if plan.play.is_risky(at) { sentences.push("Careful: a defender is near.") }
-  sentences.join(" ")
+  }
 }
 
 // What she watches for before she goes.
 fn cue(plan: Plan, wait: Wait) -> Text {
+  claim result == cue_text(plan.play, wait)
+
   other = plan.actions()[wait.on]
   teammate = who(plan.play, other.player)
   match wait.reason {
