@@ -234,12 +234,3 @@ fn App.accept_typed(edit self, store: fn(edit Play, Name)) {
   @question = none
   _ = @change("Not named", (edit play) => store(edit play, name))
 }
-
-// A circle would leave some of a child's jobs off her sheet.
-pub fn App.ask_for_sheets(edit self) {
-  if @plan.schedule.has_circle() {
-    return @notice.add("Not written: first break the circle of actions that wait on one another.")
-  }
-
-  @wants_sheets = true
-}

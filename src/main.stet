@@ -9,9 +9,12 @@ import terminal
 import extra/term_ui as ui
 import ./app { App }
 import ./play_file { NotAPlay }
-import ./sheet_folder { SheetFolder }
+import ./sheet_folder { HasCircle, SheetFolder }
 import ./storage { Storage }
 import ./view
+
+// What these three claim about files therefore holds for the whole program.
+claim never uses files except [Storage.open, Storage.save, SheetFolder.write]
 
 // Draws a basketball play, and works out each player's job.
 data Options {
@@ -43,7 +46,11 @@ fn autosave(edit state: State) {
 fn write_sheets(edit state: State) {
   if not replace(edit state.app.wants_sheets, false) { return }
   state.sheet_folder.write(state.app.plan) catch e {
-    state.app.notice = "The sheets weren't all written: {e}"
+    state.app.notice = match e {
+      HasCircle(_) => "Not written: first break the circle of actions that wait on one another."
+      io.Error(problem) => "The sheets weren't all written: {problem}"
+    }
+
     return
   }
 

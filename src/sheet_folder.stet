@@ -1,8 +1,9 @@
 // Writes the players' sheets to files.
 import io
+import ./circle_promises { a_play_has_a_circle_just_if_an_action_is_left_out }
 import ./plan { Plan }
 import ./sheet
-import ./team { players }
+import ./team { Player, players }
 
 // The files are named after the play's own, so that several plays can share a folder.
 pub type SheetFolder { pub readonly path: Path, prefix: Text }
@@ -12,10 +13,33 @@ pub fn SheetFolder.new(path: Path, play_file: Str) -> SheetFolder {
   SheetFolder { path, prefix: (last_part else whole).trim_suffix(".json") }
 }
 
+// A circle would leave some of a child's jobs off her sheet.
+pub data HasCircle {}
+
 pub fn SheetFolder.write(self, plan: Plan) {
-  io.make_folders(@path)
-  for player in players {
-    name = "{@prefix}-player-{player}.txt"
-    io.save("{@path}/{name}", sheet.printed(plan, player))
+  claim (fails HasCircle) == plan.schedule.pictures.has(none)
+  claim if plan.schedule.pictures.has(none) { io.save never called }
+  claim never uses files except [io.make_folders, io.save]
+
+  // The sheets are saved in turn, each under its own player's number, and none is skipped.
+  claim before io.save(path, contents, _) {
+    any player in players {
+      player == io.save.calls.size + 1
+        and path == @file_for(player)
+        and contents == sheet.printed(plan, player)
+    }
   }
+
+  claim if succeeds { io.save.calls.size == 5 and io.save never failed }
+
+  proof a_play_has_a_circle_just_if_an_action_is_left_out(plan)
+  if plan.schedule.has_circle() { fail HasCircle {} }
+
+  io.make_folders(@path)
+  for player in players { io.save(@file_for(player), sheet.printed(plan, player)) }
+}
+
+fn SheetFolder.file_for(self, player: Player) -> Path {
+  name = "{@prefix}-player-{player}.txt"
+  "{@path}/{name}"
 }
