@@ -8,6 +8,7 @@ import system
 import terminal
 import extra/term_ui as ui
 import ./app { App }
+import ./play { Play }
 import ./play_file { NotAPlay }
 import ./sheet_folder { HasCircle, SheetFolder }
 import ./storage { Storage }
@@ -76,7 +77,26 @@ fn run_on_screen(edit state: State) -> u8 {
   }
 }
 
+// Returns whether the play was saved.
+fn save_or_print(edit storage: Storage, play: Play) -> Bool {
+  claim result == not storage.is_behind(play)
+  claim result or Console.print called
+
+  storage.save(play) catch e {
+    Console.print(play_file.encode(play).utf8_lossy())
+    _ = io.report(1, "playboard: the play wasn't saved, so it's printed above: {e}")
+    return false
+  }
+
+  true
+}
+
 fn main() -> u8 {
+  // The last changes are saved however the screen ended.
+  claim after run_on_screen(_) returned _ { save_or_print called }
+  claim after run_on_screen(_) failed _ { save_or_print called }
+  claim if save_or_print returned false { result == 1 }
+
   options = cli.read<Options>("playboard") catch e { return cli.report(e) }
   path: Path = if options.file is some(file) { file.path() } else { "play.json" }
   storage = Storage.open(path) catch e {
@@ -95,11 +115,5 @@ fn main() -> u8 {
     io.report(1, "playboard: can't use the terminal: {e}")
   }
 
-  // The last changes are saved however the screen ended.
-  state.storage.save(state.app.plan.play) catch e {
-    Console.print(play_file.encode(state.app.plan.play).utf8_lossy())
-    return io.report(1, "playboard: the play wasn't saved, so it's printed above: {e}")
-  }
-
-  exit_code
+  if save_or_print(edit state.storage, state.app.plan.play) { exit_code } else { 1 }
 }

@@ -21,6 +21,8 @@ ChangedElsewhere is Shown {
 
 // A missing file is a new play, which isn't written until it changes.
 pub fn Storage.open(path: Path) -> Storage {
+  claim never uses files except [io.read]
+
   contents = io.read(path) catch io.Error { reason: :missing, .. } {
     return Storage { path, saved: Play {}, contents: none }
   }
@@ -31,6 +33,12 @@ pub fn Storage.open(path: Path) -> Storage {
 pub fn Storage.is_behind(self, play: Play) -> Bool { play != @saved or @attempted is not none }
 
 pub fn Storage.save(edit self, play: Play) {
+  // A play counts as saved only once its file has been written.
+  claim if succeeds { not @is_behind(play) }
+  claim if succeeds and (old self).is_behind(play) { io.update returned _ }
+  claim if fails { @saved == old @saved and @is_behind(play) }
+  claim never uses files except [io.update]
+
   if not @is_behind(play) { return }
 
   contents = play_file.encode(play)
