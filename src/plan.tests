@@ -1,49 +1,9 @@
 // Compares plays that are made by generated edits with a slow, plain model.
-import ./action { Kind, Screen }
-import ./court { Spot }
+import ./edits { Edit, plan_after }
 import ./play_file
 import ./sheet
-import ./team { players }
+import ./team { Name, players }
 import ./waits { Reason }
-
-type Edit =
-  | run(Player, Spot)
-  | pass(Player)
-  | screen(Player, teammate: Player, which_run: u8, Spot)
-  | wait(u8, u8)
-  | erase(u8)
-  | swap(u8, u8)
-  | defend(Spot)
-
-fn apply(edit play: Play, change: Edit) {
-  (holder, count) = (play.script.last_holder(), play.script.actions.size)
-  match change {
-    :run(player, spot) => {
-      kind: Kind = if player == holder { :dribble(spot) } else { :cut(spot) }
-      play.script.add(Action { player, kind })
-    }
-    :pass(to) => play.script.add(Action { player: holder, kind: :pass(to) })
-    :screen(player, teammate, which_run, spot) => {
-      runs = play.script.runs_by(teammate)
-      run = runs.get(which_run % (runs.size + 1))
-      play.script.add(Action { player, kind: :screen(Screen { spot, teammate, run }) })
-    }
-    :wait(at, other) => if count > 0 { play.script.toggle_wait(at % count, other % count) }
-    :erase(at) => if count > 0 { play.script.erase(at % count) }
-    :swap(a, b) => if count > 0 { play.script.swap(a % count, b % count) }
-    :defend(spot) => play.toggle_defender(spot)
-  }
-}
-
-fn plan_after(changes: [Edit]) -> Plan {
-  var play = Play {}
-  for change in changes {
-    before = copy play
-    apply(edit play, change) catch _ { expect play == before }
-  }
-
-  Plan.of(play)
-}
 
 fn people(action: Action) -> List<Int> {
   if action.kind is :pass(to) { [action.player, to] } else { [action.player] }
@@ -206,7 +166,7 @@ test "a flipped play has the same pictures and risks, and sheets for the other s
   }
 }
 
-test "any play reads back as it was saved" (changes: List<Edit>) {
-  play = plan_after(changes).play
+test "any play reads back as it was saved" (changes: List<Edit>, title: Name, names: [Name; 5]) {
+  play = Play { ..plan_after(changes).play, title, names }
   expect play_file.decode(play_file.encode(play)) == play
 }

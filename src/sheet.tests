@@ -1,7 +1,10 @@
 import ./action { Action }
 import ./court { Spot }
+import ./edits { Edit, plan_after }
 import ./play { Play }
 import ./samples { cut, drawn, dribble, elbow, pass, screen }
+import ./script { Script }
+import ./team { Name }
 
 fn plan_of(actions: [Action]) -> Plan { Plan.of(Play { script: drawn(actions) }) }
 
@@ -68,4 +71,36 @@ test "each action that she waits for has one cue, even if two read alike" {
 test "a sheet leaves out a circle, and says that the play isn't finished" {
   plan = plan_of([cut(2), cut(3), screen(3, 2, 0), screen(2, 3, 1)])
   expect paragraphs(plan, 2)[1..] == ["The play isn't finished, so there may be more."]
+}
+
+test "the paper has her paragraphs word for word, in order, in lines that fit" (
+  changes: List<Edit>,
+  names: [Name; 5],
+  player: Player,
+) {
+  plan = Plan.of(Play { ..plan_after(changes).play, names })
+
+  // The heading and the diagram come first.
+  on_paper = printed(plan, player).split_text("\n\n").map(part => Text(part))[2..]
+  expect on_paper.map(part => part.words().list().join(" "))
+    == paragraphs(plan, player).map(part => part.words().list().join(" "))
+  for line in on_paper.join("\n").lines() {
+    expect line.char_count() <= 72 or not line.contains(" ")
+  }
+}
+
+test "nothing on her paper, diagram included, changes when a teammate ends with a cut" (
+  changes: List<Edit>,
+  player: Player,
+  teammate: Player,
+  spot: Spot,
+) {
+  plan = plan_after(changes)
+  var play = copy plan.play
+  if teammate == player or teammate == play.script.last_holder() { return }
+
+  // A cut that took a screen would hold the screener up.
+  play.script = Script.of(play.script.first_holder, play.script.actions + [cut(teammate, spot)])
+  expect printed(Plan.of(play), player) == printed(plan, player)
+  expect printed(plan, player).starts_with("Player {player}\n\n")
 }

@@ -1,0 +1,51 @@
+// Makes plays by generated edits.
+import ./action { Action, Kind, Screen }
+import ./court { Spot }
+import ./plan { Plan }
+import ./play { Play }
+import ./team { Player }
+
+pub type Edit =
+  | run(Player, Spot)
+  | pass(Player)
+  | screen(Player, teammate: Player, which_run: u8, Spot)
+  | wait(u8, u8)
+  | erase(u8)
+  | swap(u8, u8)
+  | defend(Spot)
+  | place(Player, Spot)
+  | give_ball(Player)
+  | aim(u8, Spot)
+
+fn apply(edit play: Play, change: Edit) {
+  (holder, count) = (play.script.last_holder(), play.script.actions.size)
+  match change {
+    :run(player, spot) => {
+      kind: Kind = if player == holder { :dribble(spot) } else { :cut(spot) }
+      play.script.add(Action { player, kind })
+    }
+    :pass(to) => play.script.add(Action { player: holder, kind: :pass(to) })
+    :screen(player, teammate, which_run, spot) => {
+      runs = play.script.runs_by(teammate)
+      run = runs.get(which_run % (runs.size + 1))
+      play.script.add(Action { player, kind: :screen(Screen { spot, teammate, run }) })
+    }
+    :wait(at, other) => if count > 0 { play.script.toggle_wait(at % count, other % count) }
+    :erase(at) => if count > 0 { play.script.erase(at % count) }
+    :swap(a, b) => if count > 0 { play.script.swap(a % count, b % count) }
+    :defend(spot) => play.toggle_defender(spot)
+    :place(player, spot) => play.start.place(player, spot)
+    :give_ball(player) => play.script.start_ball_with(player)
+    :aim(at, spot) => if count > 0 { play.script.aim(at % count, spot) }
+  }
+}
+
+pub fn plan_after(changes: [Edit]) -> Plan {
+  var play = Play {}
+  for change in changes {
+    before = copy play
+    apply(edit play, change) catch _ { expect play == before }
+  }
+
+  Plan.of(play)
+}
