@@ -47,8 +47,8 @@ test "the list gives each action's picture, and highlights just the circles and 
 ) {
   plan = plan_after(changes)
 
-  // The window is tall enough for the whole list, which begins on its sixth row.
-  frame = screen_of(plan, "", (200, 24 + plan.actions().size))
+  // The window has room for the whole warning, and the whole list, which begins on its sixth row.
+  frame = screen_of(plan, "", (100 + 4 * plan.actions().size, 24 + plan.actions().size))
   (rows, runs) = (side_rows(frame), frame.runs())
   var in_circle = List<Text>()
   for at, picture in plan.schedule.pictures {
