@@ -1,4 +1,4 @@
-// What each page shows of generated plays. The proofs stop at what the pages are given.
+// What each page shows of a play. The proofs stop at what the pages are given.
 import extra/term_ui as ui
 import extra/tui { Frame, Run }
 import ./action { Action }
@@ -6,6 +6,7 @@ import ./app { App }
 import ./diagram { column_of }
 import ./edits { Edit, plan_after }
 import ./plan { Plan }
+import ./play_file
 import ./sheet
 import ./team { Player, players }
 import ./view
@@ -120,4 +121,26 @@ test "the Sheets page has all of the chosen player's paragraphs" (
   paragraphs = sheet.paragraphs(plan, player)
   frame = screen_of(plan, "\t\t{player}", (200, 24 + 4 * paragraphs.size))
   expect on_one_line(side_rows(frame)) == "Player {player} {on_one_line(paragraphs)}"
+}
+
+const example: [u8] = embed "../examples/pick-and-roll.json"
+const first_picture: [u8] = embed "golden/picture-1.txt"
+const last_picture: [u8] = embed "golden/picture-4.txt"
+const screeners_sheet: [u8] = embed "golden/sheet-5.txt"
+
+fn example_plan() -> Plan { Plan.of(play_file.decode(example)) }
+
+test "the example's pictures and a sheet have every arrow, defender and mark" {
+  expect screen_of(example_plan(), "\t", (80, 24)).text() + "\n" == first_picture.utf8_lossy()
+  expect screen_of(example_plan(), "\tlll", (80, 24)).text() + "\n" == last_picture.utf8_lossy()
+  expect sheet.printed(example_plan(), 5) == screeners_sheet.utf8_lossy()
+}
+
+test "a pass is drawn in red just while it's marked" {
+  is_marked = each(false, true)
+  var play = example_plan().play
+  if not is_marked { play.defenders.clear() }
+  frame = screen_of(Plan.of(play), each("", "\tlll"), (80, 24))
+  dots = frame.runs().flat_map(row => row.filter(run => run.text.contains("•")))
+  expect not dots.is_empty() and dots.all(run => (run.style.color == :red) == is_marked)
 }

@@ -164,6 +164,7 @@ test "a play is flipped to the other side, and back" {
   play = app_after("{give_and_go}2Hxf").plan.play
   expect play.start.spot(2) == Spot { x: -9, y: 9 } and play.defenders == [Spot { x: -5, y: 10 }]
   expect play.script.actions[2] == dribble(2, Spot { x: -9, y: 10 })
+  expect app_after("2f").cursor == Spot { x: -9, y: 9 }
   expect screen_after("{give_and_go}\tlf").contains("Picture 2 of 3")
   expect screen_after("{give_and_go}ff") == screen_after(give_and_go)
 }
