@@ -66,11 +66,7 @@ proof fn near_are_marked(waits: [List<Wait>], is_marked: [Bool], from: Int, hops
   if hops > 0 { near_are_marked(waits, is_marked, from, hops - 1) }
 }
 
-pub proof fn leads_to_itself(waits: [List<Wait>], at: Int) {
-  claim leads_to(waits, at, at)
-
-  prove leads_within(waits, at, at, Hops { count: 0 }.count)
-}
+pub proof fn leads_to_itself(waits: [List<Wait>], at: Int) { claim leads_to(waits, at, at) }
 
 pub proof fn chains_join(waits: [List<Wait>], from: Int, via: Int, to: Int) {
   require leads_to(waits, from, via), leads_to(waits, via, to)
@@ -110,14 +106,6 @@ pub spec fn leads_back(waits: [List<Wait>], at: Int) -> Bool { leads_away_to(wai
 pub proof fn has_last_hop(waits: [List<Wait>], from: Int, to: Int) {
   require from != to, leads_to(waits, from, to)
   claim leads_away_to(waits, from, to)
-
-  prove every hops: Hops {
-    every last in 0..waits.size {
-      if leads_within(waits, from, last, Hops { count: hops.count - 1 }.count) {
-        leads_to(waits, from, last)
-      }
-    }
-  }
 }
 
 // An action is in no circle if it's outside a closed set that has all that it waits for.

@@ -97,7 +97,6 @@ proof fn walk_meets_a_circle(
         dependence_goes_on(actions, other, at, next)
       }
 
-      dependence_goes_on(actions, from, at, next)
       walk_meets_a_circle(actions, pictures, from, next, is_passed.with_item_at(at, true))
     }
   }
@@ -107,7 +106,6 @@ proof fn dependence_goes_on(actions: [Action], from: Int, via: Int, to: Int) {
   require from == via or depends_on(actions, from, via), must_wait(actions, via, to)
   claim depends_on(actions, from, to)
 
-  prove depends_within(actions, via, to, Hops { count: 0 }.count)
   prove every hops: Hops {
     if depends_within(actions, from, via, hops.count) {
       depends_within(actions, from, to, Hops { count: max(hops.count, 0) + 1 }.count)

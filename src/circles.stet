@@ -30,6 +30,7 @@ pub fn find_circles(waits: [List<Wait>]) -> List<Bool> {
 
   var search = Search { marks: List.filled(waits.size, :unseen) }
   for at in 0..waits.size {
+    // Between explorations, all that has been seen is settled, and has the right answer.
     invariant is_sound(waits, search) and search.path.is_empty()
     invariant every earlier in 0..at { search.marks[earlier] is not :unseen }
 
@@ -48,7 +49,6 @@ fn Search.explore(edit self, waits: [List<Wait>], at: Size) {
   @enter(waits, at)
   while @starts.last() is some(start) {
     invariant is_sound(waits, self)
-    invariant forgets_nothing(old @marks, @marks) and @marks[at] is not :unseen
 
     if @leads.last() is some(lead) and lead.from >= start {
       @follow(waits, lead)

@@ -28,7 +28,6 @@ pub proof fn circles_are_the_same(actions: [Action], waits: [List<Wait>]) {
     }
   } by {
     chain_is_needed(actions, waits, at, last, at, hops.count)
-    prove depends_within(actions, at, at, Hops { count: hops.count }.count)
   }
 }
 
@@ -76,6 +75,8 @@ proof fn dependence_is_found(
       }
     } by {
       dependence_is_found(actions, waits, from, via, hops - 1)
+
+      // The last hop may itself take several direct waits.
       wait_is_found(actions, waits, via, to)
       finds_join(waits, from, via, to)
     }
@@ -86,7 +87,6 @@ proof fn wait_is_found(actions: [Action], waits: [List<Wait>], at: Int, other: I
   require are_all_waits(actions, waits), must_wait(actions, at, other)
   claim leads_away_to(waits, at, other)
 
-  leads_to_itself(waits, at)
   if other < at and share_player(actions[other], actions[at]) {
     turn_is_found(actions, waits, other, at)
   }
@@ -129,7 +129,6 @@ proof fn held_screen_is_found(
   claim leads_away_to(waits, at, run)
   decreases at
 
-  leads_to_itself(waits, at)
   prove every move in 0..at {
     if moves_on(actions, screen, move) { leads_away_to(waits, at, run) }
   } by {

@@ -53,7 +53,6 @@ pub proof fn a_flip_mirrors_the_arrows(a: Play, b: Play, at: Size) {
     and is_opposite(a.route(at).to, b.route(at).to)
 
   places_are_opposite(a, b, at)
-  places_are_opposite(a, b, at + 1)
 }
 
 pub proof fn a_flip_keeps_the_marked_passes(a: Play, b: Play, at: Size) {
@@ -126,6 +125,8 @@ pub proof fn a_flip_keeps_the_circles(a: Plan, b: Plan) {
   claim a.schedule.is_in_circle == b.schedule.is_in_circle
 
   (first, second) = (a.play.script.actions, b.play.script.actions)
+
+  // A wait never depends on a spot.
   waits_are_the_same(first, second)
   prove every at in 0..first.size {
     every hops: Hops {

@@ -48,10 +48,6 @@ pub fn Plan.formation_at(self, picture: Picture) -> Formation {
 
   var formation = @play.start
   for at, action in @actions() {
-    invariant every player: Player {
-      formation.spots[player - 1] == place_by(@play, @schedule.pictures, picture, player, at)
-    }
-
     if @schedule.is_done_by(at, picture) and action.destination() is some(spot) {
       formation.place(action.player, spot)
     }
@@ -72,6 +68,5 @@ pub fn Plan.holder_at(self, picture: Picture) -> Player {
     if action.receiver() is some(to) and @schedule.is_done_by(at, picture) { return to }
   }
 
-  prove is_last_catch(script.actions, @schedule.pictures, picture, 0)
   script.first_holder
 }

@@ -22,9 +22,7 @@ fn Play.spot_after(self, count: Size, player: Player) -> Spot {
   require count <= @script.actions.size
   claim result == place_after(self, player, count)
 
-  for at, action in reverse @script.actions[..count] {
-    invariant place_after(self, player, at) == place_after(self, player, count)
-
+  for action in reverse @script.actions[..count] {
     if action.player == player and action.destination() is some(spot) { return spot }
   }
 

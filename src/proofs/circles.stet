@@ -91,14 +91,9 @@ proof fn links_join(waits: [List<Wait>], path: [Size], starts: [Size], from: Int
   claim if every start in starts { start <= from } { leads_to(waits, path[to], path[from]) }
   decreases to
 
-  if from == to {
-    leads_to_itself(waits, path[to])
-  } else {
+  if from < to {
     links_join(waits, path, starts, from, to - 1)
     chains_join(waits, path[from], path[to - 1], path[to])
-    if every start in starts { start <= from } {
-      chains_join(waits, path[to], path[to - 1], path[from])
-    }
   }
 }
 
@@ -125,7 +120,6 @@ proof fn the_path_loops(waits: [List<Wait>], search: Search, back_to: Int) {
     links_join(waits, path, search.starts, place, end)
     links_join(waits, path, search.starts, back_to, place - 1)
     chains_join(waits, path[place], path[end], path[back_to])
-    chains_join(waits, path[place], path[back_to], path[place - 1])
   }
 }
 
@@ -141,16 +135,16 @@ proof fn the_group_is_decided(waits: [List<Wait>], search: Search, start: Int, i
   (path, first) = (search.path, search.path[start])
   if path.size > start + 1 {
     prove every place in start..path.size { leads_back(waits, path[place]) } by {
-      if place == start {
-        two_make_a_circle(waits, path[place], path[place + 1])
-      } else {
-        two_make_a_circle(waits, path[place], path[place - 1])
-      }
+      // Each is in a circle with a neighbor in the group.
+      two_make_a_circle(
+        waits,
+        path[place],
+        path[if place == start { place + 1 } else { place - 1 }],
+      )
     }
   } else if is_circle {
     leads_to_itself(waits, first)
   } else {
-    prove every wait in waits[first] { search.marks[wait.on] is :settled(_) }
     no_way_back(waits, search.marks.map(mark => mark is :settled(_)), first)
   }
 }
@@ -164,6 +158,4 @@ proof fn two_make_a_circle(waits: [List<Wait>], at: Int, other: Int) {
   } by {
     chains_join(waits, at, other, last)
   }
-
-  has_last_hop(waits, other, at)
 }

@@ -76,6 +76,7 @@ proof fn no_point_is_nearer(x: Int, y: Int, line_x: Int, line_y: Int, part: Int,
   length_squared = line_x * line_x + line_y * line_y
   along = x * line_x + y * line_y
   if along <= 0 {
+    // She's behind the passer, and in the next case she's beyond the receiver.
     start_is_nearest(x, y, line_x, line_y, part, whole)
   } else if along >= length_squared {
     start_is_nearest(x - line_x, y - line_y, -line_x, -line_y, whole - part, whole)
@@ -88,12 +89,6 @@ proof fn start_is_nearest(x: Int, y: Int, line_x: Int, line_y: Int, part: Int, w
   require part >= 0, whole > 0, is_near_point(x, y, line_x, line_y, part, whole)
   require x * line_x + y * line_y <= 0
   claim 4 * (x * x + y * y) <= 9
-
-  (gap_x, gap_y) = (part * line_x - whole * x, part * line_y - whole * y)
-  prove part * whole * (x * line_x + y * line_y) <= 0
-  prove (part * line_x) * (part * line_x) + (part * line_y) * (part * line_y) >= 0
-  prove gap_x * gap_x + gap_y * gap_y >= whole * whole * (x * x + y * y)
-  cancels(whole * whole, 4 * (x * x + y * y), 9)
 }
 
 proof fn foot_is_nearest(x: Int, y: Int, line_x: Int, line_y: Int, part: Int, whole: Int) {
@@ -103,20 +98,11 @@ proof fn foot_is_nearest(x: Int, y: Int, line_x: Int, line_y: Int, part: Int, wh
 
   (gap_x, gap_y) = (part * line_x - whole * x, part * line_y - whole * y)
   length_squared = line_x * line_x + line_y * line_y
-  (across, past) = (x * line_y - y * line_x, gap_x * line_x + gap_y * line_y)
   gap_squared = gap_x * gap_x + gap_y * gap_y
-  prove length_squared * gap_squared == whole * whole * across * across + past * past
-  prove past * past >= 0
   scales(length_squared, 4 * gap_squared, 9 * whole * whole)
-  cancels(whole * whole, 4 * across * across, 9 * length_squared)
 }
 
 proof fn scales(factor: Int, a: Int, b: Int) {
   require factor >= 0, a <= b
   claim factor * a <= factor * b
-}
-
-proof fn cancels(factor: Int, a: Int, b: Int) {
-  require factor > 0, factor * a <= factor * b
-  claim a <= b
 }
