@@ -71,35 +71,70 @@ doesn't say which is meant. Nor does a passer's own cue, "Wait for 1 to cut.", t
 sentence says where her receiver will be.
 
 ## What's proved
-These hold for every play, whether it was drawn or read from a file. src/promises.stet,
-src/sheet_promises.stet and src/rules.stet state most of them.
+These hold for every play, whether it was drawn or read from a file. The numbers are those of the
+rules in NOTES.md. Most are stated in the files of src/ whose names end in `promises` or `rules`.
 
-- In each picture, whoever dribbles or passes is the one player who has the ball, and nobody who
-  cuts or screens has it. Each new list of actions is checked against that rule, and the check is
-  proved to accept just those that keep it and that name real teammates, runs and actions.
+**The ball (1).** In each picture, whoever dribbles or passes is the one player who has the ball,
+and nobody who cuts or screens has it. Each new list of actions is checked against that rule as the
+program runs, and the check is proved to accept just those that keep it and that name real
+teammates, runs and actions.
+
+**Waits and screens (2).**
 - An action is in a picture only if all that it waits for is in an earlier one. So a screen is set
-  before its run, nobody has two jobs at once, and a circle is never scheduled.
-- Each action is in the earliest picture that its waits allow, and is left out only if something
-  that it waits for is left out too.
-- The jobs that are chosen for a child's sheet are all of her scheduled actions and catches, in
-  order, and no others.
+  before its run, and nobody has two jobs at once. Each is in the earliest picture that allows.
+- A new cut or dribble takes just the screens for its player that have no run. Erasing or moving an
+  action leaves every screen and wait tied to the action that it was tied to, or to none if that's
+  the one erased. That an edit which keeps the rules is accepted is only tested.
+
+**Circles (3).**
+- An action counts as in a circle just if it must wait for itself, directly or through others.
+- An action is in no picture just if it's in a circle or waits on one.
+- Sheets are refused, and none is written, just if some action is in no picture.
+
+**Pictures (3).** The actions that are chosen for a picture are just those scheduled in it, and no
+picture is empty. Players begin on their starting spots, each arrow begins at its player, and a
+player moves from one picture to the next only to the end of her own arrow.
+
+**Sheets (4, 8, 9).**
+- A child's paragraphs are her start, one step for each of her scheduled actions and catches, in
+  order, and a last line, which says that there may be more just if an action is in no picture.
+- A step is, word for word, its picture's number and then either her catch, or else her cues, what
+  she does and where, and a warning just if it's a marked pass. What a spot is called is only
+  tested, and so is which reason for a wait decides its cue's words.
 - Apart from her screen, a cue is chosen for just those of a step's waits that aren't over. A wait
   is over if it's for one of her earlier jobs, or for something that one of those had to wait for.
 - No cue is chosen that makes the child with the ball wait for a pass or a dribble.
 - If every child does her jobs in order and waits for the actions that were chosen as her cues,
   nobody starts before something that she has to wait for, however early or late the others are.
-  This assumes that she can tell which action a cue means. A cue's words are only tested.
-- Flipping twice gives back the same play, and a defender reaches as far on one side as the other.
+  This assumes that she can tell which action a cue means.
+- When writing succeeds, five files have been saved, one with each player's sheet.
+
+**Marked passes (5).** A pass counts as too near just if some point of the ball's straight path is
+within 3 feet of a defender. That path runs between the spots that its picture has for the passer
+and the receiver. Nothing else counts as too near.
+
+**Flipping (6).** A flip puts every starting spot, arrow and defender as far to the other side, and
+changes nothing else in the play. The pictures, the circles and the marked passes stay the same, and
+flipping twice gives back the same play.
+
+**Saving (7).** A change counts as saved only once the file's update has succeeded. However the
+screen ends, short of a kill or a panic, a last save follows. If that fails, the program prints and
+returns the exit code 1. What's written and printed is only tested.
+
+The proofs stop at what's handed to the screen, and at a sheet's paragraphs before they're laid out
+on paper. They don't say that a call ends or that it can't panic. Indexes and arithmetic that the
+compiler can't prove safe are checked as the program runs.
 
 ## What's only tested
-- Against plain models, on generated input: which actions are highlighted as a circle, where arrows
-  and players are, that the ball shown moves only by a pass, and which passes a defender can reach.
-- That one flip mirrors the arrows and the sheets, and keeps the pictures and the marked passes.
-- That a screen or a wait stays tied to the right action as others are drawn, erased or moved.
-- Against a model too: that each cue is on its step once and in the right words, and that a run
-  always says where its screen is.
-- The other words on the sheets, the drawing, the keys and undo.
-- Saving, with crashes, a full disk and two boards on one file.
+- On generated plays: that the pages show the circles, marked passes, captions, players, ball and
+  paragraphs that were worked out, and that the paper has her paragraphs word for word.
+- Against plain models: that the ball shown moves only by a pass, that each cue is on its step once
+  and for the right reason, and that a run always says where its screen is.
+- That a flip swaps "left" and "right" in the names of spots, and so on the sheets.
+- That the search for circles ends, on every way for four actions to wait and on a very long circle.
+- The drawing of arrows and of a sheet's diagram, the sheets' file names, the keys and undo.
+- That a play reads back as it was saved, and that another program's change isn't written over.
+  Saving is also tested with crashes, a full disk, failed syncs and two boards on one file.
 
 There's no limit on a play's length. One of 10,000 actions opens, flips and prints in under a
 second, and one of 100,000 in about 40 seconds.
