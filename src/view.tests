@@ -38,6 +38,20 @@ test "a player is placed at the cursor" {
 
 test "players who share a spot can both be seen" { expect screen_after("2HHhJm3").contains("(12") }
 
+test "in a hand-off, the picture circles whoever has the ball" {
+  hand_off = "LLlKdp2\tl"
+  expect screen_after(hand_off).contains("(1)") and screen_after("{hand_off}l").contains("(2)")
+}
+
+test "a player beside a crowded square hides nobody" {
+  row = screen_after("2HHhJm3LLlJm4HHhhJJjjjm\t").lines()[1 + 13].char_list()
+  expect "1234".chars.all(number => row.has(number))
+}
+
+test "a defender can be seen on a player's square" {
+  expect screen_after("xp2" + each("", "\t", "\t\t1")).contains("X")
+}
+
 test "a give and go is drawn and listed" {
   (app, frame) = after(give_and_go)
   expect app.plan.play.script.actions
