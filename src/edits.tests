@@ -3,6 +3,7 @@ import ./action { Action, Kind, Screen }
 import ./court { Spot }
 import ./plan { Plan }
 import ./play { Play }
+import ./script { Script }
 import ./team { Player }
 
 pub type Edit =
@@ -49,3 +50,17 @@ pub fn plan_after(changes: [Edit]) -> Plan {
 
   Plan.of(play)
 }
+
+// The same play squeezed into three squares of a row, so that players and defenders share them.
+pub fn crowded(play: Play, around: Spot) -> Plan {
+  var start = copy play.start
+  for edit spot in start.spots { spot = squeezed(spot, around) }
+  actions = play.script.actions.map(action => {
+    action.ending_at(squeezed(action.destination() else around, around))
+  })
+
+  script = Script.of(play.script.first_holder, actions)
+  Plan.of(Play { start, script, defenders: play.defenders.map(spot => squeezed(spot, around)) })
+}
+
+fn squeezed(spot: Spot, around: Spot) -> Spot { around.shifted(i8((spot.x + spot.y) % 2), 0) }

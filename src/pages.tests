@@ -3,12 +3,13 @@ import extra/term_ui as ui
 import extra/tui { Frame, Run }
 import ./action { Action }
 import ./app { App }
+import ./court { Spot }
 import ./diagram { column_of }
-import ./edits { Edit, plan_after }
+import ./edits { Edit, crowded, plan_after }
 import ./plan { Plan }
 import ./play_file
 import ./sheet
-import ./team { Player, players }
+import ./team { Formation, Player, players }
 import ./view
 import ./words
 
@@ -103,14 +104,63 @@ test "each picture has its own captions, arrows, players and ball, even in the s
     expect lines_allowed.contains("{char}") or not frame.text().contains("{char}")
   }
 
-  // Players who are close together may cover one another, or the ball.
-  shown = plan.formation_at(picture)
-  for player in players {
-    spot = shown.spot(player)
-    if shown.spots.count(other => other.y == spot.y) > 1 { continue }
-    expect cell(frame, column_of(spot), spot.y) == Char(u8('0' + player))
-    expect (cell(frame, column_of(spot) - 1, spot.y) == '(') == (player == plan.holder_at(picture))
+  expect_on_court(frame, players, plan.formation_at(picture), plan.holder_at(picture), plan)
+}
+
+// The columns of the court in which one of its rows has this character.
+fn columns_with(frame: Frame, row: Int, char: Char) -> List<Int> {
+  List
+    .filled_by(diagram.columns, column => column)
+    .filter(column => cell(frame, column, row) == char)
+}
+
+// These players and all the defenders can be seen, each on her square unless she shares it, and the
+// brackets are around the ball's holder and nobody else.
+fn expect_on_court(
+  frame: Frame,
+  shown: [Player],
+  formation: Formation,
+  holder: Player,
+  plan: Plan,
+) {
+  defenders = Set.of(plan.play.defenders).keys()
+  spots = shown.map(player => formation.spot(player)) + defenders
+  symbols = shown.map(player => Char(u8('0' + player))) + defenders.map(_ => 'X')
+  for at, spot in spots {
+    columns = columns_with(frame, spot.y, symbols[at])
+    in_row = spots.count(other => other.y == spot.y)
+    reach = if spots.count(other => other == spot) == 1 { 0 } else { in_row + 1 }
+    expect columns.any(column => (column - column_of(spot)).abs() <= reach)
+    expect columns_with(frame, spot.y, 'X').size >= defenders.count(other => other.y == spot.y)
   }
+
+  court = frame.text()
+    .lines()[1..=diagram.rows]
+    .map(line => {
+      line.char_list().first_items(diagram.columns).map(char => "{char}").join("")
+    })
+    .join("\n")
+  expect court.contains("({holder})") == shown.has(holder)
+  expect court.count("(") + court.count(")") == if shown.has(holder) { 2 } else { 0 }
+}
+
+test "however crowded the court is, every page shows its players, defenders and ball" (
+  changes: List<Edit>,
+  around: Spot,
+  player: Player,
+  choice: u8,
+) {
+  plan = crowded(plan_after(changes).play, around)
+  (start, first_holder) = (plan.play.start, plan.play.script.first_holder)
+
+  // The cursor is moved off the crowd's row, since it's drawn over the ball.
+  drawing = screen_of(plan, if around.y == 0 { "j" } else { "k" }, (80, 24))
+  expect_on_court(drawing, players, start, first_holder, plan)
+
+  picture = choice % (plan.schedule.picture_count() + 1) + 1
+  frame = screen_of(plan, "\t" + "l".repeat(picture - 1), (80, 24))
+  expect_on_court(frame, players, plan.formation_at(picture), plan.holder_at(picture), plan)
+  expect_on_court(screen_of(plan, "\t\t{player}", (80, 24)), [player], start, first_holder, plan)
 }
 
 test "the Sheets page has all of the chosen player's paragraphs" (
