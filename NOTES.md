@@ -31,7 +31,8 @@
   next cut or dribble that the coach draws for that teammate. A run that's already drawn never takes
   it, wherever it is or is moved in the list. Until then the screen is scheduled, and holds nobody.
 - A screener may catch and pass while she holds her screen.
-- The court is a grid of two-foot squares. Players may share one, and may stand on the lines.
+- The court is a grid of two-foot squares. Players and a defender may share one, and may stand on
+  the lines. Those who share are drawn side by side, toward the middle of the court, as in `(1)2X`.
 - Left and right are those of a player who faces the basket.
 - Sheets aren't written while the play has a circle. They're named after the play's file, as in
   flex-player-2.txt, and replace the earlier ones.

@@ -2,7 +2,7 @@
 // pass, and a line that ends in a bar for a screen.
 import extra/tui { Color, Frame, Style }
 import ./action { Kind }
-import ./diagram { column_of }
+import ./diagram { Cell, column_of }
 import ./plan { Plan }
 import ./play { Route }
 import ./words
@@ -10,8 +10,6 @@ import ./words
 pub data Arrow { kind: Kind, route: Route, label: Text, style: Style, is_selected: Bool = false }
 
 pub const legend = "━━► cut   ~~► dribble   ••► pass   ━━┫ screen   X defender"
-
-data Cell { column: Int, row: Int }
 
 table Heading | head: Str | bar: Str {
   left        | "◄"       | "┣"

@@ -49,10 +49,11 @@ fn draw_play(edit frame: Frame, app: App) {
     diagram.draw_stop(edit frame, player, play.last_spot(player))
   }
 
-  diagram.draw_defenders(edit frame, play.defenders)
-  diagram.draw_ball(edit frame, play.start.spot(play.script.first_holder))
+  holder = play.script.first_holder
+  figures = diagram.figures(players, play.start, holder, play.defenders, selected: app.player)
+  diagram.draw_ball(edit frame, play.start.spot(holder))
   diagram.draw_cursor(edit frame, app.cursor)
-  diagram.draw_players(edit frame, play.start, app.player)
+  diagram.draw_figures(edit frame, figures)
 }
 
 pub fn handle_keys(edit app: App) {

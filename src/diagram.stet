@@ -1,7 +1,7 @@
 // Draws the court and what's on it. A square is two columns by one row, so it looks square.
 import extra/tui { Frame, Style }
 import ./court { Spot }
-import ./team { Formation, Player, players }
+import ./team { Formation, Player }
 
 // There's a spare column on each side, for a player who stands on a sideline.
 pub const columns = 4 * court.half_width + 3
@@ -31,30 +31,62 @@ const markings = """
   └───────────────────────────────────────────────┘
   """
 
+pub data Cell { column: Int, row: Int }
+
+// One character that stands for a player or a defender.
+pub data Figure { cell: Cell, symbol: Text, style: Style }
+
 pub fn column_of(spot: Spot) -> Int { 2 * (spot.x + court.half_width) + 1 }
+
+fn cell_of(spot: Spot) -> Cell { Cell { column: column_of(spot), row: spot.y } }
+
+fn Cell.beside(self, right: Int) -> Cell { Cell { ..self, column: @column + right } }
 
 pub fn draw_court(edit frame: Frame) {
   for row, line in markings.lines() { frame.put(1, row, line, Style { dim: true }) }
 }
 
-pub fn draw_player(edit frame: Frame, player: Player, spot: Spot) {
-  frame.put(column_of(spot), spot.y, "{player}", Style { bold: true })
-}
+// Gives each of these players, and each defender, a cell of her own. Of those who share a square,
+// the ball's holder or else the first stays in its middle, and the others stand to the side.
+pub fn figures(
+  shown: [Player],
+  formation: Formation,
+  holder: Player,
+  defenders: [Spot],
+  selected: Player? = none,
+) -> List<Figure> {
+  var all = shown.sorted_by(player => player != holder).map(player => Figure {
+    cell: cell_of(formation.spot(player)),
+    symbol: "{player}",
+    style: Style { bold: true, reverse: selected == player },
+  })
 
-pub fn draw_players(edit frame: Frame, formation: Formation, selected: Player?) {
-  for player in players {
-    spot = formation.spot(player)
-
-    // Players who share a spot stand side by side, so that none is hidden.
-    sharing = players.count(other => other < player and formation.spot(other) == spot)
-    column = column_of(spot) + if spot.x > 0 { -sharing } else { sharing }
-    frame.put(column, spot.y, "{player}", Style { bold: true, reverse: selected == player })
+  for spot in Set.of(defenders) {
+    all.push(Figure { cell: cell_of(spot), symbol: "X", style: Style { color: :red, bold: true } })
   }
+
+  var taken = Set.of(all.map(figure => figure.cell)), seen = Set<Cell>()
+  if shown.has(holder) {
+    for side in [-1, 1] { taken.add(cell_of(formation.spot(holder)).beside(side)) }
+  }
+
+  for edit figure in all {
+    if seen.has(figure.cell) {
+      // There's always room toward the middle of the court.
+      inward = if figure.cell.column > columns / 2 { -1 } else { 1 }
+      while taken.has(figure.cell) { figure.cell = figure.cell.beside(inward) }
+      taken.add(figure.cell)
+    }
+
+    seen.add(figure.cell)
+  }
+
+  all
 }
 
-pub fn draw_defenders(edit frame: Frame, defenders: [Spot]) {
-  for spot in defenders {
-    frame.put(column_of(spot), spot.y, "X", Style { color: :red, bold: true })
+pub fn draw_figures(edit frame: Frame, all: [Figure]) {
+  for figure in all {
+    frame.put(figure.cell.column, figure.cell.row, figure.symbol, figure.style)
   }
 }
 

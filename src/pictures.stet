@@ -7,6 +7,7 @@ import ./diagram
 import ./keys { is_typed }
 import ./plan { Plan }
 import ./schedule { Picture }
+import ./team { players }
 import ./words
 
 pub const hints = "← → step through the pictures  f flip  Tab next  ? help  q quit"
@@ -27,12 +28,12 @@ pub fn show(app: App) {
 }
 
 fn draw_picture(edit frame: Frame, plan: Plan, picture: Picture) {
-  formation = plan.formation_at(picture)
+  (formation, holder) = (plan.formation_at(picture), plan.holder_at(picture))
+  figures = diagram.figures(players, formation, holder, plan.play.defenders)
   diagram.draw_court(edit frame)
   arrows.draw(edit frame, plan.actions_in(picture).map(at => arrows.for_action(plan, at)))
-  diagram.draw_defenders(edit frame, plan.play.defenders)
-  diagram.draw_ball(edit frame, formation.spot(plan.holder_at(picture)))
-  diagram.draw_players(edit frame, formation, none)
+  diagram.draw_ball(edit frame, formation.spot(holder))
+  diagram.draw_figures(edit frame, figures)
 }
 
 pub fn handle_keys(edit app: App) {

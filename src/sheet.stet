@@ -148,10 +148,9 @@ pub fn draw(edit frame: Frame, plan: Plan, player: Player) {
     diagram.draw_stop(edit frame, action.receiver() else action.player, route.to)
   }
 
-  start = plan.play.start.spot(player)
-  diagram.draw_defenders(edit frame, plan.play.defenders)
-  if plan.play.script.first_holder == player { diagram.draw_ball(edit frame, start) }
-  diagram.draw_player(edit frame, player, start)
+  (start, holder) = (plan.play.start, plan.play.script.first_holder)
+  if holder == player { diagram.draw_ball(edit frame, start.spot(player)) }
+  diagram.draw_figures(edit frame, diagram.figures([player], start, holder, plan.play.defenders))
 }
 
 // The whole sheet as plain text, for printing.

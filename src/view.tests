@@ -36,7 +36,7 @@ test "a player is placed at the cursor" {
   expect screen_after("5LLjm").contains("[5]")
 }
 
-test "players who share a spot can both be seen" { expect screen_after("2HHhJm3").contains("(12") }
+test "players who share a spot can both be seen" { expect screen_after("2HHhJm3").contains("(1)2") }
 
 test "in a hand-off, the picture circles whoever has the ball" {
   hand_off = "LLlKdp2\tl"
