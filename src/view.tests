@@ -195,6 +195,23 @@ fn steps_after(keys: Str, player: Player) -> List<Text> {
   sheet.paragraphs(app_after(keys).plan, player).filter(line => line.starts_with("#"))
 }
 
+test "an arrow's number doesn't run into the player's own" {
+  paper = sheet.printed(app_after("2hhcllllc").plan, 2)
+  expect paper.count("#2") == 2 and not paper.contains("#22")
+}
+
+test "two passes along one line each keep their number" {
+  paper = sheet.printed(app_after("p2p1p2").plan, 2)
+  expect paper.count("#2") == 2 and paper.count("#3") == 2
+
+  // The legend has a #1 too.
+  expect paper.count("#1") == 3
+}
+
+test "a defender in the middle of a pass doesn't hide its mark" {
+  expect screen_after("p2Hhjjx\t").contains("A!")
+}
+
 test "nobody is told to wait as the ball is swung round" {
   expect steps_after("p2p3p1p2p3", 3) == [
     "#2 Catch the pass from 2.",
