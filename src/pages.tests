@@ -7,7 +7,9 @@ import ./court { Spot }
 import ./diagram { column_of }
 import ./edits { Edit, crowded, plan_after }
 import ./plan { Plan }
+import ./play { Play }
 import ./play_file
+import ./samples { drawn, pass }
 import ./sheet
 import ./team { Formation, Player, players }
 import ./view
@@ -25,6 +27,13 @@ fn side_rows(frame: Frame) -> List<Text> {
   frame.text().lines()[1..frame.rows - 2].map(line => {
     line.char_list().map(char => "{char}")[min(diagram.columns, line.char_count())..].join("")
   })
+}
+
+fn court_text(frame: Frame) -> Text {
+  frame.text()
+    .lines()[1..=diagram.rows]
+    .map(line => line.char_list().first_items(diagram.columns).map(char => "{char}").join(""))
+    .join("\n")
 }
 
 fn on_one_line(texts: [Text]) -> Text { texts.join(" ").words().list().join(" ") }
@@ -134,12 +143,7 @@ fn expect_on_court(
     expect columns_with(frame, spot.y, 'X').size >= defenders.count(other => other.y == spot.y)
   }
 
-  court = frame.text()
-    .lines()[1..=diagram.rows]
-    .map(line => {
-      line.char_list().first_items(diagram.columns).map(char => "{char}").join("")
-    })
-    .join("\n")
+  court = court_text(frame)
   expect court.contains("({holder})") == shown.has(holder)
   expect court.count("(") + court.count(")") == if shown.has(holder) { 2 } else { 0 }
 }
@@ -161,6 +165,49 @@ test "however crowded the court is, every page shows its players, defenders and 
   frame = screen_of(plan, "\t" + "l".repeat(picture - 1), (80, 24))
   expect_on_court(frame, players, plan.formation_at(picture), plan.holder_at(picture), plan)
   expect_on_court(screen_of(plan, "\t\t{player}", (80, 24)), [player], start, first_holder, plan)
+}
+
+// What a reader would take for labels: the runs of letters and numbers on the court, apart from
+// those that have only players, defenders and the basket.
+fn labels_on(frame: Frame) -> List<Text> {
+  text = court_text(frame).chars
+    .map(char => {
+      if char is 'A'..='Z' | '0'..='9' | '₁'..='₅' | '#' | '!' { "{char}" } else { " " }
+    })
+    .join("")
+
+  text.words()
+    .filter(word => not word.chars.all(char => char is '1'..='5' | '₁'..='₅' | 'X' | 'O'))
+    .map(word => Text(word))
+}
+
+fn expect_labels(frame: Frame, allowed: [Text]) {
+  labels = labels_on(frame)
+  expect labels.all(label => allowed.has(label)) and Set.of(labels).size == labels.size
+}
+
+test "each label on the court is whole, stands apart, and belongs to one of its arrows" (
+  changes: List<Edit>,
+  player: Player,
+  choice: u8,
+) {
+  plan = plan_after(changes)
+  tags = plan.play.script.positions().map(at => words.tag(plan.play, at))
+  expect_labels(screen_of(plan, "", (80, 24)), tags)
+
+  picture = choice % (plan.schedule.picture_count() + 1) + 1
+  frame = screen_of(plan, "\t" + "l".repeat(picture - 1), (80, 24))
+  expect_labels(frame, plan.actions_in(picture).map(at => tags[at]))
+
+  numbers = sheet.jobs(plan, player).map(job => "#{job.picture}")
+  expect_labels(screen_of(plan, "\t\t{player}", (80, 24)), numbers)
+}
+
+test "a long pass has its label, wherever a defender stands" (defender: Spot, to: Player) {
+  if to == 1 { return }
+  plan = Plan.of(Play { script: drawn([pass(1, to)]), defenders: [defender] })
+  expect labels_on(screen_of(plan, each("", "\t"), (80, 24))) == [words.tag(plan.play, 0)]
+  expect labels_on(screen_of(plan, "\t\t1", (80, 24))) == ["#1"]
 }
 
 test "the Sheets page has all of the chosen player's paragraphs" (
