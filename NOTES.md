@@ -33,6 +33,8 @@
 - A screener may catch and pass while she holds her screen.
 - The court is a grid of two-foot squares. Players and a defender may share one, and may stand on
   the lines. Those who share are drawn side by side, toward the middle of the court, as in `(1)2X`.
+- An arrow's letter or number is as near its middle as it can be without touching another, a player
+  or a defender. A very short arrow has none, and nor has one with no room left.
 - Left and right are those of a player who faces the basket.
 - Sheets aren't written while the play has a circle. They're named after the play's file, as in
   flex-player-2.txt, and replace the earlier ones.

@@ -2,7 +2,7 @@
 // pass, and a line that ends in a bar for a screen.
 import extra/tui { Color, Frame, Style }
 import ./action { Kind }
-import ./diagram { Cell, column_of }
+import ./diagram { Cell, Figure, column_of }
 import ./plan { Plan }
 import ./play { Route }
 import ./words
@@ -100,21 +100,13 @@ fn draw_line(edit frame: Frame, arrow: Arrow) {
   }
 }
 
-// Draws the arrow's label and its tip. One that's too short for a line has its tip at its end.
-fn draw_marks(edit frame: Frame, arrow: Arrow) {
-  cells = cells_between(arrow.route)
-  if cells.size >= 3 {
-    middle = cells[(cells.size - 1) / 2]
-    column = middle.column - arrow.label.size / 2
-    frame.put(column, middle.row, arrow.label, Style {
-      ..arrow.style,
-      bold: true,
-      reverse: arrow.is_selected,
-    })
-  }
+// An arrow that's too short for a line has its tip at its end.
+fn tip_of(route: Route) -> Cell {
+  cells_between(route).last() else Cell { column: column_of(route.to) + 1, row: route.to.y }
+}
 
-  way = heading(arrow.route)
-  tip = cells.last() else Cell { column: column_of(arrow.route.to) + 1, row: arrow.route.to.y }
+fn draw_tip(edit frame: Frame, arrow: Arrow) {
+  (tip, way) = (tip_of(arrow.route), heading(arrow.route))
   frame.put(
     tip.column,
     tip.row,
@@ -123,8 +115,48 @@ fn draw_marks(edit frame: Frame, arrow: Arrow) {
   )
 }
 
-// Later arrows cover earlier ones, but no line covers a tip or a label.
-pub fn draw(edit frame: Frame, arrows: [Arrow]) {
+// Where a label begins: on its line, as near the middle as there's room. A short line has none.
+fn place_label(arrow: Arrow, taken: Set<Cell>) -> Cell? {
+  (cells, width) = (cells_between(arrow.route), arrow.label.size)
+  if cells.size < 3 { return none }
+
+  var nearest: Cell? = none, distance = cells.size
+  for at, cell in cells {
+    (first, from_middle) = (cell.beside(-(width / 2)), (at - (cells.size - 1) / 2).abs())
+    if from_middle < distance and has_room(first, width, taken) {
+      (nearest, distance) = (first, from_middle)
+    }
+  }
+
+  nearest
+}
+
+fn has_room(first: Cell, width: Size, taken: Set<Cell>) -> Bool {
+  for right in 0..width {
+    if taken.has(first.beside(right)) { return false }
+  }
+
+  0 <= first.column <= diagram.columns - width
+}
+
+// Takes a space on each side too, since a label "#2" beside player 2 would read as "#22".
+fn reserve(edit taken: Set<Cell>, first: Cell, width: Size) {
+  for right in -1..=width { taken.add(first.beside(right)) }
+}
+
+// Later lines and tips cover earlier ones, but no line covers a tip. Labels keep clear of the tips,
+// the figures and one another, and the later arrows choose their places first.
+pub fn draw(edit frame: Frame, arrows: [Arrow], figures: [Figure]) {
   for arrow in arrows { draw_line(edit frame, arrow) }
-  for arrow in arrows { draw_marks(edit frame, arrow) }
+  for arrow in arrows { draw_tip(edit frame, arrow) }
+
+  var taken = Set.of(arrows.map(arrow => tip_of(arrow.route)))
+  reserve(edit taken, diagram.basket, 1)
+  for figure in figures { reserve(edit taken, figure.cell, 1) }
+  for arrow in reverse arrows {
+    first = place_label(arrow, taken) else continue
+    reserve(edit taken, first, arrow.label.size)
+    style = Style { ..arrow.style, bold: true, reverse: arrow.is_selected }
+    frame.put(first.column, first.row, arrow.label, style)
+  }
 }

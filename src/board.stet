@@ -41,16 +41,14 @@ fn player_line(app: App) -> Text {
 }
 
 fn draw_play(edit frame: Frame, app: App) {
-  play = app.plan.play
-  diagram.draw_court(edit frame)
-  arrows.draw(edit frame, play.script.positions()
-    .map(at => Arrow { ..arrows.for_action(app.plan, at), is_selected: app.selected == at }))
-  for player in players {
-    diagram.draw_stop(edit frame, player, play.last_spot(player))
-  }
+  (play, holder) = (app.plan.play, app.plan.play.script.first_holder)
+  figures = players.map(player => diagram.stop(player, play.last_spot(player)))
+    + diagram.figures(players, play.start, holder, play.defenders, selected: app.player)
+  all_arrows = play.script.positions()
+    .map(at => Arrow { ..arrows.for_action(app.plan, at), is_selected: app.selected == at })
 
-  holder = play.script.first_holder
-  figures = diagram.figures(players, play.start, holder, play.defenders, selected: app.player)
+  diagram.draw_court(edit frame)
+  arrows.draw(edit frame, all_arrows, figures)
   diagram.draw_ball(edit frame, play.start.spot(holder))
   diagram.draw_cursor(edit frame, app.cursor)
   diagram.draw_figures(edit frame, figures)

@@ -33,14 +33,17 @@ const markings = """
 
 pub data Cell { column: Int, row: Int }
 
-// One character that stands for a player or a defender.
+// The O in the markings.
+pub const basket = Cell { column: columns / 2, row: 2 }
+
+// One character that stands for a player, a defender or a player's stop.
 pub data Figure { cell: Cell, symbol: Text, style: Style }
 
 pub fn column_of(spot: Spot) -> Int { 2 * (spot.x + court.half_width) + 1 }
 
 fn cell_of(spot: Spot) -> Cell { Cell { column: column_of(spot), row: spot.y } }
 
-fn Cell.beside(self, right: Int) -> Cell { Cell { ..self, column: @column + right } }
+pub fn Cell.beside(self, right: Int) -> Cell { Cell { ..self, column: @column + right } }
 
 pub fn draw_court(edit frame: Frame) {
   for row, line in markings.lines() { frame.put(1, row, line, Style { dim: true }) }
@@ -84,15 +87,16 @@ pub fn figures(
   all
 }
 
+// A small number shows where a player's arrows take her.
+pub fn stop(player: Player, spot: Spot) -> Figure {
+  Figure { cell: cell_of(spot), symbol: ["₁", "₂", "₃", "₄", "₅"][player - 1], style: Style {} }
+}
+
+// Later figures cover earlier ones, so stops go first.
 pub fn draw_figures(edit frame: Frame, all: [Figure]) {
   for figure in all {
     frame.put(figure.cell.column, figure.cell.row, figure.symbol, figure.style)
   }
-}
-
-// A small number shows where a player's arrows take her.
-pub fn draw_stop(edit frame: Frame, player: Player, spot: Spot) {
-  frame.put(column_of(spot), spot.y, ["₁", "₂", "₃", "₄", "₅"][player - 1], Style {})
 }
 
 // The player who has the ball is circled.

@@ -31,7 +31,7 @@ fn draw_picture(edit frame: Frame, plan: Plan, picture: Picture) {
   (formation, holder) = (plan.formation_at(picture), plan.holder_at(picture))
   figures = diagram.figures(players, formation, holder, plan.play.defenders)
   diagram.draw_court(edit frame)
-  arrows.draw(edit frame, plan.actions_in(picture).map(at => arrows.for_action(plan, at)))
+  arrows.draw(edit frame, plan.actions_in(picture).map(at => arrows.for_action(plan, at)), figures)
   diagram.draw_ball(edit frame, formation.spot(holder))
   diagram.draw_figures(edit frame, figures)
 }

@@ -4,7 +4,7 @@ import unicode/wrapping
 import ./arrows { Arrow }
 import ./circle_promises { a_play_has_a_circle_just_if_an_action_is_left_out }
 import ./cues { cues_for }
-import ./diagram
+import ./diagram { Figure }
 import ./plan { Plan }
 import ./rules { must_wait, takes_part }
 import ./schedule { Picture }
@@ -135,22 +135,21 @@ fn cue(plan: Plan, wait: Wait) -> Text {
 
 // Draws her own arrows and the passes to her, each with the number of its picture.
 pub fn draw(edit frame: Frame, plan: Plan, player: Player) {
-  her_jobs = jobs(plan, player)
-  diagram.draw_court(edit frame)
-  arrows.draw(edit frame, her_jobs.map(job => Arrow {
-    ..arrows.for_action(plan, job.at),
-    label: "#{job.picture}",
-  }))
-
-  for job in her_jobs {
-    (action, route) = (plan.actions()[job.at], plan.play.route(job.at))
-    diagram.draw_stop(edit frame, action.player, route.from)
-    diagram.draw_stop(edit frame, action.receiver() else action.player, route.to)
+  var her_arrows = List<Arrow>(), figures = List<Figure>()
+  for job in jobs(plan, player) {
+    (action, arrow) = (plan.actions()[job.at], arrows.for_action(plan, job.at))
+    figures.push(diagram.stop(action.player, arrow.route.from))
+    figures.push(diagram.stop(action.receiver() else action.player, arrow.route.to))
+    her_arrows.push(Arrow { ..arrow, label: "#{job.picture}" })
   }
 
   (start, holder) = (plan.play.start, plan.play.script.first_holder)
+  figures.append(diagram.figures([player], start, holder, plan.play.defenders))
+
+  diagram.draw_court(edit frame)
+  arrows.draw(edit frame, her_arrows, figures)
   if holder == player { diagram.draw_ball(edit frame, start.spot(player)) }
-  diagram.draw_figures(edit frame, diagram.figures([player], start, holder, plan.play.defenders))
+  diagram.draw_figures(edit frame, figures)
 }
 
 // The whole sheet as plain text, for printing.

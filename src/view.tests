@@ -196,8 +196,10 @@ fn steps_after(keys: Str, player: Player) -> List<Text> {
 }
 
 test "an arrow's number doesn't run into the player's own" {
-  paper = sheet.printed(app_after("2hhcllllc").plan, 2)
-  expect paper.count("#2") == 2 and not paper.contains("#22")
+  expect sheet.printed(app_after("2hhhcllllllc").plan, 2).contains("#2━2━")
+
+  // This shorter cut has no room for one.
+  expect sheet.printed(app_after("2hhcllllc").plan, 2).contains("₂━◄━2━► ₂")
 }
 
 test "two passes along one line each keep their number" {
