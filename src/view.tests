@@ -77,6 +77,11 @@ test "Esc cancels a question" {
   expect app_after("p\x1b2").plan.play == Play {}
 }
 
+test "after a pass is canceled or refused, the keys still move the player who was picked" {
+  start = app_after("3KKp" + each("\x1b", "1") + "m").plan.play.start
+  expect start.spot(3) == Spot { x: -9, y: 1 } and start.spot(1) == Play {}.start.spot(1)
+}
+
 test "the ball can start with anyone" { expect screen_after("3b1").contains("(3)") }
 
 test "the pictures show who does what, and who has the ball" {
