@@ -327,3 +327,29 @@ test "whatever keys are pressed, the screen is drawn and undo gets back to the s
   for _ in 0..choices.size + 4 { app.undo() }
   expect app.plan.play == Play {}
 }
+
+// What the coach's next key would act on.
+fn targets(app: App) -> (Play, Page, Player, Spot, Size?) {
+  (app.plan.play, app.page, app.player, app.cursor, app.selected)
+}
+
+test "whichever question is canceled, all is as it was before it was asked" (choices: List<u8>) {
+  var app = App.new(Play {}), session = ui.Session.new((80, 24))
+  session.send_keys("2Kc3Kc")
+  _ = session.render((edit provider) => with ui.View = edit provider { show(edit app) })
+
+  var before = targets(app)
+  for choice in choices {
+    if app.question is none { before = targets(app) }
+    events = session.active_events().filter(event => event is not :key(:char('q'), _))
+    session.send_event(events[choice % events.size])
+    _ = session.render((edit provider) => with ui.View = edit provider { show(edit app) })
+
+    // An odd choice cancels the question, and an even one leaves it to be answered.
+    if app.question is not none and choice % 2 == 1 {
+      session.send_keys("\x1b", uses_alt: false)
+      _ = session.render((edit provider) => with ui.View = edit provider { show(edit app) })
+      expect app.question is none and targets(app) == before
+    }
+  }
+}
