@@ -137,8 +137,8 @@ pub fn App.give_ball(edit self) {
   _ = @change("The ball stays", (edit play) => play.script.start_ball_with(player))
 }
 
-fn App.draw(edit self, kind: Kind) -> Bool {
-  action = Action { player: @player, kind }
+fn App.draw(edit self, player: Player, kind: Kind) -> Bool {
+  action = Action { player, kind }
   is_drawn = @change("Not drawn", (edit play) => play.script.add(action))
   if is_drawn { @selected = @plan.actions().size - 1 }
   is_drawn
@@ -151,19 +151,14 @@ pub fn App.draw_run(edit self, kind: Kind) {
     return
   }
 
-  _ = @draw(kind)
+  _ = @draw(@player, kind)
 }
 
-// Only the player with the ball can pass, so the coach doesn't have to pick her first.
-pub fn App.ask_pass(edit self) {
-  @player = @plan.play.script.last_holder()
-  @ask(:pass_to)
-}
-
-// The receiver is selected, since she usually acts next.
+// Only the player with the ball can pass, so the coach doesn't have to pick her first. The receiver
+// is then selected, since she usually acts next.
 pub fn App.draw_pass(edit self, to: Player) {
   @question = none
-  if @draw(:pass(to)) { @select_player(to) }
+  if @draw(@plan.play.script.last_holder(), :pass(to)) { @select_player(to) }
 }
 
 // If the teammate has runs already, the coach has to say which one the screen is for.
@@ -177,7 +172,7 @@ pub fn App.screen_for(edit self, teammate: Player) {
 
 pub fn App.draw_screen(edit self, teammate: Player, run: Size?) {
   @question = none
-  if @draw(:screen(Screen { spot: @cursor, teammate, run })) and run is none {
+  if @draw(@player, :screen(Screen { spot: @cursor, teammate, run })) and run is none {
     @select_player(teammate)
     @notice = "Now draw the run that {teammate} makes off the screen."
   }

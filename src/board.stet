@@ -71,7 +71,7 @@ pub fn handle_keys(edit app: App) {
   if is_typed('b') { app.give_ball() }
   if is_typed('c') { app.draw_run(:cut(app.cursor)) }
   if is_typed('d') { app.draw_run(:dribble(app.cursor)) }
-  if is_typed('p') { app.ask_pass() }
+  if is_typed('p') { app.ask(:pass_to) }
   if is_typed('s') { app.ask(:screen_for) }
 }
 

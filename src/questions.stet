@@ -10,7 +10,10 @@ const max_answer_rows = 12
 
 pub fn ask(edit app: App, question: Question) {
   match question {
-    :pass_to => if ask_player("{app.player} passes to whom?") is some(to) { app.draw_pass(to) }
+    :pass_to => {
+      holder = app.plan.play.script.last_holder()
+      if ask_player("{holder} passes to whom?") is some(to) { app.draw_pass(to) }
+    }
     :screen_for => if ask_player("{app.player} screens for whom?") is some(teammate) {
       app.screen_for(teammate)
     }

@@ -70,6 +70,7 @@ test "an action that's refused says why, until the next key" {
 
 test "a pass is made by whoever has the ball" {
   expect app_after("4p3").plan.actions() == [pass(1, 3)]
+  expect screen_after("4p").contains("1 passes to whom?")
 }
 
 test "Esc cancels a question" {
