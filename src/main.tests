@@ -97,6 +97,16 @@ test "of two boards on one file, the one that can't save says so and prints its 
   })
 }
 
+test "a play that can't be saved after a signal is printed, and the exit code is 1" with scenarios {
+  scenarios.run(main, autostart: false, () => {
+    board = open_board()
+    write_file("play.json", "theirs")
+    press(board, "p2", "Not saved")
+    board.signal(each(:term, :int, :hup))
+    expect board.wait_for_exit(2s) == 1 and board.terminal_output().contains("\"pass\": 2")
+  })
+}
+
 test "a full disk is reported, and the play is saved once there's room" with scenarios {
   scenarios.run(main, autostart: false, () => {
     board = open_board()
