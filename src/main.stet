@@ -97,6 +97,9 @@ fn main() -> u8 {
   claim after run_on_screen(_) failed _ { save_or_print called }
   claim if save_or_print returned false { result == 1 }
 
+  // Exiting by a signal would take the place of that exit code.
+  claim before Signals.exit_with_signal(_) { save_or_print returned true }
+
   options = cli.read<Options>("playboard") catch e { return cli.report(e) }
   path: Path = if options.file is some(file) { file.path() } else { "play.json" }
   storage = Storage.open(path) catch e {
