@@ -6,6 +6,7 @@ import io
 import screen_io { ScreenIo }
 import system
 import terminal
+import unix { SignalKind }
 import extra/term_ui as ui
 import ./app { App }
 import ./play { Play }
@@ -25,7 +26,7 @@ data Options {
 
 Options is cli.Cli { file as "FILE", sheets as "--sheets FOLDER" }
 
-// How long the program has to finish after a signal such as SIGTERM.
+// How long the screen has to close after a signal such as SIGTERM.
 const time_to_stop = 5s
 const save_delay = 250ms
 
@@ -58,9 +59,9 @@ fn write_sheets(edit state: State) {
   state.app.notice = "Wrote five sheets in {state.sheet_folder.path.display()}."
 }
 
-// Takes over the terminal, runs the view until it ends, puts the terminal back and returns an exit
-// code.
-fn run_on_screen(edit state: State) -> u8 {
+// Takes over the terminal, runs the view until it ends and puts the terminal back. Returns an exit
+// code, and the signal that stopped it, if one did.
+fn run_on_screen(edit state: State) -> (u8, SignalKind?) {
   (ending, received) = terminal.full_screen(time_to_stop, screen => with ScreenIo = screen.io() {
     ui.run(edit state, screen_options, (edit draft, edit provider) => with ui.View = edit provider {
       autosave(edit draft)
@@ -69,11 +70,9 @@ fn run_on_screen(edit state: State) -> u8 {
     })
   })
 
-  // If a signal stopped the program, it exits by that signal once main has returned.
-  if received is some(signal) { Signals.exit_with_signal(signal) }
   match ending {
-    :quit => 0
-    :interrupted => 130  // as a shell reports Ctrl-C
+    :quit => (0, received)
+    :interrupted => (130, received)  // as a shell reports Ctrl-C
   }
 }
 
@@ -114,9 +113,13 @@ fn main() -> u8 {
   sheet_folder =
     SheetFolder.new(folder, if options.file is some(file) { file.text() } else { "play.json" })
   var state = State { app: App.new(storage.saved), storage, sheet_folder }
-  exit_code = run_on_screen(edit state) catch e {
-    io.report(1, "playboard: can't use the terminal: {e}")
+  (exit_code, received) = run_on_screen(edit state) catch e {
+    (io.report(1, "playboard: can't use the terminal: {e}"), none)
   }
 
-  if save_or_print(edit state.storage, state.app.plan.play) { exit_code } else { 1 }
+  if not save_or_print(edit state.storage, state.app.plan.play) { return 1 }
+
+  // If a signal stopped the program, it exits by that signal once main has returned.
+  if received is some(signal) { Signals.exit_with_signal(signal) }
+  exit_code
 }
