@@ -107,6 +107,17 @@ test "a play that can't be saved after a signal is printed, and the exit code is
   })
 }
 
+test "a play that was saved and then written over is printed at the end" with scenarios {
+  scenarios.run(main, autostart: false, () => {
+    board = open_board()
+    board.type_text("p2")
+    expect becomes_true(1s, () => saved_actions() == [pass(1, 2)])
+    write_file("play.json", "theirs")
+    expect quit(board) == 1 and board.terminal_output().contains("\"pass\": 2")
+    expect read_file("play.json") == "theirs"
+  })
+}
+
 test "a full disk is reported, and the play is saved once there's room" with scenarios {
   scenarios.run(main, autostart: false, () => {
     board = open_board()
