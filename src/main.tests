@@ -118,6 +118,56 @@ test "a play that was saved and then written over is printed at the end" with sc
   })
 }
 
+type Step = draw | undo | pause | replace_file | remove_file
+
+test "whatever happens to the file, what she drew ends up in it or printed" with scenarios {
+  steps = [each(Step.all), each(Step.all), each(Step.all), each(Step.all)]
+  scenarios.run(main, autostart: false, () => {
+    board = open_board()
+    board.type_text("p2")
+    var actions: List<Action> = [pass(1, 2)], is_theirs = false
+    for step in steps {
+      match step {
+        :draw => {
+          holder = 1 + actions.size % 2
+          board.type_text("p{3 - holder}")
+          actions.push(pass(holder, 3 - holder))
+        }
+        :undo => if actions.size > 1 {
+          board.type_text("u")
+          _ = actions.pop()
+        }
+        :pause => _ = tasks.sleep(1s)
+        :replace_file => {
+          write_file("play.json", "theirs")
+          is_theirs = true
+        }
+        :remove_file => {
+          main_host().edit_disk(disk => _ = disk.files.swap_remove("play.json"))
+          is_theirs = false
+        }
+      }
+    }
+
+    if is_theirs {
+      expect quit(board) == 1 and read_file("play.json") == "theirs"
+      expect board.terminal_output().count("\"pass\"") == actions.size
+    } else {
+      expect quit(board) == 0 and saved_actions() == actions
+    }
+  })
+}
+
+test "a board that was only looked at leaves a changed file alone, and doesn't complain"
+    with scenarios {
+  scenarios.run(main, autostart: false, () => {
+    write_file("play.json", play_file.encode(Play { title: "Flex" }))
+    board = open_board()
+    write_file("play.json", "theirs")
+    expect quit(board) == 0 and read_file("play.json") == "theirs"
+  })
+}
+
 test "a full disk is reported, and the play is saved once there's room" with scenarios {
   scenarios.run(main, autostart: false, () => {
     board = open_board()
