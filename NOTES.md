@@ -40,6 +40,8 @@
   flex-player-2.txt, and replace the earlier ones.
 - A new play's file isn't made until something is drawn. A file that isn't a legal play is refused
   and left alone.
-- If another program changes the file, the board doesn't write over it, and says so. A play that
-  still isn't saved at the end is printed as JSON, and the exit code is 1.
+- If another program changes the file, the board doesn't write over it, and says so at the coach's
+  next change, or at the end if it had saved one. A file that's removed is made again then.
+- A play that still isn't saved at the end is printed as JSON, and the exit code is 1, even after a
+  signal.
 - Undo goes back to when the file was opened.
