@@ -7,6 +7,17 @@
 - **When a screen's run is erased, should a later run that's already drawn take the screen?** Here
   it doesn't, since the coach drew that run without one. So after `4Ks22KcHc[e`, 2's remaining cut
   is in picture 1 beside the screen, which says "No run uses it yet."
+- **Should one run take two screens by the same player?** Here it does, if both were drawn first.
+  So a screen and a re-screen drawn before their two cuts, `5LLs25LLJs2HcKc`, make a circle, and
+  the coach has to erase the second screen and draw it again. The first run could take just the
+  first screen instead.
+- **Should the letters skip X?** Here the 24th action's arrow has an X on it, which looks like a
+  defender, all the more on a marked pass or without color.
+- **Does every action need an arrow that can be seen?** Here a hand-off on one square, or a dribble
+  of one square sideways (`ld`), is hidden by the ball's brackets. It's in the list, the picture's
+  caption and the sheet's steps.
+- **Should two plays with one file name share their sheets' names?** Here a/flex.json and
+  b/flex.json both write sheets/flex-player-1.txt, and the second replaces the first without asking.
 
 ## Rules that must always hold
 1. Exactly one player has the ball between passes, and only she dribbles or passes.
@@ -44,4 +55,5 @@
   next change, or at the end if it had saved one. A file that's removed is made again then.
 - A play that still isn't saved at the end is printed as JSON, and the exit code is 1, even after a
   signal.
+- In a window of 24 rows, the "Not saved" line takes the place of the half-court line.
 - Undo goes back to when the file was opened.

@@ -107,7 +107,8 @@ player moves from one picture to the next only to the end of her own arrow.
 - If every child does her jobs in order and waits for the actions that were chosen as her cues,
   nobody starts before something that she has to wait for, however early or late the others are.
   This assumes that she can tell which action a cue means.
-- When writing succeeds, five files have been saved, one with each player's sheet.
+- When writing succeeds, each player's sheet has been saved. That the five go to different files is
+  only tested.
 
 **Marked passes (5).** A pass counts as too near just if some point of the ball's straight path is
 within 3 feet of a defender. That path runs between the spots that its picture has for the passer
@@ -118,21 +119,24 @@ changes nothing else in the play. The pictures, the circles and the marked passe
 flipping twice gives back the same play.
 
 **Saving (7).** A change counts as saved only once the file's update has succeeded. However the
-screen ends, short of a kill or a panic, a last save follows. If that fails, the program prints and
-returns the exit code 1. What's written and printed is only tested.
+screen ends, short of a kill or a panic, a last save follows, which goes to the file if the board
+has saved before. If it fails, the program prints and exits with 1, even after a signal. That it's
+the coach's latest play that is written and printed is only tested.
 
 The proofs stop at what's handed to the screen, and at a sheet's paragraphs before they're laid out
 on paper. They don't say that a call ends or that it can't panic. Indexes and arithmetic that the
 compiler can't prove safe are checked as the program runs.
 
 ## What's only tested
-- On generated plays: that the pages show the circles, marked passes, captions, players, ball and
-  paragraphs that were worked out, and that the paper has her paragraphs word for word.
+- On generated plays: that the pages show the circles, marked passes, captions and paragraphs that
+  were worked out, and that the paper has her paragraphs word for word. Also that the players,
+  defenders and ball can be seen on shared squares, and that no arrow's label is partly covered.
 - Against plain models: that the ball shown moves only by a pass, that each cue is on its step once
   and for the right reason, and that a run always says where its screen is.
 - That a flip swaps "left" and "right" in the names of spots, and so on the sheets.
 - That the search for circles ends, on every way for four actions to wait and on a very long circle.
-- The drawing of arrows and of a sheet's diagram, the sheets' file names, the keys and undo.
+- The drawing of arrows and of a sheet's diagram, the sheets' file names, the keys and undo, and
+  that canceling a question changes nothing.
 - That a play reads back as it was saved, and that another program's change isn't written over.
   Saving is also tested with crashes, a full disk, failed syncs and two boards on one file.
 
