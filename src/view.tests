@@ -284,6 +284,47 @@ test "a wait that the coach added doesn't repeat a cue that she has anyway" {
     == "#3 Wait for 1 to cut. Pass to 1 at the basket."
 }
 
+test "a passer is told which of her receiver's cuts to wait for" {
+  keys = "p21KKkkcHHHcLLLcp1"
+  step = "#5 Wait for 1 to cut for the 3rd time. Pass to 1 at the basket."
+  expect steps_after(keys, 2).last() == step
+  expect sheet.printed(app_after(keys).plan, 2).contains(step)
+  expect screen_after("{keys}\t\t2").contains("3rd")
+  expect steps_after(keys, 1) == [
+    "#1 Pass to 2 at the right wing.",
+    "#2 Cut to the basket.",
+    "#3 Cut to the left corner.",
+    "#4 Cut to the basket.",
+    "#5 Catch the pass from 2.",
+  ]
+}
+
+test "a cue has no count if the earlier actions that it fits are over" {
+  expect steps_after("p21KKkkcp1p21HHHcp1", 2) == [
+    "#1 Catch the pass from 1.",
+    "#3 Wait for 1 to cut. Pass to 1 at the basket.",
+    "#4 Catch the pass from 1.",
+    "#6 Wait for 1 to cut. Pass to 1 at the left corner.",
+  ]
+}
+
+test "a count includes the actions that are over" {
+  expect steps_after("p21KKkkcp1p21HHHcJJcp1", 2) == [
+    "#1 Catch the pass from 1.",
+    "#3 Wait for 1 to cut. Pass to 1 at the basket.",
+    "#4 Catch the pass from 1.",
+    "#7 Wait for 1 to cut for the 3rd time. Pass to 1 at the left wing.",
+  ]
+}
+
+test "a wait that the coach added counts just the cuts to that spot, or the passes to that player" {
+  expect steps_after("p21KKkkcHHHcLLLc3Lcw{down}\rw{down}{down}{down}\r", 3) == [
+    "#5 Wait for 1 to cut to the basket. Wait for 1 to cut to the basket for the 2nd time. Cut to the left elbow.",
+  ]
+  expect steps_after("p2p1p2p1p24Hcw{down}{down}\r", 4)
+    == ["#4 Wait for 1 to pass to 2 for the 2nd time. Cut to the right short corner."]
+}
+
 test "players and the play can be named, and the sheets use the names" {
   screen = screen_after("tQuick cut\r2n Zoë \r1nAva\rp2\t\t1")
   expect screen.contains("Quick cut")
