@@ -1,5 +1,6 @@
 // Compares plays that are made by generated edits with a slow, plain model.
-import ./edits { Edit, plan_after }
+import ./court { Spot }
+import ./edits { Edit, crowded, plan_after }
 import ./play_file
 import ./sheet
 import ./team { Name, players }
@@ -112,23 +113,104 @@ fn model_cue(other: Action, reasons: [Reason]) -> Text {
   "Wait for {other.player} to {what}"
 }
 
+// Every cue whose words are true of an action, for the child who's watching it.
+fn model_true_cues(other: Action, child: Player) -> List<Text> {
+  whats: List<Text> = match other.kind {
+    :cut(spot) => ["cut", "cut to {spot.name()}"]
+    :dribble(spot) => ["dribble to {spot.name()}"]
+    :pass(to) => ["pass to {to}"]
+    :screen(screen) if screen.teammate == child => [
+      "screen",
+      "screen at {screen.spot.name()}",
+      "set your screen at {screen.spot.name()}",
+    ]
+    :screen(screen) => ["screen", "screen at {screen.spot.name()}"]
+  }
+
+  whats.map(what => "Wait for {other.player} to {what}")
+}
+
+// The actions that a cue's words fit, on the step for the action at `at`.
+fn model_fits(plan: Plan, at: Size, cue: Str) -> List<Size> {
+  (actions, child) = (plan.actions(), plan.actions()[at].player)
+  if cue.ends_with("use your screen") {
+    held = actions[..at].last_where(other => other.player == child and other.kind is :screen(_))
+    return [held?.screened_run() else panic("she has set a screen for a run")]
+  }
+
+  plan.play.script.positions()
+    .filter(other => model_true_cues(actions[other], child).any(words => words == cue))
+}
+
+// More of a crowded play's actions end at spots of one name.
+fn plain_and_crowded(changes: [Edit]) -> List<Plan> {
+  plan = plan_after(changes)
+  [plan, crowded(plan.play, Spot { x: 1, y: 3 })]
+}
+
+fn model_ordinal(number: Int) -> Text {
+  digits = "{number}"
+  for (last, ending) in [("1", "st"), ("2", "nd"), ("3", "rd")] {
+    if digits.ends_with(last) and not digits.ends_with("1{last}") { return digits + ending }
+  }
+
+  digits + "th"
+}
+
 test "she has one cue for her screen and for each wait that isn't over, in the model's words" (
   changes: List<Edit>,
 ) {
-  plan = plan_after(changes)
-  (actions, is_after) = (plan.actions(), model_order(plan.actions()))
-  for at, waits in plan.schedule.waits {
-    picture = plan.schedule.pictures[at] else continue
-    var expected = List<Text>()
-    for other, action in actions {
-      reasons = waits.filter(wait => wait.on == other).map(wait => wait.reason)
-      if reasons.is_empty() { continue }
-      if reasons.has(:screen) or not model_is_over(actions, is_after, at, other) {
-        expected.push(model_cue(action, reasons))
+  for plan in plain_and_crowded(changes) {
+    (actions, is_after) = (plan.actions(), model_order(plan.actions()))
+    for at, waits in plan.schedule.waits {
+      picture = plan.schedule.pictures[at] else continue
+      var expected = List<Text>()
+      for other, action in actions {
+        reasons = waits.filter(wait => wait.on == other).map(wait => wait.reason)
+        if reasons.is_empty() { continue }
+        if reasons.has(:screen) or not model_is_over(actions, is_after, at, other) {
+          cue = model_cue(action, reasons)
+          earlier = model_fits(plan, at, cue).filter(alike => alike < other)
+          is_plain = earlier.all(alike => model_is_over(actions, is_after, at, alike))
+          expected.push(
+            if is_plain { cue } else { "{cue} for the {model_ordinal(earlier.size + 1)} time" }
+          )
+        }
+      }
+
+      expect cues_on_sheet(plan, at, picture).sorted() == expected.sorted()
+    }
+  }
+}
+
+// The action that a child takes a sentence to mean, if she knows only its words and what's over.
+fn taken_to_mean(plan: Plan, is_after: [List<Bool>], at: Size, sentence: Str) -> Size? {
+  (cue, count) = sentence.cut_text(" for the ")
+  fitting = model_fits(plan, at, cue)
+  if count is none {
+    return fitting.filter(other => not model_is_over(plan.actions(), is_after, at, other)).first()
+  }
+
+  List
+    .filled_by(fitting.size, index => index)
+    .first_where(index => count == "{model_ordinal(index + 1)} time")
+    .map(index => fitting[index])
+}
+
+test "a child who goes by the words of her cues has seen all that she has to wait for" (
+  changes: List<Edit>,
+) {
+  for plan in plain_and_crowded(changes) {
+    is_after = model_order(plan.actions())
+    for at, row in is_after {
+      picture = plan.schedule.pictures[at] else continue
+      seen =
+        cues_on_sheet(plan, at, picture).filter_map(cue => taken_to_mean(plan, is_after, at, cue))
+      for other in plan.play.script.positions().filter(other => row[other]) {
+        expect model_is_over(plan.actions(), is_after, at, other)
+          or seen.any(signal => signal == other or is_after[signal][other])
       }
     }
-
-    expect cues_on_sheet(plan, at, picture).sorted() == expected.sorted()
   }
 }
 
