@@ -1,9 +1,6 @@
 # Notes
 
 ## Open questions
-- **If she waits for two actions that read alike, does she get the sentence twice?** Here she does,
-  as in "Wait for 2 to cut to the basket. Wait for 2 to cut to the basket." With only one she would
-  go on the first cut, against rule 9.
 - **When a screen's run is erased, should a later run that's already drawn take the screen?** Here
   it doesn't, since the coach drew that run without one. So after `4Ks22KcHc[e`, 2's remaining cut
   is in picture 1 beside the screen, which says "No run uses it yet."
@@ -29,7 +26,9 @@
 6. Flipping a play swaps left and right, and changes nothing else.
 7. The coach's work is never lost without her being told.
 8. A child who has the ball is never told to wait for a teammate to pass or dribble.
-9. Leaving out a cue never lets her start before something that she has to wait for.
+9. A child who goes at the first action that fits her cue and isn't over, or at the one that it
+   counts, never starts before something that she has to wait for. Nor does leaving out a cue let
+   her.
 
 ## Other rules
 - A pass is too near a defender who is within 3 feet of the ball's straight path, including its two

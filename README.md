@@ -66,9 +66,11 @@ The cue for a wait that you added says which action it is, as in "Wait for 1 to 
 corner." or "Wait for Ava (1) to pass to 3." If that action is already her cue at that step, as her
 screen, the run that she screens for or her receiver getting there, she gets that sentence alone.
 
-Two actions of one teammate may still read alike, such as two cuts to the basket, and the sheet
-doesn't say which is meant. Nor does a passer's own cue, "Wait for 1 to cut.", though her next
-sentence says where her receiver will be.
+A cue's words fit each action that they're true of. "Wait for 1 to cut." fits all of 1's cuts, and
+"Wait for 5 to set your screen at the left block." fits 5's screens for this child at any spot of
+that name. If they fit an earlier action that isn't over for her, the cue says which it means, as in
+"Wait for 1 to cut for the 3rd time." That counts every action that fits from the start of the play,
+over or not. "Wait for 2 to use your screen." fits just the one run, so it never has a count.
 
 ## What's proved
 These hold for every play, whether it was drawn or read from a file. The numbers are those of the
@@ -100,9 +102,12 @@ player moves from one picture to the next only to the end of her own arrow.
   order, and a last line, which says that there may be more just if an action is in no picture.
 - A step is, word for word, its picture's number and then either her catch, or else her cues, what
   she does and where, and a warning just if it's a marked pass. What a spot is called is only
-  tested, and so is which reason for a wait decides its cue's words.
+  tested, and so are the endings of "2nd" and "11th", and which reason for a wait decides its cue's
+  words.
 - Apart from her screen, a cue is chosen for just those of a step's waits that aren't over. A wait
   is over if it's for one of her earlier jobs, or for something that one of those had to wait for.
+- A cue has a count just if its words fit an earlier action that isn't over. The count is its
+  action's place among all those that fit.
 - No cue is chosen that makes the child with the ball wait for a pass or a dribble.
 - If every child does her jobs in order and waits for the actions that were chosen as her cues,
   nobody starts before something that she has to wait for, however early or late the others are.

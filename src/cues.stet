@@ -1,23 +1,40 @@
-// Chooses which of a child's waits her sheet has to tell her about.
+// Chooses which of a child's waits her sheet has to tell her about, and which need a count.
+import ./action { Action }
 import ./chains { all_are_marked, is_closed, leads_on, leads_to }
 import ./plan { Plan }
-import ./rules { takes_part }
+import ./rules { share_player, takes_part }
+import ./sheet_rules { fits, fitting_before }
 import ./team { Player }
-import ./waits { Wait, names }
+import ./waits { Reason, Wait, names }
+import ./words
+
+part proofs/cues
+
+// A cue has a `count` if she could take an earlier action for the one that it means. It's 3 for the
+// third action of the play that fits the cue's words.
+pub data Cue { wait: Wait, count: Int? }
 
 // For each action, what this player watches for before she starts it. Only her own have any cues.
-pub fn cues_for(plan: Plan, player: Player) -> List<List<Wait>> {
+pub fn cues_for(plan: Plan, player: Player) -> List<List<Cue>> {
   claim result.size == plan.play.script.actions.size
   claim every at in 0..result.size {
     if plan.play.script.actions[at].player == player { are_cues(plan, player, at, result[at]) }
   }
 
   waits = plan.schedule.waits
-  var cues = List<List<Wait>>(), is_over = List.filled(waits.size, false)
+  sights = plan.actions().map(action => sight_of(action, player))
+  var cues = List<List<Cue>>(), is_over = List.filled(waits.size, false)
   for at, action in plan.actions() {
     invariant every other in 0..waits.size { is_over[other] == is_behind(plan, player, at, other) }
 
-    cues.push(if action.player == player { choose(waits[at], is_over) } else { [] })
+    chosen: List<Wait> = if action.player == player { choose(waits[at], is_over) } else { [] }
+    prove every wait in chosen {
+      is_counted_right(plan, player, at, wait, count_for(wait, sights, is_over))
+    } by {
+      count_is_right(plan, player, at, wait, sights, is_over)
+    }
+
+    cues.push(chosen.map(wait => Cue { wait, count: count_for(wait, sights, is_over) }))
     if action.involves(player) { mark_over(edit is_over, waits, at) }
   }
 
@@ -40,6 +57,41 @@ fn choose(waits: [Wait], is_over: [Bool]) -> List<Wait> {
   }
 
   cues
+}
+
+// All that a cue's words can say about an action.
+data Sight { player: Player, verb: Str, place: Text?, receiver: Player?, is_her_screen: Bool }
+
+fn sight_of(action: Action, watcher: Player) -> Sight {
+  Sight {
+    player: action.player,
+    verb: words.verb(action.kind),
+    place: action.destination()?.name(),
+    receiver: action.receiver(),
+    is_her_screen: action.kind is :screen(screen) and screen.teammate == watcher,
+  }
+}
+
+// Whether the words of her cue for one action are true of another too.
+fn reads_alike(meant: Sight, other: Sight, reason: Reason) -> Bool {
+  other.player == meant.player and other.verb == meant.verb and match reason {
+    :screen => other.is_her_screen and other.place == meant.place
+    :coach => other.receiver == meant.receiver and other.place == meant.place
+    else => true
+  }
+}
+
+fn count_for(wait: Wait, sights: [Sight], is_over: [Bool]) -> Int? {
+  proved require wait.on < sights.size, is_over.size == sights.size
+
+  // Just one run uses her screen.
+  if wait.reason is :holding_screen { return none }
+
+  // A teammate does her actions in order, so if the nearest is over, so are the rest.
+  (meant, earlier) = (sights[wait.on], sights[..wait.on])
+  nearest = try earlier.find_last_where(other => reads_alike(meant, other, wait.reason))
+  if is_over[nearest] { return none }
+  earlier.count(other => reads_alike(meant, other, wait.reason)) + 1
 }
 
 // Marks a job, and all that it had to wait for, directly or through other actions.
@@ -70,15 +122,31 @@ fn mark_over(edit is_over: List<Bool>, waits: [List<Wait>], job: Size) {
 }
 
 // The cues leave out only what's behind her, and have nothing that is, apart from her screen.
-pub spec fn are_cues(plan: Plan, player: Player, at: Int, cues: [Wait]) -> Bool {
+pub spec fn are_cues(plan: Plan, player: Player, at: Int, cues: [Cue]) -> Bool {
   0 <= at < plan.schedule.waits.size
     and (every wait in plan.schedule.waits[at] {
-      names(cues, wait.on) or is_behind(plan, player, at, wait.on)
+      (any cue in cues { cue.wait.on == wait.on }) or is_behind(plan, player, at, wait.on)
     })
     and (every cue in cues {
-      plan.schedule.waits[at].has(cue)
-        and (cue.reason is :screen or not is_behind(plan, player, at, cue.on))
+      plan.schedule.waits[at].has(cue.wait)
+        and (cue.wait.reason is :screen or not is_behind(plan, player, at, cue.wait.on))
+        and is_counted_right(plan, player, at, cue.wait, cue.count)
     })
+}
+
+// It has a count just if its words fit an earlier action that isn't behind her. Those that are
+// behind her are counted too.
+spec fn is_counted_right(plan: Plan, player: Player, at: Int, wait: Wait, count: Int?) -> Bool {
+  actions = plan.play.script.actions
+  is_unclear = any other in 0..wait.on {
+    fits(actions, player, wait, other) and not is_behind(plan, player, at, other)
+  }
+
+  if count is some(number) {
+    is_unclear and number == fitting_before(actions, player, wait, wait.on) + 1
+  } else {
+    not is_unclear
+  }
 }
 
 // Whether another action is one of her jobs before `at`, or one of those had to wait for it.

@@ -3,14 +3,13 @@ import extra/tui { Frame }
 import unicode/wrapping
 import ./arrows { Arrow }
 import ./circle_promises { a_play_has_a_circle_just_if_an_action_is_left_out }
-import ./cues { cues_for }
+import ./cues { Cue, cues_for }
 import ./diagram { Figure }
 import ./plan { Plan }
 import ./rules { must_wait, takes_part }
 import ./schedule { Picture }
 import ./sheet_rules { cue_text, job_text, start_text, step_text }
 import ./team { Player }
-import ./waits { Wait }
 import ./words { who }
 
 const paper_columns = 72.0
@@ -85,7 +84,7 @@ pub fn paragraphs(plan: Plan, player: Player) -> List<Text> {
   [start] + steps + [ending]
 }
 
-fn instruction(plan: Plan, player: Player, at: Size, cues: [Wait]) -> Text {
+fn instruction(plan: Plan, player: Player, at: Size, cues: [Cue]) -> Text {
   claim result == step_text(plan.play, player, at, cues)
 
   action = plan.actions()[at]
@@ -94,10 +93,10 @@ fn instruction(plan: Plan, player: Player, at: Size, cues: [Wait]) -> Text {
   }
 
   var text = ""
-  for index, wait in cues {
+  for index, cue in cues {
     invariant text == cues[..index].flat_map(each => cue_text(plan.play, each) + " ")
 
-    text.add("{cue(plan, wait)} ")
+    text.add("{sentence_for(plan, cue)} ")
   }
 
   text.add(command(plan, at))
@@ -120,17 +119,19 @@ fn command(plan: Plan, at: Size) -> Text {
 }
 
 // What she watches for before she goes.
-fn cue(plan: Plan, wait: Wait) -> Text {
-  claim result == cue_text(plan.play, wait)
+fn sentence_for(plan: Plan, cue: Cue) -> Text {
+  claim result == cue_text(plan.play, cue)
 
-  other = plan.actions()[wait.on]
-  teammate = who(plan.play, other.player)
-  match wait.reason {
-    :screen => "Wait for {teammate} to set your screen at {plan.play.route(wait.on).to.name()}."
-    :holding_screen => "Wait for {teammate} to use your screen."
-    :her_turn | :receiver => "Wait for {teammate} to {words.verb(other.kind)}."
-    :coach => "Wait for {teammate} to {words.verb_in_full(plan.play, other.kind)}."
+  other = plan.actions()[cue.wait.on]
+  what: Text = match cue.wait.reason {
+    :screen => "set your screen at {plan.play.route(cue.wait.on).to.name()}"
+    :holding_screen => "use your screen"
+    :her_turn | :receiver => words.verb(other.kind)
+    :coach => words.verb_in_full(plan.play, other.kind)
   }
+
+  which = if cue.count is some(count) { " for the {words.ordinal(count)} time" } else { "" }
+  "Wait for {who(plan.play, other.player)} to {what}{which}."
 }
 
 // Draws her own arrows and the passes to her, each with the number of its picture.

@@ -65,7 +65,42 @@ test "each action that she waits for has one cue, even if two read alike" {
   // Only a play's file can name one action twice.
   plan = plan_of([cut(2), cut(2, elbow), cut(2), Action { ..cut(3, elbow), after: [0, 2, 2] }])
   expect paragraphs(plan, 3)[1]
-    == "#4 " + "Wait for 2 to cut to the basket. ".repeat(2) + "Cut to the right elbow."
+    == [
+      "#4 Wait for 2 to cut to the basket.",
+      "Wait for 2 to cut to the basket for the 2nd time.",
+      "Cut to the right elbow.",
+    ].join(" ")
+}
+
+test "her screen is counted among that teammate's screens for her at a spot of that name" {
+  script = Script.of(1, [
+    screen(5, 2).ending_at(elbow.shifted(1, 0)),
+    screen(5, 3),
+    screen(4, 2),
+    screen(5, 2).ending_at(elbow.flipped()),
+    screen(5, 2, 5),
+    cut(2),
+  ])
+  expect paragraphs(Plan.of(Play { script }), 2)[1]
+    == "#5 Wait for 5 to set your screen at the right elbow for the 2nd time. Cut to the basket."
+}
+
+test "the run that she screens for is never counted" {
+  plan = plan_of([cut(2), cut(2), screen(5, 2, 1), cut(5)])
+  expect paragraphs(plan, 5)[2] == "#3 Wait for 2 to use your screen. Cut to the basket."
+}
+
+test "a dribble is counted among those to a spot of that name, and not among the cuts" {
+  plan = plan_of([
+    cut(2),
+    pass(1, 2),
+    dribble(2),
+    dribble(2, elbow),
+    dribble(2),
+    Action { ..cut(3), after: [4] },
+  ])
+  expect paragraphs(plan, 3)[1]
+    == "#6 Wait for 2 to dribble to the basket for the 2nd time. Cut to the basket."
 }
 
 test "a sheet leaves out a circle, and says that the play isn't finished" {

@@ -1,31 +1,25 @@
 // What must never happen to a child who does just what her sheet says. These are only proofs.
-import ./chains { Hops, all_are_marked, leads_on, leads_to, leads_within }
-import ./cues { are_cues, cues_for, is_behind }
+import ./chains { Hops, all_are_marked, leads_to, leads_within }
+import ./cues { Cue, are_cues, cues_for, is_behind, turn_is_behind }
 import ./plan { Plan }
 import ./promises { ball_comes_first, only_the_holder_uses_the_ball }
-import ./rules { comes_before, keeps_waits, share_player, takes_part }
+import ./rules { comes_before, keeps_waits, takes_part }
 import ./schedule { Picture, waits_are_kept }
 import ./script { holder_after }
 import ./team { Player }
-import ./waits { Wait }
 
-pub proof fn the_holder_never_waits_for_the_ball(
-  plan: Plan,
-  at: Size,
-  picture: Picture,
-  cue: Wait,
-) {
+pub proof fn the_holder_never_waits_for_the_ball(plan: Plan, at: Size, picture: Picture, cue: Cue) {
   require at < plan.play.script.actions.size, plan.schedule.pictures[at] == picture
   require plan.play.script.actions[at].player == plan.holder_at(picture)
   require cues_for(plan, plan.play.script.actions[at].player)[at].has(cue)
-  claim plan.play.script.actions[cue.on].kind is not (:dribble(_) | :pass(_))
+  claim plan.play.script.actions[cue.wait.on].kind is not (:dribble(_) | :pass(_))
 
   only_the_holder_uses_the_ball(plan, at, picture)
-  if plan.play.script.actions[cue.on].uses_ball() {
-    if cue.on < at {
+  if plan.play.script.actions[cue.wait.on].uses_ball() {
+    if cue.wait.on < at {
       ball_is_behind(plan, at, at, at)
     } else {
-      ball_comes_first(plan.play.script, plan.schedule.pictures, cue.on, cue.on)
+      ball_comes_first(plan.play.script, plan.schedule.pictures, cue.wait.on, cue.wait.on)
     }
   }
 }
@@ -68,32 +62,8 @@ proof fn job_is_behind(plan: Plan, player: Player, at: Int, job: Int) {
   prove leads_within(plan.schedule.waits, job, job, Hops { count: 0 }.count)
 }
 
-proof fn turn_is_behind(plan: Plan, player: Player, at: Int, earlier: Int, later: Int) {
-  require 0 <= earlier < later < plan.play.script.actions.size, is_behind(plan, player, at, later)
-  require share_player(plan.play.script.actions[earlier], plan.play.script.actions[later])
-  claim is_behind(plan, player, at, earlier)
-  decreases later
-
-  (actions, waits) = (plan.play.script.actions, plan.schedule.waits)
-  prove every job in 0..actions.size {
-    if leads_to(waits, job, later) {
-      every wait in waits[later] { leads_to(waits, job, wait.on) }
-    }
-  } by {
-    leads_on(waits, job, later)
-  }
-
-  prove every between in earlier + 1..later {
-    if share_player(actions[earlier], actions[between]) and is_behind(plan, player, at, between) {
-      is_behind(plan, player, at, earlier)
-    }
-  } by {
-    turn_is_behind(plan, player, at, earlier, between)
-  }
-}
-
 // Each action has the cues that `cues_for` claims to choose for its player.
-spec fn are_all_cues(plan: Plan, cues: [List<Wait>]) -> Bool {
+spec fn are_all_cues(plan: Plan, cues: [List<Cue>]) -> Bool {
   cues.size == plan.play.script.actions.size and every at in 0..cues.size {
     are_cues(plan, plan.play.script.actions[at].player, at, cues[at])
   }
@@ -102,7 +72,7 @@ spec fn are_all_cues(plan: Plan, cues: [List<Wait>]) -> Bool {
 // `times` says when each action is done on the court, if it ever is. Each child does only the jobs
 // on her sheet, in order, and waits for her cues, but otherwise goes as soon or as late as she
 // likes.
-spec fn obeys_sheets(plan: Plan, cues: [List<Wait>], times: [Picture?]) -> Bool {
+spec fn obeys_sheets(plan: Plan, cues: [List<Cue>], times: [Picture?]) -> Bool {
   times.size == plan.play.script.actions.size
     and cues.size == times.size
     and every at in 0..times.size {
@@ -112,11 +82,11 @@ spec fn obeys_sheets(plan: Plan, cues: [List<Wait>], times: [Picture?]) -> Bool 
             comes_before(times, earlier, at)
           }
         })
-        and (every cue in cues[at] { comes_before(times, cue.on, at) })
+        and (every cue in cues[at] { comes_before(times, cue.wait.on, at) })
     }
 }
 
-pub proof fn nobody_starts_too_soon(plan: Plan, cues: [List<Wait>], times: [Picture?]) {
+pub proof fn nobody_starts_too_soon(plan: Plan, cues: [List<Cue>], times: [Picture?]) {
   require obeys_sheets(plan, cues, times)
   require are_all_cues(plan, cues)
   claim keeps_waits(plan.play.script.actions, times)
@@ -131,12 +101,12 @@ pub proof fn nobody_starts_too_soon(plan: Plan, cues: [List<Wait>], times: [Pict
 }
 
 // No cue asks for more than the pictures do, so the sheets can always be obeyed to the end.
-pub proof fn the_pictures_obey_the_sheets(plan: Plan, cues: [List<Wait>]) {
+pub proof fn the_pictures_obey_the_sheets(plan: Plan, cues: [List<Cue>]) {
   require are_all_cues(plan, cues)
   claim obeys_sheets(plan, cues, plan.schedule.pictures)
 }
 
-proof fn waits_are_obeyed(plan: Plan, cues: [List<Wait>], times: [Picture?], at: Int) {
+proof fn waits_are_obeyed(plan: Plan, cues: [List<Cue>], times: [Picture?], at: Int) {
   require obeys_sheets(plan, cues, times), 0 <= at < times.size
   require are_all_cues(plan, cues)
   claim every wait in plan.schedule.waits[at] { comes_before(times, wait.on, at) }

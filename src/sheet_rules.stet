@@ -1,8 +1,11 @@
 // What a child's sheet has to say, word for word. These definitions are only for claims.
+import ./action { Action }
+import ./cues { Cue }
 import ./places { end_of, is_near_a_defender }
 import ./play { Play }
 import ./team { Player }
 import ./waits { Wait }
+import ./words { ordinal }
 
 pub spec fn called(play: Play, player: Player) -> [u8] {
   name = play.names[player - 1]
@@ -16,7 +19,7 @@ pub spec fn start_text(play: Play, player: Player) -> [u8] {
 }
 
 // The step for an action that she takes part in.
-pub spec fn step_text(play: Play, player: Player, at: Int, cues: [Wait]) -> [u8] {
+pub spec fn step_text(play: Play, player: Player, at: Int, cues: [Cue]) -> [u8] {
   if not (0 <= at < play.script.actions.size) { return [] }
   doer = play.script.actions[at].player
   if doer != player { return "Catch the pass from " + called(play, doer) + "." }
@@ -37,18 +40,40 @@ pub spec fn job_text(play: Play, at: Int) -> [u8] {
   }
 }
 
-pub spec fn cue_text(play: Play, cue: Wait) -> [u8] {
-  other = play.script.actions.get(cue.on) else return []
-  place = end_of(play, cue.on).name()
-  is_coachs = cue.reason is :coach
+pub spec fn cue_text(play: Play, cue: Cue) -> [u8] {
+  other = play.script.actions.get(cue.wait.on) else return []
+  place = end_of(play, cue.wait.on).name()
+  is_coachs = cue.wait.reason is :coach
   what: [u8] = match other.kind {
-    _ if cue.reason is :screen => "set your screen at " + place
-    _ if cue.reason is :holding_screen => "use your screen"
+    _ if cue.wait.reason is :screen => "set your screen at " + place
+    _ if cue.wait.reason is :holding_screen => "use your screen"
     :cut(_) => if is_coachs { "cut to " + place } else { "cut" }
     :dribble(_) => if is_coachs { "dribble to " + place } else { "dribble" }
     :screen(_) => if is_coachs { "screen at " + place } else { "screen" }
     :pass(to) => if is_coachs { "pass to " + called(play, to) } else { "pass" }
   }
 
-  "Wait for " + called(play, other.player) + " to " + what + "."
+  which: [u8] = if cue.count is some(count) { " for the " + ordinal(count) + " time" } else { "" }
+  "Wait for " + called(play, other.player) + " to " + what + which + "."
+}
+
+// Whether the words of a child's cue, apart from any count, are true of the action at `at`.
+pub spec fn fits(actions: [Action], child: Player, wait: Wait, at: Int) -> Bool {
+  if not (0 <= at < actions.size and wait.on < actions.size) { return false }
+  if wait.reason is :holding_screen { return at == wait.on }
+  is_vague = wait.reason is :her_turn | :receiver
+  actions[at].player == actions[wait.on].player
+    and match (actions[wait.on].kind, actions[at].kind) {
+      (:cut(meant), :cut(spot)) | (:dribble(meant), :dribble(spot)) =>
+        is_vague or spot.name() == meant.name()
+      (:pass(meant), :pass(to)) => is_vague or to == meant
+      (:screen(meant), :screen(screen)) => (is_vague or screen.spot.name() == meant.spot.name())
+        and if wait.reason is :screen { screen.teammate == child }
+      else => false
+    }
+}
+
+// How many of the actions before `at` they're true of.
+pub spec fn fitting_before(actions: [Action], child: Player, wait: Wait, at: Int) -> Int {
+  range_list(0, at).count(other => fits(actions, child, wait, other))
 }

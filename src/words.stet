@@ -71,13 +71,23 @@ pub table verb(kind: Kind) -> Str {
   :screen(_)  => "screen"
 }
 
-// Says where or to whom as well, to tell an action from its player's others.
+// Says where or to whom as well.
 pub fn verb_in_full(play: Play, kind: Kind) -> Text {
   match kind {
     :cut(spot) | :dribble(spot) => "{verb(kind)} to {spot.name()}"
     :screen(screen) => "{verb(kind)} at {screen.spot.name()}"
     :pass(to) => "{verb(kind)} to {who(play, to)}"
   }
+}
+
+pub fn ordinal(number: Int) -> Text { "{number}{ordinal_ending(number / 10 % 10, number % 10)}" }
+
+table ordinal_ending(tens: Int, units: Int) -> Str {
+  1 | _ => "th"
+  _ | 1 => "st"
+  _ | 2 => "nd"
+  _ | 3 => "rd"
+  _ | _ => "th"
 }
 
 pub fn refusal(fault: Fault) -> Text {
@@ -92,3 +102,6 @@ pub fn refusal(fault: Fault) -> Text {
 }
 
 expect [0, 25, 26, 27, 701, 702].map(at => letter(at)) == ["A", "Z", "AA", "AB", "ZZ", "AAA"]
+
+expect [2, 3, 4, 10, 11, 12, 13, 20, 21, 22, 23, 101, 111, 112, 1013].map(n => ordinal(n)).join(" ")
+  == "2nd 3rd 4th 10th 11th 12th 13th 20th 21st 22nd 23rd 101st 111th 112th 1013th"
