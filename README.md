@@ -109,9 +109,10 @@ player moves from one picture to the next only to the end of her own arrow.
 - A cue has a count just if its words fit an earlier action that isn't over. The count is its
   action's place among all those that fit.
 - No cue is chosen that makes the child with the ball wait for a pass or a dribble.
-- If every child does her jobs in order and waits for the actions that were chosen as her cues,
-  nobody starts before something that she has to wait for, however early or late the others are.
-  This assumes that she can tell which action a cue means.
+- Say that each child does her jobs in order, and goes at the first action that fits her cue and
+  isn't over, or at the one that it counts. Then nobody starts before something that she has to wait
+  for, however early or late the others are. The action that she goes at is the very one that the
+  cue was chosen for, unless that's a screen that's already over.
 - When writing succeeds, each player's sheet has been saved. That the five go to different files is
   only tested.
 

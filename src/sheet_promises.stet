@@ -1,4 +1,5 @@
 // What must never happen to a child who does just what her sheet says. These are only proofs.
+import ./action { Action }
 import ./chains { Hops, all_are_marked, leads_to, leads_within }
 import ./cues { Cue, are_cues, cues_for, is_behind, turn_is_behind }
 import ./plan { Plan }
@@ -6,7 +7,9 @@ import ./promises { ball_comes_first, only_the_holder_uses_the_ball }
 import ./rules { comes_before, keeps_waits, takes_part }
 import ./schedule { Picture, waits_are_kept }
 import ./script { holder_after }
+import ./sheet_rules { fits, fitting_before }
 import ./team { Player }
+import ./waits { Wait }
 
 pub proof fn the_holder_never_waits_for_the_ball(plan: Plan, at: Size, picture: Picture, cue: Cue) {
   require at < plan.play.script.actions.size, plan.schedule.pictures[at] == picture
@@ -69,21 +72,61 @@ spec fn are_all_cues(plan: Plan, cues: [List<Cue>]) -> Bool {
   }
 }
 
-// `times` says when each action is done on the court, if it ever is. Each child does only the jobs
-// on her sheet, in order, and waits for her cues, but otherwise goes as soon or as late as she
-// likes.
-spec fn obeys_sheets(plan: Plan, cues: [List<Cue>], times: [Picture?]) -> Bool {
-  times.size == plan.play.script.actions.size
-    and cues.size == times.size
-    and every at in 0..times.size {
-      (if plan.schedule.pictures[at] is none { times[at] is none })
-        and (every earlier in 0..at {
-          if takes_part(plan.play.script.actions[earlier], plan.play.script.actions[at].player) {
-            comes_before(times, earlier, at)
-          }
-        })
-        and (every cue in cues[at] { comes_before(times, cue.wait.on, at) })
+// Whether a child who has only a cue's words goes at the action `seen`. That's the one that the cue
+// counts, or else the first that fits and isn't over.
+spec fn goes_at(plan: Plan, at: Int, cue: Cue, seen: Int) -> Bool {
+  actions = plan.play.script.actions
+  if not (0 <= at < actions.size) { return false }
+  child = actions[at].player
+  fits(actions, child, cue.wait, seen)
+    and if cue.count is some(count) {
+      fitting_before(actions, child, cue.wait, seen) + 1 == count
+    } else {
+      not is_behind(plan, child, at, seen) and every other in 0..seen {
+        if fits(actions, child, cue.wait, other) { is_behind(plan, child, at, other) }
+      }
     }
+}
+
+// She goes at the very action that the cue was chosen for, unless that's a screen that's over.
+pub proof fn a_cue_means_its_action(plan: Plan, cues: [List<Cue>], at: Int, cue: Cue, seen: Int) {
+  require are_all_cues(plan, cues), 0 <= at < cues.size, cues[at].has(cue)
+  require not is_behind(plan, plan.play.script.actions[at].player, at, cue.wait.on)
+  claim goes_at(plan, at, cue, seen) == (seen == cue.wait.on)
+
+  (actions, child) = (plan.play.script.actions, plan.play.script.actions[at].player)
+  prove fits(actions, child, cue.wait, cue.wait.on)
+  if seen != cue.wait.on and fits(actions, child, cue.wait, seen) {
+    count_grows(actions, child, cue.wait, min(seen, cue.wait.on), max(seen, cue.wait.on))
+  }
+}
+
+proof fn count_grows(actions: [Action], child: Player, wait: Wait, earlier: Int, later: Int) {
+  require 0 <= earlier < later, fits(actions, child, wait, earlier)
+  claim fitting_before(actions, child, wait, earlier) < fitting_before(actions, child, wait, later)
+  decreases later
+
+  if earlier < later - 1 { count_grows(actions, child, wait, earlier, later - 1) }
+}
+
+// `times` says when each action is done on the court, if it ever is. Each child does only the jobs
+// on her sheet, in order, and waits for what the words of her cues say, but otherwise goes as soon
+// or as late as she likes. She needn't wait for a screen that's over.
+spec fn obeys_sheets(plan: Plan, cues: [List<Cue>], times: [Picture?]) -> Bool {
+  actions = plan.play.script.actions
+  times.size == actions.size and cues.size == times.size and every at in 0..times.size {
+    (if plan.schedule.pictures[at] is none { times[at] is none })
+      and (every earlier in 0..at {
+        if takes_part(actions[earlier], actions[at].player) { comes_before(times, earlier, at) }
+      })
+      and (every cue in cues[at] {
+        times[at] is none
+          or is_behind(plan, actions[at].player, at, cue.wait.on)
+          or any seen in 0..times.size {
+            goes_at(plan, at, cue, seen) and comes_before(times, seen, at)
+          }
+      })
+  }
 }
 
 pub proof fn nobody_starts_too_soon(plan: Plan, cues: [List<Cue>], times: [Picture?]) {
@@ -104,6 +147,40 @@ pub proof fn nobody_starts_too_soon(plan: Plan, cues: [List<Cue>], times: [Pictu
 pub proof fn the_pictures_obey_the_sheets(plan: Plan, cues: [List<Cue>]) {
   require are_all_cues(plan, cues)
   claim obeys_sheets(plan, cues, plan.schedule.pictures)
+
+  prove every at in 0..cues.size {
+    every cue in cues[at] {
+      if not is_behind(plan, plan.play.script.actions[at].player, at, cue.wait.on) {
+        goes_at(plan, at, cue, cue.wait.on)
+      }
+    }
+  } by {
+    a_cue_means_its_action(plan, cues, at, cue, cue.wait.on)
+  }
+}
+
+proof fn cues_are_obeyed(plan: Plan, cues: [List<Cue>], times: [Picture?], at: Int) {
+  require obeys_sheets(plan, cues, times), 0 <= at < times.size
+  require are_all_cues(plan, cues)
+  claim every wait in plan.schedule.waits[at] {
+    comes_before(times, wait.on, at)
+      or is_behind(plan, plan.play.script.actions[at].player, at, wait.on)
+  }
+
+  child = plan.play.script.actions[at].player
+  prove every cue in cues[at] {
+    every seen in 0..times.size {
+      if not is_behind(plan, child, at, cue.wait.on) and goes_at(plan, at, cue, seen) {
+        seen == cue.wait.on
+      }
+    }
+  } by {
+    a_cue_means_its_action(plan, cues, at, cue, seen)
+  }
+
+  prove every cue in cues[at] {
+    comes_before(times, cue.wait.on, at) or is_behind(plan, child, at, cue.wait.on)
+  }
 }
 
 proof fn waits_are_obeyed(plan: Plan, cues: [List<Cue>], times: [Picture?], at: Int) {
@@ -113,6 +190,7 @@ proof fn waits_are_obeyed(plan: Plan, cues: [List<Cue>], times: [Picture?], at: 
   decreases times[at] else 0
 
   (actions, waits) = (plan.play.script.actions, plan.schedule.waits)
+  cues_are_obeyed(plan, cues, times, at)
   if times[at] is some(time) {
     prove every other in 0..times.size {
       if times[other] is some(its) and its < time {
