@@ -21,6 +21,12 @@ test "a play reads back as it was saved" {
   expect decode(encode(sample())) == sample() and decode(encode(Play {})) == Play {}
 }
 
+test "a saved play keeps two screens by one player that are tied to one run" {
+  play = Play { script: Script.of(1, [screen(5, 2, 2), screen(5, 2, 2), cut(2), cut(2)]) }
+  expect decode(encode(play)).script.actions.map(action => action.screened_run())
+    == [2, 2, none, none]
+}
+
 test "a file that breaks a rule of the game is refused, with the action's letter" {
   expect decode_edited(`"ball":1`, `"ball":2`) fails NotAPlay {
     reason: "in action B, 1 can't dribble while 2 has the ball",

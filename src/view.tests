@@ -117,6 +117,34 @@ test "a screen is for the teammate's next run, or for one that the coach chooses
   expect app_after("2KcHc5Js2\x1b").plan.actions().size == 2
 }
 
+test "a screen and a re-screen that are drawn before their cuts are four pictures" {
+  keys = "5LLs25LLJs2HcKc"
+  expect app_after(keys).plan.schedule.pictures == [1, 3, 2, 4]
+  expect not screen_after(keys).contains("CIRCLE")
+  expect steps_after(keys, 2) == [
+    "#2 Wait for 5 to set your screen at the left block. Cut to the right elbow.",
+    "#4 Wait for 5 to set your screen at the right side of the lane. Cut to the right side of the lane.",
+  ]
+  expect steps_after(keys, 5).last()
+    == "#3 Wait for 2 to use your screen. Set a screen for 2 at the right side of the lane, and stand still."
+}
+
+test "a cut takes the first screen of each teammate, and leaves a re-screen for the next" {
+  keys = "5LLs25LLJs24HHs2Hc"
+  first = app_after(keys).plan
+  expect first.actions().map(action => action.screened_run()) == [3, none, 3, none]
+  expect first.schedule.pictures == [1, 3, 1, 2]
+
+  second = app_after("{keys}Kc").plan
+  expect second.actions().map(action => action.screened_run()) == [3, 4, 3, none, none]
+  expect second.schedule.pictures == [1, 3, 1, 2, 4]
+}
+
+test "the coach can still choose one run for two screens by one player" {
+  plan = app_after("2Kc5Js2\r5JJs2\r2Hc").plan
+  expect plan.actions().map(action => action.screened_run()) == [none, 0, 0, none]
+}
+
 test "the selected action says what it waits for" {
   expect screen_after(give_and_go).contains("After B: receiver is busy")
   expect screen_after("{give_and_go}[").contains("After A: 2 is busy")
