@@ -11,17 +11,35 @@ spec fn is_same_arrow(a: Action, b: Action) -> Bool {
   }
 }
 
-// A screen that has no run is taken by a new cut or dribble of its teammate's.
-spec fn takes_screen(new: Action, other: Action) -> Bool {
+// A screen that has no run is free for a new cut or dribble of its teammate's.
+spec fn is_free_for(new: Action, other: Action) -> Bool {
   new.kind is :cut(_) | :dribble(_)
     and other.kind is :screen(screen)
     and screen.run is none
     and screen.teammate == new.player
 }
 
+// The run takes the first of each screener's.
+spec fn takes_screen(new: Action, actions: [Action], at: Int) -> Bool {
+  0 <= at < actions.size and is_free_for(new, actions[at]) and every earlier in 0..at {
+    if actions[earlier].player == actions[at].player { not is_free_for(new, actions[earlier]) }
+  }
+}
+
+// She holds a screen until it's used, so she could never set a second one for the same run.
+pub spec fn nobody_screens_twice_for(actions: [Action], run: Int) -> Bool {
+  every second in 0..actions.size {
+    every first in 0..second {
+      if is_screen_for(actions[first], run) and is_screen_for(actions[second], run) {
+        actions[first].player != actions[second].player
+      }
+    }
+  }
+}
+
 pub spec fn is_added(before: [Action], new: Action, after: [Action]) -> Bool {
   after.size == before.size + 1 and after[before.size] == new and every at in 0..before.size {
-    if takes_screen(new, before[at]) {
+    if takes_screen(new, before, at) {
       is_same_arrow(before[at], after[at])
         and after[at].after == before[at].after
         and is_screen_for(after[at], before.size)

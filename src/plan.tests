@@ -2,6 +2,7 @@
 import ./court { Spot }
 import ./edits { Edit, crowded, plan_after }
 import ./play_file
+import ./samples { cut, drawn, screen }
 import ./sheet
 import ./team { Name, players }
 import ./waits { Reason }
@@ -56,6 +57,15 @@ test "circles and pictures agree with the model" (changes: List<Edit>) {
       expect plan.schedule.pictures[at] == latest + 1
     }
   }
+}
+
+test "one player's cuts and the screens for her make no circle, in whatever order they're drawn" (
+  drawers: List<Player>,
+) {
+  actions = drawers
+    .filter(player => player != 1)
+    .map(player => if player == 2 { cut(2) } else { screen(player, 2) })
+  expect not Schedule.of(drawn(actions)).has_circle()
 }
 
 test "a team that acts out the pictures finds the ball and the arrows where they're drawn" (

@@ -3,7 +3,7 @@
 // An edit that could break a rule passes a new list to `Script.of`, so a refusal changes nothing.
 import ./action { Action }
 import ./court { Spot }
-import ./edit_rules { are_swapped, is_added, is_erased }
+import ./edit_rules { are_swapped, is_added, is_erased, nobody_screens_twice_for }
 import ./team { Player }
 
 pub type Script { pub readonly first_holder: Player = 1, pub readonly actions: List<Action> = [] }
@@ -96,6 +96,7 @@ pub fn Script.last_holder(self) -> Player {
 pub fn Script.add(edit self, action: Action) {
   claim if fails { self == old self }
   claim if succeeds { is_added(old @actions, action, @actions) }
+  claim if succeeds { nobody_screens_twice_for(@actions, @actions.size - 1) }
 
   var actions = copy @actions
   for edit other in actions {
