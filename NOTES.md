@@ -1,13 +1,6 @@
 # Notes
 
 ## Open questions
-- **When a screen's run is erased, should a later run that's already drawn take the screen?** Here
-  it doesn't, since the coach drew that run without one. So after `4Ks22KcHc[e`, 2's remaining cut
-  is in picture 1 beside the screen, which says "No run uses it yet."
-- **Should one run take two screens by the same player?** Here it does, if both were drawn first.
-  So a screen and a re-screen drawn before their two cuts, `5LLs25LLJs2HcKc`, make a circle, and
-  the coach has to erase the second screen and draw it again. The first run could take just the
-  first screen instead.
 - **Should the letters skip X?** Here the 24th action's arrow has an X on it, which looks like a
   defender, all the more on a marked pass or without color.
 - **Does every action need an arrow that can be seen?** Here a hand-off on one square, or a dribble
@@ -29,6 +22,7 @@
 9. A child who goes at the first action that fits her cue and isn't over, or at the one that it
    counts, never starts before something that she has to wait for. Nor does leaving out a cue let
    her.
+10. Drawing a cut or dribble never ties two screens by one player to it.
 
 ## Other rules
 - A pass is too near a defender who is within 3 feet of the ball's straight path, including its two
@@ -37,9 +31,12 @@
 - A sheet names a teammate only as the other end of her pass or screen, or in her cue to go. A cue
   that says where a teammate goes, or whom she passes to, isn't someone else's part.
 - An edit that would break rule 1 is refused, such as erasing a pass that a later dribble needs.
-- A screen has no run if it's drawn before its run, or if its run is erased. It's then taken by the
-  next cut or dribble that the coach draws for that teammate. A run that's already drawn never takes
-  it, wherever it is or is moved in the list. Until then the screen is scheduled, and holds nobody.
+- A screen has no run if it's drawn before its run, or if its run is erased. From each screener, a
+  new cut or dribble takes the first such screen in the list that's for its player. A run that's
+  already drawn never takes one, wherever it is or is moved in the list. Until it's taken, the
+  screen is scheduled, and holds nobody.
+- The coach may choose one run for two screens by one player, and a saved play keeps its ties, even
+  where they make a circle.
 - A screener may catch and pass while she holds her screen.
 - The court is a grid of two-foot squares. Players and a defender may share one, and may stand on
   the lines. Those who share are drawn side by side, toward the middle of the court, as in `(1)2X`.

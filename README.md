@@ -51,6 +51,7 @@ For a give and go on a new board, type `p2` to pass, `1KKkkc` to cut to the bask
 - A player does her own actions and catches in the order that they're listed. So a pass waits until
   its receiver has got there.
 - A run waits for its screen, whichever you drew first, and the screener stays until it's used.
+- If you draw a screen and a re-screen first, the next two runs that you draw take one each.
 - An action waits for any other that you choose with `w`.
 
 Actions that wait on one another in a circle are shown on red and marked CIRCLE. Those that only
@@ -81,12 +82,14 @@ and nobody who cuts or screens has it. Each new list of actions is checked again
 program runs, and the check is proved to accept just those that keep it and that name real
 teammates, runs and actions.
 
-**Waits and screens (2).**
+**Waits and screens (2, 10).**
 - An action is in a picture only if all that it waits for is in an earlier one. So a screen is set
   before its run, and nobody has two jobs at once. Each is in the earliest picture that allows.
-- A new cut or dribble takes just the screens for its player that have no run. Erasing or moving an
-  action leaves every screen and wait tied to the action that it was tied to, or to none if that's
-  the one erased. That an edit which keeps the rules is accepted is only tested.
+- From each teammate, a new cut or dribble takes just the first screen in the list that's for its
+  player and has no run, and so never two by one player.
+- Erasing or moving an action leaves every screen and wait tied to the action that it was tied to,
+  or to none if that's the one erased. That an edit which keeps the rules is accepted is only
+  tested.
 
 **Circles (3).**
 - An action counts as in a circle just if it must wait for itself, directly or through others.

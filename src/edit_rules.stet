@@ -12,7 +12,7 @@ spec fn is_same_arrow(a: Action, b: Action) -> Bool {
 }
 
 // A screen that has no run is free for a new cut or dribble of its teammate's.
-spec fn is_free_for(new: Action, other: Action) -> Bool {
+pub spec fn is_free_for(new: Action, other: Action) -> Bool {
   new.kind is :cut(_) | :dribble(_)
     and other.kind is :screen(screen)
     and screen.run is none
@@ -37,16 +37,22 @@ pub spec fn nobody_screens_twice_for(actions: [Action], run: Int) -> Bool {
   }
 }
 
-pub spec fn is_added(before: [Action], new: Action, after: [Action]) -> Bool {
-  after.size == before.size + 1 and after[before.size] == new and every at in 0..before.size {
-    if takes_screen(new, before, at) {
-      is_same_arrow(before[at], after[at])
-        and after[at].after == before[at].after
-        and is_screen_for(after[at], before.size)
+// What the action at `at` has become once the new one is added.
+pub spec fn is_updated(before: [Action], new: Action, at: Int, now: Action) -> Bool {
+  0 <= at < before.size
+    and if takes_screen(new, before, at) {
+      is_same_arrow(before[at], now)
+        and now.after == before[at].after
+        and is_screen_for(now, before.size)
     } else {
-      after[at] == before[at]
+      now == before[at]
     }
-  }
+}
+
+pub spec fn is_added(before: [Action], new: Action, after: [Action]) -> Bool {
+  after.size == before.size + 1
+    and after[before.size] == new
+    and every at in 0..before.size { is_updated(before, new, at, after[at]) }
 }
 
 // `order` has each action's old position. Each is the same arrow as it was, and screens for and

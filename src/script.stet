@@ -3,7 +3,9 @@
 // An edit that could break a rule passes a new list to `Script.of`, so a refusal changes nothing.
 import ./action { Action }
 import ./court { Spot }
-import ./edit_rules { are_swapped, is_added, is_erased, nobody_screens_twice_for }
+import ./edit_rules {
+  are_swapped, is_added, is_erased, is_free_for, is_updated, nobody_screens_twice_for,
+}
 import ./team { Player }
 
 pub type Script { pub readonly first_holder: Player = 1, pub readonly actions: List<Action> = [] }
@@ -92,17 +94,28 @@ pub fn Script.last_holder(self) -> Player {
   @actions.filter_map(action => action.receiver()).last() else @first_holder
 }
 
-// Adds an action at the end. A run takes up any screens that were waiting for its player.
+// Adds an action at the end. Of the screens that were waiting for its player, a run takes each
+// screener's first.
 pub fn Script.add(edit self, action: Action) {
   claim if fails { self == old self }
   claim if succeeds { is_added(old @actions, action, @actions) }
   claim if succeeds { nobody_screens_twice_for(@actions, @actions.size - 1) }
 
-  var actions = copy @actions
-  for edit other in actions {
+  var actions = copy @actions, screeners = Set<Player>()
+  for at, edit other in actions {
+    invariant every player: Player {
+      screeners.has(player) == any earlier in 0..at {
+        @actions[earlier].player == player and is_free_for(action, @actions[earlier])
+      }
+    }
+
+    invariant every earlier in 0..at { is_updated(@actions, action, earlier, actions[earlier]) }
+
     if edit other.kind is :screen(screen) {
-      if action.is_run() and screen.teammate == action.player and screen.run is none {
+      is_free = action.is_run() and screen.teammate == action.player and screen.run is none
+      if is_free and not screeners.has(other.player) {
         screen.run = @actions.size
+        screeners.add(other.player)
       }
     }
   }
