@@ -170,6 +170,18 @@ test "a long list scrolls to the selected action" {
   expect screen_after("kdjd".repeat(14) + "]").contains(" A  1 dribbles")
 }
 
+test "the letters skip X, so the 24th arrow has no defender on it" {
+  keys = "2" + "HcLc".repeat(13)
+  shown = screen_after(keys).words().list().join(" ")
+  for (letter, picture) in [("W", 23), ("Y", 24), ("Z", 25), ("AA", 26)] {
+    expect shown.contains(" {letter} 2 cuts {picture} ")
+  }
+
+  expect not shown.contains("X")
+  in_picture = screen_after("{keys}\t" + "l".repeat(23))
+  expect in_picture.contains("Y: 2 cuts") and not in_picture.contains("X")
+}
+
 test "the coach can make an action wait for another, and take that back" {
   expect app_after("2Kc3Kcw\r").plan.schedule.pictures == [1, 2]
   expect screen_after("2Kc3Kcw\r").contains("After A: you said so")
