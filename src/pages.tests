@@ -9,7 +9,7 @@ import ./edits { Edit, crowded, plan_after }
 import ./plan { Plan }
 import ./play { Play }
 import ./play_file
-import ./samples { drawn, pass }
+import ./samples { cut, drawn, pass }
 import ./sheet
 import ./team { Formation, Player, players }
 import ./view
@@ -201,6 +201,19 @@ test "each label on the court is whole, stands apart, and belongs to one of its 
 
   numbers = sheet.jobs(plan, player).map(job => "#{job.picture}")
   expect_labels(screen_of(plan, "\t\t{player}", (80, 24)), numbers)
+}
+
+test "however long a play is, each X on the court is a defender" (
+  count: u8,
+  defenders: List<Spot>,
+) {
+  // The cuts go from side to side on different rows, so that many have room for a label.
+  cuts = List.filled_by(count, at => cut(2, Spot { x: 24 * (at % 2) - 12, y: at / 2 % 21 }))
+  plan = Plan.of(Play { script: drawn(cuts), defenders: defenders.first_items(5) })
+  for keys in ["", "\t" + "l".repeat(max(cuts.size - 1, 0)), "\t\t2"] {
+    expect court_text(screen_of(plan, keys, (80, 24))).count("X")
+      == Set.of(plan.play.defenders).size
+  }
 }
 
 test "a long pass has its label, wherever a defender stands" (defender: Spot, to: Player) {
