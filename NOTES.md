@@ -1,13 +1,13 @@
 # Notes
 
 ## Open questions
-- **Should the letters skip X?** Here the 24th action's arrow has an X on it, which looks like a
-  defender, all the more on a marked pass or without color.
-- **Does every action need an arrow that can be seen?** Here a hand-off on one square, or a dribble
-  of one square sideways (`ld`), is hidden by the ball's brackets. It's in the list, the picture's
-  caption and the sheet's steps.
-- **Should two plays with one file name share their sheets' names?** Here a/flex.json and
-  b/flex.json both write sheets/flex-player-1.txt, and the second replaces the first without asking.
+- **Should a run still say "Wait for" a screen that's already over?** Here it does, with no count,
+  since that's how she learns where it is. She can see the screener standing there. But if she went
+  only by the words, and that teammate later sets her another screen at a spot of that name, she
+  would wait for that one, which can't be set until she runs.
+- **Should a re-screen's question still offer "Her next run, which isn't drawn yet"?** Here it
+  does, though the next run takes the screener's earlier screen if that has no run either. The
+  re-screen then goes to the run after it, by rule 10.
 
 ## Rules that must always hold
 1. Exactly one player has the ball between passes, and only she dribbles or passes.
@@ -40,11 +40,15 @@
 - A screener may catch and pass while she holds her screen.
 - The court is a grid of two-foot squares. Players and a defender may share one, and may stand on
   the lines. Those who share are drawn side by side, toward the middle of the court, as in `(1)2X`.
+- Actions are lettered without X, which is a defender: W, Y, Z, then AA to AW, AY, AZ, BA and so on.
+- A hand-off on one square, or a dribble of one square sideways, has no arrow that can be seen. It's
+  in the list, the picture's caption and the sheet's steps.
 - An arrow's letter or number is as near its middle as it can be without touching another, a player
   or a defender. A very short arrow has none, and nor has one with no room left.
 - Left and right are those of a player who faces the basket.
 - Sheets aren't written while the play has a circle. They're named after the play's file, as in
-  flex-player-2.txt, and replace the earlier ones.
+  flex-player-2.txt, and replace the earlier ones. So a/flex.json and b/flex.json share their
+  sheets' names.
 - A new play's file isn't made until something is drawn. A file that isn't a legal play is refused
   and left alone.
 - If another program changes the file, the board doesn't write over it, and says so at the coach's

@@ -139,7 +139,8 @@ compiler can't prove safe are checked as the program runs.
 ## What's only tested
 - On generated plays: that the pages show the circles, marked passes, captions and paragraphs that
   were worked out, and that the paper has her paragraphs word for word. Also that the players,
-  defenders and ball can be seen on shared squares, and that no arrow's label is partly covered.
+  defenders and ball can be seen on shared squares, and that no arrow's label is partly covered or
+  has an X in it.
 - Against plain models: that the ball shown moves only by a pass, that each cue is on its step once
   and for the right reason, and that a run always says where its screen is.
 - That a flip swaps "left" and "right" in the names of spots, and so on the sheets.

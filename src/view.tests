@@ -166,7 +166,7 @@ test "a circle is highlighted, and left out of the pictures" {
 }
 
 test "a long list scrolls to the selected action" {
-  expect screen_after("kdjd".repeat(14)).contains("AB 1 dribbles")
+  expect screen_after("kdjd".repeat(14)).contains("AC 1 dribbles")
   expect screen_after("kdjd".repeat(14) + "]").contains(" A  1 dribbles")
 }
 

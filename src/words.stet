@@ -6,10 +6,13 @@ import ./script { Fault }
 import ./team { Player }
 import ./waits { Wait }
 
+// There's no X, since that's a defender.
+const alphabet = "ABCDEFGHIJKLMNOPQRSTUVWYZ"
+
 // Players and pictures have numbers, so actions have letters: A to Z, then AA, AB and so on.
 pub fn letter(at: Size) -> Text {
-  last = "{Char(u8('A' + at % 26))}"
-  if at < 26 { last } else { letter(at / 26 - 1) + last }
+  last = "{Char(alphabet[at % alphabet.size])}"
+  if at < alphabet.size { last } else { letter(at / alphabet.size - 1) + last }
 }
 
 // An action's letter, and a mark if it's a risky pass.
@@ -101,7 +104,7 @@ pub fn refusal(fault: Fault) -> Text {
   }
 }
 
-expect [0, 25, 26, 27, 701, 702].map(at => letter(at)) == ["A", "Z", "AA", "AB", "ZZ", "AAA"]
+expect [0, 24, 25, 26, 649, 650].map(at => letter(at)) == ["A", "Z", "AA", "AB", "ZZ", "AAA"]
 
 expect [2, 3, 4, 10, 11, 12, 13, 20, 21, 22, 23, 101, 111, 112, 1013].map(n => ordinal(n)).join(" ")
   == "2nd 3rd 4th 10th 11th 12th 13th 20th 21st 22nd 23rd 101st 111th 112th 1013th"
