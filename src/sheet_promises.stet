@@ -147,16 +147,6 @@ pub proof fn nobody_starts_too_soon(plan: Plan, cues: [List<Cue>], times: [Pictu
 pub proof fn the_pictures_obey_the_sheets(plan: Plan, cues: [List<Cue>]) {
   require are_all_cues(plan, cues)
   claim obeys_sheets(plan, cues, plan.schedule.pictures)
-
-  prove every at in 0..cues.size {
-    every cue in cues[at] {
-      if not is_behind(plan, plan.play.script.actions[at].player, at, cue.wait.on) {
-        goes_at(plan, at, cue, cue.wait.on)
-      }
-    }
-  } by {
-    a_cue_means_its_action(plan, cues, at, cue, cue.wait.on)
-  }
 }
 
 proof fn cues_are_obeyed(plan: Plan, cues: [List<Cue>], times: [Picture?], at: Int) {
