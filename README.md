@@ -151,4 +151,4 @@ compiler can't prove safe are checked as the program runs.
   Saving is also tested with crashes, a full disk, failed syncs and two boards on one file.
 
 There's no limit on a play's length. One of 10,000 actions opens, flips and prints in under a
-second, and one of 100,000 in about 40 seconds.
+second. One of 100,000 takes about 40 seconds, or twice that if a third have a counted cue.
