@@ -8,6 +8,9 @@
 - **Should a re-screen's question still offer "Her next run, which isn't drawn yet"?** Here it
   does, though the next run takes the screener's earlier screen if that has no run either. The
   re-screen then goes to the run after it, by rule 10.
+- **Should redrawing the first of a re-screen's two cuts make a circle?** Here it does, as in
+  `5LLs25LLJs2HcKc[eJc`. The new cut takes the first screen, but is listed after the cut that uses
+  the second. Moving it up with `<` mends the play.
 
 ## Rules that must always hold
 1. Exactly one player has the ball between passes, and only she dribbles or passes.
