@@ -1,16 +1,9 @@
 # Notes
 
 ## Open questions
-- **Should a run still say "Wait for" a screen that's already over?** Here it does, with no count,
-  since that's how she learns where it is. She can see the screener standing there. But if she went
-  only by the words, and that teammate later sets her another screen at a spot of that name, she
-  would wait for that one, which can't be set until she runs.
-- **Should a re-screen's question still offer "Her next run, which isn't drawn yet"?** Here it
-  does, though the next run takes the screener's earlier screen if that has no run either. The
-  re-screen then goes to the run after it, by rule 10.
-- **Should redrawing the first of a re-screen's two cuts make a circle?** Here it does, as in
-  `5LLs25LLJs2HcKc[eJc`. The new cut takes the first screen, but is listed after the cut that uses
-  the second. Moving it up with `<` mends the play.
+- **Should a crowded move be drawn in red, as a marked pass is?** Here it keeps its own color, since
+  the ticket asks only for the "!" and the words. So a very short arrow, which has no label, is
+  marked in the list, the caption and the step, but not on the court.
 
 ## Rules that must always hold
 1. Exactly one player has the ball between passes, and only she dribbles or passes.
@@ -26,10 +19,29 @@
    counts, never starts before something that she has to wait for. Nor does leaving out a cue let
    her.
 10. Drawing a cut or dribble never ties two screens by one player to it.
+11. A move is marked exactly when its picture ends with its player's place clashing with a
+    teammate's.
+12. Following never keeps an action out of the pictures, and never leaves children waiting on one
+    another in a circle.
+13. A child who goes by her sheet never starts before a move that she follows has started.
 
 ## Other rules
 - A pass is too near a defender who is within 3 feet of the ball's straight path, including its two
   ends. Defenders stand still for the whole play.
+- A move is a cut, dribble or screen. A player's places are her starting spot and the end of each of
+  her moves, and her next move leaves a place. Two teammates' places clash if they're on one square,
+  or if their squares touch, even at a corner, and neither is a screen.
+- Of each teammate's starting spot and the ends of her moves that are listed earlier, take the last
+  that clashes with a move's end. The move follows the one that leaves that place, wherever it's
+  listed. It's never in an earlier picture than that one, but may be in the same.
+- A move doesn't follow one that's in no picture, or one that already waits for it or follows it,
+  directly or through others. Moves are settled from the bottom of the list up, so the first listed
+  leads a rotation. A move that's in no picture may still follow one that's in a picture.
+- A step's cues for following come after its others, in the order of the teammates' numbers. There's
+  none if its other waits and follows already keep it from starting first. The words fit each of
+  that teammate's moves from a spot of that name, and following makes nothing over.
+- A crowded move is marked even in a hand-off, and the sheets are still written. Starting spots, and
+  moves in no picture, are never marked.
 - The player with the ball may not cut or screen, since that would be traveling.
 - A sheet names a teammate only as the other end of her pass or screen, or in her cue to go. A cue
   that says where a teammate goes, or whom she passes to, isn't someone else's part.
@@ -38,6 +50,11 @@
   new cut or dribble takes the first such screen in the list that's for its player. A run that's
   already drawn never takes one, wherever it is or is moved in the list. Until it's taken, the
   screen is scheduled, and holds nobody.
+- A re-screen's question offers "Her next run, which isn't drawn yet", though that run takes the
+  screener's earlier screen if that has no run either. The re-screen then goes to the run after it.
+- Redrawing the first of a re-screen's two cuts makes a circle, as in `5LLs25LLJs2HcKc[eJc`, since
+  the new cut takes the first screen but is listed last. Moving it up with `<` mends the play.
+- A run says "Wait for" its screen even if that's already over, and then has no count.
 - The coach may choose one run for two screens by one player, and a saved play keeps its ties, even
   where they make a circle.
 - A screener may catch and pass while she holds her screen.
