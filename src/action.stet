@@ -1,5 +1,5 @@
 // One arrow on the board. Actions refer to each other by their positions in the play's list.
-import ./court { Spot }
+import ./court { Place, Spot }
 import ./team { Player }
 
 // `after` has the actions that the coach has told this one to wait for.
@@ -22,6 +22,10 @@ pub fn Action.destination(self) -> Spot? {
     :screen(screen) => screen.spot
     :pass(_) => none
   }
+}
+
+pub fn Action.place(self) -> Place? {
+  Place { spot: try @destination(), is_screen: @kind is :screen(_) }
 }
 
 pub fn Action.receiver(self) -> Player? {

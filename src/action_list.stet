@@ -32,10 +32,7 @@ pub fn show(plan: Plan, selected: Size?) {
 
 fn list_row(plan: Plan, at: Size, is_selected: Bool) {
   ui.row(style: Style { ..arrows.style_of(plan, at), reverse: is_selected }, () => {
-    ui.label(
-      "{words.tag(plan.play, at).pad_end(2)} {words.brief(plan.actions()[at])}",
-      width: :fill,
-    )
+    ui.label("{words.tag(plan, at).pad_end(2)} {words.brief(plan.actions()[at])}", width: :fill)
     ui.label(timing(plan, at))
   })
 }
@@ -48,7 +45,7 @@ fn timing(plan: Plan, at: Size) -> Text {
 fn details(plan: Plan, at: Size) {
   action = plan.actions()[at]
   ui.text("{words.in_full(action)}.", style: Style { bold: true })
-  if plan.play.is_risky(at) { ui.text(words.too_near, style: Style { color: :red }) }
+  if words.warning(plan, at) is some(warning) { ui.text(warning, style: Style { color: :red }) }
   if action.kind is :screen(screen) {
     ui.text(
       if screen.run is some(run) { "It's for {words.letter(run)}." } else { "No run uses it yet." }

@@ -37,7 +37,7 @@ pub fn for_action(plan: Plan, at: Size) -> Arrow {
   Arrow {
     kind: plan.actions()[at].kind,
     route: plan.play.route(at),
-    label: words.tag(plan.play, at),
+    label: words.tag(plan, at),
     style: style_of(plan, at),
   }
 }

@@ -40,6 +40,15 @@ table area(from_middle: Int, from_baseline: Int) -> Str {
   _     | _       => "half court on the SIDE"
 }
 
+// Where a player starts, or where one of her moves ends.
+pub data Place { spot: Spot, is_screen: Bool = false }
+
+// Whether two teammates would be in each other's way. A screen is meant to be right beside one.
+pub fn Place.clashes_with(self, other: Place) -> Bool {
+  apart = max((@spot.x - other.spot.x).abs(), (@spot.y - other.spot.y).abs())
+  apart <= if @is_screen or other.is_screen { 0 } else { 1 }
+}
+
 const feet_per_square = 2
 
 // How far a defender can reach to steal a pass.

@@ -64,3 +64,26 @@ pub fn crowded(play: Play, around: Spot) -> Plan {
 }
 
 fn squeezed(spot: Spot, around: Spot) -> Spot { around.shifted(i8((spot.x + spot.y) % 2), 0) }
+
+// Some of these touch, and some have one name but don't touch.
+const few_spots: List<Spot> = [
+  Spot { x: 0, y: 13 },
+  Spot { x: 1, y: 12 },
+  Spot { x: 2, y: 13 },
+  Spot { x: 9, y: 9 },
+  Spot { x: 9, y: 12 },
+  Spot { x: -9, y: 9 },
+  Spot { x: -11, y: 2 },
+  Spot { x: 0, y: 3 },
+]
+
+// The same play with every move ending at one of a few spots, so that players fill one another's.
+pub fn on_few_spots(play: Play) -> Plan {
+  actions = play.script.positions().map(at => {
+    action = play.script.actions[at]
+    spot = action.destination() else return action
+    action.ending_at(few_spots[(at + spot.x + 3 * spot.y).floor_mod(few_spots.size)])
+  })
+
+  Plan.of(Play { ..play, script: Script.of(play.script.first_holder, actions) })
+}

@@ -37,6 +37,6 @@ pub fn show() {
 
     ui.spacer()
     ui.label(arrows.legend)
-    ui.label("(1) has the ball   ₁ where she ends up   A! a pass too near a defender")
+    ui.label("(1) has the ball   ₁ where she ends up   A! too near a defender or teammate")
   })
 }

@@ -66,7 +66,8 @@ test "the list gives each action's picture, and highlights just the circles and 
     is_in_circle = plan.schedule.is_in_circle[at]
     if is_in_circle { in_circle.push(words.letter(at)) }
     row = rows[4 + at].words().list()
-    expect row.first() == words.letter(at) + if plan.play.is_risky(at) { "!" } else { "" }
+    is_marked = plan.play.is_risky(at) or plan.is_crowded[at]
+    expect row.first() == words.letter(at) + if is_marked { "!" } else { "" }
     expect row.last()
       == if picture is some(number) {
         "{number}"
@@ -100,6 +101,7 @@ test "each picture has its own captions, arrows, players and ball, even in the s
     if plan.schedule.pictures[at] != picture { continue }
     expected.push("{words.letter(at)}: {caption(action)}")
     if plan.play.is_risky(at) { expected.push("Too near a defender!") }
+    if plan.is_crowded[at] { expected.push("Too near a teammate!") }
     lines_allowed.add(match action.kind {
       :cut(_) => "━┃\u{2571}\u{2572}◄►▲▼"
       :dribble(_) => "~◄►▲▼"
@@ -192,7 +194,7 @@ test "each label on the court is whole, stands apart, and belongs to one of its 
   choice: u8,
 ) {
   plan = plan_after(changes)
-  tags = plan.play.script.positions().map(at => words.tag(plan.play, at))
+  tags = plan.play.script.positions().map(at => words.tag(plan, at))
   expect_labels(screen_of(plan, "", (80, 24)), tags)
 
   picture = choice % (plan.schedule.picture_count() + 1) + 1
@@ -219,7 +221,7 @@ test "however long a play is, each X on the court is a defender" (
 test "a long pass has its label, wherever a defender stands" (defender: Spot, to: Player) {
   if to == 1 { return }
   plan = Plan.of(Play { script: drawn([pass(1, to)]), defenders: [defender] })
-  expect labels_on(screen_of(plan, each("", "\t"), (80, 24))) == [words.tag(plan.play, 0)]
+  expect labels_on(screen_of(plan, each("", "\t"), (80, 24))) == [words.tag(plan, 0)]
   expect labels_on(screen_of(plan, "\t\t1", (80, 24))) == ["#1"]
 }
 

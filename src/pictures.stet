@@ -20,7 +20,7 @@ pub fn show(app: App) {
     title = if picture <= count { "Picture {picture} of {count}" } else { "Where everyone ends up" }
     ui.label(title, style: Style { bold: true })
     for at in plan.actions_in(picture) {
-      warning = if plan.play.is_risky(at) { " {words.too_near}" } else { "" }
+      warning = if words.warning(plan, at) is some(text) { " {text}" } else { "" }
       caption = "{words.letter(at)}: {words.in_full(plan.actions()[at])}.{warning}"
       ui.text(caption, style: arrows.style_of(plan, at))
     }

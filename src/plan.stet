@@ -1,5 +1,6 @@
 // A play together with its schedule.
 import ./action { Action }
+import ./crowding { find_crowded }
 import ./places { place_by }
 import ./play { Play }
 import ./rules { is_caught_by, is_last_catch, is_prompt, keeps_waits, marks_the_circles }
@@ -8,7 +9,12 @@ import ./script { holder_after }
 import ./team { Formation, Player }
 import ./waits { are_all_waits }
 
-pub type Plan { pub readonly play: Play, pub readonly schedule: Schedule }
+pub type Plan {
+  pub readonly play: Play,
+  pub readonly schedule: Schedule,
+  // For each action, whether it's a move that ends too near a teammate.
+  pub readonly is_crowded: List<Bool>,
+}
   claim are_all_waits(@play.script.actions, @schedule.waits)
   claim keeps_waits(@play.script.actions, @schedule.pictures)
   claim is_prompt(@play.script.actions, @schedule.pictures)
@@ -17,7 +23,8 @@ pub type Plan { pub readonly play: Play, pub readonly schedule: Schedule }
 pub fn Plan.of(play: Play) -> Plan {
   claim result.play == play
 
-  Plan { play, schedule: Schedule.of(play.script) }
+  schedule = Schedule.of(play.script)
+  Plan { play, schedule, is_crowded: find_crowded(play, schedule.pictures) }
 }
 
 pub fn Plan.actions(self) -> [Action] { @play.script.actions }

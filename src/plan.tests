@@ -1,6 +1,6 @@
 // Compares plays that are made by generated edits with a slow, plain model.
 import ./court { Spot }
-import ./edits { Edit, crowded, plan_after }
+import ./edits { Edit, crowded, on_few_spots, plan_after }
 import ./play_file
 import ./samples { cut, drawn, screen }
 import ./sheet
@@ -91,6 +91,43 @@ test "a team that acts out the pictures finds the ball and the arrows where they
   }
 }
 
+// A place is a spot, and whether it's a screen.
+fn model_clash(a: (Spot, Bool), b: (Spot, Bool)) -> Bool {
+  (right, down) = (a.0.x - b.0.x, a.0.y - b.0.y)
+  a.0 == b.0 or (right * right + down * down <= 2 and not a.1 and not b.1)
+}
+
+fn model_end(action: Action) -> (Spot, Bool)? {
+  match action.kind {
+    :cut(spot) | :dribble(spot) => (spot, false)
+    :screen(screen) => (screen.spot, true)
+    :pass(_) => none
+  }
+}
+
+test "a team that acts out the pictures bumps into one another at just the marked moves" (
+  changes: List<Edit>,
+) {
+  for plan in plain_and_crowded(changes) {
+    var places = plan.play.start.spots.map(spot => (spot, false))
+    var bumps = List.filled(plan.actions().size, false)
+    for picture in 1..=plan.schedule.picture_count() {
+      moves = plan.actions_in(picture).filter(at => plan.actions()[at].kind is not :pass(_))
+      for at in moves {
+        places[plan.actions()[at].player - 1] = model_end(plan.actions()[at]) else panic("a move")
+      }
+
+      for at in moves {
+        // She clashes with herself, too.
+        hers = places[plan.actions()[at].player - 1]
+        bumps[at] = places.count(place => model_clash(place, hers)) > 1
+      }
+    }
+
+    expect plan.is_crowded == bumps
+  }
+}
+
 // The sentences of a step that tell its player to wait.
 fn cues_on_sheet(plan: Plan, at: Size, picture: Picture) -> List<Text> {
   lines = sheet.paragraphs(plan, plan.actions()[at].player)
@@ -155,7 +192,7 @@ fn model_fits(plan: Plan, at: Size, cue: Str) -> List<Size> {
 // More of a crowded play's actions end at spots of one name.
 fn plain_and_crowded(changes: [Edit]) -> List<Plan> {
   plan = plan_after(changes)
-  [plan, crowded(plan.play, Spot { x: 1, y: 3 })]
+  [plan, crowded(plan.play, Spot { x: 1, y: 3 }), on_few_spots(plan.play)]
 }
 
 fn model_ordinal(number: Int) -> Text {
@@ -242,6 +279,7 @@ test "a flipped play has the same pictures and risks, and sheets for the other s
   plan = plan_after(changes)
   flipped = Plan.of(plan.play.flipped())
   expect flipped.schedule.pictures == plan.schedule.pictures
+  expect flipped.is_crowded == plan.is_crowded
   for at in plan.play.script.positions() {
     (to, flipped_to) = (plan.play.route(at).to, flipped.play.route(at).to)
     expect flipped_to.x == -to.x and flipped_to.y == to.y

@@ -52,7 +52,7 @@ pub fn paragraphs(plan: Plan, player: Player) -> List<Text> {
   claim result[0] == start_text(plan.play, player)
   claim every index, job in jobs(plan, player) {
     result[index + 1]
-      == "#{job.picture} " + step_text(plan.play, player, job.at, cues_for(plan, player)[job.at])
+      == "#{job.picture} " + step_text(plan, player, job.at, cues_for(plan, player)[job.at])
   }
 
   // She's told that there may be more just if some action is in no picture.
@@ -85,7 +85,7 @@ pub fn paragraphs(plan: Plan, player: Player) -> List<Text> {
 }
 
 fn instruction(plan: Plan, player: Player, at: Size, cues: [Cue]) -> Text {
-  claim result == step_text(plan.play, player, at, cues)
+  claim result == step_text(plan, player, at, cues)
 
   action = plan.actions()[at]
   if action.player != player {
@@ -101,6 +101,7 @@ fn instruction(plan: Plan, player: Player, at: Size, cues: [Cue]) -> Text {
 
   text.add(command(plan, at))
   if plan.play.is_risky(at) { text.add(" Careful: a defender is near.") }
+  if plan.is_crowded[at] { text.add(" Careful: a teammate is near.") }
   text
 }
 

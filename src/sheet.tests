@@ -22,7 +22,7 @@ test "each player is told her own part of a pick and roll" {
   expect paragraphs(pick_and_roll(), 5) == [
     "Start at the left corner.",
     "#1 Set a screen for 1 at the right elbow, and stand still.",
-    "#3 Wait for 1 to use your screen. Cut to the basket.",
+    "#3 Wait for 1 to use your screen. Cut to the basket. Careful: a teammate is near.",
     "#4 Catch the pass from 1.",
     "That's your whole part.",
   ]
@@ -87,7 +87,8 @@ test "her screen is counted among that teammate's screens for her at a spot of t
 
 test "the run that she screens for is never counted" {
   plan = plan_of([cut(2), cut(2), screen(5, 2, 1), cut(5)])
-  expect paragraphs(plan, 5)[2] == "#3 Wait for 2 to use your screen. Cut to the basket."
+  expect paragraphs(plan, 5)[2]
+    == "#3 Wait for 2 to use your screen. Cut to the basket. Careful: a teammate is near."
 }
 
 test "a dribble is counted among those to a spot of that name, and not among the cuts" {
@@ -100,7 +101,7 @@ test "a dribble is counted among those to a spot of that name, and not among the
     Action { ..cut(3), after: [4] },
   ])
   expect paragraphs(plan, 3)[1]
-    == "#6 Wait for 2 to dribble to the basket for the 2nd time. Cut to the basket."
+    == "#6 Wait for 2 to dribble to the basket for the 2nd time. Cut to the basket. Careful: a teammate is near."
 }
 
 test "a sheet leaves out a circle, and says that the play isn't finished" {
@@ -124,7 +125,16 @@ test "the paper has her paragraphs word for word, in order, in lines that fit" (
   }
 }
 
-test "nothing on her paper, diagram included, changes when a teammate ends with a cut" (
+fn ends_near(action: Action, spot: Spot) -> Bool {
+  action.destination() is some(end) and (end.x - spot.x).abs() <= 1 and (end.y - spot.y).abs() <= 1
+}
+
+// Her paragraphs, without what depends on where her teammates stand.
+fn ignoring_room(plan: Plan, player: Player) -> List<Text> {
+  paragraphs(plan, player).map(step => step.replace(" Careful: a teammate is near.", ""))
+}
+
+test "nothing on her paper changes when a teammate ends with a cut, unless it makes or takes room" (
   changes: List<Edit>,
   player: Player,
   teammate: Player,
@@ -136,6 +146,13 @@ test "nothing on her paper, diagram included, changes when a teammate ends with 
 
   // A cut that took a screen would hold the screener up.
   play.script = Script.of(play.script.first_holder, play.script.actions + [cut(teammate, spot)])
-  expect printed(Plan.of(play), player) == printed(plan, player)
+  expect ignoring_room(Plan.of(play), player) == ignoring_room(plan, player)
+
+  left = plan.play.last_spot(teammate)
+  changes_room = plan.actions().any(action => {
+    action.player == player and (ends_near(action, left) or ends_near(action, spot))
+  })
+
+  expect changes_room or printed(Plan.of(play), player) == printed(plan, player)
   expect printed(plan, player).starts_with("Player {player}\n\n")
 }

@@ -2,6 +2,7 @@
 import ./action { Action }
 import ./cues { Cue }
 import ./places { end_of, is_near_a_defender }
+import ./plan { Plan }
 import ./play { Play }
 import ./team { Player }
 import ./waits { Wait }
@@ -19,13 +20,15 @@ pub spec fn start_text(play: Play, player: Player) -> [u8] {
 }
 
 // The step for an action that she takes part in.
-pub spec fn step_text(play: Play, player: Player, at: Int, cues: [Cue]) -> [u8] {
+pub spec fn step_text(plan: Plan, player: Player, at: Int, cues: [Cue]) -> [u8] {
+  play = plan.play
   if not (0 <= at < play.script.actions.size) { return [] }
   doer = play.script.actions[at].player
   if doer != player { return "Catch the pass from " + called(play, doer) + "." }
   cues.flat_map(cue => cue_text(play, cue) + " ")
     + job_text(play, at)
-    + if is_near_a_defender(play, at) { " Careful: a defender is near." } else { "" }
+    + (if is_near_a_defender(play, at) { " Careful: a defender is near." } else { "" })
+    + (if plan.is_crowded.get(at) == true { " Careful: a teammate is near." } else { "" })
 }
 
 pub spec fn job_text(play: Play, at: Int) -> [u8] {

@@ -215,7 +215,7 @@ test "a pass is marked while a defender is near it" {
   marked = screen_after("p2HJkkx")
   expect marked.contains("[X]")
     and marked.contains("A! 1 passes to 2")
-    and marked.contains(words.too_near)
+    and marked.contains("Too near a defender!")
   expect screen_after("p2HJkkx\t").contains("A: 1 passes to 2. Too near")
   expect not screen_after(each("p2HJkkxx", "p2HJx")).contains("!")
 }
@@ -333,7 +333,7 @@ test "a passer is told which of her receiver's cuts to wait for" {
   expect steps_after(keys, 1) == [
     "#1 Pass to 2 at the right wing.",
     "#2 Cut to the basket.",
-    "#3 Cut to the left corner.",
+    "#3 Cut to the left corner. Careful: a teammate is near.",
     "#4 Cut to the basket.",
     "#5 Catch the pass from 2.",
   ]
@@ -363,6 +363,48 @@ test "a wait that the coach added counts just the cuts to that spot, or the pass
   ]
   expect steps_after("p2p1p2p1p24Hcw{down}{down}\r", 4)
     == ["#4 Wait for 1 to pass to 2 for the 2nd time. Cut to the right short corner."]
+}
+
+// The letters of the actions that the list shows with a "!".
+fn marked_after(keys: Str) -> List<Text> {
+  screen = screen_after(keys)
+  app_after(keys).plan.play.script
+    .positions()
+    .map(at => words.letter(at))
+    .filter(letter => screen.contains(" {letter}! "))
+}
+
+test "a cut that ends beside a teammate who stays is marked on every page" {
+  expect app_after("3LLJc").plan.schedule.pictures == [1] and marked_after("3LLJc") == ["A"]
+  expect screen_after("3LLJc").count("A!") == 2
+    and screen_after("3LLJc").contains("Too near a teammate!")
+  picture = screen_after("3LLJc\t")
+  expect picture.contains("A!") and picture.contains("key. Too near a teammate!")
+  expect steps_after("3LLJc", 3) == ["#1 Cut to the top of the key. Careful: a teammate is near."]
+  expect marked_after("3LlllJc").is_empty()
+}
+
+test "two cuts to one square are both marked" {
+  keys = "2HHhKkkc3LLlKkkc"
+  expect app_after(keys).plan.schedule.pictures == [1, 1] and marked_after(keys) == ["A", "B"]
+}
+
+test "a screen is marked on a teammate's square, but not beside it" {
+  (beside, on_top) = ("5LLLJJjjjs11Hd", "5LLlllJJjjjs11Hd")
+  step = "#1 Set a screen for 1 at the top of the key, and stand still."
+  expect marked_after(beside).is_empty() and steps_after(beside, 5) == [step]
+  expect marked_after(on_top) == ["A"]
+    and steps_after(on_top, 5) == ["{step} Careful: a teammate is near."]
+
+  keys = each(beside, on_top)
+  expect app_after(keys).plan.schedule.pictures == [1, 2]
+  expect steps_after(keys, 1)
+    == ["#2 Wait for 5 to set your screen at the top of the key. Dribble to the left slot."]
+}
+
+test "starting spots, and moves in no picture, are never marked" {
+  expect not screen_after("2HHhJm3Kc").contains("!")
+  expect marked_after("3LLJcKc[w\r").is_empty()
 }
 
 test "players and the play can be named, and the sheets use the names" {

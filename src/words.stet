@@ -15,12 +15,16 @@ pub fn letter(at: Size) -> Text {
   if at < alphabet.size { last } else { letter(at / alphabet.size - 1) + last }
 }
 
-// An action's letter, and a mark if it's a risky pass.
-pub fn tag(play: Play, at: Size) -> Text {
-  letter(at) + if play.is_risky(at) { "!" } else { "" }
+// An action's letter, and a mark if it has a warning.
+pub fn tag(plan: Plan, at: Size) -> Text {
+  letter(at) + if warning(plan, at) is none { "" } else { "!" }
 }
 
-pub const too_near = "Too near a defender!"
+// What's wrong with a risky pass or a crowded move.
+pub fn warning(plan: Plan, at: Size) -> Text? {
+  if plan.play.is_risky(at) { return "Too near a defender!" }
+  if plan.is_crowded[at] { "Too near a teammate!" } else { none }
+}
 
 // Her name and number, or just her number if she has no name.
 pub fn who(play: Play, player: Player) -> Text {
