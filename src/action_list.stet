@@ -52,5 +52,5 @@ fn details(plan: Plan, at: Size) {
     )
   }
 
-  for wait in plan.schedule.waits[at] { ui.text(words.wait(action, wait)) }
+  for wait in plan.schedule.links[at] { ui.text(words.wait(plan.actions(), at, wait)) }
 }

@@ -1,11 +1,11 @@
 // Chooses which of a child's waits her sheet has to tell her about, and which need a count.
 import ./action { Action }
-import ./chains { all_are_marked, is_closed, leads_on, leads_to }
+import ./chains { leads_on, leads_to }
 import ./plan { Plan }
 import ./rules { share_player, takes_part }
 import ./sheet_rules { fits, fitting_before }
 import ./team { Player }
-import ./waits { Reason, Wait, names }
+import ./waits { Reason, Wait, mark_chains, names }
 import ./words
 
 part proofs/cues
@@ -35,7 +35,7 @@ pub fn cues_for(plan: Plan, player: Player) -> List<List<Cue>> {
     }
 
     cues.push(chosen.map(wait => Cue { wait, count: count_for(wait, sights, is_over) }))
-    if action.involves(player) { mark_over(edit is_over, waits, at) }
+    if action.involves(player) { mark_chains(edit is_over, waits, at) }
   }
 
   cues
@@ -92,33 +92,6 @@ fn count_for(wait: Wait, sights: [Sight], is_over: [Bool]) -> Int? {
   nearest = try earlier.find_last_where(other => reads_alike(meant, other, wait.reason))
   if is_over[nearest] { return none }
   earlier.count(other => reads_alike(meant, other, wait.reason)) + 1
-}
-
-// Marks a job, and all that it had to wait for, directly or through other actions.
-fn mark_over(edit is_over: List<Bool>, waits: [List<Wait>], job: Size) {
-  proved require is_closed(waits, is_over), job < waits.size
-  claim is_closed(waits, is_over)
-  claim every other in 0..waits.size {
-    is_over[other] == ((old is_over)[other] or leads_to(waits, job, other))
-  }
-
-  var pending: List<Size> = [job]
-  while pending.pop() is some(at) {
-    invariant is_over.size == waits.size and (is_over[job] or pending.has(job))
-
-    invariant every other in 0..waits.size {
-      every wait in waits[other] {
-        if is_over[other] { is_over[wait.on] or pending.has(wait.on) }
-      }
-    }
-
-    if is_over[at] { continue }
-    is_over[at] = true
-    proof leads_on(waits, job, at)
-    pending.extend(waits[at].map(wait => wait.on))
-  }
-
-  proof all_are_marked(waits, is_over, job)
 }
 
 // The cues leave out only what's behind her, and have nothing that is, apart from her screen.

@@ -23,7 +23,7 @@ pub type Plan {
 pub fn Plan.of(play: Play) -> Plan {
   claim result.play == play
 
-  schedule = Schedule.of(play.script)
+  schedule = Schedule.of(play)
   Plan { play, schedule, is_crowded: find_crowded(play, schedule.pictures) }
 }
 

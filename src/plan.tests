@@ -5,7 +5,7 @@ import ./play_file
 import ./samples { cut, drawn, screen }
 import ./sheet
 import ./team { Name, players }
-import ./waits { Reason }
+import ./waits { Reason, Wait }
 
 fn people(action: Action) -> List<Int> {
   if action.kind is :pass(to) { [action.player, to] } else { [action.player] }
@@ -33,9 +33,14 @@ fn model_order(actions: [Action]) -> List<List<Bool>> {
     }
   }
 
-  for via in 0..count {
-    for from in 0..count {
-      for to in 0..count {
+  through_others(is_after)
+}
+
+fn through_others(direct: [List<Bool>]) -> List<List<Bool>> {
+  var is_after = copy direct
+  for via in 0..direct.size {
+    for from in 0..direct.size {
+      for to in 0..direct.size {
         if is_after[from][via] and is_after[via][to] { is_after[from][to] = true }
       }
     }
@@ -44,17 +49,82 @@ fn model_order(actions: [Action]) -> List<List<Bool>> {
   is_after
 }
 
-test "circles and pictures agree with the model" (changes: List<Edit>) {
+// A place is a spot, and whether it's a screen.
+fn model_clash(a: (Spot, Bool), b: (Spot, Bool)) -> Bool {
+  (right, down) = (a.0.x - b.0.x, a.0.y - b.0.y)
+  a.0 == b.0 or (right * right + down * down <= 2 and not a.1 and not b.1)
+}
+
+fn model_end(action: Action) -> (Spot, Bool)? {
+  match action.kind {
+    :cut(spot) | :dribble(spot) => (spot, false)
+    :screen(screen) => (screen.spot, true)
+    :pass(_) => none
+  }
+}
+
+// The move that leaves the last of a teammate's places so far that clashes with this action's end.
+fn model_leaver(play: Play, at: Size, teammate: Player) -> Size? {
+  actions = play.script.actions
+  end = try model_end(actions[at])
+  moves = play.script.positions()
+    .filter(other => actions[other].player == teammate and model_end(actions[other]) is not none)
+
+  // Her nth move leaves her nth place.
+  var places: List<(Spot, Bool)> = [(play.start.spot(teammate), false)]
+  places.append(moves.filter(move => move < at).filter_map(move => model_end(actions[move])))
+  moves.get(try places.find_last_where(place => model_clash(place, end)))
+}
+
+fn model_is_left_out(is_after: [List<Bool>], at: Size) -> Bool {
+  for other, is_needed in is_after[at] {
+    if is_needed and is_after[other][other] { return true }
+  }
+
+  false
+}
+
+// The moves that each action follows, and whether it waits for or follows each other action,
+// directly or through any others.
+fn model_follows(play: Play) -> (List<List<Size>>, List<List<Bool>>) {
+  actions = play.script.actions
+  is_after = model_order(actions)
+  var follows = List.filled(actions.size, List<Size>()), is_linked = copy is_after
+  for at, action in reverse actions {
+    for teammate in players.filter(player => player != action.player) {
+      leaver = model_leaver(play, at, teammate) else continue
+      if model_is_left_out(is_after, leaver) or is_linked[leaver][at] { continue }
+      follows[at].push(leaver)
+      is_linked[at][leaver] = true
+      is_linked = through_others(is_linked)
+    }
+  }
+
+  (follows, is_linked)
+}
+
+// More of a crowded play's actions end at spots of one name.
+fn plain_and_crowded(changes: [Edit]) -> List<Plan> {
   plan = plan_after(changes)
-  is_after = model_order(plan.actions())
-  for at, row in is_after {
-    earlier = plan.play.script.positions().filter(other => row[other])
-    expect plan.schedule.is_in_circle[at] == row[at]
-    if earlier.any(other => is_after[other][other]) {
-      expect plan.schedule.pictures[at] is none
-    } else {
-      latest = earlier.filter_map(other => plan.schedule.pictures[other]).max() else 0
-      expect plan.schedule.pictures[at] == latest + 1
+  [plan, crowded(plan.play, Spot { x: 1, y: 3 }), on_few_spots(plan.play)]
+}
+
+test "circles, follows and pictures agree with the model" (changes: List<Edit>) {
+  for plan in plain_and_crowded(changes) {
+    (is_after, pictures) = (model_order(plan.actions()), plan.schedule.pictures)
+    (follows, is_linked) = model_follows(plan.play)
+    for at, row in is_after {
+      expect plan.schedule.is_in_circle[at] == row[at] and is_linked[at][at] == row[at]
+      expect plan.schedule.links[at]
+        == plan.schedule.waits[at] + follows[at].map(on => Wait { on, reason: :following })
+      if model_is_left_out(is_after, at) {
+        expect pictures[at] is none
+      } else {
+        earlier = plan.play.script.positions().filter(other => row[other])
+        latest = earlier.filter_map(other => pictures[other]).max() else 0
+        leader = follows[at].filter_map(other => pictures[other]).max() else 0
+        expect pictures[at] == max(latest + 1, leader)
+      }
     }
   }
 }
@@ -65,7 +135,7 @@ test "one player's cuts and the screens for her make no circle, in whatever orde
   actions = drawers
     .filter(player => player != 1)
     .map(player => if player == 2 { cut(2) } else { screen(player, 2) })
-  expect not Schedule.of(drawn(actions)).has_circle()
+  expect not Schedule.of(Play { script: drawn(actions) }).has_circle()
 }
 
 test "a team that acts out the pictures finds the ball and the arrows where they're drawn" (
@@ -88,20 +158,6 @@ test "a team that acts out the pictures finds the ball and the arrows where they
 
       expect route.to == spots[(if action.kind is :pass(to) { to } else { action.player }) - 1]
     }
-  }
-}
-
-// A place is a spot, and whether it's a screen.
-fn model_clash(a: (Spot, Bool), b: (Spot, Bool)) -> Bool {
-  (right, down) = (a.0.x - b.0.x, a.0.y - b.0.y)
-  a.0 == b.0 or (right * right + down * down <= 2 and not a.1 and not b.1)
-}
-
-fn model_end(action: Action) -> (Spot, Bool)? {
-  match action.kind {
-    :cut(spot) | :dribble(spot) => (spot, false)
-    :screen(screen) => (screen.spot, true)
-    :pass(_) => none
   }
 }
 
@@ -187,12 +243,6 @@ fn model_fits(plan: Plan, at: Size, cue: Str) -> List<Size> {
 
   plan.play.script.positions()
     .filter(other => model_true_cues(actions[other], child).any(words => words == cue))
-}
-
-// More of a crowded play's actions end at spots of one name.
-fn plain_and_crowded(changes: [Edit]) -> List<Plan> {
-  plan = plan_after(changes)
-  [plan, crowded(plan.play, Spot { x: 1, y: 3 }), on_few_spots(plan.play)]
 }
 
 fn model_ordinal(number: Int) -> Text {

@@ -2,11 +2,12 @@
 import ./action { Action }
 import ./circles { find_circles }
 import ./dependence { circles_are_the_same }
+import ./following { with_follows }
+import ./play { Play }
 import ./rules {
   comes_before, is_held_by, is_prompt, is_screen_for, keeps_waits, marks_the_circles, moves_on,
   must_wait, share_player,
 }
-import ./script { Script }
 import ./waits { Wait, are_all_waits, has_turn_after, holds_screen, waits_of }
 
 part proofs/schedule
@@ -16,22 +17,27 @@ pub type Picture = Int where it >= 1
 // Each list has an item for each action.
 pub type Schedule {
   pub readonly waits: List<List<Wait>>,
+  // Its waits again, and then the moves that it follows.
+  pub readonly links: List<List<Wait>>,
   // This is none for an action that can never start.
   pub readonly pictures: List<Picture?>,
   pub readonly is_in_circle: List<Bool>,
 }
 
-pub fn Schedule.of(script: Script) -> Schedule {
-  claim are_all_waits(script.actions, result.waits)
-  claim keeps_waits(script.actions, result.pictures)
-  claim is_prompt(script.actions, result.pictures)
-  claim marks_the_circles(script.actions, result.is_in_circle)
+pub fn Schedule.of(play: Play) -> Schedule {
+  claim are_all_waits(play.script.actions, result.waits)
+  claim keeps_waits(play.script.actions, result.pictures)
+  claim is_prompt(play.script.actions, result.pictures)
+  claim marks_the_circles(play.script.actions, result.is_in_circle)
 
+  script = play.script
   waits = List.filled_by(script.actions.size, at => waits_of(script, at))
-  pictures = number_pictures(waits)
+  by_waits = number_pictures(waits)
+  links = with_follows(play, waits, by_waits)
+  pictures = put_off(by_waits, links)
   proof waits_are_kept(script.actions, waits, pictures)
   proof circles_are_the_same(script.actions, waits)
-  Schedule { waits, pictures, is_in_circle: find_circles(waits) }
+  Schedule { waits, links, pictures, is_in_circle: find_circles(waits) }
 }
 
 // Each picture takes every action whose waits are all in earlier ones.
@@ -68,6 +74,24 @@ fn number_pictures(waits: [List<Wait>]) -> List<Picture?> {
 
     pictures = List.filled_by(waits.size, at => if is_ready[at] { number } else { pictures[at] })
     number += 1
+  }
+}
+
+// Puts actions in later pictures until each is after its waits, and none is before a move that it
+// follows. That ends because following makes no circle.
+fn put_off(by_waits: [Picture?], links: [List<Wait>]) -> List<Picture?> {
+  var pictures = copy by_waits
+  loop {
+    var is_settled = true
+    for at, its_links in links {
+      for link in its_links {
+        (some(picture), some(other)) = (pictures[at], pictures[link.on]) else continue
+        earliest = if link.reason is :following { other } else { other + 1 }
+        if picture < earliest { (pictures[at], is_settled) = (earliest, false) }
+      }
+    }
+
+    if is_settled { return pictures }
   }
 }
 

@@ -3,9 +3,11 @@ import ./plan { Plan }
 import ./play { Play }
 import ./samples { cut, drawn, dribble, pass, screen }
 
-fn pictures(actions: [Action]) -> List<Picture?> { Schedule.of(drawn(actions)).pictures }
+fn schedule_of(actions: [Action]) -> Schedule { Schedule.of(Play { script: drawn(actions) }) }
 
-test "an empty play has no pictures" { expect Schedule.of(drawn([])).picture_count() == 0 }
+fn pictures(actions: [Action]) -> List<Picture?> { schedule_of(actions).pictures }
+
+test "an empty play has no pictures" { expect schedule_of([]).picture_count() == 0 }
 
 test "players who don't depend on each other move in the same picture" {
   expect pictures([cut(2), cut(2), cut(3), dribble(1)]) == [1, 2, 1, 1]
@@ -39,8 +41,7 @@ test "a screener rolls only after her screen is used, even if she has touched th
 }
 
 test "a circle is never scheduled, nor is what waits on it, but the rest is" {
-  schedule =
-    Schedule.of(drawn([cut(2), cut(3), screen(3, 2, 0), screen(2, 3, 1), pass(1, 2), cut(4)]))
+  schedule = schedule_of([cut(2), cut(3), screen(3, 2, 0), screen(2, 3, 1), pass(1, 2), cut(4)])
   expect schedule.pictures == [none, none, none, none, none, 1]
   expect schedule.is_in_circle == [true, true, true, true, false, false]
 }

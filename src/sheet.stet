@@ -129,6 +129,7 @@ fn sentence_for(plan: Plan, cue: Cue) -> Text {
     :holding_screen => "use your screen"
     :her_turn | :receiver => words.verb(other.kind)
     :coach => words.verb_in_full(plan.play, other.kind)
+    :following => "leave {plan.play.route(cue.wait.on).from.name()}"
   }
 
   which = if cue.count is some(count) { " for the {words.ordinal(count)} time" } else { "" }

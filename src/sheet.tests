@@ -131,7 +131,10 @@ fn ends_near(action: Action, spot: Spot) -> Bool {
 
 // Her paragraphs, without what depends on where her teammates stand.
 fn ignoring_room(plan: Plan, player: Player) -> List<Text> {
-  paragraphs(plan, player).map(step => step.replace(" Careful: a teammate is near.", ""))
+  paragraphs(plan, player).map(step => {
+    text = if step.starts_with("#") { step.cut(' ').1 else "" } else { step }
+    text.replace(" Careful: a teammate is near.", "")
+  })
 }
 
 test "nothing on her paper changes when a teammate ends with a cut, unless it makes or takes room" (
@@ -150,7 +153,8 @@ test "nothing on her paper changes when a teammate ends with a cut, unless it ma
 
   left = plan.play.last_spot(teammate)
   changes_room = plan.actions().any(action => {
-    action.player == player and (ends_near(action, left) or ends_near(action, spot))
+    (action.player != teammate and ends_near(action, left))
+      or (action.player == player and ends_near(action, spot))
   })
 
   expect changes_room or printed(Plan.of(play), player) == printed(plan, player)

@@ -1,7 +1,7 @@
 // What a child's sheet has to say, word for word. These definitions are only for claims.
 import ./action { Action }
 import ./cues { Cue }
-import ./places { end_of, is_near_a_defender }
+import ./places { end_of, is_near_a_defender, place_after }
 import ./plan { Plan }
 import ./play { Play }
 import ./team { Player }
@@ -50,6 +50,8 @@ pub spec fn cue_text(play: Play, cue: Cue) -> [u8] {
   what: [u8] = match other.kind {
     _ if cue.wait.reason is :screen => "set your screen at " + place
     _ if cue.wait.reason is :holding_screen => "use your screen"
+    _ if cue.wait.reason is :following =>
+      "leave " + place_after(play, other.player, cue.wait.on).name()
     :cut(_) => if is_coachs { "cut to " + place } else { "cut" }
     :dribble(_) => if is_coachs { "dribble to " + place } else { "dribble" }
     :screen(_) => if is_coachs { "screen at " + place } else { "screen" }

@@ -3,6 +3,7 @@ import extra/tui { Frame }
 import ./court { Spot }
 import ./play { Play }
 import ./samples { basket, cut, dribble, pass }
+import ./schedule { Picture }
 import ./sheet
 import ./team { Player, players }
 
@@ -405,6 +406,61 @@ test "a screen is marked on a teammate's square, but not beside it" {
 test "starting spots, and moves in no picture, are never marked" {
   expect not screen_after("2HHhJm3Kc").contains("!")
   expect marked_after("3LLJcKc[w\r").is_empty()
+}
+
+// 1 passes and cuts to the basket, and 3 fills the top.
+const fill = "p21KKkkc3LLlJc"
+
+// Then 5 fills the wing, and 1 goes out to the corner.
+const fill_all = "p21KKkkc3LLlJc5llJjjjc1HHhhhkc"
+
+// 1 cuts straight to 5's corner.
+const rotation = "p21HHhhhKKkkkc3LLlJc5llJjjjc"
+
+// 1 dribbles up beside 2 and hands off, both go, and 4 fills the wing.
+const hand_off_and_fill = "1LLKdp22HHJd1KKc4hhJjjjc"
+
+fn pictures_after(keys: Str) -> List<Picture?> { app_after(keys).plan.schedule.pictures }
+
+test "a spot is filled in the picture in which it empties" {
+  keys = fill_all + each("", "f")
+  expect pictures_after(keys) == [1, 2, 2, 2, 3] and marked_after(keys).is_empty()
+  expect screen_after("{keys}[[").contains("Follows B: 1 leaves")
+}
+
+test "a move follows one that's drawn later, and is then no longer marked" {
+  expect pictures_after("3LLJcp21KKkkc") == [2, 1, 2] and marked_after("3LLJcp21KKkkc").is_empty()
+  expect pictures_after("3LlllJcp21KKkkc") == [1, 1, 2]
+    and marked_after("3LlllJcp21KKkkc").is_empty()
+
+  basket_twice = "2HHhKkkc3LLlKkkc2LLc"
+  expect pictures_after(basket_twice) == [1, 2, 2] and marked_after(basket_twice).is_empty()
+}
+
+test "players rotate in one picture, and the first listed follows nobody" {
+  expect pictures_after(rotation) == [1, 2, 2, 2] and marked_after(rotation).is_empty()
+  expect not app_after(rotation).plan.schedule.has_circle()
+  expect not screen_after("{rotation}[[").contains("Follows")
+}
+
+test "a hand-off is marked, and whoever fills the spot follows both players" {
+  expect pictures_after(hand_off_and_fill) == [1, 2, 3, 3, 3]
+  expect marked_after(hand_off_and_fill) == ["A"]
+  screen = screen_after(hand_off_and_fill)
+  expect screen.contains("Follows D: 1 leaves") and screen.contains("Follows C: 2 leaves")
+}
+
+test "a move doesn't follow one that waits for it, and is marked instead" {
+  keys = "{fill}[w{down}\r"
+  expect pictures_after(keys) == [1, 2, 1] and marked_after(keys) == ["C"]
+  expect not app_after(keys).plan.schedule.has_circle()
+}
+
+test "a move doesn't follow one that's in no picture" {
+  // 2's two cuts wait for each other, and 4 goes to the wing that the first would leave.
+  keys = "2HcHc[w\r4hhJjjjc"
+  expect pictures_after(keys) == [none, none, 1] and marked_after(keys) == ["C"]
+  expect not screen_after(keys).contains("Follows")
 }
 
 test "players and the play can be named, and the sheets use the names" {

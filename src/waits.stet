@@ -1,5 +1,6 @@
 // Works out who must wait for whom.
 import ./action { Action }
+import ./chains { all_are_marked, is_closed, leads_on, leads_to }
 import ./rules { is_screen_for, moves_on, must_wait, share_player }
 import ./script { Script }
 import ./team { Player }
@@ -15,8 +16,11 @@ pub type Reason =
   | holding_screen
   // The coach said so.
   | coach
+  // A teammate has to leave the place that she's going to. `waits_of` never gives this reason.
+  | following
 
-// `on` is the position of the action that has to be finished first.
+// `on` is the position of the action that has to be finished first, or just started if it's one
+// that she follows.
 pub data Wait { on: Size, reason: Reason }
 
 // Lists what an action waits for directly. Nothing here mentions the ball, because a catch is part
@@ -100,6 +104,33 @@ fn previous_move(actions: [Action], at: Size) -> Size? {
   if actions[at].destination() is none { return none }
   player = actions[at].player
   actions[..at].find_last_where(other => other.player == player and other.destination() is not none)
+}
+
+// Marks an action, and all that it waits for, directly or through other actions.
+pub fn mark_chains(edit is_marked: List<Bool>, waits: [List<Wait>], from: Size) {
+  proved require is_closed(waits, is_marked), from < waits.size
+  claim is_closed(waits, is_marked)
+  claim every other in 0..waits.size {
+    is_marked[other] == ((old is_marked)[other] or leads_to(waits, from, other))
+  }
+
+  var pending: List<Size> = [from]
+  while pending.pop() is some(at) {
+    invariant is_marked.size == waits.size and (is_marked[from] or pending.has(from))
+
+    invariant every other in 0..waits.size {
+      every wait in waits[other] {
+        if is_marked[other] { is_marked[wait.on] or pending.has(wait.on) }
+      }
+    }
+
+    if is_marked[at] { continue }
+    is_marked[at] = true
+    proof leads_on(waits, from, at)
+    pending.extend(waits[at].map(wait => wait.on))
+  }
+
+  proof all_are_marked(waits, is_marked, from)
 }
 
 // A list has only real waits, and leaves out only those that follow from nearer actions' lists.

@@ -54,13 +54,14 @@ pub fn in_full(action: Action) -> Text {
 }
 
 // Why an action waits, short enough for one row beside the court.
-pub fn wait(action: Action, cause: Wait) -> Text {
+pub fn wait(actions: [Action], at: Size, cause: Wait) -> Text {
   why = match cause.reason {
-    :her_turn => "{action.player} is busy"
+    :her_turn => "{actions[at].player} is busy"
     :receiver => "receiver is busy"
     :screen => "the screen"
     :holding_screen => "holds her screen"
     :coach => "you said so"
+    :following => return "Follows {letter(cause.on)}: {actions[cause.on].player} leaves"
   }
 
   "After {letter(cause.on)}: {why}"
