@@ -2,6 +2,7 @@
 import ./action { Action }
 import ./chains { leads_on, leads_to }
 import ./plan { Plan }
+import ./play { Play }
 import ./rules { share_player, takes_part }
 import ./sheet_rules { fits, fitting_before }
 import ./team { Player }
@@ -22,12 +23,18 @@ pub fn cues_for(plan: Plan, player: Player) -> List<List<Cue>> {
   }
 
   waits = plan.schedule.waits
-  sights = plan.actions().map(action => sight_of(action, player))
+  sights = List.filled_by(waits.size, at => sight_of(plan.play, at, player))
   var cues = List<List<Cue>>(), is_over = List.filled(waits.size, false)
+  var has_started = List.filled(waits.size, false)
   for at, action in plan.actions() {
     invariant every other in 0..waits.size { is_over[other] == is_behind(plan, player, at, other) }
 
-    chosen: List<Wait> = if action.player == player { choose(waits[at], is_over) } else { [] }
+    var chosen = List<Wait>()
+    if action.player == player {
+      chosen =
+        choose(waits[at], is_over) + choose_follows(edit has_started, plan.schedule.links, at)
+    }
+
     prove every wait in chosen {
       is_counted_right(plan, player, at, wait, count_for(wait, sights, is_over))
     } by {
@@ -59,13 +66,37 @@ fn choose(waits: [Wait], is_over: [Bool]) -> List<Wait> {
   cues
 }
 
-// All that a cue's words can say about an action.
-data Sight { player: Player, verb: Str, place: Text?, receiver: Player?, is_her_screen: Bool }
+// The moves that a step follows, apart from those that its other waits and follows already keep it
+// from starting before. Those get marked, and the marks hold for her later steps too.
+fn choose_follows(edit has_started: List<Bool>, links: [List<Wait>], at: Size) -> List<Wait> {
+  for link in links[at] {
+    if link.reason is :following {
+      for next in links[link.on] { mark_chains(edit has_started, links, next.on) }
+    } else {
+      mark_chains(edit has_started, links, link.on)
+    }
+  }
 
-fn sight_of(action: Action, watcher: Player) -> Sight {
+  links[at].filter(link => link.reason is :following and not has_started[link.on])
+}
+
+// All that a cue's words can say about an action.
+data Sight {
+  player: Player,
+  verb: Str,
+  // Where a move begins and ends.
+  origin: Text?,
+  place: Text?,
+  receiver: Player?,
+  is_her_screen: Bool,
+}
+
+fn sight_of(play: Play, at: Size, watcher: Player) -> Sight {
+  action = play.script.actions[at]
   Sight {
     player: action.player,
     verb: words.verb(action.kind),
+    origin: if action.destination() is none { none } else { play.route(at).from.name() },
     place: action.destination()?.name(),
     receiver: action.receiver(),
     is_her_screen: action.kind is :screen(screen) and screen.teammate == watcher,
@@ -74,7 +105,9 @@ fn sight_of(action: Action, watcher: Player) -> Sight {
 
 // Whether the words of her cue for one action are true of another too.
 fn reads_alike(meant: Sight, other: Sight, reason: Reason) -> Bool {
-  other.player == meant.player and other.verb == meant.verb and match reason {
+  if other.player != meant.player { return false }
+  if reason is :following { return other.origin == meant.origin }
+  other.verb == meant.verb and match reason {
     :screen => other.is_her_screen and other.place == meant.place
     :coach => other.receiver == meant.receiver and other.place == meant.place
     else => true

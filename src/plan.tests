@@ -1,4 +1,5 @@
 // Compares plays that are made by generated edits with a slow, plain model.
+import random
 import ./court { Spot }
 import ./edits { Edit, crowded, on_few_spots, plan_after }
 import ./play_file
@@ -216,8 +217,18 @@ fn model_cue(other: Action, reasons: [Reason]) -> Text {
   "Wait for {other.player} to {what}"
 }
 
+// The cue for a move that she follows.
+fn model_leave_cue(play: Play, at: Size) -> Text {
+  mover = play.script.actions[at].player
+  ends = play.script.actions[..at]
+    .filter(other => other.player == mover)
+    .filter_map(other => other.destination())
+  "Wait for {mover} to leave {(ends.last() else play.start.spot(mover)).name()}"
+}
+
 // Every cue whose words are true of an action, for the child who's watching it.
-fn model_true_cues(other: Action, child: Player) -> List<Text> {
+fn model_true_cues(play: Play, at: Size, child: Player) -> List<Text> {
+  other = play.script.actions[at]
   whats: List<Text> = match other.kind {
     :cut(spot) => ["cut", "cut to {spot.name()}"]
     :dribble(spot) => ["dribble to {spot.name()}"]
@@ -230,7 +241,8 @@ fn model_true_cues(other: Action, child: Player) -> List<Text> {
     :screen(screen) => ["screen", "screen at {screen.spot.name()}"]
   }
 
-  whats.map(what => "Wait for {other.player} to {what}")
+  cues = whats.map(what => "Wait for {other.player} to {what}")
+  if other.kind is :pass(_) { cues } else { cues + [model_leave_cue(play, at)] }
 }
 
 // The actions that a cue's words fit, on the step for the action at `at`.
@@ -242,7 +254,7 @@ fn model_fits(plan: Plan, at: Size, cue: Str) -> List<Size> {
   }
 
   plan.play.script.positions()
-    .filter(other => model_true_cues(actions[other], child).any(words => words == cue))
+    .filter(other => model_true_cues(plan.play, other, child).any(words => words == cue))
 }
 
 fn model_ordinal(number: Int) -> Text {
@@ -254,11 +266,19 @@ fn model_ordinal(number: Int) -> Text {
   digits + "th"
 }
 
-test "she has one cue for her screen and for each wait that isn't over, in the model's words" (
+// The cue for the action `meant`, with its count if it needs one.
+fn model_counted(plan: Plan, is_after: [List<Bool>], at: Size, meant: Size, cue: Text) -> Text {
+  earlier = model_fits(plan, at, cue).filter(alike => alike < meant)
+  is_plain = earlier.all(alike => model_is_over(plan.actions(), is_after, at, alike))
+  if is_plain { cue } else { "{cue} for the {model_ordinal(earlier.size + 1)} time" }
+}
+
+test "her cues are her screen, each wait that isn't over, and then each follow that's needed" (
   changes: List<Edit>,
 ) {
   for plan in plain_and_crowded(changes) {
     (actions, is_after) = (plan.actions(), model_order(plan.actions()))
+    (follows, is_linked) = model_follows(plan.play)
     for at, waits in plan.schedule.waits {
       picture = plan.schedule.pictures[at] else continue
       var expected = List<Text>()
@@ -266,16 +286,21 @@ test "she has one cue for her screen and for each wait that isn't over, in the m
         reasons = waits.filter(wait => wait.on == other).map(wait => wait.reason)
         if reasons.is_empty() { continue }
         if reasons.has(:screen) or not model_is_over(actions, is_after, at, other) {
-          cue = model_cue(action, reasons)
-          earlier = model_fits(plan, at, cue).filter(alike => alike < other)
-          is_plain = earlier.all(alike => model_is_over(actions, is_after, at, alike))
-          expected.push(
-            if is_plain { cue } else { "{cue} for the {model_ordinal(earlier.size + 1)} time" }
-          )
+          expected.push(model_counted(plan, is_after, at, other, model_cue(action, reasons)))
         }
       }
 
-      expect cues_on_sheet(plan, at, picture).sorted() == expected.sorted()
+      (cues, waited_for) = (cues_on_sheet(plan, at, picture), waits.map(wait => wait.on))
+      expect cues.first_items(expected.size).sorted() == expected.sorted()
+
+      needed = follows[at].filter(leader => {
+        others = waited_for + follows[at].filter(other => other != leader)
+        not others.any(other => other == leader or is_linked[other][leader])
+      })
+
+      expect cues[expected.size..] == needed.map(leader => {
+        model_counted(plan, is_after, at, leader, model_leave_cue(plan.play, leader))
+      })
     }
   }
 }
@@ -301,8 +326,9 @@ test "a child who goes by the words of her cues has seen all that she has to wai
     is_after = model_order(plan.actions())
     for at, row in is_after {
       picture = plan.schedule.pictures[at] else continue
-      seen =
-        cues_on_sheet(plan, at, picture).filter_map(cue => taken_to_mean(plan, is_after, at, cue))
+      seen = cues_on_sheet(plan, at, picture)
+        .filter(cue => not cue.contains(" to leave "))
+        .filter_map(cue => taken_to_mean(plan, is_after, at, cue))
       for other in plan.play.script.positions().filter(other => row[other]) {
         expect model_is_over(plan.actions(), is_after, at, other)
           or seen.any(signal => signal == other or is_after[signal][other])
@@ -311,14 +337,50 @@ test "a child who goes by the words of her cues has seen all that she has to wai
   }
 }
 
+test "children who go by their sheets all finish, and none starts before a move that she follows" (
+  changes: List<Edit>,
+  seed: u64,
+) {
+  var rng = random.new(seed)
+  for plan in plain_and_crowded(changes) {
+    (actions, is_after) = (plan.actions(), model_order(plan.actions()))
+    follows = model_follows(plan.play).0
+    var to_do = List<(Size, List<Size>)>(), has_started = List.filled(actions.size, false)
+    for at, action in actions {
+      picture = plan.schedule.pictures[at] else continue
+      her_jobs = plan.play.script.positions()
+        .filter(job => job < at and actions[job].involves(action.player))
+
+      // She can see a screener who's already standing there.
+      signals = cues_on_sheet(plan, at, picture)
+        .filter(cue => not cue.contains("set your screen"))
+        .filter_map(cue => taken_to_mean(plan, is_after, at, cue))
+      screens = plan.play.script.positions().filter(other => actions[other].screened_run() == at)
+      to_do.push((at, her_jobs + signals + screens))
+    }
+
+    while not to_do.is_empty() {
+      rng.shuffle(edit to_do)
+      ready = to_do.find_where(((_, signals)) => signals.all(other => has_started[other]))
+      (at, _) = to_do.remove(ready else panic("the children are all waiting for one another"))
+      expect follows[at].all(leader => has_started[leader])
+      has_started[at] = true
+    }
+  }
+}
+
 test "a child who has the ball is never told to wait for a pass or a dribble" (
   changes: List<Edit>,
 ) {
-  plan = plan_after(changes)
-  for at, action in plan.actions() {
-    if plan.schedule.pictures[at] is some(picture) and plan.holder_at(picture) == action.player {
-      cues = cues_on_sheet(plan, at, picture)
-      expect not cues.any(cue => cue.contains("to pass") or cue.contains("to dribble"))
+  for plan in plain_and_crowded(changes) {
+    is_after = model_order(plan.actions())
+    for at, action in plan.actions() {
+      if plan.schedule.pictures[at] is some(picture) and plan.holder_at(picture) == action.player {
+        cues = cues_on_sheet(plan, at, picture)
+        expect not cues.any(cue => cue.contains("to pass") or cue.contains("to dribble"))
+        meant = cues.filter_map(cue => taken_to_mean(plan, is_after, at, cue))
+        expect not meant.any(other => plan.actions()[other].uses_ball())
+      }
     }
   }
 }
@@ -326,7 +388,7 @@ test "a child who has the ball is never told to wait for a pass or a dribble" (
 test "a flipped play has the same pictures and risks, and sheets for the other side" (
   changes: List<Edit>,
 ) {
-  plan = plan_after(changes)
+  plan = plain_and_crowded(changes)[each(0..3)]
   flipped = Plan.of(plan.play.flipped())
   expect flipped.schedule.pictures == plan.schedule.pictures
   expect flipped.is_crowded == plan.is_crowded

@@ -134,6 +134,9 @@ fn ignoring_room(plan: Plan, player: Player) -> List<Text> {
   paragraphs(plan, player).map(step => {
     text = if step.starts_with("#") { step.cut(' ').1 else "" } else { step }
     text.replace(" Careful: a teammate is near.", "")
+      .split_text(". ")
+      .filter(sentence => not sentence.contains(" to leave "))
+      .join(". ")
   })
 }
 

@@ -463,6 +463,47 @@ test "a move doesn't follow one that's in no picture" {
   expect not screen_after(keys).contains("Follows")
 }
 
+test "a child who fills a spot is told to wait for it to empty" {
+  keys = each(fill_all, rotation)
+  expect steps_after(keys, 3)
+    == ["#2 Wait for 1 to leave the top of the key. Cut to the top of the key."]
+  expect steps_after(keys, 5) == ["#2 Wait for 3 to leave the left wing. Cut to the left wing."]
+  expect steps_after("{keys}f", 5)
+    == ["#2 Wait for 3 to leave the right wing. Cut to the right wing."]
+  expect steps_after(fill_all, 1).last()
+    == "#3 Wait for 5 to leave the left corner. Cut to the left corner."
+  expect steps_after(rotation, 1).last() == "#2 Cut to the left corner."
+}
+
+test "the cue names the place that's left, and there's none from two squares away" {
+  expect steps_after("2HHhKkkc3LLlKkkc2LLc", 3)
+    == ["#2 Wait for 2 to leave the basket. Cut to the basket."]
+  expect steps_after("4hhhcHc2Kkkc", 2)
+    == ["#2 Wait for 4 to leave the right short corner. Cut to the right corner."]
+  expect steps_after("3LlllJcp21KKkkc", 3) == ["#1 Cut to the top of the key."]
+}
+
+test "cues for following are in the order of the teammates' numbers" {
+  expect steps_after(hand_off_and_fill, 4) == [
+    "#3 Wait for 1 to leave the right wing. Wait for 2 to leave the right wing. Cut to the right wing.",
+  ]
+}
+
+test "a follow has no cue if her other waits and follows already keep her from starting first" {
+  keys = "{fill}3HHhKc5LLlllJJjjjc"
+  expect screen_after(keys).contains("Follows B: 1 leaves")
+    and screen_after(keys).contains("Follows D: 3 leaves")
+  expect steps_after(keys, 5)
+    == ["#3 Wait for 3 to leave the top of the key. Cut to the top of the key."]
+  expect steps_after("{fill}w{down}\r", 3)
+    == ["#3 Wait for 1 to cut to the basket. Cut to the top of the key."]
+}
+
+test "a move that she has only followed isn't over, so the next from that spot is counted" {
+  expect steps_after("{fill}3HHhKc1JJjjc1KKkkc3LLlJc", 3).last()
+    == "#4 Wait for 1 to leave the top of the key for the 2nd time. Cut to the top of the key."
+}
+
 test "players and the play can be named, and the sheets use the names" {
   screen = screen_after("tQuick cut\r2n Zoë \r1nAva\rp2\t\t1")
   expect screen.contains("Quick cut")

@@ -12,8 +12,8 @@ proof fn count_is_right(
   require at < plan.schedule.waits.size, plan.schedule.waits[at].has(wait)
   require sights.size == plan.play.script.actions.size, is_over.size == sights.size
   require every other in 0..sights.size {
-    sight_of(plan.play.script.actions[other], player) returns _
-      and sights[other] == sight_of(plan.play.script.actions[other], player)
+    sight_of(plan.play, other, player) returns _
+      and sights[other] == sight_of(plan.play, other, player)
       and is_over[other] == is_behind(plan, player, at, other)
   }
 
