@@ -12,14 +12,29 @@ pub fn with_follows(play: Play, waits: [List<Wait>], pictures: [Picture?]) -> Li
 
   // This goes up the list so that when players rotate, the first listed leads.
   for at in reverse 0..waits.size {
-    follows = players
-      .filter_map(teammate => move_that_makes_room(play, at, teammate))
-      .filter(on => pictures[on] is not none and not is_linked_to(links, on, at))
-      .map(on => Wait { on, reason: :following })
+    follows = follows_of(play, links, pictures, at)
     links[at].append(follows)
   }
 
   links
+}
+
+fn follows_of(play: Play, links: [List<Wait>], pictures: [Picture?], at: Size) -> List<Wait> {
+  // The searches share their marks until one comes back to this action.
+  var follows = List<Wait>(), is_reached = List.filled(links.size, false)
+  for teammate in players {
+    on = move_that_makes_room(play, at, teammate) else continue
+    if pictures[on] is none { continue }
+
+    mark_chains(edit is_reached, links, on)
+    if is_reached[at] {
+      is_reached = List.filled(links.size, false)
+    } else {
+      follows.push(Wait { on, reason: :following })
+    }
+  }
+
+  follows
 }
 
 // The move by which a teammate leaves the last of her places so far that clashes with this action's
@@ -42,11 +57,4 @@ fn move_that_makes_room(play: Play, at: Size, teammate: Player) -> Size? {
   }
 
   none
-}
-
-// Whether one action waits for another or follows it, directly or through others.
-fn is_linked_to(links: [List<Wait>], from: Size, to: Size) -> Bool {
-  var is_reached = List.filled(links.size, false)
-  mark_chains(edit is_reached, links, from)
-  is_reached[to]
 }

@@ -114,20 +114,21 @@ pub fn mark_chains(edit is_marked: List<Bool>, waits: [List<Wait>], from: Size) 
     is_marked[other] == ((old is_marked)[other] or leads_to(waits, from, other))
   }
 
+  if is_marked[from] {
+    proof all_are_marked(waits, is_marked, from)
+    return
+  }
+
+  is_marked[from] = true
   var pending: List<Size> = [from]
   while pending.pop() is some(at) {
-    invariant is_marked.size == waits.size and (is_marked[from] or pending.has(from))
-
-    invariant every other in 0..waits.size {
-      every wait in waits[other] {
-        if is_marked[other] { is_marked[wait.on] or pending.has(wait.on) }
+    proof leads_on(waits, from, at)
+    for wait in waits[at] {
+      if not is_marked[wait.on] {
+        is_marked[wait.on] = true
+        pending.push(wait.on)
       }
     }
-
-    if is_marked[at] { continue }
-    is_marked[at] = true
-    proof leads_on(waits, from, at)
-    pending.extend(waits[at].map(wait => wait.on))
   }
 
   proof all_are_marked(waits, is_marked, from)

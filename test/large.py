@@ -66,3 +66,4 @@ with open("sheets/long-player-1.txt", encoding="utf-8") as file:
 
 # She has one of each action, and one catch, in every five rounds.
 assert len(steps) == ROUNDS, len(steps)
+assert any(" to leave " in step for step in steps)
