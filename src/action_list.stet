@@ -27,7 +27,14 @@ pub fn show(plan: Plan, selected: Size?) {
   })
 
   ui.separator()
-  ui.column(height: :fixed(detail_rows), () => details(plan, at))
+
+  // The details take rows from the list only if a move's follows or its warning wouldn't fit.
+  extra_rows = plan.schedule.links[at].count(link => link.reason is :following)
+    + if plan.is_crowded[at] { 1 } else { 0 }
+  ui.row(height: :at_most(detail_rows + extra_rows), () => {
+    ui.column(width: :fixed(0), height: :fixed(detail_rows), () => {})
+    ui.column(width: :fill, () => details(plan, at))
+  })
 }
 
 fn list_row(plan: Plan, at: Size, is_selected: Bool) {

@@ -450,6 +450,15 @@ test "a hand-off is marked, and whoever fills the spot follows both players" {
   expect screen.contains("Follows D: 1 leaves") and screen.contains("Follows C: 2 leaves")
 }
 
+test "a move with many waits still shows what it follows, and its warning" {
+  // 4 waits for all of the other four actions, and 3 gets to the wing before her.
+  waits = "w\rw{down}\rw{down}{down}\rw{down}{down}{down}\r"
+  screen = screen_after("{hand_off_and_fill}{waits}3LLLLllc[")
+  for text in ["Too near a teammate!", "After A: you", "After D: you", "Follows C: 2 leaves"] {
+    expect screen.contains(text)
+  }
+}
+
 test "a move doesn't follow one that waits for it, and is marked instead" {
   keys = "{fill}[w{down}\r"
   expect pictures_after(keys) == [1, 2, 1] and marked_after(keys) == ["C"]
