@@ -116,3 +116,96 @@ pub proof fn no_way_back(waits: [List<Wait>], is_marked: [Bool], at: Int) {
 
   all_are_marked(waits, is_marked.with_item_at(at, true), at)
 }
+
+// If each wait of one graph is a chain in another, so is each of its chains.
+pub proof fn chains_carry_over(a: [List<Wait>], b: [List<Wait>], from: Int, to: Int) {
+  require are_chains_of(a, b), leads_to(a, from, to)
+  claim leads_to(b, from, to)
+
+  prove every hops: Hops {
+    if leads_within(a, from, to, hops.count) { leads_to(b, from, to) }
+  } by {
+    short_chains_carry_over(a, b, from, to, hops.count)
+  }
+}
+
+pub spec fn are_chains_of(a: [List<Wait>], b: [List<Wait>]) -> Bool {
+  every at in 0..a.size {
+    every wait in a[at] { leads_to(b, at, wait.on) }
+  }
+}
+
+proof fn short_chains_carry_over(a: [List<Wait>], b: [List<Wait>], from: Int, to: Int, hops: Int) {
+  require are_chains_of(a, b), leads_within(a, from, to, hops)
+  claim leads_to(b, from, to)
+  decreases hops
+
+  leads_to_itself(b, from)
+  if hops > 0 {
+    prove every via in 0..a.size {
+      if names(a[via], to) and leads_within(a, from, via, hops - 1) { leads_to(b, from, to) }
+    } by {
+      short_chains_carry_over(a, b, from, via, hops - 1)
+      chains_join(b, from, via, to)
+    }
+  }
+}
+
+pub proof fn one_hop_leads(waits: [List<Wait>], at: Int, other: Int) {
+  require 0 <= at < waits.size, names(waits[at], other)
+  claim leads_to(waits, at, other)
+
+  leads_to_itself(waits, at)
+  leads_on(waits, at, at)
+}
+
+// A graph that has all of another's waits has its chains too.
+pub proof fn more_waits_keep_chains(a: [List<Wait>], b: [List<Wait>], from: Int, to: Int) {
+  require a.size == b.size, leads_to(a, from, to)
+  require every at in 0..a.size {
+    every wait in a[at] { names(b[at], wait.on) }
+  }
+
+  claim leads_to(b, from, to)
+
+  prove every at in 0..a.size {
+    every wait in a[at] { leads_to(b, at, wait.on) }
+  } by {
+    one_hop_leads(b, at, wait.on)
+  }
+
+  chains_carry_over(a, b, from, to)
+}
+
+pub proof fn has_first_hop(waits: [List<Wait>], from: Int, to: Int) {
+  require 0 <= from < waits.size, from != to, leads_to(waits, from, to)
+  claim any wait in waits[from] { leads_to(waits, wait.on, to) }
+
+  prove every hops: Hops {
+    if leads_within(waits, from, to, hops.count) {
+      any wait in waits[from] { leads_to(waits, wait.on, to) }
+    }
+  } by {
+    short_chain_has_first_hop(waits, from, to, hops.count)
+  }
+}
+
+proof fn short_chain_has_first_hop(waits: [List<Wait>], from: Int, to: Int, hops: Int) {
+  require 0 <= from < waits.size, from != to, leads_within(waits, from, to, hops)
+  claim any wait in waits[from] { leads_to(waits, wait.on, to) }
+  decreases hops
+
+  leads_to_itself(waits, to)
+  prove every via in 0..waits.size {
+    if via != from and names(waits[via], to) and leads_within(waits, from, via, hops - 1) {
+      any wait in waits[from] { leads_to(waits, wait.on, to) }
+    }
+  } by {
+    short_chain_has_first_hop(waits, from, via, hops - 1)
+    prove every wait in waits[from] {
+      if leads_to(waits, wait.on, via) { leads_to(waits, wait.on, to) }
+    } by {
+      leads_on(waits, wait.on, via)
+    }
+  }
+}

@@ -4,6 +4,7 @@ import ./chains { Hops }
 import ./plan { Plan }
 import ./rules { comes_before, depends_on, depends_within, is_prompt, keeps_waits, must_wait }
 import ./schedule { Picture }
+import ./waits { Wait }
 
 // An action is left out of the pictures just if it's highlighted, or waits on one that is.
 pub proof fn only_a_circle_holds_an_action_up(plan: Plan, at: Size) {
@@ -25,7 +26,14 @@ pub proof fn only_a_circle_holds_an_action_up(plan: Plan, at: Size) {
   }
 
   if pictures[at] is none {
-    walk_meets_a_circle(actions, pictures, at, at, List.filled(actions.size, false))
+    walk_meets_a_circle(
+      actions,
+      plan.schedule.links,
+      pictures,
+      at,
+      at,
+      List.filled(actions.size, false),
+    )
   }
 }
 
@@ -64,12 +72,13 @@ proof fn dependence_is_kept(
 // Each action that's left out waits for another, so a walk along those comes to one a second time.
 proof fn walk_meets_a_circle(
   actions: [Action],
+  links: [List<Wait>],
   pictures: [Picture?],
   from: Int,
   at: Int,
   is_passed: [Bool],
 ) {
-  require is_prompt(actions, pictures),
+  require is_prompt(actions, links, pictures),
     pictures.size == actions.size,
     is_passed.size == actions.size
   require 0 <= at < actions.size, pictures[at] is none, from == at or depends_on(actions, from, at)
@@ -97,7 +106,7 @@ proof fn walk_meets_a_circle(
         dependence_goes_on(actions, other, at, next)
       }
 
-      walk_meets_a_circle(actions, pictures, from, next, is_passed.with_item_at(at, true))
+      walk_meets_a_circle(actions, links, pictures, from, next, is_passed.with_item_at(at, true))
     }
   }
 }

@@ -1,4 +1,6 @@
 // The half court, as a grid of two-foot squares, seen with the basket at the top.
+import ./follow_rules { clash }
+
 part proofs/court
 
 pub const half_width = 12
@@ -45,6 +47,8 @@ pub data Place { spot: Spot, is_screen: Bool = false }
 
 // Whether two teammates would be in each other's way. A screen is meant to be right beside one.
 pub fn Place.clashes_with(self, other: Place) -> Bool {
+  claim result == clash(self, other)
+
   apart = max((@spot.x - other.spot.x).abs(), (@spot.y - other.spot.y).abs())
   apart <= if @is_screen or other.is_screen { 0 } else { 1 }
 }

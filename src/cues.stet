@@ -1,6 +1,10 @@
 // Chooses which of a child's waits her sheet has to tell her about, and which need a count.
-import ./action { Action }
-import ./chains { leads_on, leads_to }
+import ./chains {
+  chains_join, has_first_hop, is_closed, leads_on, leads_to, more_waits_keep_chains, one_hop_leads,
+}
+import ./dependence { wait_is_a_chain }
+import ./follow_promises { nobody_waits_in_a_circle }
+import ./follow_rules { follows }
 import ./plan { Plan }
 import ./play { Play }
 import ./rules { share_player, takes_part }
@@ -24,24 +28,28 @@ pub fn cues_for(plan: Plan, player: Player) -> List<List<Cue>> {
 
   waits = plan.schedule.waits
   sights = List.filled_by(waits.size, at => sight_of(plan.play, at, player))
+  needed_follows = choose_follows(plan, player)
   var cues = List<List<Cue>>(), is_over = List.filled(waits.size, false)
-  var has_started = List.filled(waits.size, false)
   for at, action in plan.actions() {
     invariant every other in 0..waits.size { is_over[other] == is_behind(plan, player, at, other) }
+    invariant cues.size == at and every job in 0..at {
+      if plan.play.script.actions[job].player == player { are_cues(plan, player, job, cues[job]) }
+    }
 
-    var chosen = List<Wait>()
+    var its_cues = List<Cue>()
     if action.player == player {
-      chosen =
-        choose(waits[at], is_over) + choose_follows(edit has_started, plan.schedule.links, at)
+      chosen = choose(waits[at], is_over) + needed_follows[at]
+      its_cues = chosen.map(wait => Cue { wait, count: count_for(wait, sights, is_over) })
+      prove every wait in chosen {
+        is_counted_right(plan, player, at, wait, count_for(wait, sights, is_over))
+      } by {
+        count_is_right(plan, player, at, wait, sights, is_over)
+      }
+
+      proof cues_are_right(plan, at, choose(waits[at], is_over), needed_follows[at], its_cues)
     }
 
-    prove every wait in chosen {
-      is_counted_right(plan, player, at, wait, count_for(wait, sights, is_over))
-    } by {
-      count_is_right(plan, player, at, wait, sights, is_over)
-    }
-
-    cues.push(chosen.map(wait => Cue { wait, count: count_for(wait, sights, is_over) }))
+    cues.push(its_cues)
     if action.involves(player) { mark_chains(edit is_over, waits, at) }
   }
 
@@ -66,18 +74,71 @@ fn choose(waits: [Wait], is_over: [Bool]) -> List<Wait> {
   cues
 }
 
-// The moves that a step follows, apart from those that its other waits and follows already keep it
-// from starting before. Those get marked, and the marks hold for her later steps too.
-fn choose_follows(edit has_started: List<Bool>, links: [List<Wait>], at: Size) -> List<Wait> {
-  for link in links[at] {
+// For each of her own actions, the moves that it follows, apart from those that its other waits and
+// follows already keep it from starting before.
+fn choose_follows(plan: Plan, player: Player) -> List<List<Wait>> {
+  claim result.size == plan.play.script.actions.size
+  claim every at in 0..result.size {
+    if plan.play.script.actions[at].player == player { are_needed(plan, at, result[at]) }
+  }
+
+  // What has started before one of her steps has started before her later ones too.
+  links = plan.schedule.links
+  var chosen = List<List<Wait>>(), has_started = List.filled(links.size, false)
+  for at, action in plan.actions() {
+    invariant is_closed(links, has_started) and chosen.size == at
+    invariant every other in 0..links.size {
+      has_started[other] == is_marked_by(plan, player, at, other)
+    }
+
+    invariant every job in 0..at {
+      if plan.play.script.actions[job].player == player { are_needed(plan, job, chosen[job]) }
+    }
+
+    var needed = List<Wait>()
+    if action.player == player {
+      mark_started(edit has_started, links, at)
+      needed = links[at].filter(link => link.reason is :following and not has_started[link.on])
+      proof marks_decide(plan, at, has_started, needed)
+    }
+
+    chosen.push(needed)
+  }
+
+  chosen
+}
+
+// Marks what an action waits for, and all that's further back along its waits and follows.
+fn mark_started(edit has_started: List<Bool>, links: [List<Wait>], at: Size) {
+  proved require is_closed(links, has_started), at < links.size
+  claim is_closed(links, has_started)
+  claim every other in 0..links.size {
+    has_started[other] == ((old has_started)[other] or is_further_back(links, links[at], other))
+  }
+
+  for index, link in links[at] {
+    invariant is_closed(links, has_started)
+    invariant every other in 0..links.size {
+      has_started[other]
+        == ((old has_started)[other] or is_further_back(links, links[at][..index], other))
+    }
+
     if link.reason is :following {
-      for next in links[link.on] { mark_chains(edit has_started, links, next.on) }
+      spec before = has_started
+      for next_index, next in links[link.on] {
+        invariant is_closed(links, has_started)
+        invariant every other in 0..links.size {
+          has_started[other]
+            == (before[other]
+              or any done in 0..next_index { leads_to(links, links[link.on][done].on, other) })
+        }
+
+        mark_chains(edit has_started, links, next.on)
+      }
     } else {
       mark_chains(edit has_started, links, link.on)
     }
   }
-
-  links[at].filter(link => link.reason is :following and not has_started[link.on])
 }
 
 // All that a cue's words can say about an action.
@@ -127,29 +188,46 @@ fn count_for(wait: Wait, sights: [Sight], is_over: [Bool]) -> Int? {
   earlier.count(other => reads_alike(meant, other, wait.reason)) + 1
 }
 
-// The cues leave out only what's behind her, and have nothing that is, apart from her screen.
+// The cues leave out only a wait that's behind her or a follow that's implied, and have neither,
+// apart from her screen.
 pub spec fn are_cues(plan: Plan, player: Player, at: Int, cues: [Cue]) -> Bool {
   0 <= at < plan.schedule.waits.size
     and (every wait in plan.schedule.waits[at] {
-      (any cue in cues { cue.wait.on == wait.on }) or is_behind(plan, player, at, wait.on)
+      (any cue in cues { cue.wait.on == wait.on and cue.wait.reason is not :following })
+        or is_behind(plan, player, at, wait.on)
+    })
+    and (every link in plan.schedule.links[at] {
+      if link.reason is :following {
+        (any cue in cues { cue.wait == link }) or is_implied(plan.schedule.links, at, link.on)
+      }
     })
     and (every cue in cues {
-      plan.schedule.waits[at].has(cue.wait)
+      plan.schedule.links[at].has(cue.wait)
         and (cue.wait.reason is :screen or not is_behind(plan, player, at, cue.wait.on))
+        and (if cue.wait.reason is :following {
+          not is_implied(plan.schedule.links, at, cue.wait.on)
+        })
         and is_counted_right(plan, player, at, cue.wait, cue.count)
     })
+}
+
+// Whether a step's other waits and follows, directly or through others, keep it from starting
+// before a move that it follows.
+pub spec fn is_implied(links: [List<Wait>], at: Int, leader: Int) -> Bool {
+  0 <= at < links.size and any link in links[at] {
+    (link.reason is not :following or link.on != leader) and leads_to(links, link.on, leader)
+  }
 }
 
 // It has a count just if its words fit an earlier action that isn't behind her. Those that are
 // behind her are counted too.
 spec fn is_counted_right(plan: Plan, player: Player, at: Int, wait: Wait, count: Int?) -> Bool {
-  actions = plan.play.script.actions
   is_unclear = any other in 0..wait.on {
-    fits(actions, player, wait, other) and not is_behind(plan, player, at, other)
+    fits(plan.play, player, wait, other) and not is_behind(plan, player, at, other)
   }
 
   if count is some(number) {
-    is_unclear and number == fitting_before(actions, player, wait, wait.on) + 1
+    is_unclear and number == fitting_before(plan.play, player, wait, wait.on) + 1
   } else {
     not is_unclear
   }

@@ -83,6 +83,18 @@ proof fn dependence_is_found(
   }
 }
 
+pub proof fn wait_is_a_chain(actions: [Action], waits: [List<Wait>], at: Int, other: Int) {
+  require are_all_waits(actions, waits), must_wait(actions, at, other)
+  claim leads_to(waits, at, other)
+
+  wait_is_found(actions, waits, at, other)
+  prove every last in 0..waits.size {
+    if leads_to(waits, at, last) and names(waits[last], other) { leads_to(waits, at, other) }
+  } by {
+    leads_on(waits, at, last)
+  }
+}
+
 proof fn wait_is_found(actions: [Action], waits: [List<Wait>], at: Int, other: Int) {
   require are_all_waits(actions, waits), must_wait(actions, at, other)
   claim leads_away_to(waits, at, other)

@@ -1,13 +1,18 @@
 // What a flip changes, and what it must leave alone. These are only proofs.
 import ./action { Action, Screen }
-import ./chains { Hops }
+import ./chains {
+  Hops, are_chains_of, chains_carry_over, leads_to, more_waits_keep_chains, one_hop_leads,
+}
 import ./court { Spot, can_reach }
+import ./dependence { wait_is_a_chain }
+import ./follow_promises { each_action_is_as_early_as_it_can_be, following_leaves_nothing_out }
+import ./follow_rules { follows, her_place, is_in_the_way, makes_room, settled_below }
 import ./places { is_near_a_defender, place_after }
 import ./plan { Plan }
 import ./play { Play }
-import ./rules { depends_within, is_prompt, keeps_waits, must_wait }
-import ./schedule { Picture }
+import ./rules { depends_within, must_wait }
 import ./team { Player }
+import ./waits { Wait }
 
 // The second spot is as far to the right as the first is to the left, and as far from the baseline.
 spec fn is_opposite(a: Spot, b: Spot) -> Bool { a.x + b.x == 0 and a.y == b.y }
@@ -96,28 +101,99 @@ spec fn have_same_waits(a: [Action], b: [Action]) -> Bool {
 pub proof fn a_flip_keeps_the_pictures(a: Plan, b: Plan) {
   require is_mirror(a.play, b.play)
   claim a.schedule.pictures == b.schedule.pictures
+  claim have_same_follows(a.schedule.links, b.schedule.links, 0)
 
-  (actions, first, second) = (a.play.script.actions, a.schedule.pictures, b.schedule.pictures)
-  waits_are_the_same(actions, b.play.script.actions)
-  prove every at in 0..actions.size { first[at] == second[at] } by {
-    if first[at] is some(picture) { pictures_agree(actions, first, second, picture) }
-    if second[at] is some(picture) { pictures_agree(actions, first, second, picture) }
+  (first, second) = (a.schedule.pictures, b.schedule.pictures)
+  waits_are_the_same(a.play.script.actions, b.play.script.actions)
+  prove every at in 0..first.size { (first[at] is none) == (second[at] is none) } by {
+    if first[at] is not none { following_leaves_nothing_out(b, first, at) }
+    if second[at] is not none { following_leaves_nothing_out(a, second, at) }
+  }
+
+  follows_agree(a, b, 0)
+  prove every at in 0..first.size { first[at] == second[at] } by {
+    if first[at] is not none {
+      each_action_is_as_early_as_it_can_be(b, first, at)
+      each_action_is_as_early_as_it_can_be(a, second, at)
+    }
   }
 }
 
-// Only one schedule keeps a list's waits and is prompt.
-proof fn pictures_agree(actions: [Action], first: [Picture?], second: [Picture?], last: Int) {
-  require keeps_waits(actions, first), is_prompt(actions, first)
-  require keeps_waits(actions, second), is_prompt(actions, second)
-  claim every at in 0..actions.size {
-    if (first[at] is some(its) and its <= last) or (second[at] is some(its) and its <= last) {
-      first[at] == second[at]
-    }
+spec fn have_same_follows(a: [List<Wait>], b: [List<Wait>], from: Int) -> Bool {
+  a.size == b.size and every at in from..a.size {
+    every other in 0..a.size { follows(a, at, other) == follows(b, at, other) }
+  }
+}
+
+proof fn follows_agree(a: Plan, b: Plan, at: Int) {
+  require is_mirror(a.play, b.play), 0 <= at
+  require have_same_waits(a.play.script.actions, b.play.script.actions)
+  require every other in 0..a.schedule.pictures.size {
+    (a.schedule.pictures[other] is none) == (b.schedule.pictures[other] is none)
   }
 
-  decreases last
+  claim have_same_follows(a.schedule.links, b.schedule.links, at)
+  decreases a.schedule.links.size - at
 
-  if last > 0 { pictures_agree(actions, first, second, last - 1) }
+  if at < a.schedule.links.size {
+    follows_agree(a, b, at + 1)
+    first = settled_below(a.schedule.waits, a.schedule.links, at)
+    second = settled_below(b.schedule.waits, b.schedule.links, at)
+    settled_chains_agree(a, b, at)
+    settled_chains_agree(b, a, at)
+    prove every other in 0..a.schedule.links.size {
+      follows(a.schedule.links, at, other) == follows(b.schedule.links, at, other)
+    } by {
+      room_is_the_same(a.play, b.play, at, other)
+      if leads_to(first, other, at) { chains_carry_over(first, second, other, at) }
+      if leads_to(second, other, at) { chains_carry_over(second, first, other, at) }
+    }
+  }
+}
+
+proof fn settled_chains_agree(a: Plan, b: Plan, at: Int) {
+  require have_same_waits(a.play.script.actions, b.play.script.actions)
+  require 0 <= at < a.schedule.links.size
+  require have_same_follows(a.schedule.links, b.schedule.links, at + 1)
+  claim are_chains_of(
+    settled_below(a.schedule.waits, a.schedule.links, at),
+    settled_below(b.schedule.waits, b.schedule.links, at),
+  )
+
+  first = settled_below(a.schedule.waits, a.schedule.links, at)
+  second = settled_below(b.schedule.waits, b.schedule.links, at)
+  prove every from in 0..first.size {
+    every link in first[from] { leads_to(second, from, link.on) }
+  } by {
+    if link.reason is :following {
+      prove from > at and follows(a.schedule.links, from, link.on)
+      prove follows(b.schedule.links, from, link.on)
+      one_hop_leads(second, from, link.on)
+    } else {
+      prove must_wait(a.play.script.actions, from, link.on)
+      wait_is_a_chain(b.play.script.actions, b.schedule.waits, from, link.on)
+      more_waits_keep_chains(b.schedule.waits, second, from, link.on)
+    }
+  }
+}
+
+proof fn room_is_the_same(a: Play, b: Play, at: Int, other: Int) {
+  require is_mirror(a, b), 0 <= other < a.script.actions.size
+  claim makes_room(a, at, other) == makes_room(b, at, other)
+
+  teammate = a.script.actions[other].player
+  prove every arrival in -1..max(at, other + 1) {
+    is_in_the_way(a, at, teammate, arrival) == is_in_the_way(b, at, teammate, arrival)
+      and (her_place(a, teammate, arrival) is none) == (her_place(b, teammate, arrival) is none)
+  } by {
+    clashes_are_the_same(a, b, at, teammate, arrival)
+  }
+}
+
+proof fn clashes_are_the_same(a: Play, b: Play, at: Int, teammate: Player, arrival: Int) {
+  require is_mirror(a, b)
+  claim is_in_the_way(a, at, teammate, arrival) == is_in_the_way(b, at, teammate, arrival)
+  claim (her_place(a, teammate, arrival) is none) == (her_place(b, teammate, arrival) is none)
 }
 
 pub proof fn a_flip_keeps_the_circles(a: Plan, b: Plan) {

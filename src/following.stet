@@ -1,28 +1,70 @@
 // Works out which moves follow which, so that a spot is filled only as it empties.
+import ./chains { Hops, chains_join, is_closed, leads_on, leads_to, leads_to_itself, leads_within }
 import ./court { Place }
+import ./follow_rules {
+  are_follows, are_links, follows, follows_make_no_circle, has_follow, her_place, is_in_the_way,
+  makes_room, may_follow, settled_below,
+}
 import ./play { Play }
 import ./schedule { Picture }
 import ./team { Player, players }
-import ./waits { Wait, mark_chains }
+import ./waits { Wait, are_in_range, mark_chains, names }
+
+part proofs/following
 
 // Adds to each action's waits the moves that it follows, in the order of the teammates' numbers.
 // `pictures` only has to say which actions are in one.
 pub fn with_follows(play: Play, waits: [List<Wait>], pictures: [Picture?]) -> List<List<Wait>> {
+  proved require waits.size == play.script.actions.size, pictures.size == waits.size
+  proved require are_links(waits, waits)
+  claim are_links(waits, result) and are_follows(play, waits, result, pictures)
+  claim follows_make_no_circle(result)
+
   var links = copy waits
 
   // This goes up the list so that when players rotate, the first listed leads.
   for at in reverse 0..waits.size {
-    follows = follows_of(play, links, pictures, at)
-    links[at].append(follows)
+    invariant are_links(waits, links) and follows_make_no_circle(links)
+    invariant every earlier in 0..at { links[earlier] == waits[earlier] }
+    invariant every later in at..links.size {
+      every other in 0..links.size {
+        follows(links, later, other)
+          == may_follow(play, pictures, settled_below(waits, links, later), later, other)
+      }
+    }
+
+    spec before = links
+    its_follows = follows_of(play, links, pictures, at)
+    links[at].append(its_follows)
+    proof no_circle_is_added(before, links, at)
+    prove settled_below(waits, links, at) == before
+    prove every later in at + 1..links.size {
+      settled_below(waits, links, later) == settled_below(waits, before, later)
+    }
   }
 
   links
 }
 
 fn follows_of(play: Play, links: [List<Wait>], pictures: [Picture?], at: Size) -> List<Wait> {
+  proved require are_in_range(links), links.size == play.script.actions.size
+  proved require pictures.size == links.size, at < links.size
+  claim every link in result { link.reason is :following and link.on < links.size }
+  claim every other in 0..links.size {
+    has_follow(result, other) == may_follow(play, pictures, links, at, other)
+  }
+
   // The searches share their marks until one comes back to this action.
-  var follows = List<Wait>(), is_reached = List.filled(links.size, false)
-  for teammate in players {
+  var found = List<Wait>(), is_reached = List.filled(links.size, false)
+  for index, teammate in players {
+    invariant is_closed(links, is_reached) and not is_reached[at]
+    invariant every link in found { link.reason is :following and link.on < links.size }
+    invariant every other in 0..links.size {
+      has_follow(found, other)
+        == (play.script.actions[other].player <= index
+          and may_follow(play, pictures, links, at, other))
+    }
+
     on = move_that_makes_room(play, at, teammate) else continue
     if pictures[on] is none { continue }
 
@@ -30,16 +72,23 @@ fn follows_of(play: Play, links: [List<Wait>], pictures: [Picture?], at: Size) -
     if is_reached[at] {
       is_reached = List.filled(links.size, false)
     } else {
-      follows.push(Wait { on, reason: :following })
+      found.push(Wait { on, reason: :following })
     }
   }
 
-  follows
+  found
 }
 
 // The move by which a teammate leaves the last of her places so far that clashes with this action's
 // end.
 fn move_that_makes_room(play: Play, at: Size, teammate: Player) -> Size? {
+  require at < play.script.actions.size
+  claim if result is some(other) { other < play.script.actions.size }
+  claim every other in 0..play.script.actions.size {
+    (result == other)
+      == (play.script.actions[other].player == teammate and makes_room(play, at, other))
+  }
+
   actions = play.script.actions
   if teammate == actions[at].player { return none }
 

@@ -1,5 +1,7 @@
 // What a coach can rely on as she steps through the pictures. These are only proofs.
 import ./court { comes_near }
+import ./follow_promises { nobody_waits_in_a_circle, rank }
+import ./follow_rules { follows }
 import ./places { place_after, place_by, takes_her_to }
 import ./plan { Plan }
 import ./rules { comes_before, must_wait, takes_part }
@@ -21,13 +23,22 @@ proof fn earlier_pictures_are_used(plan: Plan, at: Int, picture: Picture) {
   require 0 <= at < plan.schedule.pictures.size
   require plan.schedule.pictures[at] is some(its) and picture <= its
   claim plan.schedule.pictures.has(picture)
-  decreases plan.schedule.pictures[at] else 0
+  decreases (plan.schedule.pictures[at] else 0, rank(plan.schedule.links, at))
 
   pictures = plan.schedule.pictures
   if pictures[at] is some(number) and picture < number {
     prove every other in 0..pictures.size {
       if pictures[other] is some(before) and before + 1 == number { pictures.has(picture) }
     } by {
+      earlier_pictures_are_used(plan, other, picture)
+    }
+
+    prove every other in 0..pictures.size {
+      if follows(plan.schedule.links, at, other) and pictures[other] == number {
+        pictures.has(picture)
+      }
+    } by {
+      nobody_waits_in_a_circle(plan, at, other)
       earlier_pictures_are_used(plan, other, picture)
     }
   }

@@ -1,6 +1,7 @@
 // A play together with its schedule.
 import ./action { Action }
 import ./crowding { find_crowded }
+import ./follow_rules { are_follows, are_links, follows_make_no_circle, keeps_follows }
 import ./places { place_by }
 import ./play { Play }
 import ./rules { is_caught_by, is_last_catch, is_prompt, keeps_waits, marks_the_circles }
@@ -17,7 +18,10 @@ pub type Plan {
 }
   claim are_all_waits(@play.script.actions, @schedule.waits)
   claim keeps_waits(@play.script.actions, @schedule.pictures)
-  claim is_prompt(@play.script.actions, @schedule.pictures)
+  claim are_links(@schedule.waits, @schedule.links) and follows_make_no_circle(@schedule.links)
+  claim are_follows(@play, @schedule.waits, @schedule.links, @schedule.pictures)
+  claim keeps_follows(@schedule.links, @schedule.pictures)
+  claim is_prompt(@play.script.actions, @schedule.links, @schedule.pictures)
   claim marks_the_circles(@play.script.actions, @schedule.is_in_circle)
 
 pub fn Plan.of(play: Play) -> Plan {

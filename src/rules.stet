@@ -1,8 +1,10 @@
 // What a schedule has to satisfy. These definitions are only for claims, and are never built.
 import ./action { Action }
 import ./chains { Hops }
+import ./follow_rules { follows }
 import ./schedule { Picture }
 import ./team { Player }
+import ./waits { Wait }
 
 pub spec fn takes_part(action: Action, player: Player) -> Bool {
   action.player == player or (action.kind is :pass(to) and to == player)
@@ -82,11 +84,21 @@ pub spec fn is_held_by(pictures: [Picture?], at: Int, other: Int) -> Bool {
     }
 }
 
-// Every action is in the first picture, unless something that it must wait for holds it back.
-pub spec fn is_prompt(actions: [Action], pictures: [Picture?]) -> Bool {
+// Both actions are in one picture.
+pub spec fn is_level_with(pictures: [Picture?], at: Int, other: Int) -> Bool {
+  0 <= at < pictures.size
+    and 0 <= other < pictures.size
+    and pictures[at] is not none
+    and pictures[at] == pictures[other]
+}
+
+// Every action is in the first picture, unless something that it must wait for or that it follows
+// holds it back. Only a wait can keep it out of the pictures.
+pub spec fn is_prompt(actions: [Action], links: [List<Wait>], pictures: [Picture?]) -> Bool {
   every at in 0..pictures.size {
     pictures[at] == 1 or any other in 0..actions.size {
-      must_wait(actions, at, other) and is_held_by(pictures, at, other)
+      (must_wait(actions, at, other) and is_held_by(pictures, at, other))
+        or (follows(links, at, other) and is_level_with(pictures, at, other))
     }
   }
 }

@@ -2,13 +2,14 @@
 import ./action { Action }
 import ./circles { find_circles }
 import ./dependence { circles_are_the_same }
+import ./follow_rules { are_follows, are_links, follows_make_no_circle, keeps_follows }
 import ./following { with_follows }
 import ./play { Play }
 import ./rules {
   comes_before, is_held_by, is_prompt, is_screen_for, keeps_waits, marks_the_circles, moves_on,
   must_wait, share_player,
 }
-import ./waits { Wait, are_all_waits, has_turn_after, holds_screen, waits_of }
+import ./waits { Wait, are_all_waits, are_in_range, has_turn_after, holds_screen, waits_of }
 
 part proofs/schedule
 
@@ -27,7 +28,10 @@ pub type Schedule {
 pub fn Schedule.of(play: Play) -> Schedule {
   claim are_all_waits(play.script.actions, result.waits)
   claim keeps_waits(play.script.actions, result.pictures)
-  claim is_prompt(play.script.actions, result.pictures)
+  claim are_links(result.waits, result.links) and follows_make_no_circle(result.links)
+  claim are_follows(play, result.waits, result.links, result.pictures)
+  claim keeps_follows(result.links, result.pictures)
+  claim is_prompt(play.script.actions, result.links, result.pictures)
   claim marks_the_circles(play.script.actions, result.is_in_circle)
 
   script = play.script
@@ -35,6 +39,7 @@ pub fn Schedule.of(play: Play) -> Schedule {
   by_waits = number_pictures(waits)
   links = with_follows(play, waits, by_waits)
   pictures = put_off(by_waits, links)
+  proof links_are_kept(play, waits, links, by_waits, pictures)
   proof waits_are_kept(script.actions, waits, pictures)
   proof circles_are_the_same(script.actions, waits)
   Schedule { waits, links, pictures, is_in_circle: find_circles(waits) }
@@ -46,7 +51,7 @@ fn number_pictures(waits: [List<Wait>]) -> List<Picture?> {
     every wait in its_waits { wait.on < waits.size }
   }
 
-  claim follows(waits, result)
+  claim keeps_direct_waits(waits, result)
   claim every at in 0..waits.size {
     result[at] == 1 or any wait in waits[at] { is_held_by(result, at, wait.on) }
   }
@@ -80,11 +85,28 @@ fn number_pictures(waits: [List<Wait>]) -> List<Picture?> {
 // Puts actions in later pictures until each is after its waits, and none is before a move that it
 // follows. That ends because following makes no circle.
 fn put_off(by_waits: [Picture?], links: [List<Wait>]) -> List<Picture?> {
+  proved require are_in_range(links), are_not_late(links, by_waits)
+  claim leave_out_the_same(by_waits, result) and are_not_late(links, result)
+  claim every at in 0..links.size { is_not_early(links[at], result, at) }
+
   var pictures = copy by_waits
   loop {
+    invariant leave_out_the_same(by_waits, pictures) and are_not_late(links, pictures)
+
     var is_settled = true
     for at, its_links in links {
-      for link in its_links {
+      invariant leave_out_the_same(by_waits, pictures) and are_not_late(links, pictures)
+      invariant if is_settled {
+        every earlier in 0..at { is_not_early(links[earlier], pictures, earlier) }
+      }
+
+      for index, link in its_links {
+        invariant leave_out_the_same(by_waits, pictures) and are_not_late(links, pictures)
+        invariant if is_settled {
+          is_not_early(its_links[..index], pictures, at)
+            and every earlier in 0..at { is_not_early(links[earlier], pictures, earlier) }
+        }
+
         (some(picture), some(other)) = (pictures[at], pictures[link.on]) else continue
         earliest = if link.reason is :following { other } else { other + 1 }
         if picture < earliest { (pictures[at], is_settled) = (earliest, false) }

@@ -1,8 +1,10 @@
 // What must never happen to a child who does just what her sheet says. These are only proofs.
-import ./action { Action }
-import ./chains { Hops, all_are_marked, leads_to, leads_within }
-import ./cues { Cue, are_cues, cues_for, is_behind, turn_is_behind }
+import ./chains { Hops, all_are_marked, has_first_hop, leads_to, leads_within, one_hop_leads }
+import ./cues { Cue, are_cues, cues_for, is_behind, is_implied, turn_is_behind }
+import ./follow_promises { link_is_kept, nobody_waits_in_a_circle, rank, rank_falls }
+import ./follow_rules { follows, is_no_later, keeps_follows }
 import ./plan { Plan }
+import ./play { Play }
 import ./promises { ball_comes_first, only_the_holder_uses_the_ball }
 import ./rules { comes_before, keeps_waits, takes_part }
 import ./schedule { Picture, waits_are_kept }
@@ -18,6 +20,8 @@ pub proof fn the_holder_never_waits_for_the_ball(plan: Plan, at: Size, picture: 
   claim plan.play.script.actions[cue.wait.on].kind is not (:dribble(_) | :pass(_))
 
   only_the_holder_uses_the_ball(plan, at, picture)
+  nobody_waits_in_a_circle(plan, at, cue.wait.on)
+  link_is_kept(plan, at, cue.wait.on)
   if plan.play.script.actions[cue.wait.on].uses_ball() {
     if cue.wait.on < at {
       ball_is_behind(plan, at, at, at)
@@ -78,12 +82,12 @@ spec fn goes_at(plan: Plan, at: Int, cue: Cue, seen: Int) -> Bool {
   actions = plan.play.script.actions
   if not (0 <= at < actions.size) { return false }
   child = actions[at].player
-  fits(actions, child, cue.wait, seen)
+  fits(plan.play, child, cue.wait, seen)
     and if cue.count is some(count) {
-      fitting_before(actions, child, cue.wait, seen) + 1 == count
+      fitting_before(plan.play, child, cue.wait, seen) + 1 == count
     } else {
       not is_behind(plan, child, at, seen) and every other in 0..seen {
-        if fits(actions, child, cue.wait, other) { is_behind(plan, child, at, other) }
+        if fits(plan.play, child, cue.wait, other) { is_behind(plan, child, at, other) }
       }
     }
 }
@@ -94,19 +98,29 @@ pub proof fn a_cue_means_its_action(plan: Plan, cues: [List<Cue>], at: Int, cue:
   require not is_behind(plan, plan.play.script.actions[at].player, at, cue.wait.on)
   claim goes_at(plan, at, cue, seen) == (seen == cue.wait.on)
 
-  (actions, child) = (plan.play.script.actions, plan.play.script.actions[at].player)
-  prove fits(actions, child, cue.wait, cue.wait.on)
-  if seen != cue.wait.on and fits(actions, child, cue.wait, seen) {
-    count_grows(actions, child, cue.wait, min(seen, cue.wait.on), max(seen, cue.wait.on))
+  child = plan.play.script.actions[at].player
+  if cue.wait.reason is :following { prove follows(plan.schedule.links, at, cue.wait.on) }
+  prove fits(plan.play, child, cue.wait, cue.wait.on)
+  if seen != cue.wait.on and fits(plan.play, child, cue.wait, seen) {
+    count_grows(plan.play, child, cue.wait, min(seen, cue.wait.on), max(seen, cue.wait.on))
   }
 }
 
-proof fn count_grows(actions: [Action], child: Player, wait: Wait, earlier: Int, later: Int) {
-  require 0 <= earlier < later, fits(actions, child, wait, earlier)
-  claim fitting_before(actions, child, wait, earlier) < fitting_before(actions, child, wait, later)
+proof fn count_grows(play: Play, child: Player, wait: Wait, earlier: Int, later: Int) {
+  require 0 <= earlier < later, fits(play, child, wait, earlier)
+  claim fitting_before(play, child, wait, earlier) < fitting_before(play, child, wait, later)
   decreases later
 
-  if earlier < later - 1 { count_grows(actions, child, wait, earlier, later - 1) }
+  if earlier < later - 1 { count_grows(play, child, wait, earlier, later - 1) }
+}
+
+// She may go together with a move that she follows, but has to go after anything else.
+spec fn heeds(times: [Picture?], wait: Wait, seen: Int, at: Int) -> Bool {
+  if wait.reason is :following {
+    is_no_later(times, seen, at)
+  } else {
+    comes_before(times, seen, at)
+  }
 }
 
 // `times` says when each action is done on the court, if it ever is. Each child does only the jobs
@@ -119,20 +133,24 @@ spec fn obeys_sheets(plan: Plan, cues: [List<Cue>], times: [Picture?]) -> Bool {
       and (every earlier in 0..at {
         if takes_part(actions[earlier], actions[at].player) { comes_before(times, earlier, at) }
       })
-      and (every cue in cues[at] {
-        times[at] is none
-          or is_behind(plan, actions[at].player, at, cue.wait.on)
-          or any seen in 0..times.size {
-            goes_at(plan, at, cue, seen) and comes_before(times, seen, at)
-          }
-      })
+      and (every cue in cues[at] { obeys_cue(plan, times, at, cue) })
   }
+}
+
+spec fn obeys_cue(plan: Plan, times: [Picture?], at: Int, cue: Cue) -> Bool {
+  0 <= at < times.size == plan.play.script.actions.size
+    and (times[at] is none
+      or is_behind(plan, plan.play.script.actions[at].player, at, cue.wait.on)
+      or any seen in 0..times.size {
+        goes_at(plan, at, cue, seen) and heeds(times, cue.wait, seen, at)
+      })
 }
 
 pub proof fn nobody_starts_too_soon(plan: Plan, cues: [List<Cue>], times: [Picture?]) {
   require obeys_sheets(plan, cues, times)
   require are_all_cues(plan, cues)
   claim keeps_waits(plan.play.script.actions, times)
+  claim keeps_follows(plan.schedule.links, times)
 
   prove every at in 0..times.size {
     every wait in plan.schedule.waits[at] { comes_before(times, wait.on, at) }
@@ -141,12 +159,65 @@ pub proof fn nobody_starts_too_soon(plan: Plan, cues: [List<Cue>], times: [Pictu
   }
 
   waits_are_kept(plan.play.script.actions, plan.schedule.waits, times)
+  prove every at in 0..times.size {
+    every other in 0..times.size {
+      if follows(plan.schedule.links, at, other) and times[at] is not none {
+        is_no_later(times, other, at)
+      }
+    }
+  } by {
+    one_hop_leads(plan.schedule.links, at, other)
+    chain_is_obeyed(plan, cues, times, at, other)
+  }
+}
+
+// A chain with a stop on the way is two shorter ones, and one with none is a wait or has a cue.
+proof fn chain_is_obeyed(plan: Plan, cues: [List<Cue>], times: [Picture?], at: Int, other: Int) {
+  require obeys_sheets(plan, cues, times), are_all_cues(plan, cues)
+  require 0 <= at < times.size, times[at] is not none
+  require at != other, leads_to(plan.schedule.links, at, other)
+  claim is_no_later(times, other, at)
+  decreases rank(plan.schedule.links, at) - rank(plan.schedule.links, other)
+
+  links = plan.schedule.links
+  rank_falls(plan, at, other)
+  prove every link in links[at] {
+    if link.on != other and leads_to(links, link.on, other) { is_no_later(times, other, at) }
+  } by {
+    one_hop_leads(links, at, link.on)
+    link_is_kept(plan, at, link.on)
+    nobody_waits_in_a_circle(plan, at, link.on)
+    rank_falls(plan, link.on, other)
+    chain_is_obeyed(plan, cues, times, at, link.on)
+    chain_is_obeyed(plan, cues, times, link.on, other)
+  }
+
+  has_first_hop(links, at, other)
+  waits_are_obeyed(plan, cues, times, at)
+  cues_are_obeyed(plan, cues, times, at)
 }
 
 // No cue asks for more than the pictures do, so the sheets can always be obeyed to the end.
 pub proof fn the_pictures_obey_the_sheets(plan: Plan, cues: [List<Cue>]) {
   require are_all_cues(plan, cues)
   claim obeys_sheets(plan, cues, plan.schedule.pictures)
+
+  prove every at in 0..cues.size {
+    every cue in cues[at] { obeys_cue(plan, plan.schedule.pictures, at, cue) }
+  } by {
+    the_pictures_obey_a_cue(plan, cues, at, cue)
+  }
+}
+
+proof fn the_pictures_obey_a_cue(plan: Plan, cues: [List<Cue>], at: Int, cue: Cue) {
+  require are_all_cues(plan, cues), 0 <= at < cues.size, cues[at].has(cue)
+  claim obeys_cue(plan, plan.schedule.pictures, at, cue)
+
+  if not is_behind(plan, plan.play.script.actions[at].player, at, cue.wait.on) {
+    a_cue_means_its_action(plan, cues, at, cue, cue.wait.on)
+    if cue.wait.reason is :following { prove follows(plan.schedule.links, at, cue.wait.on) }
+    prove heeds(plan.schedule.pictures, cue.wait, cue.wait.on, at)
+  }
 }
 
 proof fn cues_are_obeyed(plan: Plan, cues: [List<Cue>], times: [Picture?], at: Int) {
@@ -155,6 +226,12 @@ proof fn cues_are_obeyed(plan: Plan, cues: [List<Cue>], times: [Picture?], at: I
   claim every wait in plan.schedule.waits[at] {
     comes_before(times, wait.on, at)
       or is_behind(plan, plan.play.script.actions[at].player, at, wait.on)
+  }
+
+  claim every link in plan.schedule.links[at] {
+    if link.reason is :following {
+      is_no_later(times, link.on, at) or is_implied(plan.schedule.links, at, link.on)
+    }
   }
 
   child = plan.play.script.actions[at].player
@@ -169,7 +246,7 @@ proof fn cues_are_obeyed(plan: Plan, cues: [List<Cue>], times: [Picture?], at: I
   }
 
   prove every cue in cues[at] {
-    comes_before(times, cue.wait.on, at) or is_behind(plan, child, at, cue.wait.on)
+    heeds(times, cue.wait, cue.wait.on, at) or is_behind(plan, child, at, cue.wait.on)
   }
 }
 

@@ -1,5 +1,4 @@
 // What a child's sheet has to say, word for word. These definitions are only for claims.
-import ./action { Action }
 import ./cues { Cue }
 import ./places { end_of, is_near_a_defender, place_after }
 import ./plan { Plan }
@@ -63,9 +62,17 @@ pub spec fn cue_text(play: Play, cue: Cue) -> [u8] {
 }
 
 // Whether the words of a child's cue, apart from any count, are true of the action at `at`.
-pub spec fn fits(actions: [Action], child: Player, wait: Wait, at: Int) -> Bool {
+pub spec fn fits(play: Play, child: Player, wait: Wait, at: Int) -> Bool {
+  actions = play.script.actions
   if not (0 <= at < actions.size and wait.on < actions.size) { return false }
   if wait.reason is :holding_screen { return at == wait.on }
+  if wait.reason is :following {
+    mover = actions[wait.on].player
+    return actions[at].player == mover
+      and actions[at].kind is not :pass(_)
+      and place_after(play, mover, at).name() == place_after(play, mover, wait.on).name()
+  }
+
   is_vague = wait.reason is :her_turn | :receiver
   actions[at].player == actions[wait.on].player
     and match (actions[wait.on].kind, actions[at].kind) {
@@ -79,6 +86,6 @@ pub spec fn fits(actions: [Action], child: Player, wait: Wait, at: Int) -> Bool 
 }
 
 // How many of the actions before `at` they're true of.
-pub spec fn fitting_before(actions: [Action], child: Player, wait: Wait, at: Int) -> Int {
-  range_list(0, at).count(other => fits(actions, child, wait, other))
+pub spec fn fitting_before(play: Play, child: Player, wait: Wait, at: Int) -> Int {
+  range_list(0, at).count(other => fits(play, child, wait, other))
 }

@@ -1,6 +1,6 @@
 // Works out who must wait for whom.
 import ./action { Action }
-import ./chains { all_are_marked, is_closed, leads_on, leads_to }
+import ./chains { all_are_marked, is_closed, leads_on, leads_to, leads_to_itself }
 import ./rules { is_screen_for, moves_on, must_wait, share_player }
 import ./script { Script }
 import ./team { Player }
@@ -46,7 +46,7 @@ fn for_coach(action: Action) -> List<Wait> {
 fn for_turns(actions: [Action], at: Size) -> List<Wait> {
   require at < actions.size
   claim every wait in result {
-    wait.reason is not :screen and must_wait(actions, at, wait.on)
+    wait.reason is :her_turn | :receiver and must_wait(actions, at, wait.on)
   }
 
   claim every earlier in 0..at { has_turn_after(actions, at, result, earlier) }
@@ -66,7 +66,9 @@ fn for_turns(actions: [Action], at: Size) -> List<Wait> {
 fn for_screens(actions: [Action], at: Size) -> List<Wait> {
   require at < actions.size
   claim every wait in result {
-    must_wait(actions, at, wait.on) and is_screen_for(actions[wait.on], at)
+    wait.reason is :screen
+      and must_wait(actions, at, wait.on)
+      and is_screen_for(actions[wait.on], at)
   }
 
   claim every other in 0..actions.size {
@@ -120,10 +122,38 @@ pub fn mark_chains(edit is_marked: List<Bool>, waits: [List<Wait>], from: Size) 
   }
 
   is_marked[from] = true
+  proof leads_to_itself(waits, from)
   var pending: List<Size> = [from]
   while pending.pop() is some(at) {
+    invariant is_marked.size == waits.size and is_marked[from]
+    invariant every other in pending { other < waits.size and leads_to(waits, from, other) }
+    invariant every other in 0..waits.size {
+      (if (old is_marked)[other] { is_marked[other] })
+        and if is_marked[other] { (old is_marked)[other] or leads_to(waits, from, other) }
+    }
+
+    invariant every other in 0..waits.size {
+      every wait in waits[other] {
+        if is_marked[other] { is_marked[wait.on] or pending.has(other) }
+      }
+    }
+
     proof leads_on(waits, from, at)
-    for wait in waits[at] {
+    for index, wait in waits[at] {
+      invariant is_marked.size == waits.size and is_marked[from]
+      invariant every other in pending { other < waits.size and leads_to(waits, from, other) }
+      invariant every other in 0..waits.size {
+        (if (old is_marked)[other] { is_marked[other] })
+          and if is_marked[other] { (old is_marked)[other] or leads_to(waits, from, other) }
+      }
+
+      invariant every earlier in 0..index { is_marked[waits[at][earlier].on] }
+      invariant every other in 0..waits.size {
+        every its in waits[other] {
+          if is_marked[other] { is_marked[its.on] or pending.has(other) or other == at }
+        }
+      }
+
       if not is_marked[wait.on] {
         is_marked[wait.on] = true
         pending.push(wait.on)
@@ -137,7 +167,9 @@ pub fn mark_chains(edit is_marked: List<Bool>, waits: [List<Wait>], from: Size) 
 // A list has only real waits, and leaves out only those that follow from nearer actions' lists.
 pub spec fn are_waits_of(actions: [Action], at: Int, waits: [Wait]) -> Bool {
   0 <= at < actions.size
-    and (every wait in waits { must_wait(actions, at, wait.on) })
+    and (every wait in waits {
+      wait.reason is not :following and must_wait(actions, at, wait.on)
+    })
     and (every wait in waits {
       if wait.reason is :screen { is_screen_for(actions[wait.on], at) }
     })

@@ -1,4 +1,5 @@
-// Shows that a cue's count is the one that its words call for.
+// Shows that a cue's count is the one that its words call for, and that just the follows that are
+// needed have a cue.
 part of cues
 
 proof fn count_is_right(
@@ -9,7 +10,7 @@ proof fn count_is_right(
   sights: [Sight],
   is_over: [Bool],
 ) {
-  require at < plan.schedule.waits.size, plan.schedule.waits[at].has(wait)
+  require at < plan.schedule.waits.size, plan.schedule.links[at].has(wait)
   require sights.size == plan.play.script.actions.size, is_over.size == sights.size
   require every other in 0..sights.size {
     sight_of(plan.play, other, player) returns _
@@ -20,12 +21,18 @@ proof fn count_is_right(
   claim is_counted_right(plan, player, at, wait, count_for(wait, sights, is_over))
 
   actions = plan.play.script.actions
+  if wait.reason is :following {
+    prove follows(plan.schedule.links, at, wait.on)
+    prove actions[wait.on].kind is not :pass(_)
+  }
+
   if wait.reason is not :holding_screen {
     prove every other in 0..wait.on {
-      reads_alike(sights[wait.on], sights[other], wait.reason) == fits(actions, player, wait, other)
+      reads_alike(sights[wait.on], sights[other], wait.reason)
+        == fits(plan.play, player, wait, other)
     }
 
-    counts_agree(actions, player, wait, sights, wait.on)
+    counts_agree(plan.play, player, wait, sights, wait.on)
     prove every later in 0..wait.on {
       every earlier in 0..later {
         if is_over[later] and actions[earlier].player == actions[later].player { is_over[earlier] }
@@ -36,17 +43,17 @@ proof fn count_is_right(
   }
 }
 
-proof fn counts_agree(actions: [Action], player: Player, wait: Wait, sights: [Sight], end: Int) {
+proof fn counts_agree(play: Play, player: Player, wait: Wait, sights: [Sight], end: Int) {
   require 0 <= end <= wait.on < sights.size
   require every other in 0..end {
-    reads_alike(sights[wait.on], sights[other], wait.reason) == fits(actions, player, wait, other)
+    reads_alike(sights[wait.on], sights[other], wait.reason) == fits(play, player, wait, other)
   }
 
   claim sights[..end].count(other => reads_alike(sights[wait.on], other, wait.reason))
-    == fitting_before(actions, player, wait, end)
+    == fitting_before(play, player, wait, end)
   decreases end
 
-  if end > 0 { counts_agree(actions, player, wait, sights, end - 1) }
+  if end > 0 { counts_agree(play, player, wait, sights, end - 1) }
 }
 
 pub proof fn turn_is_behind(plan: Plan, player: Player, at: Int, earlier: Int, later: Int) {
@@ -70,5 +77,185 @@ pub proof fn turn_is_behind(plan: Plan, player: Player, at: Int, earlier: Int, l
     }
   } by {
     turn_is_behind(plan, player, at, earlier, between)
+  }
+}
+
+spec fn are_needed(plan: Plan, at: Int, needed: [Wait]) -> Bool {
+  links = plan.schedule.links
+  0 <= at < links.size
+    and (every link in links[at] {
+      if link.reason is :following { needed.has(link) or is_implied(links, at, link.on) }
+    })
+    and (every link in needed {
+      links[at].has(link)
+        and link.reason is :following
+        and not is_implied(links, at, link.on)
+        and not is_behind(plan, plan.play.script.actions[at].player, at, link.on)
+    })
+}
+
+// One of these links leads to the other action, and not just by following it.
+spec fn is_further_back(links: [List<Wait>], hers: [Wait], other: Int) -> Bool {
+  any link in hers {
+    if link.reason is :following {
+      link.on < links.size and any next in links[link.on] { leads_to(links, next.on, other) }
+    } else {
+      leads_to(links, link.on, other)
+    }
+  }
+}
+
+spec fn is_marked_by(plan: Plan, player: Player, end: Int, other: Int) -> Bool {
+  any job in 0..plan.play.script.actions.size {
+    job < end
+      and plan.play.script.actions[job].player == player
+      and is_further_back(plan.schedule.links, plan.schedule.links[job], other)
+  }
+}
+
+proof fn marks_decide(plan: Plan, at: Size, has_started: [Bool], needed: [Wait]) {
+  require at < plan.schedule.links.size, has_started.size == plan.schedule.links.size
+  require every other in 0..has_started.size {
+    has_started[other] == is_marked_by(plan, plan.play.script.actions[at].player, at + 1, other)
+  }
+
+  require every link in plan.schedule.links[at] {
+    if link.reason is :following and not has_started[link.on] { needed.has(link) }
+  }
+
+  require every link in needed {
+    plan.schedule.links[at].has(link) and link.reason is :following and not has_started[link.on]
+  }
+
+  claim are_needed(plan, at, needed)
+
+  (links, player) = (plan.schedule.links, plan.play.script.actions[at].player)
+  prove every link in links[at] {
+    if link.reason is :following {
+      has_started[link.on] == is_implied(links, at, link.on)
+        and if is_behind(plan, player, at, link.on) { is_implied(links, at, link.on) }
+    }
+  } by {
+    prove follows(links, at, link.on)
+    if has_started[link.on] { marked_is_implied(plan, at, link.on) }
+    if is_implied(links, at, link.on) { implied_is_further_back(links, at, link.on) }
+    if is_behind(plan, player, at, link.on) { behind_is_implied(plan, at, link.on) }
+  }
+}
+
+proof fn implied_is_further_back(links: [List<Wait>], at: Int, leader: Int) {
+  require is_implied(links, at, leader), every link in links[at] { link.on < links.size }
+  claim is_further_back(links, links[at], leader)
+
+  prove every link in links[at] {
+    if link.on != leader and leads_to(links, link.on, leader) {
+      any next in links[link.on] { leads_to(links, next.on, leader) }
+    }
+  } by {
+    has_first_hop(links, link.on, leader)
+  }
+}
+
+proof fn marked_is_implied(plan: Plan, at: Int, leader: Int) {
+  require follows(plan.schedule.links, at, leader)
+  require is_marked_by(plan, plan.play.script.actions[at].player, at + 1, leader)
+  claim is_implied(plan.schedule.links, at, leader)
+
+  (actions, links) = (plan.play.script.actions, plan.schedule.links)
+  prove every job in 0..=at {
+    if actions[job].player == actions[at].player and is_further_back(links, links[job], leader) {
+      is_implied(links, at, leader)
+    }
+  } by {
+    further_back_is_implied(plan, job, leader)
+    if job < at {
+      prove every link in links[job] {
+        if leads_to(links, link.on, leader) { leads_to(links, job, leader) }
+      } by {
+        one_hop_leads(links, job, link.on)
+        chains_join(links, job, link.on, leader)
+      }
+
+      earlier_job_implies(plan, at, job, leader)
+    }
+  }
+}
+
+proof fn further_back_is_implied(plan: Plan, at: Int, leader: Int) {
+  require 0 <= at < plan.schedule.links.size, 0 <= leader < plan.schedule.links.size
+  require plan.schedule.pictures[leader] is not none
+  require is_further_back(plan.schedule.links, plan.schedule.links[at], leader)
+  claim is_implied(plan.schedule.links, at, leader)
+
+  links = plan.schedule.links
+  prove every link in links[at] {
+    every next in links[link.on] {
+      if leads_to(links, next.on, leader) { link.on != leader and leads_to(links, link.on, leader) }
+    }
+  } by {
+    if link.on == leader { nobody_waits_in_a_circle(plan, leader, next.on) }
+    one_hop_leads(links, link.on, next.on)
+    chains_join(links, link.on, next.on, leader)
+  }
+}
+
+proof fn behind_is_implied(plan: Plan, at: Int, other: Int) {
+  require 0 <= at < plan.schedule.links.size
+  require is_behind(plan, plan.play.script.actions[at].player, at, other)
+  claim is_implied(plan.schedule.links, at, other)
+
+  actions = plan.play.script.actions
+  prove every job in 0..at {
+    if takes_part(actions[job], actions[at].player) and leads_to(plan.schedule.waits, job, other) {
+      is_implied(plan.schedule.links, at, other)
+    }
+  } by {
+    more_waits_keep_chains(plan.schedule.waits, plan.schedule.links, job, other)
+    earlier_job_implies(plan, at, job, other)
+  }
+}
+
+proof fn earlier_job_implies(plan: Plan, at: Int, job: Int, other: Int) {
+  require 0 <= job < at < plan.schedule.links.size, leads_to(plan.schedule.links, job, other)
+  require takes_part(plan.play.script.actions[job], plan.play.script.actions[at].player)
+  claim is_implied(plan.schedule.links, at, other)
+
+  (waits, links) = (plan.schedule.waits, plan.schedule.links)
+  wait_is_a_chain(plan.play.script.actions, waits, at, job)
+  has_first_hop(waits, at, job)
+  prove every wait in waits[at] {
+    if leads_to(waits, wait.on, job) { leads_to(links, wait.on, other) }
+  } by {
+    more_waits_keep_chains(waits, links, wait.on, job)
+    chains_join(links, wait.on, job, other)
+  }
+}
+
+proof fn cues_are_right(plan: Plan, at: Size, for_waits: [Wait], needed: [Wait], cues: [Cue]) {
+  require are_needed(plan, at, needed), cues.size == for_waits.size + needed.size
+  require every wait in plan.schedule.waits[at] {
+    names(for_waits, wait.on) or is_behind(plan, plan.play.script.actions[at].player, at, wait.on)
+  }
+
+  require every wait in for_waits {
+    plan.schedule.waits[at].has(wait)
+      and (wait.reason is :screen
+        or not is_behind(plan, plan.play.script.actions[at].player, at, wait.on))
+  }
+
+  require every index in 0..for_waits.size { cues[index].wait == for_waits[index] }
+  require every index in 0..needed.size { cues[for_waits.size + index].wait == needed[index] }
+  require every cue in cues {
+    is_counted_right(plan, plan.play.script.actions[at].player, at, cue.wait, cue.count)
+  }
+
+  claim are_cues(plan, plan.play.script.actions[at].player, at, cues)
+
+  prove every index in 0..cues.size {
+    if index < for_waits.size {
+      for_waits.has(cues[index].wait)
+    } else {
+      cues[index].wait == needed[index - for_waits.size]
+    }
   }
 }
