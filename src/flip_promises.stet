@@ -3,14 +3,17 @@ import ./action { Action, Screen }
 import ./chains {
   Hops, are_chains_of, chains_carry_over, leads_to, more_waits_keep_chains, one_hop_leads,
 }
-import ./court { Spot, can_reach }
+import ./court { Place, Spot, can_reach }
 import ./dependence { wait_is_a_chain }
 import ./follow_promises { each_action_is_as_early_as_it_can_be, following_leaves_nothing_out }
-import ./follow_rules { follows, her_place, is_in_the_way, makes_room, settled_below }
+import ./follow_rules {
+  ends_crowded, follows, her_place, is_in_the_way, makes_room, settled_below, stands_at,
+}
 import ./places { is_near_a_defender, place_after }
 import ./plan { Plan }
 import ./play { Play }
 import ./rules { depends_within, must_wait }
+import ./schedule { Picture }
 import ./team { Player }
 import ./waits { Wait }
 
@@ -194,6 +197,41 @@ proof fn clashes_are_the_same(a: Play, b: Play, at: Int, teammate: Player, arriv
   require is_mirror(a, b)
   claim is_in_the_way(a, at, teammate, arrival) == is_in_the_way(b, at, teammate, arrival)
   claim (her_place(a, teammate, arrival) is none) == (her_place(b, teammate, arrival) is none)
+}
+
+pub proof fn a_flip_keeps_the_marked_moves(a: Plan, b: Plan) {
+  require is_mirror(a.play, b.play)
+  claim a.is_crowded == b.is_crowded
+
+  a_flip_keeps_the_pictures(a, b)
+  prove every at in 0..a.is_crowded.size { a.is_crowded[at] == b.is_crowded[at] } by {
+    crowding_is_the_same(a.play, b.play, a.schedule.pictures, at)
+  }
+}
+
+proof fn crowding_is_the_same(a: Play, b: Play, pictures: [Picture?], at: Int) {
+  require is_mirror(a, b), 0 <= at < pictures.size == a.script.actions.size
+  claim ends_crowded(a, pictures, at) == ends_crowded(b, pictures, at)
+
+  if pictures[at] is some(picture) { they_stand_opposite(a, b, pictures, picture, pictures.size) }
+}
+
+spec fn is_opposite_place(a: Place, b: Place) -> Bool {
+  is_opposite(a.spot, b.spot) and a.is_screen == b.is_screen
+}
+
+proof fn they_stand_opposite(a: Play, b: Play, pictures: [Picture?], picture: Int, count: Int) {
+  require is_mirror(a, b)
+  claim every player: Player {
+    is_opposite_place(
+      stands_at(a, pictures, picture, player, count),
+      stands_at(b, pictures, picture, player, count),
+    )
+  }
+
+  decreases count
+
+  if count > 0 { they_stand_opposite(a, b, pictures, picture, count - 1) }
 }
 
 pub proof fn a_flip_keeps_the_circles(a: Plan, b: Plan) {

@@ -122,3 +122,41 @@ pub spec fn keeps_follows(links: [List<Wait>], pictures: [Picture?]) -> Bool {
     }
   }
 }
+
+// Her place as a picture ends, counting only the first `count` actions.
+pub spec fn stands_at(
+  play: Play,
+  pictures: [Picture?],
+  picture: Int,
+  player: Player,
+  count: Int,
+) -> Place {
+  decreases count
+
+  if not (0 < count <= pictures.size) {
+    return Place { spot: play.start.spots[player - 1], is_screen: false }
+  }
+
+  if pictures[count - 1] is some(its) and its <= picture {
+    if her_place(play, player, count - 1) is some(place) { return place }
+  }
+
+  stands_at(play, pictures, picture, player, count - 1)
+}
+
+// Whether an action is a move in a picture, whose end clashes with a teammate's place as that ends.
+pub spec fn ends_crowded(play: Play, pictures: [Picture?], at: Int) -> Bool {
+  0 <= at < play.script.actions.size
+    and at < pictures.size
+    and pictures[at] is some(picture)
+    and her_place(play, play.script.actions[at].player, at) is some(end)
+    and any teammate: Player {
+      teammate != play.script.actions[at].player
+        and clash(end, stands_at(play, pictures, picture, teammate, pictures.size))
+    }
+}
+
+pub spec fn marks_the_crowded(play: Play, pictures: [Picture?], is_crowded: [Bool]) -> Bool {
+  is_crowded.size == pictures.size
+    and every at in 0..pictures.size { is_crowded[at] == ends_crowded(play, pictures, at) }
+}

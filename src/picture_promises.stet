@@ -1,7 +1,7 @@
 // What a coach can rely on as she steps through the pictures. These are only proofs.
-import ./court { comes_near }
+import ./court { Place, comes_near }
 import ./follow_promises { nobody_waits_in_a_circle, rank }
-import ./follow_rules { follows }
+import ./follow_rules { clash, follows, her_place, stands_at }
 import ./places { place_after, place_by, takes_her_to }
 import ./plan { Plan }
 import ./rules { comes_before, must_wait, takes_part }
@@ -82,6 +82,61 @@ pub proof fn a_pass_is_marked_as_it_is_shown(plan: Plan, at: Size, picture: Pict
   actions = plan.play.script.actions
   she_is_in_place(plan, at, picture, actions[at].player, actions.size)
   she_is_in_place(plan, at, picture, to, actions.size)
+}
+
+// A move is judged by the spots that the next picture shows, and by who's screening there.
+pub proof fn a_move_is_marked_as_it_is_shown(
+  plan: Plan,
+  at: Size,
+  picture: Picture,
+  next: Picture,
+) {
+  require at < plan.play.script.actions.size, plan.schedule.pictures[at] == picture
+  require plan.play.script.actions[at].kind is not :pass(_), next == picture + 1
+  claim every player: Player {
+    place_when_done(plan, picture, player).spot == plan.formation_at(next).spot(player)
+  }
+
+  claim plan.is_crowded[at] == any teammate: Player {
+    teammate != plan.play.script.actions[at].player
+      and clash(
+        place_when_done(plan, picture, plan.play.script.actions[at].player),
+        place_when_done(plan, picture, teammate),
+      )
+  }
+
+  places_are_shown(plan, picture, plan.play.script.actions.size)
+  she_stays_at_her_end(plan, at, picture, plan.play.script.actions.size)
+}
+
+spec fn place_when_done(plan: Plan, picture: Int, player: Player) -> Place {
+  stands_at(plan.play, plan.schedule.pictures, picture, player, plan.schedule.pictures.size)
+}
+
+proof fn places_are_shown(plan: Plan, picture: Int, count: Int) {
+  claim every player: Player {
+    stands_at(plan.play, plan.schedule.pictures, picture, player, count).spot
+      == place_by(plan.play, plan.schedule.pictures, picture + 1, player, count)
+  }
+
+  decreases count
+
+  if count > 0 { places_are_shown(plan, picture, count - 1) }
+}
+
+proof fn she_stays_at_her_end(plan: Plan, at: Int, picture: Picture, count: Int) {
+  require 0 <= at < count <= plan.play.script.actions.size, plan.schedule.pictures[at] == picture
+  require plan.play.script.actions[at].kind is not :pass(_)
+  claim her_place(plan.play, plan.play.script.actions[at].player, at) == stands_at(
+    plan.play,
+    plan.schedule.pictures,
+    picture,
+    plan.play.script.actions[at].player,
+    count,
+  )
+  decreases count
+
+  if count > at + 1 { she_stays_at_her_end(plan, at, picture, count - 1) }
 }
 
 // As the picture of one of her jobs begins, she has made just the moves that are listed before it.

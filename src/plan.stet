@@ -1,7 +1,9 @@
 // A play together with its schedule.
 import ./action { Action }
 import ./crowding { find_crowded }
-import ./follow_rules { are_follows, are_links, follows_make_no_circle, keeps_follows }
+import ./follow_rules {
+  are_follows, are_links, follows_make_no_circle, keeps_follows, marks_the_crowded,
+}
 import ./places { place_by }
 import ./play { Play }
 import ./rules { is_caught_by, is_last_catch, is_prompt, keeps_waits, marks_the_circles }
@@ -23,6 +25,7 @@ pub type Plan {
   claim keeps_follows(@schedule.links, @schedule.pictures)
   claim is_prompt(@play.script.actions, @schedule.links, @schedule.pictures)
   claim marks_the_circles(@play.script.actions, @schedule.is_in_circle)
+  claim marks_the_crowded(@play, @schedule.pictures, @is_crowded)
 
 pub fn Plan.of(play: Play) -> Plan {
   claim result.play == play
