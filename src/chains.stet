@@ -140,7 +140,6 @@ proof fn short_chains_carry_over(a: [List<Wait>], b: [List<Wait>], from: Int, to
   claim leads_to(b, from, to)
   decreases hops
 
-  leads_to_itself(b, from)
   if hops > 0 {
     prove every via in 0..a.size {
       if names(a[via], to) and leads_within(a, from, via, hops - 1) { leads_to(b, from, to) }
@@ -155,7 +154,6 @@ pub proof fn one_hop_leads(waits: [List<Wait>], at: Int, other: Int) {
   require 0 <= at < waits.size, names(waits[at], other)
   claim leads_to(waits, at, other)
 
-  leads_to_itself(waits, at)
   leads_on(waits, at, at)
 }
 
@@ -195,7 +193,6 @@ proof fn short_chain_has_first_hop(waits: [List<Wait>], from: Int, to: Int, hops
   claim any wait in waits[from] { leads_to(waits, wait.on, to) }
   decreases hops
 
-  leads_to_itself(waits, to)
   prove every via in 0..waits.size {
     if via != from and names(waits[via], to) and leads_within(waits, from, via, hops - 1) {
       any wait in waits[from] { leads_to(waits, wait.on, to) }

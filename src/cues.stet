@@ -116,17 +116,10 @@ fn mark_started(edit has_started: List<Bool>, links: [List<Wait>], at: Size) {
     has_started[other] == ((old has_started)[other] or is_further_back(links, links[at], other))
   }
 
-  for index, link in links[at] {
-    invariant is_closed(links, has_started)
-    invariant every other in 0..links.size {
-      has_started[other]
-        == ((old has_started)[other] or is_further_back(links, links[at][..index], other))
-    }
-
+  for link in links[at] {
     if link.reason is :following {
       spec before = has_started
       for next_index, next in links[link.on] {
-        invariant is_closed(links, has_started)
         invariant every other in 0..links.size {
           has_started[other]
             == (before[other]

@@ -148,6 +148,8 @@ proof fn follows_agree(a: Plan, b: Plan, at: Int) {
       follows(a.schedule.links, at, other) == follows(b.schedule.links, at, other)
     } by {
       room_is_the_same(a.play, b.play, at, other)
+
+      // A chain that keeps it from following on either side of the court is there on the other.
       if leads_to(first, other, at) { chains_carry_over(first, second, other, at) }
       if leads_to(second, other, at) { chains_carry_over(second, first, other, at) }
     }
@@ -170,7 +172,6 @@ proof fn settled_chains_agree(a: Plan, b: Plan, at: Int) {
   } by {
     if link.reason is :following {
       prove from > at and follows(a.schedule.links, from, link.on)
-      prove follows(b.schedule.links, from, link.on)
       one_hop_leads(second, from, link.on)
     } else {
       prove must_wait(a.play.script.actions, from, link.on)
@@ -188,15 +189,7 @@ proof fn room_is_the_same(a: Play, b: Play, at: Int, other: Int) {
   prove every arrival in -1..max(at, other + 1) {
     is_in_the_way(a, at, teammate, arrival) == is_in_the_way(b, at, teammate, arrival)
       and (her_place(a, teammate, arrival) is none) == (her_place(b, teammate, arrival) is none)
-  } by {
-    clashes_are_the_same(a, b, at, teammate, arrival)
   }
-}
-
-proof fn clashes_are_the_same(a: Play, b: Play, at: Int, teammate: Player, arrival: Int) {
-  require is_mirror(a, b)
-  claim is_in_the_way(a, at, teammate, arrival) == is_in_the_way(b, at, teammate, arrival)
-  claim (her_place(a, teammate, arrival) is none) == (her_place(b, teammate, arrival) is none)
 }
 
 pub proof fn a_flip_keeps_the_marked_moves(a: Plan, b: Plan) {

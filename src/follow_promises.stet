@@ -54,7 +54,6 @@ proof fn reaches_more(links: [List<Wait>], at: Int, other: Int, end: Int) {
 
   if end > 0 {
     reaches_more(links, at, other, end - 1)
-    leads_to_itself(links, at)
     if leads_to(links, other, end - 1) { chains_join(links, at, other, end - 1) }
   }
 }

@@ -24,7 +24,6 @@ pub fn with_follows(play: Play, waits: [List<Wait>], pictures: [Picture?]) -> Li
 
   // This goes up the list so that when players rotate, the first listed leads.
   for at in reverse 0..waits.size {
-    invariant are_links(waits, links) and follows_make_no_circle(links)
     invariant every earlier in 0..at { links[earlier] == waits[earlier] }
     invariant every later in at..links.size {
       every other in 0..links.size {
@@ -37,10 +36,6 @@ pub fn with_follows(play: Play, waits: [List<Wait>], pictures: [Picture?]) -> Li
     its_follows = follows_of(play, links, pictures, at)
     links[at].append(its_follows)
     proof no_circle_is_added(before, links, at)
-    prove settled_below(waits, links, at) == before
-    prove every later in at + 1..links.size {
-      settled_below(waits, links, later) == settled_below(waits, before, later)
-    }
   }
 
   links
@@ -58,7 +53,6 @@ fn follows_of(play: Play, links: [List<Wait>], pictures: [Picture?], at: Size) -
   var found = List<Wait>(), is_reached = List.filled(links.size, false)
   for index, teammate in players {
     invariant is_closed(links, is_reached) and not is_reached[at]
-    invariant every link in found { link.reason is :following and link.on < links.size }
     invariant every other in 0..links.size {
       has_follow(found, other)
         == (play.script.actions[other].player <= index

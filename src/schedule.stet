@@ -91,17 +91,9 @@ fn put_off(by_waits: [Picture?], links: [List<Wait>]) -> List<Picture?> {
 
   var pictures = copy by_waits
   loop {
-    invariant leave_out_the_same(by_waits, pictures) and are_not_late(links, pictures)
-
     var is_settled = true
     for at, its_links in links {
-      invariant leave_out_the_same(by_waits, pictures) and are_not_late(links, pictures)
-      invariant if is_settled {
-        every earlier in 0..at { is_not_early(links[earlier], pictures, earlier) }
-      }
-
       for index, link in its_links {
-        invariant leave_out_the_same(by_waits, pictures) and are_not_late(links, pictures)
         invariant if is_settled {
           is_not_early(its_links[..index], pictures, at)
             and every earlier in 0..at { is_not_early(links[earlier], pictures, earlier) }

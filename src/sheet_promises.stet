@@ -20,7 +20,6 @@ pub proof fn the_holder_never_waits_for_the_ball(plan: Plan, at: Size, picture: 
   claim plan.play.script.actions[cue.wait.on].kind is not (:dribble(_) | :pass(_))
 
   only_the_holder_uses_the_ball(plan, at, picture)
-  nobody_waits_in_a_circle(plan, at, cue.wait.on)
   link_is_kept(plan, at, cue.wait.on)
   if plan.play.script.actions[cue.wait.on].uses_ball() {
     if cue.wait.on < at {
@@ -187,7 +186,6 @@ proof fn chain_is_obeyed(plan: Plan, cues: [List<Cue>], times: [Picture?], at: I
     one_hop_leads(links, at, link.on)
     link_is_kept(plan, at, link.on)
     nobody_waits_in_a_circle(plan, at, link.on)
-    rank_falls(plan, link.on, other)
     chain_is_obeyed(plan, cues, times, at, link.on)
     chain_is_obeyed(plan, cues, times, link.on, other)
   }

@@ -122,31 +122,16 @@ pub fn mark_chains(edit is_marked: List<Bool>, waits: [List<Wait>], from: Size) 
   }
 
   is_marked[from] = true
-  proof leads_to_itself(waits, from)
   var pending: List<Size> = [from]
   while pending.pop() is some(at) {
-    invariant is_marked.size == waits.size and is_marked[from]
     invariant every other in pending { other < waits.size and leads_to(waits, from, other) }
     invariant every other in 0..waits.size {
       (if (old is_marked)[other] { is_marked[other] })
         and if is_marked[other] { (old is_marked)[other] or leads_to(waits, from, other) }
     }
 
-    invariant every other in 0..waits.size {
-      every wait in waits[other] {
-        if is_marked[other] { is_marked[wait.on] or pending.has(other) }
-      }
-    }
-
     proof leads_on(waits, from, at)
     for index, wait in waits[at] {
-      invariant is_marked.size == waits.size and is_marked[from]
-      invariant every other in pending { other < waits.size and leads_to(waits, from, other) }
-      invariant every other in 0..waits.size {
-        (if (old is_marked)[other] { is_marked[other] })
-          and if is_marked[other] { (old is_marked)[other] or leads_to(waits, from, other) }
-      }
-
       invariant every earlier in 0..index { is_marked[waits[at][earlier].on] }
       invariant every other in 0..waits.size {
         every its in waits[other] {

@@ -136,7 +136,6 @@ proof fn marks_decide(plan: Plan, at: Size, has_started: [Bool], needed: [Wait])
         and if is_behind(plan, player, at, link.on) { is_implied(links, at, link.on) }
     }
   } by {
-    prove follows(links, at, link.on)
     if has_started[link.on] { marked_is_implied(plan, at, link.on) }
     if is_implied(links, at, link.on) { implied_is_further_back(links, at, link.on) }
     if is_behind(plan, player, at, link.on) { behind_is_implied(plan, at, link.on) }
@@ -250,12 +249,4 @@ proof fn cues_are_right(plan: Plan, at: Size, for_waits: [Wait], needed: [Wait],
   }
 
   claim are_cues(plan, plan.play.script.actions[at].player, at, cues)
-
-  prove every index in 0..cues.size {
-    if index < for_waits.size {
-      for_waits.has(cues[index].wait)
-    } else {
-      cues[index].wait == needed[index - for_waits.size]
-    }
-  }
 }

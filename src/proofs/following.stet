@@ -43,13 +43,6 @@ proof fn chain_is_old_or_goes_through(
     } by {
       chain_is_old_or_goes_through(before, after, at, from, via, hops - 1)
       if leads_to(before, from, via) { leads_on(before, from, via) }
-      prove every link in after[at] {
-        if leads_to(before, link.on, via) and names(before[via], to) {
-          leads_to(before, link.on, to)
-        }
-      } by {
-        leads_on(before, link.on, via)
-      }
     }
   }
 }
