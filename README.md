@@ -2,7 +2,8 @@
 
 Draw cuts, dribbles, passes and screens on a half court in your terminal. The board works out who
 must wait for whom, splits the play into numbered pictures, marks passes that go too near a
-defender, and writes each child a sheet with only her own part.
+defender and moves that end too near a teammate, and writes each child a sheet with only her own
+part.
 
 ```
  Pick and roll                                      Draw  Pictures  Sheets
@@ -57,6 +58,15 @@ For a give and go on a new board, type `p2` to pass, `1KKkkc` to cut to the bask
 Actions that wait on one another in a circle are shown on red and marked CIRCLE. Those that only
 wait on a circle are marked stuck. Neither kind is in any picture.
 
+## Filling a spot
+A cut, dribble or screen that ends on or beside a teammate's place *follows* the move that leaves
+it. It may be in the same picture as that move, but never an earlier one, and the Draw page says
+"Follows B: 1 leaves". When players rotate, the first listed leads. NOTES.md has the exact rule.
+
+A move that's still on or beside a teammate when its picture ends, as in a hand-off, gets a "!" and
+a warning in its caption and on her sheet. A screen is meant to be beside a teammate, so for both
+rules only its own square counts.
+
 ## Cues on a sheet
 A step begins with a "Wait for" sentence for what she has to watch for. There's none for an action
 that one of her earlier jobs, a catch included, already had to wait for, directly or through other
@@ -66,6 +76,10 @@ that's how she learns where it is.
 The cue for a wait that you added says which action it is, as in "Wait for 1 to cut to the left
 corner." or "Wait for Ava (1) to pass to 3." If that action is already her cue at that step, as her
 screen, the run that she screens for or her receiver getting there, she gets that sentence alone.
+
+After those comes "Wait for 1 to leave the top of the key." for each move that the step follows,
+unless its other waits and follows already keep it from starting first. Those words fit each of 1's
+moves from a spot of that name. A move that she has only followed isn't over.
 
 A cue's words fit each action that they're true of. "Wait for 1 to cut." fits all of 1's cuts, and
 "Wait for 5 to set your screen at the left block." fits 5's screens for this child at any spot of
@@ -84,12 +98,18 @@ teammates, runs and actions.
 
 **Waits and screens (2, 10).**
 - An action is in a picture only if all that it waits for is in an earlier one. So a screen is set
-  before its run, and nobody has two jobs at once. Each is in the earliest picture that allows.
+  before its run, and nobody has two jobs at once. Each is in the earliest picture that its waits
+  and follows allow.
 - From each teammate, a new cut or dribble takes just the first screen in the list that's for its
   player and has no run, and so never two by one player.
 - Erasing or moving an action leaves every screen and wait tied to the action that it was tied to,
   or to none if that's the one erased. That an edit which keeps the rules is accepted is only
   tested.
+
+**Following (12).**
+- A move follows just the moves that NOTES.md says, and is never in an earlier picture than those.
+- Following leaves no action out of the pictures, and is never part of a circle. The actions in the
+  pictures can be done one at a time, each after all that it waits for or follows.
 
 **Circles (3).**
 - An action counts as in a circle just if it must wait for itself, directly or through others.
@@ -100,32 +120,39 @@ teammates, runs and actions.
 picture is empty. Players begin on their starting spots, each arrow begins at its player, and a
 player moves from one picture to the next only to the end of her own arrow.
 
-**Sheets (4, 8, 9).**
+**Sheets (4, 8, 9, 13).**
 - A child's paragraphs are her start, one step for each of her scheduled actions and catches, in
   order, and a last line, which says that there may be more just if an action is in no picture.
 - A step is, word for word, its picture's number and then either her catch, or else her cues, what
-  she does and where, and a warning just if it's a marked pass. What a spot is called is only
-  tested, and so are the endings of "2nd" and "11th", and which reason for a wait decides its cue's
-  words.
+  she does and where, and a warning just if it's a marked pass or move. What a spot is called is
+  only tested, and so are the endings of "2nd" and "11th", the order of the cues, and which reason
+  for a wait decides its cue's words.
 - Apart from her screen, a cue is chosen for just those of a step's waits that aren't over. A wait
   is over if it's for one of her earlier jobs, or for something that one of those had to wait for.
+- A move that a step follows has a cue just if the step's other waits and follows, directly or
+  through others, don't keep it from starting first.
 - A cue has a count just if its words fit an earlier action that isn't over. The count is its
   action's place among all those that fit.
 - No cue is chosen that makes the child with the ball wait for a pass or a dribble.
 - Say that each child does her jobs in order, and goes at the first action that fits her cue and
   isn't over, or at the one that it counts. Then nobody starts before something that she has to wait
-  for, however early or late the others are. The action that she goes at is the very one that the
-  cue was chosen for, unless that's a screen that's already over.
+  for, or before a move that she follows has started, however early or late the others are. The
+  action that she goes at is the very one that the cue was chosen for, unless that's a screen that's
+  already over.
 - When writing succeeds, each player's sheet has been saved. That the five go to different files is
   only tested.
 
 **Marked passes (5).** A pass counts as too near just if some point of the ball's straight path is
 within 3 feet of a defender. That path runs between the spots that its picture has for the passer
-and the receiver. Nothing else counts as too near.
+and the receiver. Nothing else counts as too near a defender.
+
+**Marked moves (11).** A move counts as crowded just if it's in a picture, and its player's place
+clashes with a teammate's as that picture ends. Those places are on the spots that the next picture
+shows. Nothing else counts as crowded.
 
 **Flipping (6).** A flip puts every starting spot, arrow and defender as far to the other side, and
-changes nothing else in the play. The pictures, the circles and the marked passes stay the same, and
-flipping twice gives back the same play.
+changes nothing else in the play. The pictures, the circles, who follows whom and the marked passes
+and moves stay the same, and flipping twice gives back the same play.
 
 **Saving (7).** A change counts as saved only once the file's update has succeeded. However the
 screen ends, short of a kill or a panic, a last save follows, which goes to the file if the board
@@ -137,10 +164,11 @@ on paper. They don't say that a call ends or that it can't panic. Indexes and ar
 compiler can't prove safe are checked as the program runs.
 
 ## What's only tested
-- On generated plays: that the pages show the circles, marked passes, captions and paragraphs that
-  were worked out, and that the paper has her paragraphs word for word. Also that the players,
-  defenders and ball can be seen on shared squares, and that no arrow's label is partly covered or
-  has an X in it.
+- On generated plays: that the pages show the circles, marks, captions and paragraphs that were
+  worked out, and that the paper has her paragraphs word for word. Also that the players, defenders
+  and ball can be seen on shared squares, that no arrow's label is partly covered or has an X in it,
+  and that putting moves off to follow others comes to an end.
+- That the Draw page lists what the selected move follows.
 - Against plain models: that the ball shown moves only by a pass, that each cue is on its step once
   and for the right reason, and that a run always says where its screen is.
 - That a flip swaps "left" and "right" in the names of spots, and so on the sheets.
@@ -150,5 +178,5 @@ compiler can't prove safe are checked as the program runs.
 - That a play reads back as it was saved, and that another program's change isn't written over.
   Saving is also tested with crashes, a full disk, failed syncs and two boards on one file.
 
-There's no limit on a play's length. One of 10,000 actions opens, flips and prints in under a
-second. One of 100,000 takes about 40 seconds, or twice that if a third have a counted cue.
+There's no limit on a play's length. One of 1,000 actions opens, flips and prints in a fifth of a
+second, one of 10,000 in two or three seconds, and one of 50,000 in about a minute.
