@@ -513,6 +513,11 @@ test "a move that she has only followed isn't over, so the next from that spot i
     == "#4 Wait for 1 to leave the top of the key for the 2nd time. Cut to the top of the key."
 }
 
+test "a spot that's filled again and again, or after a wait that the coach added, has no mark" {
+  rest = each("3HHhKc", "3HHhKc5LLlllJJjjjc", "3HHhKc1JJjjc1KKkkc3LLlJc", "w{down}\r")
+  expect marked_after(fill + rest).is_empty()
+}
+
 test "players and the play can be named, and the sheets use the names" {
   screen = screen_after("tQuick cut\r2n Zoë \r1nAva\rp2\t\t1")
   expect screen.contains("Quick cut")
