@@ -1,9 +1,10 @@
 # Notes
 
 ## Open questions
-- **Should a crowded move be drawn in red, as a marked pass is?** Here it keeps its own color, since
-  the ticket asks only for the "!" and the words. So a very short arrow, which has no label, is
-  marked in the list, the caption and the step, but not on the court.
+- **What should the printed pictures do with a circle?** The ticket wants them written at any stage,
+  with every action in exactly one picture, but rule 3 keeps a circle, and whatever waits on one,
+  out of the pictures. Here the file is still written, and lists those actions after "Where everyone
+  ends up", so that none is missing. The other choice is to refuse, as the sheets do.
 
 ## Rules that must always hold
 1. Exactly one player has the ball between passes, and only she dribbles or passes.
@@ -24,6 +25,8 @@
 12. Following never keeps an action out of the pictures, and never leaves children waiting on one
     another in a circle.
 13. A child who goes by her sheet never starts before a move that she follows has started.
+14. Each printed picture shows just what the Pictures page shows for that number.
+15. No action that the coach has drawn is missing from the printed pictures' file.
 
 ## Other rules
 - A pass is too near a defender who is within 3 feet of the ball's straight path, including its two
@@ -42,6 +45,8 @@
   that teammate's moves from a spot of that name, and following makes nothing over.
 - A crowded move is marked even in a hand-off, and the sheets are still written. Starting spots, and
   moves in no picture, are never marked.
+- A crowded move keeps its own color. So a very short arrow, which has no label, is marked in the
+  list, the caption and the step, but not on the court.
 - The player with the ball may not cut or screen, since that would be traveling.
 - A sheet names a teammate only as the other end of her pass or screen, or in her cue to go. A cue
   that says where a teammate goes, or whom she passes to, isn't someone else's part.
@@ -69,6 +74,13 @@
 - Sheets aren't written while the play has a circle. They're named after the play's file, as in
   flex-player-2.txt, and replace the earlier ones. So a/flex.json and b/flex.json share their
   sheets' names.
+- The pictures' file is in the sheets' folder and is named as they are, as in flex-pictures.txt. It
+  replaces the earlier one. Writing it changes neither the play nor the sheets.
+- That file has the title, if any, and the legend of arrows. Then each picture, and "Where everyone
+  ends up", has a blank line, its heading, its court and its captions, which are never wrapped. The
+  third heading begins with a form feed, and so does every second one after it.
+- If the play has a circle, that file ends with the captions of the actions in a circle, and then of
+  those that only wait on one. Each list has a line that says which it is, and no form feed.
 - A new play's file isn't made until something is drawn. A file that isn't a legal play is refused
   and left alone.
 - If another program changes the file, the board doesn't write over it, and says so at the coach's
