@@ -9,6 +9,7 @@ import ./edits { Edit, crowded, plan_after }
 import ./plan { Plan }
 import ./play { Play }
 import ./play_file
+import ./printout
 import ./samples { cut, drawn, pass }
 import ./sheet
 import ./team { Formation, Player, players }
@@ -116,6 +117,27 @@ test "each picture has its own captions, arrows, players and ball, even in the s
   }
 
   expect_on_court(frame, players, plan.formation_at(picture), plan.holder_at(picture), plan)
+}
+
+test "each printed picture has the heading, court and captions that its page shows" (
+  changes: List<Edit>,
+  around: Spot,
+) {
+  drawn_plan = plan_after(changes)
+  plan = each(drawn_plan, crowded(drawn_plan.play, around))
+  paper = printout.text(plan)
+  parts = paper.trim_suffix("\n").split_text("\n\n")[1..]
+  count = plan.schedule.picture_count()
+  expect parts.size == count + 1
+
+  for turns in 0..=count {
+    // The window is so wide that no caption is wrapped.
+    frame = screen_of(plan, "\t" + "l".repeat(turns), (160, 24))
+    beside = side_rows(frame).filter(row => not row.is_empty())
+    court = court_text(frame).lines().map(row => Text(row.trim_end()))
+    form_feed = if turns >= 2 and turns % 2 == 0 { "\x0c" } else { "" }
+    expect parts[turns] == ([form_feed + beside[0]] + court + beside[1..]).join("\n")
+  }
 }
 
 // The columns of the court in which one of its rows has this character.

@@ -16,18 +16,15 @@ pub fn show(app: App) {
   (plan, picture) = (app.plan, app.picture)
   ui.canvas(width: :fixed(diagram.columns), (edit frame) => draw_picture(edit frame, plan, picture))
   ui.column(width: :fill, gap: 1, () => {
-    count = plan.schedule.picture_count()
-    title = if picture <= count { "Picture {picture} of {count}" } else { "Where everyone ends up" }
-    ui.label(title, style: Style { bold: true })
+    heading = words.picture_heading(picture, plan.schedule.picture_count())
+    ui.label(heading, style: Style { bold: true })
     for at in plan.actions_in(picture) {
-      warning = if words.warning(plan, at) is some(text) { " {text}" } else { "" }
-      caption = "{words.letter(at)}: {words.in_full(plan.actions()[at])}.{warning}"
-      ui.text(caption, style: arrows.style_of(plan, at))
+      ui.text(words.caption(plan, at), style: arrows.style_of(plan, at))
     }
   })
 }
 
-fn draw_picture(edit frame: Frame, plan: Plan, picture: Picture) {
+pub fn draw_picture(edit frame: Frame, plan: Plan, picture: Picture) {
   (formation, holder) = (plan.formation_at(picture), plan.holder_at(picture))
   figures = diagram.figures(players, formation, holder, plan.play.defenders)
   diagram.draw_court(edit frame)

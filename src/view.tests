@@ -2,6 +2,7 @@
 import extra/tui { Frame }
 import ./court { Spot }
 import ./play { Play }
+import ./printout
 import ./samples { basket, cut, dribble, pass }
 import ./schedule { Picture }
 import ./sheet
@@ -516,6 +517,77 @@ test "a move that she has only followed isn't over, so the next from that spot i
 test "a spot that's filled again and again, or after a wait that the coach added, has no mark" {
   rest = each("3HHhKc", "3HHhKc5LLlllJJjjjc", "3HHhKc1JJjjc1KKkkc3LLlJc", "w{down}\r")
   expect marked_after(fill + rest).is_empty()
+}
+
+const legend = "━━► cut   ~~► dribble   ••► pass   ━━┫ screen   X defender"
+
+// The lines of the printed pictures after these keys, with "(court)" in place of each court.
+fn outline_after(keys: Str) -> List<Text> {
+  paper = printout.text(app_after(keys).plan)
+  paper.lines().filter_map(line => {
+    if line.starts_with(" ┌") { return Text("(court)") }
+    if line.starts_with(" ") { none } else { Text(line) }
+  })
+}
+
+test "the printed pictures have a legend, and each one's heading, court and captions" {
+  (keys, side) = each((fill_all, "left"), ("{fill_all}f", "right"))
+  expect outline_after(keys) == [
+    legend,
+    "",
+    "Picture 1 of 3",
+    "(court)",
+    "A: 1 passes to 2.",
+    "",
+    "Picture 2 of 3",
+    "(court)",
+    "B: 1 cuts to the basket.",
+    "C: 3 cuts to the top of the key.",
+    "D: 5 cuts to the {side} wing.",
+    "",
+    "\x0cPicture 3 of 3",
+    "(court)",
+    "E: 1 cuts to the {side} corner.",
+    "",
+    "Where everyone ends up",
+    "(court)",
+  ]
+}
+
+test "with nothing drawn, just the title, the legend and the finish are printed" {
+  finish: List<Text> = [legend, "", "Where everyone ends up", "(court)"]
+  expect outline_after("") == finish and outline_after("tFlex\r") == ["Flex"] + finish
+}
+
+test "every second heading from the third begins a page" {
+  expect outline_after("p2p1p2p1p2p1").filter(line => line.contains("\x0c"))
+    == ["\x0cPicture 3 of 6", "\x0cPicture 5 of 6", "\x0cWhere everyone ends up"]
+}
+
+test "a printed caption has its warning on the same line, until the play is mended" {
+  keys = "2HHhKkkc3LLlKkkc"
+  expect outline_after(keys)[2..] == [
+    "Picture 1 of 1",
+    "(court)",
+    "A: 2 cuts to the basket. Too near a teammate!",
+    "B: 3 cuts to the basket. Too near a teammate!",
+    "",
+    "Where everyone ends up",
+    "(court)",
+  ]
+  expect outline_after("{keys}\t\t\t2LLc")[2..] == [
+    "Picture 1 of 2",
+    "(court)",
+    "A: 2 cuts to the basket.",
+    "",
+    "Picture 2 of 2",
+    "(court)",
+    "B: 3 cuts to the basket.",
+    "C: 2 cuts to the right short corner.",
+    "",
+    "\x0cWhere everyone ends up",
+    "(court)",
+  ]
 }
 
 test "players and the play can be named, and the sheets use the names" {

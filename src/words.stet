@@ -2,6 +2,7 @@
 import ./action { Action, Kind }
 import ./plan { Plan }
 import ./play { Play }
+import ./schedule { Picture }
 import ./script { Fault }
 import ./team { Player }
 import ./waits { Wait }
@@ -34,6 +35,16 @@ pub fn who(play: Play, player: Player) -> Text {
 
 pub fn player_heading(play: Play, player: Player) -> Text {
   "Player {player} {play.name_of(player)}".trim_end()
+}
+
+// The picture after the last shows the finish.
+pub fn picture_heading(picture: Picture, count: Int) -> Text {
+  if picture <= count { "Picture {picture} of {count}" } else { "Where everyone ends up" }
+}
+
+pub fn caption(plan: Plan, at: Size) -> Text {
+  ending = if warning(plan, at) is some(text) { " {text}" } else { "" }
+  "{letter(at)}: {in_full(plan.actions()[at])}.{ending}"
 }
 
 pub fn brief(action: Action) -> Text {

@@ -1,0 +1,36 @@
+// Sets out all of the numbered pictures as plain text, for the coach to print.
+import extra/tui { Frame }
+import ./arrows
+import ./diagram
+import ./pictures
+import ./plan { Plan }
+import ./schedule { Picture }
+import ./words
+
+const form_feed = "\x0c"
+const courts_to_a_page = 2
+
+pub fn text(plan: Plan) -> Text { lines(plan).join("\n") + "\n" }
+
+// A court's rows are one item.
+fn lines(plan: Plan) -> List<Text> {
+  var all = List<Text>()
+  if not plan.play.title.is_empty() { all.push(plan.play.title) }
+  all.push(arrows.legend)
+
+  count = plan.schedule.picture_count()
+  for picture in 1..=count + 1 { all.append(picture_lines(plan, picture, count)) }
+  all
+}
+
+fn picture_lines(plan: Plan, picture: Picture, count: Int) -> List<Text> {
+  starts_a_page = picture > 1 and (picture - 1) % courts_to_a_page == 0
+  heading = (if starts_a_page { form_feed } else { "" }) + words.picture_heading(picture, count)
+  ["", heading, court(plan, picture)] + plan.actions_in(picture).map(at => words.caption(plan, at))
+}
+
+fn court(plan: Plan, picture: Picture) -> Text {
+  var frame = Frame.new((diagram.columns, diagram.rows))
+  pictures.draw_picture(edit frame, plan, picture)
+  frame.text()
+}
