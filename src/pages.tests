@@ -119,16 +119,51 @@ test "each picture has its own captions, arrows, players and ball, even in the s
   expect_on_court(frame, players, plan.formation_at(picture), plan.holder_at(picture), plan)
 }
 
+// What follows each blank line of the printed pictures.
+fn printed_parts(plan: Plan) -> List<Text> {
+  printout.text(plan).trim_suffix("\n").split_text("\n\n")[1..].map(part => Text(part))
+}
+
+fn left_out_lists(plan: Plan) -> List<Text> {
+  var in_circle = "", stuck = ""
+  for at, action in plan.actions() {
+    var line = "\n{words.letter(at)}: {caption(action)}"
+    if plan.play.is_risky(at) { line.add(" Too near a defender!") }
+    if plan.schedule.is_in_circle[at] {
+      in_circle.add(line)
+    } else if plan.schedule.pictures[at] is none {
+      stuck.add(line)
+    }
+  }
+
+  lists: List<Text> = [
+    "These wait on one another in a circle, so are in no picture:{in_circle}",
+    "These are stuck waiting on a circle, so are in no picture:{stuck}",
+  ]
+  lists.filter(list => list.contains("\n"))
+}
+
+test "each action is printed just once, and those in no picture are listed at the end" (
+  changes: List<Edit>,
+) {
+  plan = plan_after(changes)
+  paper = printout.text(plan)
+  for at, action in plan.actions() {
+    expect paper.count("\n{words.letter(at)}: {caption(action)}") == 1
+  }
+
+  expect printed_parts(plan)[plan.schedule.picture_count() + 1..] == left_out_lists(plan)
+}
+
 test "each printed picture has the heading, court and captions that its page shows" (
   changes: List<Edit>,
   around: Spot,
 ) {
   drawn_plan = plan_after(changes)
   plan = each(drawn_plan, crowded(drawn_plan.play, around))
-  paper = printout.text(plan)
-  parts = paper.trim_suffix("\n").split_text("\n\n")[1..]
+  parts = printed_parts(plan)
   count = plan.schedule.picture_count()
-  expect parts.size == count + 1
+  expect parts.size == count + 1 + left_out_lists(plan).size
 
   for turns in 0..=count {
     // The window is so wide that no caption is wrapped.

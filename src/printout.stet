@@ -20,7 +20,9 @@ fn lines(plan: Plan) -> List<Text> {
 
   count = plan.schedule.picture_count()
   for picture in 1..=count + 1 { all.append(picture_lines(plan, picture, count)) }
-  all
+
+  // These come after the last court, so that however many there are, they push none off its page.
+  all + left_out_lines(plan, is_in_circle: true) + left_out_lines(plan, is_in_circle: false)
 }
 
 fn picture_lines(plan: Plan, picture: Picture, count: Int) -> List<Text> {
@@ -33,4 +35,19 @@ fn court(plan: Plan, picture: Picture) -> Text {
   var frame = Frame.new((diagram.columns, diagram.rows))
   pictures.draw_picture(edit frame, plan, picture)
   frame.text()
+}
+
+// Lists the actions in a circle, or else those that only wait on one. Neither kind is in a picture.
+fn left_out_lines(plan: Plan, is_in_circle: Bool) -> List<Text> {
+  left_out = plan.play.script.positions().filter(at => {
+    plan.schedule.pictures[at] is none and plan.schedule.is_in_circle[at] == is_in_circle
+  })
+
+  if left_out.is_empty() { return [] }
+  ["", why_left_out(is_in_circle)] + left_out.map(at => words.caption(plan, at))
+}
+
+table why_left_out(is_in_circle: Bool) -> Text {
+  true  => "These wait on one another in a circle, so are in no picture:"
+  false => "These are stuck waiting on a circle, so are in no picture:"
 }

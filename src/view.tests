@@ -590,6 +590,24 @@ test "a printed caption has its warning on the same line, until the play is mend
   ]
 }
 
+test "a circle, and what waits on it, is printed after the pictures and in none of them" {
+  expect outline_after("2Kc3Kcw\r[w\rp2HJkkx4Hc")[2..] == [
+    "Picture 1 of 1",
+    "(court)",
+    "D: 4 cuts to the right short corner.",
+    "",
+    "Where everyone ends up",
+    "(court)",
+    "",
+    "These wait on one another in a circle, so are in no picture:",
+    "A: 2 cuts to the right wing.",
+    "B: 3 cuts to the left wing.",
+    "",
+    "These are stuck waiting on a circle, so are in no picture:",
+    "C: 1 passes to 2. Too near a defender!",
+  ]
+}
+
 test "players and the play can be named, and the sheets use the names" {
   screen = screen_after("tQuick cut\r2n Zoë \r1nAva\rp2\t\t1")
   expect screen.contains("Quick cut")
