@@ -48,6 +48,8 @@ pub type App {
   pub save_problem: Text = "",
   // Main writes the sheets when it sees this, and clears it.
   pub wants_sheets: Bool = false,
+  // The same, for the pictures.
+  pub wants_pictures: Bool = false,
 }
 
 pub fn App.new(play: Play) -> App {

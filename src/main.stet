@@ -15,13 +15,18 @@ import ./sheet_folder { HasCircle, SheetFolder }
 import ./storage { Storage }
 import ./view
 
-// What these three claim about files therefore holds for the whole program.
-claim never uses files except [Storage.open, Storage.save, SheetFolder.write]
+// What these four claim about files therefore holds for the whole program.
+claim never uses files except [
+  Storage.open,
+  Storage.save,
+  SheetFolder.write,
+  SheetFolder.write_pictures,
+]
 
 // Draws a basketball play, and works out each player's job.
 data Options {
   file: cli.File?,    // where the play is kept (play.json by default)
-  sheets: cli.File?,  // the folder for the players' sheets (sheets by default)
+  sheets: cli.File?,  // the folder for the players' sheets and the pictures (sheets by default)
 }
 
 Options is cli.Cli { file as "FILE", sheets as "--sheets FOLDER" }
@@ -59,6 +64,18 @@ fn write_sheets(edit state: State) {
   state.app.notice = "Wrote five sheets in {state.sheet_folder.path.display()}."
 }
 
+fn write_pictures(edit state: State) {
+  if not replace(edit state.app.wants_pictures, false) { return }
+  state.sheet_folder.write_pictures(state.app.plan) catch e {
+    state.app.notice = "The pictures weren't written: {e}"
+    return
+  }
+
+  // The folder may have been named with a slash at its end.
+  file = state.sheet_folder.pictures_file().display().replace("//", "/")
+  state.app.notice = "Wrote the pictures in {file}."
+}
+
 // Takes over the terminal, runs the view until it ends and puts the terminal back. Returns an exit
 // code, and the signal that stopped it, if one did.
 fn run_on_screen(edit state: State) -> (u8, SignalKind?) {
@@ -67,6 +84,7 @@ fn run_on_screen(edit state: State) -> (u8, SignalKind?) {
       autosave(edit draft)
       view.show(edit draft.app)
       write_sheets(edit draft)
+      write_pictures(edit draft)
     })
   })
 

@@ -230,6 +230,134 @@ test "sheets aren't written for a play with a circle, and a failure is reported"
   })
 }
 
+const example: [u8] = embed "../examples/pick-and-roll.json"
+const legend = "━━► cut   ~~► dribble   ••► pass   ━━┫ screen   X defender"
+
+// Types the keys, which have a `w` on the Pictures page, and returns what the board says it wrote.
+fn print_pictures(board: HostProcess, keys: Str, path: Str = "sheets/play-pictures.txt") -> Text {
+  board.type_text(keys)
+
+  // The message may still be there from the last time.
+  _ = tasks.sleep(1s)
+  expect screen(board).contains("Wrote the pictures in {path}.")
+  read_file(path) else panic("the pictures aren't there")
+}
+
+fn files_in(folder: Str) -> List<Text> {
+  var paths = List<Text>()
+  main_host().edit_disk(disk => paths = disk.files.keys())
+  paths.filter(path => path.starts_with("{folder}/")).sorted()
+}
+
+// The headings that begin with a form feed.
+fn page_tops(paper: Str) -> List<Text> {
+  paper.split_text("\x0c")[1..].map(page => Text(page.cut('\n').0))
+}
+
+test "the pictures are written to one file, which each later write replaces" with scenarios {
+  scenarios.run(main, autostart: false, () => {
+    board = open_board()
+    paper = print_pictures(board, "p21KKkkc3LLlJc5llJjjjc1HHhhhkc\tw")
+    expect files_in("sheets") == ["sheets/play-pictures.txt"]
+    expect paper.starts_with("{legend}\n\nPicture 1 of 3\n")
+    expect page_tops(paper) == ["Picture 3 of 3"]
+
+    flipped = print_pictures(board, "fw")
+    expect flipped.count("┌") == 4 and not flipped.contains("left")
+    expect flipped.contains("\nD: 5 cuts to the right wing.\n")
+      and flipped.contains("\nE: 1 cuts to the right corner.\n")
+    expect print_pictures(board, "fw") == paper and quit(board) == 0
+  })
+}
+
+test "the same pictures are written whichever is showing, and the play is left alone"
+    with scenarios {
+  scenarios.run(main, autostart: false, () => {
+    write_file("pick-and-roll.json", example)
+    (board, path) = (open_board("pick-and-roll.json"), "sheets/pick-and-roll-pictures.txt")
+    paper = print_pictures(board, "\tw", path)
+    expect paper.starts_with("Pick and roll\n{legend}\n\n")
+    expect page_tops(paper) == ["Picture 3 of 4", "Where everyone ends up"]
+
+    parts = paper.split_text("\n\n")[1..]
+    expect parts.map(part => part.count("X")) == [2, 2, 2, 2, 2]
+    expect parts[3].contains("F!")
+      and parts[3].ends_with("┘\nF: 1 passes to 5. Too near a defender!")
+
+    write_file(path, "an older copy")
+    expect print_pictures(board, "llw", path) == paper and screen(board).contains("Picture 3 of 4")
+    expect quit(board) == 0 and read_file("pick-and-roll.json") == example.utf8_lossy()
+  })
+}
+
+const empty_play_paper: [u8] = embed "golden/empty-pictures.txt"
+
+test "an empty board's pictures are written just before quitting, and its play isn't"
+    with scenarios {
+  scenarios.run(main, autostart: false, () => {
+    board = open_board()
+    board.type_text("\tw")
+    expect quit(board) == 0 and read_file("play.json") is none
+    expect read_file("sheets/play-pictures.txt") == empty_play_paper.utf8_lossy()
+  })
+}
+
+test "the sheets and the pictures are written apart" with scenarios {
+  scenarios.run(main, autostart: false, () => {
+    board = open_board()
+    press(board, "p2\t\tw", "Wrote five sheets")
+    paths = files_in("sheets")
+    expect paths == [1, 2, 3, 4, 5].map(player => "sheets/play-player-{player}.txt")
+    sheets = paths.map(path => read_file(path))
+
+    paper = print_pictures(board, "\tp3\tw")
+    expect paper.contains("\nA: 1 passes to 2.\n") and paper.contains("\nB: 2 passes to 3.\n")
+    expect paths.map(path => read_file(path)) == sheets and quit(board) == 0
+  })
+}
+
+test "the pictures are named after the play, in a folder that's made for them" with scenarios {
+  folder = each("out", "out/")
+  scenarios.run(main, autostart: false, () => {
+    write_file("plays/other.json", "")
+    board = open_board("plays/flex.json --sheets {folder}")
+    expect print_pictures(board, "p2\tw", "out/flex-pictures.txt").contains("A: 1 passes to 2.")
+    expect quit(board) == 0
+  })
+}
+
+test "if the pictures can't be written, the board says why, and she can go on" with scenarios {
+  scenarios.run(main, autostart: false, () => {
+    write_file("plays/other.json", "")
+    write_file("out", "a file is in the way")
+    board = open_board("plays/flex.json --sheets out")
+    press(board, "p2\tw", "The pictures weren't written: \"out\": ")
+    press(board, "\t\tp3", "B  2 passes to 3")
+    expect quit(board) == 0 and saved_actions("plays/flex.json") == [pass(1, 2), pass(2, 3)]
+    expect read_file("out") == "a file is in the way"
+  })
+}
+
+test "a full disk leaves the earlier pictures whole" with scenarios {
+  scenarios.run(main, autostart: false, () => {
+    board = open_board()
+    paper = print_pictures(board, "p2\tw")
+    main_host().edit_disk(disk => disk.free_bytes = 0)
+    press(board, "fw", "The pictures weren't written: ")
+    expect read_file("sheets/play-pictures.txt") == paper
+    board.signal(:kill)
+  })
+}
+
+test "the pictures are written even for a play with a circle" with scenarios {
+  scenarios.run(main, autostart: false, () => {
+    board = open_board()
+    expect print_pictures(board, "2Kc3Kcw\r[w\r\tw")
+      .ends_with("in no picture:\nA: 2 cuts to the right wing.\nB: 3 cuts to the left wing.\n")
+    expect quit(board) == 0
+  })
+}
+
 test "the terminal is put back after a quit or SIGTERM"
     with Env = FakeEnv.new(),
       Fs, Disk = FakeDisk.new(),

@@ -10,7 +10,7 @@ import ./schedule { Picture }
 import ./team { players }
 import ./words
 
-pub const hints = "← → step through the pictures  f flip  Tab next  ? help  q quit"
+pub const hints = "← → step through the pictures  w write them  f flip  Tab next  ? help  q quit"
 
 pub fn show(app: App) {
   (plan, picture) = (app.plan, app.picture)
@@ -36,4 +36,5 @@ pub fn draw_picture(edit frame: Frame, plan: Plan, picture: Picture) {
 pub fn handle_keys(edit app: App) {
   if ui.is_pressed(:left) or is_typed('h') { app.turn_picture(-1) }
   if ui.is_pressed(:right) or is_typed('l') or is_typed(' ') { app.turn_picture(1) }
+  if is_typed('w') { app.wants_pictures = true }
 }

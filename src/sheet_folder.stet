@@ -1,7 +1,8 @@
-// Writes the players' sheets to files.
+// Writes the players' sheets, and the coach's pictures, to files.
 import io
 import ./circle_promises { a_play_has_a_circle_just_if_an_action_is_left_out }
 import ./plan { Plan }
+import ./printout
 import ./sheet
 import ./team { Player, players }
 
@@ -41,5 +42,22 @@ pub fn SheetFolder.write(self, plan: Plan) {
 
 fn SheetFolder.file_for(self, player: Player) -> Path {
   name = "{@prefix}-player-{player}.txt"
+  "{@path}/{name}"
+}
+
+pub fn SheetFolder.write_pictures(self, plan: Plan) {
+  claim never uses files except [io.make_folders, io.save]
+  claim before io.save(path, contents, _) {
+    path == @pictures_file() and contents == printout.text(plan)
+  }
+
+  claim if succeeds { io.save.calls.size == 1 and io.save never failed }
+
+  io.make_folders(@path)
+  io.save(@pictures_file(), printout.text(plan))
+}
+
+pub fn SheetFolder.pictures_file(self) -> Path {
+  name = "{@prefix}-pictures.txt"
   "{@path}/{name}"
 }

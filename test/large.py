@@ -1,9 +1,10 @@
 #!/usr/bin/env python3
-"""Opens a play far longer than any real one, flips it and writes its sheets."""
+"""Opens a play far longer than any real one, flips it and writes its pictures and sheets."""
 import fcntl
 import json
 import os
 import pty
+import re
 import struct
 import subprocess
 import sys
@@ -47,7 +48,7 @@ shown = b""
 while b"Sheets" not in shown:
     shown += os.read(ours, 65536)
 
-os.write(ours, b"f\tl\twq")
+os.write(ours, b"f\tlw\twq")
 
 # Read to the end, since it can't end while the terminal's buffer is full.
 try:
@@ -67,3 +68,14 @@ with open("sheets/long-player-1.txt", encoding="utf-8") as file:
 # She has one of each action, and one catch, in every five rounds.
 assert len(steps) == ROUNDS, len(steps)
 assert any(" to leave " in step for step in steps)
+
+with open("sheets/long-pictures.txt", encoding="utf-8") as file:
+    paper = file.read()
+
+letters = re.findall(r"^([A-Z]+): ", paper, re.MULTILINE)
+assert len(letters) == len(set(letters)) == 4 * ROUNDS, len(letters)
+
+# Each page but the last has two courts of 21 rows. Below the legend, just those rows have an X.
+pages = paper.split("X defender")[1].split("\f")
+rows = [sum("X" in line for line in page.split("\n")) for page in pages]
+assert set(rows[:-1]) == {42} and rows[-1] in (21, 42), set(rows)

@@ -21,4 +21,4 @@
  │                  .         .                  │
  └───────────────────────────────────────────────┘
 
- ← → step through the pictures  f flip  Tab next  ? help  q quit
+ ← → step through the pictures  w write them  f flip  Tab next  ? help  q quit
