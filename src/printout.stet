@@ -14,18 +14,35 @@ pub fn text(plan: Plan) -> Text { lines(plan).join("\n") + "\n" }
 
 // A court's rows are one item.
 fn lines(plan: Plan) -> List<Text> {
+  // No action is missing, even if it's in no picture.
+  claim every at in 0..plan.play.script.actions.size { result.has(words.caption(plan, at)) }
+
   var all = List<Text>()
   if not plan.play.title.is_empty() { all.push(plan.play.title) }
   all.push(arrows.legend)
 
   count = plan.schedule.picture_count()
-  for picture in 1..=count + 1 { all.append(picture_lines(plan, picture, count)) }
+  for picture in 1..=count + 1 {
+    invariant every at in 0..plan.play.script.actions.size {
+      if plan.schedule.pictures[at] is some(its) and its < picture {
+        all.has(words.caption(plan, at))
+      }
+    }
+
+    all.append(picture_lines(plan, picture, count))
+  }
 
   // These come after the last court, so that however many there are, they push none off its page.
   all + left_out_lines(plan, is_in_circle: true) + left_out_lines(plan, is_in_circle: false)
 }
 
 fn picture_lines(plan: Plan, picture: Picture, count: Int) -> List<Text> {
+  claim result.size == 3 + plan.actions_in(picture).size
+  claim every index, at in plan.actions_in(picture) { result[3 + index] == words.caption(plan, at) }
+  claim every at in 0..plan.play.script.actions.size {
+    if plan.schedule.pictures[at] == picture { result.has(words.caption(plan, at)) }
+  }
+
   starts_a_page = picture > 1 and (picture - 1) % courts_to_a_page == 0
   heading = (if starts_a_page { form_feed } else { "" }) + words.picture_heading(picture, count)
   ["", heading, court(plan, picture)] + plan.actions_in(picture).map(at => words.caption(plan, at))
@@ -39,6 +56,12 @@ fn court(plan: Plan, picture: Picture) -> Text {
 
 // Lists the actions in a circle, or else those that only wait on one. Neither kind is in a picture.
 fn left_out_lines(plan: Plan, is_in_circle: Bool) -> List<Text> {
+  claim every at in 0..plan.play.script.actions.size {
+    if plan.schedule.pictures[at] is none and plan.schedule.is_in_circle[at] == is_in_circle {
+      result.has(words.caption(plan, at))
+    }
+  }
+
   left_out = plan.play.script.positions().filter(at => {
     plan.schedule.pictures[at] is none and plan.schedule.is_in_circle[at] == is_in_circle
   })
