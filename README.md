@@ -32,7 +32,9 @@ It needs a terminal of at least 80 by 24.
 
 The play is saved as you draw, in play.json if you name no file. Tab goes through three pages:
 **Draw**, **Pictures** and **Sheets**. On the last, `w` writes five text files to print, in sheets/
-or the folder that `--sheets` names. `?` lists every key, and `q` quits.
+or the folder that `--sheets` names. On the Pictures page, `w` writes all of the pictures to one
+text file in that folder, with two courts to a printed page. `?` lists the other keys, and `q`
+quits.
 
 | On the Draw page | Keys |
 |-|-|
@@ -56,7 +58,8 @@ For a give and go on a new board, type `p2` to pass, `1KKkkc` to cut to the bask
 - An action waits for any other that you choose with `w`.
 
 Actions that wait on one another in a circle are shown on red and marked CIRCLE. Those that only
-wait on a circle are marked stuck. Neither kind is in any picture.
+wait on a circle are marked stuck. Neither kind is in any picture, so the printed pictures list them
+at the end.
 
 ## Filling a spot
 A cut, dribble or screen that ends on or beside a teammate's place *follows* the move that leaves
@@ -120,6 +123,13 @@ teammates, runs and actions.
 picture is empty. Players begin on their starting spots, each arrow begins at its player, and a
 player moves from one picture to the next only to the end of her own arrow.
 
+**Printed pictures (15).**
+- The paper's lines have a caption for every action, even one that's in no picture. The captions
+  that are set out for a picture are those of just its own actions, in order. What a caption says is
+  only tested, and so is the rest of the paper, including the courts and the order of its parts.
+- Writing the pictures saves nothing but that paper, to the pictures' file, and succeeds only if it
+  was saved. That this file isn't the play's or a sheet's is only tested.
+
 **Sheets (4, 8, 9, 13).**
 - A child's paragraphs are her start, one step for each of her scheduled actions and catches, in
   order, and a last line, which says that there may be more just if an action is in no picture.
@@ -159,15 +169,18 @@ screen ends, short of a kill or a panic, a last save follows, which goes to the 
 has saved before. If it fails, the program prints and exits with 1, even after a signal. That it's
 the coach's latest play that is written and printed is only tested.
 
-The proofs stop at what's handed to the screen, and at a sheet's paragraphs before they're laid out
-on paper. They don't say that a call ends or that it can't panic. Indexes and arithmetic that the
-compiler can't prove safe are checked as the program runs.
+The proofs stop at what's handed to the screen, at a sheet's paragraphs before they're laid out on
+paper, and at the printed pictures' lines before they're joined. They don't say that a call ends or
+that it can't panic. Indexes and arithmetic that the compiler can't prove safe are checked as the
+program runs.
 
 ## What's only tested
 - On generated plays: that the pages show the circles, marks, captions and paragraphs that were
   worked out, and that the paper has her paragraphs word for word. Also that the players, defenders
   and ball can be seen on shared squares, that no arrow's label is partly covered or has an X in it,
   and that putting moves off to follow others comes to an end.
+- On generated plays: that each printed picture has the same heading, court and captions as the
+  Pictures page (14), that the form feeds are in their places, and that no action is printed twice.
 - That the Draw page lists what the selected move follows.
 - Against plain models: that the ball shown moves only by a pass, that each cue is on its step once
   and for the right reason, and that a run always says where its screen is.
@@ -179,4 +192,5 @@ compiler can't prove safe are checked as the program runs.
   Saving is also tested with crashes, a full disk, failed syncs and two boards on one file.
 
 There's no limit on a play's length. One of 1,000 actions opens, flips and prints in a fifth of a
-second, one of 10,000 in two or three seconds, and one of 50,000 in about a minute.
+second, one of 10,000 in two or three seconds, and one of 50,000 in about a minute. Writing the
+pictures takes another half a second for 10,000 actions, and about eight seconds for 50,000.
