@@ -94,6 +94,10 @@ over or not. "Wait for 2 to use your screen." fits just the one run, so it never
 These hold for every play, whether it was drawn or read from a file. The numbers are those of the
 rules in NOTES.md. Most are stated in the files of src/ whose names end in `promises` or `rules`.
 
+The proofs are about what the board works out. How it's shown, on the screen or on paper, is only
+tested: the courts, arrows, highlights and "!" marks, the words of a caption, and the layout. So is
+what each key does.
+
 **The ball (1).** In each picture, whoever dribbles or passes is the one player who has the ball,
 and nobody who cuts or screens has it. Each new list of actions is checked against that rule as the
 program runs, and the check is proved to accept just those that keep it and that name real
@@ -120,23 +124,24 @@ teammates, runs and actions.
 - Sheets are refused, and none is written, just if some action is in no picture.
 
 **Pictures (3).** The actions that are chosen for a picture are just those scheduled in it, and no
-picture is empty. Players begin on their starting spots, each arrow begins at its player, and a
-player moves from one picture to the next only to the end of her own arrow.
+picture is empty. Players begin on their starting spots, each action begins where its player is, and
+she moves from one picture to the next only by her own cut, dribble or screen. That doesn't mean
+that its arrow can be seen. A player or a defender can hide a tip, or all of a short arrow.
 
 **Printed pictures (15).**
-- The paper's lines have a caption for every action, even one that's in no picture. The captions
-  that are set out for a picture are those of just its own actions, in order. What a caption says is
-  only tested, and so is the rest of the paper, including the courts and the order of its parts.
-- Writing the pictures saves nothing but that paper, to the pictures' file, and succeeds only if it
-  was saved. That this file isn't the play's or a sheet's is only tested.
+- The lines that are made for printing have a caption for every action, even one that's in no
+  picture. Each picture gets the captions of just its own actions, in order. Putting the pictures in
+  order, and joining the lines into the file's text, are only tested.
+- Writing the pictures saves just one file, and succeeds only if that was saved. That it isn't the
+  play's file or a sheet's is only tested.
 
 **Sheets (4, 8, 9, 13).**
-- A child's paragraphs are her start, one step for each of her scheduled actions and catches, in
+- A child's instructions are her start, one step for each of her scheduled actions and catches, in
   order, and a last line, which says that there may be more just if an action is in no picture.
 - A step is, word for word, its picture's number and then either her catch, or else her cues, what
   she does and where, and a warning just if it's a marked pass or move. What a spot is called is
-  only tested, and so are the endings of "2nd" and "11th", the order of the cues, and which reason
-  for a wait decides its cue's words.
+  only tested, and so are the endings of "2nd" and "11th", the order of the cues, and which kind of
+  "Wait for" sentence a wait gets.
 - Apart from her screen, a cue is chosen for just those of a step's waits that aren't over. A wait
   is over if it's for one of her earlier jobs, or for something that one of those had to wait for.
 - A move that a step follows has a cue just if the step's other waits and follows, directly or
@@ -144,11 +149,11 @@ player moves from one picture to the next only to the end of her own arrow.
 - A cue has a count just if its words fit an earlier action that isn't over. The count is its
   action's place among all those that fit.
 - No cue is chosen that makes the child with the ball wait for a pass or a dribble.
-- Say that each child does her jobs in order, and goes at the first action that fits her cue and
-  isn't over, or at the one that it counts. Then nobody starts before something that she has to wait
-  for, or before a move that she follows has started, however early or late the others are. The
-  action that she goes at is the very one that the cue was chosen for, unless that's a screen that's
-  already over.
+- A cue points to the action that it counts, or else to the first that fits its words and isn't
+  over. That's always the action that it was chosen for, except for a screen that's already over.
+- Say that each child does her jobs in order, and waits until the action that each cue points to has
+  finished, or for "Wait for 1 to leave", until it has started. Then nobody starts too soon for a
+  wait or a follow, however early or late the others are.
 - When writing succeeds, each player's sheet has been saved. That the five go to different files is
   only tested.
 
@@ -164,15 +169,14 @@ shows. Nothing else counts as crowded.
 changes nothing else in the play. The pictures, the circles, who follows whom and the marked passes
 and moves stay the same, and flipping twice gives back the same play.
 
-**Saving (7).** A change counts as saved only once the file's update has succeeded. However the
-screen ends, short of a kill or a panic, a last save follows, which goes to the file if the board
-has saved before. If it fails, the program prints and exits with 1, even after a signal. That it's
-the coach's latest play that is written and printed is only tested.
+**Saving (7).** A change counts as saved only once writing it has succeeded. If a change still isn't
+saved at the end, the program prints to the terminal and exits with 1. That holds after a signal
+too, but not after a kill or a panic. The rest of rule 7 is only tested: that it's her latest play
+that is written to her file or printed, and that the board notices at the end if the file was
+replaced or removed. If the terminal has been closed, nobody sees what's printed.
 
-The proofs stop at what's handed to the screen, at a sheet's paragraphs before they're laid out on
-paper, and at the printed pictures' lines before they're joined. They don't say that a call ends or
-that it can't panic. Indexes and arithmetic that the compiler can't prove safe are checked as the
-program runs.
+The proofs don't say that the program can't hang or panic. Indexes and arithmetic that the compiler
+can't prove safe are checked as the program runs.
 
 ## What's only tested
 - On generated plays: that the pages show the circles, marks, captions and paragraphs that were
