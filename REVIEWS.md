@@ -1,5 +1,62 @@
 # Reviews
 
+## 2027-01-09, again, at 38cc9dc
+The code is as it was for the review below, whose findings are still open. This one looked mostly at
+the children's sheets, read as a child would. Everything was tried on the built program, through a
+terminal. Keys are in backquotes, and begin on a new board.
+
+### Bugs, worst first
+**1. A child is told to wait for a teammate to leave, when that teammate is told to stand still.**
+It happens when a player screens where she's standing, and a teammate's run ends beside her. A cue
+should be something that will happen, and rule 12 says that following never leaves children waiting
+on one another in a circle. NOTES.md does say that a player's "next move leaves a place", but this
+screener goes nowhere, and the board lets a teammate stand beside a screen. So the runner needs no
+cue, or one that's true. The board shows no circle or warning, and writes the sheets.
+- `5s23KKjjhc`, Tab, Tab, `w`. 3's sheet has "#1 Wait for 5 to leave the left corner." All that 5
+  does is "#1 Set a screen for 2 at the left corner, and stand still." So 3 never goes. The Draw
+  page says "Follows A: 5 leaves".
+- `3KKjjhc5s3`, Down, Enter, `LLc5LLkc`, Tab, Tab, `w`. 3 walks down to 5, and cuts off her screen.
+  3's first step is "Wait for 5 to leave the left corner." 5 leaves only at "#3 Wait for 3 to use
+  your screen." Each waits for the other, though the pictures show the play running to its end.
+
+**2. On a sheet's diagram, a pass can be drawn as a cut.** It happens when she passes and then runs
+the same way. By the legend under it, the pass should be dotted. The steps' words are right. The
+review below found arrows hidden by a defender or the ball, but here it's by her own later arrow.
+- `2Jmp21LLLc`, Tab, Tab, `w`. 1's sheet has `(1)━━━━━#1━#2━━━━►━₂━━━► ₁`. There's no dot, so #1
+  reads as a cut to 2.
+- `2Jmp21LLs2`, a pass and then a screen on the ball, has `(1)━━━━#2━#1━━━┫•₁ ₂`. The pass is one
+  dot with no arrowhead, and its number is on the screen's line.
+
+### For the owner to decide
+README.md or NOTES.md allows each of these, but each could hurt a coach or a child.
+- **"Leave the right wing" also means a move within that wing.** After `2jjjjc3LLLLllc`, 3 is told
+  "Wait for 2 to leave the right wing.", and 2's only step is "Cut to the right wing." After
+  `2kkc2KKHHc3LLLLllkkc`, 3 waits for 2 to leave it "for the 2nd time", and 2 leaves it once. A
+  child who takes the words as they're written never goes. Should such a cue have other words?
+- **A screen can't be left unused on purpose, as in a slip.** In `5LLLJJjjhhs15KKkkcp5`, 5 screens,
+  slips to the basket and gets the ball, and all is well. But 1's next cut, `1Lc`, takes that screen
+  without asking, which makes a circle, and the sheets are refused. No key unties a screen. What
+  worked was to draw a spare dribble to take the screen, and erase it last.
+- **On a cut out and back, the numbers can seem swapped.** After `4HHHc4LLLc`, 4's sheet has
+  `₄━◄━━━━━━━#2━#1━━━━━━━►━4`, where each number is on the side of the other cut's arrowhead.
+- **An edit can leave a cut that goes nowhere,** though drawing one is refused. After `2Hc2Lc[e`,
+  the picture has `2▲`, as if she set off for the baseline, and her sheet says "Start at the right
+  wing." and then "#1 Cut to the right wing."
+
+### What was tried, and held
+- 600 random, crowded plays of up to 16 actions, of which 572 had no circle. Five simulated children
+  acted on their printed sheets, in random orders. They always finished if any move counted as
+  leaving. If a screen on the spot didn't count, they stalled in 38 plays (bug 1). If a move to a
+  spot of the same name didn't either, they stalled in 130.
+- In those plays, a flip swapped just "left" and "right" in the steps, and undo gave them back.
+- 40 runs of 150 random keys on the example, each undone to the start and redone to the end.
+- Tab, readline's keys and pastes while typing a name, a paste on the Draw page, function keys, a
+  long list in the `w` question, scrolling a long sheet, and names of 500 wide characters.
+- Files with a byte order mark, CRLF, UTF-16, deep nesting, numbers out of range, a repeated wait or
+  an action that waits for itself. Each was opened or plainly refused, and kept its permissions.
+- Odd arguments, a play whose folder is made only after a save has failed, and `LANG=C`, `NO_COLOR`
+  and `TERM=dumb`, which left the printed pictures the same.
+
 ## 2027-01-09, at 5de9bb0
 Everything was tried on the built program, through a terminal. Keys are in backquotes, and begin on
 a new board.
