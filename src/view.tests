@@ -519,6 +519,41 @@ test "a spot that's filled again and again, or after a wait that the coach added
   expect marked_after(fill + rest).is_empty()
 }
 
+test "a screen where she stands isn't followed, but the cut that takes her away is" {
+  keys = "5s23KKjjhc"
+  expect pictures_after(keys) == [1, 1] and marked_after(keys).is_empty()
+  expect not screen_after(keys).contains("Follows")
+  expect steps_after(keys, 3) == ["#1 Cut to the left corner."]
+
+  leaves = "{keys}2Hc5LLc"
+  expect pictures_after(leaves) == [1, 3, 2, 3]
+  expect screen_after("{leaves}[[").contains("Follows D: 5 leaves")
+  expect steps_after(leaves, 3)
+    == ["#3 Wait for 5 to leave the left corner. Cut to the left corner."]
+}
+
+test "a child who walks down to her screener doesn't wait for her to leave" {
+  keys = "3KKjjhc5s3{down}\rLLc5LLkc"
+  expect pictures_after(keys) == [1, 1, 2, 3] and marked_after(keys).is_empty()
+  expect steps_after(keys, 3) == [
+    "#1 Cut to the left corner.",
+    "#2 Wait for 5 to set your screen at the left corner. Cut to the left block.",
+  ]
+  expect steps_after(keys, 5) == [
+    "#1 Set a screen for 3 at the left corner, and stand still.",
+    "#3 Wait for 3 to use your screen. Cut to the left block.",
+  ]
+}
+
+test "a move within the wing changes spots, and isn't counted as leaving it" {
+  expect steps_after("2jjjjc3LLLLllc", 3)
+    == ["#1 Wait for 2 to change spots at the right wing. Cut to the right wing."]
+  expect steps_after("2kkc2kkc3LLLLllkkc", 3)
+    == ["#2 Wait for 2 to change spots at the right wing for the 2nd time. Cut to the right wing."]
+  expect steps_after("2kkc2KKHHc3LLLLllkkc", 3)
+    == ["#2 Wait for 2 to leave the right wing. Cut to the right wing."]
+}
+
 const legend = "━━► cut   ~~► dribble   ••► pass   ━━┫ screen   X defender"
 
 // The lines of the printed pictures after these keys, with "(court)" in place of each court.
