@@ -3,6 +3,7 @@ import ./chains {
   Hops, chains_join, has_first_hop, leads_on, leads_to, leads_to_itself, leads_within,
 }
 import ./follow_rules { follows, is_no_later, keeps_follows }
+import ./places { place_after, takes_her_to }
 import ./plan { Plan }
 import ./rules { comes_before, keeps_waits, must_wait }
 import ./schedule { Picture }
@@ -19,6 +20,15 @@ pub proof fn following_leaves_nothing_out(plan: Plan, times: [Picture?], at: Int
   } by {
     following_leaves_nothing_out(plan, times, other)
   }
+}
+
+// Nobody waits for a teammate to make room by standing still.
+pub proof fn a_followed_move_goes_somewhere(plan: Plan, at: Int, other: Int) {
+  require follows(plan.schedule.links, at, other)
+  claim 0 <= other < plan.play.script.actions.size
+    and takes_her_to(plan.play.script.actions[other], plan.play.script.actions[other].player)
+      is some(end)
+    and end != place_after(plan.play, plan.play.script.actions[other].player, other)
 }
 
 // How many actions this one waits for or follows, directly or through others, counting itself.

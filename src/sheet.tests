@@ -1,10 +1,10 @@
 import ./action { Action }
 import ./court { Spot }
-import ./edits { Edit, plan_after }
+import ./edits { Edit, crowded, on_few_spots, plan_after }
 import ./play { Play }
 import ./samples { cut, drawn, dribble, elbow, pass, screen }
 import ./script { Script }
-import ./team { Name }
+import ./team { Name, players }
 
 fn plan_of(actions: [Action]) -> Plan { Plan.of(Play { script: drawn(actions) }) }
 
@@ -162,4 +162,39 @@ test "nothing on her paper changes when a teammate ends with a cut, unless it ma
 
   expect changes_room or printed(Plan.of(play), player) == printed(plan, player)
   expect printed(plan, player).starts_with("Player {player}\n\n")
+}
+
+// The names of her starting spot and of the ends of her moves, as her own sheet gives them.
+fn places_on_sheet(plan: Plan, player: Player) -> List<Text> {
+  paragraphs(plan, player).flat_map(step => sentences_of(step)).filter_map(sentence => {
+    if not ["Start", "Cut", "Dribble", "Set"].any(verb => sentence.starts_with(verb)) {
+      return none
+    }
+
+    place = sentence.cut_text(" at ").1 else try sentence.cut_text(" to ").1
+    Text(place.cut(',').0)
+  })
+}
+
+fn sentences_of(step: Str) -> List<Text> {
+  text = if step.starts_with("#") { step.cut(' ').1 else "" } else { step }
+  text.trim_suffix(".").split_text(". ").map(sentence => Text(sentence))
+}
+
+test "a teammate is told to leave a spot at least as often as a child is told to wait for that" (
+  changes: List<Edit>,
+  around: Spot,
+) {
+  play = plan_after(changes).play
+  plan = each(Plan.of(play), crowded(play, around), on_few_spots(play))
+  for sentence in players.flat_map(child => paragraphs(plan, child)).flat_map(sentences_of) {
+    (whom, some(rest)) = sentence.cut_text(" to leave ") else continue
+    (name, count) = rest.cut_text(" for the ")
+    times = count?.trim_chars(ascii_set(" dehimnrst")).to_int() else 1
+    teammate = players.first_where(player => whom == "Wait for {player}") else panic("a player")
+    places = places_on_sheet(plan, teammate)
+    departures =
+      List.filled_by(places.size - 1, at => places[at] == name and places[at + 1] != name)
+    expect departures.count(does_leave => does_leave) >= times
+  }
 }

@@ -3,13 +3,14 @@ import ./chains { Hops, all_are_marked, has_first_hop, leads_to, leads_within, o
 import ./cues { Cue, are_cues, cues_for, is_behind, is_implied, turn_is_behind }
 import ./follow_promises { link_is_kept, nobody_waits_in_a_circle, rank, rank_falls }
 import ./follow_rules { follows, is_no_later, keeps_follows }
+import ./places { end_of, place_after }
 import ./plan { Plan }
 import ./play { Play }
 import ./promises { ball_comes_first, only_the_holder_uses_the_ball }
 import ./rules { comes_before, keeps_waits, takes_part }
 import ./schedule { Picture, waits_are_kept }
 import ./script { holder_after }
-import ./sheet_rules { fits, fitting_before }
+import ./sheet_rules { called, cue_text, fits, fitting_before }
 import ./team { Player }
 import ./waits { Wait }
 
@@ -66,6 +67,20 @@ proof fn job_is_behind(plan: Plan, player: Player, at: Int, job: Int) {
   claim is_behind(plan, player, at, job)
 
   prove leads_within(plan.schedule.waits, job, job, Hops { count: 0 }.count)
+}
+
+// If a cue says "Wait for 2 to leave ...", it names the spot that 2's action takes her from, and
+// that action ends at a spot of another name.
+pub proof fn whoever_is_said_to_leave_does(play: Play, cue: Cue) {
+  require cue.wait.on < play.script.actions.size
+  claim {
+    mover = play.script.actions[cue.wait.on].player
+    (from, to) = (place_after(play, mover, cue.wait.on), end_of(play, cue.wait.on))
+    opening = "Wait for " + called(play, mover) + " to leave "
+    if cue_text(play, cue).starts_with(opening) {
+      cue_text(play, cue).starts_with(opening + from.name()) and to.name() != from.name()
+    }
+  }
 }
 
 // Each action has the cues that `cues_for` claims to choose for its player.
