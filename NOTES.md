@@ -27,13 +27,16 @@
 13. A child who goes by her sheet never starts before a move that she follows has started.
 14. Each printed picture shows just what the Pictures page shows for that number.
 15. No action that the coach has drawn is missing from the printed pictures' file.
+16. A child is told to wait for a teammate to leave a spot only if that teammate's move goes from
+    there to a spot of another name.
 
 ## Other rules
 - A pass is too near a defender who is within 3 feet of the ball's straight path, including its two
   ends. Defenders stand still for the whole play.
 - A move is a cut, dribble or screen. A player's places are her starting spot and the end of each of
-  her moves, and her next move leaves a place. Two teammates' places clash if they're on one square,
-  or if their squares touch, even at a corner, and neither is a screen.
+  her moves. A place is left by her next move that ends on another square. Two teammates' places
+  clash if they're on one square, or if their squares touch, even at a corner, and neither is a
+  screen.
 - Of each teammate's starting spot and the ends of her moves that are listed earlier, take the last
   that clashes with a move's end. The move follows the one that leaves that place, wherever it's
   listed. It's never in an earlier picture than that one, but may be in the same.
@@ -41,8 +44,9 @@
   directly or through others. Moves are settled from the bottom of the list up, so the first listed
   leads a rotation. A move that's in no picture may still follow one that's in a picture.
 - A step's cues for following come after its others, in the order of the teammates' numbers. There's
-  none if its other waits and follows already keep it from starting first. The words fit each of
-  that teammate's moves from a spot of that name, and following makes nothing over.
+  none if its other waits and follows already keep it from starting first. Following makes nothing
+  over.
+- A move that ends where it began is never followed, and fits no cue for following.
 - A crowded move is marked even in a hand-off, and the sheets are still written. Starting spots, and
   moves in no picture, are never marked.
 - A crowded move keeps its own color. So a very short arrow, which has no label, is marked in the

@@ -62,9 +62,10 @@ wait on a circle are marked stuck. Neither kind is in any picture, so the printe
 at the end.
 
 ## Filling a spot
-A cut, dribble or screen that ends on or beside a teammate's place *follows* the move that leaves
-it. It may be in the same picture as that move, but never an earlier one, and the Draw page says
-"Follows B: 1 leaves". When players rotate, the first listed leads. NOTES.md has the exact rule.
+A cut, dribble or screen that ends on or beside a teammate's place *follows* the move that takes
+her off that square. It may be in the same picture as that move, but never an earlier one, and the
+Draw page says "Follows B: 1 leaves". When players rotate, the first listed leads. NOTES.md has the
+exact rule.
 
 A move that's still on or beside a teammate when its picture ends, as in a hand-off, gets a "!" and
 a warning in its caption and on her sheet. A screen is meant to be beside a teammate, so for both
@@ -82,7 +83,9 @@ screen, the run that she screens for or her receiver getting there, she gets tha
 
 After those comes "Wait for 1 to leave the top of the key." for each move that the step follows,
 unless its other waits and follows already keep it from starting first. Those words fit each of 1's
-moves from a spot of that name. A move that she has only followed isn't over.
+moves from a spot of that name to a spot of another name. If both spots have one name, the cue is
+"Wait for 1 to change spots at the top of the key.", which fits each of her moves between two
+different squares of that name. A move that she has only followed isn't over.
 
 A cue's words fit each action that they're true of. "Wait for 1 to cut." fits all of 1's cuts, and
 "Wait for 5 to set your screen at the left block." fits 5's screens for this child at any spot of
@@ -115,6 +118,7 @@ teammates, runs and actions.
 
 **Following (12).**
 - A move follows just the moves that NOTES.md says, and is never in an earlier picture than those.
+  Each of those ends on another square than it began on.
 - Following leaves no action out of the pictures, and is never part of a circle. The actions in the
   pictures can be done one at a time, each after all that it waits for or follows.
 
@@ -135,7 +139,7 @@ that its arrow can be seen. A player or a defender can hide a tip, or all of a s
 - Writing the pictures saves just one file, and succeeds only if that was saved. That it isn't the
   play's file or a sheet's is only tested.
 
-**Sheets (4, 8, 9, 13).**
+**Sheets (4, 8, 9, 13, 16).**
 - A child's instructions are her start, one step for each of her scheduled actions and catches, in
   order, and a last line, which says that there may be more just if an action is in no picture.
 - A step is, word for word, its picture's number and then either her catch, or else her cues, what
@@ -146,13 +150,15 @@ that its arrow can be seen. A player or a defender can hide a tip, or all of a s
   is over if it's for one of her earlier jobs, or for something that one of those had to wait for.
 - A move that a step follows has a cue just if the step's other waits and follows, directly or
   through others, don't keep it from starting first.
+- A cue says "Wait for 2 to leave" only if its action takes 2 from the spot that it names to one of
+  another name.
 - A cue has a count just if its words fit an earlier action that isn't over. The count is its
   action's place among all those that fit.
 - No cue is chosen that makes the child with the ball wait for a pass or a dribble.
 - A cue points to the action that it counts, or else to the first that fits its words and isn't
   over. That's always the action that it was chosen for, except for a screen that's already over.
 - Say that each child does her jobs in order, and waits until the action that each cue points to has
-  finished, or for "Wait for 1 to leave", until it has started. Then nobody starts too soon for a
+  finished, or for a move that she follows, until it has started. Then nobody starts too soon for a
   wait or a follow, however early or late the others are.
 - When writing succeeds, each player's sheet has been saved. That the five go to different files is
   only tested.

@@ -23,6 +23,9 @@ pub fn Spot.flipped(self) -> Spot { Spot { x: -@x, y: @y } }
 
 // What a coach calls this spot. Left and right are those of a player who faces the basket.
 pub fn Spot.name(self) -> Text {
+  claim never panics
+  claim terminates
+
   area(@x.abs(), @y).replace("SIDE", if @x < 0 { "left" } else { "right" })
 }
 

@@ -3,7 +3,7 @@ import ./chains {
   chains_join, has_first_hop, is_closed, leads_on, leads_to, more_waits_keep_chains, one_hop_leads,
 }
 import ./dependence { wait_is_a_chain }
-import ./follow_promises { nobody_waits_in_a_circle }
+import ./follow_promises { a_followed_move_goes_somewhere, nobody_waits_in_a_circle }
 import ./follow_rules { follows }
 import ./plan { Plan }
 import ./play { Play }
@@ -138,19 +138,20 @@ fn mark_started(edit has_started: List<Bool>, links: [List<Wait>], at: Size) {
 data Sight {
   player: Player,
   verb: Str,
-  // Where a move begins and ends.
+  // Where a move begins, unless it ends on that very square.
   origin: Text?,
+  // Where a move ends.
   place: Text?,
   receiver: Player?,
   is_her_screen: Bool,
 }
 
 fn sight_of(play: Play, at: Size, watcher: Player) -> Sight {
-  action = play.script.actions[at]
+  (action, from) = (play.script.actions[at], play.route(at).from)
   Sight {
     player: action.player,
     verb: words.verb(action.kind),
-    origin: if action.destination() is none { none } else { play.route(at).from.name() },
+    origin: if action.destination() is some(to) and to != from { from.name() } else { none },
     place: action.destination()?.name(),
     receiver: action.receiver(),
     is_her_screen: action.kind is :screen(screen) and screen.teammate == watcher,
@@ -160,7 +161,12 @@ fn sight_of(play: Play, at: Size, watcher: Player) -> Sight {
 // Whether the words of her cue for one action are true of another too.
 fn reads_alike(meant: Sight, other: Sight, reason: Reason) -> Bool {
   if other.player != meant.player { return false }
-  if reason is :following { return other.origin == meant.origin }
+  if reason is :following {
+    // Either both leave a spot of that name, or both change spots there.
+    return other.origin == meant.origin
+      and (other.place == other.origin) == (meant.place == meant.origin)
+  }
+
   other.verb == meant.verb and match reason {
     :screen => other.is_her_screen and other.place == meant.place
     :coach => other.receiver == meant.receiver and other.place == meant.place

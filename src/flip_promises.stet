@@ -7,7 +7,7 @@ import ./court { Place, Spot, can_reach }
 import ./dependence { wait_is_a_chain }
 import ./follow_promises { each_action_is_as_early_as_it_can_be, following_leaves_nothing_out }
 import ./follow_rules {
-  ends_crowded, follows, her_place, is_in_the_way, makes_room, settled_below, stands_at,
+  ends_crowded, ends_elsewhere, follows, is_in_the_way, makes_room, settled_below, stands_at,
 }
 import ./places { is_near_a_defender, place_after }
 import ./plan { Plan }
@@ -188,7 +188,9 @@ proof fn room_is_the_same(a: Play, b: Play, at: Int, other: Int) {
   teammate = a.script.actions[other].player
   prove every arrival in -1..max(at, other + 1) {
     is_in_the_way(a, at, teammate, arrival) == is_in_the_way(b, at, teammate, arrival)
-      and (her_place(a, teammate, arrival) is none) == (her_place(b, teammate, arrival) is none)
+      and every move in 0..=other {
+        ends_elsewhere(a, teammate, arrival, move) == ends_elsewhere(b, teammate, arrival, move)
+      }
   }
 }
 

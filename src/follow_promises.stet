@@ -2,11 +2,13 @@
 import ./chains {
   Hops, chains_join, has_first_hop, leads_on, leads_to, leads_to_itself, leads_within,
 }
-import ./follow_rules { follows, is_no_later, keeps_follows }
+import ./follow_rules { follows, her_place, is_no_later, keeps_follows, stays }
 import ./places { place_after, takes_her_to }
 import ./plan { Plan }
+import ./play { Play }
 import ./rules { comes_before, keeps_waits, must_wait }
 import ./schedule { Picture }
+import ./team { Player }
 import ./waits { Wait, names }
 
 // Whatever the waits alone would let be done is in a picture.
@@ -29,6 +31,27 @@ pub proof fn a_followed_move_goes_somewhere(plan: Plan, at: Int, other: Int) {
     and takes_her_to(plan.play.script.actions[other], plan.play.script.actions[other].player)
       is some(end)
     and end != place_after(plan.play, plan.play.script.actions[other].player, other)
+
+  mover = plan.play.script.actions[other].player
+  prove every arrival in -1..other {
+    if her_place(plan.play, mover, arrival) is some(place)
+        and stays(plan.play, mover, arrival, other) {
+      place_after(plan.play, mover, other) == place.spot
+    }
+  } by {
+    she_is_still_there(plan.play, mover, arrival, other)
+  }
+}
+
+proof fn she_is_still_there(play: Play, player: Player, arrival: Int, count: Int) {
+  require -1 <= arrival < count <= play.script.actions.size, stays(play, player, arrival, count)
+  claim if her_place(play, player, arrival) is some(place) {
+    place_after(play, player, count) == place.spot
+  }
+
+  decreases count
+
+  if count > arrival + 1 { she_is_still_there(play, player, arrival, count - 1) }
 }
 
 // How many actions this one waits for or follows, directly or through others, counting itself.

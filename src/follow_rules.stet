@@ -35,15 +35,29 @@ pub spec fn is_in_the_way(play: Play, at: Int, teammate: Player, arrival: Int) -
     and clash(end, place)
 }
 
+// Whether an action is a move of hers that ends on another square than the place that `arrival`
+// gives her.
+pub spec fn ends_elsewhere(play: Play, player: Player, arrival: Int, at: Int) -> Bool {
+  her_place(play, player, arrival) is some(place)
+    and her_place(play, player, at) is some(end)
+    and end.spot != place.spot
+}
+
+// Whether she's on that square from `arrival` until the action at `at`.
+pub spec fn stays(play: Play, player: Player, arrival: Int, at: Int) -> Bool {
+  every between in arrival + 1..at { not ends_elsewhere(play, player, arrival, between) }
+}
+
 // Whether the other action is the move that leaves the last of its player's earlier places that's
 // in the way.
 pub spec fn makes_room(play: Play, at: Int, other: Int) -> Bool {
   if not (0 <= other < play.script.actions.size) { return false }
   teammate = play.script.actions[other].player
-  her_place(play, teammate, other) is not none and any arrival in -1..min(at, other) {
+  any arrival in -1..min(at, other) {
     is_in_the_way(play, at, teammate, arrival)
       and (every later in arrival + 1..at { not is_in_the_way(play, at, teammate, later) })
-      and (every between in arrival + 1..other { her_place(play, teammate, between) is none })
+      and stays(play, teammate, arrival, other)
+      and ends_elsewhere(play, teammate, arrival, other)
   }
 }
 

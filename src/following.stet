@@ -91,12 +91,17 @@ fn move_that_makes_room(play: Play, at: Size, teammate: Player) -> Size? {
     other.player == teammate and other.place() is some(place) and end.clashes_with(place)
   })
 
-  if arrival is none and not end.clashes_with(Place { spot: play.start.spot(teammate) }) {
-    return none
+  place = if arrival is some(move) {
+    try actions[move].place()
+  } else {
+    Place { spot: play.start.spot(teammate) }
   }
 
+  if not end.clashes_with(place) { return none }
+
   for next in (arrival else -1) + 1..actions.size {
-    if actions[next].player == teammate and actions[next].place() is not none { return next }
+    goes_elsewhere = actions[next].destination() is some(spot) and spot != place.spot
+    if actions[next].player == teammate and goes_elsewhere { return next }
   }
 
   none

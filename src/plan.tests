@@ -71,10 +71,11 @@ fn model_leaver(play: Play, at: Size, teammate: Player) -> Size? {
   moves = play.script.positions()
     .filter(other => actions[other].player == teammate and model_end(actions[other]) is not none)
 
-  // Her nth move leaves her nth place.
+  // Her nth move is the first that could leave her nth place.
   var places: List<(Spot, Bool)> = [(play.start.spot(teammate), false)]
   places.append(moves.filter(move => move < at).filter_map(move => model_end(actions[move])))
-  moves.get(try places.find_last_where(place => model_clash(place, end)))
+  nth = try places.find_last_where(place => model_clash(place, end))
+  moves[nth..].filter(move => actions[move].destination() != places[nth].0).first()
 }
 
 fn model_is_left_out(is_after: [List<Bool>], at: Size) -> Bool {
@@ -217,13 +218,15 @@ fn model_cue(other: Action, reasons: [Reason]) -> Text {
   "Wait for {other.player} to {what}"
 }
 
-// The cue for a move that she follows.
-fn model_leave_cue(play: Play, at: Size) -> Text {
+// The cue for following an action, or none if it takes its player nowhere.
+fn model_follow_cue(play: Play, at: Size) -> Text? {
   mover = play.script.actions[at].player
   ends = play.script.actions[..at]
     .filter(other => other.player == mover)
     .filter_map(other => other.destination())
-  "Wait for {mover} to leave {(ends.last() else play.start.spot(mover)).name()}"
+  (from, to) = (ends.last() else play.start.spot(mover), try play.script.actions[at].destination())
+  if from.name() != to.name() { return "Wait for {mover} to leave {from.name()}" }
+  if from != to { "Wait for {mover} to change spots at {from.name()}" } else { none }
 }
 
 // Every cue whose words are true of an action, for the child who's watching it.
@@ -242,7 +245,7 @@ fn model_true_cues(play: Play, at: Size, child: Player) -> List<Text> {
   }
 
   cues = whats.map(what => "Wait for {other.player} to {what}")
-  if other.kind is :pass(_) { cues } else { cues + [model_leave_cue(play, at)] }
+  if model_follow_cue(play, at) is some(cue) { cues + [cue] } else { cues }
 }
 
 // The actions that a cue's words fit, on the step for the action at `at`.
@@ -299,7 +302,8 @@ test "her cues are her screen, each wait that isn't over, and then each follow t
       })
 
       expect cues[expected.size..] == needed.map(leader => {
-        model_counted(plan, is_after, at, leader, model_leave_cue(plan.play, leader))
+        cue = model_follow_cue(plan.play, leader) else panic("a followed move goes somewhere")
+        model_counted(plan, is_after, at, leader, cue)
       })
     }
   }
@@ -327,7 +331,7 @@ test "a child who goes by the words of her cues has seen all that she has to wai
     for at, row in is_after {
       picture = plan.schedule.pictures[at] else continue
       seen = cues_on_sheet(plan, at, picture)
-        .filter(cue => not cue.contains(" to leave "))
+        .filter(cue => not cue.contains(" to leave ") and not cue.contains(" to change spots "))
         .filter_map(cue => taken_to_mean(plan, is_after, at, cue))
       for other in plan.play.script.positions().filter(other => row[other]) {
         expect model_is_over(plan.actions(), is_after, at, other)
@@ -354,7 +358,7 @@ test "children who go by their sheets all finish, and none starts before a move 
       // She can see a screener who's already standing there.
       signals = cues_on_sheet(plan, at, picture)
         .filter(cue => not cue.contains("set your screen"))
-        .filter_map(cue => taken_to_mean(plan, is_after, at, cue))
+        .map(cue => taken_to_mean(plan, is_after, at, cue) else panic("nobody ever does that"))
       screens = plan.play.script.positions().filter(other => actions[other].screened_run() == at)
       to_do.push((at, her_jobs + signals + screens))
     }

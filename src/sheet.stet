@@ -123,13 +123,16 @@ fn command(plan: Plan, at: Size) -> Text {
 fn sentence_for(plan: Plan, cue: Cue) -> Text {
   claim result == cue_text(plan.play, cue)
 
-  other = plan.actions()[cue.wait.on]
+  (other, route) = (plan.actions()[cue.wait.on], plan.play.route(cue.wait.on))
   what: Text = match cue.wait.reason {
-    :screen => "set your screen at {plan.play.route(cue.wait.on).to.name()}"
+    :screen => "set your screen at {route.to.name()}"
     :holding_screen => "use your screen"
     :her_turn | :receiver => words.verb(other.kind)
     :coach => words.verb_in_full(plan.play, other.kind)
-    :following => "leave {plan.play.route(cue.wait.on).from.name()}"
+    :following => {
+      (from, to) = (route.from.name(), route.to.name())
+      if from == to { "change spots at {from}" } else { "leave {from}" }
+    }
   }
 
   which = if cue.count is some(count) { " for the {words.ordinal(count)} time" } else { "" }

@@ -135,7 +135,10 @@ fn ignoring_room(plan: Plan, player: Player) -> List<Text> {
     text = if step.starts_with("#") { step.cut(' ').1 else "" } else { step }
     text.replace(" Careful: a teammate is near.", "")
       .split_text(". ")
-      .filter(sentence => not sentence.contains(" to leave "))
+      .filter(
+        sentence => not sentence.contains(" to leave ")
+          and not sentence.contains(" to change spots ")
+      )
       .join(". ")
   })
 }

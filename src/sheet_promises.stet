@@ -1,7 +1,9 @@
 // What must never happen to a child who does just what her sheet says. These are only proofs.
 import ./chains { Hops, all_are_marked, has_first_hop, leads_to, leads_within, one_hop_leads }
 import ./cues { Cue, are_cues, cues_for, is_behind, is_implied, turn_is_behind }
-import ./follow_promises { link_is_kept, nobody_waits_in_a_circle, rank, rank_falls }
+import ./follow_promises {
+  a_followed_move_goes_somewhere, link_is_kept, nobody_waits_in_a_circle, rank, rank_falls,
+}
 import ./follow_rules { follows, is_no_later, keeps_follows }
 import ./places { end_of, place_after }
 import ./plan { Plan }
@@ -113,7 +115,7 @@ pub proof fn a_cue_means_its_action(plan: Plan, cues: [List<Cue>], at: Int, cue:
   claim goes_at(plan, at, cue, seen) == (seen == cue.wait.on)
 
   child = plan.play.script.actions[at].player
-  if cue.wait.reason is :following { prove follows(plan.schedule.links, at, cue.wait.on) }
+  if cue.wait.reason is :following { a_followed_move_goes_somewhere(plan, at, cue.wait.on) }
   prove fits(plan.play, child, cue.wait, cue.wait.on)
   if seen != cue.wait.on and fits(plan.play, child, cue.wait, seen) {
     count_grows(plan.play, child, cue.wait, min(seen, cue.wait.on), max(seen, cue.wait.on))

@@ -44,13 +44,14 @@ pub spec fn job_text(play: Play, at: Int) -> [u8] {
 
 pub spec fn cue_text(play: Play, cue: Cue) -> [u8] {
   other = play.script.actions.get(cue.wait.on) else return []
+  origin = place_after(play, other.player, cue.wait.on).name()
   place = end_of(play, cue.wait.on).name()
   is_coachs = cue.wait.reason is :coach
   what: [u8] = match other.kind {
     _ if cue.wait.reason is :screen => "set your screen at " + place
     _ if cue.wait.reason is :holding_screen => "use your screen"
-    _ if cue.wait.reason is :following =>
-      "leave " + place_after(play, other.player, cue.wait.on).name()
+    _ if cue.wait.reason is :following and origin == place => "change spots at " + origin
+    _ if cue.wait.reason is :following => "leave " + origin
     :cut(_) => if is_coachs { "cut to " + place } else { "cut" }
     :dribble(_) => if is_coachs { "dribble to " + place } else { "dribble" }
     :screen(_) => if is_coachs { "screen at " + place } else { "screen" }
@@ -68,9 +69,16 @@ pub spec fn fits(play: Play, child: Player, wait: Wait, at: Int) -> Bool {
   if wait.reason is :holding_screen { return at == wait.on }
   if wait.reason is :following {
     mover = actions[wait.on].player
+    name = place_after(play, mover, wait.on).name()
+    (from, to) = (place_after(play, mover, at), end_of(play, at))
     return actions[at].player == mover
       and actions[at].kind is not :pass(_)
-      and place_after(play, mover, at).name() == place_after(play, mover, wait.on).name()
+      and from.name() == name
+      and if end_of(play, wait.on).name() == name {
+        to.name() == name and to != from
+      } else {
+        to.name() != name
+      }
   }
 
   is_vague = wait.reason is :her_turn | :receiver

@@ -23,7 +23,8 @@ proof fn count_is_right(
   actions = plan.play.script.actions
   if wait.reason is :following {
     prove follows(plan.schedule.links, at, wait.on)
-    prove actions[wait.on].kind is not :pass(_)
+    a_followed_move_goes_somewhere(plan, at, wait.on)
+    prove sights[wait.on].origin is not none
   }
 
   if wait.reason is not :holding_screen {
