@@ -554,6 +554,65 @@ test "a move within the wing changes spots, and isn't counted as leaving it" {
     == ["#2 Wait for 2 to leave the right wing. Cut to the right wing."]
 }
 
+// The court that begins on this line of a screen or a paper.
+fn court_in(text: Str, first_line: Size) -> Text {
+  text.lines()[first_line..first_line + diagram.rows]
+    .map(line => line.char_list().first_items(diagram.columns).map(char => "{char}").join(""))
+    .join("\n")
+}
+
+fn drawing_after(keys: Str) -> Text { court_in(screen_after(keys), 1) }
+
+// Picture 1, on its page and on paper.
+fn first_pictures_after(keys: Str) -> List<Text> {
+  [court_in(screen_after("{keys}\t"), 1), court_in(printout.text(app_after(keys).plan), 3)]
+}
+
+fn diagram_after(keys: Str, player: Player) -> Text {
+  court_in(sheet.printed(app_after(keys).plan, player), 2)
+}
+
+fn is_within_a_square(court: Str, symbol: Char, spot: Spot) -> Bool {
+  column = diagram.column_of(spot)
+  court.lines()[spot.y - 1..=spot.y + 1]
+    .any(row => row.char_list()[column - 2..=column + 2].has(symbol))
+}
+
+test "a cut past a defender has its arrowhead on every page and paper" {
+  keys = "2kx2kkc"
+  with_stops = [drawing_after(keys), diagram_after(keys, 2)]
+  expect with_stops.all(court => court.contains("₂"))
+  for court in with_stops + first_pictures_after(keys) {
+    expect is_within_a_square(court, '▲', Spot { x: 9, y: 7 })
+    expect court.contains("2") and court.contains("X")
+  }
+}
+
+test "so does a dribble past a defender" {
+  for court in first_pictures_after("kxkd") {
+    expect is_within_a_square(court, '▲', Spot { x: 0, y: 11 })
+    expect court.contains("(1)") and court.contains("X")
+  }
+}
+
+test "a screen and a cut that end just past a defender can be told apart" {
+  (keys, tip) = each(("5LLx5LLls2", "┫"), ("5LLx5LLlc", "►"))
+  for court in first_pictures_after(keys) { expect court.contains(tip) and court.contains("X") }
+}
+
+test "a screen on the ball has its bar, on either side" {
+  for court in first_pictures_after("5LLLJJjjhhmjs1" + each("", "f")) {
+    expect court.contains("┻") and court.contains("5") and court.contains("(1)")
+  }
+}
+
+test "a hand-off on one square, and a dribble of one square sideways, have arrowheads" {
+  (keys, shown) = each(("2HHhJmp2", "(1)2"), ("ld", "(1)"), ("hd", "(1)"))
+  for court in first_pictures_after(keys) {
+    expect court.contains(shown) and ["◄", "►", "▲", "▼"].any(head => court.contains(head))
+  }
+}
+
 const legend = "━━► cut   ~~► dribble   ••► pass   ━━┫ screen   X defender"
 
 // The lines of the printed pictures after these keys, with "(court)" in place of each court.
