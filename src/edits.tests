@@ -51,19 +51,26 @@ pub fn plan_after(changes: [Edit]) -> Plan {
   Plan.of(play)
 }
 
-// The same play squeezed into three squares of a row, so that players and defenders share them.
-pub fn crowded(play: Play, around: Spot) -> Plan {
+fn with_spots(play: Play, moved: fn(Spot) -> Spot) -> Plan {
   var start = copy play.start
-  for edit spot in start.spots { spot = squeezed(spot, around) }
+  for edit spot in start.spots { spot = moved(spot) }
   actions = play.script.actions.map(action => {
-    action.ending_at(squeezed(action.destination() else around, around))
+    action.ending_at(moved(action.destination() else return action))
   })
 
   script = Script.of(play.script.first_holder, actions)
-  Plan.of(Play { start, script, defenders: play.defenders.map(spot => squeezed(spot, around)) })
+  Plan.of(Play { start, script, defenders: play.defenders.map(spot => moved(spot)) })
 }
 
-fn squeezed(spot: Spot, around: Spot) -> Spot { around.shifted(i8((spot.x + spot.y) % 2), 0) }
+// The same play squeezed into three squares of a row, so that players and defenders share them.
+pub fn crowded(play: Play, around: Spot) -> Plan {
+  with_spots(play, spot => around.shifted(i8((spot.x + spot.y) % 2), 0))
+}
+
+// The same play squeezed into five squares by five, so that arrows are short and end among others.
+pub fn huddled(play: Play, around: Spot) -> Plan {
+  with_spots(play, spot => around.shifted(i8(spot.x.floor_mod(5) - 2), i8(spot.y % 5 - 2)))
+}
 
 // Some of these touch, and some have one name but don't touch.
 const few_spots: List<Spot> = [

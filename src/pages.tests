@@ -5,7 +5,7 @@ import ./action { Action }
 import ./app { App }
 import ./court { Spot }
 import ./diagram { column_of }
-import ./edits { Edit, crowded, plan_after }
+import ./edits { Edit, crowded, huddled, plan_after }
 import ./plan { Plan }
 import ./play { Play }
 import ./play_file
@@ -224,6 +224,86 @@ test "however crowded the court is, every page shows its players, defenders and 
   frame = screen_of(plan, "\t" + "l".repeat(picture - 1), (80, 24))
   expect_on_court(frame, players, plan.formation_at(picture), plan.holder_at(picture), plan)
   expect_on_court(screen_of(plan, "\t\t{player}", (80, 24)), [player], start, first_holder, plan)
+}
+
+const heads = "◄►▲▼"
+const bars = "┣┫┳┻"
+
+fn tips_for(action: Action) -> Str {
+  if action.kind is :screen(_) { bars } else { heads }
+}
+
+// One of these tips is within a square of the end, or else there's no room for it any nearer.
+fn expect_tip(court: Str, tips: Str, end: Spot) {
+  var distances = List<Int>(), room = List<Int>()
+  for row, line in court.lines() {
+    for column, char in line.char_list() {
+      (right, down) = (column - column_of(end), 2 * (row - end.y))
+      if tips.contains("{char}") {
+        if right.abs() <= 2 and down.abs() <= 2 { return }
+        distances.push(right * right + down * down)
+      } else if not "12345₁₂₃₄₅X()[]{heads}{bars}".contains("{char}") {
+        room.push(right * right + down * down)
+      }
+    }
+  }
+
+  expect distances.min() is some(nearest) and room.all(distance => distance >= nearest)
+}
+
+// Each way to squeeze a play, with few defenders or with one on every square.
+fn in_traffic(changes: [Edit], around: Spot) -> List<Plan> {
+  play = plan_after(changes).play
+  defenders = List.filled_by(25 * 21, at => Spot { x: at % 25 - 12, y: at / 25 })
+  [
+    Plan.of(play),
+    crowded(play, around),
+    huddled(play, around),
+    Plan.of(Play { ..huddled(play, around).play, defenders }),
+  ]
+}
+
+test "each action in a picture has a tip of its own, near its end, on the page and on paper" (
+  changes: List<Edit>,
+  around: Spot,
+  choice: u8,
+) {
+  plan = in_traffic(changes, around)[each(0..4)]
+  picture = choice % (plan.schedule.picture_count() + 1) + 1
+  on_page = court_text(screen_of(plan, "\t" + "l".repeat(picture - 1), (80, 24)))
+  on_paper = printed_parts(plan)[picture - 1].lines()[1..=diagram.rows].join("\n")
+  for court in [on_page, on_paper] {
+    shown = plan.actions_in(picture)
+    for tips in [heads, bars] {
+      expect court.char_list().count(char => tips.contains("{char}"))
+        == shown.count(at => tips_for(plan.actions()[at]) == tips)
+    }
+
+    for at in shown {
+      expect_tip(court, tips_for(plan.actions()[at]), plan.play.route(at).to)
+    }
+  }
+}
+
+// Only a later tip may cover one of these arrows'.
+fn expect_tips(court: Str, plan: Plan, shown: [Size]) {
+  for at in shown {
+    tips = if at == shown.last() { Text(tips_for(plan.actions()[at])) } else { heads + bars }
+    expect_tip(court, tips, plan.play.route(at).to)
+  }
+}
+
+test "on the Draw page and a sheet, nothing hides a tip but another" (
+  changes: List<Edit>,
+  around: Spot,
+  player: Player,
+) {
+  plan = in_traffic(changes, around)[each(0..4)]
+  drawing = court_text(screen_of(plan, "{player}", (80, 24)))
+  expect_tips(drawing, plan, plan.play.script.positions())
+
+  her_court = court_text(screen_of(plan, "\t\t{player}", (80, 24)))
+  expect_tips(her_court, plan, sheet.jobs(plan, player).map(job => job.at))
 }
 
 // What a reader would take for labels: the runs of letters and numbers on the court, apart from
