@@ -29,6 +29,7 @@
 15. No action that the coach has drawn is missing from the printed pictures' file.
 16. A child is told to wait for a teammate to leave a spot only if that teammate's move goes from
     there to a spot of another name.
+17. Every action in a picture has a tip of its own kind that can be seen, on the page and on paper.
 
 ## Other rules
 - A pass is too near a defender who is within 3 feet of the ball's straight path, including its two
@@ -70,8 +71,11 @@
 - The court is a grid of two-foot squares. Players and a defender may share one, and may stand on
   the lines. Those who share are drawn side by side, toward the middle of the court, as in `(1)2X`.
 - Actions are lettered without X, which is a defender: W, Y, Z, then AA to AW, AY, AZ, BA and so on.
-- A hand-off on one square, or a dribble of one square sideways, has no arrow that can be seen. It's
-  in the list, the picture's caption and the sheet's steps.
+- A tip is an arrowhead or a screen's bar. It's at the end of its line, or if there's no line or no
+  room there, as near the action's end as there's room. It never hides a player, a defender, the
+  ball, a small number or the cursor, and none of those hides it. Tips may cover one another on the
+  Draw page and the sheets, but not in a picture.
+- An action that begins and ends on one square, such as a hand-off, has a tip that points up.
 - An arrow's letter or number is as near its middle as it can be without touching another, a player
   or a defender. A very short arrow has none, and nor has one with no room left.
 - Left and right are those of a player who faces the basket.

@@ -129,8 +129,11 @@ teammates, runs and actions.
 
 **Pictures (3).** The actions that are chosen for a picture are just those scheduled in it, and no
 picture is empty. Players begin on their starting spots, each action begins where its player is, and
-she moves from one picture to the next only by her own cut, dribble or screen. That doesn't mean
-that its arrow can be seen. A player or a defender can hide a tip, or all of a short arrow.
+she moves from one picture to the next only by her own cut, dribble or screen.
+
+**Tips (17).** Each arrow's tip is given a cell that isn't among those listed as occupied, and where
+tips may not overlap, a cell of its own. The rest of rule 17 is only tested: listing the cells of the
+players, defenders, ball and small numbers, that there's always room, and drawing the tip there.
 
 **Printed pictures (15).**
 - The lines that are made for printing have a caption for every action, even one that's in no
@@ -189,6 +192,8 @@ can't prove safe are checked as the program runs.
   worked out, and that the paper has her paragraphs word for word. Also that the players, defenders
   and ball can be seen on shared squares, that no arrow's label is partly covered or has an X in it,
   and that putting moves off to follow others comes to an end.
+- On generated plays: that a picture has just one tip of the right kind for each action, near its
+  end, and that only another tip hides one on the Draw page or a sheet.
 - On generated plays: that each printed picture has the same heading, court and captions as the
   Pictures page (14), that the form feeds are in their places, and that no action is printed twice.
 - That the Draw page lists what the selected move follows.

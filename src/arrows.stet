@@ -2,6 +2,7 @@
 // pass, and a line that ends in a bar for a screen.
 import extra/tui { Color, Frame, Style }
 import ./action { Kind }
+import ./court { Spot }
 import ./diagram { Cell, Figure, column_of }
 import ./plan { Plan }
 import ./play { Route }
@@ -100,13 +101,60 @@ fn draw_line(edit frame: Frame, arrow: Arrow) {
   }
 }
 
-// An arrow that's too short for a line has its tip at its end.
-fn tip_of(route: Route) -> Cell {
-  cells_between(route).last() else Cell { column: column_of(route.to) + 1, row: route.to.y }
+// A tip is in the last cell of its line if that's free, and else as near its end as there's room.
+fn place_tips(arrows: [Arrow], occupied: Set<Cell>, may_overlap: Bool) -> List<Cell> {
+  claim result.size == arrows.size and every tip in result { not occupied.has(tip) }
+  claim may_overlap or every later in 0..result.size {
+    every earlier in 0..later { result[earlier] != result[later] }
+  }
+
+  // A tip that has to move keeps out of the others' usual cells, too.
+  usual = arrows.map(arrow => cells_between(arrow.route).last())
+  var tips = List<Cell>(), wanted = Set.of(usual.filter_map(cell => cell))
+  for at, arrow in arrows {
+    invariant tips.size == at and every tip in tips { wanted.has(tip) and not occupied.has(tip) }
+
+    tip = match usual[at] {
+      some(cell) if not occupied.has(cell) and (may_overlap or not tips.has(cell)) => cell
+      else => room_for_tip(arrow.route, occupied, wanted, may_overlap)
+    }
+
+    tips.push(tip)
+    wanted.add(tip)
+  }
+
+  tips
 }
 
-fn draw_tip(edit frame: Frame, arrow: Arrow) {
-  (tip, way) = (tip_of(arrow.route), heading(arrow.route))
+// The columns and rows from one cell to every other, nearest first. A row is as far as two columns.
+const offsets = List
+  .filled_by(2 * diagram.columns, at => at - diagram.columns)
+  .flat_map(across => List.filled_by(2 * diagram.rows, at => (across, at - diagram.rows)))
+  .sorted_by(((across, down)) => (across * across + 4 * down * down, -across, -down))
+
+// Of cells that are equally near the end, this prefers those toward the start, so that a flipped
+// tip is in the opposite cell.
+fn room_for_tip(route: Route, occupied: Set<Cell>, wanted: Set<Cell>, may_overlap: Bool) -> Cell {
+  end = diagram.cell_of(route.to)
+  back = if route.from.x == route.to.x { end.inward() } else { (route.from.x - route.to.x).sign() }
+  for (across, down) in offsets {
+    cell = Cell {
+      column: end.column + back * across,
+      row: end.row + if route.from.y < route.to.y { -down } else { down },
+    }
+
+    // Tips that may overlap stop spreading at a square's distance, or they could fill the court.
+    may_cover = may_overlap and (across.abs() > 2 or down.abs() > 1)
+    if cell.is_on_court() and not occupied.has(cell) and (may_cover or not wanted.has(cell)) {
+      return cell
+    }
+  }
+
+  panic("most of the cells between squares are always free")
+}
+
+fn draw_tip(edit frame: Frame, arrow: Arrow, tip: Cell) {
+  way = heading(arrow.route)
   frame.put(
     tip.column,
     tip.row,
@@ -144,13 +192,22 @@ fn reserve(edit taken: Set<Cell>, first: Cell, width: Size) {
   for right in -1..=width { taken.add(first.beside(right)) }
 }
 
-// Later lines and tips cover earlier ones, but no line covers a tip. Labels keep clear of the tips,
-// the figures and one another, and the later arrows choose their places first.
-pub fn draw(edit frame: Frame, arrows: [Arrow], figures: [Figure]) {
+// Later lines and tips cover earlier ones, but no line covers a tip. Tips keep clear of the
+// figures, and of the brackets that the ball or the cursor has around a spot. Labels keep clear of
+// the tips, the figures and one another, and the later arrows choose their places first.
+pub fn draw(
+  edit frame: Frame,
+  arrows: [Arrow],
+  figures: [Figure],
+  bracketed: [Spot],
+  tips_may_overlap: Bool,
+) {
+  occupied = Set.of(figures.map(figure => figure.cell) + bracketed.flat_map(diagram.brackets))
+  tips = place_tips(arrows, occupied, tips_may_overlap)
   for arrow in arrows { draw_line(edit frame, arrow) }
-  for arrow in arrows { draw_tip(edit frame, arrow) }
+  for at, arrow in arrows { draw_tip(edit frame, arrow, tips[at]) }
 
-  var taken = Set.of(arrows.map(arrow => tip_of(arrow.route)))
+  var taken = Set.of(tips)
   reserve(edit taken, diagram.basket, 1)
   for figure in figures { reserve(edit taken, figure.cell, 1) }
   for arrow in reverse arrows {

@@ -48,7 +48,8 @@ fn draw_play(edit frame: Frame, app: App) {
     .map(at => Arrow { ..arrows.for_action(app.plan, at), is_selected: app.selected == at })
 
   diagram.draw_court(edit frame)
-  arrows.draw(edit frame, all_arrows, figures)
+  bracketed = [play.start.spot(holder), app.cursor]
+  arrows.draw(edit frame, all_arrows, figures, bracketed, tips_may_overlap: true)
   diagram.draw_ball(edit frame, play.start.spot(holder))
   diagram.draw_cursor(edit frame, app.cursor)
   diagram.draw_figures(edit frame, figures)

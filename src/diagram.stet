@@ -41,9 +41,19 @@ pub data Figure { cell: Cell, symbol: Text, style: Style }
 
 pub fn column_of(spot: Spot) -> Int { 2 * (spot.x + court.half_width) + 1 }
 
-fn cell_of(spot: Spot) -> Cell { Cell { column: column_of(spot), row: spot.y } }
+pub fn cell_of(spot: Spot) -> Cell { Cell { column: column_of(spot), row: spot.y } }
 
 pub fn Cell.beside(self, right: Int) -> Cell { Cell { ..self, column: @column + right } }
+
+// The way to the middle of the court, which is -1 for left and 1 for right.
+pub fn Cell.inward(self) -> Int {
+  if @column > columns / 2 { -1 } else { 1 }
+}
+
+pub fn Cell.is_on_court(self) -> Bool { 0 <= @column < columns and 0 <= @row < rows }
+
+// The cells that the ball or the cursor takes, around a spot.
+pub fn brackets(spot: Spot) -> List<Cell> { [cell_of(spot).beside(-1), cell_of(spot).beside(1)] }
 
 pub fn draw_court(edit frame: Frame) {
   for row, line in markings.lines() { frame.put(1, row, line, Style { dim: true }) }
@@ -69,14 +79,12 @@ pub fn figures(
   }
 
   var taken = Set.of(all.map(figure => figure.cell)), seen = Set<Cell>()
-  if shown.has(holder) {
-    for side in [-1, 1] { taken.add(cell_of(formation.spot(holder)).beside(side)) }
-  }
+  if shown.has(holder) { taken.extend(brackets(formation.spot(holder))) }
 
   for edit figure in all {
     if seen.has(figure.cell) {
       // There's always room toward the middle of the court.
-      inward = if figure.cell.column > columns / 2 { -1 } else { 1 }
+      inward = figure.cell.inward()
       while taken.has(figure.cell) { figure.cell = figure.cell.beside(inward) }
       taken.add(figure.cell)
     }

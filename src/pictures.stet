@@ -27,8 +27,9 @@ pub fn show(app: App) {
 pub fn draw_picture(edit frame: Frame, plan: Plan, picture: Picture) {
   (formation, holder) = (plan.formation_at(picture), plan.holder_at(picture))
   figures = diagram.figures(players, formation, holder, plan.play.defenders)
+  its_arrows = plan.actions_in(picture).map(at => arrows.for_action(plan, at))
   diagram.draw_court(edit frame)
-  arrows.draw(edit frame, plan.actions_in(picture).map(at => arrows.for_action(plan, at)), figures)
+  arrows.draw(edit frame, its_arrows, figures, [formation.spot(holder)], tips_may_overlap: false)
   diagram.draw_ball(edit frame, formation.spot(holder))
   diagram.draw_figures(edit frame, figures)
 }

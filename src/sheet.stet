@@ -3,6 +3,7 @@ import extra/tui { Frame }
 import unicode/wrapping
 import ./arrows { Arrow }
 import ./circle_promises { a_play_has_a_circle_just_if_an_action_is_left_out }
+import ./court { Spot }
 import ./cues { Cue, cues_for }
 import ./diagram { Figure }
 import ./plan { Plan }
@@ -151,10 +152,11 @@ pub fn draw(edit frame: Frame, plan: Plan, player: Player) {
 
   (start, holder) = (plan.play.start, plan.play.script.first_holder)
   figures.append(diagram.figures([player], start, holder, plan.play.defenders))
+  ball: List<Spot> = if holder == player { [start.spot(player)] } else { [] }
 
   diagram.draw_court(edit frame)
-  arrows.draw(edit frame, her_arrows, figures)
-  if holder == player { diagram.draw_ball(edit frame, start.spot(player)) }
+  arrows.draw(edit frame, her_arrows, figures, ball, tips_may_overlap: true)
+  for spot in ball { diagram.draw_ball(edit frame, spot) }
   diagram.draw_figures(edit frame, figures)
 }
 
