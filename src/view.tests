@@ -613,6 +613,27 @@ test "a hand-off on one square, and a dribble of one square sideways, have arrow
   }
 }
 
+test "a pass and a run the same way are both drawn, on her sheet and the Draw page" {
+  (keys, bars) = each(("2Jmp21LLLc", 0), ("2Jmp21LLs2", 1))
+  (paper, drawing) = (diagram_after(keys, 1), drawing_after(keys))
+  for court in [paper, drawing] {
+    expect court.contains("•━•") and court.contains("━•━")
+    expect court.count("►") == 2 - bars and court.count("┫") == bars
+  }
+
+  (to_receiver, some(_)) = paper.lines()[13].cut_text("₂") else panic("2 isn't shown")
+  expect ["(1)", "•", "━"].all(mark => to_receiver.contains(mark)) and paper.contains("₁")
+}
+
+test "a short pass straight ahead keeps a dot, though labels cover most of its line" {
+  expect diagram_after("2HHhkmp21KKkkc", 1).contains("•")
+}
+
+test "a dribble is still wavy if she cuts back along it" {
+  paper = diagram_after("LLLdp21HHHc", 1)
+  expect paper.contains("~━~") and paper.contains("━~━")
+}
+
 const legend = "━━► cut   ~~► dribble   ••► pass   ━━┫ screen   X defender"
 
 // The lines of the printed pictures after these keys, with "(court)" in place of each court.
