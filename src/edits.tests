@@ -72,6 +72,15 @@ pub fn huddled(play: Play, around: Spot) -> Plan {
   with_spots(play, spot => around.shifted(i8(spot.x.floor_mod(5) - 2), i8(spot.y % 5 - 2)))
 }
 
+// The same play with every spot on one line through the middle of the court, so that arrows run
+// along one another. `right` and `down` are the step from one of its squares to the next.
+pub fn lined_up(play: Play, right: i8, down: i8) -> Plan {
+  with_spots(play, spot => {
+    steps = i8((spot.x + spot.y).floor_mod(21) - 10)
+    Spot { x: 0, y: 10 }.shifted(steps * right, steps * down)
+  })
+}
+
 // Some of these touch, and some have one name but don't touch.
 const few_spots: List<Spot> = [
   Spot { x: 0, y: 13 },

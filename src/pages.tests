@@ -5,7 +5,7 @@ import ./action { Action }
 import ./app { App }
 import ./court { Spot }
 import ./diagram { column_of }
-import ./edits { Edit, crowded, huddled, plan_after }
+import ./edits { Edit, crowded, huddled, lined_up, plan_after }
 import ./plan { Plan }
 import ./play { Play }
 import ./play_file
@@ -304,6 +304,76 @@ test "on the Draw page and a sheet, nothing hides a tip but another" (
 
   her_court = court_text(screen_of(plan, "\t\t{player}", (80, 24)))
   expect_tips(her_court, plan, sheet.jobs(plan, player).map(job => job.at))
+}
+
+const solid = "━┃\u{2571}\u{2572}"
+
+// Whether an action's line goes through a cell of the row, column or diagonal that it lies along.
+fn passes_through(plan: Plan, at: Size, column: Int, row: Int) -> Bool {
+  route = plan.play.route(at)
+  (from, to, here, for_tip) = if route.from.y == route.to.y {
+    (column_of(route.from), column_of(route.to), column, 2)
+  } else {
+    (route.from.y, route.to.y, row, 1)
+  }
+
+  from < here < to - for_tip or to + for_tip < here < from
+}
+
+// Of each two marks in a row that are on a line of `these` and on one of `those`, just one is
+// `mark`.
+fn expect_turns(plan: Plan, marks: [(Int, Int, Char)], mark: Char, these: [Size], those: [Size]) {
+  for next in 1..marks.size {
+    pair = marks[next - 1..=next]
+    is_shared = [copy these, copy those].all(actions => {
+      actions.any(at => pair.all(((column, row, _)) => passes_through(plan, at, column, row)))
+    })
+
+    if is_shared { expect pair.count(((_, _, char)) => char == mark) == 1 }
+  }
+}
+
+test "along a shared line, dots take turns with moves, and then waves with solid lines" (
+  changes: List<Edit>,
+  player: Player,
+  choice: u8,
+) {
+  (right, down) = each((i8(1), i8(0)), (0, 1), (1, 1), (-1, 1))
+  plan = lined_up(plan_after(changes).play, right, down)
+  picture = choice % (plan.schedule.picture_count() + 1) + 1
+  pages: List<(Text, List<Size>)> = [
+    ("", plan.play.script.positions()),
+    ("\t" + "l".repeat(picture - 1), plan.actions_in(picture)),
+    ("\t\t{player}", sheet.jobs(plan, player).map(job => job.at)),
+  ]
+  for (keys, shown) in pages {
+    var marks = List<(Int, Int, Char)>()
+    for row, line in court_text(screen_of(plan, keys, (80, 24))).lines() {
+      for column, char in line.char_list() {
+        if "•~{solid}".contains("{char}") { marks.push((column, row, char)) }
+      }
+    }
+
+    passes = shown.filter(at => plan.actions()[at].kind is :pass(_))
+    dribbles = shown.filter(at => plan.actions()[at].kind is :dribble(_))
+    others = shown.filter(at => not plan.actions()[at].uses_ball())
+    expect_turns(plan, marks, '•', passes, dribbles + others)
+    expect_turns(plan, marks.filter(((_, _, char)) => char != '•'), '~', dribbles, others)
+  }
+}
+
+test "a long pass and a run nearly the same way can both be seen, at any angle" (
+  from: Spot,
+  to: Spot,
+) {
+  if max((to.x - from.x).abs(), (to.y - from.y).abs()) < 8 { return }
+  var start = Formation.five_out()
+  start.place(1, from)
+  start.place(2, to)
+  end = to.shifted(each(-1, 0, 1), each(-1, 0, 1))
+  paper = sheet.printed(Plan.of(Play { start, script: drawn([pass(1, 2), cut(1, end)]) }), 1)
+  court = paper.lines()[2..2 + diagram.rows].join("\n")
+  expect court.contains("•") and solid.chars.any(char => court.contains("{char}"))
 }
 
 // What a reader would take for labels: the runs of letters and numbers on the court, apart from
