@@ -76,6 +76,9 @@
   ball, a small number or the cursor, and none of those hides it. Tips may cover one another on the
   Draw page and the sheets, but not in a picture.
 - An action that begins and ends on one square, such as a hand-off, has a tip that points up.
+- Where a pass and a move share a stretch of line, dots and the move's own marks take turns along
+  it. So do a dribble's waves and a solid line, in the cells that the dots leave. Where lines only
+  cross, the later one is seen.
 - An arrow's letter or number is as near its middle as it can be without touching another, a player
   or a defender. A very short arrow has none, and nor has one with no room left.
 - Left and right are those of a player who faces the basket.

@@ -193,7 +193,8 @@ can't prove safe are checked as the program runs.
   and ball can be seen on shared squares, that no arrow's label is partly covered or has an X in it,
   and that putting moves off to follow others comes to an end.
 - On generated plays: that a picture has just one tip of the right kind for each action, near its
-  end, and that only another tip hides one on the Draw page or a sheet.
+  end, and that only another tip hides one on the Draw page or a sheet. Also that lines of different
+  kinds take turns where they run along one another.
 - On generated plays: that each printed picture has the same heading, court and captions as the
   Pictures page (14), that the form feeds are in their places, and that no action is printed twice.
 - That the Draw page lists what the selected move follows.

@@ -4,6 +4,7 @@ import extra/tui { Color, Frame, Style }
 import ./action { Kind }
 import ./court { Spot }
 import ./diagram { Cell, Figure, column_of }
+import ./lines { Line, Mark }
 import ./plan { Plan }
 import ./play { Route }
 import ./words
@@ -87,17 +88,31 @@ table stroke(right: Int, down: Int) -> Str {
   _  | _  => "\u{2571}"
 }
 
-fn draw_line(edit frame: Frame, arrow: Arrow) {
-  cells = cells_between(arrow.route)
+table mark_of(kind: Kind) -> Mark {
+  :pass(_)              => :dot
+  :dribble(_)           => :wave
+  :cut(_) or :screen(_) => :solid
+}
+
+// The last of the cells is left for the tip.
+fn line_of(arrow: Arrow) -> Line {
+  var cells = cells_between(arrow.route)
+  _ = cells.pop()
+  Line { mark: mark_of(arrow.kind), cells }
+}
+
+// Draws the pieces of a line that are in cells where its mark is to be shown.
+fn draw_line(edit frame: Frame, arrow: Arrow, marks: Map<Cell, Mark>) {
+  (cells, mark) = (cells_between(arrow.route), mark_of(arrow.kind))
   for at in 1..cells.size {
     (cell, next) = (cells[at - 1], cells[at])
-    piece = match arrow.kind {
-      :cut(_) | :screen(_) => stroke((next.column - cell.column).sign(), next.row - cell.row)
-      :dribble(_) => "~"
-      :pass(_) => "•"
+    piece = match mark {
+      :solid => stroke((next.column - cell.column).sign(), next.row - cell.row)
+      :wave => "~"
+      :dot => "•"
     }
 
-    frame.put(cell.column, cell.row, piece, arrow.style)
+    if marks.get(cell) == mark { frame.put(cell.column, cell.row, piece, arrow.style) }
   }
 }
 
@@ -192,22 +207,10 @@ fn reserve(edit taken: Set<Cell>, first: Cell, width: Size) {
   for right in -1..=width { taken.add(first.beside(right)) }
 }
 
-// Later lines and tips cover earlier ones, but no line covers a tip. Tips keep clear of the
-// figures, and of the brackets that the ball or the cursor has around a spot. Labels keep clear of
-// the tips, the figures and one another, and the later arrows choose their places first.
-pub fn draw(
-  edit frame: Frame,
-  arrows: [Arrow],
-  figures: [Figure],
-  bracketed: [Spot],
-  tips_may_overlap: Bool,
-) {
-  occupied = Set.of(figures.map(figure => figure.cell) + bracketed.flat_map(diagram.brackets))
-  tips = place_tips(arrows, occupied, tips_may_overlap)
-  for arrow in arrows { draw_line(edit frame, arrow) }
-  for at, arrow in arrows { draw_tip(edit frame, arrow, tips[at]) }
-
-  var taken = Set.of(tips)
+// Labels keep clear of the tips, the figures and one another, and the later arrows choose their
+// places first. Returns the cells that they're drawn in.
+fn draw_labels(edit frame: Frame, arrows: [Arrow], figures: [Figure], tips: [Cell]) -> List<Cell> {
+  var taken = Set.of(tips), cells = List<Cell>()
   reserve(edit taken, diagram.basket, 1)
   for figure in figures { reserve(edit taken, figure.cell, 1) }
   for arrow in reverse arrows {
@@ -215,5 +218,26 @@ pub fn draw(
     reserve(edit taken, first, arrow.label.size)
     style = Style { ..arrow.style, bold: true, reverse: arrow.is_selected }
     frame.put(first.column, first.row, arrow.label, style)
+    for right in 0..arrow.label.size { cells.push(first.beside(right)) }
   }
+
+  cells
+}
+
+// Tips keep clear of the figures, and of the brackets that the ball or the cursor has around a
+// spot. Where they overlap, the later one is seen. Lines get the cells that are left.
+pub fn draw(
+  edit frame: Frame,
+  arrows: [Arrow],
+  figures: [Figure],
+  bracketed: [Spot],
+  tips_may_overlap: Bool,
+) {
+  var occupied = Set.of(figures.map(figure => figure.cell) + bracketed.flat_map(diagram.brackets))
+  tips = place_tips(arrows, occupied, tips_may_overlap)
+  for at, arrow in arrows { draw_tip(edit frame, arrow, tips[at]) }
+
+  occupied.extend(tips + draw_labels(edit frame, arrows, figures, tips))
+  marks = lines.share_out(arrows.map(line_of), occupied)
+  for arrow in arrows { draw_line(edit frame, arrow, marks) }
 }
