@@ -634,6 +634,21 @@ test "a dribble is still wavy if she cuts back along it" {
   expect paper.contains("~━~") and paper.contains("━~━")
 }
 
+test "players who end on one square, or on a defender's, each have a small number" {
+  expect drawing_after("2HHhKkkc3LLlKkkc1").lines()[basket.y].contains("₂₃")
+  expect drawing_after("2HHhKkkx2HHhKkkc1").lines()[basket.y].contains(" X₂ ")
+}
+
+test "a player who fills a teammate's starting spot has her small number beside her" {
+  court = drawing_after("{fill_all}2")
+  expect ["(1)₃", "3₅", "5₁"].all(pair => court.contains(pair))
+  expect court.char_list().count(char => "◄►▲▼".contains("{char}")) == 5
+}
+
+test "her sheet shows where she ends up, even on a defender's square" {
+  expect diagram_after("2HHhKkkx2HHhKkkc", 2).lines()[basket.y].contains(" X₂ ")
+}
+
 const legend = "━━► cut   ~~► dribble   ••► pass   ━━┫ screen   X defender"
 
 // The lines of the printed pictures after these keys, with "(court)" in place of each court.
