@@ -226,6 +226,36 @@ test "however crowded the court is, every page shows its players, defenders and 
   expect_on_court(screen_of(plan, "\t\t{player}", (80, 24)), [player], start, first_holder, plan)
 }
 
+// If she ends away from her start, her small number is on that square, or else side by side with
+// what is.
+fn expect_finish(frame: Frame, player: Player, start: Spot, end: Spot) {
+  if end == start { return }
+
+  number = "₁₂₃₄₅".char_list()[player - 1]
+  row = court_text(frame).lines()[end.y].char_list()
+  expect columns_with(frame, end.y, number).any(column => {
+    between = row[min(column, column_of(end))..=max(column, column_of(end))]
+    between.all(char => "12345₁₂₃₄₅X()[]".contains("{char}"))
+  })
+}
+
+test "however crowded the court is, the Draw page and her sheet show where each player ends up" (
+  changes: List<Edit>,
+  around: Spot,
+) {
+  plan = in_traffic(changes, around)[each(0..4)]
+  (start, finish) = (plan.play.start, plan.formation_at(plan.schedule.picture_count() + 1))
+  drawing = screen_of(plan, "", (80, 24))
+  for player in players {
+    expect_finish(drawing, player, start.spot(player), plan.play.last_spot(player))
+    her_sheet = screen_of(plan, "\t\t{player}", (80, 24))
+    expect_finish(her_sheet, player, start.spot(player), finish.spot(player))
+  }
+
+  expect court_text(drawing).char_list().count(char => char is '₁'..='₅')
+    == players.count(player => plan.play.last_spot(player) != start.spot(player))
+}
+
 const heads = "◄►▲▼"
 const bars = "┣┫┳┻"
 
