@@ -70,6 +70,10 @@
 - A screener may catch and pass while she holds her screen.
 - The court is a grid of two-foot squares. Players and a defender may share one, and may stand on
   the lines. Those who share are drawn side by side, toward the middle of the court, as in `(1)2X`.
+- On the Draw page, each player who ends away from her starting spot has her small number there. It
+  moves nobody, and goes side by side with whatever is on that square: toward the middle, or the
+  other way if less from other squares is in between. On her sheet, so does the one where she ends
+  up, but the other small numbers there may be hidden.
 - Actions are lettered without X, which is a defender: W, Y, Z, then AA to AW, AY, AZ, BA and so on.
 - A tip is an arrowhead or a screen's bar. It's at the end of its line, or if there's no line or no
   room there, as near the action's end as there's room. It never hides a player, a defender, the

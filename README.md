@@ -190,8 +190,9 @@ can't prove safe are checked as the program runs.
 ## What's only tested
 - On generated plays: that the pages show the circles, marks, captions and paragraphs that were
   worked out, and that the paper has her paragraphs word for word. Also that the players, defenders
-  and ball can be seen on shared squares, that no arrow's label is partly covered or has an X in it,
-  and that putting moves off to follow others comes to an end.
+  and ball can be seen on shared squares, and so can where each player ends up, that no arrow's
+  label is partly covered or has an X in it, and that putting moves off to follow others comes to an
+  end.
 - On generated plays: that a picture has just one tip of the right kind for each action, near its
   end, and that only another tip hides one on the Draw page or a sheet. Also that lines of different
   kinds take turns where they run along one another.

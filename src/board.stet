@@ -42,8 +42,11 @@ fn player_line(app: App) -> Text {
 
 fn draw_play(edit frame: Frame, app: App) {
   (play, holder) = (app.plan.play, app.plan.play.script.first_holder)
-  figures = players.map(player => diagram.stop(player, play.last_spot(player)))
-    + diagram.figures(players, play.start, holder, play.defenders, selected: app.player)
+  standing = diagram.figures(players, play.start, holder, play.defenders, selected: app.player)
+  finishes = players
+    .filter(player => play.last_spot(player) != play.start.spot(player))
+    .map(player => diagram.stop(player, play.last_spot(player)))
+  figures = diagram.with_stops(standing, [play.start.spot(holder)], finishes)
   all_arrows = play.script.positions()
     .map(at => Arrow { ..arrows.for_action(app.plan, at), is_selected: app.selected == at })
 

@@ -36,8 +36,9 @@ pub data Cell { column: Int, row: Int }
 // The O in the markings.
 pub const basket = Cell { column: columns / 2, row: 2 }
 
-// One character that stands for a player, a defender or a player's stop.
-pub data Figure { cell: Cell, symbol: Text, style: Style }
+// One character that stands for a player, a defender or a player's stop. Its cell is in the middle
+// of its spot, unless it shares that.
+pub data Figure { spot: Spot, cell: Cell, symbol: Text, style: Style }
 
 pub fn column_of(spot: Spot) -> Int { 2 * (spot.x + court.half_width) + 1 }
 
@@ -69,13 +70,19 @@ pub fn figures(
   selected: Player? = none,
 ) -> List<Figure> {
   var all = shown.sorted_by(player => player != holder).map(player => Figure {
+    spot: formation.spot(player),
     cell: cell_of(formation.spot(player)),
     symbol: "{player}",
     style: Style { bold: true, reverse: selected == player },
   })
 
   for spot in Set.of(defenders) {
-    all.push(Figure { cell: cell_of(spot), symbol: "X", style: Style { color: :red, bold: true } })
+    all.push(Figure {
+      spot,
+      cell: cell_of(spot),
+      symbol: "X",
+      style: Style { color: :red, bold: true },
+    })
   }
 
   var taken = Set.of(all.map(figure => figure.cell)), seen = Set<Cell>()
@@ -97,10 +104,56 @@ pub fn figures(
 
 // A small number shows where a player's arrows take her.
 pub fn stop(player: Player, spot: Spot) -> Figure {
-  Figure { cell: cell_of(spot), symbol: ["₁", "₂", "₃", "₄", "₅"][player - 1], style: Style {} }
+  Figure {
+    spot,
+    cell: cell_of(spot),
+    symbol: ["₁", "₂", "₃", "₄", "₅"][player - 1],
+    style: Style {},
+  }
 }
 
-// Later figures cover earlier ones, so stops go first.
+// Gives each of these stops a cell of its own, and leaves the other figures where they are.
+pub fn with_stops(all: [Figure], ball: [Spot], stops: [Figure]) -> List<Figure> {
+  var owners = Map.of(all, figure => (figure.cell, figure.spot)), placed = copy all
+  for spot in ball {
+    for cell in brackets(spot) { owners[cell] = spot }
+  }
+
+  // The first on each empty square keeps its middle.
+  var crowded_out = List<Figure>()
+  for figure in stops {
+    if owners.has(figure.cell) { crowded_out.push(figure) } else { placed.push(figure) }
+    _ = owners.get_or_insert(figure.cell, figure.spot)
+  }
+
+  for figure in crowded_out {
+    cell = room_beside(figure.spot, owners)
+    owners[cell] = figure.spot
+    placed.push(Figure { ..figure, cell })
+  }
+
+  placed
+}
+
+// The first free cell toward the middle of the court, or the other way if that passes less that
+// belongs to other squares.
+fn room_beside(spot: Spot, owners: Map<Cell, Spot>) -> Cell {
+  middle = cell_of(spot)
+  choices = [middle.inward(), -middle.inward()].filter_map(way => {
+    var cell = middle, strangers = 0
+    while owners.get(cell) is some(owner) {
+      if owner != spot { strangers += 1 }
+      cell = cell.beside(way)
+    }
+
+    if cell.is_on_court() { (cell, strangers) } else { none }
+  })
+
+  choices.min_by(((_, strangers)) => strangers)?.0
+    else panic("there's always room toward the middle")
+}
+
+// Later figures cover earlier ones, so any stops that may be hidden go first.
 pub fn draw_figures(edit frame: Frame, all: [Figure]) {
   for figure in all {
     frame.put(figure.cell.column, figure.cell.row, figure.symbol, figure.style)

@@ -154,6 +154,12 @@ pub fn draw(edit frame: Frame, plan: Plan, player: Player) {
   figures.append(diagram.figures([player], start, holder, plan.play.defenders))
   ball: List<Spot> = if holder == player { [start.spot(player)] } else { [] }
 
+  // Other stops may be hidden, but not the one where she ends up.
+  finish = diagram.stop(player, plan.formation_at(plan.schedule.picture_count() + 1).spot(player))
+  if finish.spot != start.spot(player) {
+    figures = diagram.with_stops(figures.filter(figure => figure != finish), ball, [finish])
+  }
+
   diagram.draw_court(edit frame)
   arrows.draw(edit frame, her_arrows, figures, ball, tips_may_overlap: true)
   for spot in ball { diagram.draw_ball(edit frame, spot) }

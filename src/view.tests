@@ -645,6 +645,10 @@ test "a player who fills a teammate's starting spot has her small number beside 
   expect court.char_list().count(char => "◄►▲▼".contains("{char}")) == 5
 }
 
+test "a small number stays beside its own square if the next one is taken" {
+  expect drawing_after("3LLJcx2").lines()[13].contains("₃X(1)")
+}
+
 test "her sheet shows where she ends up, even on a defender's square" {
   expect diagram_after("2HHhKkkx2HHhKkkc", 2).lines()[basket.y].contains(" X₂ ")
 }
