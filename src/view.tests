@@ -17,8 +17,8 @@ const shift_left = "\x1b[1;2D"
 const circle = "2Kc3KcLs2\r2Hs3\r"
 
 // Returns the state and the screen after these keys are typed on a new play.
-fn after(keys: Str) -> (App, Frame) {
-  var app = App.new(Play {}), session = ui.Session.new((80, 24))
+fn after(keys: Str, size: (Int, Int) = (80, 24)) -> (App, Frame) {
+  var app = App.new(Play {}), session = ui.Session.new(size)
   session.send_keys(keys, uses_alt: false)
   frame = session.render((edit provider) => with ui.View = edit provider { show(edit app) })
   (app, frame)
@@ -458,6 +458,17 @@ test "a move with many waits still shows what it follows, and its warning" {
   for text in ["Too near a teammate!", "After A: you", "After D: you", "Follows C: 2 leaves"] {
     expect screen.contains(text)
   }
+}
+
+test "seven waits are cut short if need be, and what the move follows is still shown" {
+  waits = List.filled_by(7, at => "w{down.repeat(2 + at)}\r").join("")
+  keys = "p21KKkkc4Hc4Lc4Hc4Lc4Hc4Lc4Hc3LLlJc{waits}"
+  expect pictures_after(keys).last() == some(8)
+
+  (small, large) = (screen_after(keys), after(keys, (120, 50)).1.text())
+  expect small.contains("Follows B: 1 leaves") and small.contains("After H: you said so …")
+  expect large.contains("Follows B: 1 leaves") and large.contains("After I: you said so")
+  expect not large.contains("…")
 }
 
 test "a move doesn't follow one that waits for it, and is marked instead" {
