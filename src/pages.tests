@@ -5,12 +5,13 @@ import ./action { Action }
 import ./app { App }
 import ./court { Spot }
 import ./diagram { column_of }
-import ./edits { Edit, crowded, huddled, lined_up, plan_after }
+import ./edits { Edit, crowded, huddled, lined_up, on_few_spots, plan_after }
 import ./plan { Plan }
 import ./play { Play }
 import ./play_file
 import ./printout
 import ./samples { cut, drawn, pass }
+import ./script { Script }
 import ./sheet
 import ./team { Formation, Player, players }
 import ./view
@@ -83,6 +84,34 @@ test "the list gives each action's picture, and highlights just the circles and 
 
   warning = frame.text().lines()[frame.rows - 2]
   expect warning.cut(':').1?.trim() == if in_circle.is_empty() { none } else { in_circle.join(" ") }
+}
+
+test "an action's details have its warning and follows, and its waits in order or a \"…\"" (
+  changes: List<Edit>,
+  repeats: u8,
+  around: Spot,
+) {
+  play = plan_after(changes).play
+  squeezed = each(on_few_spots(play), huddled(play, around)).play
+  actions = squeezed.script.actions
+  at = actions.find_last_where(action => action.destination() is not none) else return
+
+  // A play's file can name one wait any number of times.
+  var waiting = copy actions
+  waiting[at].after.grow_by(repeats % 16, 0)
+  plan = Plan.of(Play { ..squeezed, script: Script.of(squeezed.script.first_holder, waiting) })
+  frame = screen_of(plan, "[".repeat(actions.size - 1 - at), each((80, 24), (120, 50)))
+  rows = side_rows(frame)
+
+  if words.warning(plan, at) is some(warning) { expect rows.has(warning) }
+  lines = plan.schedule.links[at].map(link => words.wait(waiting, at, link))
+  expect rows.filter(row => row.starts_with("Follows"))
+    == lines.filter(line => line.starts_with("Follows"))
+
+  waits = lines.filter(line => line.starts_with("After"))
+  shown = rows.filter(row => row.starts_with("After"))
+  expect shown.map(row => Text(row.trim_suffix("…").trim())) == waits.first_items(shown.size)
+  expect shown.size == waits.size or shown.last()?.ends_with("…") == true
 }
 
 test "each picture has its own captions, arrows, players and ball, even in the smallest window" (
