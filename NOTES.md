@@ -102,7 +102,8 @@
   next change, or at the end if it had saved one. A file that's removed is made again then.
 - A play that still isn't saved at the end is printed as JSON, and the exit code is 1, even after a
   signal.
-- The selected action's details have seven rows, and take more from the list only for a move's
-  follows and its warning.
+- The selected action's details have seven rows, and any that the list doesn't need. They take more
+  from the list only for a move's follows and its warning, which are always shown. If room is short,
+  the waits are cut short with "…".
 - In a window of 24 rows, the "Not saved" line takes the place of the half-court line.
 - Undo goes back to when the file was opened.

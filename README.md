@@ -198,7 +198,7 @@ can't prove safe are checked as the program runs.
   kinds take turns where they run along one another.
 - On generated plays: that each printed picture has the same heading, court and captions as the
   Pictures page (14), that the form feeds are in their places, and that no action is printed twice.
-- That the Draw page lists what the selected move follows.
+- That the Draw page shows the selected move's follows and warning, however many waits it has.
 - Against plain models: that the ball shown moves only by a pass, that each cue is on its step once
   and for the right reason, and that a run always says where its screen is.
 - That a flip swaps "left" and "right" in the names of spots, and so on the sheets.

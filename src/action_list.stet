@@ -21,19 +21,17 @@ pub fn show(plan: Plan, selected: Size?) {
   })
 
   ui.with_size((_, rows) => {
+    list(plan, at)
+    ui.separator()
+    details(plan, at, rows - 1)
+  })
+}
+
+fn list(plan: Plan, at: Size) {
+  ui.with_size((_, rows) => {
     count = plan.actions().size
     first = (at - rows / 2).clamp(0, max(count - rows, 0))
     for shown in first..min(first + rows, count) { list_row(plan, shown, shown == at) }
-  })
-
-  ui.separator()
-
-  // The details take rows from the list only if a move's follows or its warning wouldn't fit.
-  extra_rows = plan.schedule.links[at].count(link => link.reason is :following)
-    + if plan.is_crowded[at] { 1 } else { 0 }
-  ui.row(height: :at_most(detail_rows + extra_rows), () => {
-    ui.column(width: :fixed(0), height: :fixed(detail_rows), () => {})
-    ui.column(width: :fill, () => details(plan, at))
   })
 }
 
@@ -49,7 +47,24 @@ fn timing(plan: Plan, at: Size) -> Text {
   if plan.schedule.is_in_circle[at] { "CIRCLE" } else { "stuck" }
 }
 
-fn details(plan: Plan, at: Size) {
+// `rows` is what the list and the details have between them.
+fn details(plan: Plan, at: Size, rows: Int) {
+  follows = plan.schedule.links[at].filter(link => link.reason is :following)
+
+  // They take rows that the list needs only if a move's follows or its warning wouldn't fit.
+  needed = detail_rows + follows.size + if plan.is_crowded[at] { 1 } else { 0 }
+  room = min(max(needed, rows - plan.actions().size), rows)
+  ui.row(() => {
+    ui.column(width: :fixed(0), height: :fixed(detail_rows), () => {})
+    ui.column(width: :fill, () => {
+      ui.column(height: :at_most(max(room - follows.size, 0)), () => action_and_waits(plan, at))
+      for link in follows { ui.text(words.wait(plan.actions(), at, link)) }
+    })
+  })
+}
+
+// The waits come last, so that they're what is cut short.
+fn action_and_waits(plan: Plan, at: Size) {
   action = plan.actions()[at]
   ui.text("{words.in_full(action)}.", style: Style { bold: true })
   if words.warning(plan, at) is some(warning) { ui.text(warning, style: Style { color: :red }) }
@@ -59,5 +74,5 @@ fn details(plan: Plan, at: Size) {
     )
   }
 
-  for wait in plan.schedule.links[at] { ui.text(words.wait(plan.actions(), at, wait)) }
+  for wait in plan.schedule.waits[at] { ui.text(words.wait(plan.actions(), at, wait)) }
 }

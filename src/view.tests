@@ -466,9 +466,20 @@ test "seven waits are cut short if need be, and what the move follows is still s
   expect pictures_after(keys).last() == some(8)
 
   (small, large) = (screen_after(keys), after(keys, (120, 50)).1.text())
-  expect small.contains("Follows B: 1 leaves") and small.contains("After H: you said so …")
+  expect small.contains("Follows B: 1 leaves")
+  expect small.lines().any(line => line.contains("After H: you said so") and line.ends_with("…"))
   expect large.contains("Follows B: 1 leaves") and large.contains("After I: you said so")
   expect not large.contains("…")
+}
+
+test "a long reason for not saving takes its rows from the waits, and not from the follows" {
+  var app = app_after("{hand_off_and_fill}w\rw{down}\rw{down}{down}\r3LLLLllc[")
+  var session = ui.Session.new((80, 24))
+  app.save_problem = "no such folder ".repeat(45)
+  frame = session.render((edit provider) => with ui.View = edit provider { show(edit app) })
+  for text in ["Too near a teammate!", "…", "Follows D: 1 leaves", "Follows C: 2 leaves"] {
+    expect frame.text().contains(text)
+  }
 }
 
 test "a move doesn't follow one that waits for it, and is marked instead" {
