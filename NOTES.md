@@ -1,10 +1,7 @@
 # Notes
 
 ## Open questions
-- **What should the printed pictures do with a circle?** The ticket wants them written at any stage,
-  with every action in exactly one picture, but rule 3 keeps a circle, and whatever waits on one,
-  out of the pictures. Here the file is still written, and lists those actions after "Where everyone
-  ends up", so that none is missing. The other choice is to refuse, as the sheets do.
+None.
 
 ## Rules that must always hold
 1. Exactly one player has the ball between passes, and only she dribbles or passes.
@@ -94,8 +91,9 @@
 - That file has the title, if any, and the legend of arrows. Then each picture, and "Where everyone
   ends up", has a blank line, its heading, its court and its captions, which are never wrapped. The
   third heading begins with a form feed, and so does every second one after it.
-- If the play has a circle, that file ends with the captions of the actions in a circle, and then of
-  those that only wait on one. Each list has a line that says which it is, and no form feed.
+- If the play has a circle, that file is still written. It ends with the captions of the actions in
+  a circle, and then of those that only wait on one. Each list has a line that says which it is, and
+  no form feed.
 - A new play's file isn't made until something is drawn. A file that isn't a legal play is refused
   and left alone.
 - If another program changes the file, the board doesn't write over it, and says so at the coach's

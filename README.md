@@ -61,6 +61,12 @@ Actions that wait on one another in a circle are shown on red and marked CIRCLE.
 wait on a circle are marked stuck. Neither kind is in any picture, so the printed pictures list them
 at the end.
 
+A screen can't be marked as unused. If the screener slips it, as in `5LLLJJjjhhs15KKkkcp5`, the next
+run that you draw for her teammate still takes it, and here `1Lc` would make a circle. To get round
+that, first draw the teammate a spare run to take the screen, and erase it once all of her real runs
+are drawn: `1kc`, `1Lc`, `[e`. A run that's already drawn never takes a screen, but one that you add
+later will.
+
 ## Filling a spot
 A cut, dribble or screen that ends on or beside a teammate's place *follows* the move that takes
 her off that square. It may be in the same picture as that move, but never an earlier one, and the

@@ -300,6 +300,16 @@ test "after a screen's run is erased, the cut that's left doesn't wait for it, b
   ]
 }
 
+test "a slipped screen is taken by its player's next run, which can be a spare one" {
+  slip = "5LLLJJjjhhs15KKkkcp5"
+  expect app_after("{slip}1Lc").plan.schedule.has_circle()
+
+  // The spare cut is drawn before the real one, and erased last.
+  mended = "{slip}1kc1Lc[e"
+  expect pictures_after(mended) == [1, 2, 3, 4]
+  expect not steps_after(mended, 1).any(step => step.contains("screen"))
+}
+
 test "a run always says where its screen is" {
   expect steps_after("5LLLJJjjs1p51KKkkc", 1) == [
     "#2 Wait for 5 to screen. Pass to 5 at the top of the key.",
