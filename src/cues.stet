@@ -91,10 +91,6 @@ fn choose_follows(plan: Plan, player: Player) -> List<List<Wait>> {
       has_started[other] == is_marked_by(plan, player, at, other)
     }
 
-    invariant every job in 0..at {
-      if plan.play.script.actions[job].player == player { are_needed(plan, job, chosen[job]) }
-    }
-
     var needed = List<Wait>()
     if action.player == player {
       mark_started(edit has_started, links, at)

@@ -142,6 +142,8 @@ proof fn follows_agree(a: Plan, b: Plan, at: Int) {
     follows_agree(a, b, at + 1)
     first = settled_below(a.schedule.waits, a.schedule.links, at)
     second = settled_below(b.schedule.waits, b.schedule.links, at)
+
+    // The follows that are settled so far make the same chains on both sides.
     settled_chains_agree(a, b, at)
     settled_chains_agree(b, a, at)
     prove every other in 0..a.schedule.links.size {

@@ -259,10 +259,6 @@ proof fn cues_are_obeyed(plan: Plan, cues: [List<Cue>], times: [Picture?], at: I
   } by {
     a_cue_means_its_action(plan, cues, at, cue, seen)
   }
-
-  prove every cue in cues[at] {
-    heeds(times, cue.wait, cue.wait.on, at) or is_behind(plan, child, at, cue.wait.on)
-  }
 }
 
 proof fn waits_are_obeyed(plan: Plan, cues: [List<Cue>], times: [Picture?], at: Int) {
