@@ -138,8 +138,8 @@ picture is empty. Players begin on their starting spots, each action begins wher
 she moves from one picture to the next only by her own cut, dribble or screen.
 
 **Tips (17).** Each arrow's tip is given a cell that isn't among those listed as occupied, and where
-tips may not overlap, a cell of its own. The rest of rule 17 is only tested: listing the cells of the
-players, defenders, ball and small numbers, that there's always room, and drawing the tip there.
+tips may not overlap, a cell of its own. The rest of rule 17 is only tested: listing the cells of
+the players, defenders, ball and small numbers, that there's always room, and drawing the tip there.
 
 **Printed pictures (15).**
 - The lines that are made for printing have a caption for every action, even one that's in no

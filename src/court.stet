@@ -23,6 +23,7 @@ pub fn Spot.flipped(self) -> Spot { Spot { x: -@x, y: @y } }
 
 // What a coach calls this spot. Left and right are those of a player who faces the basket.
 pub fn Spot.name(self) -> Text {
+  // The proofs about cues compare names, and have to know that each spot has one.
   claim never panics
   claim terminates
 
