@@ -137,18 +137,18 @@ teammates, runs and actions.
 picture is empty. Players begin on their starting spots, each action begins where its player is, and
 she moves from one picture to the next only by her own cut, dribble or screen.
 
-**Tips (17).** Each arrow's tip is given a cell that isn't among those listed as occupied, and where
-tips may not overlap, a cell of its own. The rest of rule 17 is only tested: listing the cells of
+**Tips (15).** Each arrow's tip is given a cell that isn't among those listed as occupied, and where
+tips may not overlap, a cell of its own. The rest of rule 15 is only tested: listing the cells of
 the players, defenders, ball and small numbers, that there's always room, and drawing the tip there.
 
-**Printed pictures (15).**
+**Printed pictures (13).**
 - The lines that are made for printing have a caption for every action, even one that's in no
   picture. Each picture gets the captions of just its own actions, in order. Putting the pictures in
   order, and joining the lines into the file's text, are only tested.
 - Writing the pictures saves just one file, and succeeds only if that was saved. That it isn't the
   play's file or a sheet's is only tested.
 
-**Sheets (4, 8, 9, 13, 16).**
+**Sheets (4, 8, 9, 14).**
 - A child's instructions are her start, one step for each of her scheduled actions and catches, in
   order, and a last line, which says that there may be more just if an action is in no picture.
 - A step is, word for word, its picture's number and then either her catch, or else her cues, what
@@ -203,7 +203,7 @@ can't prove safe are checked as the program runs.
   end, and that only another tip hides one on the Draw page or a sheet. Also that lines of different
   kinds take turns where they run along one another.
 - On generated plays: that each printed picture has the same heading, court and captions as the
-  Pictures page (14), that the form feeds are in their places, and that no action is printed twice.
+  Pictures page (13), that the form feeds are in their places, and that no action is printed twice.
 - That the Draw page shows the selected move's follows and warning, however many waits it has.
 - Against plain models: that the ball shown moves only by a pass, that each cue is on its step once
   and for the right reason, and that a run always says where its screen is.
