@@ -8,7 +8,7 @@ import sockets { FakeSignals }
 import system { FakeDisk, FakeEnv, FakeLog, FakeStdin, FakeStdout }
 import unix { FakeTerminal }
 import ./action { Action }
-import ./samples { pass }
+import ./samples { example, legend, pass }
 
 fn screen(board: HostProcess) -> Text {
   var pane = tui.Pane.new(80, 24, 0)
@@ -229,9 +229,6 @@ test "sheets aren't written for a play with a circle, and a failure is reported"
     expect quit(board) == 0
   })
 }
-
-const example: [u8] = embed "../examples/pick-and-roll.json"
-const legend = "━━► cut   ~~► dribble   ••► pass   ━━┫ screen   X defender"
 
 // Types the keys, which have a `w` on the Pictures page, and returns what the board says it wrote.
 fn print_pictures(board: HostProcess, keys: Str, path: Str = "sheets/play-pictures.txt") -> Text {

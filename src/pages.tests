@@ -1,41 +1,24 @@
 // What each page shows of a play. The proofs stop at what the pages are given.
-import extra/term_ui as ui
 import extra/tui { Frame, Run }
 import ./action { Action }
-import ./app { App }
 import ./court { Spot }
 import ./diagram { column_of }
 import ./edits { Edit, crowded, huddled, lined_up, on_few_spots, plan_after }
 import ./plan { Plan }
 import ./play { Play }
-import ./play_file
 import ./printout
-import ./samples { cut, drawn, pass }
+import ./samples { cut, drawn, example_plan, pass }
 import ./script { Script }
+import ./sessions { court_in, court_on, screen_of }
 import ./sheet
 import ./team { Formation, Player, players }
-import ./view
 import ./words
-
-// Returns the screen after these keys are typed on a play.
-fn screen_of(plan: Plan, keys: Str, size: (Int, Int)) -> Frame {
-  var app = App.new(plan.play), session = ui.Session.new(size)
-  session.send_keys(keys, uses_alt: false)
-  session.render((edit provider) => with ui.View = edit provider { view.show(edit app) })
-}
 
 // The rows beside the court, between the title and the status line.
 fn side_rows(frame: Frame) -> List<Text> {
   frame.text().lines()[1..frame.rows - 2].map(line => {
     line.char_list().map(char => "{char}")[min(diagram.columns, line.char_count())..].join("")
   })
-}
-
-fn court_text(frame: Frame) -> Text {
-  frame.text()
-    .lines()[1..=diagram.rows]
-    .map(line => line.char_list().first_items(diagram.columns).map(char => "{char}").join(""))
-    .join("\n")
 }
 
 fn on_one_line(texts: [Text]) -> Text { texts.join(" ").words().list().join(" ") }
@@ -121,7 +104,7 @@ test "each picture has its own captions, arrows, players and ball, even in the s
   plan = plan_after(changes)
   count = plan.schedule.picture_count()
   picture = choice % (count + 1) + 1
-  frame = screen_of(plan, "\t" + "l".repeat(picture - 1), (80, 24))
+  frame = screen_of(plan, "\t" + "l".repeat(picture - 1))
 
   var expected: List<Text> = [
     if picture <= count { "Picture {picture} of {count}" } else { "Where everyone ends up" },
@@ -198,7 +181,7 @@ test "each printed picture has the heading, court and captions that its page sho
     // The window is so wide that no caption is wrapped.
     frame = screen_of(plan, "\t" + "l".repeat(turns), (160, 24))
     beside = side_rows(frame).filter(row => not row.is_empty())
-    court = court_text(frame).lines().map(row => Text(row.trim_end()))
+    court = court_on(frame).lines().map(row => Text(row.trim_end()))
     form_feed = if turns >= 2 and turns % 2 == 0 { "\x0c" } else { "" }
     expect parts[turns] == ([form_feed + beside[0]] + court + beside[1..]).join("\n")
   }
@@ -231,7 +214,7 @@ fn expect_on_court(
     expect columns_with(frame, spot.y, 'X').size >= defenders.count(other => other.y == spot.y)
   }
 
-  court = court_text(frame)
+  court = court_on(frame)
   expect court.contains("({holder})") == shown.has(holder)
   expect court.count("(") + court.count(")") == if shown.has(holder) { 2 } else { 0 }
 }
@@ -246,13 +229,13 @@ test "however crowded the court is, every page shows its players, defenders and 
   (start, first_holder) = (plan.play.start, plan.play.script.first_holder)
 
   // The cursor is moved off the crowd's row, since it's drawn over the ball.
-  drawing = screen_of(plan, if around.y == 0 { "j" } else { "k" }, (80, 24))
+  drawing = screen_of(plan, if around.y == 0 { "j" } else { "k" })
   expect_on_court(drawing, players, start, first_holder, plan)
 
   picture = choice % (plan.schedule.picture_count() + 1) + 1
-  frame = screen_of(plan, "\t" + "l".repeat(picture - 1), (80, 24))
+  frame = screen_of(plan, "\t" + "l".repeat(picture - 1))
   expect_on_court(frame, players, plan.formation_at(picture), plan.holder_at(picture), plan)
-  expect_on_court(screen_of(plan, "\t\t{player}", (80, 24)), [player], start, first_holder, plan)
+  expect_on_court(screen_of(plan, "\t\t{player}"), [player], start, first_holder, plan)
 }
 
 // If she ends away from her start, her small number is on that square, or else side by side with
@@ -261,7 +244,7 @@ fn expect_finish(frame: Frame, player: Player, start: Spot, end: Spot) {
   if end == start { return }
 
   number = "₁₂₃₄₅".char_list()[player - 1]
-  row = court_text(frame).lines()[end.y].char_list()
+  row = court_on(frame).lines()[end.y].char_list()
   expect columns_with(frame, end.y, number).any(column => {
     between = row[min(column, column_of(end))..=max(column, column_of(end))]
     between.all(char => "12345₁₂₃₄₅X()[]".contains("{char}"))
@@ -274,14 +257,14 @@ test "however crowded the court is, the Draw page and her sheet show where each 
 ) {
   plan = in_traffic(changes, around)[each(0..4)]
   (start, finish) = (plan.play.start, plan.formation_at(plan.schedule.picture_count() + 1))
-  drawing = screen_of(plan, "", (80, 24))
+  drawing = screen_of(plan, "")
   for player in players {
     expect_finish(drawing, player, start.spot(player), plan.play.last_spot(player))
-    her_sheet = screen_of(plan, "\t\t{player}", (80, 24))
+    her_sheet = screen_of(plan, "\t\t{player}")
     expect_finish(her_sheet, player, start.spot(player), finish.spot(player))
   }
 
-  expect court_text(drawing).char_list().count(char => char is '₁'..='₅')
+  expect court_on(drawing).char_list().count(char => char is '₁'..='₅')
     == players.count(player => plan.play.last_spot(player) != start.spot(player))
 }
 
@@ -329,8 +312,8 @@ test "each action in a picture has a tip of its own, near its end, on the page a
 ) {
   plan = in_traffic(changes, around)[each(0..4)]
   picture = choice % (plan.schedule.picture_count() + 1) + 1
-  on_page = court_text(screen_of(plan, "\t" + "l".repeat(picture - 1), (80, 24)))
-  on_paper = printed_parts(plan)[picture - 1].lines()[1..=diagram.rows].join("\n")
+  on_page = court_on(screen_of(plan, "\t" + "l".repeat(picture - 1)))
+  on_paper = court_in(printed_parts(plan)[picture - 1], 1)
   for court in [on_page, on_paper] {
     shown = plan.actions_in(picture)
     for tips in [heads, bars] {
@@ -358,10 +341,10 @@ test "on the Draw page and a sheet, nothing hides a tip but another" (
   player: Player,
 ) {
   plan = in_traffic(changes, around)[each(0..4)]
-  drawing = court_text(screen_of(plan, "{player}", (80, 24)))
+  drawing = court_on(screen_of(plan, "{player}"))
   expect_tips(drawing, plan, plan.play.script.positions())
 
-  her_court = court_text(screen_of(plan, "\t\t{player}", (80, 24)))
+  her_court = court_on(screen_of(plan, "\t\t{player}"))
   expect_tips(her_court, plan, sheet.jobs(plan, player).map(job => job.at))
 }
 
@@ -407,7 +390,7 @@ test "along a shared line, dots take turns with moves, and then waves with solid
   ]
   for (keys, shown) in pages {
     var marks = List<(Int, Int, Char)>()
-    for row, line in court_text(screen_of(plan, keys, (80, 24))).lines() {
+    for row, line in court_on(screen_of(plan, keys)).lines() {
       for column, char in line.char_list() {
         if "•~{solid}".contains("{char}") { marks.push((column, row, char)) }
       }
@@ -431,14 +414,14 @@ test "a long pass and a run nearly the same way can both be seen, at any angle" 
   start.place(2, to)
   end = to.shifted(each(-1, 0, 1), each(-1, 0, 1))
   paper = sheet.printed(Plan.of(Play { start, script: drawn([pass(1, 2), cut(1, end)]) }), 1)
-  court = paper.lines()[2..2 + diagram.rows].join("\n")
+  court = court_in(paper, 2)
   expect court.contains("•") and solid.chars.any(char => court.contains("{char}"))
 }
 
 // What a reader would take for labels: the runs of letters and numbers on the court, apart from
 // those that have only players, defenders and the basket.
 fn labels_on(frame: Frame) -> List<Text> {
-  text = court_text(frame).chars
+  text = court_on(frame).chars
     .map(char => {
       if char is 'A'..='Z' | '0'..='9' | '₁'..='₅' | '#' | '!' { "{char}" } else { " " }
     })
@@ -461,14 +444,14 @@ test "each label on the court is whole, stands apart, and belongs to one of its 
 ) {
   plan = plan_after(changes)
   tags = plan.play.script.positions().map(at => words.tag(plan, at))
-  expect_labels(screen_of(plan, "", (80, 24)), tags)
+  expect_labels(screen_of(plan, ""), tags)
 
   picture = choice % (plan.schedule.picture_count() + 1) + 1
-  frame = screen_of(plan, "\t" + "l".repeat(picture - 1), (80, 24))
+  frame = screen_of(plan, "\t" + "l".repeat(picture - 1))
   expect_labels(frame, plan.actions_in(picture).map(at => tags[at]))
 
   numbers = sheet.jobs(plan, player).map(job => "#{job.picture}")
-  expect_labels(screen_of(plan, "\t\t{player}", (80, 24)), numbers)
+  expect_labels(screen_of(plan, "\t\t{player}"), numbers)
 }
 
 test "however long a play is, each X on the court is a defender" (
@@ -479,16 +462,15 @@ test "however long a play is, each X on the court is a defender" (
   cuts = List.filled_by(count, at => cut(2, Spot { x: 24 * (at % 2) - 12, y: at / 2 % 21 }))
   plan = Plan.of(Play { script: drawn(cuts), defenders: defenders.first_items(5) })
   for keys in ["", "\t" + "l".repeat(max(cuts.size - 1, 0)), "\t\t2"] {
-    expect court_text(screen_of(plan, keys, (80, 24))).count("X")
-      == Set.of(plan.play.defenders).size
+    expect court_on(screen_of(plan, keys)).count("X") == Set.of(plan.play.defenders).size
   }
 }
 
 test "a long pass has its label, wherever a defender stands" (defender: Spot, to: Player) {
   if to == 1 { return }
   plan = Plan.of(Play { script: drawn([pass(1, to)]), defenders: [defender] })
-  expect labels_on(screen_of(plan, each("", "\t"), (80, 24))) == [words.tag(plan, 0)]
-  expect labels_on(screen_of(plan, "\t\t1", (80, 24))) == ["#1"]
+  expect labels_on(screen_of(plan, each("", "\t"))) == [words.tag(plan, 0)]
+  expect labels_on(screen_of(plan, "\t\t1")) == ["#1"]
 }
 
 test "the Sheets page has all of the chosen player's paragraphs" (
@@ -501,16 +483,13 @@ test "the Sheets page has all of the chosen player's paragraphs" (
   expect on_one_line(side_rows(frame)) == "Player {player} {on_one_line(paragraphs)}"
 }
 
-const example: [u8] = embed "../examples/pick-and-roll.json"
 const first_picture: [u8] = embed "golden/picture-1.txt"
 const last_picture: [u8] = embed "golden/picture-4.txt"
 const screeners_sheet: [u8] = embed "golden/sheet-5.txt"
 
-fn example_plan() -> Plan { Plan.of(play_file.decode(example)) }
-
 test "the example's pictures and a sheet have every arrow, defender and mark" {
-  expect screen_of(example_plan(), "\t", (80, 24)).text() + "\n" == first_picture.utf8_lossy()
-  expect screen_of(example_plan(), "\tlll", (80, 24)).text() + "\n" == last_picture.utf8_lossy()
+  expect screen_of(example_plan(), "\t").text() + "\n" == first_picture.utf8_lossy()
+  expect screen_of(example_plan(), "\tlll").text() + "\n" == last_picture.utf8_lossy()
   expect sheet.printed(example_plan(), 5) == screeners_sheet.utf8_lossy()
 }
 
@@ -518,7 +497,7 @@ test "a pass is drawn in red just while it's marked" {
   is_marked = each(false, true)
   var play = example_plan().play
   if not is_marked { play.defenders.clear() }
-  frame = screen_of(Plan.of(play), each("", "\tlll"), (80, 24))
+  frame = screen_of(Plan.of(play), each("", "\tlll"))
   dots = frame.runs().flat_map(row => row.filter(run => run.text.contains("•")))
   expect not dots.is_empty() and dots.all(run => (run.style.color == :red) == is_marked)
 }

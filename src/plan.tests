@@ -3,7 +3,7 @@ import random
 import ./court { Spot }
 import ./edits { Edit, crowded, on_few_spots, plan_after }
 import ./play_file
-import ./samples { cut, drawn, screen }
+import ./samples { cut, drawn, is_follow_cue, screen }
 import ./sheet
 import ./team { Name, players }
 import ./waits { Reason, Wait }
@@ -331,7 +331,7 @@ test "a child who goes by the words of her cues has seen all that she has to wai
     for at, row in is_after {
       picture = plan.schedule.pictures[at] else continue
       seen = cues_on_sheet(plan, at, picture)
-        .filter(cue => not cue.contains(" to leave ") and not cue.contains(" to change spots "))
+        .filter(cue => not is_follow_cue(cue))
         .filter_map(cue => taken_to_mean(plan, is_after, at, cue))
       for other in plan.play.script.positions().filter(other => row[other]) {
         expect model_is_over(plan.actions(), is_after, at, other)

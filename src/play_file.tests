@@ -1,5 +1,4 @@
-import ./plan { Plan }
-import ./samples { cut, drawn, dribble, pass, screen }
+import ./samples { cut, drawn, dribble, example_plan, pass, screen }
 
 fn sample() -> Play {
   Play {
@@ -43,9 +42,7 @@ test "so is one with a spot off the court, a sixth player, an escape or an unkno
   expect decode_edited(`"ball"`, `"coach":"Jo","ball"`) fails NotAPlay { .. }
 }
 
-const example: [u8] = embed "../examples/pick-and-roll.json"
-
 test "the example opens, and has the four pictures and the risky pass that the README shows" {
-  plan = Plan.of(decode(example))
+  plan = example_plan()
   expect plan.schedule.pictures == [1, 1, 1, 2, 3, 4] and plan.play.is_risky(5)
 }

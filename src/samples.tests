@@ -1,6 +1,8 @@
-// Short ways to write actions in tests.
+// Short ways to write actions in tests, and the plays and words that several of them expect.
 import ./action { Action, Screen }
 import ./court { Spot }
+import ./plan { Plan }
+import ./play_file
 import ./script { Script }
 import ./team { Player }
 
@@ -24,4 +26,15 @@ pub fn drawn(actions: [Action]) -> Script {
   var script = Script.new()
   for action in actions { script.add(action) }
   script
+}
+
+pub const example: [u8] = embed "../examples/pick-and-roll.json"
+
+pub fn example_plan() -> Plan { Plan.of(play_file.decode(example)) }
+
+// The words that tests expect are written out here, so that a slip in the program's own is caught.
+pub const legend = "━━► cut   ~~► dribble   ••► pass   ━━┫ screen   X defender"
+
+pub fn is_follow_cue(sentence: Str) -> Bool {
+  sentence.contains(" to leave ") or sentence.contains(" to change spots ")
 }

@@ -2,7 +2,7 @@ import ./action { Action }
 import ./court { Spot }
 import ./edits { Edit, crowded, on_few_spots, plan_after }
 import ./play { Play }
-import ./samples { cut, drawn, dribble, elbow, pass, screen }
+import ./samples { cut, drawn, dribble, elbow, is_follow_cue, pass, screen }
 import ./script { Script }
 import ./team { Name, players }
 
@@ -135,10 +135,7 @@ fn ignoring_room(plan: Plan, player: Player) -> List<Text> {
     text = if step.starts_with("#") { step.cut(' ').1 else "" } else { step }
     text.replace(" Careful: a teammate is near.", "")
       .split_text(". ")
-      .filter(
-        sentence => not sentence.contains(" to leave ")
-          and not sentence.contains(" to change spots ")
-      )
+      .filter(sentence => not is_follow_cue(sentence))
       .join(". ")
   })
 }

@@ -1,32 +1,15 @@
-// A Session runs the view with no terminal.
 import extra/tui { Frame }
 import ./court { Spot }
 import ./play { Play }
 import ./printout
-import ./samples { basket, cut, dribble, pass }
-import ./schedule { Picture }
+import ./samples { basket, cut, dribble, legend, pass }
+import ./sessions {
+  after, app_after, circle, diagram_after, down, drawing_after, fill, fill_all, first_courts_after,
+  give_and_go, hand_off_and_fill, marked_after, pictures_after, render, rotation, screen_after,
+  shift_left, steps_after, up,
+}
 import ./sheet
 import ./team { Player, players }
-
-const up = "\x1b[A"
-const give_and_go = "p21KKkkc2jdp1"
-const down = "\x1b[B"
-const shift_left = "\x1b[1;2D"
-
-// 2 and 3 both cut, and then each is to screen for the cut that the other has already made.
-const circle = "2Kc3KcLs2\r2Hs3\r"
-
-// Returns the state and the screen after these keys are typed on a new play.
-fn after(keys: Str, size: (Int, Int) = (80, 24)) -> (App, Frame) {
-  var app = App.new(Play {}), session = ui.Session.new(size)
-  session.send_keys(keys, uses_alt: false)
-  frame = session.render((edit provider) => with ui.View = edit provider { show(edit app) })
-  (app, frame)
-}
-
-fn app_after(keys: Str) -> App { after(keys).0 }
-
-fn screen_after(keys: Str) -> Text { after(keys).1.text() }
 
 test "arrows and letters move the cursor, and go further with Shift" {
   expect app_after("{up}{shift_left}").cursor == Spot { x: -4, y: 12 }
@@ -110,18 +93,18 @@ fn in_red(frame: Frame) -> List<Text> {
 }
 
 test "a screen is for the teammate's next run, or for one that the coach chooses" {
-  expect app_after("5Js2Kc").plan.schedule.pictures == [1, 2]
+  expect pictures_after("5Js2Kc") == [1, 2]
   expect screen_after("5Js2").contains("No run uses it yet.")
   expect screen_after("2KcHc5Js2").contains("Which run uses the screen?")
-  expect app_after("2KcHc5Js2\r").plan.schedule.pictures == [1, 2, 1]
-  expect app_after("2KcHc5Js2{down}\r").plan.schedule.pictures == [2, 3, 1]
+  expect pictures_after("2KcHc5Js2\r") == [1, 2, 1]
+  expect pictures_after("2KcHc5Js2{down}\r") == [2, 3, 1]
   expect app_after("2KcHc5Js2{down}{down}\r").plan.actions()[2].screened_run() is none
   expect app_after("2KcHc5Js2\x1b").plan.actions().size == 2
 }
 
 test "a screen and a re-screen that are drawn before their cuts are four pictures" {
   keys = "5LLs25LLJs2HcKc"
-  expect app_after(keys).plan.schedule.pictures == [1, 3, 2, 4]
+  expect pictures_after(keys) == [1, 3, 2, 4]
   expect not screen_after(keys).contains("CIRCLE")
   expect steps_after(keys, 2) == [
     "#2 Wait for 5 to set your screen at the left block. Cut to the right elbow.",
@@ -185,10 +168,10 @@ test "the letters skip X, so the 24th arrow has no defender on it" {
 }
 
 test "the coach can make an action wait for another, and take that back" {
-  expect app_after("2Kc3Kcw\r").plan.schedule.pictures == [1, 2]
+  expect pictures_after("2Kc3Kcw\r") == [1, 2]
   expect screen_after("2Kc3Kcw\r").contains("After A: you said so")
   expect screen_after("2Kc3Kcw\rw").contains("[x] A 2 cuts")
-  expect app_after("2Kc3Kcw\rw\r").plan.schedule.pictures == [1, 1]
+  expect pictures_after("2Kc3Kcw\rw\r") == [1, 1]
   expect app_after("2Kc3Kcw\r[w\r").plan.schedule.is_in_circle == [true, true]
   expect screen_after(each("w", "2Kcw")).contains("Draw two actions")
 }
@@ -203,7 +186,7 @@ test "the selected action can be erased, moved in the list and aimed" {
 }
 
 test "erasing one action of a circle frees the rest" {
-  expect app_after("{circle}e").plan.schedule.pictures == [3, 1, 2]
+  expect pictures_after("{circle}e") == [3, 1, 2]
 }
 
 test "changes are undone and redone, and refused ones don't count" {
@@ -236,11 +219,6 @@ test "a sheet is shown for the chosen player, and a long one scrolls" {
   long = "kdjd".repeat(8) + "\t\t"
   expect not screen_after(long).contains("whole part")
   expect screen_after(long + down.repeat(40)).contains("whole part")
-}
-
-// The numbered steps on a player's sheet after these keys.
-fn steps_after(keys: Str, player: Player) -> List<Text> {
-  sheet.paragraphs(app_after(keys).plan, player).filter(line => line.starts_with("#"))
 }
 
 test "an arrow's number doesn't run into the player's own" {
@@ -288,11 +266,11 @@ test "nobody is told to wait for a screen that has been used" {
 
 test "after a screen's run is erased, the cut that's left doesn't wait for it, but a new one does" {
   erased = "4Ks22KcHc[e"
-  expect app_after(erased).plan.schedule.pictures == [1, 1]
+  expect pictures_after(erased) == [1, 1]
   expect screen_after("{erased}[").contains("No run uses it yet.")
   expect steps_after(erased, 2) == ["#1 Cut to the right side of the lane."]
 
-  expect app_after("{erased}Jc").plan.schedule.pictures == [1, 1, 2]
+  expect pictures_after("{erased}Jc") == [1, 1, 2]
   expect screen_after("{erased}Jc]").contains("It's for C.")
   expect steps_after("{erased}Jc", 2) == [
     "#1 Cut to the right side of the lane.",
@@ -377,17 +355,8 @@ test "a wait that the coach added counts just the cuts to that spot, or the pass
     == ["#4 Wait for 1 to pass to 2 for the 2nd time. Cut to the right short corner."]
 }
 
-// The letters of the actions that the list shows with a "!".
-fn marked_after(keys: Str) -> List<Text> {
-  screen = screen_after(keys)
-  app_after(keys).plan.play.script
-    .positions()
-    .map(at => words.letter(at))
-    .filter(letter => screen.contains(" {letter}! "))
-}
-
 test "a cut that ends beside a teammate who stays is marked on every page" {
-  expect app_after("3LLJc").plan.schedule.pictures == [1] and marked_after("3LLJc") == ["A"]
+  expect pictures_after("3LLJc") == [1] and marked_after("3LLJc") == ["A"]
   expect screen_after("3LLJc").count("A!") == 2
     and screen_after("3LLJc").contains("Too near a teammate!")
   picture = screen_after("3LLJc\t")
@@ -398,7 +367,7 @@ test "a cut that ends beside a teammate who stays is marked on every page" {
 
 test "two cuts to one square are both marked" {
   keys = "2HHhKkkc3LLlKkkc"
-  expect app_after(keys).plan.schedule.pictures == [1, 1] and marked_after(keys) == ["A", "B"]
+  expect pictures_after(keys) == [1, 1] and marked_after(keys) == ["A", "B"]
 }
 
 test "a screen is marked on a teammate's square, but not beside it" {
@@ -409,7 +378,7 @@ test "a screen is marked on a teammate's square, but not beside it" {
     and steps_after(on_top, 5) == ["{step} Careful: a teammate is near."]
 
   keys = each(beside, on_top)
-  expect app_after(keys).plan.schedule.pictures == [1, 2]
+  expect pictures_after(keys) == [1, 2]
   expect steps_after(keys, 1)
     == ["#2 Wait for 5 to set your screen at the top of the key. Dribble to the left slot."]
 }
@@ -418,20 +387,6 @@ test "starting spots, and moves in no picture, are never marked" {
   expect not screen_after("2HHhJm3Kc").contains("!")
   expect marked_after("3LLJcKc[w\r").is_empty()
 }
-
-// 1 passes and cuts to the basket, and 3 fills the top.
-const fill = "p21KKkkc3LLlJc"
-
-// Then 5 fills the wing, and 1 goes out to the corner.
-const fill_all = "p21KKkkc3LLlJc5llJjjjc1HHhhhkc"
-
-// 1 cuts straight to 5's corner.
-const rotation = "p21HHhhhKKkkkc3LLlJc5llJjjjc"
-
-// 1 dribbles up beside 2 and hands off, both go, and 4 fills the wing.
-const hand_off_and_fill = "1LLKdp22HHJd1KKc4hhJjjjc"
-
-fn pictures_after(keys: Str) -> List<Picture?> { app_after(keys).plan.schedule.pictures }
 
 test "a spot is filled in the picture in which it empties" {
   keys = fill_all + each("", "f")
@@ -486,7 +441,7 @@ test "a long reason for not saving takes its rows from the waits, and not from t
   var app = app_after("{hand_off_and_fill}w\rw{down}\rw{down}{down}\r3LLLLllc[")
   var session = ui.Session.new((80, 24))
   app.save_problem = "no such folder ".repeat(45)
-  frame = session.render((edit provider) => with ui.View = edit provider { show(edit app) })
+  frame = render(edit session, edit app)
   for text in ["Too near a teammate!", "…", "Follows D: 1 leaves", "Follows C: 2 leaves"] {
     expect frame.text().contains(text)
   }
@@ -586,24 +541,6 @@ test "a move within the wing changes spots, and isn't counted as leaving it" {
     == ["#2 Wait for 2 to leave the right wing. Cut to the right wing."]
 }
 
-// The court that begins on this line of a screen or a paper.
-fn court_in(text: Str, first_line: Size) -> Text {
-  text.lines()[first_line..first_line + diagram.rows]
-    .map(line => line.char_list().first_items(diagram.columns).map(char => "{char}").join(""))
-    .join("\n")
-}
-
-fn drawing_after(keys: Str) -> Text { court_in(screen_after(keys), 1) }
-
-// Picture 1, on its page and on paper.
-fn first_pictures_after(keys: Str) -> List<Text> {
-  [court_in(screen_after("{keys}\t"), 1), court_in(printout.text(app_after(keys).plan), 3)]
-}
-
-fn diagram_after(keys: Str, player: Player) -> Text {
-  court_in(sheet.printed(app_after(keys).plan, player), 2)
-}
-
 fn is_within_a_square(court: Str, symbol: Char, spot: Spot) -> Bool {
   column = diagram.column_of(spot)
   court.lines()[spot.y - 1..=spot.y + 1]
@@ -614,14 +551,14 @@ test "a cut past a defender has its arrowhead on every page and paper" {
   keys = "2kx2kkc"
   with_stops = [drawing_after(keys), diagram_after(keys, 2)]
   expect with_stops.all(court => court.contains("₂"))
-  for court in with_stops + first_pictures_after(keys) {
+  for court in with_stops + first_courts_after(keys) {
     expect is_within_a_square(court, '▲', Spot { x: 9, y: 7 })
     expect court.contains("2") and court.contains("X")
   }
 }
 
 test "so does a dribble past a defender" {
-  for court in first_pictures_after("kxkd") {
+  for court in first_courts_after("kxkd") {
     expect is_within_a_square(court, '▲', Spot { x: 0, y: 11 })
     expect court.contains("(1)") and court.contains("X")
   }
@@ -629,18 +566,18 @@ test "so does a dribble past a defender" {
 
 test "a screen and a cut that end just past a defender can be told apart" {
   (keys, tip) = each(("5LLx5LLls2", "┫"), ("5LLx5LLlc", "►"))
-  for court in first_pictures_after(keys) { expect court.contains(tip) and court.contains("X") }
+  for court in first_courts_after(keys) { expect court.contains(tip) and court.contains("X") }
 }
 
 test "a screen on the ball has its bar, on either side" {
-  for court in first_pictures_after("5LLLJJjjhhmjs1" + each("", "f")) {
+  for court in first_courts_after("5LLLJJjjhhmjs1" + each("", "f")) {
     expect court.contains("┻") and court.contains("5") and court.contains("(1)")
   }
 }
 
 test "a hand-off on one square, and a dribble of one square sideways, have arrowheads" {
   (keys, shown) = each(("2HHhJmp2", "(1)2"), ("ld", "(1)"), ("hd", "(1)"))
-  for court in first_pictures_after(keys) {
+  for court in first_courts_after(keys) {
     expect court.contains(shown) and ["◄", "►", "▲", "▼"].any(head => court.contains(head))
   }
 }
@@ -684,8 +621,6 @@ test "a small number stays beside its own square if the next one is taken" {
 test "her sheet shows where she ends up, even on a defender's square" {
   expect diagram_after("2HHhKkkx2HHhKkkc", 2).lines()[basket.y].contains(" X₂ ")
 }
-
-const legend = "━━► cut   ~~► dribble   ••► pass   ━━┫ screen   X defender"
 
 // The lines of the printed pictures after these keys, with "(court)" in place of each court.
 fn outline_after(keys: Str) -> List<Text> {
@@ -794,9 +729,7 @@ test "help lists the keys, and the key that closes it does nothing else" {
 }
 
 test "a window that's too small says so, and keys change nothing" {
-  var app = App.new(Play {}), session = ui.Session.new(each((79, 24), (80, 23)))
-  session.send_keys("p2")
-  frame = session.render((edit provider) => with ui.View = edit provider { show(edit app) })
+  (app, frame) = after("p2", each((79, 24), (80, 23)))
   expect frame.text().contains("The court needs 80 columns") and app.plan.play == Play {}
 }
 
@@ -804,12 +737,11 @@ test "whatever keys are pressed, the screen is drawn and undo gets back to the s
   choices: List<u8>,
 ) {
   var app = App.new(Play {}), session = ui.Session.new((80, 24))
-  session.send_keys(if choices.size % 2 == 0 { circle } else { "" })
-  _ = session.render((edit provider) => with ui.View = edit provider { show(edit app) })
+  _ = render(edit session, edit app, if choices.size % 2 == 0 { circle } else { "" })
   for choice in choices {
     events = session.active_events().filter(event => event is not :key(:char('q'), _))
     session.send_event(events[choice % events.size])
-    _ = session.render((edit provider) => with ui.View = edit provider { show(edit app) })
+    _ = render(edit session, edit app)
     count = app.plan.actions().size
     expect if app.selected is some(at) { at < count } else { count == 0 }
     expect app.picture <= app.plan.schedule.picture_count() + 1
@@ -826,20 +758,18 @@ fn targets(app: App) -> (Play, Page, Player, Spot, Size?) {
 
 test "whichever question is canceled, all is as it was before it was asked" (choices: List<u8>) {
   var app = App.new(Play {}), session = ui.Session.new((80, 24))
-  session.send_keys("2Kc3Kc")
-  _ = session.render((edit provider) => with ui.View = edit provider { show(edit app) })
+  _ = render(edit session, edit app, "2Kc3Kc")
 
   var before = targets(app)
   for choice in choices {
     if app.question is none { before = targets(app) }
     events = session.active_events().filter(event => event is not :key(:char('q'), _))
     session.send_event(events[choice % events.size])
-    _ = session.render((edit provider) => with ui.View = edit provider { show(edit app) })
+    _ = render(edit session, edit app)
 
     // An odd choice cancels the question, and an even one leaves it to be answered.
     if app.question is not none and choice % 2 == 1 {
-      session.send_keys("\x1b", uses_alt: false)
-      _ = session.render((edit provider) => with ui.View = edit provider { show(edit app) })
+      _ = render(edit session, edit app, "\x1b")
       expect app.question is none and targets(app) == before
     }
   }
