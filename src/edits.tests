@@ -62,8 +62,9 @@ fn with_spots(play: Play, moved: fn(Spot) -> Spot) -> Plan {
   Plan.of(Play { start, script, defenders: play.defenders.map(spot => moved(spot)) })
 }
 
-// The same play squeezed into three squares of a row, so that players and defenders share them.
-pub fn crowded(play: Play, around: Spot) -> Plan {
+// The same play squeezed into three squares of a row, so that players and defenders share them
+// and more actions end at spots of one name.
+pub fn in_three_squares(play: Play, around: Spot) -> Plan {
   with_spots(play, spot => around.shifted(i8((spot.x + spot.y) % 2), 0))
 }
 
@@ -102,4 +103,23 @@ pub fn on_few_spots(play: Play) -> Plan {
   })
 
   Plan.of(Play { ..play, script: Script.of(play.script.first_holder, actions) })
+}
+
+fn with_defenders_everywhere(play: Play) -> Plan {
+  Plan.of(Play {
+    ..play,
+    defenders: List.filled_by(25 * 21, at => Spot { x: at % 25 - 12, y: at / 25 }),
+  })
+}
+
+// A test that calls this runs on the play as it's drawn, and then on each way to squeeze it.
+pub fn each_layout(changes: [Edit], around: Spot = Spot { x: 1, y: 3 }) -> Plan {
+  plan = plan_after(changes)
+  each(
+    plan,
+    in_three_squares(plan.play, around),
+    huddled(plan.play, around),
+    with_defenders_everywhere(huddled(plan.play, around).play),
+    on_few_spots(plan.play),
+  )
 }

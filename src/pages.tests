@@ -3,7 +3,7 @@ import extra/tui { Frame, Run }
 import ./action { Action }
 import ./court { Spot }
 import ./diagram { column_of }
-import ./edits { Edit, crowded, huddled, lined_up, on_few_spots, plan_after }
+import ./edits { Edit, each_layout, huddled, in_three_squares, lined_up, on_few_spots, plan_after }
 import ./plan { Plan }
 import ./play { Play }
 import ./printout
@@ -172,7 +172,7 @@ test "each printed picture has the heading, court and captions that its page sho
   around: Spot,
 ) {
   drawn_plan = plan_after(changes)
-  plan = each(drawn_plan, crowded(drawn_plan.play, around))
+  plan = each(drawn_plan, in_three_squares(drawn_plan.play, around))
   parts = printed_parts(plan)
   count = plan.schedule.picture_count()
   expect parts.size == count + 1 + left_out_lists(plan).size
@@ -225,7 +225,7 @@ test "however crowded the court is, every page shows its players, defenders and 
   player: Player,
   choice: u8,
 ) {
-  plan = crowded(plan_after(changes).play, around)
+  plan = in_three_squares(plan_after(changes).play, around)
   (start, first_holder) = (plan.play.start, plan.play.script.first_holder)
 
   // The cursor is moved off the crowd's row, since it's drawn over the ball.
@@ -255,7 +255,7 @@ test "however crowded the court is, the Draw page and her sheet show where each 
   changes: List<Edit>,
   around: Spot,
 ) {
-  plan = in_traffic(changes, around)[each(0..4)]
+  plan = each_layout(changes, around)
   (start, finish) = (plan.play.start, plan.formation_at(plan.schedule.picture_count() + 1))
   drawing = screen_of(plan, "")
   for player in players {
@@ -293,24 +293,12 @@ fn expect_tip(court: Str, tips: Str, end: Spot) {
   expect distances.min() is some(nearest) and room.all(distance => distance >= nearest)
 }
 
-// Each way to squeeze a play, with few defenders or with one on every square.
-fn in_traffic(changes: [Edit], around: Spot) -> List<Plan> {
-  play = plan_after(changes).play
-  defenders = List.filled_by(25 * 21, at => Spot { x: at % 25 - 12, y: at / 25 })
-  [
-    Plan.of(play),
-    crowded(play, around),
-    huddled(play, around),
-    Plan.of(Play { ..huddled(play, around).play, defenders }),
-  ]
-}
-
 test "each action in a picture has a tip of its own, near its end, on the page and on paper" (
   changes: List<Edit>,
   around: Spot,
   choice: u8,
 ) {
-  plan = in_traffic(changes, around)[each(0..4)]
+  plan = each_layout(changes, around)
   picture = choice % (plan.schedule.picture_count() + 1) + 1
   on_page = court_on(screen_of(plan, "\t" + "l".repeat(picture - 1)))
   on_paper = court_in(printed_parts(plan)[picture - 1], 1)
@@ -340,7 +328,7 @@ test "on the Draw page and a sheet, nothing hides a tip but another" (
   around: Spot,
   player: Player,
 ) {
-  plan = in_traffic(changes, around)[each(0..4)]
+  plan = each_layout(changes, around)
   drawing = court_on(screen_of(plan, "{player}"))
   expect_tips(drawing, plan, plan.play.script.positions())
 

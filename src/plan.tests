@@ -1,7 +1,7 @@
 // Compares plays that are made by generated edits with a slow, plain model.
 import random
 import ./court { Spot }
-import ./edits { Edit, crowded, on_few_spots, plan_after }
+import ./edits { Edit, each_layout, plan_after }
 import ./play_file
 import ./samples { cut, drawn, is_follow_cue, screen }
 import ./sheet
@@ -105,28 +105,21 @@ fn model_follows(play: Play) -> (List<List<Size>>, List<List<Bool>>) {
   (follows, is_linked)
 }
 
-// More of a crowded play's actions end at spots of one name.
-fn plain_and_crowded(changes: [Edit]) -> List<Plan> {
-  plan = plan_after(changes)
-  [plan, crowded(plan.play, Spot { x: 1, y: 3 }), on_few_spots(plan.play)]
-}
-
 test "circles, follows and pictures agree with the model" (changes: List<Edit>) {
-  for plan in plain_and_crowded(changes) {
-    (is_after, pictures) = (model_order(plan.actions()), plan.schedule.pictures)
-    (follows, is_linked) = model_follows(plan.play)
-    for at, row in is_after {
-      expect plan.schedule.is_in_circle[at] == row[at] and is_linked[at][at] == row[at]
-      expect plan.schedule.links[at]
-        == plan.schedule.waits[at] + follows[at].map(on => Wait { on, reason: :following })
-      if model_is_left_out(is_after, at) {
-        expect pictures[at] is none
-      } else {
-        earlier = plan.play.script.positions().filter(other => row[other])
-        latest = earlier.filter_map(other => pictures[other]).max() else 0
-        leader = follows[at].filter_map(other => pictures[other]).max() else 0
-        expect pictures[at] == max(latest + 1, leader)
-      }
+  plan = each_layout(changes)
+  (is_after, pictures) = (model_order(plan.actions()), plan.schedule.pictures)
+  (follows, is_linked) = model_follows(plan.play)
+  for at, row in is_after {
+    expect plan.schedule.is_in_circle[at] == row[at] and is_linked[at][at] == row[at]
+    expect plan.schedule.links[at]
+      == plan.schedule.waits[at] + follows[at].map(on => Wait { on, reason: :following })
+    if model_is_left_out(is_after, at) {
+      expect pictures[at] is none
+    } else {
+      earlier = plan.play.script.positions().filter(other => row[other])
+      latest = earlier.filter_map(other => pictures[other]).max() else 0
+      leader = follows[at].filter_map(other => pictures[other]).max() else 0
+      expect pictures[at] == max(latest + 1, leader)
     }
   }
 }
@@ -166,24 +159,23 @@ test "a team that acts out the pictures finds the ball and the arrows where they
 test "a team that acts out the pictures bumps into one another at just the marked moves" (
   changes: List<Edit>,
 ) {
-  for plan in plain_and_crowded(changes) {
-    var places = plan.play.start.spots.map(spot => (spot, false))
-    var bumps = List.filled(plan.actions().size, false)
-    for picture in 1..=plan.schedule.picture_count() {
-      moves = plan.actions_in(picture).filter(at => plan.actions()[at].kind is not :pass(_))
-      for at in moves {
-        places[plan.actions()[at].player - 1] = model_end(plan.actions()[at]) else panic("a move")
-      }
-
-      for at in moves {
-        // She clashes with herself, too.
-        hers = places[plan.actions()[at].player - 1]
-        bumps[at] = places.count(place => model_clash(place, hers)) > 1
-      }
+  plan = each_layout(changes)
+  var places = plan.play.start.spots.map(spot => (spot, false))
+  var bumps = List.filled(plan.actions().size, false)
+  for picture in 1..=plan.schedule.picture_count() {
+    moves = plan.actions_in(picture).filter(at => plan.actions()[at].kind is not :pass(_))
+    for at in moves {
+      places[plan.actions()[at].player - 1] = model_end(plan.actions()[at]) else panic("a move")
     }
 
-    expect plan.is_crowded == bumps
+    for at in moves {
+      // She clashes with herself, too.
+      hers = places[plan.actions()[at].player - 1]
+      bumps[at] = places.count(place => model_clash(place, hers)) > 1
+    }
   }
+
+  expect plan.is_crowded == bumps
 }
 
 // The sentences of a step that tell its player to wait.
@@ -279,33 +271,32 @@ fn model_counted(plan: Plan, is_after: [List<Bool>], at: Size, meant: Size, cue:
 test "her cues are her screen, each wait that isn't over, and then each follow that's needed" (
   changes: List<Edit>,
 ) {
-  for plan in plain_and_crowded(changes) {
-    (actions, is_after) = (plan.actions(), model_order(plan.actions()))
-    (follows, is_linked) = model_follows(plan.play)
-    for at, waits in plan.schedule.waits {
-      picture = plan.schedule.pictures[at] else continue
-      var expected = List<Text>()
-      for other, action in actions {
-        reasons = waits.filter(wait => wait.on == other).map(wait => wait.reason)
-        if reasons.is_empty() { continue }
-        if reasons.has(:screen) or not model_is_over(actions, is_after, at, other) {
-          expected.push(model_counted(plan, is_after, at, other, model_cue(action, reasons)))
-        }
+  plan = each_layout(changes)
+  (actions, is_after) = (plan.actions(), model_order(plan.actions()))
+  (follows, is_linked) = model_follows(plan.play)
+  for at, waits in plan.schedule.waits {
+    picture = plan.schedule.pictures[at] else continue
+    var expected = List<Text>()
+    for other, action in actions {
+      reasons = waits.filter(wait => wait.on == other).map(wait => wait.reason)
+      if reasons.is_empty() { continue }
+      if reasons.has(:screen) or not model_is_over(actions, is_after, at, other) {
+        expected.push(model_counted(plan, is_after, at, other, model_cue(action, reasons)))
       }
-
-      (cues, waited_for) = (cues_on_sheet(plan, at, picture), waits.map(wait => wait.on))
-      expect cues.first_items(expected.size).sorted() == expected.sorted()
-
-      needed = follows[at].filter(leader => {
-        others = waited_for + follows[at].filter(other => other != leader)
-        not others.any(other => other == leader or is_linked[other][leader])
-      })
-
-      expect cues[expected.size..] == needed.map(leader => {
-        cue = model_follow_cue(plan.play, leader) else panic("a followed move goes somewhere")
-        model_counted(plan, is_after, at, leader, cue)
-      })
     }
+
+    (cues, waited_for) = (cues_on_sheet(plan, at, picture), waits.map(wait => wait.on))
+    expect cues.first_items(expected.size).sorted() == expected.sorted()
+
+    needed = follows[at].filter(leader => {
+      others = waited_for + follows[at].filter(other => other != leader)
+      not others.any(other => other == leader or is_linked[other][leader])
+    })
+
+    expect cues[expected.size..] == needed.map(leader => {
+      cue = model_follow_cue(plan.play, leader) else panic("a followed move goes somewhere")
+      model_counted(plan, is_after, at, leader, cue)
+    })
   }
 }
 
@@ -326,17 +317,16 @@ fn taken_to_mean(plan: Plan, is_after: [List<Bool>], at: Size, sentence: Str) ->
 test "a child who goes by the words of her cues has seen all that she has to wait for" (
   changes: List<Edit>,
 ) {
-  for plan in plain_and_crowded(changes) {
-    is_after = model_order(plan.actions())
-    for at, row in is_after {
-      picture = plan.schedule.pictures[at] else continue
-      seen = cues_on_sheet(plan, at, picture)
-        .filter(cue => not is_follow_cue(cue))
-        .filter_map(cue => taken_to_mean(plan, is_after, at, cue))
-      for other in plan.play.script.positions().filter(other => row[other]) {
-        expect model_is_over(plan.actions(), is_after, at, other)
-          or seen.any(signal => signal == other or is_after[signal][other])
-      }
+  plan = each_layout(changes)
+  is_after = model_order(plan.actions())
+  for at, row in is_after {
+    picture = plan.schedule.pictures[at] else continue
+    seen = cues_on_sheet(plan, at, picture)
+      .filter(cue => not is_follow_cue(cue))
+      .filter_map(cue => taken_to_mean(plan, is_after, at, cue))
+    for other in plan.play.script.positions().filter(other => row[other]) {
+      expect model_is_over(plan.actions(), is_after, at, other)
+        or seen.any(signal => signal == other or is_after[signal][other])
     }
   }
 }
@@ -346,45 +336,43 @@ test "children who go by their sheets all finish, and none starts before a move 
   seed: u64,
 ) {
   var rng = random.new(seed)
-  for plan in plain_and_crowded(changes) {
-    (actions, is_after) = (plan.actions(), model_order(plan.actions()))
-    follows = model_follows(plan.play).0
-    var to_do = List<(Size, List<Size>)>(), has_started = List.filled(actions.size, false)
-    for at, action in actions {
-      picture = plan.schedule.pictures[at] else continue
-      her_jobs = plan.play.script.positions()
-        .filter(job => job < at and actions[job].involves(action.player))
+  plan = each_layout(changes)
+  (actions, is_after) = (plan.actions(), model_order(plan.actions()))
+  follows = model_follows(plan.play).0
+  var to_do = List<(Size, List<Size>)>(), has_started = List.filled(actions.size, false)
+  for at, action in actions {
+    picture = plan.schedule.pictures[at] else continue
+    her_jobs =
+      plan.play.script.positions().filter(job => job < at and actions[job].involves(action.player))
 
-      // She can see a screener who's already standing there.
-      signals = cues_on_sheet(plan, at, picture)
-        .filter(cue => not cue.contains("set your screen"))
-        .map(cue => taken_to_mean(plan, is_after, at, cue) else panic("nobody ever does that"))
-      screens = plan.play.script.positions().filter(other => actions[other].screened_run() == at)
-      to_do.push((at, her_jobs + signals + screens))
-    }
+    // She can see a screener who's already standing there.
+    signals = cues_on_sheet(plan, at, picture)
+      .filter(cue => not cue.contains("set your screen"))
+      .map(cue => taken_to_mean(plan, is_after, at, cue) else panic("nobody ever does that"))
+    screens = plan.play.script.positions().filter(other => actions[other].screened_run() == at)
+    to_do.push((at, her_jobs + signals + screens))
+  }
 
-    while not to_do.is_empty() {
-      rng.shuffle(edit to_do)
-      ready = to_do.find_where(((_, signals)) => signals.all(other => has_started[other]))
-      (at, _) = to_do.remove(ready else panic("the children are all waiting for one another"))
-      expect follows[at].all(leader => has_started[leader])
-      has_started[at] = true
-    }
+  while not to_do.is_empty() {
+    rng.shuffle(edit to_do)
+    ready = to_do.find_where(((_, signals)) => signals.all(other => has_started[other]))
+    (at, _) = to_do.remove(ready else panic("the children are all waiting for one another"))
+    expect follows[at].all(leader => has_started[leader])
+    has_started[at] = true
   }
 }
 
 test "a child who has the ball is never told to wait for a pass or a dribble" (
   changes: List<Edit>,
 ) {
-  for plan in plain_and_crowded(changes) {
-    is_after = model_order(plan.actions())
-    for at, action in plan.actions() {
-      if plan.schedule.pictures[at] is some(picture) and plan.holder_at(picture) == action.player {
-        cues = cues_on_sheet(plan, at, picture)
-        expect not cues.any(cue => cue.contains("to pass") or cue.contains("to dribble"))
-        meant = cues.filter_map(cue => taken_to_mean(plan, is_after, at, cue))
-        expect not meant.any(other => plan.actions()[other].uses_ball())
-      }
+  plan = each_layout(changes)
+  is_after = model_order(plan.actions())
+  for at, action in plan.actions() {
+    if plan.schedule.pictures[at] is some(picture) and plan.holder_at(picture) == action.player {
+      cues = cues_on_sheet(plan, at, picture)
+      expect not cues.any(cue => cue.contains("to pass") or cue.contains("to dribble"))
+      meant = cues.filter_map(cue => taken_to_mean(plan, is_after, at, cue))
+      expect not meant.any(other => plan.actions()[other].uses_ball())
     }
   }
 }
@@ -392,7 +380,7 @@ test "a child who has the ball is never told to wait for a pass or a dribble" (
 test "a flipped play has the same pictures and risks, and sheets for the other side" (
   changes: List<Edit>,
 ) {
-  plan = plain_and_crowded(changes)[each(0..3)]
+  plan = each_layout(changes)
   flipped = Plan.of(plan.play.flipped())
   expect flipped.schedule.pictures == plan.schedule.pictures
   expect flipped.is_crowded == plan.is_crowded

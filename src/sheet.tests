@@ -1,6 +1,6 @@
 import ./action { Action }
 import ./court { Spot }
-import ./edits { Edit, crowded, on_few_spots, plan_after }
+import ./edits { Edit, each_layout, plan_after }
 import ./play { Play }
 import ./samples { cut, drawn, dribble, elbow, is_follow_cue, pass, screen }
 import ./script { Script }
@@ -185,8 +185,7 @@ test "a teammate is told to leave a spot at least as often as a child is told to
   changes: List<Edit>,
   around: Spot,
 ) {
-  play = plan_after(changes).play
-  plan = each(Plan.of(play), crowded(play, around), on_few_spots(play))
+  plan = each_layout(changes, around)
   for sentence in players.flat_map(child => paragraphs(plan, child)).flat_map(sentences_of) {
     (whom, some(rest)) = sentence.cut_text(" to leave ") else continue
     (name, count) = rest.cut_text(" for the ")
