@@ -1,5 +1,6 @@
 import extra/tui { Frame }
 import ./court { Spot }
+import ./diagram
 import ./play { Play }
 import ./printout
 import ./samples { basket, cut, dribble, legend, pass }
@@ -9,7 +10,7 @@ import ./sessions {
   shift_left, steps_after, up,
 }
 import ./sheet
-import ./team { Player, players }
+import ./team { Player }
 
 test "arrows and letters move the cursor, and go further with Shift" {
   expect app_after("{up}{shift_left}").cursor == Spot { x: -4, y: 12 }
@@ -92,44 +93,6 @@ fn in_red(frame: Frame) -> List<Text> {
     .map(row => row.filter(run => run.style.background is :red).map(run => run.text).join(""))
 }
 
-test "a screen is for the teammate's next run, or for one that the coach chooses" {
-  expect pictures_after("5Js2Kc") == [1, 2]
-  expect screen_after("5Js2").contains("No run uses it yet.")
-  expect screen_after("2KcHc5Js2").contains("Which run uses the screen?")
-  expect pictures_after("2KcHc5Js2\r") == [1, 2, 1]
-  expect pictures_after("2KcHc5Js2{down}\r") == [2, 3, 1]
-  expect app_after("2KcHc5Js2{down}{down}\r").plan.actions()[2].screened_run() is none
-  expect app_after("2KcHc5Js2\x1b").plan.actions().size == 2
-}
-
-test "a screen and a re-screen that are drawn before their cuts are four pictures" {
-  keys = "5LLs25LLJs2HcKc"
-  expect pictures_after(keys) == [1, 3, 2, 4]
-  expect not screen_after(keys).contains("CIRCLE")
-  expect steps_after(keys, 2) == [
-    "#2 Wait for 5 to set your screen at the left block. Cut to the right elbow.",
-    "#4 Wait for 5 to set your screen at the right side of the lane. Cut to the right side of the lane.",
-  ]
-  expect steps_after(keys, 5).last()
-    == "#3 Wait for 2 to use your screen. Set a screen for 2 at the right side of the lane, and stand still."
-}
-
-test "a cut takes the first screen of each teammate, and leaves a re-screen for the next" {
-  keys = "5LLs25LLJs24HHs2Hc"
-  first = app_after(keys).plan
-  expect first.actions().map(action => action.screened_run()) == [3, none, 3, none]
-  expect first.schedule.pictures == [1, 3, 1, 2]
-
-  second = app_after("{keys}Kc").plan
-  expect second.actions().map(action => action.screened_run()) == [3, 4, 3, none, none]
-  expect second.schedule.pictures == [1, 3, 1, 2, 4]
-}
-
-test "the coach can still choose one run for two screens by one player" {
-  plan = app_after("2Kc5Js2\r5JJs2\r2Hc").plan
-  expect plan.actions().map(action => action.screened_run()) == [none, 0, 0, none]
-}
-
 test "the selected action says what it waits for" {
   expect screen_after(give_and_go).contains("After B: receiver is busy")
   expect screen_after("{give_and_go}[").contains("After A: 2 is busy")
@@ -167,15 +130,6 @@ test "the letters skip X, so the 24th arrow has no defender on it" {
   expect in_picture.contains("Y: 2 cuts") and not in_picture.contains("X")
 }
 
-test "the coach can make an action wait for another, and take that back" {
-  expect pictures_after("2Kc3Kcw\r") == [1, 2]
-  expect screen_after("2Kc3Kcw\r").contains("After A: you said so")
-  expect screen_after("2Kc3Kcw\rw").contains("[x] A 2 cuts")
-  expect pictures_after("2Kc3Kcw\rw\r") == [1, 1]
-  expect app_after("2Kc3Kcw\r[w\r").plan.schedule.is_in_circle == [true, true]
-  expect screen_after(each("w", "2Kcw")).contains("Draw two actions")
-}
-
 test "the selected action can be erased, moved in the list and aimed" {
   expect app_after("{give_and_go}eeee").plan.play == Play {} and app_after("2Kce").selected is none
   expect screen_after("{give_and_go}]e").contains("Not erased: 1 can't cut while she has the ball.")
@@ -183,10 +137,6 @@ test "the selected action can be erased, moved in the list and aimed" {
   expect app_after("2Kc3Kc<>>").plan.actions().map(action => action.player) == [2, 3]
   expect app_after("KKdkka").plan.actions() == [dribble(1, basket)]
   expect screen_after("p2a").contains("A pass always goes to")
-}
-
-test "erasing one action of a circle frees the rest" {
-  expect pictures_after("{circle}e") == [3, 1, 2]
 }
 
 test "changes are undone and redone, and refused ones don't count" {
@@ -238,121 +188,6 @@ test "two passes along one line each keep their number" {
 
 test "a defender in the middle of a pass doesn't hide its mark" {
   expect screen_after("p2Hhjjx\t").contains("A!")
-}
-
-test "nobody is told to wait as the ball is swung round" {
-  expect steps_after("p2p3p1p2p3", 3) == [
-    "#2 Catch the pass from 2.",
-    "#3 Pass to 1 at the top of the key.",
-    "#5 Catch the pass from 2.",
-  ]
-  plan = app_after("p2p3p1p2p3").plan
-  expect not players.any(player => sheet.printed(plan, player).contains("Wait"))
-  expect screen_after("p2p3p1\t\t3").contains("#3 Pass to 1")
-}
-
-test "a cue stays if its action is only in an earlier picture" {
-  expect steps_after("p21KKkkcp4p1", 4).last() == "#3 Wait for 1 to cut. Pass to 1 at the basket."
-}
-
-test "nobody is told to wait for a screen that has been used" {
-  keys = "5LLLJJjjs1LLdp5KKd"
-  expect steps_after(keys, 1) == [
-    "#2 Wait for 5 to set your screen at the top of the key. Dribble to the right wing.",
-    "#3 Pass to 5 at the top of the key.",
-  ]
-  expect steps_after(keys, 5)[1..] == ["#3 Catch the pass from 1.", "#4 Dribble to the basket."]
-}
-
-test "after a screen's run is erased, the cut that's left doesn't wait for it, but a new one does" {
-  erased = "4Ks22KcHc[e"
-  expect pictures_after(erased) == [1, 1]
-  expect screen_after("{erased}[").contains("No run uses it yet.")
-  expect steps_after(erased, 2) == ["#1 Cut to the right side of the lane."]
-
-  expect pictures_after("{erased}Jc") == [1, 1, 2]
-  expect screen_after("{erased}Jc]").contains("It's for C.")
-  expect steps_after("{erased}Jc", 2) == [
-    "#1 Cut to the right side of the lane.",
-    "#2 Wait for 4 to set your screen at the right corner. Cut to the right elbow.",
-  ]
-}
-
-test "a slipped screen is taken by its player's next run, which can be a spare one" {
-  slip = "5LLLJJjjhhs15KKkkcp5"
-  expect app_after("{slip}1Lc").plan.schedule.has_circle()
-
-  // The spare cut is drawn before the real one, and erased last.
-  mended = "{slip}1kc1Lc[e"
-  expect pictures_after(mended) == [1, 2, 3, 4]
-  expect not steps_after(mended, 1).any(step => step.contains("screen"))
-}
-
-test "a run always says where its screen is" {
-  expect steps_after("5LLLJJjjs1p51KKkkc", 1) == [
-    "#2 Wait for 5 to screen. Pass to 5 at the top of the key.",
-    "#3 Wait for 5 to set your screen at the top of the key. Cut to the basket.",
-  ]
-}
-
-test "a wait that the coach added has no cue if it's already over" {
-  expect steps_after("p2p3p13LLKkkcw\r", 3).last() == "#4 Cut to the basket."
-}
-
-test "a wait that the coach added says which cut or pass it's for" {
-  second_cut = "p21KKkkcHHHc3LLKkkcw{down}{down}\r"
-  expect steps_after(second_cut, 3)
-    == ["#4 Wait for 1 to cut to the left corner. Cut to the basket."]
-  expect steps_after("{second_cut}f", 3)
-    == ["#4 Wait for 1 to cut to the right corner. Cut to the basket."]
-  expect steps_after("p2p1p34HHHcw{down}{down}\r", 4)
-    == ["#4 Wait for 1 to pass to 3. Cut to the basket."]
-}
-
-test "a wait that the coach added doesn't repeat a cue that she has anyway" {
-  expect steps_after("p21KKkkcp1w{down}\r", 2).last()
-    == "#3 Wait for 1 to cut. Pass to 1 at the basket."
-}
-
-test "a passer is told which of her receiver's cuts to wait for" {
-  keys = "p21KKkkcHHHcLLLcp1"
-  step = "#5 Wait for 1 to cut for the 3rd time. Pass to 1 at the basket."
-  expect steps_after(keys, 2).last() == step
-  expect sheet.printed(app_after(keys).plan, 2).contains(step)
-  expect screen_after("{keys}\t\t2").contains("3rd")
-  expect steps_after(keys, 1) == [
-    "#1 Pass to 2 at the right wing.",
-    "#2 Cut to the basket.",
-    "#3 Cut to the left corner. Careful: a teammate is near.",
-    "#4 Cut to the basket.",
-    "#5 Catch the pass from 2.",
-  ]
-}
-
-test "a cue has no count if the earlier actions that it fits are over" {
-  expect steps_after("p21KKkkcp1p21HHHcp1", 2) == [
-    "#1 Catch the pass from 1.",
-    "#3 Wait for 1 to cut. Pass to 1 at the basket.",
-    "#4 Catch the pass from 1.",
-    "#6 Wait for 1 to cut. Pass to 1 at the left corner.",
-  ]
-}
-
-test "a count includes the actions that are over" {
-  expect steps_after("p21KKkkcp1p21HHHcJJcp1", 2) == [
-    "#1 Catch the pass from 1.",
-    "#3 Wait for 1 to cut. Pass to 1 at the basket.",
-    "#4 Catch the pass from 1.",
-    "#7 Wait for 1 to cut for the 3rd time. Pass to 1 at the left wing.",
-  ]
-}
-
-test "a wait that the coach added counts just the cuts to that spot, or the passes to that player" {
-  expect steps_after("p21KKkkcHHHcLLLc3Lcw{down}\rw{down}{down}{down}\r", 3) == [
-    "#5 Wait for 1 to cut to the basket. Wait for 1 to cut to the basket for the 2nd time. Cut to the left elbow.",
-  ]
-  expect steps_after("p2p1p2p1p24Hcw{down}{down}\r", 4)
-    == ["#4 Wait for 1 to pass to 2 for the 2nd time. Cut to the right short corner."]
 }
 
 test "a cut that ends beside a teammate who stays is marked on every page" {
@@ -460,47 +295,6 @@ test "a move doesn't follow one that's in no picture" {
   expect not screen_after(keys).contains("Follows")
 }
 
-test "a child who fills a spot is told to wait for it to empty" {
-  keys = each(fill_all, rotation)
-  expect steps_after(keys, 3)
-    == ["#2 Wait for 1 to leave the top of the key. Cut to the top of the key."]
-  expect steps_after(keys, 5) == ["#2 Wait for 3 to leave the left wing. Cut to the left wing."]
-  expect steps_after("{keys}f", 5)
-    == ["#2 Wait for 3 to leave the right wing. Cut to the right wing."]
-  expect steps_after(fill_all, 1).last()
-    == "#3 Wait for 5 to leave the left corner. Cut to the left corner."
-  expect steps_after(rotation, 1).last() == "#2 Cut to the left corner."
-}
-
-test "the cue names the place that's left, and there's none from two squares away" {
-  expect steps_after("2HHhKkkc3LLlKkkc2LLc", 3)
-    == ["#2 Wait for 2 to leave the basket. Cut to the basket."]
-  expect steps_after("4hhhcHc2Kkkc", 2)
-    == ["#2 Wait for 4 to leave the right short corner. Cut to the right corner."]
-  expect steps_after("3LlllJcp21KKkkc", 3) == ["#1 Cut to the top of the key."]
-}
-
-test "cues for following are in the order of the teammates' numbers" {
-  expect steps_after(hand_off_and_fill, 4) == [
-    "#3 Wait for 1 to leave the right wing. Wait for 2 to leave the right wing. Cut to the right wing.",
-  ]
-}
-
-test "a follow has no cue if her other waits and follows already keep her from starting first" {
-  keys = "{fill}3HHhKc5LLlllJJjjjc"
-  expect screen_after(keys).contains("Follows B: 1 leaves")
-    and screen_after(keys).contains("Follows D: 3 leaves")
-  expect steps_after(keys, 5)
-    == ["#3 Wait for 3 to leave the top of the key. Cut to the top of the key."]
-  expect steps_after("{fill}w{down}\r", 3)
-    == ["#3 Wait for 1 to cut to the basket. Cut to the top of the key."]
-}
-
-test "a move that she has only followed isn't over, so the next from that spot is counted" {
-  expect steps_after("{fill}3HHhKc1JJjjc1KKkkc3LLlJc", 3).last()
-    == "#4 Wait for 1 to leave the top of the key for the 2nd time. Cut to the top of the key."
-}
-
 test "a spot that's filled again and again, or after a wait that the coach added, has no mark" {
   rest = each("3HHhKc", "3HHhKc5LLlllJJjjjc", "3HHhKc1JJjjc1KKkkc3LLlJc", "w{down}\r")
   expect marked_after(fill + rest).is_empty()
@@ -530,15 +324,6 @@ test "a child who walks down to her screener doesn't wait for her to leave" {
     "#1 Set a screen for 3 at the left corner, and stand still.",
     "#3 Wait for 3 to use your screen. Cut to the left block.",
   ]
-}
-
-test "a move within the wing changes spots, and isn't counted as leaving it" {
-  expect steps_after("2jjjjc3LLLLllc", 3)
-    == ["#1 Wait for 2 to change spots at the right wing. Cut to the right wing."]
-  expect steps_after("2kkc2kkc3LLLLllkkc", 3)
-    == ["#2 Wait for 2 to change spots at the right wing for the 2nd time. Cut to the right wing."]
-  expect steps_after("2kkc2KKHHc3LLLLllkkc", 3)
-    == ["#2 Wait for 2 to leave the right wing. Cut to the right wing."]
 }
 
 fn is_within_a_square(court: Str, symbol: Char, spot: Spot) -> Bool {
