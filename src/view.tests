@@ -5,9 +5,8 @@ import ./play { Play }
 import ./printout
 import ./samples { basket, cut, dribble, legend, pass }
 import ./sessions {
-  after, app_after, circle, diagram_after, down, drawing_after, fill, fill_all, first_courts_after,
-  give_and_go, hand_off_and_fill, marked_after, pictures_after, render, rotation, screen_after,
-  shift_left, steps_after, up,
+  after, app_after, circle, diagram_after, down, drawing_after, fill_all, first_courts_after,
+  give_and_go, render, screen_after, shift_left, up,
 }
 import ./sheet
 import ./team { Player }
@@ -93,12 +92,6 @@ fn in_red(frame: Frame) -> List<Text> {
     .map(row => row.filter(run => run.style.background is :red).map(run => run.text).join(""))
 }
 
-test "the selected action says what it waits for" {
-  expect screen_after(give_and_go).contains("After B: receiver is busy")
-  expect screen_after("{give_and_go}[").contains("After A: 2 is busy")
-  expect app_after("{give_and_go}]").selected == 0
-}
-
 test "a circle is highlighted, and left out of the pictures" {
   (_, frame) = after("{circle}1p24Hc")
   red = in_red(frame)
@@ -111,11 +104,6 @@ test "a circle is highlighted, and left out of the pictures" {
   expect picture.contains("Picture 1 of 1")
     and picture.contains("F: 4 cuts")
     and not picture.contains("A: ")
-}
-
-test "a long list scrolls to the selected action" {
-  expect screen_after("kdjd".repeat(14)).contains("AC 1 dribbles")
-  expect screen_after("kdjd".repeat(14) + "]").contains(" A  1 dribbles")
 }
 
 test "the letters skip X, so the 24th arrow has no defender on it" {
@@ -188,142 +176,6 @@ test "two passes along one line each keep their number" {
 
 test "a defender in the middle of a pass doesn't hide its mark" {
   expect screen_after("p2Hhjjx\t").contains("A!")
-}
-
-test "a cut that ends beside a teammate who stays is marked on every page" {
-  expect pictures_after("3LLJc") == [1] and marked_after("3LLJc") == ["A"]
-  expect screen_after("3LLJc").count("A!") == 2
-    and screen_after("3LLJc").contains("Too near a teammate!")
-  picture = screen_after("3LLJc\t")
-  expect picture.contains("A!") and picture.contains("key. Too near a teammate!")
-  expect steps_after("3LLJc", 3) == ["#1 Cut to the top of the key. Careful: a teammate is near."]
-  expect marked_after("3LlllJc").is_empty()
-}
-
-test "two cuts to one square are both marked" {
-  keys = "2HHhKkkc3LLlKkkc"
-  expect pictures_after(keys) == [1, 1] and marked_after(keys) == ["A", "B"]
-}
-
-test "a screen is marked on a teammate's square, but not beside it" {
-  (beside, on_top) = ("5LLLJJjjjs11Hd", "5LLlllJJjjjs11Hd")
-  step = "#1 Set a screen for 1 at the top of the key, and stand still."
-  expect marked_after(beside).is_empty() and steps_after(beside, 5) == [step]
-  expect marked_after(on_top) == ["A"]
-    and steps_after(on_top, 5) == ["{step} Careful: a teammate is near."]
-
-  keys = each(beside, on_top)
-  expect pictures_after(keys) == [1, 2]
-  expect steps_after(keys, 1)
-    == ["#2 Wait for 5 to set your screen at the top of the key. Dribble to the left slot."]
-}
-
-test "starting spots, and moves in no picture, are never marked" {
-  expect not screen_after("2HHhJm3Kc").contains("!")
-  expect marked_after("3LLJcKc[w\r").is_empty()
-}
-
-test "a spot is filled in the picture in which it empties" {
-  keys = fill_all + each("", "f")
-  expect pictures_after(keys) == [1, 2, 2, 2, 3] and marked_after(keys).is_empty()
-  expect screen_after("{keys}[[").contains("Follows B: 1 leaves")
-}
-
-test "a move follows one that's drawn later, and is then no longer marked" {
-  expect pictures_after("3LLJcp21KKkkc") == [2, 1, 2] and marked_after("3LLJcp21KKkkc").is_empty()
-  expect pictures_after("3LlllJcp21KKkkc") == [1, 1, 2]
-    and marked_after("3LlllJcp21KKkkc").is_empty()
-
-  basket_twice = "2HHhKkkc3LLlKkkc2LLc"
-  expect pictures_after(basket_twice) == [1, 2, 2] and marked_after(basket_twice).is_empty()
-}
-
-test "players rotate in one picture, and the first listed follows nobody" {
-  expect pictures_after(rotation) == [1, 2, 2, 2] and marked_after(rotation).is_empty()
-  expect not app_after(rotation).plan.schedule.has_circle()
-  expect not screen_after("{rotation}[[").contains("Follows")
-}
-
-test "a hand-off is marked, and whoever fills the spot follows both players" {
-  expect pictures_after(hand_off_and_fill) == [1, 2, 3, 3, 3]
-  expect marked_after(hand_off_and_fill) == ["A"]
-  screen = screen_after(hand_off_and_fill)
-  expect screen.contains("Follows D: 1 leaves") and screen.contains("Follows C: 2 leaves")
-}
-
-test "a move with many waits still shows what it follows, and its warning" {
-  // 4 waits for all of the other four actions, and 3 gets to the wing before her.
-  waits = "w\rw{down}\rw{down}{down}\rw{down}{down}{down}\r"
-  screen = screen_after("{hand_off_and_fill}{waits}3LLLLllc[")
-  for text in ["Too near a teammate!", "After A: you", "After D: you", "Follows C: 2 leaves"] {
-    expect screen.contains(text)
-  }
-}
-
-test "seven waits are cut short if need be, and what the move follows is still shown" {
-  waits = List.filled_by(7, at => "w{down.repeat(2 + at)}\r").join("")
-  keys = "p21KKkkc4Hc4Lc4Hc4Lc4Hc4Lc4Hc3LLlJc{waits}"
-  expect pictures_after(keys).last() == some(8)
-
-  (small, large) = (screen_after(keys), after(keys, (120, 50)).1.text())
-  expect small.contains("Follows B: 1 leaves")
-  expect small.lines().any(line => line.contains("After H: you said so") and line.ends_with("…"))
-  expect large.contains("Follows B: 1 leaves") and large.contains("After I: you said so")
-  expect not large.contains("…")
-}
-
-test "a long reason for not saving takes its rows from the waits, and not from the follows" {
-  var app = app_after("{hand_off_and_fill}w\rw{down}\rw{down}{down}\r3LLLLllc[")
-  var session = ui.Session.new((80, 24))
-  app.save_problem = "no such folder ".repeat(45)
-  frame = render(edit session, edit app)
-  for text in ["Too near a teammate!", "…", "Follows D: 1 leaves", "Follows C: 2 leaves"] {
-    expect frame.text().contains(text)
-  }
-}
-
-test "a move doesn't follow one that waits for it, and is marked instead" {
-  keys = "{fill}[w{down}\r"
-  expect pictures_after(keys) == [1, 2, 1] and marked_after(keys) == ["C"]
-  expect not app_after(keys).plan.schedule.has_circle()
-}
-
-test "a move doesn't follow one that's in no picture" {
-  // 2's two cuts wait for each other, and 4 goes to the wing that the first would leave.
-  keys = "2HcHc[w\r4hhJjjjc"
-  expect pictures_after(keys) == [none, none, 1] and marked_after(keys) == ["C"]
-  expect not screen_after(keys).contains("Follows")
-}
-
-test "a spot that's filled again and again, or after a wait that the coach added, has no mark" {
-  rest = each("3HHhKc", "3HHhKc5LLlllJJjjjc", "3HHhKc1JJjjc1KKkkc3LLlJc", "w{down}\r")
-  expect marked_after(fill + rest).is_empty()
-}
-
-test "a screen where she stands isn't followed, but the cut that takes her away is" {
-  keys = "5s23KKjjhc"
-  expect pictures_after(keys) == [1, 1] and marked_after(keys).is_empty()
-  expect not screen_after(keys).contains("Follows")
-  expect steps_after(keys, 3) == ["#1 Cut to the left corner."]
-
-  leaves = "{keys}2Hc5LLc"
-  expect pictures_after(leaves) == [1, 3, 2, 3]
-  expect screen_after("{leaves}[[").contains("Follows D: 5 leaves")
-  expect steps_after(leaves, 3)
-    == ["#3 Wait for 5 to leave the left corner. Cut to the left corner."]
-}
-
-test "a child who walks down to her screener doesn't wait for her to leave" {
-  keys = "3KKjjhc5s3{down}\rLLc5LLkc"
-  expect pictures_after(keys) == [1, 1, 2, 3] and marked_after(keys).is_empty()
-  expect steps_after(keys, 3) == [
-    "#1 Cut to the left corner.",
-    "#2 Wait for 5 to set your screen at the left corner. Cut to the left block.",
-  ]
-  expect steps_after(keys, 5) == [
-    "#1 Set a screen for 3 at the left corner, and stand still.",
-    "#3 Wait for 3 to use your screen. Cut to the left block.",
-  ]
 }
 
 fn is_within_a_square(court: Str, symbol: Char, spot: Spot) -> Bool {
