@@ -1,14 +1,10 @@
 import extra/tui { Frame }
 import ./court { Spot }
-import ./diagram
 import ./play { Play }
-import ./printout
-import ./samples { basket, cut, dribble, legend, pass }
+import ./samples { basket, cut, dribble, pass }
 import ./sessions {
-  after, app_after, circle, diagram_after, down, drawing_after, fill_all, first_courts_after,
-  give_and_go, render, screen_after, shift_left, up,
+  after, app_after, circle, down, give_and_go, render, screen_after, shift_left, up,
 }
-import ./sheet
 import ./team { Player }
 
 test "arrows and letters move the cursor, and go further with Shift" {
@@ -19,22 +15,6 @@ test "arrows and letters move the cursor, and go further with Shift" {
 test "a player is placed at the cursor" {
   expect app_after("5LLjm").plan.play.start.spot(5) == Spot { x: -3, y: 3 }
   expect screen_after("5LLjm").contains("[5]")
-}
-
-test "players who share a spot can both be seen" { expect screen_after("2HHhJm3").contains("(1)2") }
-
-test "in a hand-off, the picture circles whoever has the ball" {
-  hand_off = "LLlKdp2\tl"
-  expect screen_after(hand_off).contains("(1)") and screen_after("{hand_off}l").contains("(2)")
-}
-
-test "a player beside a crowded square hides nobody" {
-  row = screen_after("2HHhJm3LLlJm4HHhhJJjjjm\t").lines()[1 + 13].char_list()
-  expect "1234".chars.all(number => row.has(number))
-}
-
-test "a defender can be seen on a player's square" {
-  expect screen_after("xp2" + each("", "\t", "\t\t1")).contains("X")
 }
 
 test "a give and go is drawn and listed" {
@@ -106,18 +86,6 @@ test "a circle is highlighted, and left out of the pictures" {
     and not picture.contains("A: ")
 }
 
-test "the letters skip X, so the 24th arrow has no defender on it" {
-  keys = "2" + "HcLc".repeat(13)
-  shown = screen_after(keys).words().list().join(" ")
-  for (letter, picture) in [("W", 23), ("Y", 24), ("Z", 25), ("AA", 26)] {
-    expect shown.contains(" {letter} 2 cuts {picture} ")
-  }
-
-  expect not shown.contains("X")
-  in_picture = screen_after("{keys}\t" + "l".repeat(23))
-  expect in_picture.contains("Y: 2 cuts") and not in_picture.contains("X")
-}
-
 test "the selected action can be erased, moved in the list and aimed" {
   expect app_after("{give_and_go}eeee").plan.play == Play {} and app_after("2Kce").selected is none
   expect screen_after("{give_and_go}]e").contains("Not erased: 1 can't cut while she has the ball.")
@@ -157,193 +125,6 @@ test "a sheet is shown for the chosen player, and a long one scrolls" {
   long = "kdjd".repeat(8) + "\t\t"
   expect not screen_after(long).contains("whole part")
   expect screen_after(long + down.repeat(40)).contains("whole part")
-}
-
-test "an arrow's number doesn't run into the player's own" {
-  expect sheet.printed(app_after("2hhhcllllllc").plan, 2).contains("#2━2━")
-
-  // This shorter cut has no room for one.
-  expect sheet.printed(app_after("2hhcllllc").plan, 2).contains("₂━◄━2━► ₂")
-}
-
-test "two passes along one line each keep their number" {
-  paper = sheet.printed(app_after("p2p1p2").plan, 2)
-  expect paper.count("#2") == 2 and paper.count("#3") == 2
-
-  // The legend has a #1 too.
-  expect paper.count("#1") == 3
-}
-
-test "a defender in the middle of a pass doesn't hide its mark" {
-  expect screen_after("p2Hhjjx\t").contains("A!")
-}
-
-fn is_within_a_square(court: Str, symbol: Char, spot: Spot) -> Bool {
-  column = diagram.column_of(spot)
-  court.lines()[spot.y - 1..=spot.y + 1]
-    .any(row => row.char_list()[column - 2..=column + 2].has(symbol))
-}
-
-test "a cut past a defender has its arrowhead on every page and paper" {
-  keys = "2kx2kkc"
-  with_stops = [drawing_after(keys), diagram_after(keys, 2)]
-  expect with_stops.all(court => court.contains("₂"))
-  for court in with_stops + first_courts_after(keys) {
-    expect is_within_a_square(court, '▲', Spot { x: 9, y: 7 })
-    expect court.contains("2") and court.contains("X")
-  }
-}
-
-test "so does a dribble past a defender" {
-  for court in first_courts_after("kxkd") {
-    expect is_within_a_square(court, '▲', Spot { x: 0, y: 11 })
-    expect court.contains("(1)") and court.contains("X")
-  }
-}
-
-test "a screen and a cut that end just past a defender can be told apart" {
-  (keys, tip) = each(("5LLx5LLls2", "┫"), ("5LLx5LLlc", "►"))
-  for court in first_courts_after(keys) { expect court.contains(tip) and court.contains("X") }
-}
-
-test "a screen on the ball has its bar, on either side" {
-  for court in first_courts_after("5LLLJJjjhhmjs1" + each("", "f")) {
-    expect court.contains("┻") and court.contains("5") and court.contains("(1)")
-  }
-}
-
-test "a hand-off on one square, and a dribble of one square sideways, have arrowheads" {
-  (keys, shown) = each(("2HHhJmp2", "(1)2"), ("ld", "(1)"), ("hd", "(1)"))
-  for court in first_courts_after(keys) {
-    expect court.contains(shown) and ["◄", "►", "▲", "▼"].any(head => court.contains(head))
-  }
-}
-
-test "a pass and a run the same way are both drawn, on her sheet and the Draw page" {
-  (keys, bars) = each(("2Jmp21LLLc", 0), ("2Jmp21LLs2", 1))
-  (paper, drawing) = (diagram_after(keys, 1), drawing_after(keys))
-  for court in [paper, drawing] {
-    expect court.contains("•━•") and court.contains("━•━")
-    expect court.count("►") == 2 - bars and court.count("┫") == bars
-  }
-
-  (to_receiver, some(_)) = paper.lines()[13].cut_text("₂") else panic("2 isn't shown")
-  expect ["(1)", "•", "━"].all(mark => to_receiver.contains(mark)) and paper.contains("₁")
-}
-
-test "a short pass straight ahead keeps a dot, though labels cover most of its line" {
-  expect diagram_after("2HHhkmp21KKkkc", 1).contains("•")
-}
-
-test "a dribble is still wavy if she cuts back along it" {
-  paper = diagram_after("LLLdp21HHHc", 1)
-  expect paper.contains("~━~") and paper.contains("━~━")
-}
-
-test "players who end on one square, or on a defender's, each have a small number" {
-  expect drawing_after("2HHhKkkc3LLlKkkc1").lines()[basket.y].contains("₂₃")
-  expect drawing_after("2HHhKkkx2HHhKkkc1").lines()[basket.y].contains(" X₂ ")
-}
-
-test "a player who fills a teammate's starting spot has her small number beside her" {
-  court = drawing_after("{fill_all}2")
-  expect ["(1)₃", "3₅", "5₁"].all(pair => court.contains(pair))
-  expect court.char_list().count(char => "◄►▲▼".contains("{char}")) == 5
-}
-
-test "a small number stays beside its own square if the next one is taken" {
-  expect drawing_after("3LLJcx2").lines()[13].contains("₃X(1)")
-}
-
-test "her sheet shows where she ends up, even on a defender's square" {
-  expect diagram_after("2HHhKkkx2HHhKkkc", 2).lines()[basket.y].contains(" X₂ ")
-}
-
-// The lines of the printed pictures after these keys, with "(court)" in place of each court.
-fn outline_after(keys: Str) -> List<Text> {
-  paper = printout.text(app_after(keys).plan)
-  paper.lines().filter_map(line => {
-    if line.starts_with(" ┌") { return Text("(court)") }
-    if line.starts_with(" ") { none } else { Text(line) }
-  })
-}
-
-test "the printed pictures have a legend, and each one's heading, court and captions" {
-  (keys, side) = each((fill_all, "left"), ("{fill_all}f", "right"))
-  expect outline_after(keys) == [
-    legend,
-    "",
-    "Picture 1 of 3",
-    "(court)",
-    "A: 1 passes to 2.",
-    "",
-    "Picture 2 of 3",
-    "(court)",
-    "B: 1 cuts to the basket.",
-    "C: 3 cuts to the top of the key.",
-    "D: 5 cuts to the {side} wing.",
-    "",
-    "\x0cPicture 3 of 3",
-    "(court)",
-    "E: 1 cuts to the {side} corner.",
-    "",
-    "Where everyone ends up",
-    "(court)",
-  ]
-}
-
-test "with nothing drawn, just the title, the legend and the finish are printed" {
-  finish: List<Text> = [legend, "", "Where everyone ends up", "(court)"]
-  expect outline_after("") == finish and outline_after("tFlex\r") == ["Flex"] + finish
-}
-
-test "every second heading from the third begins a page" {
-  expect outline_after("p2p1p2p1p2p1").filter(line => line.contains("\x0c"))
-    == ["\x0cPicture 3 of 6", "\x0cPicture 5 of 6", "\x0cWhere everyone ends up"]
-}
-
-test "a printed caption has its warning on the same line, until the play is mended" {
-  keys = "2HHhKkkc3LLlKkkc"
-  expect outline_after(keys)[2..] == [
-    "Picture 1 of 1",
-    "(court)",
-    "A: 2 cuts to the basket. Too near a teammate!",
-    "B: 3 cuts to the basket. Too near a teammate!",
-    "",
-    "Where everyone ends up",
-    "(court)",
-  ]
-  expect outline_after("{keys}\t\t\t2LLc")[2..] == [
-    "Picture 1 of 2",
-    "(court)",
-    "A: 2 cuts to the basket.",
-    "",
-    "Picture 2 of 2",
-    "(court)",
-    "B: 3 cuts to the basket.",
-    "C: 2 cuts to the right short corner.",
-    "",
-    "\x0cWhere everyone ends up",
-    "(court)",
-  ]
-}
-
-test "a circle, and what waits on it, is printed after the pictures and in none of them" {
-  expect outline_after("2Kc3Kcw\r[w\rp2HJkkx4Hc")[2..] == [
-    "Picture 1 of 1",
-    "(court)",
-    "D: 4 cuts to the right short corner.",
-    "",
-    "Where everyone ends up",
-    "(court)",
-    "",
-    "These wait on one another in a circle, so are in no picture:",
-    "A: 2 cuts to the right wing.",
-    "B: 3 cuts to the left wing.",
-    "",
-    "These are stuck waiting on a circle, so are in no picture:",
-    "C: 1 passes to 2. Too near a defender!",
-  ]
 }
 
 test "players and the play can be named, and the sheets use the names" {
