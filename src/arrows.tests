@@ -44,6 +44,14 @@ test "a hand-off on one square, and a dribble of one square sideways, have arrow
   }
 }
 
+test "a tip keeps clear of the cursor" {
+  (beside_cursor, alone) = (drawing_after("2kx2kkc"), drawing_after("2kx2kkc1"))
+  expect beside_cursor.contains("▲[₂]") and alone.contains("▲₂")
+  for court in [beside_cursor, alone] {
+    expect court.lines()[7].char_list()[diagram.column_of(Spot { x: 9, y: 7 })] == '₂'
+  }
+}
+
 test "a pass and a run the same way are both drawn, on her sheet and the Draw page" {
   (keys, bars) = each(("2Jmp21LLLc", 0), ("2Jmp21LLs2", 1))
   (paper, drawing) = (diagram_after(keys, 1), drawing_after(keys))
@@ -63,6 +71,11 @@ test "a short pass straight ahead keeps a dot, though labels cover most of its l
 test "a dribble is still wavy if she cuts back along it" {
   paper = diagram_after("LLLdp21HHHc", 1)
   expect paper.contains("~━~") and paper.contains("━~━")
+}
+
+test "where two lines only cross, the later is seen" {
+  (keys, mark) = each(("2HHHHc1KKkkkd4", '~'), ("KKkkkd2HHHHc4", '━'))
+  expect drawing_after(keys).lines()[9].char_list()[diagram.column_of(Spot { x: 0, y: 9 })] == mark
 }
 
 test "an arrow's number doesn't run into the player's own" {

@@ -323,6 +323,18 @@ test "the pictures are named after the play, in a folder that's made for them" w
   })
 }
 
+test "the sheets and the pictures go in one folder, which may be named with a slash"
+    with scenarios {
+  scenarios.run(main, autostart: false, () => {
+    board = open_board("flex.json --sheets out/")
+    press(board, "p2\t\tw", "Wrote five sheets in out/.")
+    press(board, "\t\tw", "Wrote the pictures in out/flex-pictures.txt.")
+    expect files_in("out")
+      == ["out/flex-pictures.txt"] + [1, 2, 3, 4, 5].map(player => "out/flex-player-{player}.txt")
+    expect quit(board) == 0
+  })
+}
+
 test "if the pictures can't be written, the board says why, and she can go on" with scenarios {
   scenarios.run(main, autostart: false, () => {
     write_file("plays/other.json", "")

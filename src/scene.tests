@@ -1,6 +1,8 @@
 // Who can be seen on the court when squares are shared.
+import ./court { Spot }
+import ./diagram
 import ./samples { basket }
-import ./sessions { diagram_after, drawing_after, fill_all, screen_after }
+import ./sessions { diagram_after, drawing_after, fill_all, screen_after, steps_after }
 
 test "players who share a spot can both be seen" { expect screen_after("2HHhJm3").contains("(1)2") }
 
@@ -35,4 +37,13 @@ test "a small number stays beside its own square if the next one is taken" {
 
 test "her sheet shows where she ends up, even on a defender's square" {
   expect diagram_after("2HHhKkkx2HHhKkkc", 2).lines()[basket.y].contains(" X₂ ")
+}
+
+test "a defender hides a stop that she only passes through" {
+  keys = "2HHhKkkx2HHhKkkc2LLc"
+  court = diagram_after(keys, 2)
+  row = court.lines()[basket.y].char_list()
+  expect row[diagram.column_of(basket)] == 'X' and court.count("₂") == 1
+  expect row[diagram.column_of(Spot { x: 8, y: basket.y })] == '₂'
+  expect steps_after(keys, 2) == ["#1 Cut to the basket.", "#2 Cut to the right short corner."]
 }

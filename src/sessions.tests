@@ -14,7 +14,11 @@ import ./words
 
 pub const up = "\x1b[A"
 pub const down = "\x1b[B"
+pub const left = "\x1b[D"
+pub const right = "\x1b[C"
 pub const shift_left = "\x1b[1;2D"
+pub const shift_tab = "\x1b[Z"
+pub const delete = "\x1b[3~"
 
 pub const give_and_go = "p21KKkkc2jdp1"
 

@@ -3,7 +3,8 @@ import ./court { Spot }
 import ./play { Play }
 import ./samples { basket, cut, dribble, pass }
 import ./sessions {
-  after, app_after, circle, down, give_and_go, render, screen_after, shift_left, up,
+  after, app_after, circle, delete, down, give_and_go, left, render, right, screen_after,
+  shift_left, shift_tab, up,
 }
 import ./team { Player }
 
@@ -66,6 +67,16 @@ test "stepping stops at the finish" {
   expect screen_after("{give_and_go}\tllllllh").contains("Picture 3 of 3")
 }
 
+test "Shift-Tab goes back a page, and the pictures open at the first" {
+  var app = app_after("p21KKkkcp1"), session = ui.Session.new((80, 24))
+  her_sheet = render(edit session, edit app, shift_tab).text()
+  expect her_sheet.contains("Player 1") and her_sheet.contains("Start at the top of the key,")
+  expect render(edit session, edit app, shift_tab).text().contains("Picture 1 of 3")
+  expect render(edit session, edit app, " {right}").text().contains("Picture 3 of 3")
+  expect render(edit session, edit app, left).text().contains("Picture 2 of 3")
+  expect render(edit session, edit app, "\t{shift_tab}").text().contains("Picture 1 of 3")
+}
+
 // Returns the rows of text that have the circle's highlight.
 fn in_red(frame: Frame) -> List<Text> {
   frame.runs()
@@ -93,6 +104,18 @@ test "the selected action can be erased, moved in the list and aimed" {
   expect app_after("2Kc3Kc<>>").plan.actions().map(action => action.player) == [2, 3]
   expect app_after("KKdkka").plan.actions() == [dribble(1, basket)]
   expect screen_after("p2a").contains("A pass always goes to")
+}
+
+test "Delete erases the selected action, and undo brings it back" {
+  keys = "p21KKkkcp1{delete}"
+  erased = screen_after(keys)
+  expect app_after(keys).plan.actions() == [pass(1, 2), cut(1, basket)]
+  expect erased.contains("A  1 passes to 2")
+    and erased.contains("B  1 cuts")
+    and not erased.contains(" C  ")
+  expect screen_after("{keys}u")
+    .lines()
+    .any(line => line.contains("C  2 passes to 1") and line.ends_with(" 3"))
 }
 
 test "changes are undone and redone, and refused ones don't count" {
@@ -127,6 +150,12 @@ test "a sheet is shown for the chosen player, and a long one scrolls" {
   expect screen_after(long + down.repeat(40)).contains("whole part")
 }
 
+test "j and k scroll a sheet, and another opens at its top" {
+  (long, start) = ("kdjd".repeat(8) + "\t\t", "Start at the top of the key,")
+  expect not screen_after("{long}jjj").contains(start)
+  expect screen_after(long + each("", "jjjkkk", "jjj21")).contains(start)
+}
+
 test "players and the play can be named, and the sheets use the names" {
   screen = screen_after("tQuick cut\r2n Zoë \r1nAva\rp2\t\t1")
   expect screen.contains("Quick cut")
@@ -134,6 +163,11 @@ test "players and the play can be named, and the sheets use the names" {
     and screen.contains("Pass to Zoë (2)")
   expect app_after("nAva\rn\x7f\x7fmy\r").plan.play.name_of(1) == "Amy"
   expect app_after("nAva\x1b").plan.play == Play {}
+}
+
+test "a long name is cut short only to say that she has the ball" {
+  expect screen_after("nAlexandria-Rose\r").contains("Player 1 Alexan… has the ball")
+  expect screen_after("nAlexandria-Rose\rp21").lines()[1].ends_with("Player 1 Alexandria-Rose")
 }
 
 test "a pasted tab is refused in a name" {
