@@ -2,8 +2,7 @@
 // pass, and a line that ends in a bar for a screen.
 import extra/tui { Color, Frame, Style }
 import ./action { Kind }
-import ./court { Spot }
-import ./diagram { Cell, Figure, column_of }
+import ./diagram { Cell, column_of }
 import ./lines { Line, Mark }
 import ./plan { Plan }
 import ./play { Route }
@@ -209,10 +208,10 @@ fn reserve(edit taken: Set<Cell>, first: Cell, width: Size) {
 
 // Labels keep clear of the tips, the figures and one another, and the later arrows choose their
 // places first. Returns the cells that they're drawn in.
-fn draw_labels(edit frame: Frame, arrows: [Arrow], figures: [Figure], tips: [Cell]) -> List<Cell> {
+fn draw_labels(edit frame: Frame, arrows: [Arrow], figures: [Cell], tips: [Cell]) -> List<Cell> {
   var taken = Set.of(tips), cells = List<Cell>()
   reserve(edit taken, diagram.basket, 1)
-  for figure in figures { reserve(edit taken, figure.cell, 1) }
+  for figure in figures { reserve(edit taken, figure, 1) }
   for arrow in reverse arrows {
     first = place_label(arrow, taken) else continue
     reserve(edit taken, first, arrow.label.size)
@@ -224,16 +223,16 @@ fn draw_labels(edit frame: Frame, arrows: [Arrow], figures: [Figure], tips: [Cel
   cells
 }
 
-// Tips keep clear of the figures, and of the brackets that the ball or the cursor has around a
-// spot. Where they overlap, the later one is seen. Lines get the cells that are left.
+// Tips keep clear of the figures' cells, and of the ball's and the cursor's brackets. Where they
+// overlap, the later one is seen. Lines get the cells that are left.
 pub fn draw(
   edit frame: Frame,
   arrows: [Arrow],
-  figures: [Figure],
-  bracketed: [Spot],
+  figures: [Cell],
+  brackets: [Cell],
   tips_may_overlap: Bool,
 ) {
-  var occupied = Set.of(figures.map(figure => figure.cell) + bracketed.flat_map(diagram.brackets))
+  var occupied = Set.of(figures + brackets)
   tips = place_tips(arrows, occupied, tips_may_overlap)
   for at, arrow in arrows { draw_tip(edit frame, arrow, tips[at]) }
 

@@ -1,11 +1,12 @@
 // The page where the coach draws the play.
 import extra/term_ui as ui
-import extra/tui { Frame, Key, Style }
+import extra/tui { Key, Style }
 import ./action_list
 import ./app { App }
 import ./arrows { Arrow }
 import ./diagram
 import ./keys { is_typed, pressed_player }
+import ./scene { Scene, Stop }
 import ./team { players }
 import ./words
 
@@ -25,7 +26,7 @@ table Direction | arrow: Key | letter: Char | capital: Char | dx: i8 | dy: i8 {
 pub const hints = "1-5 player  c cut  d dribble  p pass  s screen  x defender  Tab next  ? help"
 
 pub fn show(app: App) {
-  ui.canvas(width: :fixed(diagram.columns), (edit frame) => draw_play(edit frame, app))
+  ui.canvas(width: :fixed(diagram.columns), (edit frame) => whole_play(app).draw(edit frame))
   ui.column(width: :fill, () => {
     ui.label(player_line(app), style: Style { bold: true })
     ui.label("at {app.cursor.name()}", style: Style { dim: true })
@@ -40,22 +41,21 @@ fn player_line(app: App) -> Text {
   "{tui.truncate(heading, heading_columns)} has the ball"
 }
 
-fn draw_play(edit frame: Frame, app: App) {
-  (play, holder) = (app.plan.play, app.plan.play.script.first_holder)
-  standing = diagram.figures(players, play.start, holder, play.defenders, selected: app.player)
-  finishes = players
-    .filter(player => play.last_spot(player) != play.start.spot(player))
-    .map(player => diagram.stop(player, play.last_spot(player)))
-  figures = diagram.with_stops(standing, [play.start.spot(holder)], finishes)
-  all_arrows = play.script.positions()
-    .map(at => Arrow { ..arrows.for_action(app.plan, at), is_selected: app.selected == at })
-
-  diagram.draw_court(edit frame)
-  bracketed = [play.start.spot(holder), app.cursor]
-  arrows.draw(edit frame, all_arrows, figures, bracketed, tips_may_overlap: true)
-  diagram.draw_ball(edit frame, play.start.spot(holder))
-  diagram.draw_cursor(edit frame, app.cursor)
-  diagram.draw_figures(edit frame, figures)
+fn whole_play(app: App) -> Scene {
+  play = app.plan.play
+  Scene {
+    formation: play.start,
+    holder: play.script.first_holder,
+    defenders: play.defenders,
+    arrows: play.script.positions()
+      .map(at => Arrow { ..arrows.for_action(app.plan, at), is_selected: app.selected == at }),
+    tips_may_overlap: true,
+    finishes: players
+      .map(player => Stop { player, spot: play.last_spot(player) })
+      .filter(finish => finish.spot != play.start.spot(finish.player)),
+    selected: app.player,
+    cursor: app.cursor,
+  }
 }
 
 pub fn handle_keys(edit app: App) {

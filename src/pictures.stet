@@ -1,20 +1,21 @@
 // The page that steps through the play's numbered pictures. After the last, it shows the finish.
 import extra/term_ui as ui
-import extra/tui { Frame, Style }
+import extra/tui { Style }
 import ./app { App }
 import ./arrows
 import ./diagram
 import ./keys { is_typed }
-import ./plan { Plan }
-import ./schedule { Picture }
-import ./team { players }
+import ./scene { Scene }
 import ./words
 
 pub const hints = "← → step through the pictures  w write them  f flip  Tab next  ? help  q quit"
 
 pub fn show(app: App) {
   (plan, picture) = (app.plan, app.picture)
-  ui.canvas(width: :fixed(diagram.columns), (edit frame) => draw_picture(edit frame, plan, picture))
+  ui.canvas(
+    width: :fixed(diagram.columns),
+    (edit frame) => Scene.of_picture(plan, picture).draw(edit frame),
+  )
   ui.column(width: :fill, gap: 1, () => {
     heading = words.picture_heading(picture, plan.schedule.picture_count())
     ui.label(heading, style: Style { bold: true })
@@ -22,16 +23,6 @@ pub fn show(app: App) {
       ui.text(words.caption(plan, at), style: arrows.style_of(plan, at))
     }
   })
-}
-
-pub fn draw_picture(edit frame: Frame, plan: Plan, picture: Picture) {
-  (formation, holder) = (plan.formation_at(picture), plan.holder_at(picture))
-  figures = diagram.figures(players, formation, holder, plan.play.defenders)
-  its_arrows = plan.actions_in(picture).map(at => arrows.for_action(plan, at))
-  diagram.draw_court(edit frame)
-  arrows.draw(edit frame, its_arrows, figures, [formation.spot(holder)], tips_may_overlap: false)
-  diagram.draw_ball(edit frame, formation.spot(holder))
-  diagram.draw_figures(edit frame, figures)
 }
 
 pub fn handle_keys(edit app: App) {

@@ -1,9 +1,7 @@
 // Sets out all of the numbered pictures as plain text, for the coach to print.
-import extra/tui { Frame }
 import ./arrows
-import ./diagram
-import ./pictures
 import ./plan { Plan }
+import ./scene { Scene }
 import ./schedule { Picture }
 import ./words
 
@@ -45,13 +43,8 @@ fn picture_lines(plan: Plan, picture: Picture, count: Int) -> List<Text> {
 
   starts_a_page = picture > 1 and (picture - 1) % courts_to_a_page == 0
   heading = (if starts_a_page { form_feed } else { "" }) + words.picture_heading(picture, count)
-  ["", heading, court(plan, picture)] + plan.actions_in(picture).map(at => words.caption(plan, at))
-}
-
-fn court(plan: Plan, picture: Picture) -> Text {
-  var frame = Frame.new((diagram.columns, diagram.rows))
-  pictures.draw_picture(edit frame, plan, picture)
-  frame.text()
+  court = Scene.of_picture(plan, picture).text()
+  ["", heading, court] + plan.actions_in(picture).map(at => words.caption(plan, at))
 }
 
 // Lists the actions in a circle, or else those that only wait on one. Neither kind is in a picture.

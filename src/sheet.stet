@@ -1,13 +1,11 @@
 // Writes one child's part of the play, in words and as a diagram.
-import extra/tui { Frame }
 import unicode/wrapping
 import ./arrows { Arrow }
 import ./circle_promises { a_play_has_a_circle_just_if_an_action_is_left_out }
-import ./court { Spot }
 import ./cues { Cue, cues_for }
-import ./diagram { Figure }
 import ./plan { Plan }
 import ./rules { must_wait, takes_part }
+import ./scene { Scene, Stop }
 import ./schedule { Picture }
 import ./sheet_rules { cue_text, job_text, start_text, step_text }
 import ./team { Player }
@@ -140,42 +138,40 @@ fn sentence_for(plan: Plan, cue: Cue) -> Text {
   "Wait for {who(plan.play, other.player)} to {what}{which}."
 }
 
-// Draws her own arrows and the passes to her, each with the number of its picture.
-pub fn draw(edit frame: Frame, plan: Plan, player: Player) {
-  var her_arrows = List<Arrow>(), figures = List<Figure>()
+// Her own arrows and the passes to her, each with the number of its picture.
+pub fn scene_for(plan: Plan, player: Player) -> Scene {
+  finish = Stop { player, spot: plan.formation_at(plan.schedule.picture_count() + 1).spot(player) }
+  var her_arrows = List<Arrow>(), stops = List<Stop>()
   for job in jobs(plan, player) {
     (action, arrow) = (plan.actions()[job.at], arrows.for_action(plan, job.at))
-    figures.push(diagram.stop(action.player, arrow.route.from))
-    figures.push(diagram.stop(action.receiver() else action.player, arrow.route.to))
+    from = Stop { player: action.player, spot: arrow.route.from }
+    to = Stop { player: action.receiver() else action.player, spot: arrow.route.to }
+    for stop in [from, to] {
+      if stop != finish { stops.push(stop) }
+    }
+
     her_arrows.push(Arrow { ..arrow, label: "#{job.picture}" })
   }
 
-  (start, holder) = (plan.play.start, plan.play.script.first_holder)
-  figures.append(diagram.figures([player], start, holder, plan.play.defenders))
-  ball: List<Spot> = if holder == player { [start.spot(player)] } else { [] }
-
-  // Other stops may be hidden, but not the one where she ends up.
-  finish = diagram.stop(player, plan.formation_at(plan.schedule.picture_count() + 1).spot(player))
-  if finish.spot != start.spot(player) {
-    figures = diagram.with_stops(figures.filter(figure => figure != finish), ball, [finish])
+  Scene {
+    formation: plan.play.start,
+    shown: [player],
+    holder: plan.play.script.first_holder,
+    defenders: plan.play.defenders,
+    arrows: her_arrows,
+    tips_may_overlap: true,
+    stops,
+    finishes: if finish.spot == plan.play.start.spot(player) { [] } else { [finish] },
   }
-
-  diagram.draw_court(edit frame)
-  arrows.draw(edit frame, her_arrows, figures, ball, tips_may_overlap: true)
-  for spot in ball { diagram.draw_ball(edit frame, spot) }
-  diagram.draw_figures(edit frame, figures)
 }
 
 // The whole sheet as plain text, for printing.
 pub fn printed(plan: Plan, player: Player) -> Text {
-  var frame = Frame.new((diagram.columns, diagram.rows))
-  draw(edit frame, plan, player)
-
   heading =
     [plan.play.title, words.player_heading(plan.play, player)].filter(line => not line.is_empty())
   var parts: List<Text> = [
     heading.join("\n"),
-    "{frame.text().trim_end()}\n{arrows.legend}   #1 picture",
+    "{scene_for(plan, player).text().trim_end()}\n{arrows.legend}   #1 picture",
   ]
   for paragraph in paragraphs(plan, player) {
     parts.push(

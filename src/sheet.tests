@@ -30,9 +30,7 @@ test "each player is told her own part of a pick and roll" {
 }
 
 test "her diagram has her own arrows, and nobody else's" {
-  var frame = Frame.new((diagram.columns, diagram.rows))
-  draw(edit frame, pick_and_roll(), 3)
-  text = frame.text()
+  text = scene_for(pick_and_roll(), 3).text()
   expect text.contains("#1") and text.contains("3") and text.contains("₃")
   expect not ["~", "•", "#2", "#3", "#4", "5", "₅", "("].any(mark => text.contains(mark))
 }

@@ -12,7 +12,7 @@ pub const hints = "1-5 player  ↑ ↓ scroll  w write all five to files  f flip
 pub fn show(app: App) {
   ui.canvas(
     width: :fixed(diagram.columns),
-    (edit frame) => sheet.draw(edit frame, app.plan, app.player),
+    (edit frame) => sheet.scene_for(app.plan, app.player).draw(edit frame),
   )
   ui.column(width: :fill, gap: 1, () => {
     ui.text(words.player_heading(app.plan.play, app.player), style: Style { bold: true })
