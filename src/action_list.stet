@@ -1,7 +1,7 @@
 // The list of actions beside the board, and what the selected one waits for.
 import extra/term_ui as ui
 import extra/tui { Style }
-import ./arrows
+import ./colors
 import ./plan { Plan }
 import ./words
 
@@ -36,7 +36,7 @@ fn list(plan: Plan, at: Size) {
 }
 
 fn list_row(plan: Plan, at: Size, is_selected: Bool) {
-  ui.row(style: Style { ..arrows.style_of(plan, at), reverse: is_selected }, () => {
+  ui.row(style: Style { ..colors.style_of(plan, at), reverse: is_selected }, () => {
     ui.label("{words.tag(plan, at).pad_end(2)} {words.brief(plan.actions()[at])}", width: :fill)
     ui.label(timing(plan, at))
   })

@@ -1,90 +1,26 @@
 // Draws actions as coaches do: a solid line for a cut, a wavy one for a dribble, a dotted one for a
 // pass, and a line that ends in a bar for a screen.
-import extra/tui { Color, Frame, Style }
+import extra/tui { Frame, Style }
 import ./action { Kind }
-import ./diagram { Cell, column_of }
+import ./colors
+import ./diagram { Cell }
 import ./lines { Line, Mark }
 import ./plan { Plan }
 import ./play { Route }
+import ./shape { Heading, Shape }
 import ./words
 
 pub data Arrow { kind: Kind, route: Route, label: Text, style: Style, is_selected: Bool = false }
 
 pub const legend = "━━► cut   ~~► dribble   ••► pass   ━━┫ screen   X defender"
 
-table Heading | head: Str | bar: Str {
-  left        | "◄"       | "┣"
-  right       | "►"       | "┫"
-  up          | "▲"       | "┳"
-  down        | "▼"       | "┻"
-}
-
-table color_of(kind: Kind) -> Color {
-  :cut(_)     => :green
-  :dribble(_) => :yellow
-  :pass(_)    => :cyan
-  :screen(_)  => :magenta
-}
-
-pub const circle_style = Style { color: :white, background: :red, bold: true }
-
-pub fn style_of(plan: Plan, at: Size) -> Style {
-  if plan.schedule.is_in_circle[at] { return circle_style }
-  color: Color = if plan.play.is_risky(at) { :red } else { color_of(plan.actions()[at].kind) }
-  Style { color, dim: plan.schedule.pictures[at] is none }
-}
-
 pub fn for_action(plan: Plan, at: Size) -> Arrow {
   Arrow {
     kind: plan.actions()[at].kind,
     route: plan.play.route(at),
     label: words.tag(plan, at),
-    style: style_of(plan, at),
+    style: colors.style_of(plan, at),
   }
-}
-
-fn heading(route: Route) -> Heading {
-  (right, down) = (route.to.x - route.from.x, route.to.y - route.from.y)
-  if right.abs() > down.abs() {
-    return if right < 0 { :left } else { :right }
-  }
-
-  if down > 0 { :down } else { :up }
-}
-
-// Halves round away from 0, so that a flipped line has the same shape.
-fn share(total: Int, step: Int, steps: Int) -> Int {
-  total.sign() * ((2 * total.abs() * step + steps) / (2 * steps))
-}
-
-// The cells strictly between the route's ends, which are left for the players.
-fn cells_between(route: Route) -> List<Cell> {
-  (column, row) = (column_of(route.from), route.from.y)
-  (right, down) = (column_of(route.to) - column, route.to.y - row)
-
-  // A steep line has one cell in each row. A shallow one has one in each column, and stops short
-  // so that brackets around a player don't hide its tip.
-  is_steep = heading(route) is :up | :down
-  steps = if is_steep { down.abs() } else { right.abs() }
-  end = if is_steep or steps == 2 { steps } else { steps - 1 }
-  var cells = List<Cell>()
-  for step in 1..end {
-    cells.push(Cell {
-      column: column + share(right, step, steps),
-      row: row + share(down, step, steps),
-    })
-  }
-
-  cells
-}
-
-// The piece of a solid line that leads from one cell to the next.
-table stroke(right: Int, down: Int) -> Str {
-  _  | 0  => "━"
-  0  | _  => "┃"
-  1  | 1  => "\u{2572}"
-  -1 | -1 => "\u{2572}"
-  _  | _  => "\u{2571}"
 }
 
 table mark_of(kind: Kind) -> Mark {
@@ -93,20 +29,12 @@ table mark_of(kind: Kind) -> Mark {
   :cut(_) or :screen(_) => :solid
 }
 
-// The last of the cells is left for the tip.
-fn line_of(arrow: Arrow) -> Line {
-  var cells = cells_between(arrow.route)
-  _ = cells.pop()
-  Line { mark: mark_of(arrow.kind), cells }
-}
-
 // Draws the pieces of a line that are in cells where its mark is to be shown.
-fn draw_line(edit frame: Frame, arrow: Arrow, marks: Map<Cell, Mark>) {
-  (cells, mark) = (cells_between(arrow.route), mark_of(arrow.kind))
-  for at in 1..cells.size {
-    (cell, next) = (cells[at - 1], cells[at])
+fn draw_line(edit frame: Frame, arrow: Arrow, shape: Shape, marks: Map<Cell, Mark>) {
+  mark = mark_of(arrow.kind)
+  for at, cell in shape.line() {
     piece = match mark {
-      :solid => stroke((next.column - cell.column).sign(), next.row - cell.row)
+      :solid => shape.stroke_at(at)
       :wave => "~"
       :dot => "•"
     }
@@ -116,21 +44,21 @@ fn draw_line(edit frame: Frame, arrow: Arrow, marks: Map<Cell, Mark>) {
 }
 
 // A tip is in the last cell of its line if that's free, and else as near its end as there's room.
-fn place_tips(arrows: [Arrow], occupied: Set<Cell>, may_overlap: Bool) -> List<Cell> {
-  claim result.size == arrows.size and every tip in result { not occupied.has(tip) }
+fn place_tips(shapes: [Shape], occupied: Set<Cell>, may_overlap: Bool) -> List<Cell> {
+  claim result.size == shapes.size and every tip in result { not occupied.has(tip) }
   claim may_overlap or every later in 0..result.size {
     every earlier in 0..later { result[earlier] != result[later] }
   }
 
   // A tip that has to move keeps out of the others' usual cells, too.
-  usual = arrows.map(arrow => cells_between(arrow.route).last())
+  usual = shapes.map(shape => shape.usual_tip())
   var tips = List<Cell>(), wanted = Set.of(usual.filter_map(cell => cell))
-  for at, arrow in arrows {
+  for at, shape in shapes {
     invariant tips.size == at and every tip in tips { wanted.has(tip) and not occupied.has(tip) }
 
     tip = match usual[at] {
       some(cell) if not occupied.has(cell) and (may_overlap or not tips.has(cell)) => cell
-      else => room_for_tip(arrow.route, occupied, wanted, may_overlap)
+      else => room_for_tip(shape.route, occupied, wanted, may_overlap)
     }
 
     tips.push(tip)
@@ -167,8 +95,7 @@ fn room_for_tip(route: Route, occupied: Set<Cell>, wanted: Set<Cell>, may_overla
   panic("most of the cells between squares are always free")
 }
 
-fn draw_tip(edit frame: Frame, arrow: Arrow, tip: Cell) {
-  way = heading(arrow.route)
+fn draw_tip(edit frame: Frame, arrow: Arrow, way: Heading, tip: Cell) {
   frame.put(
     tip.column,
     tip.row,
@@ -178,8 +105,8 @@ fn draw_tip(edit frame: Frame, arrow: Arrow, tip: Cell) {
 }
 
 // Where a label begins: on its line, as near the middle as there's room. A short line has none.
-fn place_label(arrow: Arrow, taken: Set<Cell>) -> Cell? {
-  (cells, width) = (cells_between(arrow.route), arrow.label.size)
+fn place_label(shape: Shape, width: Size, taken: Set<Cell>) -> Cell? {
+  cells = shape.cells
   if cells.size < 3 { return none }
 
   var nearest: Cell? = none, distance = cells.size
@@ -208,12 +135,18 @@ fn reserve(edit taken: Set<Cell>, first: Cell, width: Size) {
 
 // Labels keep clear of the tips, the figures and one another, and the later arrows choose their
 // places first. Returns the cells that they're drawn in.
-fn draw_labels(edit frame: Frame, arrows: [Arrow], figures: [Cell], tips: [Cell]) -> List<Cell> {
+fn draw_labels(
+  edit frame: Frame,
+  arrows: [Arrow],
+  shapes: [Shape],
+  figures: [Cell],
+  tips: [Cell],
+) -> List<Cell> {
   var taken = Set.of(tips), cells = List<Cell>()
   reserve(edit taken, diagram.basket, 1)
   for figure in figures { reserve(edit taken, figure, 1) }
-  for arrow in reverse arrows {
-    first = place_label(arrow, taken) else continue
+  for at, arrow in reverse arrows {
+    first = place_label(shapes[at], arrow.label.size, taken) else continue
     reserve(edit taken, first, arrow.label.size)
     style = Style { ..arrow.style, bold: true, reverse: arrow.is_selected }
     frame.put(first.column, first.row, arrow.label, style)
@@ -232,11 +165,17 @@ pub fn draw(
   brackets: [Cell],
   tips_may_overlap: Bool,
 ) {
+  shapes = arrows.map(arrow => Shape.of(arrow.route))
   var occupied = Set.of(figures + brackets)
-  tips = place_tips(arrows, occupied, tips_may_overlap)
-  for at, arrow in arrows { draw_tip(edit frame, arrow, tips[at]) }
+  tips = place_tips(shapes, occupied, tips_may_overlap)
+  for at, arrow in arrows { draw_tip(edit frame, arrow, shapes[at].heading, tips[at]) }
 
-  occupied.extend(tips + draw_labels(edit frame, arrows, figures, tips))
-  marks = lines.share_out(arrows.map(line_of), occupied)
-  for arrow in arrows { draw_line(edit frame, arrow, marks) }
+  occupied.extend(tips + draw_labels(edit frame, arrows, shapes, figures, tips))
+  all_lines = List.filled_by(arrows.size, at => Line {
+    mark: mark_of(arrows[at].kind),
+    cells: shapes[at].line(),
+  })
+
+  marks = lines.share_out(all_lines, occupied)
+  for at, arrow in arrows { draw_line(edit frame, arrow, shapes[at], marks) }
 }

@@ -4,7 +4,7 @@ import ./diagram { Cell }
 // Each takes turns with those after it, in the cells that those before it have left.
 pub type Mark = dot | wave | solid
 
-pub data Line { mark: Mark, cells: List<Cell> }
+pub data Line { mark: Mark, cells: [Cell] }
 
 // The mark to show in each of the lines' cells that isn't occupied.
 pub fn share_out(take lines: List<Line>, take occupied: Set<Cell>) -> Map<Cell, Mark> {

@@ -2,7 +2,7 @@
 import extra/term_ui as ui
 import extra/tui { Style }
 import ./app { App }
-import ./arrows
+import ./colors
 import ./diagram
 import ./keys { is_typed }
 import ./scene { Scene }
@@ -20,7 +20,7 @@ pub fn show(app: App) {
     heading = words.picture_heading(picture, plan.schedule.picture_count())
     ui.label(heading, style: Style { bold: true })
     for at in plan.actions_in(picture) {
-      ui.text(words.caption(plan, at), style: arrows.style_of(plan, at))
+      ui.text(words.caption(plan, at), style: colors.style_of(plan, at))
     }
   })
 }

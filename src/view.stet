@@ -2,8 +2,8 @@
 import extra/term_ui as ui
 import extra/tui { Style }
 import ./app { App, Page }
-import ./arrows
 import ./board
+import ./colors
 import ./diagram
 import ./help
 import ./keys { is_typed }
@@ -88,7 +88,7 @@ fn title_bar(app: App) {
 
 fn status_line(app: App) {
   if app.notice.is_empty() and app.plan.schedule.has_circle() {
-    return ui.label(" {words.circle_warning(app.plan)}", style: arrows.circle_style)
+    return ui.label(" {words.circle_warning(app.plan)}", style: colors.circle_style)
   }
 
   ui.text(" {app.notice}", style: Style { color: :yellow })
