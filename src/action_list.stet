@@ -5,6 +5,7 @@ import ./colors
 import ./plan { Plan }
 import ./words
 
+// The details keep this many rows even if they're shorter, so that the list above them holds still.
 const detail_rows = 7
 
 pub fn show(plan: Plan, selected: Size?) {
@@ -54,12 +55,18 @@ fn details(plan: Plan, at: Size, rows: Int) {
   // They take rows that the list needs only if a move's follows or its warning wouldn't fit.
   needed = detail_rows + follows.size + if plan.is_crowded[at] { 1 } else { 0 }
   room = min(max(needed, rows - plan.actions().size), rows)
+  column_of_at_least(detail_rows, () => {
+    ui.column(height: :at_most(max(room - follows.size, 0)), () => action_and_waits(plan, at))
+    for link in follows { ui.text(words.wait(plan.actions(), at, link)) }
+  })
+}
+
+// The library has no least height. But a row is as tall as its tallest child, so an empty column of
+// no width holds this one open.
+fn column_of_at_least(rows: Size, children: fn()) {
   ui.row(() => {
-    ui.column(width: :fixed(0), height: :fixed(detail_rows), () => {})
-    ui.column(width: :fill, () => {
-      ui.column(height: :at_most(max(room - follows.size, 0)), () => action_and_waits(plan, at))
-      for link in follows { ui.text(words.wait(plan.actions(), at, link)) }
-    })
+    ui.column(width: :fixed(0), height: :fixed(rows), () => {})
+    ui.column(width: :fill, children)
   })
 }
 

@@ -44,15 +44,23 @@ fn take_turns(lines: [Line], mark: Mark, occupied: Set<Cell>) -> Map<Cell, Bool>
   var has_turn = Map<Cell, Bool>()
   for stretch in stretches {
     seen = stretch.filter(cell => not occupied.has(cell))
-    a_turn = match seen.find_where(cell => has_turn.has(cell)) {
-      some(at) => if has_turn.get(seen[at]) == true { at } else { at + 1 }
-      none => 0
+    has_even_turns = goes_first(seen, has_turn)
+    for at, cell in seen {
+      _ = has_turn.get_or_insert(cell, (at % 2 == 0) == has_even_turns)
     }
-
-    for at, cell in seen { _ = has_turn.get_or_insert(cell, at % 2 == a_turn % 2) }
   }
 
   has_turn
+}
+
+// Whether a mark has the first turn on a stretch, and so every second one. It does, unless that
+// would be out of step with the first cell whose turn an overlapping stretch has already settled.
+fn goes_first(stretch: [Cell], has_turn: Map<Cell, Bool>) -> Bool {
+  for at, cell in stretch {
+    if has_turn.get(cell) is some(has_this_turn) { return has_this_turn == (at % 2 == 0) }
+  }
+
+  true
 }
 
 // The stretches of a line that go through the other cells, from one square to the next. A cell on
