@@ -57,7 +57,7 @@ fn details(plan: Plan, at: Size, rows: Int) {
   room = min(max(needed, rows - plan.actions().size), rows)
   column_of_at_least(detail_rows, () => {
     ui.column(height: :at_most(max(room - follows.size, 0)), () => action_and_waits(plan, at))
-    for link in follows { ui.text(words.wait(plan.actions(), at, link)) }
+    for link in follows { ui.text(words.explain(plan.actions(), at, link)) }
   })
 }
 
@@ -81,5 +81,5 @@ fn action_and_waits(plan: Plan, at: Size) {
     )
   }
 
-  for wait in plan.schedule.waits[at] { ui.text(words.wait(plan.actions(), at, wait)) }
+  for wait in plan.schedule.waits[at] { ui.text(words.explain(plan.actions(), at, wait)) }
 }

@@ -1,124 +1,124 @@
-// What an action waits for through other actions. This is only for claims and proofs.
-import ./waits { Wait, names }
+// Where an action's links lead, through other actions. This is only for claims and proofs.
+import ./links { Link, has_link_to }
 
 // Unlike an Int in an `any`, this has no limit.
 pub spec data Hops { count: Int }
 
-// The first action is the second, or waits for it, directly or through others.
-pub spec fn leads_to(waits: [List<Wait>], from: Int, to: Int) -> Bool {
-  any hops: Hops { leads_within(waits, from, to, hops.count) }
+// The first action is the second, or is linked to it, directly or through others.
+pub spec fn leads_to(graph: [List<Link>], from: Int, to: Int) -> Bool {
+  any hops: Hops { leads_within(graph, from, to, hops.count) }
 }
 
-pub spec fn leads_within(waits: [List<Wait>], from: Int, to: Int, hops: Int) -> Bool {
+pub spec fn leads_within(graph: [List<Link>], from: Int, to: Int, hops: Int) -> Bool {
   decreases hops
 
   if hops <= 0 { return from == to }
-  any via in 0..waits.size {
-    names(waits[via], to) and leads_within(waits, from, via, hops - 1)
+  any via in 0..graph.size {
+    has_link_to(graph[via], to) and leads_within(graph, from, via, hops - 1)
   }
 }
 
-// All that a marked action waits for is marked too.
-pub spec fn is_closed(waits: [List<Wait>], is_marked: [Bool]) -> Bool {
-  is_marked.size == waits.size and every at in 0..waits.size {
-    every wait in waits[at] {
-      wait.on < waits.size and if is_marked[at] { is_marked[wait.on] }
+// All that a marked action is linked to is marked too.
+pub spec fn is_closed(graph: [List<Link>], is_marked: [Bool]) -> Bool {
+  is_marked.size == graph.size and every at in 0..graph.size {
+    every link in graph[at] {
+      link.on < graph.size and if is_marked[at] { is_marked[link.on] }
     }
   }
 }
 
-pub proof fn leads_on(waits: [List<Wait>], from: Int, via: Int) {
-  require 0 <= via < waits.size, leads_to(waits, from, via)
-  claim every wait in waits[via] { leads_to(waits, from, wait.on) }
+pub proof fn leads_on(graph: [List<Link>], from: Int, via: Int) {
+  require 0 <= via < graph.size, leads_to(graph, from, via)
+  claim every link in graph[via] { leads_to(graph, from, link.on) }
 
   prove every hops: Hops {
-    if leads_within(waits, from, via, hops.count) {
-      every wait in waits[via] {
-        leads_within(waits, from, wait.on, Hops { count: max(hops.count, 0) + 1 }.count)
+    if leads_within(graph, from, via, hops.count) {
+      every link in graph[via] {
+        leads_within(graph, from, link.on, Hops { count: max(hops.count, 0) + 1 }.count)
       }
     }
   }
 }
 
-pub proof fn all_are_marked(waits: [List<Wait>], is_marked: [Bool], from: Int) {
-  require is_closed(waits, is_marked), 0 <= from < waits.size, is_marked[from]
-  claim every to in 0..waits.size {
-    if leads_to(waits, from, to) { is_marked[to] }
+pub proof fn all_are_marked(graph: [List<Link>], is_marked: [Bool], from: Int) {
+  require is_closed(graph, is_marked), 0 <= from < graph.size, is_marked[from]
+  claim every to in 0..graph.size {
+    if leads_to(graph, from, to) { is_marked[to] }
   }
 
   prove every hops: Hops {
-    every to in 0..waits.size {
-      if leads_within(waits, from, to, hops.count) { is_marked[to] }
+    every to in 0..graph.size {
+      if leads_within(graph, from, to, hops.count) { is_marked[to] }
     }
   } by {
-    near_are_marked(waits, is_marked, from, hops.count)
+    near_are_marked(graph, is_marked, from, hops.count)
   }
 }
 
-proof fn near_are_marked(waits: [List<Wait>], is_marked: [Bool], from: Int, hops: Int) {
-  require is_closed(waits, is_marked), 0 <= from < waits.size, is_marked[from]
-  claim every to in 0..waits.size {
-    if leads_within(waits, from, to, hops) { is_marked[to] }
+proof fn near_are_marked(graph: [List<Link>], is_marked: [Bool], from: Int, hops: Int) {
+  require is_closed(graph, is_marked), 0 <= from < graph.size, is_marked[from]
+  claim every to in 0..graph.size {
+    if leads_within(graph, from, to, hops) { is_marked[to] }
   }
 
   decreases hops
 
-  if hops > 0 { near_are_marked(waits, is_marked, from, hops - 1) }
+  if hops > 0 { near_are_marked(graph, is_marked, from, hops - 1) }
 }
 
-pub proof fn leads_to_itself(waits: [List<Wait>], at: Int) { claim leads_to(waits, at, at) }
+pub proof fn leads_to_itself(graph: [List<Link>], at: Int) { claim leads_to(graph, at, at) }
 
-pub proof fn chains_join(waits: [List<Wait>], from: Int, via: Int, to: Int) {
-  require leads_to(waits, from, via), leads_to(waits, via, to)
-  claim leads_to(waits, from, to)
+pub proof fn chains_join(graph: [List<Link>], from: Int, via: Int, to: Int) {
+  require leads_to(graph, from, via), leads_to(graph, via, to)
+  claim leads_to(graph, from, to)
 
   prove every hops: Hops {
-    if leads_within(waits, via, to, hops.count) { leads_to(waits, from, to) }
+    if leads_within(graph, via, to, hops.count) { leads_to(graph, from, to) }
   } by {
-    short_chains_join(waits, from, via, to, hops.count)
+    short_chains_join(graph, from, via, to, hops.count)
   }
 }
 
-proof fn short_chains_join(waits: [List<Wait>], from: Int, via: Int, to: Int, hops: Int) {
-  require leads_to(waits, from, via), leads_within(waits, via, to, hops)
-  claim leads_to(waits, from, to)
+proof fn short_chains_join(graph: [List<Link>], from: Int, via: Int, to: Int, hops: Int) {
+  require leads_to(graph, from, via), leads_within(graph, via, to, hops)
+  claim leads_to(graph, from, to)
   decreases hops
 
   if hops > 0 {
-    prove every last in 0..waits.size {
-      if names(waits[last], to) and leads_within(waits, via, last, hops - 1) {
-        leads_to(waits, from, to)
+    prove every last in 0..graph.size {
+      if has_link_to(graph[last], to) and leads_within(graph, via, last, hops - 1) {
+        leads_to(graph, from, to)
       }
     } by {
-      short_chains_join(waits, from, via, last, hops - 1)
-      leads_on(waits, from, last)
+      short_chains_join(graph, from, via, last, hops - 1)
+      leads_on(graph, from, last)
     }
   }
 }
 
-// Like `leads_to`, but it takes at least one wait.
-pub spec fn leads_away_to(waits: [List<Wait>], from: Int, to: Int) -> Bool {
-  any last in 0..waits.size { leads_to(waits, from, last) and names(waits[last], to) }
+// Like `leads_to`, but it takes at least one link.
+pub spec fn leads_away_to(graph: [List<Link>], from: Int, to: Int) -> Bool {
+  any last in 0..graph.size { leads_to(graph, from, last) and has_link_to(graph[last], to) }
 }
 
-pub spec fn leads_back(waits: [List<Wait>], at: Int) -> Bool { leads_away_to(waits, at, at) }
+pub spec fn leads_back(graph: [List<Link>], at: Int) -> Bool { leads_away_to(graph, at, at) }
 
-pub proof fn has_last_hop(waits: [List<Wait>], from: Int, to: Int) {
-  require from != to, leads_to(waits, from, to)
-  claim leads_away_to(waits, from, to)
+pub proof fn has_last_hop(graph: [List<Link>], from: Int, to: Int) {
+  require from != to, leads_to(graph, from, to)
+  claim leads_away_to(graph, from, to)
 }
 
-// An action is in no circle if it's outside a closed set that has all that it waits for.
-pub proof fn no_way_back(waits: [List<Wait>], is_marked: [Bool], at: Int) {
-  require is_closed(waits, is_marked), 0 <= at < waits.size, not is_marked[at]
-  require every wait in waits[at] { is_marked[wait.on] }
-  claim not leads_back(waits, at)
+// An action is in no circle if it's outside a closed set that has all that it's linked to.
+pub proof fn no_way_back(graph: [List<Link>], is_marked: [Bool], at: Int) {
+  require is_closed(graph, is_marked), 0 <= at < graph.size, not is_marked[at]
+  require every link in graph[at] { is_marked[link.on] }
+  claim not leads_back(graph, at)
 
-  all_are_marked(waits, is_marked.with_item_at(at, true), at)
+  all_are_marked(graph, is_marked.with_item_at(at, true), at)
 }
 
-// If each wait of one graph is a chain in another, so is each of its chains.
-pub proof fn chains_carry_over(a: [List<Wait>], b: [List<Wait>], from: Int, to: Int) {
+// If each link of one graph is a chain in another, so is each of its chains.
+pub proof fn chains_carry_over(a: [List<Link>], b: [List<Link>], from: Int, to: Int) {
   require are_chains_of(a, b), leads_to(a, from, to)
   claim leads_to(b, from, to)
 
@@ -129,20 +129,20 @@ pub proof fn chains_carry_over(a: [List<Wait>], b: [List<Wait>], from: Int, to: 
   }
 }
 
-pub spec fn are_chains_of(a: [List<Wait>], b: [List<Wait>]) -> Bool {
+pub spec fn are_chains_of(a: [List<Link>], b: [List<Link>]) -> Bool {
   every at in 0..a.size {
-    every wait in a[at] { leads_to(b, at, wait.on) }
+    every link in a[at] { leads_to(b, at, link.on) }
   }
 }
 
-proof fn short_chains_carry_over(a: [List<Wait>], b: [List<Wait>], from: Int, to: Int, hops: Int) {
+proof fn short_chains_carry_over(a: [List<Link>], b: [List<Link>], from: Int, to: Int, hops: Int) {
   require are_chains_of(a, b), leads_within(a, from, to, hops)
   claim leads_to(b, from, to)
   decreases hops
 
   if hops > 0 {
     prove every via in 0..a.size {
-      if names(a[via], to) and leads_within(a, from, via, hops - 1) { leads_to(b, from, to) }
+      if has_link_to(a[via], to) and leads_within(a, from, via, hops - 1) { leads_to(b, from, to) }
     } by {
       short_chains_carry_over(a, b, from, via, hops - 1)
       chains_join(b, from, via, to)
@@ -150,59 +150,59 @@ proof fn short_chains_carry_over(a: [List<Wait>], b: [List<Wait>], from: Int, to
   }
 }
 
-pub proof fn one_hop_leads(waits: [List<Wait>], at: Int, other: Int) {
-  require 0 <= at < waits.size, names(waits[at], other)
-  claim leads_to(waits, at, other)
+pub proof fn one_hop_leads(graph: [List<Link>], at: Int, other: Int) {
+  require 0 <= at < graph.size, has_link_to(graph[at], other)
+  claim leads_to(graph, at, other)
 
-  leads_on(waits, at, at)
+  leads_on(graph, at, at)
 }
 
-// A graph that has all of another's waits has its chains too.
-pub proof fn more_waits_keep_chains(a: [List<Wait>], b: [List<Wait>], from: Int, to: Int) {
+// A graph that has all of another's links has its chains too.
+pub proof fn more_links_keep_chains(a: [List<Link>], b: [List<Link>], from: Int, to: Int) {
   require a.size == b.size, leads_to(a, from, to)
   require every at in 0..a.size {
-    every wait in a[at] { names(b[at], wait.on) }
+    every link in a[at] { has_link_to(b[at], link.on) }
   }
 
   claim leads_to(b, from, to)
 
   prove every at in 0..a.size {
-    every wait in a[at] { leads_to(b, at, wait.on) }
+    every link in a[at] { leads_to(b, at, link.on) }
   } by {
-    one_hop_leads(b, at, wait.on)
+    one_hop_leads(b, at, link.on)
   }
 
   chains_carry_over(a, b, from, to)
 }
 
-pub proof fn has_first_hop(waits: [List<Wait>], from: Int, to: Int) {
-  require 0 <= from < waits.size, from != to, leads_to(waits, from, to)
-  claim any wait in waits[from] { leads_to(waits, wait.on, to) }
+pub proof fn has_first_hop(graph: [List<Link>], from: Int, to: Int) {
+  require 0 <= from < graph.size, from != to, leads_to(graph, from, to)
+  claim any link in graph[from] { leads_to(graph, link.on, to) }
 
   prove every hops: Hops {
-    if leads_within(waits, from, to, hops.count) {
-      any wait in waits[from] { leads_to(waits, wait.on, to) }
+    if leads_within(graph, from, to, hops.count) {
+      any link in graph[from] { leads_to(graph, link.on, to) }
     }
   } by {
-    short_chain_has_first_hop(waits, from, to, hops.count)
+    short_chain_has_first_hop(graph, from, to, hops.count)
   }
 }
 
-proof fn short_chain_has_first_hop(waits: [List<Wait>], from: Int, to: Int, hops: Int) {
-  require 0 <= from < waits.size, from != to, leads_within(waits, from, to, hops)
-  claim any wait in waits[from] { leads_to(waits, wait.on, to) }
+proof fn short_chain_has_first_hop(graph: [List<Link>], from: Int, to: Int, hops: Int) {
+  require 0 <= from < graph.size, from != to, leads_within(graph, from, to, hops)
+  claim any link in graph[from] { leads_to(graph, link.on, to) }
   decreases hops
 
-  prove every via in 0..waits.size {
-    if via != from and names(waits[via], to) and leads_within(waits, from, via, hops - 1) {
-      any wait in waits[from] { leads_to(waits, wait.on, to) }
+  prove every via in 0..graph.size {
+    if via != from and has_link_to(graph[via], to) and leads_within(graph, from, via, hops - 1) {
+      any link in graph[from] { leads_to(graph, link.on, to) }
     }
   } by {
-    short_chain_has_first_hop(waits, from, via, hops - 1)
-    prove every wait in waits[from] {
-      if leads_to(waits, wait.on, via) { leads_to(waits, wait.on, to) }
+    short_chain_has_first_hop(graph, from, via, hops - 1)
+    prove every link in graph[from] {
+      if leads_to(graph, link.on, via) { leads_to(graph, link.on, to) }
     } by {
-      leads_on(waits, wait.on, via)
+      leads_on(graph, link.on, via)
     }
   }
 }

@@ -1,10 +1,10 @@
 // What the highlighted circles tell a coach. These are only proofs.
 import ./action { Action }
 import ./chains { Hops }
+import ./links { Link }
 import ./plan { Plan }
 import ./rules { comes_before, depends_on, depends_within, is_prompt, keeps_waits, must_wait }
 import ./schedule { Picture }
-import ./waits { Wait }
 
 // An action is left out of the pictures just if it's highlighted, or waits on one that is.
 pub proof fn only_a_circle_holds_an_action_up(plan: Plan, at: Size) {
@@ -72,7 +72,7 @@ proof fn dependence_is_kept(
 // Each action that's left out waits for another, so a walk along those comes to one a second time.
 proof fn walk_meets_a_circle(
   actions: [Action],
-  links: [List<Wait>],
+  links: [List<Link>],
   pictures: [Picture?],
   from: Int,
   at: Int,

@@ -5,7 +5,7 @@
 import ./chains {
   chains_join, has_last_hop, leads_back, leads_on, leads_to, leads_to_itself, no_way_back,
 }
-import ./waits { Wait, are_in_range, names }
+import ./links { Link, are_in_range, has_link_to }
 
 part proofs/circles
 
@@ -23,7 +23,7 @@ data Search {
   leads: List<Lead> = [],
 }
 
-pub fn find_circles(waits: [List<Wait>]) -> List<Bool> {
+pub fn find_circles(waits: [List<Link>]) -> List<Bool> {
   proved require are_in_range(waits)
   claim result.size == waits.size
   claim every at in 0..waits.size { result[at] == leads_back(waits, at) }
@@ -41,7 +41,7 @@ pub fn find_circles(waits: [List<Wait>]) -> List<Bool> {
 }
 
 // Settles an action, and all that it leads to.
-fn Search.explore(edit self, waits: [List<Wait>], at: Size) {
+fn Search.explore(edit self, waits: [List<Link>], at: Size) {
   proved require is_sound(waits, self), @path.is_empty(), at < waits.size, @marks[at] is :unseen
   claim is_sound(waits, self) and @path.is_empty()
   claim forgets_nothing(old @marks, @marks) and @marks[at] is not :unseen
@@ -59,7 +59,7 @@ fn Search.explore(edit self, waits: [List<Wait>], at: Size) {
 }
 
 // Puts an action at the end of the path, in a group of its own.
-fn Search.enter(edit self, waits: [List<Wait>], at: Size) {
+fn Search.enter(edit self, waits: [List<Link>], at: Size) {
   place = @path.size
   @marks[at] = :on_path(place)
   @path.push(at)
@@ -68,7 +68,7 @@ fn Search.enter(edit self, waits: [List<Wait>], at: Size) {
 }
 
 // Follows the last lead. One that comes back to the path joins the groups from there on.
-fn Search.follow(edit self, waits: [List<Wait>], lead: Lead) {
+fn Search.follow(edit self, waits: [List<Link>], lead: Lead) {
   proved require is_sound(waits, self), @leads.last() == lead
   proved require @starts.last() is some(start) and lead.from >= start
   claim is_sound(waits, self) and forgets_nothing(old @marks, @marks)
@@ -86,7 +86,7 @@ fn Search.follow(edit self, waits: [List<Wait>], lead: Lead) {
 }
 
 // The last group has no leads left, so nothing else can join it.
-fn Search.settle(edit self, waits: [List<Wait>], start: Size) {
+fn Search.settle(edit self, waits: [List<Link>], start: Size) {
   proved require is_sound(waits, self), @starts.last() == start
   proved require every lead in @leads { lead.from < start }
   claim is_sound(waits, self) and forgets_nothing(old @marks, @marks)

@@ -1,8 +1,8 @@
 // The answers are proved. These tests also show that the search ends, and keeps to the heap.
 import graph { Graph }
 
-fn as_waits(needs: [List<Int>]) -> List<List<Wait>> {
-  needs.map(others => others.map(on => Wait { on, reason: :coach }))
+fn as_waits(needs: [List<Int>]) -> List<List<Link>> {
+  needs.map(others => others.map(on => Link { on, reason: :coach }))
 }
 
 test "every way for four actions to wait has the circles that the graph library finds" {

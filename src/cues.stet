@@ -1,23 +1,24 @@
-// Chooses which of a child's waits her sheet has to tell her about, and which need a count.
+// Chooses which of a child's waits and follows her sheet has to tell her about, and which need a
+// count.
 import ./chains {
-  chains_join, has_first_hop, is_closed, leads_on, leads_to, more_waits_keep_chains, one_hop_leads,
+  chains_join, has_first_hop, is_closed, leads_on, leads_to, more_links_keep_chains, one_hop_leads,
 }
 import ./dependence { wait_is_a_chain }
 import ./follow_promises { a_followed_move_goes_somewhere, nobody_waits_in_a_circle }
 import ./follow_rules { follows }
+import ./links { Link, Reason, has_link_to, mark_chains }
 import ./plan { Plan }
 import ./play { Play }
 import ./rules { share_player, takes_part }
 import ./sheet_rules { fits, fitting_before }
 import ./team { Player }
-import ./waits { Reason, Wait, mark_chains, names }
 import ./words
 
 part proofs/cues
 
 // A cue has a `count` if she could take an earlier action for the one that it means. It's 3 for the
 // third action of the play that fits the cue's words.
-pub data Cue { wait: Wait, count: Int? }
+pub data Cue { link: Link, count: Int? }
 
 // For each action, what this player watches for before she starts it. Only her own have any cues.
 pub fn cues_for(plan: Plan, player: Player) -> List<List<Cue>> {
@@ -39,11 +40,11 @@ pub fn cues_for(plan: Plan, player: Player) -> List<List<Cue>> {
     var its_cues = List<Cue>()
     if action.player == player {
       chosen = choose(waits[at], is_over) + needed_follows[at]
-      its_cues = chosen.map(wait => Cue { wait, count: count_for(wait, sights, is_over) })
-      prove every wait in chosen {
-        is_counted_right(plan, player, at, wait, count_for(wait, sights, is_over))
+      its_cues = chosen.map(link => Cue { link, count: count_for(link, sights, is_over) })
+      prove every link in chosen {
+        is_counted_right(plan, player, at, link, count_for(link, sights, is_over))
       } by {
-        count_is_right(plan, player, at, wait, sights, is_over)
+        count_is_right(plan, player, at, link, sights, is_over)
       }
 
       proof cues_are_right(plan, at, choose(waits[at], is_over), needed_follows[at], its_cues)
@@ -58,14 +59,14 @@ pub fn cues_for(plan: Plan, player: Player) -> List<List<Cue>> {
 
 // Her screen is a cue even if it's been set, since that's how she learns where it is. An action has
 // one cue at most, for the first of its reasons, and the coach's are listed last.
-fn choose(waits: [Wait], is_over: [Bool]) -> List<Wait> {
+fn choose(waits: [Link], is_over: [Bool]) -> List<Link> {
   proved require every wait in waits { wait.on < is_over.size }
-  claim every wait in waits { names(result, wait.on) or is_over[wait.on] }
+  claim every wait in waits { has_link_to(result, wait.on) or is_over[wait.on] }
   claim every cue in result {
     waits.has(cue) and (cue.reason is :screen or not is_over[cue.on])
   }
 
-  var cues = List<Wait>()
+  var cues = List<Link>()
   for wait in waits {
     is_needed = wait.reason is :screen or not is_over[wait.on]
     if is_needed and not cues.any(cue => cue.on == wait.on) { cues.push(wait) }
@@ -76,7 +77,7 @@ fn choose(waits: [Wait], is_over: [Bool]) -> List<Wait> {
 
 // For each of her own actions, the moves that it follows, apart from those that its other waits and
 // follows already keep it from starting before.
-fn choose_follows(plan: Plan, player: Player) -> List<List<Wait>> {
+fn choose_follows(plan: Plan, player: Player) -> List<List<Link>> {
   claim result.size == plan.play.script.actions.size
   claim every at in 0..result.size {
     if plan.play.script.actions[at].player == player { are_needed(plan, at, result[at]) }
@@ -84,14 +85,14 @@ fn choose_follows(plan: Plan, player: Player) -> List<List<Wait>> {
 
   // What has started before one of her steps has started before her later ones too.
   links = plan.schedule.links
-  var chosen = List<List<Wait>>(), has_started = List.filled(links.size, false)
+  var chosen = List<List<Link>>(), has_started = List.filled(links.size, false)
   for at, action in plan.actions() {
     invariant is_closed(links, has_started) and chosen.size == at
     invariant every other in 0..links.size {
       has_started[other] == is_marked_by(plan, player, at, other)
     }
 
-    var needed = List<Wait>()
+    var needed = List<Link>()
     if action.player == player {
       mark_started(edit has_started, links, at)
       needed = links[at].filter(link => link.reason is :following and not has_started[link.on])
@@ -105,7 +106,7 @@ fn choose_follows(plan: Plan, player: Player) -> List<List<Wait>> {
 }
 
 // Marks what an action waits for, and all that's further back along its waits and follows.
-fn mark_started(edit has_started: List<Bool>, links: [List<Wait>], at: Size) {
+fn mark_started(edit has_started: List<Bool>, links: [List<Link>], at: Size) {
   proved require is_closed(links, has_started), at < links.size
   claim is_closed(links, has_started)
   claim every other in 0..links.size {
@@ -170,17 +171,17 @@ fn reads_alike(meant: Sight, other: Sight, reason: Reason) -> Bool {
   }
 }
 
-fn count_for(wait: Wait, sights: [Sight], is_over: [Bool]) -> Int? {
-  proved require wait.on < sights.size, is_over.size == sights.size
+fn count_for(link: Link, sights: [Sight], is_over: [Bool]) -> Int? {
+  proved require link.on < sights.size, is_over.size == sights.size
 
   // Just one run uses her screen.
-  if wait.reason is :holding_screen { return none }
+  if link.reason is :holding_screen { return none }
 
   // A teammate does her actions in order, so if the nearest is over, so are the rest.
-  (meant, earlier) = (sights[wait.on], sights[..wait.on])
-  nearest = try earlier.find_last_where(other => reads_alike(meant, other, wait.reason))
+  (meant, earlier) = (sights[link.on], sights[..link.on])
+  nearest = try earlier.find_last_where(other => reads_alike(meant, other, link.reason))
   if is_over[nearest] { return none }
-  earlier.count(other => reads_alike(meant, other, wait.reason)) + 1
+  earlier.count(other => reads_alike(meant, other, link.reason)) + 1
 }
 
 // The cues leave out only a wait that's behind her or a follow that's implied, and have neither,
@@ -188,27 +189,27 @@ fn count_for(wait: Wait, sights: [Sight], is_over: [Bool]) -> Int? {
 pub spec fn are_cues(plan: Plan, player: Player, at: Int, cues: [Cue]) -> Bool {
   0 <= at < plan.schedule.waits.size
     and (every wait in plan.schedule.waits[at] {
-      (any cue in cues { cue.wait.on == wait.on and cue.wait.reason is not :following })
+      (any cue in cues { cue.link.on == wait.on and cue.link.reason is not :following })
         or is_behind(plan, player, at, wait.on)
     })
     and (every link in plan.schedule.links[at] {
       if link.reason is :following {
-        (any cue in cues { cue.wait == link }) or is_implied(plan.schedule.links, at, link.on)
+        (any cue in cues { cue.link == link }) or is_implied(plan.schedule.links, at, link.on)
       }
     })
     and (every cue in cues {
-      plan.schedule.links[at].has(cue.wait)
-        and (cue.wait.reason is :screen or not is_behind(plan, player, at, cue.wait.on))
-        and (if cue.wait.reason is :following {
-          not is_implied(plan.schedule.links, at, cue.wait.on)
+      plan.schedule.links[at].has(cue.link)
+        and (cue.link.reason is :screen or not is_behind(plan, player, at, cue.link.on))
+        and (if cue.link.reason is :following {
+          not is_implied(plan.schedule.links, at, cue.link.on)
         })
-        and is_counted_right(plan, player, at, cue.wait, cue.count)
+        and is_counted_right(plan, player, at, cue.link, cue.count)
     })
 }
 
 // Whether a step's other waits and follows, directly or through others, keep it from starting
 // before a move that it follows.
-pub spec fn is_implied(links: [List<Wait>], at: Int, leader: Int) -> Bool {
+pub spec fn is_implied(links: [List<Link>], at: Int, leader: Int) -> Bool {
   0 <= at < links.size and any link in links[at] {
     (link.reason is not :following or link.on != leader) and leads_to(links, link.on, leader)
   }
@@ -216,13 +217,13 @@ pub spec fn is_implied(links: [List<Wait>], at: Int, leader: Int) -> Bool {
 
 // It has a count just if its words fit an earlier action that isn't behind her. Those that are
 // behind her are counted too.
-spec fn is_counted_right(plan: Plan, player: Player, at: Int, wait: Wait, count: Int?) -> Bool {
-  is_unclear = any other in 0..wait.on {
-    fits(plan.play, player, wait, other) and not is_behind(plan, player, at, other)
+spec fn is_counted_right(plan: Plan, player: Player, at: Int, link: Link, count: Int?) -> Bool {
+  is_unclear = any other in 0..link.on {
+    fits(plan.play, player, link, other) and not is_behind(plan, player, at, other)
   }
 
   if count is some(number) {
-    is_unclear and number == fitting_before(plan.play, player, wait, wait.on) + 1
+    is_unclear and number == fitting_before(plan.play, player, link, link.on) + 1
   } else {
     not is_unclear
   }

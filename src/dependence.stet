@@ -3,10 +3,11 @@ import ./action { Action }
 import ./chains {
   Hops, chains_join, leads_away_to, leads_back, leads_on, leads_to, leads_to_itself, leads_within,
 }
+import ./links { Link, has_link_to }
 import ./rules { depends_on, depends_within, is_screen_for, moves_on, must_wait, share_player }
-import ./waits { Wait, are_all_waits, names }
+import ./waits { are_all_waits }
 
-pub proof fn circles_are_the_same(actions: [Action], waits: [List<Wait>]) {
+pub proof fn circles_are_the_same(actions: [Action], waits: [List<Link>]) {
   require are_all_waits(actions, waits)
   claim every at in 0..actions.size { leads_back(waits, at) == depends_on(actions, at, at) }
 
@@ -21,7 +22,7 @@ pub proof fn circles_are_the_same(actions: [Action], waits: [List<Wait>]) {
   prove every at in 0..actions.size {
     every last in 0..actions.size {
       every hops: Hops {
-        if leads_within(waits, at, last, hops.count) and names(waits[last], at) {
+        if leads_within(waits, at, last, hops.count) and has_link_to(waits[last], at) {
           depends_on(actions, at, at)
         }
       }
@@ -33,20 +34,20 @@ pub proof fn circles_are_the_same(actions: [Action], waits: [List<Wait>]) {
 
 proof fn chain_is_needed(
   actions: [Action],
-  waits: [List<Wait>],
+  waits: [List<Link>],
   from: Int,
   last: Int,
   to: Int,
   hops: Int,
 ) {
   require are_all_waits(actions, waits), 0 <= last < waits.size
-  require leads_within(waits, from, last, hops), names(waits[last], to)
+  require leads_within(waits, from, last, hops), has_link_to(waits[last], to)
   claim depends_within(actions, from, to, hops)
   decreases hops
 
   if hops > 0 {
     prove every via in 0..waits.size {
-      if names(waits[via], last) and leads_within(waits, from, via, hops - 1) {
+      if has_link_to(waits[via], last) and leads_within(waits, from, via, hops - 1) {
         depends_within(actions, from, last, hops - 1)
       }
     } by {
@@ -57,7 +58,7 @@ proof fn chain_is_needed(
 
 proof fn dependence_is_found(
   actions: [Action],
-  waits: [List<Wait>],
+  waits: [List<Link>],
   from: Int,
   to: Int,
   hops: Int,
@@ -83,19 +84,19 @@ proof fn dependence_is_found(
   }
 }
 
-pub proof fn wait_is_a_chain(actions: [Action], waits: [List<Wait>], at: Int, other: Int) {
+pub proof fn wait_is_a_chain(actions: [Action], waits: [List<Link>], at: Int, other: Int) {
   require are_all_waits(actions, waits), must_wait(actions, at, other)
   claim leads_to(waits, at, other)
 
   wait_is_found(actions, waits, at, other)
   prove every last in 0..waits.size {
-    if leads_to(waits, at, last) and names(waits[last], other) { leads_to(waits, at, other) }
+    if leads_to(waits, at, last) and has_link_to(waits[last], other) { leads_to(waits, at, other) }
   } by {
     leads_on(waits, at, last)
   }
 }
 
-proof fn wait_is_found(actions: [Action], waits: [List<Wait>], at: Int, other: Int) {
+proof fn wait_is_found(actions: [Action], waits: [List<Link>], at: Int, other: Int) {
   require are_all_waits(actions, waits), must_wait(actions, at, other)
   claim leads_away_to(waits, at, other)
 
@@ -112,7 +113,7 @@ proof fn wait_is_found(actions: [Action], waits: [List<Wait>], at: Int, other: I
   }
 }
 
-proof fn turn_is_found(actions: [Action], waits: [List<Wait>], earlier: Int, at: Int) {
+proof fn turn_is_found(actions: [Action], waits: [List<Link>], earlier: Int, at: Int) {
   require are_all_waits(actions, waits)
   require 0 <= earlier < at < actions.size, share_player(actions[earlier], actions[at])
   claim leads_away_to(waits, at, earlier)
@@ -120,7 +121,7 @@ proof fn turn_is_found(actions: [Action], waits: [List<Wait>], earlier: Int, at:
 
   leads_to_itself(waits, at)
   prove every between in earlier + 1..at {
-    if share_player(actions[earlier], actions[between]) and names(waits[at], between) {
+    if share_player(actions[earlier], actions[between]) and has_link_to(waits[at], between) {
       leads_away_to(waits, at, earlier)
     }
   } by {
@@ -131,7 +132,7 @@ proof fn turn_is_found(actions: [Action], waits: [List<Wait>], earlier: Int, at:
 
 proof fn held_screen_is_found(
   actions: [Action],
-  waits: [List<Wait>],
+  waits: [List<Link>],
   screen: Int,
   run: Int,
   at: Int,
@@ -150,12 +151,12 @@ proof fn held_screen_is_found(
   }
 }
 
-proof fn finds_join(waits: [List<Wait>], from: Int, via: Int, to: Int) {
+proof fn finds_join(waits: [List<Link>], from: Int, via: Int, to: Int) {
   require leads_away_to(waits, from, via), leads_away_to(waits, via, to)
   claim leads_away_to(waits, from, to)
 
   prove every last in 0..waits.size {
-    if leads_to(waits, from, last) and names(waits[last], via) { leads_to(waits, from, via) }
+    if leads_to(waits, from, last) and has_link_to(waits[last], via) { leads_to(waits, from, via) }
   } by {
     leads_on(waits, from, last)
   }

@@ -1,7 +1,7 @@
 // What a flip changes, and what it must leave alone. These are only proofs.
 import ./action { Action, Screen }
 import ./chains {
-  Hops, are_chains_of, chains_carry_over, leads_to, more_waits_keep_chains, one_hop_leads,
+  Hops, are_chains_of, chains_carry_over, leads_to, more_links_keep_chains, one_hop_leads,
 }
 import ./court { Place, Spot, can_reach }
 import ./dependence { wait_is_a_chain }
@@ -9,13 +9,13 @@ import ./follow_promises { each_action_is_as_early_as_it_can_be, following_leave
 import ./follow_rules {
   ends_crowded, ends_elsewhere, follows, is_in_the_way, makes_room, settled_below, stands_at,
 }
+import ./links { Link }
 import ./places { is_near_a_defender, place_after }
 import ./plan { Plan }
 import ./play { Play }
 import ./rules { depends_within, must_wait }
 import ./schedule { Picture }
 import ./team { Player }
-import ./waits { Wait }
 
 // The second spot is as far to the right as the first is to the left, and as far from the baseline.
 spec fn is_opposite(a: Spot, b: Spot) -> Bool { a.x + b.x == 0 and a.y == b.y }
@@ -122,7 +122,7 @@ pub proof fn a_flip_keeps_the_pictures(a: Plan, b: Plan) {
   }
 }
 
-spec fn have_same_follows(a: [List<Wait>], b: [List<Wait>], from: Int) -> Bool {
+spec fn have_same_follows(a: [List<Link>], b: [List<Link>], from: Int) -> Bool {
   a.size == b.size and every at in from..a.size {
     every other in 0..a.size { follows(a, at, other) == follows(b, at, other) }
   }
@@ -178,7 +178,7 @@ proof fn settled_chains_agree(a: Plan, b: Plan, at: Int) {
     } else {
       prove must_wait(a.play.script.actions, from, link.on)
       wait_is_a_chain(b.play.script.actions, b.schedule.waits, from, link.on)
-      more_waits_keep_chains(b.schedule.waits, second, from, link.on)
+      more_links_keep_chains(b.schedule.waits, second, from, link.on)
     }
   }
 }

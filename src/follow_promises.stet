@@ -3,13 +3,13 @@ import ./chains {
   Hops, chains_join, has_first_hop, leads_on, leads_to, leads_to_itself, leads_within,
 }
 import ./follow_rules { follows, her_place, is_no_later, keeps_follows, stays }
+import ./links { Link, has_link_to }
 import ./places { place_after, takes_her_to }
 import ./plan { Plan }
 import ./play { Play }
 import ./rules { comes_before, keeps_waits, must_wait }
 import ./schedule { Picture }
 import ./team { Player }
-import ./waits { Wait, names }
 
 // Whatever the waits alone would let be done is in a picture.
 pub proof fn following_leaves_nothing_out(plan: Plan, times: [Picture?], at: Int) {
@@ -55,9 +55,9 @@ proof fn she_is_still_there(play: Play, player: Player, arrival: Int, count: Int
 }
 
 // How many actions this one waits for or follows, directly or through others, counting itself.
-pub spec fn rank(links: [List<Wait>], at: Int) -> Int { reached_before(links, at, links.size) }
+pub spec fn rank(links: [List<Link>], at: Int) -> Int { reached_before(links, at, links.size) }
 
-spec fn reached_before(links: [List<Wait>], at: Int, end: Int) -> Int {
+spec fn reached_before(links: [List<Link>], at: Int, end: Int) -> Int {
   claim 0 <= result <= max(end, 0)
   decreases end
 
@@ -68,7 +68,7 @@ spec fn reached_before(links: [List<Wait>], at: Int, end: Int) -> Int {
 // The children can do all of the pictures one action at a time, in order of rank.
 pub proof fn nobody_waits_in_a_circle(plan: Plan, at: Int, other: Int) {
   require 0 <= at < plan.schedule.links.size, plan.schedule.pictures[at] is not none
-  require names(plan.schedule.links[at], other)
+  require has_link_to(plan.schedule.links[at], other)
   claim rank(plan.schedule.links, other) < rank(plan.schedule.links, at)
   claim not leads_to(plan.schedule.links, other, at)
 
@@ -79,7 +79,7 @@ pub proof fn nobody_waits_in_a_circle(plan: Plan, at: Int, other: Int) {
   reaches_more(links, at, other, links.size)
 }
 
-proof fn reaches_more(links: [List<Wait>], at: Int, other: Int, end: Int) {
+proof fn reaches_more(links: [List<Link>], at: Int, other: Int, end: Int) {
   require 0 <= at, leads_to(links, at, other), not leads_to(links, other, at)
   claim reached_before(links, other, end) + (if at < end { 1 } else { 0 })
     <= reached_before(links, at, end)
@@ -112,7 +112,7 @@ proof fn short_chains_are_kept(plan: Plan, from: Int, to: Int, hops: Int) {
   (links, pictures) = (plan.schedule.links, plan.schedule.pictures)
   if hops > 0 {
     prove every via in 0..links.size {
-      if names(links[via], to) and leads_within(links, from, via, hops - 1) {
+      if has_link_to(links[via], to) and leads_within(links, from, via, hops - 1) {
         is_no_later(pictures, to, from)
       }
     } by {
@@ -123,7 +123,7 @@ proof fn short_chains_are_kept(plan: Plan, from: Int, to: Int, hops: Int) {
 }
 
 pub proof fn link_is_kept(plan: Plan, at: Int, other: Int) {
-  require 0 <= at < plan.schedule.links.size, names(plan.schedule.links[at], other)
+  require 0 <= at < plan.schedule.links.size, has_link_to(plan.schedule.links[at], other)
   claim follows(plan.schedule.links, at, other) or must_wait(plan.play.script.actions, at, other)
   claim is_no_later(plan.schedule.pictures, other, at)
 }

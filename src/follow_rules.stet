@@ -1,11 +1,11 @@
 // Which moves follow which, and which are crowded. These definitions are only for claims.
 import ./chains { leads_to }
 import ./court { Place }
+import ./links { Link }
 import ./places { takes_her_to }
 import ./play { Play }
 import ./schedule { Picture }
 import ./team { Player }
-import ./waits { Wait }
 
 // They're on one square, or their squares touch and neither is a screen.
 pub spec fn clash(a: Place, b: Place) -> Bool {
@@ -61,16 +61,16 @@ pub spec fn makes_room(play: Play, at: Int, other: Int) -> Bool {
   }
 }
 
-pub spec fn has_follow(links: [Wait], other: Int) -> Bool {
+pub spec fn has_follow(links: [Link], other: Int) -> Bool {
   any link in links { link.reason is :following and link.on == other }
 }
 
-pub spec fn follows(links: [List<Wait>], at: Int, other: Int) -> Bool {
+pub spec fn follows(links: [List<Link>], at: Int, other: Int) -> Bool {
   0 <= at < links.size and has_follow(links[at], other)
 }
 
 // An action's links are its waits, and otherwise only follows.
-pub spec fn are_links(waits: [List<Wait>], links: [List<Wait>]) -> Bool {
+pub spec fn are_links(waits: [List<Link>], links: [List<Link>]) -> Bool {
   links.size == waits.size and every at in 0..links.size {
     (every wait in waits[at] { wait.reason is not :following and links[at].has(wait) })
       and every link in links[at] {
@@ -80,7 +80,7 @@ pub spec fn are_links(waits: [List<Wait>], links: [List<Wait>]) -> Bool {
 }
 
 // All of the waits, but only the follows of the moves that are listed below this one.
-pub spec fn settled_below(waits: [List<Wait>], links: [List<Wait>], at: Int) -> [List<Wait>] {
+pub spec fn settled_below(waits: [List<Link>], links: [List<Link>], at: Int) -> [List<Link>] {
   if 0 <= at < waits.size == links.size { waits[..at + 1] + links[at + 1..] } else { waits }
 }
 
@@ -89,7 +89,7 @@ pub spec fn settled_below(waits: [List<Wait>], links: [List<Wait>], at: Int) -> 
 pub spec fn may_follow(
   play: Play,
   pictures: [Picture?],
-  so_far: [List<Wait>],
+  so_far: [List<Link>],
   at: Int,
   other: Int,
 ) -> Bool {
@@ -101,8 +101,8 @@ pub spec fn may_follow(
 
 pub spec fn are_follows(
   play: Play,
-  waits: [List<Wait>],
-  links: [List<Wait>],
+  waits: [List<Link>],
+  links: [List<Link>],
   pictures: [Picture?],
 ) -> Bool {
   every at in 0..links.size {
@@ -114,7 +114,7 @@ pub spec fn are_follows(
 }
 
 // No move follows one that waits for it or follows it, directly or through others.
-pub spec fn follows_make_no_circle(links: [List<Wait>]) -> Bool {
+pub spec fn follows_make_no_circle(links: [List<Link>]) -> Bool {
   every at in 0..links.size {
     every other in 0..links.size {
       if follows(links, at, other) { not leads_to(links, other, at) }
@@ -129,7 +129,7 @@ pub spec fn is_no_later(pictures: [Picture?], first: Int, second: Int) -> Bool {
     and if pictures[second] is some(later) { pictures[first] is some(earlier) and earlier <= later }
 }
 
-pub spec fn keeps_follows(links: [List<Wait>], pictures: [Picture?]) -> Bool {
+pub spec fn keeps_follows(links: [List<Link>], pictures: [Picture?]) -> Bool {
   every at in 0..links.size {
     every other in 0..links.size {
       if follows(links, at, other) { is_no_later(pictures, other, at) }

@@ -5,16 +5,16 @@ import ./follow_rules {
   are_follows, are_links, follows, follows_make_no_circle, has_follow, her_place, is_in_the_way,
   makes_room, may_follow, settled_below,
 }
+import ./links { Link, are_in_range, has_link_to, mark_chains }
 import ./play { Play }
 import ./schedule { Picture }
 import ./team { Player, players }
-import ./waits { Wait, are_in_range, mark_chains, names }
 
 part proofs/following
 
 // Adds to each action's waits the moves that it follows, in the order of the teammates' numbers.
 // `pictures` only has to say which actions are in one.
-pub fn with_follows(play: Play, waits: [List<Wait>], pictures: [Picture?]) -> List<List<Wait>> {
+pub fn with_follows(play: Play, waits: [List<Link>], pictures: [Picture?]) -> List<List<Link>> {
   proved require waits.size == play.script.actions.size, pictures.size == waits.size
   proved require are_links(waits, waits)
   claim are_links(waits, result) and are_follows(play, waits, result, pictures)
@@ -41,7 +41,7 @@ pub fn with_follows(play: Play, waits: [List<Wait>], pictures: [Picture?]) -> Li
   links
 }
 
-fn follows_of(play: Play, links: [List<Wait>], pictures: [Picture?], at: Size) -> List<Wait> {
+fn follows_of(play: Play, links: [List<Link>], pictures: [Picture?], at: Size) -> List<Link> {
   proved require are_in_range(links), links.size == play.script.actions.size
   proved require pictures.size == links.size, at < links.size
   claim every link in result { link.reason is :following and link.on < links.size }
@@ -50,7 +50,7 @@ fn follows_of(play: Play, links: [List<Wait>], pictures: [Picture?], at: Size) -
   }
 
   // The searches share their marks until one comes back to this action.
-  var found = List<Wait>(), is_reached = List.filled(links.size, false)
+  var found = List<Link>(), is_reached = List.filled(links.size, false)
   for index, teammate in players {
     invariant is_closed(links, is_reached) and not is_reached[at]
     invariant every other in 0..links.size {
@@ -66,7 +66,7 @@ fn follows_of(play: Play, links: [List<Wait>], pictures: [Picture?], at: Size) -
     if is_reached[at] {
       is_reached = List.filled(links.size, false)
     } else {
-      found.push(Wait { on, reason: :following })
+      found.push(Link { on, reason: :following })
     }
   }
 

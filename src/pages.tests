@@ -87,7 +87,7 @@ test "an action's details have its warning and follows, and its waits in order o
   rows = side_rows(frame)
 
   if words.warning(plan, at) is some(warning) { expect rows.has(warning) }
-  lines = plan.schedule.links[at].map(link => words.wait(waiting, at, link))
+  lines = plan.schedule.links[at].map(link => words.explain(waiting, at, link))
   expect rows.filter(row => row.starts_with("Follows"))
     == lines.filter(line => line.starts_with("Follows"))
 

@@ -2,11 +2,11 @@
 import random
 import ./court { Spot }
 import ./edits { Edit, each_layout, plan_after }
+import ./links { Link, Reason }
 import ./play_file
 import ./samples { cut, drawn, is_follow_cue, screen }
 import ./sheet
 import ./team { Name, players }
-import ./waits { Reason, Wait }
 
 fn people(action: Action) -> List<Int> {
   if action.kind is :pass(to) { [action.player, to] } else { [action.player] }
@@ -112,7 +112,7 @@ test "circles, follows and pictures agree with the model" (changes: List<Edit>) 
   for at, row in is_after {
     expect plan.schedule.is_in_circle[at] == row[at] and is_linked[at][at] == row[at]
     expect plan.schedule.links[at]
-      == plan.schedule.waits[at] + follows[at].map(on => Wait { on, reason: :following })
+      == plan.schedule.waits[at] + follows[at].map(on => Link { on, reason: :following })
     if model_is_left_out(is_after, at) {
       expect pictures[at] is none
     } else {

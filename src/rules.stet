@@ -2,9 +2,9 @@
 import ./action { Action }
 import ./chains { Hops }
 import ./follow_rules { follows }
+import ./links { Link }
 import ./schedule { Picture }
 import ./team { Player }
-import ./waits { Wait }
 
 pub spec fn takes_part(action: Action, player: Player) -> Bool {
   action.player == player or (action.kind is :pass(to) and to == player)
@@ -94,7 +94,7 @@ pub spec fn is_level_with(pictures: [Picture?], at: Int, other: Int) -> Bool {
 
 // Every action is in the first picture, unless something that it must wait for or that it follows
 // holds it back. Only a wait can keep it out of the pictures.
-pub spec fn is_prompt(actions: [Action], links: [List<Wait>], pictures: [Picture?]) -> Bool {
+pub spec fn is_prompt(actions: [Action], links: [List<Link>], pictures: [Picture?]) -> Bool {
   every at in 0..pictures.size {
     pictures[at] == 1 or any other in 0..actions.size {
       (must_wait(actions, at, other) and is_held_by(pictures, at, other))

@@ -4,12 +4,13 @@ import ./circles { find_circles }
 import ./dependence { circles_are_the_same }
 import ./follow_rules { are_follows, are_links, follows_make_no_circle, keeps_follows }
 import ./following { with_follows }
+import ./links { Link, are_in_range }
 import ./play { Play }
 import ./rules {
   comes_before, is_held_by, is_prompt, is_screen_for, keeps_waits, marks_the_circles, moves_on,
   must_wait, share_player,
 }
-import ./waits { Wait, are_all_waits, are_in_range, has_turn_after, holds_screen, waits_of }
+import ./waits { are_all_waits, has_turn_after, holds_screen, waits_of }
 
 part proofs/schedule
 
@@ -17,9 +18,10 @@ pub type Picture = Int where it >= 1
 
 // Each list has an item for each action.
 pub type Schedule {
-  pub readonly waits: List<List<Wait>>,
-  // Its waits again, and then the moves that it follows.
-  pub readonly links: List<List<Wait>>,
+  pub readonly waits: List<List<Link>>,
+  // Its waits again, and then its follows. A chain can pass through both kinds, so a search for one
+  // needs them in one list, while circles and what's over are found from the waits alone.
+  pub readonly links: List<List<Link>>,
   // This is none for an action that can never start.
   pub readonly pictures: List<Picture?>,
   pub readonly is_in_circle: List<Bool>,
@@ -46,7 +48,7 @@ pub fn Schedule.of(play: Play) -> Schedule {
 }
 
 // Each picture takes every action whose waits are all in earlier ones.
-fn number_pictures(waits: [List<Wait>]) -> List<Picture?> {
+fn number_pictures(waits: [List<Link>]) -> List<Picture?> {
   proved require every its_waits in waits {
     every wait in its_waits { wait.on < waits.size }
   }
@@ -84,7 +86,7 @@ fn number_pictures(waits: [List<Wait>]) -> List<Picture?> {
 
 // Puts actions in later pictures until each is after its waits, and none is before a move that it
 // follows. That ends because following makes no circle.
-fn put_off(by_waits: [Picture?], links: [List<Wait>]) -> List<Picture?> {
+fn put_off(by_waits: [Picture?], links: [List<Link>]) -> List<Picture?> {
   proved require are_in_range(links), are_not_late(links, by_waits)
   claim leave_out_the_same(by_waits, result) and are_not_late(links, result)
   claim every at in 0..links.size { is_not_early(links[at], result, at) }

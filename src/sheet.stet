@@ -122,8 +122,8 @@ fn command(plan: Plan, at: Size) -> Text {
 fn sentence_for(plan: Plan, cue: Cue) -> Text {
   claim result == cue_text(plan.play, cue)
 
-  (other, route) = (plan.actions()[cue.wait.on], plan.play.route(cue.wait.on))
-  what: Text = match cue.wait.reason {
+  (other, route) = (plan.actions()[cue.link.on], plan.play.route(cue.link.on))
+  what: Text = match cue.link.reason {
     :screen => "set your screen at {route.to.name()}"
     :holding_screen => "use your screen"
     :her_turn | :receiver => words.verb(other.kind)

@@ -5,6 +5,7 @@ import ./follow_promises {
   a_followed_move_goes_somewhere, link_is_kept, nobody_waits_in_a_circle, rank, rank_falls,
 }
 import ./follow_rules { follows, is_no_later, keeps_follows }
+import ./links { Link }
 import ./places { end_of, place_after }
 import ./plan { Plan }
 import ./play { Play }
@@ -14,21 +15,20 @@ import ./schedule { Picture, waits_are_kept }
 import ./script { holder_after }
 import ./sheet_rules { called, cue_text, fits, fitting_before }
 import ./team { Player }
-import ./waits { Wait }
 
 pub proof fn the_holder_never_waits_for_the_ball(plan: Plan, at: Size, picture: Picture, cue: Cue) {
   require at < plan.play.script.actions.size, plan.schedule.pictures[at] == picture
   require plan.play.script.actions[at].player == plan.holder_at(picture)
   require cues_for(plan, plan.play.script.actions[at].player)[at].has(cue)
-  claim plan.play.script.actions[cue.wait.on].kind is not (:dribble(_) | :pass(_))
+  claim plan.play.script.actions[cue.link.on].kind is not (:dribble(_) | :pass(_))
 
   only_the_holder_uses_the_ball(plan, at, picture)
-  link_is_kept(plan, at, cue.wait.on)
-  if plan.play.script.actions[cue.wait.on].uses_ball() {
-    if cue.wait.on < at {
+  link_is_kept(plan, at, cue.link.on)
+  if plan.play.script.actions[cue.link.on].uses_ball() {
+    if cue.link.on < at {
       ball_is_behind(plan, at, at, at)
     } else {
-      ball_comes_first(plan.play.script, plan.schedule.pictures, cue.wait.on, cue.wait.on)
+      ball_comes_first(plan.play.script, plan.schedule.pictures, cue.link.on, cue.link.on)
     }
   }
 }
@@ -74,10 +74,10 @@ proof fn job_is_behind(plan: Plan, player: Player, at: Int, job: Int) {
 // If a cue says "Wait for 2 to leave ...", it names the spot that 2's action takes her from, and
 // that action ends at a spot of another name.
 pub proof fn whoever_is_said_to_leave_does(play: Play, cue: Cue) {
-  require cue.wait.on < play.script.actions.size
+  require cue.link.on < play.script.actions.size
   claim {
-    mover = play.script.actions[cue.wait.on].player
-    (from, to) = (place_after(play, mover, cue.wait.on), end_of(play, cue.wait.on))
+    mover = play.script.actions[cue.link.on].player
+    (from, to) = (place_after(play, mover, cue.link.on), end_of(play, cue.link.on))
     opening = "Wait for " + called(play, mover) + " to leave "
     if cue_text(play, cue).starts_with(opening) {
       cue_text(play, cue).starts_with(opening + from.name()) and to.name() != from.name()
@@ -98,12 +98,12 @@ spec fn goes_at(plan: Plan, at: Int, cue: Cue, seen: Int) -> Bool {
   actions = plan.play.script.actions
   if not (0 <= at < actions.size) { return false }
   child = actions[at].player
-  fits(plan.play, child, cue.wait, seen)
+  fits(plan.play, child, cue.link, seen)
     and if cue.count is some(count) {
-      fitting_before(plan.play, child, cue.wait, seen) + 1 == count
+      fitting_before(plan.play, child, cue.link, seen) + 1 == count
     } else {
       not is_behind(plan, child, at, seen) and every other in 0..seen {
-        if fits(plan.play, child, cue.wait, other) { is_behind(plan, child, at, other) }
+        if fits(plan.play, child, cue.link, other) { is_behind(plan, child, at, other) }
       }
     }
 }
@@ -111,28 +111,28 @@ spec fn goes_at(plan: Plan, at: Int, cue: Cue, seen: Int) -> Bool {
 // She goes at the very action that the cue was chosen for, unless that's a screen that's over.
 pub proof fn a_cue_means_its_action(plan: Plan, cues: [List<Cue>], at: Int, cue: Cue, seen: Int) {
   require are_all_cues(plan, cues), 0 <= at < cues.size, cues[at].has(cue)
-  require not is_behind(plan, plan.play.script.actions[at].player, at, cue.wait.on)
-  claim goes_at(plan, at, cue, seen) == (seen == cue.wait.on)
+  require not is_behind(plan, plan.play.script.actions[at].player, at, cue.link.on)
+  claim goes_at(plan, at, cue, seen) == (seen == cue.link.on)
 
   child = plan.play.script.actions[at].player
-  if cue.wait.reason is :following { a_followed_move_goes_somewhere(plan, at, cue.wait.on) }
-  prove fits(plan.play, child, cue.wait, cue.wait.on)
-  if seen != cue.wait.on and fits(plan.play, child, cue.wait, seen) {
-    count_grows(plan.play, child, cue.wait, min(seen, cue.wait.on), max(seen, cue.wait.on))
+  if cue.link.reason is :following { a_followed_move_goes_somewhere(plan, at, cue.link.on) }
+  prove fits(plan.play, child, cue.link, cue.link.on)
+  if seen != cue.link.on and fits(plan.play, child, cue.link, seen) {
+    count_grows(plan.play, child, cue.link, min(seen, cue.link.on), max(seen, cue.link.on))
   }
 }
 
-proof fn count_grows(play: Play, child: Player, wait: Wait, earlier: Int, later: Int) {
-  require 0 <= earlier < later, fits(play, child, wait, earlier)
-  claim fitting_before(play, child, wait, earlier) < fitting_before(play, child, wait, later)
+proof fn count_grows(play: Play, child: Player, link: Link, earlier: Int, later: Int) {
+  require 0 <= earlier < later, fits(play, child, link, earlier)
+  claim fitting_before(play, child, link, earlier) < fitting_before(play, child, link, later)
   decreases later
 
-  if earlier < later - 1 { count_grows(play, child, wait, earlier, later - 1) }
+  if earlier < later - 1 { count_grows(play, child, link, earlier, later - 1) }
 }
 
 // She may go together with a move that she follows, but has to go after anything else.
-spec fn heeds(times: [Picture?], wait: Wait, seen: Int, at: Int) -> Bool {
-  if wait.reason is :following {
+spec fn heeds(times: [Picture?], link: Link, seen: Int, at: Int) -> Bool {
+  if link.reason is :following {
     is_no_later(times, seen, at)
   } else {
     comes_before(times, seen, at)
@@ -156,9 +156,9 @@ spec fn obeys_sheets(plan: Plan, cues: [List<Cue>], times: [Picture?]) -> Bool {
 spec fn obeys_cue(plan: Plan, times: [Picture?], at: Int, cue: Cue) -> Bool {
   0 <= at < times.size == plan.play.script.actions.size
     and (times[at] is none
-      or is_behind(plan, plan.play.script.actions[at].player, at, cue.wait.on)
+      or is_behind(plan, plan.play.script.actions[at].player, at, cue.link.on)
       or any seen in 0..times.size {
-        goes_at(plan, at, cue, seen) and heeds(times, cue.wait, seen, at)
+        goes_at(plan, at, cue, seen) and heeds(times, cue.link, seen, at)
       })
 }
 
@@ -228,10 +228,10 @@ proof fn the_pictures_obey_a_cue(plan: Plan, cues: [List<Cue>], at: Int, cue: Cu
   require are_all_cues(plan, cues), 0 <= at < cues.size, cues[at].has(cue)
   claim obeys_cue(plan, plan.schedule.pictures, at, cue)
 
-  if not is_behind(plan, plan.play.script.actions[at].player, at, cue.wait.on) {
-    a_cue_means_its_action(plan, cues, at, cue, cue.wait.on)
-    if cue.wait.reason is :following { prove follows(plan.schedule.links, at, cue.wait.on) }
-    prove heeds(plan.schedule.pictures, cue.wait, cue.wait.on, at)
+  if not is_behind(plan, plan.play.script.actions[at].player, at, cue.link.on) {
+    a_cue_means_its_action(plan, cues, at, cue, cue.link.on)
+    if cue.link.reason is :following { prove follows(plan.schedule.links, at, cue.link.on) }
+    prove heeds(plan.schedule.pictures, cue.link, cue.link.on, at)
   }
 }
 
@@ -252,8 +252,8 @@ proof fn cues_are_obeyed(plan: Plan, cues: [List<Cue>], times: [Picture?], at: I
   child = plan.play.script.actions[at].player
   prove every cue in cues[at] {
     every seen in 0..times.size {
-      if not is_behind(plan, child, at, cue.wait.on) and goes_at(plan, at, cue, seen) {
-        seen == cue.wait.on
+      if not is_behind(plan, child, at, cue.link.on) and goes_at(plan, at, cue, seen) {
+        seen == cue.link.on
       }
     }
   } by {

@@ -1,10 +1,10 @@
 // What a child's sheet has to say, word for word. These definitions are only for claims.
 import ./cues { Cue }
+import ./links { Link }
 import ./places { end_of, is_near_a_defender, place_after }
 import ./plan { Plan }
 import ./play { Play }
 import ./team { Player }
-import ./waits { Wait }
 import ./words { ordinal }
 
 pub spec fn called(play: Play, player: Player) -> [u8] {
@@ -43,15 +43,15 @@ pub spec fn job_text(play: Play, at: Int) -> [u8] {
 }
 
 pub spec fn cue_text(play: Play, cue: Cue) -> [u8] {
-  other = play.script.actions.get(cue.wait.on) else return []
-  origin = place_after(play, other.player, cue.wait.on).name()
-  place = end_of(play, cue.wait.on).name()
-  is_coachs = cue.wait.reason is :coach
+  other = play.script.actions.get(cue.link.on) else return []
+  origin = place_after(play, other.player, cue.link.on).name()
+  place = end_of(play, cue.link.on).name()
+  is_coachs = cue.link.reason is :coach
   what: [u8] = match other.kind {
-    _ if cue.wait.reason is :screen => "set your screen at " + place
-    _ if cue.wait.reason is :holding_screen => "use your screen"
-    _ if cue.wait.reason is :following and origin == place => "change spots at " + origin
-    _ if cue.wait.reason is :following => "leave " + origin
+    _ if cue.link.reason is :screen => "set your screen at " + place
+    _ if cue.link.reason is :holding_screen => "use your screen"
+    _ if cue.link.reason is :following and origin == place => "change spots at " + origin
+    _ if cue.link.reason is :following => "leave " + origin
     :cut(_) => if is_coachs { "cut to " + place } else { "cut" }
     :dribble(_) => if is_coachs { "dribble to " + place } else { "dribble" }
     :screen(_) => if is_coachs { "screen at " + place } else { "screen" }
@@ -63,37 +63,37 @@ pub spec fn cue_text(play: Play, cue: Cue) -> [u8] {
 }
 
 // Whether the words of a child's cue, apart from any count, are true of the action at `at`.
-pub spec fn fits(play: Play, child: Player, wait: Wait, at: Int) -> Bool {
+pub spec fn fits(play: Play, child: Player, link: Link, at: Int) -> Bool {
   actions = play.script.actions
-  if not (0 <= at < actions.size and wait.on < actions.size) { return false }
-  if wait.reason is :holding_screen { return at == wait.on }
-  if wait.reason is :following {
-    mover = actions[wait.on].player
-    name = place_after(play, mover, wait.on).name()
+  if not (0 <= at < actions.size and link.on < actions.size) { return false }
+  if link.reason is :holding_screen { return at == link.on }
+  if link.reason is :following {
+    mover = actions[link.on].player
+    name = place_after(play, mover, link.on).name()
     (from, to) = (place_after(play, mover, at), end_of(play, at))
     return actions[at].player == mover
       and actions[at].kind is not :pass(_)
       and from.name() == name
-      and if end_of(play, wait.on).name() == name {
+      and if end_of(play, link.on).name() == name {
         to.name() == name and to != from
       } else {
         to.name() != name
       }
   }
 
-  is_vague = wait.reason is :her_turn | :receiver
-  actions[at].player == actions[wait.on].player
-    and match (actions[wait.on].kind, actions[at].kind) {
+  is_vague = link.reason is :her_turn | :receiver
+  actions[at].player == actions[link.on].player
+    and match (actions[link.on].kind, actions[at].kind) {
       (:cut(meant), :cut(spot)) | (:dribble(meant), :dribble(spot)) =>
         is_vague or spot.name() == meant.name()
       (:pass(meant), :pass(to)) => is_vague or to == meant
       (:screen(meant), :screen(screen)) => (is_vague or screen.spot.name() == meant.spot.name())
-        and if wait.reason is :screen { screen.teammate == child }
+        and if link.reason is :screen { screen.teammate == child }
       else => false
     }
 }
 
 // How many of the actions before `at` they're true of.
-pub spec fn fitting_before(play: Play, child: Player, wait: Wait, at: Int) -> Int {
-  range_list(0, at).count(other => fits(play, child, wait, other))
+pub spec fn fitting_before(play: Play, child: Player, link: Link, at: Int) -> Int {
+  range_list(0, at).count(other => fits(play, child, link, other))
 }

@@ -1,11 +1,11 @@
 // How actions and refusals are put to the coach.
 import ./action { Action, Kind }
+import ./links { Link }
 import ./plan { Plan }
 import ./play { Play }
 import ./schedule { Picture }
 import ./script { Fault }
 import ./team { Player }
-import ./waits { Wait }
 
 // There's no X, since that's a defender.
 const alphabet = "ABCDEFGHIJKLMNOPQRSTUVWYZ"
@@ -64,18 +64,18 @@ pub fn in_full(action: Action) -> Text {
   }
 }
 
-// Why an action waits, short enough for one row beside the court.
-pub fn wait(actions: [Action], at: Size, cause: Wait) -> Text {
-  why = match cause.reason {
+// Why an action waits or follows, short enough for one row beside the court.
+pub fn explain(actions: [Action], at: Size, link: Link) -> Text {
+  why = match link.reason {
     :her_turn => "{actions[at].player} is busy"
     :receiver => "receiver is busy"
     :screen => "the screen"
     :holding_screen => "holds her screen"
     :coach => "you said so"
-    :following => return "Follows {letter(cause.on)}: {actions[cause.on].player} leaves"
+    :following => return "Follows {letter(link.on)}: {actions[link.on].player} leaves"
   }
 
-  "After {letter(cause.on)}: {why}"
+  "After {letter(link.on)}: {why}"
 }
 
 pub fn circle_warning(plan: Plan) -> Text {

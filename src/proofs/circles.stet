@@ -1,7 +1,7 @@
 // Shows that the search settles each action with the right answer.
 part of circles
 
-spec fn is_sound(waits: [List<Wait>], search: Search) -> Bool {
+spec fn is_sound(waits: [List<Link>], search: Search) -> Bool {
   are_in_range(waits)
     and marks_fit(waits, search.marks, search.path)
     and starts_fit(search.path, search.starts)
@@ -11,7 +11,7 @@ spec fn is_sound(waits: [List<Wait>], search: Search) -> Bool {
     and are_settled_rightly(waits, search.marks)
 }
 
-spec fn marks_fit(waits: [List<Wait>], marks: [Mark], path: [Size]) -> Bool {
+spec fn marks_fit(waits: [List<Link>], marks: [Mark], path: [Size]) -> Bool {
   marks.size == waits.size
     and (every place in 0..path.size {
       path[place] < marks.size and marks[path[place]] is :on_path(its) and its == place
@@ -27,17 +27,17 @@ spec fn starts_fit(path: [Size], starts: [Size]) -> Bool {
   }
 }
 
-spec fn leads_fit(waits: [List<Wait>], path: [Size], leads: [Lead]) -> Bool {
+spec fn leads_fit(waits: [List<Link>], path: [Size], leads: [Lead]) -> Bool {
   every later in 0..leads.size {
     leads[later].from < path.size
       and path[leads[later].from] < waits.size
-      and names(waits[path[leads[later].from]], leads[later].to)
+      and has_link_to(waits[path[leads[later].from]], leads[later].to)
       and every earlier in 0..later { leads[earlier].from <= leads[later].from }
   }
 }
 
 // Each action on the path leads to the next, and back too unless that starts a group.
-spec fn is_linked(waits: [List<Wait>], path: [Size], starts: [Size]) -> Bool {
+spec fn is_linked(waits: [List<Link>], path: [Size], starts: [Size]) -> Bool {
   every place in 1..path.size {
     leads_to(waits, path[place - 1], path[place])
       and (is_start(starts, place) or leads_to(waits, path[place], path[place - 1]))
@@ -49,7 +49,7 @@ spec fn is_start(starts: [Size], place: Int) -> Bool {
 }
 
 // Each wait of an action on the path is still a lead, or is known not to go to an earlier group.
-spec fn misses_no_wait(waits: [List<Wait>], search: Search) -> Bool {
+spec fn misses_no_wait(waits: [List<Link>], search: Search) -> Bool {
   every place in 0..search.path.size {
     search.path[place] < waits.size and every wait in waits[search.path[place]] {
       is_lead(search.leads, place, wait.on)
@@ -70,7 +70,7 @@ spec fn is_followed(marks: [Mark], starts: [Size], from: Int, to: Int) -> Bool {
   }
 }
 
-spec fn are_settled_rightly(waits: [List<Wait>], marks: [Mark]) -> Bool {
+spec fn are_settled_rightly(waits: [List<Link>], marks: [Mark]) -> Bool {
   marks.size == waits.size and every at in 0..marks.size {
     if marks[at] is :settled(is_in_circle) {
       is_in_circle == leads_back(waits, at)
@@ -85,7 +85,7 @@ spec fn forgets_nothing(before: [Mark], after: [Mark]) -> Bool {
 }
 
 // An action leads to any later one on the path, and back if they're in one group.
-proof fn links_join(waits: [List<Wait>], path: [Size], starts: [Size], from: Int, to: Int) {
+proof fn links_join(waits: [List<Link>], path: [Size], starts: [Size], from: Int, to: Int) {
   require is_linked(waits, path, starts), 0 <= from <= to < path.size
   claim leads_to(waits, path[from], path[to])
   claim if every start in starts { start <= from } { leads_to(waits, path[to], path[from]) }
@@ -98,7 +98,7 @@ proof fn links_join(waits: [List<Wait>], path: [Size], starts: [Size], from: Int
 }
 
 // The end of the path leads wherever its group's leads go.
-proof fn the_path_leads_on(waits: [List<Wait>], search: Search, lead: Lead) {
+proof fn the_path_leads_on(waits: [List<Link>], search: Search, lead: Lead) {
   require is_sound(waits, search), search.leads.last() == lead
   require search.starts.last() is some(start) and lead.from >= start
   claim lead.to < waits.size and leads_to(waits, search.path[search.path.size - 1], lead.to)
@@ -108,7 +108,7 @@ proof fn the_path_leads_on(waits: [List<Wait>], search: Search, lead: Lead) {
   leads_on(waits, path[path.size - 1], path[lead.from])
 }
 
-proof fn the_path_loops(waits: [List<Wait>], search: Search, back_to: Int) {
+proof fn the_path_loops(waits: [List<Link>], search: Search, back_to: Int) {
   require is_linked(waits, search.path, search.starts), 0 <= back_to < search.path.size
   require leads_to(waits, search.path[search.path.size - 1], search.path[back_to])
   claim every place in back_to + 1..search.path.size {
@@ -123,11 +123,11 @@ proof fn the_path_loops(waits: [List<Wait>], search: Search, back_to: Int) {
   }
 }
 
-proof fn the_group_is_decided(waits: [List<Wait>], search: Search, start: Int, is_circle: Bool) {
+proof fn the_group_is_decided(waits: [List<Link>], search: Search, start: Int, is_circle: Bool) {
   require is_sound(waits, search), search.starts.last() is some(last) and last == start
   require every lead in search.leads { lead.from < start }
   require is_circle
-    == (search.path.size > start + 1 or names(waits[search.path[start]], search.path[start]))
+    == (search.path.size > start + 1 or has_link_to(waits[search.path[start]], search.path[start]))
   claim every place in start..search.path.size {
     leads_back(waits, search.path[place]) == is_circle
   }
@@ -149,7 +149,7 @@ proof fn the_group_is_decided(waits: [List<Wait>], search: Search, start: Int, i
   }
 }
 
-proof fn two_make_a_circle(waits: [List<Wait>], at: Int, other: Int) {
+proof fn two_make_a_circle(waits: [List<Link>], at: Int, other: Int) {
   require at != other, leads_to(waits, at, other), leads_to(waits, other, at)
   claim leads_back(waits, at)
 

@@ -6,11 +6,11 @@ proof fn count_is_right(
   plan: Plan,
   player: Player,
   at: Size,
-  wait: Wait,
+  link: Link,
   sights: [Sight],
   is_over: [Bool],
 ) {
-  require at < plan.schedule.waits.size, plan.schedule.links[at].has(wait)
+  require at < plan.schedule.waits.size, plan.schedule.links[at].has(link)
   require sights.size == plan.play.script.actions.size, is_over.size == sights.size
   require every other in 0..sights.size {
     sight_of(plan.play, other, player) returns _
@@ -18,23 +18,23 @@ proof fn count_is_right(
       and is_over[other] == is_behind(plan, player, at, other)
   }
 
-  claim is_counted_right(plan, player, at, wait, count_for(wait, sights, is_over))
+  claim is_counted_right(plan, player, at, link, count_for(link, sights, is_over))
 
   actions = plan.play.script.actions
-  if wait.reason is :following {
-    prove follows(plan.schedule.links, at, wait.on)
-    a_followed_move_goes_somewhere(plan, at, wait.on)
-    prove sights[wait.on].origin is not none
+  if link.reason is :following {
+    prove follows(plan.schedule.links, at, link.on)
+    a_followed_move_goes_somewhere(plan, at, link.on)
+    prove sights[link.on].origin is not none
   }
 
-  if wait.reason is not :holding_screen {
-    prove every other in 0..wait.on {
-      reads_alike(sights[wait.on], sights[other], wait.reason)
-        == fits(plan.play, player, wait, other)
+  if link.reason is not :holding_screen {
+    prove every other in 0..link.on {
+      reads_alike(sights[link.on], sights[other], link.reason)
+        == fits(plan.play, player, link, other)
     }
 
-    counts_agree(plan.play, player, wait, sights, wait.on)
-    prove every later in 0..wait.on {
+    counts_agree(plan.play, player, link, sights, link.on)
+    prove every later in 0..link.on {
       every earlier in 0..later {
         if is_over[later] and actions[earlier].player == actions[later].player { is_over[earlier] }
       }
@@ -44,17 +44,17 @@ proof fn count_is_right(
   }
 }
 
-proof fn counts_agree(play: Play, player: Player, wait: Wait, sights: [Sight], end: Int) {
-  require 0 <= end <= wait.on < sights.size
+proof fn counts_agree(play: Play, player: Player, link: Link, sights: [Sight], end: Int) {
+  require 0 <= end <= link.on < sights.size
   require every other in 0..end {
-    reads_alike(sights[wait.on], sights[other], wait.reason) == fits(play, player, wait, other)
+    reads_alike(sights[link.on], sights[other], link.reason) == fits(play, player, link, other)
   }
 
-  claim sights[..end].count(other => reads_alike(sights[wait.on], other, wait.reason))
-    == fitting_before(play, player, wait, end)
+  claim sights[..end].count(other => reads_alike(sights[link.on], other, link.reason))
+    == fitting_before(play, player, link, end)
   decreases end
 
-  if end > 0 { counts_agree(play, player, wait, sights, end - 1) }
+  if end > 0 { counts_agree(play, player, link, sights, end - 1) }
 }
 
 pub proof fn turn_is_behind(plan: Plan, player: Player, at: Int, earlier: Int, later: Int) {
@@ -81,7 +81,7 @@ pub proof fn turn_is_behind(plan: Plan, player: Player, at: Int, earlier: Int, l
   }
 }
 
-spec fn are_needed(plan: Plan, at: Int, needed: [Wait]) -> Bool {
+spec fn are_needed(plan: Plan, at: Int, needed: [Link]) -> Bool {
   links = plan.schedule.links
   0 <= at < links.size
     and (every link in links[at] {
@@ -96,7 +96,7 @@ spec fn are_needed(plan: Plan, at: Int, needed: [Wait]) -> Bool {
 }
 
 // One of these links leads to the other action, and not just by following it.
-spec fn is_further_back(links: [List<Wait>], hers: [Wait], other: Int) -> Bool {
+spec fn is_further_back(links: [List<Link>], hers: [Link], other: Int) -> Bool {
   any link in hers {
     if link.reason is :following {
       link.on < links.size and any next in links[link.on] { leads_to(links, next.on, other) }
@@ -114,7 +114,7 @@ spec fn is_marked_by(plan: Plan, player: Player, end: Int, other: Int) -> Bool {
   }
 }
 
-proof fn marks_decide(plan: Plan, at: Size, has_started: [Bool], needed: [Wait]) {
+proof fn marks_decide(plan: Plan, at: Size, has_started: [Bool], needed: [Link]) {
   require at < plan.schedule.links.size, has_started.size == plan.schedule.links.size
   require every other in 0..has_started.size {
     has_started[other] == is_marked_by(plan, plan.play.script.actions[at].player, at + 1, other)
@@ -143,7 +143,7 @@ proof fn marks_decide(plan: Plan, at: Size, has_started: [Bool], needed: [Wait])
   }
 }
 
-proof fn implied_is_further_back(links: [List<Wait>], at: Int, leader: Int) {
+proof fn implied_is_further_back(links: [List<Link>], at: Int, leader: Int) {
   require is_implied(links, at, leader), every link in links[at] { link.on < links.size }
   claim is_further_back(links, links[at], leader)
 
@@ -210,7 +210,7 @@ proof fn behind_is_implied(plan: Plan, at: Int, other: Int) {
       is_implied(plan.schedule.links, at, other)
     }
   } by {
-    more_waits_keep_chains(plan.schedule.waits, plan.schedule.links, job, other)
+    more_links_keep_chains(plan.schedule.waits, plan.schedule.links, job, other)
     earlier_job_implies(plan, at, job, other)
   }
 }
@@ -226,15 +226,16 @@ proof fn earlier_job_implies(plan: Plan, at: Int, job: Int, other: Int) {
   prove every wait in waits[at] {
     if leads_to(waits, wait.on, job) { leads_to(links, wait.on, other) }
   } by {
-    more_waits_keep_chains(waits, links, wait.on, job)
+    more_links_keep_chains(waits, links, wait.on, job)
     chains_join(links, wait.on, job, other)
   }
 }
 
-proof fn cues_are_right(plan: Plan, at: Size, for_waits: [Wait], needed: [Wait], cues: [Cue]) {
+proof fn cues_are_right(plan: Plan, at: Size, for_waits: [Link], needed: [Link], cues: [Cue]) {
   require are_needed(plan, at, needed), cues.size == for_waits.size + needed.size
   require every wait in plan.schedule.waits[at] {
-    names(for_waits, wait.on) or is_behind(plan, plan.play.script.actions[at].player, at, wait.on)
+    has_link_to(for_waits, wait.on)
+      or is_behind(plan, plan.play.script.actions[at].player, at, wait.on)
   }
 
   require every wait in for_waits {
@@ -243,10 +244,10 @@ proof fn cues_are_right(plan: Plan, at: Size, for_waits: [Wait], needed: [Wait],
         or not is_behind(plan, plan.play.script.actions[at].player, at, wait.on))
   }
 
-  require every index in 0..for_waits.size { cues[index].wait == for_waits[index] }
-  require every index in 0..needed.size { cues[for_waits.size + index].wait == needed[index] }
+  require every index in 0..for_waits.size { cues[index].link == for_waits[index] }
+  require every index in 0..needed.size { cues[for_waits.size + index].link == needed[index] }
   require every cue in cues {
-    is_counted_right(plan, plan.play.script.actions[at].player, at, cue.wait, cue.count)
+    is_counted_right(plan, plan.play.script.actions[at].player, at, cue.link, cue.count)
   }
 
   claim are_cues(plan, plan.play.script.actions[at].player, at, cues)

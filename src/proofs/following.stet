@@ -2,7 +2,7 @@
 part of following
 
 // The second graph is the first with more follows from one action, and none of those led back.
-spec fn adds_follows(before: [List<Wait>], after: [List<Wait>], at: Int) -> Bool {
+spec fn adds_follows(before: [List<Link>], after: [List<Link>], at: Int) -> Bool {
   0 <= at < before.size
     and before.size == after.size
     and (every other in 0..before.size { other == at or after[other] == before[other] })
@@ -11,8 +11,8 @@ spec fn adds_follows(before: [List<Wait>], after: [List<Wait>], at: Int) -> Bool
 
 // A new chain goes through one of the new follows.
 spec fn goes_through(
-  before: [List<Wait>],
-  after: [List<Wait>],
+  before: [List<Link>],
+  after: [List<Link>],
   at: Int,
   from: Int,
   to: Int,
@@ -23,8 +23,8 @@ spec fn goes_through(
 }
 
 proof fn chain_is_old_or_goes_through(
-  before: [List<Wait>],
-  after: [List<Wait>],
+  before: [List<Link>],
+  after: [List<Link>],
   at: Int,
   from: Int,
   to: Int,
@@ -37,7 +37,7 @@ proof fn chain_is_old_or_goes_through(
   leads_to_itself(before, to)
   if hops > 0 {
     prove every via in 0..after.size {
-      if names(after[via], to) and leads_within(after, from, via, hops - 1) {
+      if has_link_to(after[via], to) and leads_within(after, from, via, hops - 1) {
         leads_to(before, from, to) or goes_through(before, after, at, from, to)
       }
     } by {
@@ -47,7 +47,7 @@ proof fn chain_is_old_or_goes_through(
   }
 }
 
-proof fn no_circle_is_added(before: [List<Wait>], after: [List<Wait>], at: Int) {
+proof fn no_circle_is_added(before: [List<Link>], after: [List<Link>], at: Int) {
   require adds_follows(before, after, at), follows_make_no_circle(before)
   claim follows_make_no_circle(after)
 

@@ -1,7 +1,7 @@
 // Shows that following each action's direct waits is enough to keep all of them.
 part of schedule
 
-pub spec fn keeps_direct_waits(waits: [List<Wait>], pictures: [Picture?]) -> Bool {
+pub spec fn keeps_direct_waits(waits: [List<Link>], pictures: [Picture?]) -> Bool {
   pictures.size == waits.size and every at in 0..waits.size {
     every wait in waits[at] { comes_before(pictures, wait.on, at) }
   }
@@ -9,7 +9,7 @@ pub spec fn keeps_direct_waits(waits: [List<Wait>], pictures: [Picture?]) -> Boo
 
 proof fn turns_are_kept(
   actions: [Action],
-  waits: [List<Wait>],
+  waits: [List<Link>],
   pictures: [Picture?],
   earlier: Int,
   at: Int,
@@ -28,7 +28,7 @@ proof fn turns_are_kept(
 
 proof fn screens_are_held(
   actions: [Action],
-  waits: [List<Wait>],
+  waits: [List<Link>],
   pictures: [Picture?],
   screen: Int,
   run: Int,
@@ -49,7 +49,7 @@ proof fn screens_are_held(
 
 proof fn wait_is_kept(
   actions: [Action],
-  waits: [List<Wait>],
+  waits: [List<Link>],
   pictures: [Picture?],
   at: Int,
   other: Int,
@@ -72,7 +72,7 @@ proof fn wait_is_kept(
   }
 }
 
-pub proof fn waits_are_kept(actions: [Action], waits: [List<Wait>], pictures: [Picture?]) {
+pub proof fn waits_are_kept(actions: [Action], waits: [List<Link>], pictures: [Picture?]) {
   require are_all_waits(actions, waits), keeps_direct_waits(waits, pictures)
   claim keeps_waits(actions, pictures)
 
@@ -86,7 +86,7 @@ pub proof fn waits_are_kept(actions: [Action], waits: [List<Wait>], pictures: [P
 }
 
 // The earliest picture that a link allows, if the other action is in one.
-spec fn allowed_by(pictures: [Picture?], link: Wait) -> Int {
+spec fn allowed_by(pictures: [Picture?], link: Link) -> Int {
   if link.on < pictures.size and pictures[link.on] is some(other) {
     if link.reason is :following { other } else { other + 1 }
   } else {
@@ -95,7 +95,7 @@ spec fn allowed_by(pictures: [Picture?], link: Wait) -> Int {
 }
 
 // No action is in a later picture than one of its links calls for.
-spec fn are_not_late(links: [List<Wait>], pictures: [Picture?]) -> Bool {
+spec fn are_not_late(links: [List<Link>], pictures: [Picture?]) -> Bool {
   pictures.size == links.size and every at in 0..links.size {
     if pictures[at] is some(picture) {
       picture == 1 or any link in links[at] { picture <= allowed_by(pictures, link) }
@@ -103,7 +103,7 @@ spec fn are_not_late(links: [List<Wait>], pictures: [Picture?]) -> Bool {
   }
 }
 
-spec fn is_not_early(links: [Wait], pictures: [Picture?], at: Int) -> Bool {
+spec fn is_not_early(links: [Link], pictures: [Picture?], at: Int) -> Bool {
   if 0 <= at < pictures.size and pictures[at] is some(picture) {
     every link in links { allowed_by(pictures, link) <= picture }
   }
@@ -115,8 +115,8 @@ spec fn leave_out_the_same(a: [Picture?], b: [Picture?]) -> Bool {
 
 proof fn links_are_kept(
   play: Play,
-  waits: [List<Wait>],
-  links: [List<Wait>],
+  waits: [List<Link>],
+  links: [List<Link>],
   by_waits: [Picture?],
   pictures: [Picture?],
 ) {
