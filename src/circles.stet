@@ -11,7 +11,7 @@ part proofs/circles
 
 type Mark = unseen | on_path(place: Size) | settled(is_in_circle: Bool)
 
-// A wait that's still to be followed. `from` is a place on the path, and `to` is an action.
+// A wait that's still to be taken. `from` is a place on the path, and `to` is an action.
 data Lead { from: Size, to: Size }
 
 data Search {
@@ -51,7 +51,7 @@ fn Search.explore(edit self, waits: [List<Link>], at: Size) {
     invariant is_sound(waits, self)
 
     if @leads.last() is some(lead) and lead.from >= start {
-      @follow(waits, lead)
+      @take_lead(waits, lead)
     } else {
       @settle(waits, start)
     }
@@ -67,8 +67,8 @@ fn Search.enter(edit self, waits: [List<Link>], at: Size) {
   @leads.append(waits[at].map(wait => Lead { from: place, to: wait.on }))
 }
 
-// Follows the last lead. One that comes back to the path joins the groups from there on.
-fn Search.follow(edit self, waits: [List<Link>], lead: Lead) {
+// Takes the last lead. One that comes back to the path joins the groups from there on.
+fn Search.take_lead(edit self, waits: [List<Link>], lead: Lead) {
   proved require is_sound(waits, self), @leads.last() == lead
   proved require @starts.last() is some(start) and lead.from >= start
   claim is_sound(waits, self) and forgets_nothing(old @marks, @marks)

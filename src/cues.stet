@@ -32,7 +32,10 @@ pub fn cues_for(plan: Plan, player: Player) -> List<List<Cue>> {
   needed_follows = choose_follows(plan, player)
   var cues = List<List<Cue>>(), is_over = List.filled(waits.size, false)
   for at, action in plan.actions() {
-    invariant every other in 0..waits.size { is_over[other] == is_behind(plan, player, at, other) }
+    invariant every other in 0..waits.size {
+      is_over[other] == is_over_for(plan, player, at, other)
+    }
+
     invariant cues.size == at and every job in 0..at {
       if plan.play.script.actions[job].player == player { are_cues(plan, player, job, cues[job]) }
     }
@@ -135,10 +138,9 @@ fn mark_started(edit has_started: List<Bool>, links: [List<Link>], at: Size) {
 data Sight {
   player: Player,
   verb: Str,
-  // Where a move begins, unless it ends on that very square.
-  origin: Text?,
-  // Where a move ends.
-  place: Text?,
+  // The names of the spots where a move begins and ends. The first is none if they're one square.
+  from_name: Text?,
+  to_name: Text?,
   receiver: Player?,
   is_her_screen: Bool,
 }
@@ -148,8 +150,8 @@ fn sight_of(play: Play, at: Size, watcher: Player) -> Sight {
   Sight {
     player: action.player,
     verb: words.verb(action.kind),
-    origin: if action.destination() is some(to) and to != from { from.name() } else { none },
-    place: action.destination()?.name(),
+    from_name: if action.destination() is some(to) and to != from { from.name() } else { none },
+    to_name: action.destination()?.name(),
     receiver: action.receiver(),
     is_her_screen: action.kind is :screen(screen) and screen.teammate == watcher,
   }
@@ -160,13 +162,13 @@ fn reads_alike(meant: Sight, other: Sight, reason: Reason) -> Bool {
   if other.player != meant.player { return false }
   if reason is :following {
     // Either both leave a spot of that name, or both change spots there.
-    return other.origin == meant.origin
-      and (other.place == other.origin) == (meant.place == meant.origin)
+    return other.from_name == meant.from_name
+      and (other.to_name == other.from_name) == (meant.to_name == meant.from_name)
   }
 
   other.verb == meant.verb and match reason {
-    :screen => other.is_her_screen and other.place == meant.place
-    :coach => other.receiver == meant.receiver and other.place == meant.place
+    :screen => other.is_her_screen and other.to_name == meant.to_name
+    :coach => other.receiver == meant.receiver and other.to_name == meant.to_name
     else => true
   }
 }
@@ -184,13 +186,13 @@ fn count_for(link: Link, sights: [Sight], is_over: [Bool]) -> Int? {
   earlier.count(other => reads_alike(meant, other, link.reason)) + 1
 }
 
-// The cues leave out only a wait that's behind her or a follow that's implied, and have neither,
+// The cues leave out only a wait that's over or a follow that's implied, and have neither,
 // apart from her screen.
 pub spec fn are_cues(plan: Plan, player: Player, at: Int, cues: [Cue]) -> Bool {
   0 <= at < plan.schedule.waits.size
     and (every wait in plan.schedule.waits[at] {
       (any cue in cues { cue.link.on == wait.on and cue.link.reason is not :following })
-        or is_behind(plan, player, at, wait.on)
+        or is_over_for(plan, player, at, wait.on)
     })
     and (every link in plan.schedule.links[at] {
       if link.reason is :following {
@@ -199,7 +201,7 @@ pub spec fn are_cues(plan: Plan, player: Player, at: Int, cues: [Cue]) -> Bool {
     })
     and (every cue in cues {
       plan.schedule.links[at].has(cue.link)
-        and (cue.link.reason is :screen or not is_behind(plan, player, at, cue.link.on))
+        and (cue.link.reason is :screen or not is_over_for(plan, player, at, cue.link.on))
         and (if cue.link.reason is :following {
           not is_implied(plan.schedule.links, at, cue.link.on)
         })
@@ -215,11 +217,11 @@ pub spec fn is_implied(links: [List<Link>], at: Int, leader: Int) -> Bool {
   }
 }
 
-// It has a count just if its words fit an earlier action that isn't behind her. Those that are
-// behind her are counted too.
+// It has a count just if its words fit an earlier action that isn't over. Those that are over are
+// counted too.
 spec fn is_counted_right(plan: Plan, player: Player, at: Int, link: Link, count: Int?) -> Bool {
   is_unclear = any other in 0..link.on {
-    fits(plan.play, player, link, other) and not is_behind(plan, player, at, other)
+    fits(plan.play, player, link, other) and not is_over_for(plan, player, at, other)
   }
 
   if count is some(number) {
@@ -229,8 +231,9 @@ spec fn is_counted_right(plan: Plan, player: Player, at: Int, link: Link, count:
   }
 }
 
-// Whether another action is one of her jobs before `at`, or one of those had to wait for it.
-pub spec fn is_behind(plan: Plan, player: Player, at: Int, other: Int) -> Bool {
+// Another action is over for her at `at` if it's one of her earlier jobs, or one of those had to
+// wait for it.
+pub spec fn is_over_for(plan: Plan, player: Player, at: Int, other: Int) -> Bool {
   any job in 0..plan.play.script.actions.size {
     job < at
       and takes_part(plan.play.script.actions[job], player)

@@ -10,7 +10,7 @@ import ./follow_rules {
   ends_crowded, ends_elsewhere, follows, is_in_the_way, makes_room, settled_below, stands_at,
 }
 import ./links { Link }
-import ./places { is_near_a_defender, place_after }
+import ./places { is_near_a_defender, spot_after }
 import ./plan { Plan }
 import ./play { Play }
 import ./rules { depends_within, must_wait }
@@ -60,16 +60,16 @@ pub proof fn a_flip_mirrors_the_arrows(a: Play, b: Play, at: Size) {
   claim is_opposite(a.route(at).from, b.route(at).from)
     and is_opposite(a.route(at).to, b.route(at).to)
 
-  places_are_opposite(a, b, at)
+  spots_are_opposite(a, b, at)
 }
 
 pub proof fn a_flip_keeps_the_marked_passes(a: Play, b: Play, at: Size) {
   require is_mirror(a, b), at < a.script.actions.size
   claim is_near_a_defender(a, at) == is_near_a_defender(b, at)
 
-  places_are_opposite(a, b, at)
+  spots_are_opposite(a, b, at)
   if a.script.actions[at].kind is :pass(receiver) {
-    (from, to) = (place_after(a, a.script.actions[at].player, at), place_after(a, receiver, at))
+    (from, to) = (spot_after(a, a.script.actions[at].player, at), spot_after(a, receiver, at))
     prove every index in 0..a.defenders.size {
       can_reach(a.defenders[index], from, to)
         == can_reach(b.defenders[index], from.flipped(), to.flipped())
@@ -79,15 +79,15 @@ pub proof fn a_flip_keeps_the_marked_passes(a: Play, b: Play, at: Size) {
   }
 }
 
-proof fn places_are_opposite(a: Play, b: Play, count: Int) {
+proof fn spots_are_opposite(a: Play, b: Play, count: Int) {
   require is_mirror(a, b)
   claim every player: Player {
-    is_opposite(place_after(a, player, count), place_after(b, player, count))
+    is_opposite(spot_after(a, player, count), spot_after(b, player, count))
   }
 
   decreases count
 
-  if count > 0 { places_are_opposite(a, b, count - 1) }
+  if count > 0 { spots_are_opposite(a, b, count - 1) }
 }
 
 proof fn waits_are_the_same(a: [Action], b: [Action]) {

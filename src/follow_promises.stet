@@ -4,7 +4,7 @@ import ./chains {
 }
 import ./follow_rules { follows, her_place, is_no_later, keeps_follows, stays }
 import ./links { Link, has_link_to }
-import ./places { place_after, takes_her_to }
+import ./places { spot_after, takes_her_to }
 import ./plan { Plan }
 import ./play { Play }
 import ./rules { comes_before, keeps_waits, must_wait }
@@ -30,13 +30,13 @@ pub proof fn a_followed_move_goes_somewhere(plan: Plan, at: Int, other: Int) {
   claim 0 <= other < plan.play.script.actions.size
     and takes_her_to(plan.play.script.actions[other], plan.play.script.actions[other].player)
       is some(end)
-    and end != place_after(plan.play, plan.play.script.actions[other].player, other)
+    and end != spot_after(plan.play, plan.play.script.actions[other].player, other)
 
   mover = plan.play.script.actions[other].player
   prove every arrival in -1..other {
     if her_place(plan.play, mover, arrival) is some(place)
         and stays(plan.play, mover, arrival, other) {
-      place_after(plan.play, mover, other) == place.spot
+      spot_after(plan.play, mover, other) == place.spot
     }
   } by {
     she_is_still_there(plan.play, mover, arrival, other)
@@ -46,7 +46,7 @@ pub proof fn a_followed_move_goes_somewhere(plan: Plan, at: Int, other: Int) {
 proof fn she_is_still_there(play: Play, player: Player, arrival: Int, count: Int) {
   require -1 <= arrival < count <= play.script.actions.size, stays(play, player, arrival, count)
   claim if her_place(play, player, arrival) is some(place) {
-    place_after(play, player, count) == place.spot
+    spot_after(play, player, count) == place.spot
   }
 
   decreases count

@@ -2,7 +2,7 @@
 import ./court { Place, comes_near }
 import ./follow_promises { nobody_waits_in_a_circle, rank }
 import ./follow_rules { clash, follows, her_place, stands_at }
-import ./places { place_after, place_by, takes_her_to }
+import ./places { spot_after, spot_by, takes_her_to }
 import ./plan { Plan }
 import ./rules { comes_before, must_wait, takes_part }
 import ./schedule { Picture }
@@ -48,7 +48,7 @@ pub proof fn the_first_picture_is_the_start(plan: Plan, player: Player) {
   claim plan.formation_at(1).spot(player) == plan.play.start.spot(player)
 
   prove every count in 0..=plan.play.script.actions.size {
-    place_by(plan.play, plan.schedule.pictures, 1, player, count)
+    spot_by(plan.play, plan.schedule.pictures, 1, player, count)
       == plan.play.start.spots[player - 1]
   }
 }
@@ -116,7 +116,7 @@ spec fn place_when_done(plan: Plan, picture: Int, player: Player) -> Place {
 proof fn places_are_shown(plan: Plan, picture: Int, count: Int) {
   claim every player: Player {
     stands_at(plan.play, plan.schedule.pictures, picture, player, count).spot
-      == place_by(plan.play, plan.schedule.pictures, picture + 1, player, count)
+      == spot_by(plan.play, plan.schedule.pictures, picture + 1, player, count)
   }
 
   decreases count
@@ -144,8 +144,8 @@ proof fn she_is_in_place(plan: Plan, at: Int, picture: Picture, player: Player, 
   require 0 <= at < plan.play.script.actions.size, plan.schedule.pictures[at] == picture
   require takes_part(plan.play.script.actions[at], player),
     0 <= count <= plan.play.script.actions.size
-  claim place_by(plan.play, plan.schedule.pictures, picture, player, count)
-    == place_after(plan.play, player, min(count, at))
+  claim spot_by(plan.play, plan.schedule.pictures, picture, player, count)
+    == spot_after(plan.play, player, min(count, at))
   decreases count
 
   if count > 0 { she_is_in_place(plan, at, picture, player, count - 1) }
@@ -179,12 +179,12 @@ proof fn moves_are_made(plan: Plan, picture: Picture, player: Player, count: Int
   claim every at in 0..count {
     if plan.schedule.pictures[at] == picture
         and takes_her_to(plan.play.script.actions[at], player) is some(spot) {
-      place_by(plan.play, plan.schedule.pictures, picture + 1, player, count) == spot
+      spot_by(plan.play, plan.schedule.pictures, picture + 1, player, count) == spot
     }
   }
 
-  claim place_by(plan.play, plan.schedule.pictures, picture + 1, player, count)
-      == place_by(plan.play, plan.schedule.pictures, picture, player, count)
+  claim spot_by(plan.play, plan.schedule.pictures, picture + 1, player, count)
+      == spot_by(plan.play, plan.schedule.pictures, picture, player, count)
     or any at in 0..count {
       plan.schedule.pictures[at] == picture
         and takes_her_to(plan.play.script.actions[at], player) is not none

@@ -16,15 +16,15 @@ pub spec fn takes_her_to(action: Action, player: Player) -> Spot? {
 }
 
 // Where she is once the first `count` actions are done.
-pub spec fn place_after(play: Play, player: Player, count: Int) -> Spot {
+pub spec fn spot_after(play: Play, player: Player, count: Int) -> Spot {
   decreases count
 
   if not (0 < count <= play.script.actions.size) { return play.start.spots[player - 1] }
-  takes_her_to(play.script.actions[count - 1], player) else place_after(play, player, count - 1)
+  takes_her_to(play.script.actions[count - 1], player) else spot_after(play, player, count - 1)
 }
 
 // The same, counting only the actions that are in pictures before this one.
-pub spec fn place_by(
+pub spec fn spot_by(
   play: Play,
   pictures: [Picture?],
   picture: Int,
@@ -41,7 +41,7 @@ pub spec fn place_by(
     if takes_her_to(play.script.actions[count - 1], player) is some(spot) { return spot }
   }
 
-  place_by(play, pictures, picture, player, count - 1)
+  spot_by(play, pictures, picture, player, count - 1)
 }
 
 // A pass ends at its receiver, and a move where it leaves its player.
@@ -49,7 +49,7 @@ pub spec fn end_of(play: Play, at: Int) -> Spot {
   require 0 <= at < play.script.actions.size
 
   action = play.script.actions[at]
-  place_after(play, if action.kind is :pass(to) { to } else { action.player }, at + 1)
+  spot_after(play, if action.kind is :pass(to) { to } else { action.player }, at + 1)
 }
 
 pub spec fn is_near_a_defender(play: Play, at: Int) -> Bool {
@@ -58,8 +58,8 @@ pub spec fn is_near_a_defender(play: Play, at: Int) -> Bool {
     and any defender in play.defenders {
       comes_near(
         defender,
-        place_after(play, play.script.actions[at].player, at),
-        place_after(play, to, at),
+        spot_after(play, play.script.actions[at].player, at),
+        spot_after(play, to, at),
       )
     }
 }

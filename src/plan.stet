@@ -4,7 +4,7 @@ import ./crowding { find_crowded }
 import ./follow_rules {
   are_follows, are_links, follows_make_no_circle, keeps_follows, marks_the_crowded,
 }
-import ./places { place_by }
+import ./places { spot_by }
 import ./play { Play }
 import ./rules { is_caught_by, is_last_catch, is_prompt, keeps_waits, marks_the_circles }
 import ./schedule { Picture, Schedule }
@@ -57,7 +57,7 @@ pub fn Plan.actions_in(self, picture: Picture) -> List<Size> {
 pub fn Plan.formation_at(self, picture: Picture) -> Formation {
   claim every player: Player {
     result.spots[player - 1]
-      == place_by(@play, @schedule.pictures, picture, player, @play.script.actions.size)
+      == spot_by(@play, @schedule.pictures, picture, player, @play.script.actions.size)
   }
 
   var formation = @play.start

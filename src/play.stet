@@ -1,6 +1,6 @@
 // A play, as the coach drew it.
 import ./court { Spot, can_reach }
-import ./places { end_of, is_near_a_defender, place_after }
+import ./places { end_of, is_near_a_defender, spot_after }
 import ./script { Script }
 import ./team { Formation, Name, Player }
 
@@ -20,7 +20,7 @@ pub fn Play.name_of(self, player: Player) -> Name { @names[player - 1] }
 // Where a player is after the first `count` actions.
 fn Play.spot_after(self, count: Size, player: Player) -> Spot {
   require count <= @script.actions.size
-  claim result == place_after(self, player, count)
+  claim result == spot_after(self, player, count)
 
   for action in reverse @script.actions[..count] {
     if action.player == player and action.destination() is some(spot) { return spot }
@@ -31,7 +31,7 @@ fn Play.spot_after(self, count: Size, player: Player) -> Spot {
 
 pub fn Play.route(self, at: Size) -> Route {
   require at < @script.actions.size
-  claim result.from == place_after(self, @script.actions[at].player, at)
+  claim result.from == spot_after(self, @script.actions[at].player, at)
   claim result.to == end_of(self, at)
 
   action = @script.actions[at]

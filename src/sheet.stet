@@ -108,13 +108,13 @@ fn instruction(plan: Plan, player: Player, at: Size, cues: [Cue]) -> Text {
 fn command(plan: Plan, at: Size) -> Text {
   claim result == job_text(plan.play, at)
 
-  place = plan.play.route(at).to.name()
+  to_name = plan.play.route(at).to.name()
   match plan.actions()[at].kind {
-    :cut(_) => "Cut to {place}."
-    :dribble(_) => "Dribble to {place}."
-    :pass(to) => "Pass to {who(plan.play, to)} at {place}."
+    :cut(_) => "Cut to {to_name}."
+    :dribble(_) => "Dribble to {to_name}."
+    :pass(to) => "Pass to {who(plan.play, to)} at {to_name}."
     :screen(screen) =>
-      "Set a screen for {who(plan.play, screen.teammate)} at {place}, and stand still."
+      "Set a screen for {who(plan.play, screen.teammate)} at {to_name}, and stand still."
   }
 }
 

@@ -1,12 +1,12 @@
 // What must never happen to a child who does just what her sheet says. These are only proofs.
 import ./chains { Hops, all_are_marked, has_first_hop, leads_to, leads_within, one_hop_leads }
-import ./cues { Cue, are_cues, cues_for, is_behind, is_implied, turn_is_behind }
+import ./cues { Cue, are_cues, cues_for, is_over_for, is_implied, turn_is_over }
 import ./follow_promises {
   a_followed_move_goes_somewhere, link_is_kept, nobody_waits_in_a_circle, rank, rank_falls,
 }
 import ./follow_rules { follows, is_no_later, keeps_follows }
 import ./links { Link }
-import ./places { end_of, place_after }
+import ./places { end_of, spot_after }
 import ./plan { Plan }
 import ./play { Play }
 import ./promises { ball_comes_first, only_the_holder_uses_the_ball }
@@ -26,22 +26,22 @@ pub proof fn the_holder_never_waits_for_the_ball(plan: Plan, at: Size, picture: 
   link_is_kept(plan, at, cue.link.on)
   if plan.play.script.actions[cue.link.on].uses_ball() {
     if cue.link.on < at {
-      ball_is_behind(plan, at, at, at)
+      ball_is_over(plan, at, at, at)
     } else {
       ball_comes_first(plan.play.script, plan.schedule.pictures, cue.link.on, cue.link.on)
     }
   }
 }
 
-// The dribbles and passes that brought the ball to `next` are behind the player of `at`.
-proof fn ball_is_behind(plan: Plan, at: Int, count: Int, next: Int) {
+// The dribbles and passes that brought the ball to `next` are over for the player of `at`.
+proof fn ball_is_over(plan: Plan, at: Int, count: Int, next: Int) {
   require 0 <= count <= next <= at < plan.play.script.actions.size
   require plan.play.script.actions[next].player
     == holder_after(plan.play.script.first_holder, plan.play.script.actions, count)
-  require next == at or is_behind(plan, plan.play.script.actions[at].player, at, next)
+  require next == at or is_over_for(plan, plan.play.script.actions[at].player, at, next)
   claim every other in 0..count {
     if plan.play.script.actions[other].uses_ball() {
-      is_behind(plan, plan.play.script.actions[at].player, at, other)
+      is_over_for(plan, plan.play.script.actions[at].player, at, other)
     }
   }
 
@@ -51,22 +51,22 @@ proof fn ball_is_behind(plan: Plan, at: Int, count: Int, next: Int) {
   if count > 0 {
     if actions[count - 1].uses_ball() {
       if next == at {
-        job_is_behind(plan, actions[at].player, at, count - 1)
+        job_is_over(plan, actions[at].player, at, count - 1)
       } else {
-        turn_is_behind(plan, actions[at].player, at, count - 1, next)
+        turn_is_over(plan, actions[at].player, at, count - 1, next)
       }
 
-      ball_is_behind(plan, at, count - 1, count - 1)
+      ball_is_over(plan, at, count - 1, count - 1)
     } else {
-      ball_is_behind(plan, at, count - 1, next)
+      ball_is_over(plan, at, count - 1, next)
     }
   }
 }
 
-proof fn job_is_behind(plan: Plan, player: Player, at: Int, job: Int) {
+proof fn job_is_over(plan: Plan, player: Player, at: Int, job: Int) {
   require 0 <= job < at <= plan.play.script.actions.size
   require takes_part(plan.play.script.actions[job], player)
-  claim is_behind(plan, player, at, job)
+  claim is_over_for(plan, player, at, job)
 
   prove leads_within(plan.schedule.waits, job, job, Hops { count: 0 }.count)
 }
@@ -77,7 +77,7 @@ pub proof fn whoever_is_said_to_leave_does(play: Play, cue: Cue) {
   require cue.link.on < play.script.actions.size
   claim {
     mover = play.script.actions[cue.link.on].player
-    (from, to) = (place_after(play, mover, cue.link.on), end_of(play, cue.link.on))
+    (from, to) = (spot_after(play, mover, cue.link.on), end_of(play, cue.link.on))
     opening = "Wait for " + called(play, mover) + " to leave "
     if cue_text(play, cue).starts_with(opening) {
       cue_text(play, cue).starts_with(opening + from.name()) and to.name() != from.name()
@@ -102,8 +102,8 @@ spec fn goes_at(plan: Plan, at: Int, cue: Cue, seen: Int) -> Bool {
     and if cue.count is some(count) {
       fitting_before(plan.play, child, cue.link, seen) + 1 == count
     } else {
-      not is_behind(plan, child, at, seen) and every other in 0..seen {
-        if fits(plan.play, child, cue.link, other) { is_behind(plan, child, at, other) }
+      not is_over_for(plan, child, at, seen) and every other in 0..seen {
+        if fits(plan.play, child, cue.link, other) { is_over_for(plan, child, at, other) }
       }
     }
 }
@@ -111,7 +111,7 @@ spec fn goes_at(plan: Plan, at: Int, cue: Cue, seen: Int) -> Bool {
 // She goes at the very action that the cue was chosen for, unless that's a screen that's over.
 pub proof fn a_cue_means_its_action(plan: Plan, cues: [List<Cue>], at: Int, cue: Cue, seen: Int) {
   require are_all_cues(plan, cues), 0 <= at < cues.size, cues[at].has(cue)
-  require not is_behind(plan, plan.play.script.actions[at].player, at, cue.link.on)
+  require not is_over_for(plan, plan.play.script.actions[at].player, at, cue.link.on)
   claim goes_at(plan, at, cue, seen) == (seen == cue.link.on)
 
   child = plan.play.script.actions[at].player
@@ -156,7 +156,7 @@ spec fn obeys_sheets(plan: Plan, cues: [List<Cue>], times: [Picture?]) -> Bool {
 spec fn obeys_cue(plan: Plan, times: [Picture?], at: Int, cue: Cue) -> Bool {
   0 <= at < times.size == plan.play.script.actions.size
     and (times[at] is none
-      or is_behind(plan, plan.play.script.actions[at].player, at, cue.link.on)
+      or is_over_for(plan, plan.play.script.actions[at].player, at, cue.link.on)
       or any seen in 0..times.size {
         goes_at(plan, at, cue, seen) and heeds(times, cue.link, seen, at)
       })
@@ -228,7 +228,7 @@ proof fn the_pictures_obey_a_cue(plan: Plan, cues: [List<Cue>], at: Int, cue: Cu
   require are_all_cues(plan, cues), 0 <= at < cues.size, cues[at].has(cue)
   claim obeys_cue(plan, plan.schedule.pictures, at, cue)
 
-  if not is_behind(plan, plan.play.script.actions[at].player, at, cue.link.on) {
+  if not is_over_for(plan, plan.play.script.actions[at].player, at, cue.link.on) {
     a_cue_means_its_action(plan, cues, at, cue, cue.link.on)
     if cue.link.reason is :following { prove follows(plan.schedule.links, at, cue.link.on) }
     prove heeds(plan.schedule.pictures, cue.link, cue.link.on, at)
@@ -240,7 +240,7 @@ proof fn cues_are_obeyed(plan: Plan, cues: [List<Cue>], times: [Picture?], at: I
   require are_all_cues(plan, cues)
   claim every wait in plan.schedule.waits[at] {
     comes_before(times, wait.on, at)
-      or is_behind(plan, plan.play.script.actions[at].player, at, wait.on)
+      or is_over_for(plan, plan.play.script.actions[at].player, at, wait.on)
   }
 
   claim every link in plan.schedule.links[at] {
@@ -252,7 +252,7 @@ proof fn cues_are_obeyed(plan: Plan, cues: [List<Cue>], times: [Picture?], at: I
   child = plan.play.script.actions[at].player
   prove every cue in cues[at] {
     every seen in 0..times.size {
-      if not is_behind(plan, child, at, cue.link.on) and goes_at(plan, at, cue, seen) {
+      if not is_over_for(plan, child, at, cue.link.on) and goes_at(plan, at, cue, seen) {
         seen == cue.link.on
       }
     }

@@ -1,7 +1,7 @@
 // What a child's sheet has to say, word for word. These definitions are only for claims.
 import ./cues { Cue }
 import ./links { Link }
-import ./places { end_of, is_near_a_defender, place_after }
+import ./places { end_of, is_near_a_defender, spot_after }
 import ./plan { Plan }
 import ./play { Play }
 import ./team { Player }
@@ -32,29 +32,29 @@ pub spec fn step_text(plan: Plan, player: Player, at: Int, cues: [Cue]) -> [u8] 
 
 pub spec fn job_text(play: Play, at: Int) -> [u8] {
   if not (0 <= at < play.script.actions.size) { return [] }
-  place = end_of(play, at).name()
+  to_name = end_of(play, at).name()
   match play.script.actions[at].kind {
-    :cut(_) => "Cut to " + place + "."
-    :dribble(_) => "Dribble to " + place + "."
-    :pass(to) => "Pass to " + called(play, to) + " at " + place + "."
+    :cut(_) => "Cut to " + to_name + "."
+    :dribble(_) => "Dribble to " + to_name + "."
+    :pass(to) => "Pass to " + called(play, to) + " at " + to_name + "."
     :screen(screen) =>
-      "Set a screen for " + called(play, screen.teammate) + " at " + place + ", and stand still."
+      "Set a screen for " + called(play, screen.teammate) + " at " + to_name + ", and stand still."
   }
 }
 
 pub spec fn cue_text(play: Play, cue: Cue) -> [u8] {
   other = play.script.actions.get(cue.link.on) else return []
-  origin = place_after(play, other.player, cue.link.on).name()
-  place = end_of(play, cue.link.on).name()
+  from_name = spot_after(play, other.player, cue.link.on).name()
+  to_name = end_of(play, cue.link.on).name()
   is_coachs = cue.link.reason is :coach
   what: [u8] = match other.kind {
-    _ if cue.link.reason is :screen => "set your screen at " + place
+    _ if cue.link.reason is :screen => "set your screen at " + to_name
     _ if cue.link.reason is :holding_screen => "use your screen"
-    _ if cue.link.reason is :following and origin == place => "change spots at " + origin
-    _ if cue.link.reason is :following => "leave " + origin
-    :cut(_) => if is_coachs { "cut to " + place } else { "cut" }
-    :dribble(_) => if is_coachs { "dribble to " + place } else { "dribble" }
-    :screen(_) => if is_coachs { "screen at " + place } else { "screen" }
+    _ if cue.link.reason is :following and from_name == to_name => "change spots at " + from_name
+    _ if cue.link.reason is :following => "leave " + from_name
+    :cut(_) => if is_coachs { "cut to " + to_name } else { "cut" }
+    :dribble(_) => if is_coachs { "dribble to " + to_name } else { "dribble" }
+    :screen(_) => if is_coachs { "screen at " + to_name } else { "screen" }
     :pass(to) => if is_coachs { "pass to " + called(play, to) } else { "pass" }
   }
 
@@ -69,8 +69,8 @@ pub spec fn fits(play: Play, child: Player, link: Link, at: Int) -> Bool {
   if link.reason is :holding_screen { return at == link.on }
   if link.reason is :following {
     mover = actions[link.on].player
-    name = place_after(play, mover, link.on).name()
-    (from, to) = (place_after(play, mover, at), end_of(play, at))
+    name = spot_after(play, mover, link.on).name()
+    (from, to) = (spot_after(play, mover, at), end_of(play, at))
     return actions[at].player == mover
       and actions[at].kind is not :pass(_)
       and from.name() == name

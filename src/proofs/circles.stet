@@ -6,7 +6,7 @@ spec fn is_sound(waits: [List<Link>], search: Search) -> Bool {
     and marks_fit(waits, search.marks, search.path)
     and starts_fit(search.path, search.starts)
     and leads_fit(waits, search.path, search.leads)
-    and is_linked(waits, search.path, search.starts)
+    and is_a_chain(waits, search.path, search.starts)
     and misses_no_wait(waits, search)
     and are_settled_rightly(waits, search.marks)
 }
@@ -37,7 +37,7 @@ spec fn leads_fit(waits: [List<Link>], path: [Size], leads: [Lead]) -> Bool {
 }
 
 // Each action on the path leads to the next, and back too unless that starts a group.
-spec fn is_linked(waits: [List<Link>], path: [Size], starts: [Size]) -> Bool {
+spec fn is_a_chain(waits: [List<Link>], path: [Size], starts: [Size]) -> Bool {
   every place in 1..path.size {
     leads_to(waits, path[place - 1], path[place])
       and (is_start(starts, place) or leads_to(waits, path[place], path[place - 1]))
@@ -52,8 +52,7 @@ spec fn is_start(starts: [Size], place: Int) -> Bool {
 spec fn misses_no_wait(waits: [List<Link>], search: Search) -> Bool {
   every place in 0..search.path.size {
     search.path[place] < waits.size and every wait in waits[search.path[place]] {
-      is_lead(search.leads, place, wait.on)
-        or is_followed(search.marks, search.starts, place, wait.on)
+      is_lead(search.leads, place, wait.on) or is_taken(search.marks, search.starts, place, wait.on)
     }
   }
 }
@@ -62,7 +61,7 @@ spec fn is_lead(leads: [Lead], from: Int, to: Int) -> Bool {
   any lead in leads { lead.from == from and lead.to == to }
 }
 
-spec fn is_followed(marks: [Mark], starts: [Size], from: Int, to: Int) -> Bool {
+spec fn is_taken(marks: [Mark], starts: [Size], from: Int, to: Int) -> Bool {
   0 <= to < marks.size and match marks[to] {
     :unseen => false
     :on_path(place) => every start in starts { start <= place or from < start }
@@ -85,14 +84,14 @@ spec fn forgets_nothing(before: [Mark], after: [Mark]) -> Bool {
 }
 
 // An action leads to any later one on the path, and back if they're in one group.
-proof fn links_join(waits: [List<Link>], path: [Size], starts: [Size], from: Int, to: Int) {
-  require is_linked(waits, path, starts), 0 <= from <= to < path.size
+proof fn path_joins(waits: [List<Link>], path: [Size], starts: [Size], from: Int, to: Int) {
+  require is_a_chain(waits, path, starts), 0 <= from <= to < path.size
   claim leads_to(waits, path[from], path[to])
   claim if every start in starts { start <= from } { leads_to(waits, path[to], path[from]) }
   decreases to
 
   if from < to {
-    links_join(waits, path, starts, from, to - 1)
+    path_joins(waits, path, starts, from, to - 1)
     chains_join(waits, path[from], path[to - 1], path[to])
   }
 }
@@ -104,12 +103,12 @@ proof fn the_path_leads_on(waits: [List<Link>], search: Search, lead: Lead) {
   claim lead.to < waits.size and leads_to(waits, search.path[search.path.size - 1], lead.to)
 
   path = search.path
-  links_join(waits, path, search.starts, lead.from, path.size - 1)
+  path_joins(waits, path, search.starts, lead.from, path.size - 1)
   leads_on(waits, path[path.size - 1], path[lead.from])
 }
 
 proof fn the_path_loops(waits: [List<Link>], search: Search, back_to: Int) {
-  require is_linked(waits, search.path, search.starts), 0 <= back_to < search.path.size
+  require is_a_chain(waits, search.path, search.starts), 0 <= back_to < search.path.size
   require leads_to(waits, search.path[search.path.size - 1], search.path[back_to])
   claim every place in back_to + 1..search.path.size {
     leads_to(waits, search.path[place], search.path[place - 1])
@@ -117,8 +116,8 @@ proof fn the_path_loops(waits: [List<Link>], search: Search, back_to: Int) {
 
   (path, end) = (search.path, search.path.size - 1)
   prove every place in back_to + 1..path.size { leads_to(waits, path[place], path[place - 1]) } by {
-    links_join(waits, path, search.starts, place, end)
-    links_join(waits, path, search.starts, back_to, place - 1)
+    path_joins(waits, path, search.starts, place, end)
+    path_joins(waits, path, search.starts, back_to, place - 1)
     chains_join(waits, path[place], path[end], path[back_to])
   }
 }

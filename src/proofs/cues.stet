@@ -15,7 +15,7 @@ proof fn count_is_right(
   require every other in 0..sights.size {
     sight_of(plan.play, other, player) returns _
       and sights[other] == sight_of(plan.play, other, player)
-      and is_over[other] == is_behind(plan, player, at, other)
+      and is_over[other] == is_over_for(plan, player, at, other)
   }
 
   claim is_counted_right(plan, player, at, link, count_for(link, sights, is_over))
@@ -24,7 +24,7 @@ proof fn count_is_right(
   if link.reason is :following {
     prove follows(plan.schedule.links, at, link.on)
     a_followed_move_goes_somewhere(plan, at, link.on)
-    prove sights[link.on].origin is not none
+    prove sights[link.on].from_name is not none
   }
 
   if link.reason is not :holding_screen {
@@ -39,7 +39,7 @@ proof fn count_is_right(
         if is_over[later] and actions[earlier].player == actions[later].player { is_over[earlier] }
       }
     } by {
-      turn_is_behind(plan, player, at, earlier, later)
+      turn_is_over(plan, player, at, earlier, later)
     }
   }
 }
@@ -57,10 +57,10 @@ proof fn counts_agree(play: Play, player: Player, link: Link, sights: [Sight], e
   if end > 0 { counts_agree(play, player, link, sights, end - 1) }
 }
 
-pub proof fn turn_is_behind(plan: Plan, player: Player, at: Int, earlier: Int, later: Int) {
-  require 0 <= earlier < later < plan.play.script.actions.size, is_behind(plan, player, at, later)
+pub proof fn turn_is_over(plan: Plan, player: Player, at: Int, earlier: Int, later: Int) {
+  require 0 <= earlier < later < plan.play.script.actions.size, is_over_for(plan, player, at, later)
   require share_player(plan.play.script.actions[earlier], plan.play.script.actions[later])
-  claim is_behind(plan, player, at, earlier)
+  claim is_over_for(plan, player, at, earlier)
   decreases later
 
   (actions, waits) = (plan.play.script.actions, plan.schedule.waits)
@@ -73,11 +73,11 @@ pub proof fn turn_is_behind(plan: Plan, player: Player, at: Int, earlier: Int, l
   }
 
   prove every between in earlier + 1..later {
-    if share_player(actions[earlier], actions[between]) and is_behind(plan, player, at, between) {
-      is_behind(plan, player, at, earlier)
+    if share_player(actions[earlier], actions[between]) and is_over_for(plan, player, at, between) {
+      is_over_for(plan, player, at, earlier)
     }
   } by {
-    turn_is_behind(plan, player, at, earlier, between)
+    turn_is_over(plan, player, at, earlier, between)
   }
 }
 
@@ -91,7 +91,7 @@ spec fn are_needed(plan: Plan, at: Int, needed: [Link]) -> Bool {
       links[at].has(link)
         and link.reason is :following
         and not is_implied(links, at, link.on)
-        and not is_behind(plan, plan.play.script.actions[at].player, at, link.on)
+        and not is_over_for(plan, plan.play.script.actions[at].player, at, link.on)
     })
 }
 
@@ -134,12 +134,12 @@ proof fn marks_decide(plan: Plan, at: Size, has_started: [Bool], needed: [Link])
   prove every link in links[at] {
     if link.reason is :following {
       has_started[link.on] == is_implied(links, at, link.on)
-        and if is_behind(plan, player, at, link.on) { is_implied(links, at, link.on) }
+        and if is_over_for(plan, player, at, link.on) { is_implied(links, at, link.on) }
     }
   } by {
     if has_started[link.on] { marked_is_implied(plan, at, link.on) }
     if is_implied(links, at, link.on) { implied_is_further_back(links, at, link.on) }
-    if is_behind(plan, player, at, link.on) { behind_is_implied(plan, at, link.on) }
+    if is_over_for(plan, player, at, link.on) { over_is_implied(plan, at, link.on) }
   }
 }
 
@@ -199,9 +199,9 @@ proof fn further_back_is_implied(plan: Plan, at: Int, leader: Int) {
   }
 }
 
-proof fn behind_is_implied(plan: Plan, at: Int, other: Int) {
+proof fn over_is_implied(plan: Plan, at: Int, other: Int) {
   require 0 <= at < plan.schedule.links.size
-  require is_behind(plan, plan.play.script.actions[at].player, at, other)
+  require is_over_for(plan, plan.play.script.actions[at].player, at, other)
   claim is_implied(plan.schedule.links, at, other)
 
   actions = plan.play.script.actions
@@ -235,13 +235,13 @@ proof fn cues_are_right(plan: Plan, at: Size, for_waits: [Link], needed: [Link],
   require are_needed(plan, at, needed), cues.size == for_waits.size + needed.size
   require every wait in plan.schedule.waits[at] {
     has_link_to(for_waits, wait.on)
-      or is_behind(plan, plan.play.script.actions[at].player, at, wait.on)
+      or is_over_for(plan, plan.play.script.actions[at].player, at, wait.on)
   }
 
   require every wait in for_waits {
     plan.schedule.waits[at].has(wait)
       and (wait.reason is :screen
-        or not is_behind(plan, plan.play.script.actions[at].player, at, wait.on))
+        or not is_over_for(plan, plan.play.script.actions[at].player, at, wait.on))
   }
 
   require every index in 0..for_waits.size { cues[index].link == for_waits[index] }

@@ -1,4 +1,4 @@
-// Shows that following each action's direct waits is enough to keep all of them.
+// Shows that keeping each action's direct waits is enough to keep all of them.
 part of schedule
 
 pub spec fn keeps_direct_waits(waits: [List<Link>], pictures: [Picture?]) -> Bool {
