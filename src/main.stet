@@ -11,7 +11,7 @@ import extra/term_ui as ui
 import ./app { App }
 import ./play { Play }
 import ./play_file { NotAPlay }
-import ./sheet_folder { HasCircle, SheetFolder }
+import ./print_folder { HasCircle, PrintFolder }
 import ./storage { Storage }
 import ./view
 
@@ -19,8 +19,8 @@ import ./view
 claim never uses files except [
   Storage.open,
   Storage.save,
-  SheetFolder.write,
-  SheetFolder.write_pictures,
+  PrintFolder.write_sheets,
+  PrintFolder.write_pictures,
 ]
 
 // Draws a basketball play, and works out each player's job.
@@ -38,7 +38,7 @@ const save_delay = 250ms
 // Without Alt keys, Esc and a quick second key are read as two keys.
 const screen_options = ui.Options { uses_mouse: false, uses_alt: false }
 
-type State { app: App, storage: Storage, sheet_folder: SheetFolder }
+type State { app: App, storage: Storage, print_folder: PrintFolder }
 
 // After a failure the coach can go on drawing, and the save is tried again.
 fn autosave(edit state: State) {
@@ -52,7 +52,7 @@ fn autosave(edit state: State) {
 
 fn write_sheets(edit state: State) {
   if not replace(edit state.app.wants_sheets, false) { return }
-  state.sheet_folder.write(state.app.plan) catch e {
+  state.print_folder.write_sheets(state.app.plan) catch e {
     state.app.notice = match e {
       HasCircle(_) => "Not written: first break the circle of actions that wait on one another."
       io.Error(problem) => "The sheets weren't all written: {problem}"
@@ -61,18 +61,18 @@ fn write_sheets(edit state: State) {
     return
   }
 
-  state.app.notice = "Wrote five sheets in {state.sheet_folder.path.display()}."
+  state.app.notice = "Wrote five sheets in {state.print_folder.path.display()}."
 }
 
 fn write_pictures(edit state: State) {
   if not replace(edit state.app.wants_pictures, false) { return }
-  state.sheet_folder.write_pictures(state.app.plan) catch e {
+  state.print_folder.write_pictures(state.app.plan) catch e {
     state.app.notice = "The pictures weren't written: {e}"
     return
   }
 
   // The folder may have been named with a slash at its end.
-  file = state.sheet_folder.pictures_file().display().replace("//", "/")
+  file = state.print_folder.pictures_file().display().replace("//", "/")
   state.app.notice = "Wrote the pictures in {file}."
 }
 
@@ -128,9 +128,9 @@ fn main() -> u8 {
   }
 
   folder: Path = if options.sheets is some(named) { named.path() } else { "sheets" }
-  sheet_folder =
-    SheetFolder.new(folder, if options.file is some(file) { file.text() } else { "play.json" })
-  var state = State { app: App.new(storage.saved), storage, sheet_folder }
+  print_folder =
+    PrintFolder.new(folder, if options.file is some(file) { file.text() } else { "play.json" })
+  var state = State { app: App.new(storage.saved), storage, print_folder }
   (exit_code, received) = run_on_screen(edit state) catch e {
     (io.report(1, "playboard: can't use the terminal: {e}"), none)
   }

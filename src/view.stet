@@ -2,14 +2,14 @@
 import extra/term_ui as ui
 import extra/tui { Style }
 import ./app { App, Page }
-import ./board
 import ./colors
 import ./diagram
+import ./draw_page
 import ./help
 import ./keys { is_typed }
-import ./pictures
+import ./pictures_page
 import ./questions
-import ./sheets
+import ./sheets_page
 import ./words
 
 const min_columns = 80
@@ -50,9 +50,9 @@ fn show_page(edit app: App) {
   })
 
   ui.row(height: :fill, () => match app.page {
-    :draw => board.show(app)
-    :pictures => pictures.show(app)
-    :sheets => sheets.show(app)
+    :draw => draw_page.show(app)
+    :pictures => pictures_page.show(app)
+    :sheets => sheets_page.show(app)
   })
 
   status_line(app)
@@ -67,9 +67,9 @@ fn show_page(edit app: App) {
 }
 
 table hints(page: Page) -> Str {
-  :draw     => board.hints
-  :pictures => pictures.hints
-  :sheets   => sheets.hints
+  :draw     => draw_page.hints
+  :pictures => pictures_page.hints
+  :sheets   => sheets_page.hints
 }
 
 fn title_bar(app: App) {
@@ -96,9 +96,9 @@ fn status_line(app: App) {
 
 fn handle_keys(edit app: App) {
   match app.page {
-    :draw => board.handle_keys(edit app)
-    :pictures => pictures.handle_keys(edit app)
-    :sheets => sheets.handle_keys(edit app)
+    :draw => draw_page.handle_keys(edit app)
+    :pictures => pictures_page.handle_keys(edit app)
+    :sheets => sheets_page.handle_keys(edit app)
   }
 
   if ui.is_pressed(:tab) { app.turn_page(1) }

@@ -7,17 +7,17 @@ import ./sheet
 import ./team { Player, players }
 
 // The files are named after the play's own, so that several plays can share a folder.
-pub type SheetFolder { pub readonly path: Path, prefix: Text }
+pub type PrintFolder { pub readonly path: Path, prefix: Text }
 
-pub fn SheetFolder.new(path: Path, play_file: Str) -> SheetFolder {
+pub fn PrintFolder.new(path: Path, play_file: Str) -> PrintFolder {
   (whole, last_part) = play_file.cut_last('/')
-  SheetFolder { path, prefix: (last_part else whole).trim_suffix(".json") }
+  PrintFolder { path, prefix: (last_part else whole).trim_suffix(".json") }
 }
 
 // A circle would leave some of a child's jobs off her sheet.
 pub data HasCircle {}
 
-pub fn SheetFolder.write(self, plan: Plan) {
+pub fn PrintFolder.write_sheets(self, plan: Plan) {
   claim (fails HasCircle) == plan.schedule.pictures.has(none)
   claim if plan.schedule.pictures.has(none) { io.save never called }
   claim never uses files except [io.make_folders, io.save]
@@ -40,12 +40,12 @@ pub fn SheetFolder.write(self, plan: Plan) {
   for player in players { io.save(@file_for(player), sheet.printed(plan, player)) }
 }
 
-fn SheetFolder.file_for(self, player: Player) -> Path {
+fn PrintFolder.file_for(self, player: Player) -> Path {
   name = "{@prefix}-player-{player}.txt"
   "{@path}/{name}"
 }
 
-pub fn SheetFolder.write_pictures(self, plan: Plan) {
+pub fn PrintFolder.write_pictures(self, plan: Plan) {
   claim never uses files except [io.make_folders, io.save]
   claim before io.save(path, contents, _) {
     path == @pictures_file() and contents == printout.text(plan)
@@ -57,7 +57,7 @@ pub fn SheetFolder.write_pictures(self, plan: Plan) {
   io.save(@pictures_file(), printout.text(plan))
 }
 
-pub fn SheetFolder.pictures_file(self) -> Path {
+pub fn PrintFolder.pictures_file(self) -> Path {
   name = "{@prefix}-pictures.txt"
   "{@path}/{name}"
 }
