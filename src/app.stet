@@ -15,6 +15,9 @@ pub table Page | title: Str {
   sheets       | "Sheets"
 }
 
+// What the coach can have written to files, for printing.
+pub type Paper = sheets | pictures
+
 // What the coach has to say to finish a command.
 pub type Question =
   | pass_to
@@ -46,10 +49,8 @@ pub type App {
   pub notice: Text = "",
   // Why the file is out of date, if a save has failed.
   pub save_problem: Text = "",
-  // Main writes the sheets when it sees this, and clears it.
-  pub wants_sheets: Bool = false,
-  // The same, for the pictures.
-  pub wants_pictures: Bool = false,
+  // Main writes this paper when it sees it, and clears it.
+  pub to_write: Paper? = none,
 }
 
 pub fn App.new(play: Play) -> App {

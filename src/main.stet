@@ -8,7 +8,8 @@ import system
 import terminal
 import unix { SignalKind }
 import extra/term_ui as ui
-import ./app { App }
+import ./app { App, Paper }
+import ./plan { Plan }
 import ./play { Play }
 import ./play_file { NotAPlay }
 import ./print_folder { HasCircle, PrintFolder }
@@ -50,30 +51,33 @@ fn autosave(edit state: State) {
   if not state.storage.is_behind(play) { state.app.save_problem.clear() }
 }
 
-fn write_sheets(edit state: State) {
-  if not replace(edit state.app.wants_sheets, false) { return }
-  state.print_folder.write_sheets(state.app.plan) catch e {
-    state.app.notice = match e {
+fn write_if_asked(edit state: State) {
+  paper = state.app.to_write.take() else return
+  state.app.notice = write(state.print_folder, paper, state.app.plan) catch e {
+    match e {
       HasCircle(_) => "Not written: first break the circle of actions that wait on one another."
-      io.Error(problem) => "The sheets weren't all written: {problem}"
+      io.Error(problem) => "{not_written(paper)}: {problem}"
     }
-
-    return
   }
-
-  state.app.notice = "Wrote five sheets in {state.print_folder.path.display()}."
 }
 
-fn write_pictures(edit state: State) {
-  if not replace(edit state.app.wants_pictures, false) { return }
-  state.print_folder.write_pictures(state.app.plan) catch e {
-    state.app.notice = "The pictures weren't written: {e}"
-    return
+// Returns what to tell the coach.
+fn write(folder: PrintFolder, paper: Paper, plan: Plan) -> Text {
+  match paper {
+    :sheets => {
+      folder.write_sheets(plan)
+      "Wrote five sheets in {folder.path.display()}."
+    }
+    :pictures => {
+      folder.write_pictures(plan)
+      "Wrote the pictures in {folder.pictures_name()}."
+    }
   }
+}
 
-  // The folder may have been named with a slash at its end.
-  file = state.print_folder.pictures_file().display().replace("//", "/")
-  state.app.notice = "Wrote the pictures in {file}."
+table not_written(paper: Paper) -> Str {
+  :sheets   => "The sheets weren't all written"
+  :pictures => "The pictures weren't written"
 }
 
 // Takes over the terminal, runs the view until it ends and puts the terminal back. Returns an exit
@@ -83,8 +87,7 @@ fn run_on_screen(edit state: State) -> (u8, SignalKind?) {
     ui.run(edit state, screen_options, (edit draft, edit provider) => with ui.View = edit provider {
       autosave(edit draft)
       view.show(edit draft.app)
-      write_sheets(edit draft)
-      write_pictures(edit draft)
+      write_if_asked(edit draft)
     })
   })
 
@@ -118,8 +121,8 @@ fn main() -> u8 {
   claim before Signals.exit_with_signal(_) { save_or_print returned true }
 
   options = cli.read<Options>("playboard") catch e { return cli.report(e) }
-  path: Path = if options.file is some(file) { file.path() } else { "play.json" }
-  storage = Storage.open(path) catch e {
+  file: system.Setting = if options.file is some(named) { named.setting() } else { "play.json" }
+  storage = Storage.open("{file}") catch e {
     return match e {
       io.Error(problem) => io.report(1, "playboard: can't read the play: {problem}")
       NotAPlay(problem) =>
@@ -128,8 +131,7 @@ fn main() -> u8 {
   }
 
   folder: Path = if options.sheets is some(named) { named.path() } else { "sheets" }
-  print_folder =
-    PrintFolder.new(folder, if options.file is some(file) { file.text() } else { "play.json" })
+  print_folder = PrintFolder.new(folder, file)
   var state = State { app: App.new(storage.saved), storage, print_folder }
   (exit_code, received) = run_on_screen(edit state) catch e {
     (io.report(1, "playboard: can't use the terminal: {e}"), none)

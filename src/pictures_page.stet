@@ -28,5 +28,5 @@ pub fn show(app: App) {
 pub fn handle_keys(edit app: App) {
   if ui.is_pressed(:left) or is_typed('h') { app.turn_picture(-1) }
   if ui.is_pressed(:right) or is_typed('l') or is_typed(' ') { app.turn_picture(1) }
-  if is_typed('w') { app.wants_pictures = true }
+  if is_typed('w') { app.to_write = :pictures }
 }

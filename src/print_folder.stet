@@ -26,7 +26,7 @@ pub fn PrintFolder.write_sheets(self, plan: Plan) {
   claim before io.save(path, contents, _) {
     any player in players {
       player == io.save.calls.size + 1
-        and path == @file_for(player)
+        and path == @sheet_file(player)
         and contents == sheet.printed(plan, player)
     }
   }
@@ -37,12 +37,7 @@ pub fn PrintFolder.write_sheets(self, plan: Plan) {
   if plan.schedule.has_circle() { fail HasCircle {} }
 
   io.make_folders(@path)
-  for player in players { io.save(@file_for(player), sheet.printed(plan, player)) }
-}
-
-fn PrintFolder.file_for(self, player: Player) -> Path {
-  name = "{@prefix}-player-{player}.txt"
-  "{@path}/{name}"
+  for player in players { io.save(@sheet_file(player), sheet.printed(plan, player)) }
 }
 
 pub fn PrintFolder.write_pictures(self, plan: Plan) {
@@ -57,7 +52,15 @@ pub fn PrintFolder.write_pictures(self, plan: Plan) {
   io.save(@pictures_file(), printout.text(plan))
 }
 
-pub fn PrintFolder.pictures_file(self) -> Path {
-  name = "{@prefix}-pictures.txt"
+// The pictures' file, as the coach is told of it. A Path keeps the slash that she may have typed at
+// the end of the folder's name, so it would otherwise read as out//flex-pictures.txt.
+pub fn PrintFolder.pictures_name(self) -> Text { @pictures_file().display().replace("//", "/") }
+
+fn PrintFolder.pictures_file(self) -> Path { @file("pictures") }
+
+fn PrintFolder.sheet_file(self, player: Player) -> Path { @file("player-{player}") }
+
+fn PrintFolder.file(self, what: Str) -> Path {
+  name = "{@prefix}-{what}.txt"
   "{@path}/{name}"
 }

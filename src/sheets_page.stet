@@ -27,7 +27,7 @@ fn scroll_name(app: App) -> Text { "sheet {app.player}" }
 
 pub fn handle_keys(edit app: App) {
   if pressed_player() is some(player) { app.select_player(player) }
-  if is_typed('w') { app.wants_sheets = true }
+  if is_typed('w') { app.to_write = :sheets }
   if ui.is_pressed(:up) or is_typed('k') { ui.scroll_by(scroll_name(app), -1) }
   if ui.is_pressed(:down) or is_typed('j') { ui.scroll_by(scroll_name(app), 1) }
 }
