@@ -101,7 +101,7 @@ over or not. "Wait for 2 to use your screen." fits just the one run, so it never
 
 ## What's proved
 These hold for every play, whether it was drawn or read from a file. The numbers are those of the
-rules in NOTES.md. Most are stated in the files of src/ whose names end in `promises` or `rules`.
+rules in NOTES.md. Most are stated in the files of src/proofs/ that end in `promises` or `rules`.
 
 The proofs are about what the board works out. How it's shown, on the screen or on paper, is only
 tested: the courts, arrows, highlights and "!" marks, the words of a caption, and the layout. So is

@@ -2,10 +2,10 @@
 //
 // This is Gabow's path-based search for strongly connected components. The graph library's search
 // makes no claim about its answer, so nothing could be proved from it.
-import ./chains {
+import ./links { Link, are_in_range, has_link_to }
+import ./proofs/chain_rules {
   chains_join, has_last_hop, leads_back, leads_on, leads_to, leads_to_itself, no_way_back,
 }
-import ./links { Link, are_in_range, has_link_to }
 
 part proofs/circles
 

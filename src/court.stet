@@ -1,5 +1,5 @@
 // The half court, as a grid of two-foot squares, seen with the basket at the top.
-import ./follow_rules { clash }
+import ./proofs/follow_rules { clash }
 
 part proofs/court
 

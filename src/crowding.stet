@@ -1,9 +1,9 @@
 // Finds the moves that end too near a teammate.
 import ./court { Place }
-import ./follow_rules { ends_crowded, marks_the_crowded, stands_at }
 import ./play { Play }
 import ./schedule { Picture }
 import ./team { Player, players }
+import ./proofs/follow_rules { ends_crowded, marks_the_crowded, stands_at }
 
 // For each action, whether it's a move whose end clashes with a teammate's place as its picture
 // ends.

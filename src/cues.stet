@@ -1,18 +1,18 @@
 // Chooses which of a child's waits and follows her sheet has to tell her about, and which need a
 // count.
-import ./chains {
-  chains_join, has_first_hop, is_closed, leads_on, leads_to, more_links_keep_chains, one_hop_leads,
-}
-import ./dependence { wait_is_a_chain }
-import ./follow_promises { a_followed_move_goes_somewhere, nobody_waits_in_a_circle }
-import ./follow_rules { follows }
 import ./links { Link, Reason, has_link_to, mark_chains }
 import ./plan { Plan }
 import ./play { Play }
-import ./rules { share_player, takes_part }
-import ./sheet_rules { fits, fitting_before }
 import ./team { Player }
 import ./words
+import ./proofs/chain_rules {
+  chains_join, has_first_hop, is_closed, leads_on, leads_to, more_links_keep_chains, one_hop_leads,
+}
+import ./proofs/dependence_lemmas { wait_is_a_chain }
+import ./proofs/follow_promises { a_followed_move_goes_somewhere, nobody_waits_in_a_circle }
+import ./proofs/follow_rules { follows }
+import ./proofs/schedule_rules { share_player, takes_part }
+import ./proofs/sheet_rules { fits, fitting_before }
 
 part proofs/cues
 

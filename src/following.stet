@@ -1,14 +1,16 @@
 // Works out which moves follow which, so that a spot is filled only as it empties.
-import ./chains { Hops, chains_join, is_closed, leads_on, leads_to, leads_to_itself, leads_within }
 import ./court { Place }
-import ./follow_rules {
-  are_follows, are_links, follows, follows_make_no_circle, has_follow, her_place, is_in_the_way,
-  makes_room, may_follow, settled_below,
-}
 import ./links { Link, are_in_range, has_link_to, mark_chains }
 import ./play { Play }
 import ./schedule { Picture }
 import ./team { Player, players }
+import ./proofs/chain_rules {
+  Hops, chains_join, is_closed, leads_on, leads_to, leads_to_itself, leads_within,
+}
+import ./proofs/follow_rules {
+  are_follows, are_links, follows, follows_make_no_circle, has_follow, her_place, is_in_the_way,
+  makes_room, may_follow, settled_below,
+}
 
 part proofs/following
 

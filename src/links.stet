@@ -7,7 +7,7 @@
 //
 // So a list named `waits` has no follows, and one named `links` has both kinds. A `graph` has a
 // list for each action, and may be either.
-import ./chains { all_are_marked, is_closed, leads_on, leads_to, leads_to_itself }
+import ./proofs/chain_rules { all_are_marked, is_closed, leads_on, leads_to, leads_to_itself }
 
 // `on` is the position of the action that's waited for or followed.
 pub data Link { on: Size, reason: Reason }

@@ -1,16 +1,18 @@
 // A play together with its schedule.
 import ./action { Action }
 import ./crowding { find_crowded }
-import ./follow_rules {
-  are_follows, are_links, follows_make_no_circle, keeps_follows, marks_the_crowded,
-}
-import ./places { spot_by }
 import ./play { Play }
-import ./rules { is_caught_by, is_last_catch, is_prompt, keeps_waits, marks_the_circles }
 import ./schedule { Picture, Schedule }
 import ./script { holder_after }
 import ./team { Formation, Player }
 import ./waits { are_all_waits }
+import ./proofs/follow_rules {
+  are_follows, are_links, follows_make_no_circle, keeps_follows, marks_the_crowded,
+}
+import ./proofs/schedule_rules {
+  is_caught_by, is_last_catch, is_prompt, keeps_waits, marks_the_circles,
+}
+import ./proofs/spot_rules { spot_by }
 
 pub type Plan {
   pub readonly play: Play,

@@ -1,8 +1,8 @@
 // A play, as the coach drew it.
 import ./court { Spot, can_reach }
-import ./places { end_of, is_near_a_defender, spot_after }
 import ./script { Script }
 import ./team { Formation, Name, Player }
+import ./proofs/spot_rules { end_of, is_near_a_defender, spot_after }
 
 pub data Play {
   title: Name = "",

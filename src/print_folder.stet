@@ -1,10 +1,10 @@
 // Writes the players' sheets, and the coach's pictures, to files.
 import io
-import ./circle_promises { a_play_has_a_circle_just_if_an_action_is_left_out }
 import ./plan { Plan }
 import ./printout
 import ./sheet
 import ./team { Player, players }
+import ./proofs/circle_promises { a_play_has_a_circle_just_if_an_action_is_left_out }
 
 // The files are named after the play's own, so that several plays can share a folder.
 pub type PrintFolder { pub readonly path: Path, prefix: Text }

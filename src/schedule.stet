@@ -1,16 +1,16 @@
 // Splits a play into numbered pictures. Everything in a picture happens at the same time.
 import ./action { Action }
 import ./circles { find_circles }
-import ./dependence { circles_are_the_same }
-import ./follow_rules { are_follows, are_links, follows_make_no_circle, keeps_follows }
 import ./following { with_follows }
 import ./links { Link, are_in_range }
 import ./play { Play }
-import ./rules {
+import ./waits { are_all_waits, has_turn_after, holds_screen, waits_of }
+import ./proofs/dependence_lemmas { circles_are_the_same }
+import ./proofs/follow_rules { are_follows, are_links, follows_make_no_circle, keeps_follows }
+import ./proofs/schedule_rules {
   comes_before, is_held_by, is_prompt, is_screen_for, keeps_waits, marks_the_circles, moves_on,
   must_wait, share_player,
 }
-import ./waits { are_all_waits, has_turn_after, holds_screen, waits_of }
 
 part proofs/schedule
 

@@ -3,10 +3,10 @@
 // An edit that could break a rule passes a new list to `Script.of`, so a refusal changes nothing.
 import ./action { Action }
 import ./court { Spot }
-import ./edit_rules {
+import ./team { Player }
+import ./proofs/edit_rules {
   are_swapped, is_added, is_erased, is_free_for, is_updated, nobody_screens_twice_for,
 }
-import ./team { Player }
 
 pub type Script { pub readonly first_holder: Player = 1, pub readonly actions: List<Action> = [] }
   claim is_legal(@first_holder, @actions)

@@ -1,15 +1,15 @@
 // Writes one child's part of the play, in words and as a diagram.
 import unicode/wrapping
 import ./arrows { Arrow }
-import ./circle_promises { a_play_has_a_circle_just_if_an_action_is_left_out }
 import ./cues { Cue, cues_for }
 import ./plan { Plan }
-import ./rules { must_wait, takes_part }
 import ./scene { Scene, Stop }
 import ./schedule { Picture }
-import ./sheet_rules { cue_text, job_text, start_text, step_text }
 import ./team { Player }
 import ./words { who }
+import ./proofs/circle_promises { a_play_has_a_circle_just_if_an_action_is_left_out }
+import ./proofs/schedule_rules { must_wait, takes_part }
+import ./proofs/sheet_rules { cue_text, job_text, start_text, step_text }
 
 const paper_columns = 72.0
 

@@ -1,9 +1,9 @@
 // Works out who must wait for whom.
 import ./action { Action }
 import ./links { Link, has_link_to }
-import ./rules { is_screen_for, moves_on, must_wait, share_player }
 import ./script { Script }
 import ./team { Player }
+import ./proofs/schedule_rules { is_screen_for, moves_on, must_wait, share_player }
 
 // Lists what an action waits for directly. Nothing here mentions the ball, because a catch is part
 // of the receiver's turn, and so whatever she does with the ball waits for it.

@@ -1,10 +1,10 @@
 // What a schedule has to satisfy. These definitions are only for claims, and are never built.
-import ./action { Action }
-import ./chains { Hops }
+import ../action { Action }
+import ../links { Link }
+import ../schedule { Picture }
+import ../team { Player }
+import ./chain_rules { Hops }
 import ./follow_rules { follows }
-import ./links { Link }
-import ./schedule { Picture }
-import ./team { Player }
 
 pub spec fn takes_part(action: Action, player: Player) -> Bool {
   action.player == player or (action.kind is :pass(to) and to == player)

@@ -1,21 +1,21 @@
 // What a flip changes, and what it must leave alone. These are only proofs.
-import ./action { Action, Screen }
-import ./chains {
+import ../action { Action, Screen }
+import ../court { Place, Spot, can_reach }
+import ../links { Link }
+import ../plan { Plan }
+import ../play { Play }
+import ../schedule { Picture }
+import ../team { Player }
+import ./chain_rules {
   Hops, are_chains_of, chains_carry_over, leads_to, more_links_keep_chains, one_hop_leads,
 }
-import ./court { Place, Spot, can_reach }
-import ./dependence { wait_is_a_chain }
+import ./dependence_lemmas { wait_is_a_chain }
 import ./follow_promises { each_action_is_as_early_as_it_can_be, following_leaves_nothing_out }
 import ./follow_rules {
   ends_crowded, ends_elsewhere, follows, is_in_the_way, makes_room, settled_below, stands_at,
 }
-import ./links { Link }
-import ./places { is_near_a_defender, spot_after }
-import ./plan { Plan }
-import ./play { Play }
-import ./rules { depends_within, must_wait }
-import ./schedule { Picture }
-import ./team { Player }
+import ./schedule_rules { depends_within, must_wait }
+import ./spot_rules { is_near_a_defender, spot_after }
 
 // The second spot is as far to the right as the first is to the left, and as far from the baseline.
 spec fn is_opposite(a: Spot, b: Spot) -> Bool { a.x + b.x == 0 and a.y == b.y }

@@ -1,6 +1,6 @@
 // What an edit does to the list of actions. These definitions are only for claims.
-import ./action { Action }
-import ./rules { is_screen_for }
+import ../action { Action }
+import ./schedule_rules { is_screen_for }
 
 // The same player does the same thing in the same place, whichever actions it refers to.
 spec fn is_same_arrow(a: Action, b: Action) -> Bool {

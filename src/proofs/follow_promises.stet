@@ -1,15 +1,15 @@
 // What following must never do to a play. These are only proofs.
-import ./chains {
+import ../links { Link, has_link_to }
+import ../plan { Plan }
+import ../play { Play }
+import ../schedule { Picture }
+import ../team { Player }
+import ./chain_rules {
   Hops, chains_join, has_first_hop, leads_on, leads_to, leads_to_itself, leads_within,
 }
 import ./follow_rules { follows, her_place, is_no_later, keeps_follows, stays }
-import ./links { Link, has_link_to }
-import ./places { spot_after, takes_her_to }
-import ./plan { Plan }
-import ./play { Play }
-import ./rules { comes_before, keeps_waits, must_wait }
-import ./schedule { Picture }
-import ./team { Player }
+import ./schedule_rules { comes_before, keeps_waits, must_wait }
+import ./spot_rules { spot_after, takes_her_to }
 
 // Whatever the waits alone would let be done is in a picture.
 pub proof fn following_leaves_nothing_out(plan: Plan, times: [Picture?], at: Int) {

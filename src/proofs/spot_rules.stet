@@ -1,9 +1,9 @@
 // Where the players are as a play goes on. These definitions are only for claims.
-import ./action { Action }
-import ./court { Spot, comes_near }
-import ./play { Play }
-import ./schedule { Picture }
-import ./team { Player }
+import ../action { Action }
+import ../court { Spot, comes_near }
+import ../play { Play }
+import ../schedule { Picture }
+import ../team { Player }
 
 // Where an action takes a player, if it's a move of hers.
 pub spec fn takes_her_to(action: Action, player: Player) -> Spot? {

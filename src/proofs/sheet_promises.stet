@@ -1,20 +1,20 @@
 // What must never happen to a child who does just what her sheet says. These are only proofs.
-import ./chains { Hops, all_are_marked, has_first_hop, leads_to, leads_within, one_hop_leads }
-import ./cues { Cue, are_cues, cues_for, is_over_for, is_implied, turn_is_over }
+import ../cues { Cue, are_cues, cues_for, is_implied, is_over_for, turn_is_over }
+import ../links { Link }
+import ../plan { Plan }
+import ../play { Play }
+import ../schedule { Picture, waits_are_kept }
+import ../script { holder_after }
+import ../team { Player }
+import ./chain_rules { Hops, all_are_marked, has_first_hop, leads_to, leads_within, one_hop_leads }
 import ./follow_promises {
   a_followed_move_goes_somewhere, link_is_kept, nobody_waits_in_a_circle, rank, rank_falls,
 }
 import ./follow_rules { follows, is_no_later, keeps_follows }
-import ./links { Link }
-import ./places { end_of, spot_after }
-import ./plan { Plan }
-import ./play { Play }
-import ./promises { ball_comes_first, only_the_holder_uses_the_ball }
-import ./rules { comes_before, keeps_waits, takes_part }
-import ./schedule { Picture, waits_are_kept }
-import ./script { holder_after }
+import ./schedule_promises { ball_comes_first, only_the_holder_uses_the_ball }
+import ./schedule_rules { comes_before, keeps_waits, takes_part }
 import ./sheet_rules { called, cue_text, fits, fitting_before }
-import ./team { Player }
+import ./spot_rules { end_of, spot_after }
 
 pub proof fn the_holder_never_waits_for_the_ball(plan: Plan, at: Size, picture: Picture, cue: Cue) {
   require at < plan.play.script.actions.size, plan.schedule.pictures[at] == picture

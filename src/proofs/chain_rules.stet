@@ -1,5 +1,5 @@
 // Where an action's links lead, through other actions. This is only for claims and proofs.
-import ./links { Link, has_link_to }
+import ../links { Link, has_link_to }
 
 // Unlike an Int in an `any`, this has no limit.
 pub spec data Hops { count: Int }

@@ -1,10 +1,12 @@
 // What the highlighted circles tell a coach. These are only proofs.
-import ./action { Action }
-import ./chains { Hops }
-import ./links { Link }
-import ./plan { Plan }
-import ./rules { comes_before, depends_on, depends_within, is_prompt, keeps_waits, must_wait }
-import ./schedule { Picture }
+import ../action { Action }
+import ../links { Link }
+import ../plan { Plan }
+import ../schedule { Picture }
+import ./chain_rules { Hops }
+import ./schedule_rules {
+  comes_before, depends_on, depends_within, is_prompt, keeps_waits, must_wait,
+}
 
 // An action is left out of the pictures just if it's highlighted, or waits on one that is.
 pub proof fn only_a_circle_holds_an_action_up(plan: Plan, at: Size) {

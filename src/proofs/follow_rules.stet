@@ -1,11 +1,11 @@
 // Which moves follow which, and which are crowded. These definitions are only for claims.
-import ./chains { leads_to }
-import ./court { Place }
-import ./links { Link }
-import ./places { takes_her_to }
-import ./play { Play }
-import ./schedule { Picture }
-import ./team { Player }
+import ../court { Place }
+import ../links { Link }
+import ../play { Play }
+import ../schedule { Picture }
+import ../team { Player }
+import ./chain_rules { leads_to }
+import ./spot_rules { takes_her_to }
 
 // They're on one square, or their squares touch and neither is a screen.
 pub spec fn clash(a: Place, b: Place) -> Bool {

@@ -1,11 +1,13 @@
 // Shows that the direct waits lead to just what an action must wait for. These are only proofs.
-import ./action { Action }
-import ./chains {
+import ../action { Action }
+import ../links { Link, has_link_to }
+import ../waits { are_all_waits }
+import ./chain_rules {
   Hops, chains_join, leads_away_to, leads_back, leads_on, leads_to, leads_to_itself, leads_within,
 }
-import ./links { Link, has_link_to }
-import ./rules { depends_on, depends_within, is_screen_for, moves_on, must_wait, share_player }
-import ./waits { are_all_waits }
+import ./schedule_rules {
+  depends_on, depends_within, is_screen_for, moves_on, must_wait, share_player,
+}
 
 pub proof fn circles_are_the_same(actions: [Action], waits: [List<Link>]) {
   require are_all_waits(actions, waits)

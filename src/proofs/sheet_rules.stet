@@ -1,11 +1,11 @@
 // What a child's sheet has to say, word for word. These definitions are only for claims.
-import ./cues { Cue }
-import ./links { Link }
-import ./places { end_of, is_near_a_defender, spot_after }
-import ./plan { Plan }
-import ./play { Play }
-import ./team { Player }
-import ./words { ordinal }
+import ../cues { Cue }
+import ../links { Link }
+import ../plan { Plan }
+import ../play { Play }
+import ../team { Player }
+import ../words { ordinal }
+import ./spot_rules { end_of, is_near_a_defender, spot_after }
 
 pub spec fn called(play: Play, player: Player) -> [u8] {
   name = play.names[player - 1]

@@ -1,9 +1,11 @@
 // What must never happen to a team that runs a play from its pictures. These are only proofs.
-import ./action { Action }
-import ./plan { Plan }
-import ./rules { comes_before, is_last_catch, is_screen_for, keeps_waits, must_wait, share_player }
-import ./schedule { Picture }
-import ./script { Script, holder_after }
+import ../action { Action }
+import ../plan { Plan }
+import ../schedule { Picture }
+import ../script { Script, holder_after }
+import ./schedule_rules {
+  comes_before, is_last_catch, is_screen_for, keeps_waits, must_wait, share_player,
+}
 
 pub proof fn a_screen_is_set_before_its_run(plan: Plan, screen: Size, run: Size) {
   require screen < plan.play.script.actions.size,

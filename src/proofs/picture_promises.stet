@@ -1,12 +1,12 @@
 // What a coach can rely on as she steps through the pictures. These are only proofs.
-import ./court { Place, comes_near }
+import ../court { Place, comes_near }
+import ../plan { Plan }
+import ../schedule { Picture }
+import ../team { Player }
 import ./follow_promises { nobody_waits_in_a_circle, rank }
 import ./follow_rules { clash, follows, her_place, stands_at }
-import ./places { spot_after, spot_by, takes_her_to }
-import ./plan { Plan }
-import ./rules { comes_before, must_wait, takes_part }
-import ./schedule { Picture }
-import ./team { Player }
+import ./schedule_rules { comes_before, must_wait, takes_part }
+import ./spot_rules { spot_after, spot_by, takes_her_to }
 
 pub proof fn no_picture_is_empty(plan: Plan, picture: Picture) {
   claim plan.actions_in(picture).is_empty() == (picture > plan.schedule.picture_count())
