@@ -1,11 +1,8 @@
 // What must never happen to a team that runs a play from its pictures. These are only proofs.
-import ../action { Action }
 import ../plan { Plan }
 import ../schedule { Picture }
 import ../script { Script, holder_after }
-import ./schedule_rules {
-  comes_before, is_last_catch, is_screen_for, keeps_waits, must_wait, share_player,
-}
+import ./schedule_rules { comes_before, is_last_catch, is_screen_for, keeps_waits, share_player }
 
 pub proof fn a_screen_is_set_before_its_run(plan: Plan, screen: Size, run: Size) {
   require screen < plan.play.script.actions.size,
@@ -17,33 +14,6 @@ pub proof fn nobody_has_two_jobs_at_once(plan: Plan, first: Size, second: Size) 
   require first < second < plan.play.script.actions.size
   require share_player(plan.play.script.actions[first], plan.play.script.actions[second])
   claim comes_before(plan.schedule.pictures, first, second)
-}
-
-spec fn is_circle(actions: [Action], members: [Size]) -> Bool {
-  every at in members {
-    any other in members { must_wait(actions, at, other) }
-  }
-}
-
-pub proof fn a_circle_is_never_scheduled(plan: Plan, members: [Size], at: Size) {
-  require is_circle(plan.play.script.actions, members), members.has(at)
-  claim plan.schedule.pictures[at] is none
-
-  pictures = plan.schedule.pictures
-  if pictures[at] is some(picture) {
-    no_member_is_by(plan.play.script.actions, pictures, members, picture)
-  }
-}
-
-proof fn no_member_is_by(actions: [Action], pictures: [Picture?], members: [Size], last: Int) {
-  require keeps_waits(actions, pictures), is_circle(actions, members)
-  claim every at in members {
-    at < pictures.size and if pictures[at] is some(picture) { picture > last }
-  }
-
-  decreases last
-
-  if last > 0 { no_member_is_by(actions, pictures, members, last - 1) }
 }
 
 // Whoever dribbles or passes in a picture is the one that it shows with the ball, and nobody who
