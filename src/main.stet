@@ -121,8 +121,8 @@ fn main() -> u8 {
   claim before Signals.exit_with_signal(_) { save_or_print returned true }
 
   options = cli.read<Options>("playboard") catch e { return cli.report(e) }
-  file: system.Setting = if options.file is some(named) { named.setting() } else { "play.json" }
-  storage = Storage.open("{file}") catch e {
+  path: Path = if options.file is some(file) { file.path() } else { "play.json" }
+  storage = Storage.open(path) catch e {
     return match e {
       io.Error(problem) => io.report(1, "playboard: can't read the play: {problem}")
       NotAPlay(problem) =>
@@ -131,7 +131,7 @@ fn main() -> u8 {
   }
 
   folder: Path = if options.sheets is some(named) { named.path() } else { "sheets" }
-  print_folder = PrintFolder.new(folder, file)
+  print_folder = PrintFolder.new(folder, path.display())
   var state = State { app: App.new(storage.saved), storage, print_folder }
   (exit_code, received) = run_on_screen(edit state) catch e {
     (io.report(1, "playboard: can't use the terminal: {e}"), none)
