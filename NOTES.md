@@ -57,14 +57,30 @@ None.
   listed, unless that one is in no picture, or already waits for it or follows it, directly or
   through others. Moves are settled from the bottom of the list up, so the first listed leads a
   rotation. A move that's in no picture may still follow one that's in a picture.
-- Starting spots, and moves in no picture, are never marked as crowded. A mark doesn't keep the
-  sheets from being written.
+- A marked move has its warning in its caption and on her sheet, which is still written. Starting
+  spots, and moves in no picture, are never marked.
 
 ### Sheets
 - A sheet names a teammate only as the other end of her pass or screen, or in her cue to go. A cue
   that says where a teammate goes, or whom she passes to, isn't someone else's part.
-- A run says "Wait for" its screen even if that's already over, and then has no count.
-- A step's cues for following are in the order of the teammates' numbers.
+- An action is over for a child if it's one of her earlier jobs, a catch included, or if one of
+  those had to wait for it, directly or through others. A move that she has only followed isn't
+  over. A step has a cue for each of its waits that isn't over. But a run always says "Wait for 5 to
+  set your screen at ...", since that's how she learns where it is.
+- The cue for a wait that the coach added says which action it is, as in "Wait for 1 to cut to the
+  left corner." or "Wait for Ava (1) to pass to 3." If that action is already her cue at that step,
+  as her screen, the run that she screens for or her receiver getting there, she gets that alone.
+- After those comes a cue for each move that the step follows, in the order of the teammates'
+  numbers, unless its other waits and follows already keep it from starting first. "Wait for 1 to
+  leave the top of the key." fits each of 1's moves from a spot of that name to a spot of another
+  name. If both spots have one name, the cue is "Wait for 1 to change spots at the top of the key.",
+  which fits each of her moves between two different squares of that name.
+- A cue's words fit each action that they're true of. "Wait for 1 to cut." fits all of 1's cuts, and
+  "Wait for 5 to set your screen at the left block." fits 5's screens for this child at any spot of
+  that name. If they fit an earlier action that isn't over, the cue says which it means, as in "Wait
+  for 1 to cut for the 3rd time." That counts every action that fits from the start of the play,
+  over or not. A screen that's over has no count, and nor has "Wait for 2 to use your screen.",
+  which fits just the one run.
 
 ### Drawing
 - Players and a defender who share a square are drawn side by side, toward the middle of the court,

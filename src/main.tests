@@ -208,6 +208,24 @@ test "each player's sheet is written to a file that's named after the play" with
   })
 }
 
+test "README.md's give and go runs as shown" with scenarios {
+  scenarios.run(main, autostart: false, () => {
+    board = open_board("give-and-go.json")
+    press(board, "p21KKkkc3LLlJcp1\t", "Picture 1 of 3")
+    press(board, "w", "Wrote the pictures in sheets/give-and-go-pictures.txt.")
+    press(board, "\tw", "Wrote five sheets in sheets.")
+    expect quit(board) == 0 and files_in("sheets").size == 6
+
+    paper = read_file("sheets/give-and-go-player-2.txt") else ""
+    expect paper.split_text("\n\n")[2..] == [
+      "Start at the right wing.",
+      "#1 Catch the pass from 1.",
+      "#3 Wait for 1 to cut. Pass to 1 at the basket.",
+      "That's your whole part.\n",
+    ]
+  })
+}
+
 test "a written sheet names what she waits for, and leaves out what's over" with scenarios {
   scenarios.run(main, autostart: false, () => {
     board = open_board()
